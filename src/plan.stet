@@ -1,0 +1,73 @@
+// Where each of the writer's rooms lies, and whether that agrees with what they said.
+import ./facts { Fact, Link, is_walled_off, links }
+import ./grid { Area, Direction }
+
+pub type Plan { pub readonly rooms: Map<Text, Area> }
+  // Rooms never overlap.
+  claim every name, area in @rooms {
+    every other_name, other in @rooms { name == other_name or not area.overlaps(other) }
+  }
+
+pub fn Plan.empty() -> Plan { Plan { rooms: Map() } }
+
+// Returns none if two rooms overlap.
+pub fn Plan.of(take rooms: Map<Text, Area>) -> Plan? {
+  for name, area in rooms {
+    if rooms.any((other_name, other) => area.overlaps(other) and name != other_name) { return none }
+  }
+
+  Plan { rooms }
+}
+
+pub fn are_linked(from: Area, direction: Direction?, to: Area) -> Bool {
+  from.side_toward(to) is some(side)
+    and (if direction is some(stated) { side == stated } else { side.is_level })
+}
+
+pub fn Plan.agrees_with(self, fact: Fact) -> Bool {
+  match fact {
+    :room(name) => @rooms.has(name)
+    :sized(name, extent) => @rooms.get(name) is some(area) and extent.allows(area)
+    :on_floor(name, floor) => @rooms.get(name) is some(area) and area.floor == floor
+    :joined(link) => {
+      @rooms.get(link.from) is some(from)
+        and @rooms.get(link.to) is some(to)
+        and are_linked(from, link.direction, to)
+    }
+    :no_door(a, b) => @rooms.has(a) and @rooms.has(b)
+  }
+}
+
+// A door or a staircase, as seen from one of its rooms.
+pub data Exit { side: Direction, to: Text }
+
+// Rooms that the writer put side by side have a door, unless the writer says that they didn't.
+// Stairs are never taken for granted.
+fn Plan.exit_by(self, link: Link, room: Str, facts: [Fact]) -> Exit? {
+  claim if result is some(exit) { @really_joins(room, exit) }
+
+  to = if link.from == room { link.to } else if link.to == room { link.from } else { return none }
+  side = try (try @rooms.get(room)).side_toward(try @rooms.get(to))
+  if is_walled_off(facts, link) or not (side.is_level or link.has_door) { return none }
+  Exit { side, to }
+}
+
+pub spec fn Plan.really_joins(self, room: Str, exit: Exit) -> Bool {
+  @rooms.get(room) is some(here)
+    and @rooms.get(exit.to) is some(there)
+    and here.touches(exit.side, there)
+}
+
+pub fn Plan.exits(self, room: Str, facts: [Fact]) -> List<Exit> {
+  // Every door joins rooms that really touch, on the side that the walker is told.
+  claim every exit in result { @really_joins(room, exit) }
+
+  var exits = List<Exit>()
+  for link in links(facts) {
+    invariant every exit in exits { @really_joins(room, exit) }
+
+    if @exit_by(link, room, facts) is some(exit) { exits.push_unique(exit) }
+  }
+
+  exits
+}
