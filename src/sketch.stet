@@ -1,0 +1,162 @@
+// A first guess at where the rooms lie. It may have mistakes, which the layout then repairs.
+import ./extents { Extent }
+import ./facts { Fact, Link, links, room_names }
+import ./grid { Area, Direction }
+import ./plan { are_linked }
+import ./room_kinds { kind_of }
+
+// A link, as seen from one of its rooms, which lies on `side` of the neighbor.
+data Tie { neighbor: Text, side: Direction? }
+
+// All that the facts say of one room.
+data Wish { extents: List<Extent> = [], ties: List<Tie> = [], floor: Int? = none }
+
+fn wishes_in(facts: [Fact]) -> Map<Text, Wish> {
+  var wishes = Map.of(room_names(facts), name => (name, Wish {}))
+  for fact in facts {
+    if fact is :sized(name, extent) { wishes[name].extents.push(extent) }
+    if fact is :on_floor(name, floor) { wishes[name].floor = floor }
+  }
+
+  for link in links(facts) {
+    wishes[link.to].ties.push(Tie { neighbor: link.from, side: link.direction })
+    wishes[link.from].ties.push(Tie { neighbor: link.to, side: link.direction?.opposite })
+  }
+
+  wishes
+}
+
+// Gives each room a floor, and lists the rooms so that each follows one that it's tied to, where it
+// can. If the facts disagree about a floor, this takes one of them, and the plan's check fails.
+fn floors_of(wishes: Map<Text, Wish>) -> Map<Text, Int> {
+  var floors = Map<Text, Int>()
+  for first in wishes.keys().sorted_by(name => wishes[name].floor is none) {
+    var waiting = Deque<(Text, Int)>()
+    waiting.push_back((first, wishes[first].floor else 0))
+    while waiting.pop_front() is some((name, floor)) {
+      if floors.has(name) { continue }
+      floors[name] = floor
+      for tie in wishes[name].ties {
+        step = if tie.side == :up { -1 } else if tie.side == :down { 1 } else { 0 }
+        waiting.push_back((tie.neighbor, floor + step))
+      }
+    }
+  }
+
+  floors
+}
+
+// The width and depth to try first. A measurement counts for more than a word.
+fn likely_shape(name: Str, wish: Wish) -> (Int, Int) {
+  if (wish.extents.last_where(e => e is :measured(_, _)) else wish.extents.last()) is some(extent) {
+    (one, other) = extent.spans()
+    return (one.likely, other.likely)
+  }
+
+  kind = kind_of(name) else :private
+  (kind.width, kind.depth)
+}
+
+// Where a wall of this length might start, along a wall that runs from `start` to `end`: flush with
+// either end of that, in its middle, or flush with another room's edge.
+fn starts_along(start: Int, end: Int, length: Int, edges: [Int]) -> List<Int> {
+  var starts = Set.of([start, end - length, start + (end - start - length) / 2])
+  for edge in edges {
+    for at in [edge, edge - length] {
+      if start - length < at < end { starts.add(at) }
+    }
+  }
+
+  starts.keys()
+}
+
+fn spots_beside(anchor: Area, side: Direction, shape: (Int, Int), others: [Area]) -> List<Area> {
+  (width, depth) = shape
+  floor = anchor.floor + (if side == :up { 1 } else if side == :down { -1 } else { 0 })
+  level = others.filter(other => other.floor == floor)
+  wests: List<Int> = match side {
+    :east => [anchor.east]
+    :west => [anchor.west - width]
+    else => starts_along(anchor.west, anchor.east, width, level.flat_map(a => [a.west, a.east]))
+  }
+
+  norths: List<Int> = match side {
+    :south => [anchor.south]
+    :north => [anchor.north - depth]
+    else => starts_along(anchor.north, anchor.south, depth, level.flat_map(a => [a.north, a.south]))
+  }
+
+  wests.flat_map(west => {
+    norths.map(north => Area { floor, west, east: west + width, north, south: north + depth })
+  })
+}
+
+// Halls are guessed to run north and south, so this fills their long walls first.
+const any_side: List<Direction> = [:east, :west, :north, :south]
+
+fn spots_for(name: Str, wish: Wish, floor: Int, placed: Map<Text, Area>) -> List<Area> {
+  (width, depth) = likely_shape(name, wish)
+  others = placed.values()
+  var spots = List<Area>()
+  for tie in wish.ties {
+    anchor = placed.get(tie.neighbor) else continue
+    sides: List<Direction> = if tie.side is some(side) { [side] } else { any_side }
+    for shape in [(width, depth), (depth, width)] {
+      for side in sides { spots.append(spots_beside(anchor, side, shape, others)) }
+    }
+  }
+
+  spots.retain(spot => spot.floor == floor)
+  if not spots.is_empty() { return spots }
+
+  // Until the writer says where it was, a room waits at the edge of the house, in nobody's way.
+  edge = others.filter(other => other.floor == floor).max_by(other => other.east)
+  (west, north) = if edge is some(area) { (area.east, area.north) } else { (0, 0) }
+  [Area { floor, west, east: west + width, north, south: north + depth }]
+}
+
+fn broken_ties(spot: Area, wish: Wish, placed: Map<Text, Area>) -> Int {
+  wish.ties.count(
+    tie => placed.get(tie.neighbor) is some(anchor) and not are_linked(anchor, tie.side, spot)
+  )
+}
+
+// Lower is better: few mistakes, and then many neighbors, since houses are built snugly.
+fn badness(spot: Area, wish: Wish, placed: Map<Text, Area>) -> (Int, Int) {
+  overlaps = placed.count((_, other) => spot.overlaps(other))
+  neighbors = placed.count((_, other) => spot.side_toward(other) is not none)
+  (broken_ties(spot, wish, placed) + overlaps, -neighbors)
+}
+
+fn best_spot(name: Str, wish: Wish, floor: Int, placed: Map<Text, Area>) -> Area {
+  spots = spots_for(name, wish, floor, placed)
+  spots.min_by(spot => badness(spot, wish, placed)) else panic("a room always has a spot to try")
+}
+
+// Leaves the rooms where they were `before`, unless the facts now say otherwise.
+pub fn sketch(facts: [Fact], before: Map<Text, Area>) -> Map<Text, Area> {
+  wishes = wishes_in(facts)
+  floors = floors_of(wishes)
+  var placed = Map<Text, Area>()
+  for name, floor in floors {
+    if before.get(name) is some(area) and wishes[name].extents.all(extent => extent.allows(area)) {
+      placed[name] = Area { ..area, floor }
+    }
+  }
+
+  for name, floor in floors {
+    if not placed.has(name) { placed[name] = best_spot(name, wishes[name], floor, placed) }
+  }
+
+  // The newest rooms are the first to be moved, since the writer is least used to them.
+  for name in wishes.keys().reversed() {
+    wish = wishes[name]
+    if broken_ties(placed[name], wish, placed) == 0 { continue }
+    area = placed.swap_remove(name) else panic("every room was placed above")
+    spot = best_spot(name, wish, area.floor, placed)
+    is_better = badness(spot, wish, placed).0 < badness(area, wish, placed).0
+    placed[name] = if is_better { spot } else { area }
+  }
+
+  Map.of(wishes.keys(), name => (name, placed[name]))
+}
