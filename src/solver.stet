@@ -23,8 +23,13 @@ pub fn Need.is_met(self, values: [Int]) -> Bool {
   @ways.any(way => way.all(bound => bound.holds(values)))
 }
 
-// The bounds that the search has settled on so far, filed under their `low`.
-type Search { bounds_from: List<List<Bound>>, choices_left: Int }
+type Search {
+  bounds_from: List<List<Bound>>,  // The bounds that have been adopted, filed under their `low`.
+  choices_left: Int,
+  // The needs that have led to a dead end, with the latest last. Taking these first saves the
+  // search from retrying choices that had nothing to do with the trouble.
+  stubborn: List<Need> = [],
+}
 
 fn Search.adopt(edit self, way: [Bound]) {
   for bound in way { @bounds_from[bound.low].push(bound) }
@@ -64,7 +69,9 @@ fn Search.try_way(edit self, take start: List<Int>, way: [Bound]) -> List<Int>? 
 data Choice { way: List<Bound>, values: List<Int> }
 
 fn Search.finish(edit self, values: [Int], unmet: fn([Int]) -> Need?) -> List<Int>? {
-  need = unmet(values) else return copy values
+  need = copy (@stubborn.last_where(each => not each.is_met(values)))
+    else unmet(values)
+    else return copy values
   var choices = List<Choice>()
   for way in need.ways {
     if @try_way(values, way) is some(moved) { choices.push(Choice { way, values: moved }) }
@@ -80,6 +87,8 @@ fn Search.finish(edit self, values: [Int], unmet: fn([Int]) -> Need?) -> List<In
     @abandon(choice.way)
   }
 
+  @stubborn.retain(other => other != need)
+  @stubborn.push(need)
   none
 }
 
