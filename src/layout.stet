@@ -146,6 +146,9 @@ pub fn arrange(facts: [Fact], before: Plan) -> Plan? {
   }
 
   if links(facts).any(link => link.has_door and is_walled_off(facts, link)) { return none }
+  kept = before.keeping(Set.of(room_names(facts)))
+  if facts.all(fact => kept.agrees_with(fact)) { return kept }
+
   for attempt in Attempt.all {
     sketched = if attempt.starts_afresh {
       sketch(facts, Map())

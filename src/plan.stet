@@ -19,6 +19,12 @@ pub fn Plan.of(take rooms: Map<Text, Area>) -> Plan? {
   Plan { rooms }
 }
 
+pub fn Plan.keeping(self, names: Set<Text>) -> Plan {
+  var rooms = copy @rooms
+  rooms.retain((name, _) => names.has(name))
+  Plan { rooms }
+}
+
 pub fn are_linked(from: Area, direction: Direction?, to: Area) -> Bool {
   from.side_toward(to) is some(side)
     and (if direction is some(stated) { side == stated } else { side.is_level })

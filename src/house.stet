@@ -1,0 +1,108 @@
+// All that the writer has said, and a plan that agrees with the part of it that's trusted.
+import ./facts { Fact }
+import ./layout { arrange }
+import ./plan { Exit, Plan }
+
+// `text` is exactly what the writer wrote.
+pub data Sentence { text: Text, facts: List<Fact> }
+
+// A sentence that won't fit, or that the writer doubts, is kept but isn't trusted.
+pub type House {
+  pub readonly sentences: List<Sentence> = [],
+  pub readonly trusted: Set<Int> = Set(),
+  pub readonly plan: Plan = Plan.empty(),
+}
+  claim every index in @trusted { 0 <= index < @sentences.size }
+  // The plan agrees with every trusted sentence.
+  claim every index in @trusted {
+    every fact in @sentences[index].facts { @plan.agrees_with(fact) }
+  }
+  // Sentences are only ever added.
+  claim every method {
+    @sentences.size >= (old @sentences).size
+      and @sentences[..(old @sentences).size] == old @sentences
+  }
+
+pub fn House.new() -> House { House {} }
+
+fn facts_of(sentences: [Sentence], chosen: Set<Int>) -> List<Fact> {
+  claim every index, sentence in sentences {
+    if chosen.has(index) {
+      every fact in sentence.facts { result.has(fact) }
+    }
+  }
+
+  var facts = List<Fact>()
+  for at, sentence in sentences {
+    invariant every index in 0..at {
+      if chosen.has(index) {
+        every fact in sentences[index].facts { facts.has(fact) }
+      }
+    }
+
+    if chosen.has(at) { facts.extend(sentence.facts) }
+  }
+
+  facts
+}
+
+pub fn House.facts(self) -> List<Fact> { facts_of(@sentences, @trusted) }
+
+pub fn House.exits(self, room: Str) -> List<Exit> { @plan.exits(room, @facts()) }
+
+// Keeps the sentence, as yet untrusted, and returns its index.
+pub fn House.write(edit self, take sentence: Sentence) -> Size {
+  claim @sentences == old @sentences + [old sentence]
+
+  @sentences.push(sentence)
+  @sentences.size - 1
+}
+
+// Returns false if the sentence won't fit with those that are trusted already.
+pub fn House.trust(edit self, index: Size) -> Bool {
+  require index < @sentences.size
+  claim if result {
+    @trusted.has(index) and @trusted.has_all(old @trusted)
+  } else {
+    identical(self, old self)
+  }
+
+  var chosen = copy @trusted
+  chosen.add(index)
+  @plan = arrange(facts_of(@sentences, chosen), @plan) else return false
+  @trusted = chosen
+  true
+}
+
+pub fn House.doubt(edit self, index: Size) {
+  claim every other: Int {
+    @trusted.has(other) == (other != index and (old @trusted).has(other))
+  }
+
+  _ = @trusted.swap_remove(index)
+  @plan =
+    arrange(facts_of(@sentences, @trusted), @plan) else panic("fewer facts still fit the same plan")
+}
+
+// For a sentence that won't fit, finds the trusted ones that are in its way. None of those can be
+// left out, so the writer is asked about as few as possible.
+pub fn House.rivals(self, index: Size) -> List<Int> {
+  var rivals = @trusted.keys().sorted()
+  var step = rivals.size
+  while step > 0 {
+    var at = 0
+    while at < rivals.size {
+      end = min(at + step, rivals.size)
+      rest = Set.of(rivals[..at] + rivals[end..] + [index])
+      if arrange(facts_of(@sentences, rest), @plan) is none {
+        rivals.remove_range(at, end)
+      } else {
+        at = end
+      }
+    }
+
+    step /= 2
+  }
+
+  rivals
+}
