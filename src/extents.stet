@@ -23,7 +23,7 @@ pub table SizeWord | one_way: Span                         | other_way: Span {
   narrow           | Span { least: 1, likely: 2, most: 5 } | Span { least: 1, likely: 9 }
 }
 
-pub type Extent = measured(Feet, Feet) | described(SizeWord)
+pub type Extent = measured(Feet, Feet) | measured_one_way(Feet) | described(SizeWord)
 
 // A length that falls between two lines of the grid may go to either.
 fn span_of(feet: Feet) -> Span {
@@ -34,6 +34,7 @@ fn span_of(feet: Feet) -> Span {
 pub fn Extent.spans(self) -> (Span, Span) {
   match self {
     :measured(one_way, other_way) => (span_of(one_way), span_of(other_way))
+    :measured_one_way(feet) => (span_of(feet), Span { least: 1, likely: 5 })
     :described(word) => (word.one_way, word.other_way)
   }
 }

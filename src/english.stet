@@ -1,0 +1,98 @@
+// Small jobs on English text: cutting it into sentences and words, and putting words together.
+import unicode
+
+// Whether the word is one of a list that's written with spaces between.
+pub fn is_among(word: Str, list: Str) -> Bool { list.words().has(word) }
+
+const closers = ascii_set("\"')")
+
+fn ends_sentence(word: Str) -> Bool {
+  bare = word.trim_end_chars(closers).trim_suffix("”").trim_suffix("’")
+  (bare.ends_with(".") or bare.ends_with("!") or bare.ends_with("?"))
+    and not is_among(bare.lower_ascii(), "mr. mrs. ms. dr. st. approx.")
+}
+
+// Each sentence is a slice of the line, so only the space between sentences is left out.
+pub fn sentences(line: Str) -> List<Str> {
+  var found = List<Str>(), start = 0, end = 0
+  for word in line.split_inclusive(' ') {
+    end += word.size
+
+    // The stop in "12 ft. by 10" doesn't end anything.
+    is_unit = word.trim().ends_with("ft.") and line.get(end) is some('a'..='z')
+    if end == line.size or (ends_sentence(word.trim()) and not is_unit) {
+      found.push(line[start..end].trim())
+      start = end
+    }
+  }
+
+  found.filter(sentence => not sentence.is_empty())
+}
+
+fn is_letter_or_digit(c: Char?) -> Bool {
+  c is some(it) and (it.is_digit() or unicode.is_letter(it))
+}
+
+fn is_digit(c: Char?) -> Bool { c is some('0'..='9') }
+
+// Keeps "father's", "parents'", "well-worn", "3.5" and "1,000" in one piece.
+fn is_in_word(chars: [Char], at: Size) -> Bool {
+  (before, after) = (chars.get(at - 1), chars.get(at + 1))
+  match chars[at] {
+    '\'' => is_letter_or_digit(before) and (is_letter_or_digit(after) or before == 's')
+    '-' => is_letter_or_digit(before) and is_letter_or_digit(after)
+    '.' | ',' => is_digit(before) and is_digit(after)
+    else => is_letter_or_digit(chars[at])
+  }
+}
+
+// The words as they were written, with "," for each pause and ";" for each longer break.
+pub fn words(sentence: Str) -> List<Text> {
+  chars = sentence.replace("’", "'").replace("×", " x ").char_list()
+  var found = List<Text>(), word = ""
+  for at, c in chars {
+    if is_in_word(chars, at) {
+      word.push_char(c)
+      continue
+    }
+
+    found.push(replace(edit word, ""))
+    if c is ',' | ':' | '(' | ')' | '—' | '–' { found.push(",") }
+    if c is ';' { found.push(";") }
+  }
+
+  found.push(word)
+  found.filter(each => not each.is_empty())
+}
+
+pub fn singular(noun: Str) -> Text {
+  if noun.strip_suffix("lves") is some(stem) { return "{stem}lf" }
+  if noun.size > 4 and noun.strip_suffix("ies") is some(stem) { return "{stem}y" }
+  if ["ches", "shes", "sses", "xes"].any(ending => noun.ends_with(ending)) {
+    return noun.trim_suffix("es")
+  }
+
+  if ["ss", "us", "is"].any(ending => noun.ends_with(ending)) { return noun }
+  noun.trim_suffix("s")
+}
+
+pub fn ordinal(n: Int) -> Text {
+  if "first second third fourth fifth sixth seventh eighth ninth".words().get(n - 1) is some(word) {
+    return word
+  }
+
+  if 11 <= n % 100 <= 13 { return "{n}th" }
+  "{n}{["th", "st", "nd", "rd"].get(n % 10) else "th"}"
+}
+
+pub fn capitalized(text: Str) -> Text {
+  var rest = text
+  first = rest.next_char() else return ""
+  "{unicode.upper_char(first)}{rest}"
+}
+
+// As in "a, b and c".
+pub fn listed(items: [Text], last_joint: Str = "and") -> Text {
+  if items.size < 2 { return items.join("") }
+  "{items[..items.size - 1].join(", ")} {last_joint} {items[items.size - 1]}"
+}

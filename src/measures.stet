@@ -1,0 +1,124 @@
+// Reads measurements, such as "twelve by ten feet", "4m x 3.5m" and "about six paces square".
+import ./english { is_among }
+import ./extents { Extent, Feet }
+
+const ones = "zero one two three four five six seven eight nine ten eleven twelve thirteen fourteen fifteen sixteen seventeen eighteen nineteen"
+const tens = "twenty thirty forty fifty sixty seventy eighty ninety"
+const dimensions = "wide long deep across broad"
+
+pub const hedges = "about roughly around maybe perhaps nearly almost barely only approximately just"
+
+table Unit | feet: F64 | words: Str {
+  foot     | 1.0       | "foot feet ft"
+  meter    | 3.281     | "m meter meters metre metres"
+  yard     | 3.0       | "yard yards yd"
+  pace     | 2.5       | "pace paces step steps stride strides"
+}
+
+fn unit_of(word: Str) -> Unit? { Unit.all.filter(unit => is_among(word, unit.words)).first() }
+
+pub fn number_of(word: Str) -> F64? {
+  if word.get(0) is some('0'..='9') { return word.replace(",", "").to_float() }
+  if ones.words().list().find(word) is some(n) { return F64(n) }
+  if tens.words().list().find(word) is some(n) { return F64(20 + 10 * n) }
+  if word == "dozen" { 12.0 } else { none }
+}
+
+// Cuts up a word such as "12x10ft" or "twelve-by-ten", and leaves any other whole.
+pub fn pieces(word: Str) -> List<Text> {
+  var spaced = "", was_digit = false
+  for c in word.lower_ascii().replace("'", "ft").replace("ftx", "ft x").chars {
+    is_digit = c is '0'..='9' | '.' | ','
+    if is_digit != was_digit { spaced.push(' ') }
+    spaced.push_char(if c == '-' { ' ' } else { c })
+    was_digit = is_digit
+  }
+
+  parts = spaced.words().map(part => Text(part))
+  is_measure = parts.all(part => {
+    number_of(part) is not none
+      or unit_of(part) is not none
+      or is_among(part, "by x square {dimensions}")
+  })
+
+  if is_measure and parts.size > 1 { parts } else { [word] }
+}
+
+type Cursor { words: [Text], at: Size = 0 }
+
+fn Cursor.peek(self) -> Str { @words.get(@at) else "" }
+
+// Moves past the next word if it's in the list.
+fn Cursor.skip(edit self, list: Str) -> Bool {
+  is_there = is_among(@peek(), list)
+  if is_there { @at += 1 }
+  is_there
+}
+
+fn Cursor.number(edit self) -> F64? {
+  _ = @skip("a")
+  var value = try number_of(@peek())
+  @at += 1
+  if value >= 20.0 and number_of(@peek()) is some(more) and more < 10.0 {
+    value += more
+    @at += 1
+  }
+
+  if @skip("dozen") { value *= 12.0 }
+  if @skip("hundred") { value *= 100.0 }
+  if @words[@at..].first_items(3) == ["and", "a", "half"] {
+    value += 0.5
+    @at += 3
+  }
+
+  value
+}
+
+data Length { amount: F64, unit: Unit?, has_dimension: Bool }
+
+fn Cursor.length(edit self) -> Length? {
+  _ = @skip(hedges)
+  amount = try @number()
+  unit = unit_of(@peek())
+  if unit is not none { @at += 1 }
+  Length { amount, unit, has_dimension: @skip(dimensions) }
+}
+
+fn Length.feet(self, other_unit: Unit?) -> Feet? {
+  Feet.of(try (@amount * (@unit else other_unit else Unit.foot).feet).round().to_int())
+}
+
+// `extent` is none if a length is less than a foot, or longer than any room.
+pub data Measure { extent: Extent?, word_count: Size }
+
+fn both_ways(one: Length, other: Length) -> Extent? {
+  :measured(try one.feet(other.unit), try other.feet(one.unit))
+}
+
+// Reads the measurement that these lowercase words begin with.
+pub fn measure_at(words: [Text]) -> Measure? {
+  var cursor = Cursor { words }
+  first = try cursor.length()
+  first_end = cursor.at
+  if cursor.skip("square") or (cursor.skip("each either") and cursor.skip("way side")) {
+    // "Two square tables" and "100 square feet" don't give a room's side.
+    if unit_of(cursor.peek()) is not none or (first.unit is none and cursor.peek().size > 3) {
+      return none
+    }
+
+    return Measure { extent: both_ways(first, first), word_count: cursor.at }
+  }
+
+  cursor.at = first_end
+  is_joined = cursor.skip("by x") or (first.has_dimension and cursor.skip("and ,"))
+  if is_joined and cursor.length() is some(second) {
+    if cursor.skip("inch inches cm") { return none }
+    return Measure { extent: both_ways(first, second), word_count: cursor.at }
+  }
+
+  if first.unit is none or not first.has_dimension { return none }
+  Measure {
+    extent: first.feet(none).map(feet => Extent.measured_one_way(feet)),
+    word_count: first_end,
+  }
+}
