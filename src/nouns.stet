@@ -10,7 +10,7 @@ pub type Article = definite | indefinite | absent
 
 pub data Noun {
   article: Article,
-  is_mine: Bool = false,  // Whether it began with "my".
+  is_mine: Bool = false,  // Whether it began with "my" or "our".
   count: Int = 1,  // A small count that was spelled out, as in "two bedrooms".
   words: List<Text>,  // In lowercase, after the article. The last is the head.
   written: Text,  // The same words as they were written, with any tail such as "of buttons".
@@ -98,5 +98,5 @@ pub fn Words.noun_at(self, start: Size) -> (Noun, Size)? {
   }
 
   written = @written[at..tail_end].join(" ").replace(" ,", ",")
-  (Noun { article, is_mine: @at(start) == "my", count, words, written }, tail_end)
+  (Noun { article, is_mine: is_among(@at(start), "my our"), count, words, written }, tail_end)
 }
