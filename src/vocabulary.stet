@@ -17,7 +17,7 @@ const other_verbs = "went goes ran runs rose climbed came comes took made gave g
 pub const negations =
   "no not never nor neither without wasn't weren't isn't didn't hadn't doesn't couldn't don't"
 
-pub const definite_articles = "the this that these those our its his her their my"
+pub const definite_articles = "the this these those our its his her their my"
 pub const indefinite_articles = "a an another some one several many few"
 
 // These count things without being things, as in "a row of coats".

@@ -1,0 +1,187 @@
+// Cuts a sentence into clauses, and each clause into phrases.
+import ./english { is_among, singular }
+import ./extents { Extent }
+import ./grid { Direction }
+import ./measures { measure_at }
+import ./nouns { Noun, Words }
+import ./room_kinds
+import ./vocabulary { ends_noun_phrase, is_adjective, is_verb, size_word }
+
+pub type Phrase =
+  | noun(Noun)
+  | door
+  | stairs
+  | stairhead          // "at the top of the stairs"
+  | way(Direction)     // "north", "on the left"
+  | place(Direction?)  // "north of", "next to"
+  | wall(Direction)    // "the north wall"
+  | storey(Int)
+  | extent(Extent)
+  | impossible_size
+  | word(Text)
+
+pub fn Phrase.is_word(self, list: Str) -> Bool { self is :word(word) and is_among(word, list) }
+
+// The first row that matches is used.
+table Idiom    | words: Str            | phrase: Phrase {
+  stairhead    | "top of the stairs"   | :stairhead
+  next_to      | "next to"             | :place(none)
+  next_door    | "next door to"        | :place(none)
+  adjacent     | "adjacent to"         | :place(none)
+  in_front     | "in front of"         | :place(none)
+  at_the_end   | "at the end of"       | :place(none)
+  far_end      | "at the far end of"   | :place(none)
+  other_end    | "at the other end of" | :place(none)
+  shared_wall  | "shared a wall with"  | :place(none)
+  backed       | "backed onto"         | :place(none)
+  joined_to    | "joined to"           | :place(none)
+  connected_to | "connected to"        | :place(none)
+  ground_floor | "the ground floor"    | :storey(0)
+  first_floor  | "the first floor"     | :storey(1)
+  second_floor | "the second floor"    | :storey(2)
+}
+
+const nearby =
+  "off beside behind beyond past across between through adjoined adjoining joined connected linked"
+
+// Left and right are as someone sees them who comes in at the front door, facing north.
+fn direction_of(word: Str) -> Direction? {
+  match word.trim_suffix("wards").trim_suffix("ward").trim_suffix("ern").trim_suffix("-hand") {
+    "north" | "back" | "rear" => :north
+    "east" | "right" => :east
+    "south" | "front" => :south
+    "west" | "left" => :west
+    else => none
+  }
+}
+
+// What was read, and the index of the word after it.
+data Match { phrases: List<Phrase>, end: Size }
+
+fn one(take phrase: Phrase, end: Size) -> Match { Match { phrases: [phrase], end } }
+
+fn bearing_at(words: Words, start: Size) -> Match? {
+  has_article = is_among(words.at(start), "the my your its")
+  at = if has_article { start + 1 } else { start }
+  direction = try direction_of(words.at(at))
+  if words.at(at + 1) == "wall" { return one(:wall(direction), at + 2) }
+
+  end = if is_among(words.at(at + 1), "side end") { at + 2 } else { at + 1 }
+  if not ends_noun_phrase(words.at(end)) { return none }  // It's "the north bedroom".
+  if words.at(end) == "of" { return one(:place(direction), end + 1) }
+
+  // These have other meanings, as in "we left" and "right beside".
+  if not has_article and is_among(words.at(at), "left right back front") { return none }
+  one(:way(direction), end)
+}
+
+fn preposition_at(words: Words, at: Size) -> Match? {
+  word = words.at(at)
+  is_before_stairs = is_among(singular(words.at(at + 2)), vocabulary.stair_words)
+  phrase: Phrase = match word {
+    "above" | "over" => :place(:up)
+    "below" | "under" | "beneath" | "underneath" => :place(:down)
+    "down" | "along" if words.at(at + 1) == "the" and not is_before_stairs => :place(none)
+    "up" => :way(:up)
+    "down" => :way(:down)
+    "upstairs" if ends_noun_phrase(words.at(at + 1)) => :storey(1)
+    "downstairs" if ends_noun_phrase(words.at(at + 1)) => :storey(0)
+    _ if is_among(word, nearby) => :place(none)
+    else => return none
+  }
+
+  one(phrase, at + 1)
+}
+
+fn phrases_of_noun(noun: Noun) -> List<Phrase> {
+  if noun.article is :absent and noun.words.all(is_adjective) {
+    return noun.words.filter_map(
+      word => size_word(word).map(size => Phrase.extent(:described(size)))
+    )
+  }
+
+  // "The kitchen table" and "the kitchen door" speak of the kitchen too.
+  var phrases = List<Phrase>()
+  if noun.article is :definite
+      and room_kinds.kind_of(noun.modifiers().join(" ")) is not none
+      and room_kinds.kind_of(noun.head()) is none {
+    phrases.append([:word("in"), :noun(Noun { ..noun, words: noun.modifiers() })])
+  }
+
+  if is_among(noun.head(), vocabulary.door_words) {
+    phrases.push(:door)
+    if is_among(noun.modifiers().join(""), "north east south west")
+        and direction_of(noun.words[0]) is some(side) {
+      phrases.push(:way(side))
+    }
+  } else {
+    phrases.push(if is_among(noun.head(), vocabulary.stair_words) { :stairs } else { :noun(noun) })
+  }
+
+  phrases
+}
+
+fn match_at(words: Words, at: Size) -> Match {
+  for idiom in Idiom.all {
+    wanted = idiom.words.words().list()
+    start = if idiom is :stairhead and words.at(at) == "the" { at + 1 } else { at }
+    if List.filled_by(wanted.size, i => words.at(start + i) == wanted[i]).all(is_same => is_same) {
+      return one(idiom.phrase, start + wanted.size)
+    }
+  }
+
+  // The article in "a 12 by 10 kitchen" is skipped, since a measurement can begin with one.
+  if measure_at(words.lower[at..]) is some(measure) {
+    return one(
+      if measure.extent is some(extent) { :extent(extent) } else { :impossible_size },
+      at + measure.word_count,
+    )
+  }
+
+  if (bearing_at(words, at) else preposition_at(words, at)) is some(found) { return found }
+  if words.noun_at(at) is some((noun, end)) { return Match { phrases: phrases_of_noun(noun), end } }
+  one(:word(words.at(at)), at + 1)
+}
+
+fn has_verb(phrases: [Phrase]) -> Bool {
+  phrases.any(phrase => phrase is :word(word) and (is_verb(word) or word.ends_with("n't")))
+}
+
+// Whether the phrases after an "and" or a comma stand alone, and aren't just more of a list.
+fn stands_alone(before: [Phrase], after: [Phrase]) -> Bool {
+  part = after[..after.find_where(phrase => phrase.is_word(", and")) else after.size]
+  if part is [:word(first), ..] and first.ends_with("ing") { return false }
+  places_a_noun =
+    part.filter(phrase => not phrase.is_word("to on at")) is [:noun(_), :place(_) | :way(_), ..]
+  has_verb(before) and (has_verb(part) or places_a_noun)
+}
+
+pub data Clause {
+  phrases: List<Phrase>,
+  is_relative: Bool,  // It began with a word such as "which", so it's about the noun before that.
+}
+
+pub fn clauses(sentence: Str) -> List<Clause> {
+  words = Words.of(sentence)
+  var phrases = List<Phrase>(), at = 0
+  while at < words.lower.size {
+    found = match_at(words, at)
+    phrases.extend(found.phrases)
+    at = found.end
+  }
+
+  var done = List<Clause>(), clause = Clause { phrases: [], is_relative: false }
+  for index, phrase in phrases {
+    is_relative = phrase.is_word(vocabulary.relatives)
+    if is_relative
+        or phrase.is_word(vocabulary.conjunctions)
+        or (phrase.is_word(", and") and stands_alone(clause.phrases, phrases[index + 1..])) {
+      done.push(replace(edit clause, Clause { phrases: [], is_relative }))
+    } else {
+      clause.phrases.push(phrase)
+    }
+  }
+
+  done.push(clause)
+  done.filter(each => not each.phrases.is_empty())
+}
