@@ -1,0 +1,131 @@
+// Finds the rooms that a clause mentions, and the part that each one plays in it.
+import ./english
+import ./facts { Link }
+import ./grid { Direction }
+import ./naming { is_vague, known_room, room_name }
+import ./nouns { Noun }
+import ./phrases { Phrase }
+import ./room_kinds
+import ./things
+import ./vocabulary
+
+// What a reader has in mind from the sentences before.
+pub data Focus {
+  topic: Text? = none,        // The room that "it" and "there" mean.
+  standpoint: Text? = none,   // The room that "to the north" is reckoned from.
+  is_on_thing: Bool = false,  // Whether "it" would now mean a thing, and not the topic.
+  last_link: Link? = none,    // The rooms that "between them" means.
+}
+
+pub fn Focus.on(room: Text?) -> Focus { Focus { topic: room, standpoint: room } }
+
+pub type Role =
+  | plain               // "The kitchen was…"
+  | container           // "in the kitchen"
+  | anchor(Direction?)  // "north of the kitchen", "off the kitchen"
+  | target              // "a door led to the kitchen"
+  | bystander           // "I ran to the kitchen"
+
+// `at` is the position of its phrase in the clause.
+pub data Mention { at: Size, room: Text, role: Role }
+
+// Whether the clause speaks of a way from one room to another.
+pub fn has_passage(phrases: [Phrase]) -> Bool {
+  phrases.any(phrase => phrase is :door | :stairs or phrase.is_word(vocabulary.leading_verbs))
+}
+
+// The position of the phrase that introduces this one, as "to" does in "to a 12 by 10 den".
+pub fn cue_before(phrases: [Phrase], at: Size) -> Size? {
+  phrases[..at].find_last_where(
+    phrase => phrase is not :extent(_) | :impossible_size and not phrase.is_word("a an the")
+  )
+}
+
+fn role_at(phrases: [Phrase], at: Size, previous: Mention?) -> Role {
+  cue_at = cue_before(phrases, at) else return :plain
+  if phrases[cue_at] is :place(direction) { return :anchor(direction) }
+  :word(cue) = phrases[cue_at] else return :plain
+
+  // A room in a list plays the same part as the one before it.
+  if previous is some(mention) and mention.at == cue_at - 1 {
+    if cue == "and" or (cue == "," and mention.role is :target) { return mention.role }
+  }
+
+  match cue {
+    "in" | "inside" | "of" => :container
+    "from" if has_passage(phrases) => :anchor(none)
+    "to" | "into" | "onto" if has_passage(phrases) => :target
+    "from" | "to" | "into" | "onto" | "opposite" | "like" | "than" | "for" | "as" | "outside"
+      | "toward" | "towards" => :bystander
+    else => :plain
+  }
+}
+
+// A word such as "orangery" is taken for a room if it's placed as only a room would be.
+fn is_placed_like_a_room(phrases: [Phrase], at: Size, role: Role) -> Bool {
+  is_first_noun = not phrases[..at].any(phrase => phrase is :noun(_) or phrase.is_word("it"))
+  is_last_noun = not phrases[at + 1..].any(phrase => phrase is :noun(_))
+  has_bearing = phrases.any(phrase => phrase is :place(some(side)) | :way(side) and side.is_level)
+  match role {
+    :target => true
+    :anchor(side) => side is some(stated) and stated.is_level
+    :plain => {
+      has_bearing
+        and (is_first_noun or is_last_noun)
+        and not phrases.any(phrase => phrase.is_word("had with stood hung sat faced looked"))
+    }
+    :container | :bystander => false
+  }
+}
+
+fn is_room(phrases: [Phrase], at: Size, role: Role, noun: Noun, known: [Text]) -> Bool {
+  head = noun.head()
+  if noun.count == 1 and head != noun.last_word() { return false }  // As in "the bedrooms".
+  if room_kinds.kind_of(head) is not none { return true }
+  if things.kind_of(head) is not none or vocabulary.is_scenery(head) or is_house(noun) {
+    return false
+  }
+
+  known_room(noun, known, none) is not none
+    or (noun.article is not :absent and is_placed_like_a_room(phrases, at, role))
+}
+
+pub fn is_house(noun: Noun) -> Bool { english.is_among(noun.last_word(), vocabulary.house_words) }
+
+// In "the hall was a narrow passage", the passage is the hall.
+fn is_restating(phrases: [Phrase], at: Size, noun: Noun, previous: Mention) -> Bool {
+  between = phrases[previous.at + 1..at]
+  noun.article is :indefinite
+    and previous.role is :plain
+    and (between.any(phrase => phrase.is_word(vocabulary.copulas)) or noun.head() == "room")
+    and between.all(
+      phrase => phrase is :extent(_) or phrase.is_word("{vocabulary.copulas} , a really just only")
+    )
+}
+
+// Adds any new rooms to `known`.
+pub fn find_mentions(phrases: [Phrase], edit known: List<Text>, focus: Focus) -> List<Mention> {
+  is_about_rooms = not focus.is_on_thing or phrases.any(phrase => phrase is :door | :way(_))
+  var found = List<Mention>()
+  for at, phrase in phrases {
+    previous = copy found.last()
+    role = role_at(phrases, at, previous)
+    is_pronoun = phrase.is_word("here") or (phrase.is_word("it this") and is_about_rooms)
+    if focus.topic is some(room) and (is_pronoun or (phrase is :noun(noun) and is_vague(noun))) {
+      found.push(Mention { at, room, role })
+    } else if phrase is :noun(noun) and is_room(phrases, at, role, noun, known) {
+      if previous is some(subject) and is_restating(phrases, at, noun, subject) {
+        found.push(Mention { at, room: subject.room, role: :bystander })
+        continue
+      }
+
+      for _ in 0..noun.count {
+        room = room_name(noun, known, focus.topic)
+        known.push_unique(room)
+        found.push(Mention { at, room, role })
+      }
+    }
+  }
+
+  found
+}
