@@ -1,0 +1,172 @@
+// Reads a sentence, and returns the facts that it gives about the house.
+import ./extents { Extent }
+import ./facts { Fact, Link, links, room_names }
+import ./linking { find_links }
+import ./mentions { Focus, Mention, find_mentions }
+import ./nouns { Noun }
+import ./phrases { Clause, Phrase, clauses }
+import ./room_kinds { kind_of }
+import ./vocabulary { size_word }
+
+pub data Reading {
+  facts: List<Fact> = [],
+  focus: Focus,  // For the next sentence.
+  has_impossible_size: Bool = false,
+}
+
+type Reader {
+  earlier: [Fact],  // From the sentences before this one.
+  rooms: List<Text>,
+  reading: Reading,
+  subject: Text? = none,         // The room that the last clause began with.
+  last_noun_room: Text? = none,  // The room that the last clause ended with.
+}
+
+fn mention_at(mentions: [Mention], at: Int) -> read Mention? {
+  mentions.first_where(mention => mention.at == at)
+}
+
+// The position of the noun or pronoun that the clause is about.
+fn subject_of(phrases: [Phrase]) -> Size? {
+  for at, phrase in phrases {
+    is_candidate =
+      phrase is :noun(_) | :door | :stairs or phrase.is_word("it this {vocabulary.people}")
+    is_object = phrases.get(at - 1) is some(cue)
+      and (cue is :place(_) or cue.is_word("in on at of from to by against"))
+    if is_candidate and not is_object { return at }
+  }
+
+  none
+}
+
+// The room that a size belongs to, or none if it's the size of something else.
+fn sized_room(phrases: [Phrase], at: Size, mentions: [Mention], focus: Focus) -> Text? {
+  if phrases.get(at + 1) is some(:noun(_)) { return mention_at(mentions, at + 1)?.room }
+  if phrases.get(at - 1) is some(:noun(_)) { return mention_at(mentions, at - 1)?.room }
+  subject = subject_of(phrases) else return if focus.is_on_thing { none } else { focus.topic }
+  nearest = mentions.last_where(mention => mention.at < at and mention.role is :plain | :target)
+  is_predicate = nearest is some(mention)
+    and phrases[mention.at..at].any(phrase => phrase.is_word(vocabulary.copulas))
+  if nearest is none or is_predicate { mention_at(mentions, subject)?.room } else { nearest?.room }
+}
+
+fn Reader.add(edit self, take fact: Fact) { @reading.facts.push_unique(fact) }
+
+fn Reader.read_sizes(edit self, phrases: [Phrase], mentions: [Mention]) {
+  for mention in mentions {
+    :noun(noun) = phrases[mention.at] else continue
+    for size in noun.modifiers().filter_map(size_word) {
+      @add(:sized(mention.room, :described(size)))
+    }
+  }
+
+  for at, phrase in phrases {
+    if phrase is not :extent(_) | :impossible_size { continue }
+    room = sized_room(phrases, at, mentions, @reading.focus) else continue
+    if phrase is :extent(extent) {
+      @add(:sized(room, extent))
+    } else {
+      @reading.has_impossible_size = true
+    }
+  }
+}
+
+fn Reader.read_storey(edit self, phrases: [Phrase], mentions: [Mention], found: [Link]) {
+  some(:storey(floor)) = phrases.first_where(phrase => phrase is :storey(_)) else return
+  if found.any(link => link.direction is some(:up | :down)) { return }
+  for mention in mentions {
+    if mention.role is not :plain or kind_of(mention.room) == :loft { continue }
+    @add(:on_floor(mention.room, if kind_of(mention.room) == :cellar { -1 } else { floor }))
+  }
+}
+
+// Reads "…no door between the hall and the den", "…no door to the den" or "…no door between them".
+fn Reader.read_denial(edit self, denied: [Phrase]) {
+  if not denied.has(:door) { return }
+  focus = @reading.focus
+  rooms = find_mentions(denied, edit @rooms, focus).map(mention => mention.room)
+  match rooms {
+    [a, b, ..] => @add(:no_door(a, b))
+    [a] if focus.topic is some(b) and a != b => @add(:no_door(b, a))
+    else => if focus.last_link is some(link)
+        and denied.any(phrase => phrase is :place(_) or phrase.is_word("to")) {
+      @add(:no_door(link.from, link.to))
+    }
+  }
+}
+
+// "The top of the stairs" is a room, if some stairs are known, and else it's the way to one.
+fn Reader.with_stairhead(self, phrases: [Phrase], edit focus: Focus) -> List<Phrase> {
+  at = phrases.find(:stairhead) else return copy phrases
+  stairs = links(@earlier).first_where(link => link.direction == :up and link.has_door)
+  var meaning: List<Phrase> = [:way(:up), :stairs]
+  if stairs is some(link)
+      and not phrases.any(phrase => phrase is :noun(noun) and link.to.ends_with(noun.head())) {
+    focus = Focus.on(link.to)
+    meaning = [:place(none), :word("here")]
+  }
+
+  phrases[..at] + meaning + phrases[at + 1..]
+}
+
+fn Reader.move_focus(edit self, phrases: [Phrase], mentions: [Mention], found: [Link]) {
+  edit focus = @reading.focus
+  subject = subject_of(phrases)
+  @subject = if subject is some(at) { mention_at(mentions, at)?.room } else { @subject }
+  last_noun = phrases.find_last_where(phrase => phrase is :noun(_))
+  @last_noun_room = if last_noun is some(at) { mention_at(mentions, at)?.room } else { none }
+
+  if found.last() is some(link) {
+    is_placed = mentions.any(mention => mention.role is :anchor(_)) and not link.has_door
+    focus = Focus {
+      topic: link.to,
+      standpoint: if is_placed { link.to } else { link.from },
+      last_link: link,
+    }
+
+    return
+  }
+
+  if mentions.first_where(mention => mention.role is not :bystander) is some(mention) {
+    focus = Focus { ..Focus.on(mention.room), last_link: focus.last_link }
+  }
+
+  if subject is some(at) and phrases[at] is :noun(_) { focus.is_on_thing = @subject is none }
+}
+
+fn Reader.read_clause(edit self, clause: Clause) {
+  edit focus = @reading.focus
+  if clause.is_relative {
+    focus.is_on_thing = @last_noun_room is none
+    focus.topic = @last_noun_room else focus.topic
+    focus.standpoint = @last_noun_room else focus.standpoint
+  } else if clause.phrases[0] is :word(first)
+      and vocabulary.is_verb(first)
+      and @subject is not none {
+    focus = Focus { ..Focus.on(@subject), last_link: focus.last_link }
+  }
+
+  var next_focus = copy focus
+  all_phrases = @with_stairhead(clause.phrases, edit next_focus)
+  @reading.focus = next_focus
+
+  // Nothing after a "no" or a "not" is taken to be there.
+  denial =
+    all_phrases.find_where(phrase => phrase.is_word(vocabulary.negations)) else all_phrases.size
+  phrases = all_phrases[..denial]
+  mentions = find_mentions(phrases, edit @rooms, @reading.focus)
+  found = find_links(phrases, mentions, @reading.focus)
+
+  for mention in mentions { @add(:room(mention.room)) }
+  for link in found { @add(:joined(link)) }
+  @read_sizes(phrases, mentions)
+  @read_storey(phrases, mentions, found)
+  @move_focus(phrases, mentions, found)
+  @read_denial(all_phrases[denial..])
+}
+
+pub fn read_sentence(sentence: Str, earlier: [Fact], focus: Focus) -> Reading {
+  var reader = Reader { earlier, rooms: room_names(earlier), reading: Reading { focus } }
+  for clause in clauses(sentence) { reader.read_clause(clause) }
+  reader.reading
+}

@@ -1,0 +1,118 @@
+import ./english
+
+fn short(name: Str) -> Str { name.trim_prefix("the ") }
+
+fn shown(fact: Fact) -> Text? {
+  match fact {
+    :room(_) => none
+    :sized(room, :described(word)) => "{short(room)} {word.name}"
+    :sized(room, extent) => "{short(room)} {extent}"
+    :on_floor(room, floor) => "{short(room)} on {floor}"
+    :joined(link) => "{short(link.from)} {if link.has_door { "door" } else { "wall" }} {link.direction?.name else "any"} {short(link.to)}"
+    :no_door(a, b) => "{short(a)} no door {short(b)}"
+  }
+}
+
+// Reads the text as if it followed "There was a hall."
+fn facts_in(text: Str) -> Text {
+  var found: List<Fact> = [:room("the hall")], focus = Focus.on("the hall")
+  for sentence in english.sentences(text) {
+    reading = read_sentence(sentence, found, focus)
+    found.extend(reading.facts)
+    focus = reading.focus
+  }
+
+  found.filter_map(shown).join("; ")
+}
+
+test "ways to say where a room was" {
+  (text, expected) = each(
+    ("The kitchen was north of the hall.", "hall wall north kitchen"),
+    ("North of the hall was the kitchen.", "hall wall north kitchen"),
+    (
+      "To the north was the kitchen. On the left was a den.",
+      "hall wall north kitchen; hall wall west den",
+    ),
+    (
+      "The den was to the north and the study to the east.",
+      "hall wall north den; hall wall east study",
+    ),
+    ("Off the hall were a den and a study.", "hall wall any den; hall wall any study"),
+    (
+      "The den was north of the hall and west of the study.",
+      "hall wall north den; study wall west den",
+    ),
+    ("The den was between the hall and the study.", "hall wall any den; study wall any den"),
+    ("The den was cold and lay east of the hall.", "hall wall east den"),
+    (
+      "The den was east of the hall. Beyond it was a porch.",
+      "hall wall east den; den wall any porch",
+    ),
+    ("My room was above the den. The study was upstairs.", "den wall up your room; study on 1"),
+    (
+      "The den was east of the hall, but there was no door between them.",
+      "hall wall east den; hall no door den",
+    ),
+  )
+  expect facts_in(text) == expected
+}
+
+test "ways to say that there was a door, or stairs" {
+  (text, expected) = each(
+    ("A door led to the den.", "hall door any den"),
+    ("A door led north from the den to the study.", "den door north study"),
+    ("From the den a door opened east into the study.", "den door east study"),
+    ("A door in the west wall of the den led to the study.", "den door west study"),
+    (
+      "The den led north to a study and east to a porch.",
+      "den door north study; den door east porch",
+    ),
+    ("There was a door between the den and the study.", "den door any study"),
+    ("The kitchen door led to a pantry.", "kitchen door any pantry"),
+    ("It led to a den, which opened into a study.", "hall door any den; den door any study"),
+    (
+      "The den was east of the hall, with a door to the porch.",
+      "hall door east den; den door any porch",
+    ),
+    ("Stairs on the left led to a landing.", "hall door up landing"),
+    ("Steps went down from the den to the cellar.", "den door down cellar"),
+    ("At the top of the stairs was a landing.", "hall door up landing"),
+    (
+      "Stairs led to a landing. My room was at the top of the stairs.",
+      "hall door up landing; landing wall any your room",
+    ),
+  )
+  expect facts_in(text) == expected
+}
+
+test "ways to give a size" {
+  (text, expected) = each(
+    ("It was long and narrow.", "hall long; hall narrow"),
+    ("The den was a tiny room.", "den tiny"),
+    ("The den, with its old stove, was about 12 by 10.", "den measured(12, 10)"),
+    ("A door led to a 12 by 10 den.", "hall door any den; den measured(12, 10)"),
+    ("East of the hall was a den, ten feet square.", "hall wall east den; den measured(10, 10)"),
+    ("The hall led to a den that was huge.", "hall door any den; den huge"),
+  )
+  expect facts_in(text) == expected
+}
+
+test "prose that only seems to lay out rooms" {
+  text = each(
+    "I ran from the den to the kitchen.",
+    "The den faced north.",
+    "The den was not north of the hall.",
+    "The summers were long.",
+    "The hall was warm when I was small.",
+    "The table in the den was six by four.",
+    "There was a piano. It was huge.",
+    "The den had a piano that was huge.",
+    "I grew up in the den.",
+    "A clock stood at the back of the den.",
+    "The den was a long way from the study.",
+    "We never had a door.",
+  )
+  expect facts_in(text) == ""
+}
+
+expect read_sentence("The hall was 0 by 20,000 feet.", [], Focus {}).has_impossible_size
