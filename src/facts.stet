@@ -1,6 +1,7 @@
 // What a sentence says about the house. A room is known by its name, such as "the kitchen".
 import ./extents { Extent }
 import ./grid { Direction }
+import ./things { Thing }
 
 // Two rooms that touch.
 pub data Link {
@@ -14,18 +15,22 @@ pub fn Link.is_between(self, a: Str, b: Str) -> Bool {
   (@from == a and @to == b) or (@from == b and @to == a)
 }
 
+pub data Furnishing { room: Text, thing: Thing }
+
 pub type Fact =
   | room(Text)
   | sized(Text, Extent)
   | on_floor(Text, Int)
   | joined(Link)
   | no_door(Text, Text)
+  | holds(Furnishing)
 
 pub fn Fact.rooms(self) -> List<Text> {
   match self {
     :room(name) | :sized(name, _) | :on_floor(name, _) => [name]
     :joined(link) => [link.from, link.to]
     :no_door(a, b) => [a, b]
+    :holds(furnishing) => [furnishing.room]
   }
 }
 
@@ -40,4 +45,16 @@ pub fn links(facts: [Fact]) -> List<Link> {
 
 pub fn is_walled_off(facts: [Fact], link: Link) -> Bool {
   facts.any(fact => fact is :no_door(a, b) and link.is_between(a, b))
+}
+
+// Each thing once, in the order that they were remembered, against the last wall that it was given.
+pub fn furnishings(facts: [Fact]) -> List<Furnishing> {
+  var found = Map<(Text, Text), Furnishing>()
+  for fact in facts {
+    :holds(each) = fact else continue
+    edit known = found.get_or_insert((each.room, each.thing.name), each)
+    known.thing.wall = each.thing.wall else known.thing.wall
+  }
+
+  found.values()
 }

@@ -103,7 +103,7 @@ fn need_of(fact: Fact, walls: Map<Text, Walls>) -> Need? {
       sides: List<Direction> = if link.direction is some(side) { [side] } else { compass }
       Need { ways: sides.map(side => touching(walls[link.from], side, walls[link.to])) }
     }
-    :room(_) | :on_floor(_, _) | :no_door(_, _) => none
+    :room(_) | :on_floor(_, _) | :no_door(_, _) | :holds(_) => none
   }
 }
 

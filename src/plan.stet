@@ -41,6 +41,7 @@ pub fn Plan.agrees_with(self, fact: Fact) -> Bool {
         and are_linked(from, link.direction, to)
     }
     :no_door(a, b) => @rooms.has(a) and @rooms.has(b)
+    :holds(furnishing) => @rooms.has(furnishing.room)
   }
 }
 

@@ -1,6 +1,7 @@
 // Reads a sentence, and returns the facts that it gives about the house.
 import ./extents { Extent }
-import ./facts { Fact, Link, links, room_names }
+import ./facts { Fact, Link, furnishings, links, room_names }
+import ./furnishing { find_furnishings }
 import ./linking { find_links }
 import ./mentions { Focus, Mention, find_mentions }
 import ./nouns { Noun }
@@ -161,6 +162,11 @@ fn Reader.read_clause(edit self, clause: Clause) {
   for link in found { @add(:joined(link)) }
   @read_sizes(phrases, mentions)
   @read_storey(phrases, mentions, found)
+  known = furnishings(@earlier + @reading.facts)
+  for each in find_furnishings(phrases, mentions, known, @reading.focus.topic) {
+    @add(:holds(each))
+  }
+
   @move_focus(phrases, mentions, found)
   @read_denial(all_phrases[denial..])
 }

@@ -4,7 +4,7 @@ fn short(name: Str) -> Str { name.trim_prefix("the ") }
 
 fn shown(fact: Fact) -> Text? {
   match fact {
-    :room(_) => none
+    :room(_) | :holds(_) => none
     :sized(room, :described(word)) => "{short(room)} {word.name}"
     :sized(room, extent) => "{short(room)} {extent}"
     :on_floor(room, floor) => "{short(room)} on {floor}"
@@ -14,7 +14,7 @@ fn shown(fact: Fact) -> Text? {
 }
 
 // Reads the text as if it followed "There was a hall."
-fn facts_in(text: Str) -> Text {
+fn read_all(text: Str) -> List<Fact> {
   var found: List<Fact> = [:room("the hall")], focus = Focus.on("the hall")
   for sentence in english.sentences(text) {
     reading = read_sentence(sentence, found, focus)
@@ -22,7 +22,18 @@ fn facts_in(text: Str) -> Text {
     focus = reading.focus
   }
 
-  found.filter_map(shown).join("; ")
+  found
+}
+
+fn facts_in(text: Str) -> Text { read_all(text).filter_map(shown).join("; ") }
+
+fn things_in(text: Str) -> Text {
+  furnishings(read_all(text))
+    .map(each => {
+      wall = if each.thing.wall is some(side) { " ({side.name})" } else { "" }
+      "{short(each.room)}: {short(each.thing.name)}{wall}"
+    })
+    .join("; ")
 }
 
 test "ways to say where a room was" {
@@ -116,3 +127,29 @@ test "prose that only seems to lay out rooms" {
 }
 
 expect read_sentence("The hall was 0 by 20,000 feet.", [], Focus {}).has_impossible_size
+
+test "ways to say what was in a room" {
+  (text, expected) = each(
+    (
+      "It had a clock, two chairs and a stuffed heron.",
+      "hall: clock; hall: chairs; hall: stuffed heron",
+    ),
+    ("In the den there was a jar of buttons.", "den: jar of buttons"),
+    ("A trombone was in the den.", "den: trombone"),
+    ("The den was full of geraniums.", "den: geraniums"),
+    ("The kitchen table was scrubbed white.", "kitchen: kitchen table"),
+    ("A door led to the den, with its piano.", "den: piano"),
+    ("The hall led to the den and had a clock.", "hall: clock"),
+    ("A wardrobe stood against the east wall.", "hall: wardrobe (east)"),
+    (
+      "It had an oak chest. The den was cold. The chest stood by the north wall.",
+      "hall: oak chest (north)",
+    ),
+    ("It had a clock. The clock in the den was slow.", "hall: clock; den: clock"),
+    (
+      "The den had no piano. It smelled like a stove. My mother sat in the corner with the baby.",
+      "",
+    ),
+  )
+  expect things_in(text) == expected
+}
