@@ -100,6 +100,11 @@ fn anchored_links(
     }
   }
 
+  // In "…east of the hall, with a door to the porch", the door is only the porch's.
+  if not targets.is_empty() {
+    for edit link in links { link.has_door = false }
+  }
+
   links + targets.map(target => link_to(phrases, placed[0].room, target, none))
 }
 

@@ -83,7 +83,7 @@ test "ways to say that there was a door, or stairs" {
     ("It led to a den, which opened into a study.", "hall door any den; den door any study"),
     (
       "The den was east of the hall, with a door to the porch.",
-      "hall door east den; den door any porch",
+      "hall wall east den; den door any porch",
     ),
     ("Stairs on the left led to a landing.", "hall door up landing"),
     ("Steps went down from the den to the cellar.", "den door down cellar"),
