@@ -1,0 +1,152 @@
+// The conversation: takes each line that the writer types, and returns the lines to print.
+import ./commands { command_in }
+import ./english { capitalized, listed }
+import ./extents
+import ./facts { links }
+import ./house { House, Sentence }
+import ./mentions { Focus }
+import ./reading { read_sentence }
+import ./summary { summary }
+
+pub const greeting = """
+  Behind the Wardrobe
+  Think of a house that you remember, and tell me about it in plain sentences.
+  You might begin: The hall was long and narrow, with a grandfather clock.
+  Type "help" at any time.
+  """
+
+const help = """
+  Describe the house in plain sentences, such as:
+    The kitchen was north of the hall, about twelve by ten feet.
+    It had an iron stove and a jar of buttons.
+    A door led east to the pantry. Stairs led up from the hall to the landing.
+  Your sentences are numbered, and never changed:
+    recall              read them all back
+    doubt 3, trust 3    set one aside, or take it up again
+    quit
+  """
+
+// A sentence that wouldn't fit, and those that were in its way.
+data Question { sentence: Size, rivals: List<Int> }
+
+pub type Session {
+  house: House = House.new(),
+  focus: Focus = Focus {},
+  questions: List<Question> = [],
+  output: List<Text> = [],
+  pub readonly is_over: Bool = false,
+}
+
+pub fn Session.new() -> Session { Session {} }
+
+fn Session.say(edit self, line: Str) { @output.push(line) }
+
+// The writer counts sentences from 1.
+fn Session.quoted(self, index: Int) -> Text { "[{index + 1}] {@house.sentences[index].text}" }
+
+fn Session.ask_about(edit self, index: Size) {
+  rivals = @house.rivals(index)
+  if rivals.is_empty() {
+    @say(
+      "[{index + 1}] I can't make that fit even by itself, so it's set aside. How else could you put it?"
+    )
+    return
+  }
+
+  @say("[{index + 1}] I can't make all of these fit together:")
+  all = (rivals + [index]).sorted()
+  for each in all { @say("  {@quoted(each)}") }
+  numbers = listed(all.map(each => "{each + 1}"), "or")
+  @say("Which are you least sure of: {numbers}? Until you say, {index + 1} is set aside.")
+  @questions.push(Question { sentence: index, rivals })
+}
+
+// Asks where any new room was, if nothing says.
+fn Session.ask_where(edit self, new_rooms: [Text]) {
+  tied = links(@house.facts())
+  first = @house.plan.rooms.keys().first() else return
+  for room in new_rooms {
+    if room != first and not tied.any(link => link.from == room or link.to == room) {
+      @say("Where was {room}? Tell me which room it was next to, or how you got there.")
+    }
+  }
+}
+
+fn Session.take_up(edit self, index: Size) {
+  @questions.retain(question => question.sentence != index)
+  if not @house.trust(index) { return @ask_about(index) }
+  @say("[{index + 1}] {summary(@house.sentences[index].facts)}")
+}
+
+fn Session.describe(edit self, text: Str) {
+  reading = read_sentence(text, @house.facts(), @focus)
+  @focus = reading.focus
+
+  // A sentence that names no room belongs to the one that's being talked about.
+  var facts = reading.facts
+  if facts.is_empty() and @focus.topic is some(room) { facts.push(:room(room)) }
+
+  @take_up(@house.write(Sentence { text, facts }))
+  if reading.has_impossible_size {
+    @say(
+      "I can only picture a wall from 1 to {extents.max_feet.with_commas()} feet long. How big was it?"
+    )
+  }
+}
+
+fn Session.describe_line(edit self, line: Str) {
+  known = Set.of(@house.plan.rooms.keys())
+  for text in english.sentences(line) { @describe(text) }
+  @ask_where(@house.plan.rooms.keys().filter(room => not known.has(room)))
+}
+
+fn Session.set_aside(edit self, index: Size) {
+  @house.doubt(index)
+  @say("Set aside, but kept: {@quoted(index)}")
+  if [@focus.topic, @focus.standpoint].any(
+    name => name is some(room) and not @house.plan.rooms.has(room)
+  ) {
+    @focus = Focus.on(copy @house.plan.rooms.keys().last())
+  }
+
+  @questions.retain(question => question.sentence != index)
+  for question in @questions.filter(question => question.rivals.has(index)) {
+    @take_up(question.sentence)
+  }
+}
+
+// Returns the index of the sentence with this number, or else says that there's none.
+fn Session.numbered(edit self, number: Int) -> Size? {
+  if 1 <= number <= @house.sentences.size { return number - 1 }
+  @say("There's no sentence {number}. Type \"recall\" to see them all.")
+  none
+}
+
+fn Session.answer(edit self, index: Size) {
+  if @questions.any(question => question.sentence == index or question.rivals.has(index)) {
+    return @set_aside(index)
+  }
+
+  @say("I haven't asked about that one. To set it aside, type \"doubt {index + 1}\".")
+}
+
+fn Session.recall(edit self) {
+  if @house.sentences.is_empty() { @say("You haven't told me anything yet.") }
+  for index in 0..@house.sentences.size {
+    @say("{@quoted(index)}{if @house.trusted.has(index) { "" } else { "  (set aside)" }}")
+  }
+}
+
+pub fn Session.respond(edit self, line: Str) -> List<Text> {
+  match command_in(line) {
+    none => @describe_line(line)
+    some(:help) => for each in help.lines() { @say(each) }
+    some(:quit) => @is_over = true
+    some(:recall) => @recall()
+    some(:doubt(number)) => if @numbered(number) is some(index) { @set_aside(index) }
+    some(:trust(number)) => if @numbered(number) is some(index) { @take_up(index) }
+    some(:answer(number)) => if @numbered(number) is some(index) { @answer(index) }
+  }
+
+  replace(edit @output, [])
+}

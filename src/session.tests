@@ -1,0 +1,53 @@
+fn Session.reply(edit self, line: Str) -> Text { @respond(line).join("\n") }
+
+fn session_after(lines: Str) -> Session {
+  var session = Session.new()
+  for line in lines.lines() { _ = session.respond(line) }
+  session
+}
+
+test "says how each sentence was understood, and asks where a new room was" {
+  var session = Session.new()
+  expect session.reply(
+    "We moved there in 1974. The hall was long, with a clock and a rug. I loved it."
+  ) == """
+    [1] Kept.
+    [2] The hall: long, with the clock and the rug.
+    [3] Kept with the hall.
+    """
+  expect session.reply("The den was 4m by 3m.") == """
+    [4] The den: about 13 by 10 feet.
+    Where was the den? Tell me which room it was next to, or how you got there.
+    """
+  expect session.reply("It was 90,000 feet long.").contains("How big was it?")
+}
+
+test "asks about a sentence that won't fit, and goes by the answer" {
+  var session = session_after("The den was north of the hall. It had a piano.")
+  expect session.reply("The hall was north of the den.") == """
+    [3] I can't make all of these fit together:
+      [1] The den was north of the hall.
+      [3] The hall was north of the den.
+    Which are you least sure of: 1 or 3? Until you say, 3 is set aside.
+    """
+  expect session.reply("2").starts_with("I haven't asked about that one.")
+  expect session.reply("1") == """
+    Set aside, but kept: [1] The den was north of the hall.
+    [3] The hall: north of the den.
+    """
+  expect session.reply("trust 1").contains("least sure of: 1 or 3?")
+  expect session.reply("1") == "Set aside, but kept: [1] The den was north of the hall."
+  expect session.reply("recall") == """
+    [1] The den was north of the hall.  (set aside)
+    [2] It had a piano.
+    [3] The hall was north of the den.
+    """
+  expect session.reply(each("doubt 0", "trust 4", "4")).starts_with("There's no sentence")
+}
+
+test "asks again about a sentence that contradicts itself" {
+  var session = Session.new()
+  expect session.reply("The den was north of the hall and south of the hall.")
+    .contains("even by itself")
+  expect session.house.plan.rooms.is_empty()
+}

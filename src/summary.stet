@@ -1,0 +1,52 @@
+// Tells the writer how a sentence was understood, so that a misreading is noticed at once.
+import ./english { capitalized, listed }
+import ./extents { Extent }
+import ./facts { Fact, Link, furnishings, room_names }
+
+fn size_text(extent: Extent) -> Text {
+  match extent {
+    :measured(one_way, other_way) => "about {one_way} by {other_way} feet"
+    :measured_one_way(feet) => "about {feet} feet one way"
+    :described(word) => word.name
+  }
+}
+
+fn link_text(link: Link) -> Text {
+  match link.direction {
+    some(:up) => if link.has_door { "upstairs from {link.from}" } else { "above {link.from}" }
+    some(:down) => if link.has_door { "downstairs from {link.from}" } else { "below {link.from}" }
+    some(side) => "{side.name} of {link.from}"
+    none => "next to {link.from}"
+  }
+}
+
+table floor_text(floor: Int) -> Str {
+  -1   => "below ground"
+  0    => "on the ground floor"
+  1    => "one floor up"
+  else => "at the top of the house"
+}
+
+fn detail(fact: Fact, room: Str) -> Text? {
+  match fact {
+    :sized(name, extent) if name == room => size_text(extent)
+    :on_floor(name, floor) if name == room => floor_text(floor)
+    :joined(link) if link.to == room => link_text(link)
+    :no_door(other, name) if name == room => "no door to {other}"
+    else => none
+  }
+}
+
+pub fn summary(facts: [Fact]) -> Text {
+  rooms = room_names(facts)
+  var parts = List<Text>()
+  for room in rooms {
+    var details = facts.filter_map(fact => detail(fact, room))
+    things = furnishings(facts).filter(each => each.room == room).map(each => each.thing.name)
+    if not things.is_empty() { details.push("with {listed(things)}") }
+    if not details.is_empty() { parts.push("{capitalized(room)}: {details.join(", ")}.") }
+  }
+
+  if not parts.is_empty() { return parts.join(" ") }
+  if rooms.is_empty() { "Kept." } else { "Kept with {listed(rooms)}." }
+}
