@@ -1,19 +1,63 @@
 // Tells a command from a line of description.
-import ./nouns { Words }
+import ./english { is_among }
+import ./grid { Direction }
+import ./nouns { Noun, Words }
+import ./vocabulary { is_verb }
 
-pub type Command = help | quit | recall | doubt(Int) | trust(Int) | answer(Int)
+pub type Move = look | step(Direction) | go_to(Noun) | go_back | examine(Noun) | unclear
+
+pub type Command = help | quit | recall | rooms | doubt(Int) | trust(Int) | answer(Int) | move(Move)
+
+fn direction_of(word: Str) -> Direction? {
+  match word {
+    "n" | "north" => :north
+    "e" | "east" | "right" => :east
+    "s" | "south" => :south
+    "w" | "west" | "left" => :west
+    "u" | "up" | "upstairs" => :up
+    "d" | "down" | "downstairs" => :down
+    else => none
+  }
+}
+
+const going_verbs = "go walk run climb enter visit step"
+const looking_verbs = "look l examine x inspect touch"
+const particles = "to into in at through back"
+
+fn move_in(words: Words) -> Move? {
+  start = if words.at(0) == "i" { 1 } else { 0 }
+  (verb, rest) = (words.at(start), words.lower[min(start + 1, words.lower.size)..])
+  if rest.is_empty() and direction_of(verb) is some(side) { return :step(side) }
+  if rest.is_empty() and is_among(verb, "back out leave") { return :go_back }
+
+  // "Walk-in closets were rare" and "Look, it was a small house" are descriptions.
+  is_going = is_among(verb, going_verbs)
+  if not (is_going or is_among(verb, looking_verbs)) or rest.any(is_verb) { return none }
+  if not is_going and (rest.is_empty() or rest == ["around"]) { return :look }
+  if is_going and (rest == ["back"] or rest == ["out"]) { return :go_back }
+
+  plain = rest.filter(word => not is_among(word, "{particles} the stairs"))
+  if is_going and plain is [word] and direction_of(word) is some(side) { return :step(side) }
+
+  var at = start + 1
+  while is_among(words.at(at), particles) { at += 1 }
+  (noun, _) = words.noun_at(at) else return :unclear
+  if is_going { :go_to(noun) } else { :examine(noun) }
+}
 
 // Returns none for a line of description.
 pub fn command_in(line: Str) -> Command? {
   if line.trim() == "?" { return :help }
-  words = Words.of(line).lower
-  match words.map(word => word[..]) {
+  words = Words.of(line)
+  match words.lower.map(word => word[..]) {
     ["help"] => :help
     ["quit" | "exit" | "q"] => :quit
     ["recall"] => :recall
+    ["rooms"] => :rooms
     ["doubt", number] => :doubt(try number.to_int())
     ["trust", number] => :trust(try number.to_int())
-    [number] => :answer(try number.to_int())
-    else => none
+    [number] if number.to_int() is some(n) => :answer(n)
+    _ if english.sentences(line).size > 1 => none
+    else => :move(try move_in(words))
   }
 }

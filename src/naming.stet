@@ -87,7 +87,7 @@ pub fn room_name(noun: Noun, known: [Text], topic: Text?) -> Text {
   var name = spelled(words + [head]), number = 1
   while known.has(name) {
     number += 1
-    name = spelled([ordinal(number)] + words + [head])
+    name = spelled([ordinal(number)] + copy words + [head])
   }
 
   name

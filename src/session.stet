@@ -1,5 +1,5 @@
 // The conversation: takes each line that the writer types, and returns the lines to print.
-import ./commands { command_in }
+import ./commands { Move, command_in }
 import ./english { capitalized, listed }
 import ./extents
 import ./facts { links }
@@ -7,6 +7,7 @@ import ./house { House, Sentence }
 import ./mentions { Focus }
 import ./reading { read_sentence }
 import ./summary { summary }
+import ./walk { Walker }
 
 pub const greeting = """
   Behind the Wardrobe
@@ -20,6 +21,11 @@ const help = """
     The kitchen was north of the hall, about twelve by ten feet.
     It had an iron stove and a jar of buttons.
     A door led east to the pantry. Stairs led up from the hall to the landing.
+  Walk through it:
+    look, rooms, back
+    north, south, east, west, up, down
+    go to the kitchen
+    examine the stove
   Your sentences are numbered, and never changed:
     recall              read them all back
     doubt 3, trust 3    set one aside, or take it up again
@@ -33,6 +39,7 @@ pub type Session {
   house: House = House.new(),
   focus: Focus = Focus {},
   questions: List<Question> = [],
+  walker: Walker? = none,  // There's one whenever the house has a room.
   output: List<Text> = [],
   pub readonly is_over: Bool = false,
 }
@@ -72,10 +79,17 @@ fn Session.ask_where(edit self, new_rooms: [Text]) {
   }
 }
 
+// Keeps the walker in the house, after it has changed.
+fn Session.settle(edit self) {
+  if @walker is some(walker) and @house.plan.rooms.has(walker.room) { return }
+  @walker = @house.plan.rooms.keys().first().map(room => Walker.new(room))
+}
+
 fn Session.take_up(edit self, index: Size) {
   @questions.retain(question => question.sentence != index)
   if not @house.trust(index) { return @ask_about(index) }
   @say("[{index + 1}] {summary(@house.sentences[index].facts)}")
+  @settle()
 }
 
 fn Session.describe(edit self, text: Str) {
@@ -103,6 +117,7 @@ fn Session.describe_line(edit self, line: Str) {
 fn Session.set_aside(edit self, index: Size) {
   @house.doubt(index)
   @say("Set aside, but kept: {@quoted(index)}")
+  @settle()
   if [@focus.topic, @focus.standpoint].any(
     name => name is some(room) and not @house.plan.rooms.has(room)
   ) {
@@ -137,12 +152,37 @@ fn Session.recall(edit self) {
   }
 }
 
+const no_rooms = "There are no rooms yet. Tell me about one."
+
+fn Session.list_rooms(edit self) {
+  rooms = @house.plan.rooms.keys()
+  @say(if rooms.is_empty() { no_rooms } else { "You remember {listed(rooms)}." })
+}
+
+fn Session.walk(edit self, move: Move) {
+  edit walker = @walker else return @say(no_rooms)
+  lines: List<Text> = match move {
+    :look => walker.look(@house)
+    :step(side) => walker.step(@house, side)
+    :go_to(noun) => walker.go_to(@house, noun)
+    :go_back => walker.go_back(@house)
+    :examine(noun) => walker.examine(@house, noun)
+    :unclear => ["I didn't follow that. Type \"help\" to see how to get about."]
+  }
+
+  // What the writer says next is about the room that they're standing in.
+  @focus = Focus.on(walker.room)
+  @output.append(lines)
+}
+
 pub fn Session.respond(edit self, line: Str) -> List<Text> {
   match command_in(line) {
     none => @describe_line(line)
     some(:help) => for each in help.lines() { @say(each) }
     some(:quit) => @is_over = true
     some(:recall) => @recall()
+    some(:rooms) => @list_rooms()
+    some(:move(move)) => @walk(move)
     some(:doubt(number)) => if @numbered(number) is some(index) { @set_aside(index) }
     some(:trust(number)) => if @numbered(number) is some(index) { @take_up(index) }
     some(:answer(number)) => if @numbered(number) is some(index) { @answer(index) }

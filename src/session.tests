@@ -51,3 +51,41 @@ test "asks again about a sentence that contradicts itself" {
     .contains("even by itself")
   expect session.house.plan.rooms.is_empty()
 }
+
+const cottage = """
+  The hall was  LONG, with a clock. A door led north to the kitchen. It had a stove.
+  The den was east of the hall. The study was east of the hall too.
+  Stairs led up from the hall to my bedroom. The attic was dusty.
+  """
+
+test "walks through doors, and gives back the writer's words as they were written" {
+  var session = session_after(cottage)
+  expect session.reply("north") == """
+    You are in the kitchen.
+      A door led north to the kitchen.
+      It had a stove.
+    A door leads south to the hall.
+    """
+  expect session.reply("north") == "You don't remember a door in the north wall."
+  expect session.reply("examine the stove") == "  It had a stove."
+  expect session.reply("examine clock") == "You remember the clock in the hall, not here."
+  expect session.reply("go to my room")
+    .starts_with("You pass through the hall.\nYou are in your bedroom.")
+  expect session.reply("down").contains("\n  The hall was  LONG, with a clock.\n")
+  expect session.reply("east").starts_with("That way lie the den and the study.")
+  expect session.reply("back").starts_with("You are in your bedroom.")
+  expect session.reply("go to the attic").starts_with("You can't remember the way")
+}
+
+test "a description is about the room that the walker has come to" {
+  var session = session_after("{cottage}\nnorth")
+  expect session.reply("To the west was a pantry.") == "[8] The pantry: west of the kitchen."
+  _ = session.reply("west")
+  _ = session.reply("doubt 8")
+  expect session.reply("look").starts_with("You are in the hall.")
+}
+
+test "there's nowhere to walk until there's a room" {
+  var session = Session.new()
+  expect session.reply(each("look", "north", "rooms")) == no_rooms
+}
