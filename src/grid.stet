@@ -50,6 +50,27 @@ pub fn Area.overlaps(self, other: Area) -> Bool {
   @floor == other.floor and @shares_columns(other) and @shares_rows(other)
 }
 
+// Whether `other` lies within the area when they're seen from above, whatever their floors.
+pub fn Area.surrounds(self, other: Area) -> Bool {
+  @west <= other.west and other.east <= @east and @north <= other.north and other.south <= @south
+}
+
+// The smallest area that surrounds them all, on the floor of the first.
+pub fn bounds(areas: [Area]) -> Area? {
+  var all = copy (try areas.first())
+  for area in areas {
+    all = Area {
+      ..all,
+      west: min(all.west, area.west),
+      east: max(all.east, area.east),
+      north: min(all.north, area.north),
+      south: max(all.south, area.south),
+    }
+  }
+
+  all
+}
+
 // Whether `other` lies against this side of the area. Meeting at a corner isn't enough.
 pub fn Area.touches(self, side: Direction, other: Area) -> Bool {
   match side {
