@@ -2,6 +2,7 @@
 import ./facts { Fact }
 import ./layout { arrange }
 import ./plan { Exit, Plan }
+import ./secrets { Secret, are_secrets_of, find_secrets }
 
 // `text` is exactly what the writer wrote.
 pub data Sentence { text: Text, facts: List<Fact> }
@@ -11,7 +12,11 @@ pub type House {
   pub readonly sentences: List<Sentence> = [],
   pub readonly trusted: Set<Int> = Set(),
   pub readonly plan: Plan = Plan.empty(),
+  pub readonly secrets: List<Secret> = [],
 }
+  // No secret room overlaps another room of either sort, and each touches the room it's entered
+  // from.
+  claim are_secrets_of(@plan, @secrets)
   claim every index in @trusted { 0 <= index < @sentences.size }
   // The plan agrees with every trusted sentence.
   claim every index in @trusted {
@@ -69,7 +74,9 @@ pub fn House.trust(edit self, index: Size) -> Bool {
 
   var chosen = copy @trusted
   chosen.add(index)
-  @plan = arrange(facts_of(@sentences, chosen), @plan) else return false
+  facts = facts_of(@sentences, chosen)
+  @plan = arrange(facts, @plan) else return false
+  @secrets = find_secrets(@plan, facts)
   @trusted = chosen
   true
 }
