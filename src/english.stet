@@ -96,3 +96,16 @@ pub fn listed(items: [Text], last_joint: Str = "and") -> Text {
   if items.size < 2 { return items.join("") }
   "{items[..items.size - 1].join(", ")} {last_joint} {items[items.size - 1]}"
 }
+
+pub fn plural(noun: Str) -> Text {
+  if noun.strip_suffix("lf") is some(stem) { return "{stem}lves" }
+  if ["ch", "sh", "s", "x"].any(ending => noun.ends_with(ending)) { return "{noun}es" }
+  if noun.strip_suffix("y") is some(stem) and not is_vowel(stem.bytes.last()) { return "{stem}ies" }
+  "{noun}s"
+}
+
+fn is_vowel(letter: u8?) -> Bool { letter is some('a' | 'e' | 'i' | 'o' | 'u') }
+
+pub fn with_article(phrase: Str) -> Text {
+  "{if is_vowel(phrase.get(0)) { "an" } else { "a" }} {phrase}"
+}

@@ -16,3 +16,5 @@ test "cutting a line into sentences loses nothing but space" (line: Text) {
   expect found.all(sentence => line.contains(sentence))
   expect found.join(" ").words().list() == line.words().list()
 }
+
+expect "shelf box canary toy".words().map(plural) == ["shelves", "boxes", "canaries", "toys"]
