@@ -87,8 +87,9 @@ pub fn House.doubt(edit self, index: Size) {
   }
 
   _ = @trusted.swap_remove(index)
-  @plan =
-    arrange(facts_of(@sentences, @trusted), @plan) else panic("fewer facts still fit the same plan")
+  facts = facts_of(@sentences, @trusted)
+  @plan = arrange(facts, @plan) else panic("fewer facts still fit the same plan")
+  @secrets = find_secrets(@plan, facts)
 }
 
 // For a sentence that won't fit, finds the trusted ones that are in its way. None of those can be

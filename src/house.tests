@@ -45,3 +45,12 @@ test "a room goes when the only sentence about it is doubted, and the rest stay 
   house.doubt(1)
   expect house.plan.rooms == Map<Text, grid.Area>.of_pairs([("a", before["a"]), ("b", before["b"])])
 }
+
+test "a secret room closes when a room that shut it in is doubted" {
+  names: List<Text> = ["a", "b", "c", "d", "e", "f", "g", "h"]
+  sides: List<Direction> = [:east, :east, :south, :south, :west, :west, :north]
+  var house = house_of(List.filled_by(7, i => joined(names[i], sides[i], names[i + 1])))
+  expect house.secrets.size == 1
+  house.doubt(6)
+  expect house.secrets.is_empty()
+}
