@@ -4,7 +4,14 @@ import ./grid { Direction }
 import ./nouns { Noun, Words }
 import ./vocabulary { is_verb }
 
-pub type Move = look | step(Direction) | go_to(Noun) | go_back | examine(Noun) | unclear
+pub type Move =
+  | look
+  | step(Direction)
+  | go_to(Noun)
+  | go_behind(Noun)
+  | go_back
+  | examine(Noun)
+  | unclear
 
 pub type Command = help | quit | recall | rooms | doubt(Int) | trust(Int) | answer(Int) | move(Move)
 
@@ -22,6 +29,7 @@ fn direction_of(word: Str) -> Direction? {
 
 const going_verbs = "go walk run climb enter visit step"
 const looking_verbs = "look l examine x inspect touch"
+const shifting_verbs = "open move push pull shift search"
 const particles = "to into in at through back"
 
 fn move_in(words: Words) -> Move? {
@@ -29,6 +37,13 @@ fn move_in(words: Words) -> Move? {
   (verb, rest) = (words.at(start), words.lower[min(start + 1, words.lower.size)..])
   if rest.is_empty() and direction_of(verb) is some(side) { return :step(side) }
   if rest.is_empty() and is_among(verb, "back out leave") { return :go_back }
+
+  // "Open shelves lined the walls" and "Behind the stove, a pantry" are descriptions.
+  is_behind = words.at(start + 1) == "behind" and is_among(verb, "{going_verbs} {looking_verbs}")
+  if is_behind or is_among(verb, "behind {shifting_verbs}") {
+    (noun, end) = try words.noun_at(if is_behind { start + 2 } else { start + 1 })
+    return if end == words.lower.size { :go_behind(noun) } else { none }
+  }
 
   // "Walk-in closets were rare" and "Look, it was a small house" are descriptions.
   is_going = is_among(verb, going_verbs)

@@ -11,6 +11,8 @@ test "a description may begin like a command" {
     "Look, it was a small house.",
     "I ran to the den.",
     "Go north. Then a den.",
+    "Open shelves lined the walls.",
+    "Behind the stove, a pantry.",
   )
   expect command_in(line) is none
 }

@@ -6,6 +6,8 @@ import ./facts { links }
 import ./house { House, Sentence }
 import ./mentions { Focus }
 import ./reading { read_sentence }
+import ./secret_prose { news }
+import ./secrets { Secret }
 import ./summary { summary }
 import ./walk { Walker }
 
@@ -26,6 +28,7 @@ const help = """
     north, south, east, west, up, down
     go to the kitchen
     examine the stove
+    look behind the wardrobe
   Your sentences are numbered, and never changed:
     recall              read them all back
     doubt 3, trust 3    set one aside, or take it up again
@@ -79,17 +82,25 @@ fn Session.ask_where(edit self, new_rooms: [Text]) {
   }
 }
 
-// Keeps the walker in the house, after it has changed.
-fn Session.settle(edit self) {
-  if @walker is some(walker) and @house.plan.rooms.has(walker.room) { return }
-  @walker = @house.plan.rooms.keys().first().map(room => Walker.new(room))
+// Follows a change to the house, whose secret rooms were `before` until then.
+fn Session.settle(edit self, before: [Secret]) {
+  @output.append(news(before, @house))
+  walker = @walker.take() else {
+    @walker = @house.plan.rooms.keys().first().map(room => Walker.new(room))
+    return
+  }
+
+  (moved, notice) = walker.resettled(@house) else return
+  @walker = moved
+  if notice is some(line) { @say(line) }
 }
 
 fn Session.take_up(edit self, index: Size) {
   @questions.retain(question => question.sentence != index)
+  before = copy @house.secrets
   if not @house.trust(index) { return @ask_about(index) }
   @say("[{index + 1}] {summary(@house.sentences[index].facts)}")
-  @settle()
+  @settle(before)
 }
 
 fn Session.describe(edit self, text: Str) {
@@ -115,9 +126,10 @@ fn Session.describe_line(edit self, line: Str) {
 }
 
 fn Session.set_aside(edit self, index: Size) {
+  before = copy @house.secrets
   @house.doubt(index)
   @say("Set aside, but kept: {@quoted(index)}")
-  @settle()
+  @settle(before)
   if [@focus.topic, @focus.standpoint].any(
     name => name is some(room) and not @house.plan.rooms.has(room)
   ) {
@@ -165,6 +177,7 @@ fn Session.walk(edit self, move: Move) {
     :look => walker.look(@house)
     :step(side) => walker.step(@house, side)
     :go_to(noun) => walker.go_to(@house, noun)
+    :go_behind(noun) => walker.go_behind(@house, noun)
     :go_back => walker.go_back(@house)
     :examine(noun) => walker.examine(@house, noun)
     :unclear => ["I didn't follow that. Type \"help\" to see how to get about."]

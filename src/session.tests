@@ -89,3 +89,43 @@ test "there's nowhere to walk until there's a room" {
   var session = Session.new()
   expect session.reply(each("look", "north", "rooms")) == no_rooms
 }
+
+// Four rooms in a ring, with a gap of 4 by 12 feet in the middle.
+const ring = """
+  The hall was 4 by 20 feet, with a grandfather clock and a walnut wardrobe.
+  The kitchen was east of the hall, 4 by 8 feet. It had an iron stove.
+  The den was east of the kitchen, 10 by 20 feet. It had a piano.
+  The study was 18 by 6 feet, and lay south of the hall and south of the den.
+  """
+
+test "a gap becomes a secret room, which can be entered from behind the wardrobe" {
+  var session = session_after(ring.lines()[..3].join("\n"))
+  expect session.house.secrets.is_empty()
+  expect session.reply(ring.lines()[3])
+    .ends_with("You might look behind the walnut wardrobe in the hall.")
+  expect session.reply("look")
+    .ends_with("\nA thread of cold air comes from behind the walnut wardrobe.")
+  expect session.reply("move the clock") == "You find the wall, some dust, and nothing else."
+  expect session.reply(
+    each("open wardrobe", "look behind the wardrobe", "climb into the walnut wardrobe")
+  ) == """
+    You squeeze behind the walnut wardrobe, and the wall isn't there.
+    You are in a room that was never there. It's about 12 feet by 4, and has no windows.
+    It has furnished itself from what it overheard in the hall, the kitchen, the den and the study:
+      An iron grandfather clock that is still warm from somebody's supper.
+      A stove with a row of yellowed keys.
+      A walnut piano no bigger than a thimble, asleep on a wardrobe that reaches the ceiling.
+    The way out is west, past the walnut wardrobe, to the hall.
+    """
+  expect session.reply("examine the stove").contains("the iron stove in the kitchen")
+  expect session.reply("north") == "There's only one way out of here, and that's back."
+  expect session.reply(each("west", "back", "out", "go to the hall"))
+    .starts_with("You are in the hall.")
+}
+
+test "a walker is put back in the house when a secret room closes around them" {
+  var session = session_after("{ring}\nopen the wardrobe")
+  expect session.reply("doubt 6").ends_with(
+    "The secret room behind the walnut wardrobe is gone, as if it had never been.\nYou find yourself in the hall."
+  )
+}

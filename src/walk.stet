@@ -1,14 +1,22 @@
 // Walking through the house, in prose.
+import ./curios { curios_in }
 import ./english { listed }
 import ./facts { Fact, furnishings }
 import ./furnishing { known_thing }
 import ./grid { Direction }
 import ./house { House }
-import ./naming { is_vague, known_room }
+import ./naming { could_be, is_vague, known_room }
 import ./nouns { Noun }
 import ./plan { Exit }
+import ./secret_prose { claimant, draft_text, secret_text, successor }
+import ./secrets { Secret }
+import ./things
 
-pub type Walker { pub readonly room: Text, came_from: Text? = none }
+pub type Walker {
+  pub readonly room: Text,
+  pub readonly secret: Secret? = none,  // If it's in a secret room, `room` is the one outside it.
+  came_from: Text? = none,
+}
 
 pub fn Walker.new(room: Str) -> Walker { Walker { room } }
 
@@ -37,11 +45,16 @@ fn exits_text(exits: [Exit]) -> Text {
   parts.join(" ")
 }
 
+fn secrets_off(house: House, room: Str) -> List<Secret> {
+  house.secrets.filter(secret => secret.entrance.room == room)
+}
+
 pub fn Walker.look(self, house: House) -> List<Text> {
+  if @secret is some(secret) { return secret_text(house, secret) }
   var lines: List<Text> = ["You are in {@room}."]
   lines.append(memories(house, fact => fact.rooms().has(@room)))
   lines.push(exits_text(house.exits(@room)))
-  lines
+  lines + secrets_off(house, @room).map(draft_text)
 }
 
 fn Walker.arrive(edit self, house: House, room: Str, how: Text?) -> List<Text> {
@@ -52,6 +65,11 @@ fn Walker.arrive(edit self, house: House, room: Str, how: Text?) -> List<Text> {
 }
 
 pub fn Walker.step(edit self, house: House, side: Direction) -> List<Text> {
+  if @secret is some(secret) {
+    if side == secret.entrance.side.opposite { return @go_back(house) }
+    return ["There's only one way out of here, and that's back."]
+  }
+
   match house.exits(@room).filter(exit => exit.side == side).map(exit => exit.to) {
     [] if side.is_level => ["You don't remember a door in the {side.name} wall."]
     [] => ["You don't remember any stairs going {side.name} from here."]
@@ -84,6 +102,7 @@ fn route(house: House, from: Str, to: Str) -> List<Text>? {
 }
 
 fn Walker.travel(edit self, house: House, room: Str) -> List<Text> {
+  @secret = none
   if room == @room { return @look(house) }
   how: Text? = match route(house, @room, room) {
     none => "You can't remember the way, so you shut your eyes and think of it."
@@ -94,7 +113,34 @@ fn Walker.travel(edit self, house: House, room: Str) -> List<Text> {
   @arrive(house, room, how)
 }
 
+pub fn Walker.go_behind(edit self, house: House, noun: Noun) -> List<Text> {
+  if @secret is some(secret) {
+    return if could_be(noun, secret.cover) {
+      @go_back(house)
+    } else {
+      ["Behind that there's only the back of a wall."]
+    }
+  }
+
+  // Of "the wardrobe" and "the second wardrobe", the shorter name is the closer match.
+  matches = secrets_off(house, @room)
+    .filter(secret => could_be(noun, secret.cover) or noun.words == ["secret", "room"])
+  secret = matches.min_by(secret => secret.cover.name.size) else {
+    if @absence(house, noun) is some(line) { return [line] }
+    return ["You find the wall, some dust, and nothing else."]
+  }
+
+  @secret = secret
+  var lines = @look(house)
+  lines.insert(0, "You squeeze behind {secret.cover.name}, and the wall isn't there.")
+  lines
+}
+
 pub fn Walker.go_to(edit self, house: House, noun: Noun) -> List<Text> {
+  if things.kind_of(noun.head()) is not none or noun.words == ["secret", "room"] {
+    return @go_behind(house, noun)
+  }
+
   // "The bedroom" is more likely to be one that's next door.
   nearby = house.exits(@room).map(exit => exit.to)
   rooms = house.plan.rooms.keys().sorted_by(room => nearby.has(room))
@@ -106,19 +152,54 @@ pub fn Walker.go_to(edit self, house: House, noun: Noun) -> List<Text> {
 }
 
 pub fn Walker.go_back(edit self, house: House) -> List<Text> {
+  if @secret is not none { return @travel(house, copy @room) }
   if copy @came_from is some(room) and house.plan.rooms.has(room) { return @travel(house, room) }
   ["You haven't come from anywhere."]
 }
 
-pub fn Walker.examine(self, house: House, noun: Noun) -> List<Text> {
+// Says why the walker can't reach a thing, unless it's in this room.
+fn Walker.absence(self, house: House, noun: Noun) -> Text? {
   all = furnishings(house.facts())
-  found = known_thing(noun, all, @room) else return ["You don't remember anything like that here."]
-  if found.room != @room {
-    return ["You remember {found.thing.name} in {found.room}, not here."]
+  found = known_thing(noun, all, @room) else return "You don't remember anything like that here."
+  if found.room == @room {
+    none
+  } else {
+    "You remember {found.thing.name} in {found.room}, not here."
+  }
+}
+
+fn examine_curio(house: House, secret: Secret, noun: Noun) -> Text {
+  curios = curios_in(secret, furnishings(house.facts()))
+  curio = curios.first_where(each => each.body.thing.noun.ends_with(noun.head()))
+    else curios.first_where(each => each.text().contains(noun.head()))
+    else return "There's nothing like that in here, or not yet."
+  curio.closer_look()
+}
+
+pub fn Walker.examine(self, house: House, noun: Noun) -> List<Text> {
+  if @secret is some(secret) { return [examine_curio(house, secret, noun)] }
+  if noun.head() == "room" or @room.ends_with(" {noun.head()}") { return @look(house) }
+  lines = memories(
+    house,
+    fact => fact is :holds(each) and each.room == @room and could_be(noun, each.thing),
+  ) + secrets_off(house, @room).filter(secret => could_be(noun, secret.cover)).map(draft_text)
+  if lines.is_empty() and @absence(house, noun) is some(line) { [line] } else { lines }
+}
+
+// Finds the walker's place in a house that has changed, and says so if it had to move. Returns
+// none if the house has no rooms left.
+pub fn Walker.resettled(self, house: House) -> (Walker, Text?)? {
+  if @secret is some(secret) {
+    if successor(secret, house) is some(index) {
+      heir = house.secrets[index]
+      return (Walker { ..self, room: heir.entrance.room, secret: heir }, none)
+    }
+  } else if house.plan.rooms.has(@room) {
+    return (self, none)
   }
 
-  memories(
-    house,
-    fact => fact is :holds(each) and each.room == @room and each.thing.name == found.thing.name,
-  )
+  taker = if @secret is some(secret) { claimant(secret, house) } else { none }
+  room = try (taker
+    else if house.plan.rooms.has(@room) { @room } else { house.plan.rooms.keys().first() })
+  (Walker.new(room), "You find yourself in {room}.")
 }

@@ -1,0 +1,117 @@
+// Describes secret rooms, and how they come and go as the writer remembers more.
+import ./curios { curios_in }
+import ./english { capitalized, listed }
+import ./facts { furnishings }
+import ./grid { feet_per_square }
+import ./house { House }
+import ./secrets { Secret }
+
+// The sign of a secret room, for someone in the room that it opens from.
+pub fn draft_text(secret: Secret) -> Text {
+  (cover, wall) = (secret.cover, secret.entrance.side.name)
+  if secret.is_cover_remembered {
+    return "A thread of cold air comes from behind {cover.name}."
+  }
+
+  "Against the {wall} wall stands {english.with_article(cover.name.trim_prefix("the "))} that you don't remember. Cold air comes from behind it."
+}
+
+fn shape_text(secret: Secret) -> Text {
+  all = grid.bounds(secret.pieces) else panic("a secret room has a piece")
+  (short, long) = (min(all.width(), all.depth()), max(all.width(), all.depth()))
+  if secret.size() < all.size() {
+    return "It bends out of sight, following the backs of the walls."
+  }
+
+  if long == 1 { return "There's just room to stand, with your elbows in." }
+  if short == 1 {
+    return "It's a slot {long * feet_per_square} feet long, and you have to go sideways."
+  }
+
+  "It's about {long * feet_per_square} feet by {short * feet_per_square}, and has no windows."
+}
+
+fn neighbor_names(secret: Secret) -> Text {
+  listed(Set.of(secret.neighbors.map(each => each.room)).keys())
+}
+
+pub fn secret_text(house: House, secret: Secret) -> List<Text> {
+  var lines: List<Text> = ["You are in a room that was never there. {shape_text(secret)}"]
+  curios = curios_in(secret, furnishings(house.facts()))
+  if curios.is_empty() {
+    lines.push(
+      "It's bare. Pale shapes on the walls wait for you to remember what was in {neighbor_names(secret)}."
+    )
+  } else {
+    lines.push("It has furnished itself from what it overheard in {neighbor_names(secret)}:")
+    for curio in curios { lines.push("  {curio.text()}") }
+  }
+
+  lines.push(
+    "The way out is {secret.entrance.side.opposite.name}, past {secret.cover.name}, to {secret.entrance.room}."
+  )
+  lines
+}
+
+fn has_same_entrance(a: Secret, b: Secret) -> Bool {
+  a.entrance.room == b.entrance.room and a.cover.name == b.cover.name
+}
+
+// What has become of a secret room. Walls may have shifted, so its entrance counts as well as its
+// space.
+pub fn successor(old_secret: Secret, house: House) -> Size? {
+  shares_space = house.secrets.map(secret => old_secret.pieces.any(piece => secret.overlaps(piece)))
+  house.secrets.find_where(
+    secret => has_same_entrance(secret, old_secret)
+      and secret.entrance.side == old_secret.entrance.side
+  ) else shares_space.find(true)
+}
+
+// The room of the writer's that now has some of a secret room's space.
+pub fn claimant(old_secret: Secret, house: House) -> Text? {
+  takers = house.plan.rooms.filter_map((name, area) => if old_secret.overlaps(area) {
+    copy name
+  } else {
+    none
+  })
+
+  copy takers.last()
+}
+
+// What to tell the writer about the secret rooms, after the house has changed.
+pub fn news(before: [Secret], house: House) -> List<Text> {
+  var lines = List<Text>(), heirs = Map<Int, Secret>()
+  for secret in before {
+    title = "the secret room behind {secret.cover.name}"
+    taker = claimant(secret, house)
+    index = successor(secret, house) else {
+      lines.push(
+        if taker is some(room) {
+          "{capitalized(title)} gives way to {room}."
+        } else {
+          "{capitalized(title)} is gone, as if it had never been."
+        }
+      )
+      continue
+    }
+
+    heirs[index] = secret
+    if taker is some(room) and house.secrets[index].size() < secret.size() {
+      lines.push("{capitalized(title)} draws back to make space for {room}.")
+    }
+  }
+
+  for index, secret in house.secrets {
+    where_to_look = "behind {secret.cover.name} in {secret.entrance.room}"
+    match heirs.get(index) {
+      none => lines.push(
+        "Something doesn't add up. There's a space beside {neighbor_names(secret)} that you haven't accounted for. You might look {where_to_look}{if secret.is_cover_remembered { "" } else { ", though you don't remember one there" }}."
+      )
+      some(was) if not has_same_entrance(was, secret) =>
+        lines.push("The cold air is coming from {where_to_look} now.")
+      some(_) => {}
+    }
+  }
+
+  lines
+}
