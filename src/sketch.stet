@@ -1,6 +1,7 @@
 // A first guess at where the rooms lie. It may have mistakes, which the layout then repairs.
 import ./extents { Extent }
 import ./facts { Fact, Link, links, room_names }
+import ./gaps { find_gaps }
 import ./grid { Area, Direction }
 import ./plan { are_linked }
 import ./room_kinds { kind_of }
@@ -121,16 +122,35 @@ fn broken_ties(spot: Area, wish: Wish, placed: Map<Text, Area>) -> Int {
   )
 }
 
-// Lower is better: few mistakes, and then many neighbors, since houses are built snugly.
-fn badness(spot: Area, wish: Wish, placed: Map<Text, Area>) -> (Int, Int) {
-  overlaps = placed.count((_, other) => spot.overlaps(other))
-  neighbors = placed.count((_, other) => spot.side_toward(other) is not none)
-  (broken_ties(spot, wish, placed) + overlaps, -neighbors)
+fn mistakes(spot: Area, wish: Wish, placed: Map<Text, Area>) -> Int {
+  broken_ties(spot, wish, placed) + placed.count((_, other) => spot.overlaps(other))
+}
+
+fn are_level_neighbors(a: Area, b: Area) -> Bool {
+  a.side_toward(b) is some(side) and side.is_level
+}
+
+fn enclosed(rooms: [Area]) -> Int {
+  find_gaps(rooms).sum(gap => gap.pieces.sum(piece => piece.size()))
+}
+
+// Lower is better. Of the spots that the writer's words allow, the best leaves something
+// unexplained, and the next best is snug. Only nearby rooms are looked at, to keep this quick.
+fn dullness(spot: Area, others: [Area]) -> (Int, Int) {
+  neighbors = others.filter(other => are_level_neighbors(spot, other))
+  if neighbors.size < 2 { return (0, -neighbors.size) }
+  nearby =
+    others.filter(other => neighbors.any(each => each == other or are_level_neighbors(each, other)))
+  ((enclosed(nearby) - enclosed(nearby + [spot])).sign(), -neighbors.size)
 }
 
 fn best_spot(name: Str, wish: Wish, floor: Int, placed: Map<Text, Area>) -> Area {
   spots = spots_for(name, wish, floor, placed)
-  spots.min_by(spot => badness(spot, wish, placed)) else panic("a room always has a spot to try")
+  others = placed.values()
+  clean = spots.filter(spot => mistakes(spot, wish, placed) == 0)
+  clean.min_by(spot => dullness(spot, others))
+    else spots.min_by(spot => mistakes(spot, wish, placed))
+    else panic("a room always has a spot to try")
 }
 
 // Leaves the rooms where they were `before`, unless the facts now say otherwise.
@@ -154,7 +174,7 @@ pub fn sketch(facts: [Fact], before: Map<Text, Area>) -> Map<Text, Area> {
     if broken_ties(placed[name], wish, placed) == 0 { continue }
     area = placed.swap_remove(name) else panic("every room was placed above")
     spot = best_spot(name, wish, area.floor, placed)
-    is_better = badness(spot, wish, placed).0 < badness(area, wish, placed).0
+    is_better = mistakes(spot, wish, placed) < mistakes(area, wish, placed)
     placed[name] = if is_better { spot } else { area }
   }
 

@@ -25,3 +25,17 @@ test "only the room that has to move does" {
   expect after["hall"] == before["hall"] and after["kitchen"] == before["kitchen"]
   expect after["hall"].touches(:south, after["study"])
 }
+
+test "a room that could go either way is put where it shuts in a gap" {
+  facts: List<Fact> = [
+    :sized("hall", :measured(4, 20)),
+    joined("hall", :east, "kitchen"),
+    :sized("kitchen", :measured(4, 8)),
+    joined("kitchen", :east, "den"),
+    :sized("den", :measured(10, 20)),
+    joined("hall", :east, "study"),
+    :sized("study", :measured(4, 6)),
+  ]
+  before_the_study = sketch(facts[..5], Map())
+  expect find_gaps(sketch(facts, before_the_study).values()).size == 1
+}
