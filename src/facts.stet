@@ -1,6 +1,6 @@
 // What a sentence says about the house. A room is known by its name, such as "the kitchen".
 import ./extents { Extent }
-import ./grid { Direction }
+import ./grid { Area, Direction }
 import ./things { Thing }
 
 // Two rooms that touch.
@@ -9,6 +9,7 @@ pub data Link {
   to: Text,
   direction: Direction? = none,  // None means any side, on the same floor.
   has_door: Bool = false,        // Whether the writer spoke of a door or stairs between them.
+  space: Area? = none,           // Where to try `to` first, if it takes the place of a secret room.
 }
 
 pub fn Link.is_between(self, a: Str, b: Str) -> Bool {

@@ -1,12 +1,15 @@
 // Reads a sentence, and returns the facts that it gives about the house.
+import ./claiming { find_claim }
 import ./extents { Extent }
 import ./facts { Fact, Link, furnishings, links, room_names }
 import ./furnishing { find_furnishings }
+import ./house { House }
 import ./linking { find_links }
 import ./mentions { Focus, Mention, find_mentions }
 import ./nouns { Noun }
 import ./phrases { Clause, Phrase, clauses }
 import ./room_kinds { kind_of }
+import ./secrets { Secret }
 import ./vocabulary { size_word }
 
 pub data Reading {
@@ -16,6 +19,8 @@ pub data Reading {
 }
 
 type Reader {
+  house: read House,
+  inside: Secret?,  // The secret room that the writer is standing in.
   earlier: [Fact],  // From the sentences before this one.
   rooms: List<Text>,
   reading: Reading,
@@ -110,6 +115,20 @@ fn Reader.with_stairhead(self, phrases: [Phrase], edit focus: Focus) -> List<Phr
   phrases[..at] + meaning + phrases[at + 1..]
 }
 
+// If the clause puts a room where a secret one is, returns the rest of the clause, and that link.
+fn Reader.without_claim(self, phrases: [Phrase]) -> (List<Phrase>, List<Link>) {
+  if find_claim(phrases, @house.secrets, @inside, @reading.focus.topic) is some(found) {
+    var rooms = copy @rooms
+    mentions = find_mentions(found.rest, edit rooms, @reading.focus)
+    if mentions.first_where(each => each.role is :plain and each.room != found.secret.entrance.room)
+        is some(mention) {
+      return (found.rest, [found.link_to(mention.room, @house.plan)])
+    }
+  }
+
+  (copy phrases, [])
+}
+
 fn Reader.move_focus(edit self, phrases: [Phrase], mentions: [Mention], found: [Link]) {
   edit focus = @reading.focus
   subject = subject_of(phrases)
@@ -154,9 +173,9 @@ fn Reader.read_clause(edit self, clause: Clause) {
   // Nothing after a "no" or a "not" is taken to be there.
   denial =
     all_phrases.find_where(phrase => phrase.is_word(vocabulary.negations)) else all_phrases.size
-  phrases = all_phrases[..denial]
+  (phrases, claimed) = @without_claim(all_phrases[..denial])
   mentions = find_mentions(phrases, edit @rooms, @reading.focus)
-  found = find_links(phrases, mentions, @reading.focus)
+  found = claimed + find_links(phrases, mentions, @reading.focus)
 
   for mention in mentions { @add(:room(mention.room)) }
   for link in found { @add(:joined(link)) }
@@ -171,8 +190,16 @@ fn Reader.read_clause(edit self, clause: Clause) {
   @read_denial(all_phrases[denial..])
 }
 
-pub fn read_sentence(sentence: Str, earlier: [Fact], focus: Focus) -> Reading {
-  var reader = Reader { earlier, rooms: room_names(earlier), reading: Reading { focus } }
+pub fn read_sentence(sentence: Str, house: House, focus: Focus, inside: Secret? = none) -> Reading {
+  earlier = house.facts()
+  var reader = Reader {
+    house,
+    inside,
+    earlier,
+    rooms: room_names(earlier),
+    reading: Reading { focus },
+  }
+
   for clause in clauses(sentence) { reader.read_clause(clause) }
   reader.reading
 }

@@ -1,4 +1,5 @@
 import ./english
+import ./house { Sentence }
 
 fn short(name: Str) -> Str { name.trim_prefix("the ") }
 
@@ -15,14 +16,15 @@ fn shown(fact: Fact) -> Text? {
 
 // Reads the text as if it followed "There was a hall."
 fn read_all(text: Str) -> List<Fact> {
-  var found: List<Fact> = [:room("the hall")], focus = Focus.on("the hall")
-  for sentence in english.sentences(text) {
-    reading = read_sentence(sentence, found, focus)
-    found.extend(reading.facts)
+  var house = House.new(), focus = Focus {}
+  for sentence in english.sentences("There was a hall. {text}") {
+    reading = read_sentence(sentence, house, focus)
+    index = house.write(Sentence { text: sentence, facts: reading.facts })
+    expect house.trust(index)
     focus = reading.focus
   }
 
-  found
+  house.facts()
 }
 
 fn facts_in(text: Str) -> Text { read_all(text).filter_map(shown).join("; ") }
@@ -126,7 +128,7 @@ test "prose that only seems to lay out rooms" {
   expect facts_in(text) == ""
 }
 
-expect read_sentence("The hall was 0 by 20,000 feet.", [], Focus {}).has_impossible_size
+expect read_sentence("The hall was 0 by 20,000 feet.", House.new(), Focus {}).has_impossible_size
 
 test "ways to say what was in a room" {
   (text, expected) = each(

@@ -104,7 +104,7 @@ fn Session.take_up(edit self, index: Size) {
 }
 
 fn Session.describe(edit self, text: Str) {
-  reading = read_sentence(text, @house.facts(), @focus)
+  reading = read_sentence(text, @house, @focus, @walker?.secret)
   @focus = reading.focus
 
   // A sentence that names no room belongs to the one that's being talked about.

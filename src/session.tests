@@ -129,3 +129,48 @@ test "a walker is put back in the house when a secret room closes around them" {
     "The secret room behind the walnut wardrobe is gone, as if it had never been.\nYou find yourself in the hall."
   )
 }
+
+test "a secret room gives way to the room that the writer puts there" {
+  var session = session_after("{ring}\nopen the wardrobe")
+  walls = copy session.house.plan.rooms
+  line = each(
+    "Behind the wardrobe was a pantry.",
+    "The pantry was behind the walnut wardrobe.",
+    "This was a pantry.",
+    "It was the pantry.",
+    "The secret room was really the pantry.",
+    "The pantry was 4 by 12, east of the hall and west of the den.",
+    "A pantry lay south of the kitchen, 12 by 4.",
+  )
+  expect session.reply(line).ends_with(
+    "The secret room behind the walnut wardrobe gives way to the pantry.\nYou find yourself in the pantry."
+  )
+  expect session.house.secrets.is_empty()
+  expect walls.all((name, area) => session.house.plan.rooms[name] == area)
+}
+
+test "a secret room keeps what the writer doesn't claim" {
+  var session = session_after(ring)
+  expect session.reply("Behind the wardrobe was a closet, 4 by 4.")
+    .ends_with("draws back to make space for the closet.")
+  expect session.house.secrets.map(secret => secret.size()) == [8]
+}
+
+test "a room of no stated size takes the shape of the gap that it has to go in" {
+  var session = session_after(ring)
+  expect session.reply("The library was south of the kitchen.")
+    .ends_with("gives way to the library.")
+}
+
+test "not every sentence about a secret room claims it" {
+  var session = session_after("{ring}\nopen the wardrobe")
+  _ = session.reply(
+    each(
+      "It was cold.",
+      "Behind the wardrobe was a penny.",
+      "The bathroom was green.",
+      "It was a long passage.",
+    )
+  )
+  expect session.house.secrets.map(secret => secret.size()) == [12]
+}

@@ -10,7 +10,12 @@ import ./room_kinds { kind_of }
 data Tie { neighbor: Text, side: Direction? }
 
 // All that the facts say of one room.
-data Wish { extents: List<Extent> = [], ties: List<Tie> = [], floor: Int? = none }
+data Wish {
+  extents: List<Extent> = [],
+  ties: List<Tie> = [],
+  floor: Int? = none,
+  space: Area? = none,
+}
 
 fn wishes_in(facts: [Fact]) -> Map<Text, Wish> {
   var wishes = Map.of(room_names(facts), name => (name, Wish {}))
@@ -20,6 +25,7 @@ fn wishes_in(facts: [Fact]) -> Map<Text, Wish> {
   }
 
   for link in links(facts) {
+    if link.space is not none { wishes[link.to].space = link.space }
     wishes[link.to].ties.push(Tie { neighbor: link.from, side: link.direction })
     wishes[link.from].ties.push(Tie { neighbor: link.to, side: link.direction?.opposite })
   }
@@ -144,11 +150,26 @@ fn dullness(spot: Area, others: [Area]) -> (Int, Int) {
   ((enclosed(nearby) - enclosed(nearby + [spot])).sign(), -neighbors.size)
 }
 
+fn fits_in(space: Area, wish: Wish, floor: Int, placed: Map<Text, Area>) -> Bool {
+  space.floor == floor
+    and wish.extents.all(extent => extent.allows(space))
+    and mistakes(space, wish, placed) == 0
+}
+
 fn best_spot(name: Str, wish: Wish, floor: Int, placed: Map<Text, Area>) -> Area {
   spots = spots_for(name, wish, floor, placed)
   others = placed.values()
   clean = spots.filter(spot => mistakes(spot, wish, placed) == 0)
-  clean.min_by(spot => dullness(spot, others))
+  if wish.space is some(space) {
+    if fits_in(space, wish, floor, placed) { return space }
+    if clean.first_where(spot => spot.overlaps(space)) is some(spot) { return spot }
+  }
+
+  if clean.min_by(spot => dullness(spot, others)) is some(spot) { return spot }
+
+  // With nowhere else to go, a room takes the shape of a gap before it pushes the house about.
+  pieces = find_gaps(others).flat_map(gap => gap.pieces)
+  pieces.filter(piece => fits_in(piece, wish, floor, placed)).max_by(piece => piece.size())
     else spots.min_by(spot => mistakes(spot, wish, placed))
     else panic("a room always has a spot to try")
 }
