@@ -51,4 +51,27 @@ pub fn Extent.allows(self, area: Area) -> Bool {
     or (one.allows(area.depth()) and other.allows(area.width()))
 }
 
+// Walls of this size that have the rooms inside them, and share their northwest corner.
+pub fn Extent.around(self, rooms: Area) -> Area? {
+  (one, other) = @spans()
+  for (width, depth) in [(one, other), (other, one)] {
+    walls = Area {
+      ..rooms,
+      east: max(rooms.east, rooms.west + width.likely),
+      south: max(rooms.south, rooms.north + depth.likely),
+    }
+
+    if @allows(walls) { return walls }
+  }
+
+  none
+}
+
+// Whether the two could be sizes of the same thing.
+pub fn Extent.agrees_with(self, other: Extent) -> Bool {
+  corner = Area { floor: 0, west: 0, east: 1, north: 0, south: 1 }
+  (@around(corner) is some(area) and other.allows(area))
+    or (other.around(corner) is some(area) and @allows(area))
+}
+
 spec fn is_near(squares: Int, feet: Int) -> Bool { feet - 1 <= squares * 2 <= feet + 1 }

@@ -25,6 +25,7 @@ pub type Fact =
   | joined(Link)
   | no_door(Text, Text)
   | holds(Furnishing)
+  | outer_walls(Extent?)  // The house was a plain box, perhaps of a known size.
 
 pub fn Fact.rooms(self) -> List<Text> {
   match self {
@@ -32,6 +33,7 @@ pub fn Fact.rooms(self) -> List<Text> {
     :joined(link) => [link.from, link.to]
     :no_door(a, b) => [a, b]
     :holds(furnishing) => [furnishing.room]
+    :outer_walls(_) => []
   }
 }
 
@@ -43,6 +45,12 @@ pub fn room_names(facts: [Fact]) -> List<Text> {
 pub fn links(facts: [Fact]) -> List<Link> {
   facts.filter_map(fact => if fact is :joined(link) { link } else { none })
 }
+
+pub fn house_sizes(facts: [Fact]) -> List<Extent> {
+  facts.filter_map(fact => if fact is :outer_walls(size) { size } else { none })
+}
+
+pub fn is_boxed(facts: [Fact]) -> Bool { facts.any(fact => fact is :outer_walls(_)) }
 
 pub fn is_walled_off(facts: [Fact], link: Link) -> Bool {
   facts.any(fact => fact is :no_door(a, b) and link.is_between(a, b))

@@ -75,12 +75,12 @@ pub spec fn are_gaps_among(gaps: [Gap], rooms: [Area]) -> Bool {
 }
 
 // Space that can be reached from outdoors, by steps to the north, east, south or west, isn't a gap.
-pub fn find_gaps(rooms: [Area]) -> List<Gap> {
+pub fn find_gaps(rooms: [Area], outer_walls: Area? = none) -> List<Gap> {
   // No gap overlaps a room, or another gap.
   claim are_gaps_among(result, rooms)
 
   house = grid.bounds(rooms) else return []
-  frame = Area {
+  with_garden = Area {
     ..house,
     west: house.west - 1,
     east: house.east + 1,
@@ -88,7 +88,7 @@ pub fn find_gaps(rooms: [Area]) -> List<Gap> {
     south: house.south + 1,
   }
 
-  var gaps = List<Gap>(), left = unclaimed(frame, rooms)
+  var gaps = List<Gap>(), left = unclaimed(outer_walls else with_garden, rooms)
   while copy left.first() is some(first) {
     invariant is_clear_of(left, rooms) and are_apart(left) and are_gaps_among(gaps, rooms)
     invariant every gap in gaps { is_clear_of(gap.pieces, left) }
@@ -96,7 +96,9 @@ pub fn find_gaps(rooms: [Area]) -> List<Gap> {
     reached = reached_from(first, left)
     pieces = left.filter(piece => reached.has(piece))
     left = left.filter(piece => not reached.has(piece))
-    if pieces.all(piece => house.surrounds(piece)) { gaps.push(Gap { pieces }) }
+    if outer_walls is not none or pieces.all(piece => house.surrounds(piece)) {
+      gaps.push(Gap { pieces })
+    }
   }
 
   gaps

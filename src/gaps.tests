@@ -59,3 +59,9 @@ test "the gaps are just the places where water would stand" {
 
   expect gaps_seen > 100
 }
+
+test "outer walls shut in all that the rooms leave, on floors that have a room" {
+  rooms: List<Area> = [area(0, 0, 2, 4), area(2, 0, 2, 2)]
+  expect find_gaps(rooms).is_empty()
+  expect find_gaps(rooms, area(0, 0, 4, 4, floor: 1)) == [Gap { pieces: [area(2, 2, 2, 2)] }]
+}

@@ -1,6 +1,6 @@
 // Finds a plan that agrees with the facts, by sketching one and having the solver repair it.
 import ./extents { Extent, Span }
-import ./facts { Fact, is_walled_off, links, room_names }
+import ./facts { Fact, house_sizes, is_walled_off, links, room_names }
 import ./grid { Area, Direction, compass }
 import ./plan { Plan }
 import ./sketch { sketch }
@@ -84,6 +84,19 @@ fn apart(a: Walls, b: Walls) -> Need {
   }
 }
 
+fn within(outer: Walls, room: Walls) -> Need {
+  Need {
+    ways: [
+      [
+        at_least(room.west, outer.west, 0),
+        at_least(outer.east, room.east, 0),
+        at_least(room.north, outer.north, 0),
+        at_least(outer.south, room.south, 0),
+      ],
+    ],
+  }
+}
+
 fn first_overlap(floors: [Int], values: [Int]) -> Need? {
   areas = List.filled_by(floors.size, i => walls_of(i).area(floors[i], values))
   for i, area in areas {
@@ -95,7 +108,8 @@ fn first_overlap(floors: [Int], values: [Int]) -> Need? {
   none
 }
 
-// Floors are settled by the sketch, so they aren't among the needs.
+// Floors are settled by the sketch, so they aren't among the needs. The house's outer walls come
+// after those of the last room.
 fn need_of(fact: Fact, walls: Map<Text, Walls>) -> Need? {
   match fact {
     :sized(name, extent) => size_need(walls[name], extent)
@@ -103,19 +117,24 @@ fn need_of(fact: Fact, walls: Map<Text, Walls>) -> Need? {
       sides: List<Direction> = if link.direction is some(side) { [side] } else { compass }
       Need { ways: sides.map(side => touching(walls[link.from], side, walls[link.to])) }
     }
-    :room(_) | :on_floor(_, _) | :no_door(_, _) | :holds(_) => none
+    :room(_) | :on_floor(_, _) | :no_door(_, _) | :holds(_) | :outer_walls(none) => none
+    :outer_walls(some(size)) => size_need(walls_of(walls.size), size)
   }
 }
 
 fn repair(sketched: Map<Text, Area>, facts: [Fact], give: Give) -> Map<Text, Area>? {
   var walls = Map<Text, Walls>(), start = List<Int>(), needs = List<Need>()
+  outer = walls_of(sketched.size)
   for name, area in sketched {
     own = walls_of(walls.size)
     walls[name] = own
     start.extend([area.west, area.east, area.north, area.south])
     needs.push(shape_need(own, area, give))
+    needs.push(within(outer, own))
   }
 
+  house = grid.bounds(sketched.values()) else panic("an empty plan needs no repair")
+  start.extend([house.west, house.east, house.north, house.south])
   needs.append(facts.filter_map(fact => need_of(fact, walls)))
   floors = sketched.values().map(area => area.floor)
   values = try solver.solve(start, needs, max_choices, now => first_overlap(floors, now))
@@ -139,13 +158,20 @@ table Attempt        | starts_afresh: Bool | give: Give {
   redraw_and_squeeze | true                | :free
 }
 
+// Finds facts that deny each other, though a plan could agree with each of them.
+fn has_plain_contradiction(facts: [Fact]) -> Bool {
+  sizes = house_sizes(facts)
+  links(facts).any(link => link.has_door and is_walled_off(facts, link))
+    or sizes.any(size => not sizes.all(other => size.agrees_with(other)))
+}
+
 // Returns none if the facts contradict each other, or if no way to fit them was found.
 pub fn arrange(facts: [Fact], before: Plan) -> Plan? {
   claim if result is some(plan) {
     every fact in facts { plan.agrees_with(fact) }
   }
 
-  if links(facts).any(link => link.has_door and is_walled_off(facts, link)) { return none }
+  if has_plain_contradiction(facts) { return none }
   kept = before.keeping(Set.of(room_names(facts)))
   if facts.all(fact => kept.agrees_with(fact)) { return kept }
 

@@ -91,3 +91,20 @@ test "a true account of a real house is laid out" {
 
   expect refused == []
 }
+
+test "rooms are packed inside the outer walls, if they can be" {
+  var facts: List<Fact> = [:outer_walls(:measured(20, 30)), :outer_walls(:measured(30, 19))]
+  for i in 0..6 { facts.push(sized("room {i}", 10, 10)) }
+  expect grid.bounds((arrange_in_turn(facts) else panic("six fit")).rooms.values())?.size() == 150
+  expect arrange_in_turn(facts + [each(sized("seventh", 10, 10), :outer_walls(:measured(40, 40)))])
+    is none
+}
+
+test "rooms of no stated size shrink to fit a house that's measured afterward" {
+  facts: List<Fact> = [
+    joined("hall", :east, "den"),
+    joined("den", :east, "study"),
+    :outer_walls(:measured(20, 20)),
+  ]
+  expect arrange_in_turn(facts) is not none
+}

@@ -1,5 +1,6 @@
 // Where each of the writer's rooms lies, and whether that agrees with what they said.
-import ./facts { Fact, Link, is_walled_off, links }
+import ./extents { Extent }
+import ./facts { Fact, Link, house_sizes, is_boxed, is_walled_off, links }
 import ./grid { Area, Direction }
 
 pub type Plan { pub readonly rooms: Map<Text, Area> }
@@ -42,7 +43,22 @@ pub fn Plan.agrees_with(self, fact: Fact) -> Bool {
     }
     :no_door(a, b) => @rooms.has(a) and @rooms.has(b)
     :holds(furnishing) => @rooms.has(furnishing.room)
+    :outer_walls(size) => fit_inside(@rooms.values(), size)
   }
+}
+
+pub fn fit_inside(rooms: [Area], house_size: Extent?) -> Bool {
+  size = house_size else return true
+  all = grid.bounds(rooms) else return true
+  size.around(all) is not none
+}
+
+// Returns none unless the writer has said that the house was a box. They're the same on every
+// floor.
+pub fn Plan.outer_walls(self, facts: [Fact]) -> Area? {
+  if not is_boxed(facts) { return none }
+  all = try grid.bounds(@rooms.values())
+  if house_sizes(facts).last() is some(size) { size.around(all) } else { all }
 }
 
 // A door or a staircase, as seen from one of its rooms.

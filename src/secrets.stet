@@ -98,7 +98,7 @@ fn secret_in(gap: Gap, plan: Plan, all: [Furnishing], earlier: [Secret]) -> Secr
 pub fn find_secrets(plan: Plan, facts: [Fact]) -> List<Secret> {
   claim are_secrets_of(plan, result)
 
-  gaps = find_gaps(plan.rooms.values())
+  gaps = find_gaps(plan.rooms.values(), plan.outer_walls(facts))
   all = furnishings(facts)
   var secrets = List<Secret>()
   for done, gap in gaps {

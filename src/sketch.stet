@@ -1,9 +1,9 @@
 // A first guess at where the rooms lie. It may have mistakes, which the layout then repairs.
 import ./extents { Extent }
-import ./facts { Fact, Link, links, room_names }
+import ./facts { Fact, Link, house_sizes, links, room_names }
 import ./gaps { find_gaps }
 import ./grid { Area, Direction }
-import ./plan { are_linked }
+import ./plan { are_linked, fit_inside }
 import ./room_kinds { kind_of }
 
 // A link, as seen from one of its rooms, which lies on `side` of the neighbor.
@@ -15,10 +15,12 @@ data Wish {
   ties: List<Tie> = [],
   floor: Int? = none,
   space: Area? = none,
+  house_size: Extent?,
 }
 
 fn wishes_in(facts: [Fact]) -> Map<Text, Wish> {
-  var wishes = Map.of(room_names(facts), name => (name, Wish {}))
+  house_size = copy house_sizes(facts).last()
+  var wishes = Map.of(room_names(facts), name => (name, Wish { house_size }))
   for fact in facts {
     if fact is :sized(name, extent) { wishes[name].extents.push(extent) }
     if fact is :on_floor(name, floor) { wishes[name].floor = floor }
@@ -119,7 +121,17 @@ fn spots_for(name: Str, wish: Wish, floor: Int, placed: Map<Text, Area>) -> List
   // Until the writer says where it was, a room waits at the edge of the house, in nobody's way.
   edge = others.filter(other => other.floor == floor).max_by(other => other.east)
   (west, north) = if edge is some(area) { (area.east, area.north) } else { (0, 0) }
-  [Area { floor, west, east: west + width, north, south: north + depth }]
+  waiting_spot = Area { floor, west, east: west + width, north, south: north + depth }
+  if fit_inside(others + [waiting_spot], wish.house_size) { return [waiting_spot] }
+
+  // That's outside the house, so it has to wait beside some other room.
+  for anchor in others.filter(other => other.floor == floor) {
+    for side in any_side {
+      spots.append(spots_beside(anchor, side, (width, depth), others))
+    }
+  }
+
+  spots + [waiting_spot]
 }
 
 fn broken_ties(spot: Area, wish: Wish, placed: Map<Text, Area>) -> Int {
@@ -129,7 +141,11 @@ fn broken_ties(spot: Area, wish: Wish, placed: Map<Text, Area>) -> Int {
 }
 
 fn mistakes(spot: Area, wish: Wish, placed: Map<Text, Area>) -> Int {
-  broken_ties(spot, wish, placed) + placed.count((_, other) => spot.overlaps(other))
+  sticks_out =
+    wish.house_size is not none and not fit_inside(placed.values() + [spot], wish.house_size)
+  broken_ties(spot, wish, placed)
+    + placed.count((_, other) => spot.overlaps(other))
+    + (if sticks_out { 1 } else { 0 })
 }
 
 fn are_level_neighbors(a: Area, b: Area) -> Bool {
