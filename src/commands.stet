@@ -13,7 +13,17 @@ pub type Move =
   | examine(Noun)
   | unclear
 
-pub type Command = help | quit | recall | rooms | doubt(Int) | trust(Int) | answer(Int) | move(Move)
+pub type Command =
+  | help
+  | quit
+  | recall
+  | rooms
+  | doubt(Int)
+  | trust(Int)
+  | answer(Int)
+  | yes
+  | no
+  | move(Move)
 
 fn direction_of(word: Str) -> Direction? {
   match word {
@@ -69,6 +79,8 @@ pub fn command_in(line: Str) -> Command? {
     ["quit" | "exit" | "q"] => :quit
     ["recall"] => :recall
     ["rooms"] => :rooms
+    ["yes" | "y"] | ["yes", "it", "was"] | ["yes", ",", "it", "was"] => :yes
+    ["no"] | ["no", "it", "wasn't"] | ["no", ",", "it", "wasn't"] => :no
     ["doubt", number] => :doubt(try number.to_int())
     ["trust", number] => :trust(try number.to_int())
     [number] if number.to_int() is some(n) => :answer(n)

@@ -85,7 +85,7 @@ fn anchored_links(
     // In "…and was north of the hall", the subject goes without saying.
     has_subject = phrases.count(phrase => phrase is :noun(_) | :door | :stairs) > anchors.size
       or phrases.any(phrase => phrase.is_word(vocabulary.people))
-    if has_subject or focus.is_on_thing { return [] }
+    if has_subject or focus.it_means is not :topic { return [] }
     room = focus.topic else return []
     placed = [Mention { at: 0, room, role: :plain }]
   }

@@ -9,12 +9,14 @@ import ./room_kinds
 import ./things
 import ./vocabulary
 
+pub type Referent = topic | thing | house
+
 // What a reader has in mind from the sentences before.
 pub data Focus {
-  topic: Text? = none,        // The room that "it" and "there" mean.
-  standpoint: Text? = none,   // The room that "to the north" is reckoned from.
-  is_on_thing: Bool = false,  // Whether "it" would now mean a thing, and not the topic.
-  last_link: Link? = none,    // The rooms that "between them" means.
+  topic: Text? = none,       // The room that's being talked about.
+  standpoint: Text? = none,  // The room that "to the north" is reckoned from.
+  it_means: Referent = :topic,
+  last_link: Link? = none,  // The rooms that "between them" means.
 }
 
 pub fn Focus.on(room: Text?) -> Focus { Focus { topic: room, standpoint: room } }
@@ -105,7 +107,7 @@ fn is_restating(phrases: [Phrase], at: Size, noun: Noun, previous: Mention) -> B
 
 // Adds any new rooms to `known`.
 pub fn find_mentions(phrases: [Phrase], edit known: List<Text>, focus: Focus) -> List<Mention> {
-  is_about_rooms = not focus.is_on_thing or phrases.any(phrase => phrase is :door | :way(_))
+  is_about_rooms = focus.it_means is :topic or phrases.any(phrase => phrase is :door | :way(_))
   var found = List<Mention>()
   for at, phrase in phrases {
     previous = copy found.last()

@@ -1,11 +1,12 @@
 // Reads a sentence, and returns the facts that it gives about the house.
 import ./claiming { find_claim }
+import ./english { is_among }
 import ./extents { Extent }
 import ./facts { Fact, Link, furnishings, links, room_names }
 import ./furnishing { find_furnishings }
 import ./house { House }
 import ./linking { find_links }
-import ./mentions { Focus, Mention, find_mentions }
+import ./mentions { Focus, Mention, find_mentions, is_house }
 import ./nouns { Noun }
 import ./phrases { Clause, Phrase, clauses }
 import ./room_kinds { kind_of }
@@ -49,7 +50,8 @@ fn subject_of(phrases: [Phrase]) -> Size? {
 fn sized_room(phrases: [Phrase], at: Size, mentions: [Mention], focus: Focus) -> Text? {
   if phrases.get(at + 1) is some(:noun(_)) { return mention_at(mentions, at + 1)?.room }
   if phrases.get(at - 1) is some(:noun(_)) { return mention_at(mentions, at - 1)?.room }
-  subject = subject_of(phrases) else return if focus.is_on_thing { none } else { focus.topic }
+  subject = subject_of(phrases)
+    else return if focus.it_means is :topic { focus.topic } else { none }
   nearest = mentions.last_where(mention => mention.at < at and mention.role is :plain | :target)
   is_predicate = nearest is some(mention)
     and phrases[mention.at..at].any(phrase => phrase.is_word(vocabulary.copulas))
@@ -83,6 +85,39 @@ fn Reader.read_storey(edit self, phrases: [Phrase], mentions: [Mention], found: 
   for mention in mentions {
     if mention.role is not :plain or kind_of(mention.room) == :loft { continue }
     @add(:on_floor(mention.room, if kind_of(mention.room) == :cellar { -1 } else { floor }))
+  }
+}
+
+const boxy = "square rectangular oblong boxy box rectangle cube"
+
+// As in "a square house" and "was a plain box", but not "had a square table".
+fn is_boxy(noun: Noun, before: read Phrase?) -> Bool {
+  is_predicate = before is some(cue) and cue.is_word("{vocabulary.copulas} just like quite")
+  (is_house(noun) or is_predicate) and noun.words.any(word => is_among(word, boxy))
+}
+
+// Reads "The house was thirty by forty feet", or "We lived in a square house".
+fn Reader.read_outer_walls(edit self, phrases: [Phrase]) {
+  is_subject = match subject_of(phrases).map(at => phrases[at]) {
+    some(:noun(noun)) => is_house(noun)
+    some(pronoun) => pronoun.is_word("it") and @reading.focus.it_means is :house
+    none => @reading.focus.it_means is :house
+  }
+
+  if not is_subject
+      and not phrases.any(
+        phrase => phrase is :noun(noun) and is_house(noun) and noun.article is :indefinite
+      ) {
+    return
+  }
+
+  for at, phrase in phrases {
+    match phrase {
+      :extent(size) if size is :measured(_, _) => @add(:outer_walls(size))
+      :impossible_size => @reading.has_impossible_size = true
+      :noun(noun) if is_boxy(noun, phrases.get(at - 1)) => @add(:outer_walls(none))
+      else => {}
+    }
   }
 }
 
@@ -151,13 +186,22 @@ fn Reader.move_focus(edit self, phrases: [Phrase], mentions: [Mention], found: [
     focus = Focus { ..Focus.on(mention.room), last_link: focus.last_link }
   }
 
-  if subject is some(at) and phrases[at] is :noun(_) { focus.is_on_thing = @subject is none }
+  if subject is some(at) and phrases[at] is :noun(_) {
+    focus.it_means = if @subject is none { :thing } else { :topic }
+  }
+
+  if mentions.is_empty() and phrases.any(phrase => phrase is :noun(noun) and is_house(noun)) {
+    focus.it_means = :house
+  }
 }
 
 fn Reader.read_clause(edit self, clause: Clause) {
   edit focus = @reading.focus
   if clause.is_relative {
-    focus.is_on_thing = @last_noun_room is none
+    if focus.it_means is not :house {
+      focus.it_means = if @last_noun_room is none { :thing } else { :topic }
+    }
+
     focus.topic = @last_noun_room else focus.topic
     focus.standpoint = @last_noun_room else focus.standpoint
   } else if clause.phrases[0] is :word(first)
@@ -181,6 +225,7 @@ fn Reader.read_clause(edit self, clause: Clause) {
   for link in found { @add(:joined(link)) }
   @read_sizes(phrases, mentions)
   @read_storey(phrases, mentions, found)
+  if mentions.is_empty() { @read_outer_walls(phrases) }
   known = furnishings(@earlier + @reading.facts)
   for each in find_furnishings(phrases, mentions, known, @reading.focus.topic) {
     @add(:holds(each))

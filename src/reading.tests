@@ -156,3 +156,15 @@ test "ways to say what was in a room" {
   )
   expect things_in(text) == expected
 }
+
+test "ways to describe the outer walls" {
+  (text, expected) = each(
+    ("The house was square.", "house boxed"),
+    ("Our house was just a plain box.", "house boxed"),
+    ("We lived in a square brick house.", "house boxed"),
+    ("The house was thirty feet by forty.", "house measured(30, 40)"),
+    ("We lived in a cottage. It was about ten metres square.", "house measured(33, 33)"),
+    ("The house had a square table. The house wasn't square. The house was small.", ""),
+  )
+  expect facts_in(text) == expected
+}

@@ -2,7 +2,9 @@
 import ./commands { Move, command_in }
 import ./english { capitalized, listed }
 import ./extents
-import ./facts { links }
+import ./facts { is_boxed, links }
+import ./gaps { find_gaps }
+import ./grid
 import ./house { House, Sentence }
 import ./mentions { Focus }
 import ./reading { read_sentence }
@@ -23,6 +25,7 @@ const help = """
     The kitchen was north of the hall, about twelve by ten feet.
     It had an iron stove and a jar of buttons.
     A door led east to the pantry. Stairs led up from the hall to the landing.
+    The house was square. The house was thirty feet by forty.
   Walk through it:
     look, rooms, back
     north, south, east, west, up, down
@@ -38,10 +41,14 @@ const help = """
 // A sentence that wouldn't fit, and those that were in its way.
 data Question { sentence: Size, rivals: List<Int> }
 
+// The program asks just once whether the house was a box.
+type ShapeQuestion = unasked | open | closed
+
 pub type Session {
   house: House = House.new(),
   focus: Focus = Focus {},
   questions: List<Question> = [],
+  shape_question: ShapeQuestion = :unasked,
   walker: Walker? = none,  // There's one whenever the house has a room.
   output: List<Text> = [],
   pub readonly is_over: Bool = false,
@@ -80,6 +87,28 @@ fn Session.ask_where(edit self, new_rooms: [Text]) {
       @say("Where was {room}? Tell me which room it was next to, or how you got there.")
     }
   }
+}
+
+// Rooms seldom make a ring, so most houses only have gaps once their outer walls are known.
+fn Session.ask_shape(edit self) {
+  (known, rooms) = (@house.facts(), @house.plan.rooms.values())
+  if @shape_question is not :unasked or is_boxed(known) or links(known).size < 3 { return }
+  if not @house.secrets.is_empty() or find_gaps(rooms, grid.bounds(rooms)).is_empty() { return }
+  @say("Seen from outside, was the house a plain box, with four straight walls? (yes or no)")
+  @shape_question = :open
+}
+
+fn Session.answer_shape(edit self, line: Str, is_box: Bool) {
+  if @shape_question is not :open {
+    return @say("I haven't asked anything that takes a yes or a no.")
+  }
+
+  @shape_question = :closed
+  if not is_box {
+    return @say("Then the walls can ramble. Some of them may yet close around something.")
+  }
+
+  @take_up(@house.write(Sentence { text: line.trim(), facts: [:outer_walls(none)] }))
 }
 
 // Follows a change to the house, whose secret rooms were `before` until then.
@@ -123,6 +152,7 @@ fn Session.describe_line(edit self, line: Str) {
   known = Set.of(@house.plan.rooms.keys())
   for text in english.sentences(line) { @describe(text) }
   @ask_where(@house.plan.rooms.keys().filter(room => not known.has(room)))
+  if not line.is_blank() { @ask_shape() }
 }
 
 fn Session.set_aside(edit self, index: Size) {
@@ -194,6 +224,8 @@ pub fn Session.respond(edit self, line: Str) -> List<Text> {
     some(:help) => for each in help.lines() { @say(each) }
     some(:quit) => @is_over = true
     some(:recall) => @recall()
+    some(:yes) => @answer_shape(line, is_box: true)
+    some(:no) => @answer_shape(line, is_box: false)
     some(:rooms) => @list_rooms()
     some(:move(move)) => @walk(move)
     some(:doubt(number)) => if @numbered(number) is some(index) { @set_aside(index) }

@@ -174,3 +174,16 @@ test "not every sentence about a secret room claims it" {
   )
   expect session.house.secrets.map(secret => secret.size()) == [12]
 }
+
+test "asks once whether the house was a box, and finds what its walls shut in" {
+  var session = session_after(
+    "The hall had a wardrobe. East of it was a kitchen. The den was west of the hall."
+  )
+  expect session.reply("yes") == "I haven't asked anything that takes a yes or a no."
+  expect session.reply("A porch was south of the hall.").ends_with("(yes or no)")
+  expect not session.reply("It was cold.").contains("?")
+  is_box = each(true, false)
+  expect session.reply(if is_box { "Yes, it was." } else { "no" }).contains("behind the wardrobe")
+    == is_box
+  expect session.house.secrets.is_empty() != is_box
+}

@@ -1,7 +1,7 @@
 // Tells the writer how a sentence was understood, so that a misreading is noticed at once.
 import ./english { capitalized, listed }
 import ./extents { Extent }
-import ./facts { Fact, Link, furnishings, room_names }
+import ./facts { Fact, Link, furnishings, house_sizes, is_boxed, room_names }
 
 fn size_text(extent: Extent) -> Text {
   match extent {
@@ -40,6 +40,12 @@ fn detail(fact: Fact, room: Str) -> Text? {
 pub fn summary(facts: [Fact]) -> Text {
   rooms = room_names(facts)
   var parts = List<Text>()
+  if is_boxed(facts) {
+    parts.push(
+      "The house: a plain box{house_sizes(facts).map(size => ", {size_text(size)}").join("")}."
+    )
+  }
+
   for room in rooms {
     var details = facts.filter_map(fact => detail(fact, room))
     things = furnishings(facts).filter(each => each.room == room).map(each => each.thing.name)

@@ -35,7 +35,7 @@ const little_words = ", and or of in on at to into onto from with by for as like
 pub const colors =
   "red orange yellow green blue purple pink brown black white grey gray gold silver cream"
 
-const qualities = "old new ancient tall high low wide broad short round square oval heavy dark dim bright sunny cold warm cool damp dusty musty draughty drafty quiet cosy cozy poky creaky shabby ugly lovely beautiful pretty plain bare empty broken worn threadbare soft deep best good favourite favorite upright grand striped wooden oak pine walnut mahogany teak brass copper iron cast-iron glass china leather velvet lace wicker enamel marble stone paper patchwork"
+const qualities = "old new ancient tall high low wide broad short round oval heavy dark dim bright sunny cold warm cool damp dusty musty draughty drafty quiet cosy cozy poky creaky shabby ugly lovely beautiful pretty plain bare empty broken worn threadbare soft deep best good favourite favorite upright grand striped wooden oak pine walnut mahogany teak brass copper iron cast-iron glass china leather velvet lace wicker enamel marble stone paper patchwork"
 
 pub fn size_word(word: Str) -> SizeWord? {
   match word {
