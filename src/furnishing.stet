@@ -31,13 +31,10 @@ fn is_thing(phrases: [Phrase], at: Size, noun: Noun, mentions: [Mention]) -> Boo
 
 // The room that the clause puts the thing in, if it names one.
 fn stated_room(at: Size, mentions: [Mention]) -> Text? {
-  candidates = mentions.filter(mention => mention.role is not :bystander)
-  chosen = candidates
-      .filter(mention => mention.role is :container)
-      .min_by(mention => (mention.at - at).abs())
-    else candidates.last_where(mention => mention.at < at and mention.role is not :anchor(_))
-    else candidates.first()
-  chosen?.room
+  before = mentions.last_where(each => each.at < at and each.role is :plain | :container | :target)
+  after = mentions.first_where(each => each.at > at and each.role is :container)
+  chosen = if before?.role == :container { before } else { after else before }
+  (chosen else mentions.first_where(each => each.role is :plain | :anchor(_)))?.room
 }
 
 // The thing that "the wardrobe" means, looking first in the room that's being talked about.

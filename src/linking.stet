@@ -61,7 +61,15 @@ fn link_to(phrases: [Phrase], from: Str, to: Mention, stated: Direction?) -> Lin
     }
   }
 
-  Link { from, to: to.room, direction, has_door: has_passage(phrases) }
+  sides = phrases.filter_map(phrase => if phrase is :house_side(side) { side } else { none })
+  Link {
+    from,
+    to: to.room,
+    direction,
+    has_door: has_passage(phrases),
+    likely_side: copy sides.first(),
+    is_at_end: phrases.has(:end_of),
+  }
 }
 
 // For a clause such as "the den was north of the hall", which places rooms against others.

@@ -82,7 +82,10 @@ fn is_placed_like_a_room(phrases: [Phrase], at: Size, role: Role) -> Bool {
 
 fn is_room(phrases: [Phrase], at: Size, role: Role, noun: Noun, known: [Text]) -> Bool {
   head = noun.head()
-  if noun.count == 1 and head != noun.last_word() { return false }  // As in "the bedrooms".
+
+  // "The bedrooms were cold" and "we had three bedrooms" leave the rooms to be named later.
+  is_placed = has_passage(phrases) or phrases.any(phrase => phrase is :place(_) | :way(_))
+  if head != noun.last_word() and not (noun.count > 1 and is_placed) { return false }
   if room_kinds.kind_of(head) is not none { return true }
   if things.kind_of(head) is not none or vocabulary.is_scenery(head) or is_house(noun) {
     return false

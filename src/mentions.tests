@@ -24,7 +24,11 @@ test "each room's part in the clause" {
     ("I ran from the den to the pantry", "the den: bystander, the pantry: bystander"),
     ("A clock stood in the room", "the hall: container"),
     ("The den was a long passage", "the den: plain, the den: bystander"),
-    ("Two bedrooms were upstairs", "the bedroom: plain, the second bedroom: plain"),
+    (
+      "Two bedrooms were off it",
+      "the bedroom: plain, the second bedroom: plain, the hall: anchor any",
+    ),
+    ("Two bedrooms were upstairs", ""),
     ("East of the hall was an orangery", "the hall: anchor east, the orangery: plain"),
     ("A door led to the garden", ""),
     ("The orangery was lovely", ""),

@@ -11,10 +11,12 @@ pub type Phrase =
   | noun(Noun)
   | door
   | stairs
-  | stairhead          // "at the top of the stairs"
-  | way(Direction)     // "north", "on the left"
-  | place(Direction?)  // "north of", "next to"
-  | wall(Direction)    // "the north wall"
+  | stairhead              // "at the top of the stairs"
+  | way(Direction)         // "north", "on the left"
+  | end_of                 // Comes before the `place` in "at the end of".
+  | place(Direction?)      // "north of", "next to"
+  | wall(Direction)        // "the north wall"
+  | house_side(Direction)  // "the back of the house"
   | storey(Int)
   | extent(Extent)
   | impossible_size
@@ -68,6 +70,10 @@ fn bearing_at(words: Words, start: Size) -> Match? {
 
   end = if is_among(words.at(at + 1), "side end") { at + 2 } else { at + 1 }
   if not ends_noun_phrase(words.at(end)) { return none }  // It's "the north bedroom".
+  if words.at(end) == "of" and is_among(words.at(end + 2), vocabulary.house_words) {
+    return one(:house_side(direction), end + 3)
+  }
+
   if words.at(end) == "of" { return one(:place(direction), end + 1) }
 
   // These have other meanings, as in "we left" and "right beside".
@@ -126,7 +132,9 @@ fn match_at(words: Words, at: Size) -> Match {
     wanted = idiom.words.words().list()
     start = if idiom is :stairhead and words.at(at) == "the" { at + 1 } else { at }
     if List.filled_by(wanted.size, i => words.at(start + i) == wanted[i]).all(is_same => is_same) {
-      return one(idiom.phrase, start + wanted.size)
+      var found = one(idiom.phrase, start + wanted.size)
+      if wanted.has("end") { found.phrases.insert(0, :end_of) }
+      return found
     }
   }
 
@@ -151,8 +159,9 @@ fn has_verb(phrases: [Phrase]) -> Bool {
 fn stands_alone(before: [Phrase], after: [Phrase]) -> Bool {
   part = after[..after.find_where(phrase => phrase.is_word(", and")) else after.size]
   if part is [:word(first), ..] and first.ends_with("ing") { return false }
-  places_a_noun =
-    part.filter(phrase => not phrase.is_word("to on at")) is [:noun(_), :place(_) | :way(_), ..]
+  places_a_noun = part.filter(phrase => not phrase.is_word("to on at"))
+      is [:noun(_), :place(some(side)) | :way(side), ..]
+    and side.is_level
   has_verb(before) and (has_verb(part) or places_a_noun)
 }
 

@@ -138,6 +138,9 @@ test "ways to say what was in a room" {
       "hall: clock; hall: chairs; hall: stuffed heron",
     ),
     ("In the den there was a jar of buttons.", "den: jar of buttons"),
+    ("A door in the den led to a pantry full of jars.", "pantry: jars"),
+    ("There was a piano by the door to the den.", "hall: piano"),
+    ("In it were a clock and a pheasant under a dome.", "hall: clock; hall: pheasant"),
     ("A trombone was in the den.", "den: trombone"),
     ("The den was full of geraniums.", "den: geraniums"),
     ("The kitchen table was scrubbed white.", "kitchen: kitchen table"),

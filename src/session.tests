@@ -187,3 +187,10 @@ test "asks once whether the house was a box, and finds what its walls shut in" {
     == is_box
   expect session.house.secrets.is_empty() != is_box
 }
+
+test "the end of a hall and the back of a house are where one would expect" {
+  var session = session_after(
+    "The hall was long. The den was at the end of the hall. The study was off the hall, at the front of the house."
+  )
+  expect session.reply("look").ends_with("Doors lead north to the den and south to the study.")
+}

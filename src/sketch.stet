@@ -7,7 +7,12 @@ import ./plan { are_linked, fit_inside }
 import ./room_kinds { kind_of }
 
 // A link, as seen from one of its rooms, which lies on `side` of the neighbor.
-data Tie { neighbor: Text, side: Direction? }
+data Tie {
+  neighbor: Text,
+  side: Direction?,
+  likely_side: Direction? = none,
+  is_at_end: Bool = false,
+}
 
 // All that the facts say of one room.
 data Wish {
@@ -28,7 +33,13 @@ fn wishes_in(facts: [Fact]) -> Map<Text, Wish> {
 
   for link in links(facts) {
     if link.space is not none { wishes[link.to].space = link.space }
-    wishes[link.to].ties.push(Tie { neighbor: link.from, side: link.direction })
+    wishes[link.to].ties.push(Tie {
+      neighbor: link.from,
+      side: link.direction,
+      likely_side: link.likely_side,
+      is_at_end: link.is_at_end,
+    })
+
     wishes[link.from].ties.push(Tie { neighbor: link.to, side: link.direction?.opposite })
   }
 
@@ -103,13 +114,19 @@ fn spots_beside(anchor: Area, side: Direction, shape: (Int, Int), others: [Area]
 // Halls are guessed to run north and south, so this fills their long walls first.
 const any_side: List<Direction> = [:east, :west, :north, :south]
 
+fn sides_to_try(tie: Tie, anchor: Area) -> List<Direction> {
+  if (tie.side else tie.likely_side) is some(side) { return [side] }
+  if not tie.is_at_end { return any_side }
+  if anchor.width() > anchor.depth() { [:east, :west] } else { [:north, :south] }
+}
+
 fn spots_for(name: Str, wish: Wish, floor: Int, placed: Map<Text, Area>) -> List<Area> {
   (width, depth) = likely_shape(name, wish)
   others = placed.values()
   var spots = List<Area>()
   for tie in wish.ties {
     anchor = placed.get(tie.neighbor) else continue
-    sides: List<Direction> = if tie.side is some(side) { [side] } else { any_side }
+    sides = sides_to_try(tie, anchor)
     for shape in [(width, depth), (depth, width)] {
       for side in sides { spots.append(spots_beside(anchor, side, shape, others)) }
     }
