@@ -23,6 +23,7 @@ pub type Command =
   | answer(Int)
   | yes
   | no
+  | unknown
   | move(Move)
 
 fn direction_of(word: Str) -> Direction? {
@@ -78,13 +79,16 @@ pub fn command_in(line: Str) -> Command? {
     ["help"] => :help
     ["quit" | "exit" | "q"] => :quit
     ["recall"] => :recall
-    ["rooms"] => :rooms
+    ["rooms" | "map"] => :rooms
+    ["where", "am", "i"] => :move(:look)
     ["yes" | "y"] | ["yes", "it", "was"] | ["yes", ",", "it", "was"] => :yes
     ["no"] | ["no", "it", "wasn't"] | ["no", ",", "it", "wasn't"] => :no
     ["doubt", number] => :doubt(try number.to_int())
     ["trust", number] => :trust(try number.to_int())
     [number] if number.to_int() is some(n) => :answer(n)
     _ if english.sentences(line).size > 1 => none
+    [_] if not line.trim().ends_with(".") =>
+      move_in(words).map(move => Command.move(move)) else :unknown
     else => :move(try move_in(words))
   }
 }

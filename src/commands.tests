@@ -16,3 +16,6 @@ test "a description may begin like a command" {
   )
   expect command_in(line) is none
 }
+
+expect command_in("xyzzy") == :unknown and command_in("Mothballs.") is none
+expect command_in("Where am I?") == :move(:look)

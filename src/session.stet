@@ -82,10 +82,13 @@ fn Session.ask_about(edit self, index: Size) {
 fn Session.ask_where(edit self, new_rooms: [Text]) {
   tied = links(@house.facts())
   first = @house.plan.rooms.keys().first() else return
-  for room in new_rooms {
-    if room != first and not tied.any(link => link.from == room or link.to == room) {
-      @say("Where was {room}? Tell me which room it was next to, or how you got there.")
-    }
+  adrift = new_rooms.filter(
+    room => room != first and not tied.any(link => link.from == room or link.to == room)
+  )
+  match adrift {
+    [] => {}
+    [room] => @say("Where was {room}? Tell me which room it was next to, or how you got there.")
+    else => @say("Where were {listed(adrift)}? Tell me which rooms they were next to.")
   }
 }
 
@@ -226,6 +229,8 @@ pub fn Session.respond(edit self, line: Str) -> List<Text> {
     some(:recall) => @recall()
     some(:yes) => @answer_shape(line, is_box: true)
     some(:no) => @answer_shape(line, is_box: false)
+    some(:unknown) =>
+      @say("I don't know that command. Type \"help\", or tell me more in a sentence.")
     some(:rooms) => @list_rooms()
     some(:move(move)) => @walk(move)
     some(:doubt(number)) => if @numbered(number) is some(index) { @set_aside(index) }

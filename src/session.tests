@@ -194,3 +194,12 @@ test "the end of a hall and the back of a house are where one would expect" {
   )
   expect session.reply("look").ends_with("Doors lead north to the den and south to the study.")
 }
+
+test "doors in one wall are listed together, and so are rooms that are adrift" {
+  var session = session_after(cottage)
+  expect session.reply("look").ends_with(
+    "Doors lead north to the kitchen; east to the den and the study. Stairs lead up to your bedroom."
+  )
+  expect session.reply("We had a porch and a cellar.")
+    .contains("Where were the porch and the cellar?")
+}

@@ -32,16 +32,27 @@ fn memories(house: House, is_wanted: fn(Fact) -> Bool) -> List<Text> {
   found
 }
 
-fn exits_text(exits: [Exit]) -> Text {
-  if exits.is_empty() { return "You don't remember a way out of here yet." }
-  var parts = List<Text>()
-  doors = exits.filter(exit => exit.side.is_level).map(exit => "{exit.side.name} to {exit.to}")
-  stairs = exits.filter(exit => not exit.side.is_level).map(exit => "{exit.side.name} to {exit.to}")
-  if not doors.is_empty() {
-    parts.push("{if doors.size == 1 { "A door leads" } else { "Doors lead" }} {listed(doors)}.")
+// As in "north to the den, and west to the porch and the study".
+fn ways_text(exits: [Exit]) -> Text {
+  var ways = List<Text>()
+  for side in Direction.all {
+    rooms = exits.filter(exit => exit.side == side).map(exit => exit.to)
+    if not rooms.is_empty() { ways.push("{side.name} to {listed(rooms)}") }
   }
 
-  if not stairs.is_empty() { parts.push("Stairs lead {listed(stairs)}.") }
+  if ways.size < exits.size { ways.join("; ") } else { listed(ways) }
+}
+
+fn exits_text(exits: [Exit]) -> Text {
+  if exits.is_empty() { return "You don't remember a way out of here yet." }
+  (doors, stairs) =
+    (exits.filter(exit => exit.side.is_level), exits.filter(exit => not exit.side.is_level))
+  var parts = List<Text>()
+  if doors.size > 0 {
+    parts.push("{if doors.size == 1 { "A door leads" } else { "Doors lead" }} {ways_text(doors)}.")
+  }
+
+  if stairs.size > 0 { parts.push("Stairs lead {ways_text(stairs)}.") }
   parts.join(" ")
 }
 
