@@ -218,18 +218,29 @@ pub fn sketch(facts: [Fact], before: Map<Text, Area>) -> Map<Text, Area> {
     }
   }
 
+  // A room that's tied to none is only waiting, so it takes whatever place the others leave.
+  adrift = wishes.keys().filter(name => wishes[name].ties.is_empty())
+  waiting_spots = adrift.map(name => placed.swap_remove(name))
   for name, floor in floors {
-    if not placed.has(name) { placed[name] = best_spot(name, wishes[name], floor, placed) }
+    if placed.has(name) or wishes[name].ties.is_empty() { continue }
+    placed[name] = best_spot(name, wishes[name], floor, placed)
   }
 
   // The newest rooms are the first to be moved, since the writer is least used to them.
   for name in wishes.keys().reversed() {
     wish = wishes[name]
-    if broken_ties(placed[name], wish, placed) == 0 { continue }
+    if wish.ties.is_empty() or broken_ties(placed[name], wish, placed) == 0 { continue }
     area = placed.swap_remove(name) else panic("every room was placed above")
     spot = best_spot(name, wish, area.floor, placed)
     is_better = mistakes(spot, wish, placed) < mistakes(area, wish, placed)
     placed[name] = if is_better { spot } else { area }
+  }
+
+  for index, name in adrift {
+    placed[name] = match waiting_spots[index] {
+      some(area) if mistakes(area, wishes[name], placed) == 0 => area
+      else => best_spot(name, wishes[name], floors[name], placed)
+    }
   }
 
   Map.of(wishes.keys(), name => (name, placed[name]))

@@ -39,3 +39,12 @@ test "a room that could go either way is put where it shuts in a gap" {
   before_the_study = sketch(facts[..5], Map())
   expect find_gaps(sketch(facts, before_the_study).values()).size == 1
 }
+
+test "a room that's adrift makes way for one that isn't" {
+  var facts: List<Fact> = [joined("hall", :west, "den"), :room("bathroom")]
+  before = sketch(facts, Map())
+  facts.push(joined("hall", :east, "study"))
+  after = sketch(facts, before)
+  expect after["study"].overlaps(before["bathroom"])
+    and not after["study"].overlaps(after["bathroom"])
+}
