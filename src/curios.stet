@@ -1,6 +1,6 @@
 // Furnishes a secret room with strange combinations of the things in the rooms around it.
 import fnv
-import ./english { capitalized, plural, with_article }
+import ./english { capitalized, in_room, plural, with_article }
 import ./facts { Furnishing }
 import ./secrets { Secret }
 import ./things { Thing, kind_of }
@@ -32,7 +32,9 @@ fn pairs(sides: [List<Furnishing>]) -> List<(Furnishing, Furnishing)> {
       uses[side] += 1
     }
 
-    if not found.has((picked[1], picked[0])) { found.push_unique((picked[0], picked[1])) }
+    // With few things to go round, a pair that comes up again trades places.
+    (first, second) = (picked[0], picked[1])
+    found.push_unique(if found.has((first, second)) { (second, first) } else { (first, second) })
   }
 
   found
@@ -82,7 +84,8 @@ pub fn Curio.text(self) -> Text {
 }
 
 pub fn Curio.closer_look(self) -> Text {
-  (body, guest) = ("{@body.thing.name} in {@body.room}", "{@guest.thing.name} in {@guest.room}")
+  (body, guest) =
+    ("{@body.thing.name} {in_room(@body.room)}", "{@guest.thing.name} {in_room(@guest.room)}")
   if @body == @guest {
     return "It has had only {body} to go on, and has thought about little else."
   }

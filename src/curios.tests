@@ -19,10 +19,10 @@ fn between_hall_and_den() -> Secret {
 }
 
 test "a thing from one side takes on something from the other" {
-  [curio] = curios_in(between_hall_and_den(), [
+  [curio, _] = curios_in(between_hall_and_den(), [
     thing("the hall", "heron"),
     thing("the den", "piano", "upright"),
-  ]) else panic("two things make one curio")
+  ]) else panic("two things make two curios")
   expect Curio { ..curio, recipe: :habit }.text()
     == "An upright heron that plays one low note whenever you look away."
   expect curio.closer_look().contains("the heron in the hall")

@@ -109,3 +109,8 @@ fn is_vowel(letter: u8?) -> Bool { letter is some('a' | 'e' | 'i' | 'o' | 'u') }
 pub fn with_article(phrase: Str) -> Text {
   "{if is_vowel(phrase.get(0)) { "an" } else { "a" }} {phrase}"
 }
+
+// As in "in the hall" and "on the landing".
+pub fn in_room(room: Str) -> Text {
+  "{if room.ends_with("landing") or room.ends_with("porch") { "on" } else { "in" }} {room}"
+}

@@ -1,6 +1,6 @@
 // Describes secret rooms, and how they come and go as the writer remembers more.
 import ./curios { curios_in }
-import ./english { capitalized, listed }
+import ./english { capitalized, in_room, listed }
 import ./facts { furnishings }
 import ./grid { feet_per_square }
 import ./house { House }
@@ -60,11 +60,15 @@ fn has_same_entrance(a: Secret, b: Secret) -> Bool {
 // What has become of a secret room. Walls may have shifted, so its entrance counts as well as its
 // space.
 pub fn successor(old_secret: Secret, house: House) -> Size? {
-  shares_space = house.secrets.map(secret => old_secret.pieces.any(piece => secret.overlaps(piece)))
-  house.secrets.find_where(
-    secret => has_same_entrance(secret, old_secret)
-      and secret.entrance.side == old_secret.entrance.side
-  ) else shares_space.find(true)
+  likeness = house.secrets.map(secret => {
+    (
+      old_secret.pieces.any(piece => secret.overlaps(piece)),
+      has_same_entrance(secret, old_secret) and secret.entrance == old_secret.entrance,
+    )
+  })
+
+  best = try likeness.find_max_by(each => each)
+  if likeness[best] == (false, false) { none } else { best }
 }
 
 // The room of the writer's that now has some of a secret room's space.
@@ -76,6 +80,22 @@ pub fn claimant(old_secret: Secret, house: House) -> Text? {
   })
 
   copy takers.last()
+}
+
+pub fn where_to_look(secret: Secret) -> Text {
+  remark = if secret.is_cover_remembered { "" } else { " (was that always there?)" }
+  "behind {secret.cover.name} {in_room(secret.entrance.room)}{remark}"
+}
+
+fn discovery_text(found: [Secret]) -> List<Text> {
+  spaces = if found is [only] {
+    "There's a space beside {neighbor_names(only)}"
+  } else {
+    "There are {found.size} spaces in the house"
+  }
+
+  places = listed(found.map(where_to_look), "or")
+  ["Something doesn't add up. {spaces} that you haven't accounted for.", "You might look {places}."]
 }
 
 // What to tell the writer about the secret rooms, after the house has changed.
@@ -101,17 +121,18 @@ pub fn news(before: [Secret], house: House) -> List<Text> {
     }
   }
 
+  var found = List<Secret>()
   for index, secret in house.secrets {
-    where_to_look = "behind {secret.cover.name} in {secret.entrance.room}"
-    match heirs.get(index) {
-      none => lines.push(
-        "Something doesn't add up. There's a space beside {neighbor_names(secret)} that you haven't accounted for. You might look {where_to_look}{if secret.is_cover_remembered { "" } else { ", though you don't remember one there" }}."
-      )
-      some(was) if not has_same_entrance(was, secret) =>
-        lines.push("The cold air is coming from {where_to_look} now.")
-      some(_) => {}
+    was = heirs.get(index) else {
+      found.push(secret)
+      continue
+    }
+
+    if not has_same_entrance(was, secret) {
+      lines.push("The cold air is coming from {where_to_look(secret)} now.")
     }
   }
 
+  if not found.is_empty() { lines.append(discovery_text(found)) }
   lines
 }

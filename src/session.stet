@@ -8,7 +8,7 @@ import ./grid
 import ./house { House, Sentence }
 import ./mentions { Focus }
 import ./reading { read_sentence }
-import ./secret_prose { news }
+import ./secret_prose { news, where_to_look }
 import ./secrets { Secret }
 import ./summary { summary }
 import ./walk { Walker }
@@ -202,6 +202,9 @@ const no_rooms = "There are no rooms yet. Tell me about one."
 fn Session.list_rooms(edit self) {
   rooms = @house.plan.rooms.keys()
   @say(if rooms.is_empty() { no_rooms } else { "You remember {listed(rooms)}." })
+  if not @house.secrets.is_empty() {
+    @say("Cold air comes from {listed(@house.secrets.map(where_to_look))}.")
+  }
 }
 
 fn Session.walk(edit self, move: Move) {

@@ -203,3 +203,15 @@ test "doors in one wall are listed together, and so are rooms that are adrift" {
   expect session.reply("We had a porch and a cellar.")
     .contains("Where were the porch and the cellar?")
 }
+
+test "several new secret rooms are told of together, and can be listed again" {
+  var session = session_after(
+    "The hall was 4 by 20, with a clock and a chest. East of it was a den, 4 by 4. The porch was north of the hall, 4 by 4."
+  )
+  expect session.reply("The house was square.") == """
+    [4] The house: a plain box.
+    Something doesn't add up. There are 2 spaces in the house that you haven't accounted for.
+    You might look behind the wardrobe in the den (was that always there?) or behind the clock in the hall.
+    """
+  expect session.reply("rooms").ends_with(" and behind the clock in the hall.")
+}

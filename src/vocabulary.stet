@@ -30,7 +30,7 @@ pub const people = "i we you he she they me us him everyone nobody someone"
 pub const conjunctions = "; but while when because although though whereas until if so then"
 pub const relatives = "which where that whose"
 
-const little_words = ", and or of in on at to into onto from with by for as like against along across through between behind beside near next off above below under over beneath underneath up down out inside outside past beyond opposite toward towards than there here it them also too always still once often sometimes ever very quite rather really fairly all both each every full again away back directly straight somewhere upstairs downstairs what who how itself nothing everything something enough"
+const little_words = ", and or of in on at to into onto from with by for as like against along across through between behind beside near next off above below under over beneath underneath up down out inside outside past beyond opposite toward towards than there here it them also too always still once often sometimes ever very quite rather really fairly all both each every full again away back directly straight somewhere everywhere upstairs downstairs what who how itself nothing everything something enough"
 
 pub const colors =
   "red orange yellow green blue purple pink brown black white grey gray gold silver cream"

@@ -1,6 +1,6 @@
 // Walking through the house, in prose.
 import ./curios { curios_in }
-import ./english { listed }
+import ./english { in_room, listed }
 import ./facts { Fact, furnishings }
 import ./furnishing { known_thing }
 import ./grid { Direction }
@@ -62,7 +62,7 @@ fn secrets_off(house: House, room: Str) -> List<Secret> {
 
 pub fn Walker.look(self, house: House) -> List<Text> {
   if @secret is some(secret) { return secret_text(house, secret) }
-  var lines: List<Text> = ["You are in {@room}."]
+  var lines: List<Text> = ["You are {in_room(@room)}."]
   lines.append(memories(house, fact => fact.rooms().has(@room)))
   lines.push(exits_text(house.exits(@room)))
   lines + secrets_off(house, @room).map(draft_text)
@@ -175,7 +175,7 @@ fn Walker.absence(self, house: House, noun: Noun) -> Text? {
   if found.room == @room {
     none
   } else {
-    "You remember {found.thing.name} in {found.room}, not here."
+    "You remember {found.thing.name} {in_room(found.room)}, not here."
   }
 }
 
@@ -200,8 +200,11 @@ pub fn Walker.examine(self, house: House, noun: Noun) -> List<Text> {
 // Finds the walker's place in a house that has changed, and says so if it had to move. Returns
 // none if the house has no rooms left.
 pub fn Walker.resettled(self, house: House) -> (Walker, Text?)? {
+  taker = if @secret is some(secret) { claimant(secret, house) } else { none }
   if @secret is some(secret) {
-    if successor(secret, house) is some(index) {
+    // If the writer has claimed the part by the door, that's where the walker was standing.
+    if successor(secret, house) is some(index)
+        and (taker is none or house.secrets[index].entrance == secret.entrance) {
       heir = house.secrets[index]
       return (Walker { ..self, room: heir.entrance.room, secret: heir }, none)
     }
@@ -209,8 +212,7 @@ pub fn Walker.resettled(self, house: House) -> (Walker, Text?)? {
     return (self, none)
   }
 
-  taker = if @secret is some(secret) { claimant(secret, house) } else { none }
   room = try (taker
     else if house.plan.rooms.has(@room) { @room } else { house.plan.rooms.keys().first() })
-  (Walker.new(room), "You find yourself in {room}.")
+  (Walker.new(room), "You find yourself {in_room(room)}.")
 }
