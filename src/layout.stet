@@ -1,6 +1,6 @@
 // Finds a plan that agrees with the facts, by sketching one and having the solver repair it.
 import ./extents { Extent, Span }
-import ./facts { Fact, house_sizes, is_walled_off, links, room_names }
+import ./facts { Fact, Link, house_sizes, is_walled_off, links, room_names }
 import ./grid { Area, Direction, compass }
 import ./plan { Plan }
 import ./sketch { sketch }
@@ -122,6 +122,14 @@ fn need_of(fact: Fact, walls: Map<Text, Walls>) -> Need? {
   }
 }
 
+// If the writer hinted at a side, as in "at the end of the hall", the room is kept where it was
+// sketched, so that other rooms are moved first.
+fn hinted_need(link: Link, sketched: Map<Text, Area>, walls: Map<Text, Walls>) -> Need? {
+  if link.likely_side is none and not link.is_at_end { return none }
+  side = try sketched[link.from].side_toward(sketched[link.to])
+  Need { ways: [touching(walls[link.from], side, walls[link.to])] }
+}
+
 fn repair(sketched: Map<Text, Area>, facts: [Fact], give: Give) -> Map<Text, Area>? {
   var walls = Map<Text, Walls>(), start = List<Int>(), needs = List<Need>()
   outer = walls_of(sketched.size)
@@ -136,6 +144,10 @@ fn repair(sketched: Map<Text, Area>, facts: [Fact], give: Give) -> Map<Text, Are
   house = grid.bounds(sketched.values()) else panic("an empty plan needs no repair")
   start.extend([house.west, house.east, house.north, house.south])
   needs.append(facts.filter_map(fact => need_of(fact, walls)))
+  if give is :rigid {
+    needs.append(links(facts).filter_map(link => hinted_need(link, sketched, walls)))
+  }
+
   floors = sketched.values().map(area => area.floor)
   values = try solver.solve(start, needs, max_choices, now => first_overlap(floors, now))
 

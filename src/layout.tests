@@ -1,5 +1,4 @@
 import random
-import ./facts { Link }
 
 fn joined(from: Str, direction: Direction?, to: Str) -> Fact {
   :joined(Link { from, to, direction })

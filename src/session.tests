@@ -215,3 +215,11 @@ test "several new secret rooms are told of together, and can be listed again" {
     """
   expect session.reply("rooms").ends_with(" and behind the clock in the hall.")
 }
+
+test "a room at the end of the hall stays there while others can move instead" {
+  var session = session_after("""
+    The hall was long. On the left was the den, 15 by 12. The kitchen was at the end of the hall.
+    A tiny pantry was off the kitchen. The dining room was between the kitchen and the den.
+    """)
+  expect session.reply("north").starts_with("You are in the kitchen.")
+}
