@@ -1,3 +1,8 @@
+import random
+import ./curios
+import ./facts
+import ./grid { Area, Direction }
+
 fn Session.reply(edit self, line: Str) -> Text { @respond(line).join("\n") }
 
 fn session_after(lines: Str) -> Session {
@@ -222,4 +227,147 @@ test "a room at the end of the hall stays there while others can move instead" {
     A tiny pantry was off the kitchen. The dining room was between the kitchen and the den.
     """)
   expect session.reply("north").starts_with("You are in the kitchen.")
+}
+
+// The rest of this file tries the rules in NOTES.md on random conversations. It judges the house a
+// square at a time, and uses none of the program's geometry.
+
+fn pick(edit rng: random.Rng, choices: Str) -> Text {
+  all = choices.split('|').list()
+  all[rng.below(all.size)]
+}
+
+fn random_line(edit rng: random.Rng) -> Text {
+  rooms = "hall|kitchen|den|study|pantry|porch|dining room|bedroom|attic"
+  (a, b) = (pick(edit rng, rooms), pick(edit rng, rooms))
+  side = pick(edit rng, "north|east|south|west")
+  thing = pick(edit rng, "wardrobe|piano|clock|kettle|heron")
+  match rng.below(24) {
+    0..=4 => "The {a} was {side} of the {b}."
+    5..=6 => "A door led from the {a} to the {b}."
+    7..=9 => "The {a} was {2 + rng.below(18)} by {2 + rng.below(18)} feet."
+    10..=11 => "The {a} had a {thing}{pick(edit rng, "|| against the {side} wall")}."
+    12 => pick(
+      edit rng,
+      "Stairs led from the {a} to the {b}.|The {a} was above the {b}.|The {a} was upstairs.",
+    )
+    13 => pick(edit rng, "There was no door between the {a} and the {b}.|It was tiny.|It was huge.")
+    14 => pick(edit rng, "The house was square.|The house was {20 + rng.below(30)} by 40.|yes")
+    15 => pick(edit rng, "Behind the {thing} was the {a}.|This was a closet.")
+    16 => "{pick(edit rng, "doubt |trust |")}{1 + rng.below(20)}"
+    17..=19 => "look behind the {thing}"
+    20..=21 => "go to the {a}"
+    else => pick(edit rng, "{side}|up|back|look|rooms|examine the {thing}")
+  }
+}
+
+type Cell = (Int, Int, Int)
+
+fn cells_of(areas: [Area]) -> List<Cell> {
+  var cells = List<Cell>()
+  for area in areas {
+    for x in area.west..area.east {
+      for y in area.north..area.south { cells.push((area.floor, x, y)) }
+    }
+  }
+
+  cells
+}
+
+fn beyond(cell: Cell, side: Direction) -> Cell {
+  (floor, x, y) = cell
+  match side {
+    :north => (floor, x, y - 1)
+    :east => (floor, x + 1, y)
+    :south => (floor, x, y + 1)
+    :west => (floor, x - 1, y)
+    :up => (floor + 1, x, y)
+    :down => (floor - 1, x, y)
+  }
+}
+
+fn meets(from: [Area], side: Direction, to: [Area]) -> Bool {
+  targets = Set.of(cells_of(to))
+  cells_of(from).any(cell => targets.has(beyond(cell, side)))
+}
+
+fn check_rules(house: House) {
+  rooms = house.plan.rooms
+  taken = cells_of(rooms.values() + house.secrets.flat_map(secret => secret.pieces))
+  expect Set.of(taken).size == taken.size
+  for name, area in rooms {
+    expect house.exits(name).all(exit => meets([area], exit.side, [rooms[exit.to]]))
+  }
+
+  things = facts.furnishings(house.facts())
+  for secret in house.secrets {
+    expect meets([rooms[secret.entrance.room]], secret.entrance.side, secret.pieces)
+    expect secret.is_cover_remembered
+      == things.any(each => each.room == secret.entrance.room and each.thing == secret.cover)
+    for curio in curios.curios_in(secret, things) {
+      for source in [curio.body.room, curio.guest.room] {
+        expect grid.compass.any(side => meets([rooms[source]], side, secret.pieces))
+      }
+    }
+  }
+
+  // A boxed house has no space left over, on any floor that has a room.
+  if is_boxed(house.facts()) and taken.size > 0 {
+    (xs, ys) = (Set.of(taken.map(cell => cell.1)), Set.of(taken.map(cell => cell.2)))
+    expect taken.size == Set.of(taken.map(cell => cell.0)).size * xs.size * ys.size
+  }
+}
+
+test "the rules hold all through a conversation" {
+  set_time_limit(120s)
+  var secrets_seen = 0, visits = 0, questions = 0
+  for seed in 0..100 {
+    var rng = random.new(seed), session = Session.new(), written = List<Text>()
+    for _ in 0..50 {
+      line = random_line(edit rng)
+      before = copy session.house
+      reply = session.reply(line)
+      is_kept = line.ends_with(".") or session.house.sentences.size > before.sentences.size
+      if is_kept { written.push(line) }
+      if is_kept and not session.house.trusted.has(written.size - 1) {
+        expect reply.contains("?")
+          and session.house.plan.rooms == before.plan.rooms
+          and session.house.secrets == before.secrets
+        questions += 1
+      }
+
+      check_rules(session.house)
+      secrets_seen += session.house.secrets.size
+      if session.walker?.secret is some(secret) {
+        expect session.house.secrets.has(secret)
+        visits += 1
+      }
+    }
+
+    recalled = session.respond("recall").map(line => Text(line.trim_suffix("  (set aside)")))
+    expect recalled == List.filled_by(written.size, i => "[{i + 1}] {written[i]}")
+  }
+
+  expect secrets_seen > 1000 and visits > 50 and questions > 100
+}
+
+test "a jumble of the words that it knows is answered, and breaks no rule" {
+  set_time_limit(120s)
+  words = "the|the|a|my|two|hall|room|bedrooms|kitchen|house|wardrobe|father's|door|stairs|top of the stairs|was|was|had|led|it|this|north|left|of|of|to|from|in|off|behind|between|above|upstairs|at the end of|wall|no|and|,|which|small|12|by|feet|square|back|go|look|open|secret room|.|é|'|-"
+  for seed in 0..100 {
+    var rng = random.new(seed), session = session_after("{ring}\nopen the wardrobe")
+    for _ in 0..30 {
+      expect not session.reply(
+        "{List.filled_by(2 + rng.below(9), _ => pick(edit rng, words)).join(" ")} hall"
+      ).is_empty()
+    }
+
+    check_rules(session.house)
+  }
+}
+
+test "any text at all is survived" (lines: List<Text>) {
+  var session = session_after(ring)
+  for line in lines { _ = session.respond(line) }
+  check_rules(session.house)
 }
