@@ -67,7 +67,10 @@ fn move_in(words: Words) -> Move? {
 
   var at = start + 1
   while is_among(words.at(at), particles) { at += 1 }
-  (noun, _) = words.noun_at(at) else return :unclear
+  (noun, end) = words.noun_at(at) else return if rest.size <= 2 { :unclear } else { none }
+
+  // "I walk into the kitchen, where a stove glows" is a memory, and has to be kept.
+  if end < words.lower.size { return none }
   if is_going { :go_to(noun) } else { :examine(noun) }
 }
 

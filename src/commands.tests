@@ -13,6 +13,8 @@ test "a description may begin like a command" {
     "Go north. Then a den.",
     "Open shelves lined the walls.",
     "Behind the stove, a pantry.",
+    "I walk into the kitchen, where a stove glows.",
+    "I look back on it with love.",
   )
   expect command_in(line) is none
 }
