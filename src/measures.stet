@@ -2,7 +2,10 @@
 import ./english { is_among }
 import ./extents { Extent, Feet }
 
-const ones = "zero one two three four five six seven eight nine ten eleven twelve thirteen fourteen fifteen sixteen seventeen eighteen nineteen"
+const ones = """
+  zero one two three four five six seven eight nine ten eleven twelve thirteen fourteen fifteen
+  sixteen seventeen eighteen nineteen
+  """
 const tens = "twenty thirty forty fifty sixty seventy eighty ninety"
 const dimensions = "wide long deep across broad"
 

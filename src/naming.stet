@@ -8,7 +8,10 @@ import ./things { Thing }
 import ./vocabulary { is_adjective, size_word }
 
 // Words that tell one room from another of the same kind.
-const positions = "front back rear side north south east west upstairs downstairs upper lower top spare guest master main entrance first second third fourth fifth sixth"
+const positions = """
+  front back rear side north south east west upstairs downstairs upper lower top spare guest
+  master main entrance first second third fourth fifth sixth
+  """
 
 // The words of a room's name that come before its noun. Most adjectives only describe, so that
 // "the cold kitchen" and "my mother's kitchen" are both the kitchen.

@@ -6,13 +6,19 @@ import ./measures
 pub const copulas = "was were is are been seemed felt measured measuring measures"
 
 // Verbs that say where something was, or what a room held.
-pub const placing_verbs = "had has have held holds contained contains kept stood stands hung hangs sat sits lay lies leaned lined filled covered remember recall put"
+pub const placing_verbs = """
+  had has have held holds contained contains kept stood stands hung hangs sat sits lay lies leaned
+  lined filled covered remember recall put
+  """
 
 // Verbs that say that there was a way from one room to another.
 pub const leading_verbs =
   "led leads lead leading opened opens opening joined joins joining connected connects linked"
 
-const other_verbs = "went goes ran runs rose climbed came comes took made gave got did could would used slept ate read saw hid grew knew thought think smelled smelt smells looked faced lived loved be being"
+const other_verbs = """
+  went goes ran runs rose climbed came comes took made gave got did could would used slept ate
+  read saw hid grew knew thought think smelled smelt smells looked faced lived loved be being
+  """
 
 pub const negations =
   "no not never nor neither without wasn't weren't isn't didn't hadn't doesn't couldn't don't"
@@ -30,12 +36,25 @@ pub const people = "i we you he she they me us him everyone nobody someone"
 pub const conjunctions = "; but while when because although though whereas until if so then"
 pub const relatives = "which where that whose"
 
-const little_words = ", and or of in on at to into onto from with by for as like against along across through between behind beside near next off above below under over beneath underneath up down out inside outside past beyond opposite toward towards than there here it them also too always still once often sometimes ever very quite rather really fairly all both each every full again away back directly straight somewhere everywhere upstairs downstairs what who how itself nothing everything something enough"
+const little_words = """
+  , and or of in on at to into onto from with by for as like against along across through between
+  behind beside near next off above below under over beneath underneath up down out inside outside
+  past beyond opposite toward towards than there here it them also too always still once often
+  sometimes ever very quite rather really fairly all both each every full again away back directly
+  straight somewhere everywhere upstairs downstairs what who how itself nothing everything
+  something enough
+  """
 
 pub const colors =
   "red orange yellow green blue purple pink brown black white grey gray gold silver cream"
 
-const qualities = "old new ancient tall high low wide broad short round oval heavy dark dim bright sunny cold warm cool damp dusty musty draughty drafty quiet cosy cozy poky creaky shabby ugly lovely beautiful pretty plain bare empty broken worn threadbare soft deep best good favourite favorite upright grand striped wooden oak pine walnut mahogany teak brass copper iron cast-iron glass china leather velvet lace wicker enamel marble stone paper patchwork"
+const qualities = """
+  old new ancient tall high low wide broad short round oval heavy dark dim bright sunny cold warm
+  cool damp dusty musty draughty drafty quiet cosy cozy poky creaky shabby ugly lovely beautiful
+  pretty plain bare empty broken worn threadbare soft deep best good favourite favorite upright
+  grand striped wooden oak pine walnut mahogany teak brass copper iron cast-iron glass china
+  leather velvet lace wicker enamel marble stone paper patchwork
+  """
 
 pub fn size_word(word: Str) -> SizeWord? {
   match word {
@@ -80,11 +99,26 @@ pub const stair_words = "stair staircase stairway step ladder"
 pub const house_words = "house home cottage flat apartment bungalow farmhouse building"
 
 // Parts of a room, which aren't furnishings.
-pub const fabric = "wall floor ceiling corner window windowsill middle center centre side end top bottom foot roof floorboard"
+pub const fabric = """
+  wall floor ceiling corner window windowsill middle center centre side end top bottom foot roof
+  floorboard
+  """
 
-const outdoors = "garden yard backyard street road lane field river sea lawn orchard drive town village city church school sky hill wood"
-const folk = "mother father mum mom dad parent sister brother grandmother grandfather grandma grandpa granny gran nan aunt uncle cousin family child children baby people guest lodger friend neighbor neighbour"
-const ideas = "smell scent sound noise light sun sunlight air dark darkness silence view way time day night morning evening afternoon year summer winter spring autumn sunday christmas feeling memory idea rest place space thing reason size shape name dinner supper breakfast lunch tea homework draught draft chill heat dust"
+const outdoors = """
+  garden yard backyard street road lane field river sea lawn orchard drive town village city
+  church school sky hill wood
+  """
+const folk = """
+  mother father mum mom dad parent sister brother grandmother grandfather grandma grandpa granny
+  gran nan aunt uncle cousin family child children baby people guest lodger friend neighbor
+  neighbour
+  """
+const ideas = """
+  smell scent sound noise light sun sunlight air dark darkness silence view way time day night
+  morning evening afternoon year summer winter spring autumn sunday christmas feeling memory idea
+  rest place space thing reason size shape name dinner supper breakfast lunch tea homework draught
+  draft chill heat dust
+  """
 
 // Whether this singular noun is known to be neither a room nor a furnishing.
 pub fn is_scenery(noun: Str) -> Bool {
