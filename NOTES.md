@@ -3,6 +3,9 @@
 ## Open questions
 - When do walls "enclose" a space? Here, when rooms shut it in on every side, or when it lies
   inside outer walls that the writer has described. A recess that's open to the garden isn't one.
+  Few houses have a ring of rooms, so the program asks, once, whether the house was a plain box.
+- What hides a secret room if none of the writer's furniture can? Here, a wardrobe that they "don't
+  remember", until they remember something that will do.
 - Should a house outlive a run? The spec doesn't ask for that, so nothing is saved.
 
 ## Rules that must always hold
@@ -13,3 +16,27 @@
 5. My words are never changed or lost, even when they don't fit.
 6. If what I say won't fit, I'm asked about it, and the house stays as it was.
 7. What's in a secret room is made of things that I remembered in the rooms around it.
+
+## Other rules
+- The grid's squares are two feet across. A measurement is kept to within a foot, and may lie either
+  way round. One with no unit is in feet. Meters, yards and paces are understood too.
+- A wall is 1 to 10,000 feet long. Any other measurement is asked about, and isn't used.
+- Words such as "small" and "long" allow a wide range. A room of no stated size may stretch or shrink.
+- "North of" means against the north wall. Left is west, and right is east. "At the end of" and "at
+  the back of the house" are only hints.
+- Rooms that are put side by side have a door, unless the writer says that there was none. Stairs
+  have to be mentioned. "Upstairs" and "the first floor" are one floor above the ground.
+- A room whose place isn't known waits at the edge of the house, and the writer is asked where it
+  was. `go to` reaches it all the same. Gardens and streets aren't rooms.
+- Rooms may move to make a new sentence fit. Given a choice, a room goes where it shuts in a gap.
+- A sentence that won't fit is set aside at once, so the question about it can be answered later, or
+  never. A sentence that's set aside claims no space, and a room goes when no trusted one mentions it.
+- Outer walls are the same on every floor that has a room. Without a size, they just fit the rooms.
+- One connected gap is one secret room, whatever its shape. Each has its own piece of furniture, and
+  one that stood against a named wall can only hide a door in that wall.
+- A secret room is bare until something is remembered next door. If only one neighbor is furnished,
+  that room's things are combined with each other.
+- A secret room is claimed by putting a room there, as in "Behind the wardrobe was a pantry", or from
+  inside, "This was the pantry". Any space that's left over stays secret.
+- A sentence ends with its line. "It" is the room last spoken of, or walked into.
+- One word with no full stop is taken for a command. A line that isn't UTF-8 is refused, and not kept.
