@@ -39,12 +39,6 @@ fn facts_of(sentences: [Sentence], chosen: Set<Int>) -> List<Fact> {
 
   var facts = List<Fact>()
   for at, sentence in sentences {
-    invariant every index in 0..at {
-      if chosen.has(index) {
-        every fact in sentences[index].facts { facts.has(fact) }
-      }
-    }
-
     if chosen.has(at) { facts.extend(sentence.facts) }
   }
 

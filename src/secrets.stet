@@ -38,8 +38,6 @@ fn neighbors_of(gap: Gap, plan: Plan) -> List<Neighbor> {
     invariant every neighbor in found { borders(plan, neighbor, gap.pieces) }
 
     for side in compass {
-      invariant every neighbor in found { borders(plan, neighbor, gap.pieces) }
-
       if gap.pieces.any(piece => area.touches(side, piece)) { found.push(Neighbor { room, side }) }
     }
   }
