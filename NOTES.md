@@ -1,12 +1,7 @@
 # Notes
 
 ## Open questions
-- When do walls "enclose" a space? Here, when rooms shut it in on every side, or when it lies
-  inside outer walls that the writer has described. A recess that's open to the garden isn't one.
-  Few houses have a ring of rooms, so the program asks, once, whether the house was a plain box.
-- What hides a secret room if none of the writer's furniture can? Here, a wardrobe that they "don't
-  remember", until they remember something that will do.
-- Should a house outlive a run? The spec doesn't ask for that, so nothing is saved.
+None.
 
 ## Rules that must always hold
 1. No two of my rooms are in the same place.
@@ -32,6 +27,11 @@
 - A sentence that won't fit is set aside at once, so the question about it can be answered later, or
   never. A sentence that's set aside claims no space, and a room goes when no trusted one mentions it.
 - Outer walls are the same on every floor that has a room. Without a size, they just fit the rooms.
+- A gap is enclosed when rooms shut it in on every side, or when it lies inside outer walls that the
+  writer has described. A recess that's open to the garden isn't one. Few houses have a ring of
+  rooms, so the program asks, once, whether the house was a plain box.
+- If none of the writer's furniture can hide a secret room, a piece that they "don't remember" does,
+  until they remember something that will do.
 - One connected gap is one secret room, whatever its shape. Each has its own piece of furniture, and
   one that stood against a named wall can only hide a door in that wall.
 - A secret room is bare until something is remembered next door. If only one neighbor is furnished,
