@@ -229,6 +229,53 @@ test "a room at the end of the hall stays there while others can move instead" {
   expect session.reply("north").starts_with("You are in the kitchen.")
 }
 
+fn hall_and(lines: Str) -> Session { session_after("The hall had a clock.\n{lines}") }
+
+test "an owner's name stays whole, and a shortened one finds the room" {
+  var session = hall_and(
+    "Aunt Mary's room was north of the hall. Mr. Jones's room was east of the hall. Mum and Dad's room was west of the hall."
+  )
+  expect session.reply("rooms")
+    == "You remember the hall, Aunt Mary's room, Mr. Jones's room and Mum and Dad's room."
+  expect session.reply(each("go to Aunt Mary's room", "go to Mary's room"))
+    .starts_with("You are in Aunt Mary's room.")
+}
+
+test "words that describe an owner say nothing of the room's size" {
+  var session = hall_and("")
+  expect session.reply(
+    "My big brother's room was east of the hall. My little brother's room was west of the hall."
+  ) == """
+    [2] Your big brother's room: east of the hall.
+    [3] Your little brother's room: west of the hall.
+    """
+  expect session.reply("look")
+    .ends_with("Doors lead east to your big brother's room and west to your little brother's room.")
+  expect session.reply("My little brother's room was 30 by 30 feet.")
+    == "[4] Your little brother's room: about 30 by 30 feet."
+}
+
+test "words after the owner still describe the room" {
+  var session = hall_and("")
+  expect session.reply(
+    "My older sister's room was east of the hall. My younger sister's little room was west of the hall."
+  ) == """
+    [2] Your older sister's room: east of the hall.
+    [3] Your younger sister's room: west of the hall, small.
+    """
+}
+
+test "a thing keeps its owner's name, and two Joes have a study each" {
+  var session = hall_and("")
+  expect session.reply(
+    "Aunt Mary's piano stood in the hall. Grandpa Joe's study was north of the hall. Uncle Joe's study was south of the hall."
+  ) == """
+    [2] The hall: with Aunt Mary's piano.
+    [3] Grandpa Joe's study: north of the hall.
+    [4] Uncle Joe's study: south of the hall.
+    """
+}
+
 // The rest of this file tries the rules in NOTES.md on random conversations. It judges the house a
 // square at a time, and uses none of the program's geometry.
 
