@@ -1,0 +1,89 @@
+// Tries whole kinds of sentence about a family home, and judges them only by the replies.
+import ./english { capitalized }
+import ./session { Session }
+
+// The reply to the last line, in a house that begins with a hall.
+fn last_reply(lines: Str) -> Text {
+  var session = Session.new(), reply = session.respond("The hall had a clock.")
+  for line in lines.lines() { reply = session.respond(line) }
+  reply.join("\n")
+}
+
+// None of these is another one shortened.
+const owners: List<Text> = [
+  "Aunt Mary's",
+  "Cousin Mary's",
+  "Mr. Jones's",
+  "Mrs. Jones's",
+  "Prof. Hall's",
+  "Mr. J. Smith's",
+  "Mr. K. Smith's",
+  "Mrs. de Winter's",
+  "McDonald's",
+  "Sally Ann's",
+  "Uncle Fred Long's",
+  "Little Zoë's",
+  "Mum and Dad's",
+  "Tom and Anne's",
+  "James and Anne's",
+  "Auntie Vi and Uncle Bert's",
+  "Dr. and Mrs. Patel's",
+  "my big brother's",
+  "my little brother's",
+  "my very tall, bossy sister's",
+  "my other sister's",
+  "my only niece's",
+  "my twin sisters'",
+  "my great-uncle Joe's",
+  "my gran and my grandad's",
+  "my mother's",
+  "my mother's little friend's",
+  "his mother's",
+  "our dear elderly lodger's",
+]
+
+fn to_writer(owner: Str) -> Text {
+  owner.words().map(word => if word is "my" | "our" { "your" } else { word }).join(" ")
+}
+
+test "an owner's name comes back whole, wherever it stands in a sentence" {
+  set_time_limit(120s)
+  (sentence, reply) = each(
+    ("# room was east of the hall.", "# room: east of the hall."),
+    ("A door led east to # little bedroom.", "# bedroom: east of the hall, small."),
+    ("We entered # study.", "kept with # study."),
+    ("A bed stood in the corner of # room.", "# room: with the bed."),
+    ("# piano stood in the hall.", "the hall: with # piano."),
+    ("In the hall # old piano stood.", "the hall: with # old piano."),
+    ("It had a rug and # piano.", "the hall: with the rug and # piano."),
+    ("I used to play # piano.", "the hall: with # piano."),
+  )
+  for owner in owners {
+    expect last_reply(capitalized(sentence.replace("#", owner))).lines()[0]
+      == "[2] {capitalized(reply.replace("#", to_writer(owner)))}"
+  }
+}
+
+test "every owner has a room to themselves, and their name leads to it" {
+  set_time_limit(120s)
+  order = if each(true, false) { copy owners } else { owners.reversed() }
+  kind = each("room", "study")
+  var session = Session.new()
+  for owner in order { _ = session.respond("{capitalized(owner)} {kind} was cold.") }
+  for owner in order {
+    memories = session.respond("go to {owner} {kind}").filter(line => line.starts_with("  "))
+    expect memories == ["  {capitalized(owner)} {kind} was cold."]
+    expect session.respond("go to {owner.lower_ascii().replace(".", "")} {kind}")[0]
+      == "You are in {to_writer(owner)} {kind}."
+  }
+}
+
+test "two owners have different rooms, of whatever kind" {
+  kind = each("bedroom", "bathroom", "parlour", "kitchen", "closet", "dining room")
+  earlier = each("", "The {kind} was cold.")
+  house =
+    "{earlier} Aunt Mary's {kind} was north of the hall. My mother's {kind} was south of the hall."
+  expect last_reply("{house}\ngo to Mary's {kind}").ends_with("A door leads south to the hall.")
+  expect last_reply("{house}\ngo to my mother's {kind}")
+    .ends_with("A door leads north to the hall.")
+}
