@@ -2,7 +2,7 @@
 import ./english { is_among }
 import ./grid { Direction }
 import ./nouns { Noun, Words }
-import ./vocabulary { is_verb }
+import ./vocabulary { going_verbs, is_verb, looking_verbs, shifting_verbs }
 
 pub type Move =
   | look
@@ -38,9 +38,6 @@ fn direction_of(word: Str) -> Direction? {
   }
 }
 
-const going_verbs = "go walk run climb enter visit step"
-const looking_verbs = "look l examine x inspect touch"
-const shifting_verbs = "open move push pull shift search"
 const particles = "to into in at through back"
 
 fn move_in(words: Words) -> Move? {

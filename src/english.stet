@@ -6,21 +6,40 @@ pub fn is_among(word: Str, list: Str) -> Bool { list.words().has(word) }
 
 const closers = ascii_set("\"')")
 
+// The stop after one of these is part of the word.
+const short_titles = "mr. mrs. ms. dr. st. prof. rev. fr. capt. col. maj. lt. sgt."
+
+// As in "J." and "J.R."
+fn is_initials(word: Str) -> Bool {
+  word.strip_suffix(".") is some(letters)
+    and letters.split('.').all(letter => letter.char_list() is [c] and unicode.is_upper(c))
+}
+
+// Whether the word is the initial in a name such as "Mr. J. Smith's".
+fn is_initial_in_name(before: Str, word: Str, after: Str) -> Bool {
+  is_initials(word)
+    and (is_initials(after) or after.contains("'") or after.contains("’"))
+    and not is_among(before, "a an")
+}
+
 fn ends_sentence(word: Str) -> Bool {
   bare = word.trim_end_chars(closers).trim_suffix("”").trim_suffix("’")
   (bare.ends_with(".") or bare.ends_with("!") or bare.ends_with("?"))
-    and not is_among(bare.lower_ascii(), "mr. mrs. ms. dr. st. approx.")
+    and not is_among(bare.lower_ascii(), "{short_titles} approx.")
 }
 
 // Each sentence is a slice of the line, so only the space between sentences is left out.
 pub fn sentences(line: Str) -> List<Str> {
   var found = List<Str>(), start = 0, end = 0
-  for word in line.split_inclusive(' ') {
+  pieces = line.split_inclusive(' ').list()
+  for at, word in pieces {
     end += word.size
+    (before, after) = ((pieces.get(at - 1) else "").trim(), (pieces.get(at + 1) else "").trim())
 
     // The stop in "12 ft. by 10" doesn't end anything.
     is_unit = word.trim().ends_with("ft.") and line.get(end) is some('a'..='z')
-    if end == line.size or (ends_sentence(word.trim()) and not is_unit) {
+    goes_on = is_unit or is_initial_in_name(before, word.trim(), after)
+    if end == line.size or (ends_sentence(word.trim()) and not goes_on) {
       found.push(line[start..end].trim())
       start = end
     }
@@ -48,10 +67,17 @@ fn is_in_word(chars: [Char], at: Size) -> Bool {
 
 // The words as they were written, with "," for each pause and ";" for each longer break.
 pub fn words(sentence: Str) -> List<Text> {
-  chars = sentence.replace("’", "'").replace("×", " x ").char_list()
+  chars = sentence.trim().replace("’", "'").replace("×", " x ").replace(" & ", " and ").char_list()
   var found = List<Text>(), word = ""
   for at, c in chars {
-    if is_in_word(chars, at) {
+    is_in_short_name = match c {
+      '.' => at + 1 < chars.size
+        and (is_initials("{word}.") or is_among("{word.lower_ascii()}.", short_titles))
+      '\'' => word.ends_with(".")
+      else => false
+    }
+
+    if is_in_short_name or is_in_word(chars, at) {
       word.push_char(c)
       continue
     }

@@ -27,6 +27,12 @@ pub fn number_of(word: Str) -> F64? {
   if word == "dozen" { 12.0 } else { none }
 }
 
+pub fn is_measure_word(word: Str) -> Bool {
+  number_of(word) is not none
+    or unit_of(word) is not none
+    or is_among(word, "by x square {dimensions}")
+}
+
 // Cuts up a word such as "12x10ft" or "twelve-by-ten", and leaves any other whole.
 pub fn pieces(word: Str) -> List<Text> {
   var spaced = "", was_digit = false
@@ -38,13 +44,7 @@ pub fn pieces(word: Str) -> List<Text> {
   }
 
   parts = spaced.words().map(part => Text(part))
-  is_measure = parts.all(part => {
-    number_of(part) is not none
-      or unit_of(part) is not none
-      or is_among(part, "by x square {dimensions}")
-  })
-
-  if is_measure and parts.size > 1 { parts } else { [word] }
+  if parts.all(is_measure_word) and parts.size > 1 { parts } else { [word] }
 }
 
 type Cursor { words: [Text], at: Size = 0 }

@@ -2,7 +2,8 @@
 // noun phrase means.
 import unicode
 import ./english { capitalized, is_among, ordinal, singular }
-import ./nouns { Noun, is_possessive }
+import ./nouns { Noun }
+import ./owners { is_possessive, is_same_owner, key_words, owner_in }
 import ./room_kinds { kind_of }
 import ./things { Thing }
 import ./vocabulary { is_adjective, size_word }
@@ -13,92 +14,80 @@ const positions = """
   master main entrance first second third fourth fifth sixth
   """
 
-// The words of a room's name that come before its noun. Most adjectives only describe, so that
-// "the cold kitchen" and "my mother's kitchen" are both the kitchen.
+// The words of a room's name that come between its owner and its noun. Most adjectives only
+// describe, so that "the cold kitchen" is the kitchen.
 fn qualifiers(noun: Noun) -> List<Text> {
   modifiers = noun.modifiers().map(word => Text(if word == "other" { "second" } else { word }))
   head = noun.head()
-  var found = modifiers.filter(word => {
+  found = modifiers.filter(word => {
     is_among(word, positions)
       or (head == "room" and not is_adjective(word) and not is_possessive(word))
   })
 
-  if kind_of(head) != :private { return found }
-
-  owners = modifiers.filter(is_possessive)
-  if noun.is_mine and (found.is_empty() or not owners.is_empty()) {
-    return [Text("your")] + owners + found
+  if not (found.is_empty() and noun.owner.is_empty() and is_among(head, "room bedroom")) {
+    return found
   }
 
-  found = owners + found
-  if not found.is_empty() or not is_among(head, "room bedroom") { return found }
   modifiers.filter(word => size_word(word) is not none or is_among(word, vocabulary.colors))
 }
 
-fn spelled(words: [Text]) -> Text {
-  phrase = words.join(" ")
-  if words[0] == "your" {
-    phrase
-  } else if is_possessive(words[0]) {
-    capitalized(phrase)
-  } else {
-    "the {phrase}"
-  }
+// "My room" is the writer's own, but "our kitchen" and "our dining room" are everyone's.
+fn room_owner(noun: Noun) -> Str {
+  if kind_of(noun.head()) != :private { return "" }
+  if noun.owner == "your" and not qualifiers(noun).is_empty() { "" } else { noun.owner }
 }
 
-fn owners_in(words: [Text]) -> List<Text> {
-  words.filter(word => word == "your" or is_possessive(word))
+fn spelled(owner: Str, noun: Noun) -> Text {
+  "{if owner.is_empty() { "the" } else { owner }} {(qualifiers(noun) + [noun.head()]).join(" ")}"
 }
 
-fn could_mean(qualifiers: [Text], head: Str, name: Str) -> Bool {
-  words = unicode.lower(name).words().map(word => Text(word))
+fn could_mean(owner: Str, qualifiers: [Text], head: Str, name: Str) -> Bool {
+  words = name.trim_prefix(owner_in(name)).words().list()
   noun = words.last() else return false
-  owners = owners_in(qualifiers)
-  if not owners.is_empty() and owners != owners_in(words) { return false }
-  synonyms = if owners.is_empty() { "hall hallway" } else { "room bedroom" }
+  if not owner.is_empty() and not is_same_owner(owner, owner_in(name)) { return false }
+  synonyms = if owner.is_empty() { "hall hallway" } else { "room bedroom" }
   (noun == head or (is_among(noun, synonyms) and is_among(head, synonyms)))
     and qualifiers.all(word => words.has(word))
 }
 
 // "The room" and "this room" name none in particular.
 pub fn is_vague(noun: Noun) -> Bool {
-  noun.head() == "room" and noun.article is not :indefinite and qualifiers(noun).is_empty()
+  noun.article is not :indefinite and spelled(noun.owner, noun) == "the room"
 }
 
 // If several known rooms would do, this takes the one that's being talked about, or else the
 // newest.
 pub fn known_room(noun: Noun, known: [Text], topic: Text?) -> Text? {
-  (words, head) = (qualifiers(noun), noun.head())
-  exact = spelled(words + [head])
+  (owner, words, head) = (room_owner(noun), qualifiers(noun), noun.head())
+  exact = spelled(owner, noun)
   if known.has(exact) { return exact }
-  if topic is some(name) and could_mean(words, head, name) { return name }
-  try known.last_where(name => could_mean(words, head, name))
+  if topic is some(name) and could_mean(owner, words, head, name) { return name }
+  try known.last_where(name => could_mean(owner, words, head, name))
 }
 
 // The known room that the noun means, or else a name for a new one.
 pub fn room_name(noun: Noun, known: [Text], topic: Text?) -> Text {
-  (words, head) = (qualifiers(noun), noun.head())
+  (head, first_name) = (noun.head(), spelled(room_owner(noun), noun))
 
   // A house has one kitchen, but "a bedroom" or "a closet" is one more.
   is_another = noun.article is :indefinite
     and (noun.count > 1
-      or (words.is_empty() and kind_of(head) is some(:private | :nook | :service)))
-  if not is_another {
-    return known_room(noun, known, topic) else spelled(words + [head])
-  }
+      or (first_name == "the {head}" and kind_of(head) is some(:private | :nook | :service)))
+  if not is_another { return known_room(noun, known, topic) else first_name }
 
-  var name = spelled(words + [head]), number = 1
+  var name = copy first_name, number = 1
   while known.has(name) {
     number += 1
-    name = spelled([ordinal(number)] + copy words + [head])
+    name = "the {ordinal(number)} {first_name.trim_prefix("the ")}"
   }
 
   name
 }
 
 pub fn thing_of(noun: Noun) -> Thing {
-  article = if noun.is_mine {
-    "your "
+  whose = noun.owner.cut(' ').0
+  article = if is_among(whose, "your his her their") {
+    "{whose} "
   } else if is_possessive(noun.words[0]) and noun.article is :absent {
     ""
   } else {
@@ -118,5 +107,11 @@ pub fn thing_of(noun: Noun) -> Thing {
 // walnut wardrobe".
 pub fn could_be(noun: Noun, thing: Thing) -> Bool {
   words = unicode.lower(thing.name).words().map(word => singular(word.trim_suffix(",")))
-  noun.words.all(word => words.has(singular(word)))
+  noun.words.all(word => {
+    if is_possessive(word) {
+      key_words(word).all(each => key_words(owner_in(thing.name)).has(each))
+    } else {
+      words.has(singular(word))
+    }
+  })
 }

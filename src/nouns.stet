@@ -1,7 +1,10 @@
 // Reads a noun phrase, such as "my sister's small, dark bedroom" or "a jar of buttons".
+part owner_names
+
 import unicode
-import ./english { is_among, singular }
+import ./english { capitalized, is_among, singular }
 import ./measures { measure_at, number_of }
+import ./owners { bare, is_possessive }
 import ./room_kinds
 import ./things
 import ./vocabulary { ends_noun_phrase, is_adjective }
@@ -10,26 +13,28 @@ pub type Article = definite | indefinite | absent
 
 pub data Noun {
   article: Article,
-  is_mine: Bool = false,  // Whether it began with "my" or "our".
-  count: Int = 1,  // A small count that was spelled out, as in "two bedrooms".
+  owner: Text = "",   // As in "your", "your big brother's" or "Aunt Mary's".
+  count: Int = 1,     // A small count that was spelled out, as in "two bedrooms".
   words: List<Text>,  // In lowercase, after the article. The last is the head.
-  written: Text,  // The same words as they were written, with any tail such as "of buttons".
+  written: Text,      // The same words as they were written, with any tail such as "of buttons".
 }
 
 pub fn Noun.last_word(self) -> Str { @words.last() else panic("a noun phrase has a word") }
 pub fn Noun.head(self) -> Text { singular(@last_word()) }
 pub fn Noun.modifiers(self) -> [Text] { @words[..@words.size - 1] }
 
-pub fn is_possessive(word: Str) -> Bool { word.ends_with("'s") or word.ends_with("s'") }
-
-// A sentence's words, both as they were written and in lowercase.
+// A sentence's words, both as they were written and in lowercase. An owner's name is one word.
 pub data Words { written: List<Text>, lower: List<Text> }
 
 pub fn Words.of(sentence: Str) -> Words {
-  var written = english.words(sentence).flat_map(measures.pieces)
+  written = english.words(sentence).flat_map(measures.pieces)
   lower = written.map(word => unicode.lower(word))
-  if written.size > 0 { written[0] = lower[0] }
-  Words { written, lower }
+  var words = Words { written, lower }.with_whole_names()
+  if words.lower.size > 0 and not is_possessive(words.lower[0]) {
+    words.written[0] = words.lower[0]
+  }
+
+  words
 }
 
 // Is empty past either end.
@@ -53,6 +58,18 @@ fn looks_like_verb(before: Str, word: Str, after: Str) -> Bool {
   ["ed", "ing", "ly"].any(ending => word.ends_with(ending)) and not is_known_noun(after)
 }
 
+fn is_article(word: Str) -> Bool {
+  is_among(word, vocabulary.definite_articles) or is_among(word, vocabulary.indefinite_articles)
+}
+
+// An owner begins a noun phrase in "we dusted Mary's piano", but not in "a stuffed child's bear".
+fn Words.begins_with_owner(self, at: Size, has_article: Bool) -> Bool {
+  before = @at(at - 1)
+  is_possessive(@at(at))
+    and not (is_possessive(before) or ends_noun_phrase(before))
+    and not (is_adjective(before) and (has_article or not before.ends_with("ed")))
+}
+
 // Returns the end of the run of adjectives and nouns that starts here.
 fn Words.run_end(self, start: Size) -> Size {
   var end = start
@@ -68,10 +85,26 @@ fn Words.run_end(self, start: Size) -> Size {
     if not is_filler {
       if ends_noun_phrase(word) or measure_at(@lower[end..]) is not none { return end }
       if end > start and looks_like_verb(before, word, after) { return end }
+      if end > start and @begins_with_owner(end, is_article(@at(start - 1))) { return end }
     }
 
     end += 1
   }
+}
+
+fn joined(words: [Text]) -> Text { words.join(" ").replace(" ,", ",") }
+
+fn to_writer(phrase: Str) -> Text {
+  phrase.words().map(word => if word is "my" | "our" { "your" } else { word }).join(" ")
+}
+
+fn owner_of(article: Str, modifiers: [Text]) -> Text {
+  names = modifiers.filter(word => is_possessive(word.lower_ascii())).join(" ")
+  if names.is_empty() {
+    return if article is "my" | "our" { "your" } else { "" }
+  }
+
+  to_writer(if is_among(article, determiners) { "{article} {names}" } else { capitalized(names) })
 }
 
 // Returns the noun phrase that starts here, and the index of the word after it.
@@ -93,10 +126,16 @@ pub fn Words.noun_at(self, start: Size) -> (Noun, Size)? {
 
   // "A jar of buttons" is one thing, but "the hall of mirrors" is the hall.
   var tail_end = end
-  if @at(end) == "of" and room_kinds.kind_of(@at(end - 1)) is none and @run_end(end + 1) > end + 1 {
-    tail_end = @run_end(end + 1)
+  if @at(end) == "of" and room_kinds.kind_of(@at(end - 1)) is none {
+    // "The corner of Mary's room" has a room in it, which is read separately.
+    tail = @lower[end + 1..@run_end(end + 1)]
+    if tail.last() is some(last)
+        and not (tail.any(is_possessive) and room_kinds.kind_of(last) is not none) {
+      tail_end = end + 1 + tail.size
+    }
   }
 
-  written = @written[at..tail_end].join(" ").replace(" ,", ",")
-  (Noun { article, is_mine: is_among(@at(start), "my our"), count, words, written }, tail_end)
+  written = to_writer(joined(@written[at..tail_end]))
+  owner = owner_of(@at(start), @written[at..end - 1])
+  (Noun { article, owner, count, words, written }, tail_end)
 }

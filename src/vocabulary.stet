@@ -20,6 +20,11 @@ const other_verbs = """
   read saw hid grew knew thought think smelled smelt smells looked faced lived loved be being
   """
 
+// The verbs that commands begin with.
+pub const going_verbs = "go walk run climb enter visit step"
+pub const looking_verbs = "look l examine x inspect touch"
+pub const shifting_verbs = "open move push pull shift search"
+
 pub const negations =
   "no not never nor neither without wasn't weren't isn't didn't hadn't doesn't couldn't don't"
 
@@ -31,6 +36,32 @@ pub const amounts =
   "pair row rows set pile piles couple lot lots sort kind flight stack stacks heap"
 
 pub const people = "i we you he she they me us him everyone nobody someone"
+
+// Titles and family words, which can come before a name.
+pub const titles = """
+  mr mrs ms miss dr doctor prof professor rev capt captain col colonel major sir lady lord nurse
+  mother father mum mom mam ma mummy mommy mama dad pa daddy papa stepmother stepfather sister
+  brother son daughter wife husband grandmother grandfather grandma grandpa granny gran grandad
+  granddad nan nana nanny aunt auntie aunty uncle cousin niece nephew
+  """
+
+// Other words that belong to the person who follows them, and not to what that person owned.
+pub const personal = """
+  big little old older oldest elder eldest young younger youngest middle twin great half step new
+  dear poor late best favourite favorite de van von der du la le
+  """
+
+// Words that often come just before a name, and may have a capital.
+const lead_ins = """
+  after before during since later now today even yet eventually finally originally
+  actually usually mostly apparently anyway however meanwhile otherwise sadly oddly naturally
+  entering leaving passing facing adjoining christmas easter sunday sundays course fact childhood
+  youth mind surprise play use see
+  """
+
+pub fn is_never_a_name(word: Str) -> Bool {
+  [lead_ins, going_verbs, looking_verbs, shifting_verbs].any(list => is_among(word, list))
+}
 
 // Words that begin a new clause.
 pub const conjunctions = "; but while when because although though whereas until if so then"
@@ -108,7 +139,7 @@ const outdoors = """
   garden yard backyard street road lane field river sea lawn orchard drive town village city
   church school sky hill wood
   """
-const folk = """
+pub const folk = """
   mother father mum mom dad parent sister brother grandmother grandfather grandma grandpa granny
   gran nan aunt uncle cousin family child children baby people guest lodger friend neighbor
   neighbour

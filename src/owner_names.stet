@@ -1,0 +1,159 @@
+// Finds where an owner's name begins, so that "Aunt Mary's" or "Mum and Dad's" can be one word.
+part of nouns
+
+const determiners = "my our his her their"
+
+fn is_title(word: Str) -> Bool {
+  bare(word)
+    .split('-')
+    .any(
+      piece => is_among(piece, vocabulary.titles) or is_among(singular(piece), vocabulary.titles)
+    )
+}
+
+fn is_person(word: Str) -> Bool {
+  is_title(word) or is_among(singular(bare(word)), vocabulary.folk)
+}
+
+// A noun that's known not to be a person.
+fn is_object(word: Str) -> Bool {
+  (is_known_noun(word) or vocabulary.is_scenery(singular(word))) and not is_person(word)
+}
+
+fn Words.has_capital(self, at: Int) -> Bool {
+  @written.get(at) is some(word) and word != @lower[at]
+}
+
+// Whether this word is plainly outside the name that follows it, as "corner" is in "in the corner
+// Dad's clock stood", and "shared" is in "my sister shared Mary's room".
+fn Words.is_before_name(self, at: Int) -> Bool {
+  (before, word, after) = (@at(at - 1), @at(at), @at(at + 1))
+  is_name_next = @has_capital(at + 1) or is_title(after)
+  if is_among(word, "very rather quite only next upstairs downstairs") { return false }
+
+  // These can join describing words, as in "my tall, bossy sister's".
+  if is_among(word, ", and") {
+    return is_name_next or is_possessive(after) or is_object(before) or is_person(before)
+  }
+
+  if ends_noun_phrase(word) or word.ends_with("'s") or is_possessive(word) { return true }
+  if is_person(word) or is_among(word, vocabulary.personal) { return false }
+  if vocabulary.is_never_a_name(word) { return true }
+  if @has_capital(at) { return false }
+  is_verb = word.ends_with("ed")
+    and (@has_capital(at + 1) or @has_capital(at - 1) or is_object(before))
+    and not (ends_noun_phrase(before)
+      or is_adjective(before)
+      or is_among(before, vocabulary.personal))
+  is_verb or (is_name_next and (is_object(word) or is_person(before)))
+}
+
+// Whether a noun has to follow this word, so that what does follow can't be a verb.
+fn Words.is_noun_next(self, at: Int) -> Bool {
+  at < 0
+    or is_among(@at(at), "of in into off beside")
+    or (@at(at) == "to" and is_among(@at(at - 1), "go next door {vocabulary.leading_verbs}"))
+}
+
+// Where the words for one person begin, given the last of them.
+fn Words.person_start(self, last: Size) -> Size {
+  var first = last
+  while first > 0 and not @is_before_name(first - 1) { first -= 1 }
+  cue = @at(first - 1)
+  if is_among(cue, determiners) { return first }
+
+  // With no "my" to mark its beginning, each word has to look like part of a name. So in "a small
+  // maid's room", it's the room that's small.
+  for at in reverse first..last {
+    word = @at(at)
+    is_in_name = if is_among(word, vocabulary.personal) {
+      not is_among(cue, vocabulary.indefinite_articles)
+    } else if ends_noun_phrase(word) {
+      false
+    } else if is_person(word) or (@has_capital(at) and (at > 0 or @has_capital(last))) {
+      true
+    } else if is_adjective(word) or word.ends_with("ing") or measures.is_measure_word(word) {
+      false
+    } else {
+      @is_noun_next(first - 1)
+        or not (@has_capital(at + 1) or is_title(@at(at + 1)) or is_among(cue, vocabulary.people))
+    }
+
+    if not is_in_name { return at + 1 }
+  }
+
+  first
+}
+
+// Whether a clause has had its verb by this word, and so could end soon after it.
+fn Words.has_had_verb(self, end: Size) -> Bool {
+  for word in reverse @lower[..end] {
+    if is_among(
+      word,
+      ", and remember recall think {vocabulary.conjunctions} {vocabulary.relatives}",
+    ) {
+      return false
+    }
+
+    if vocabulary.is_verb(word) or (is_adjective(word) and word.ends_with("ed")) { return true }
+  }
+
+  false
+}
+
+// Where "Mum" begins in "Mum and Dad's room", given the first and last words of "Dad's".
+fn Words.partner_start(self, start: Size, last: Size) -> Size? {
+  joint = if is_among(@at(start - 1), determiners) { start - 2 } else { start - 1 }
+  if @at(joint) != "and" or joint < 1 { return none }
+  word = @at(joint - 1)
+  if ends_noun_phrase(word) or (is_object(word) and not is_title(@at(joint - 2))) { return none }
+  first = @person_start(joint - 1)
+  cue_at = if is_among(@at(first - 1), determiners) { first - 2 } else { first - 1 }
+
+  // Nothing is shared in "a portrait of Mum and Dad's clock", or in "I slept with Mum and Dad's
+  // room was empty".
+  if @at(cue_at) == "of" and things.kind_of(singular(@at(cue_at - 1))) is not none { return none }
+  if is_among(@at(cue_at), "in with to by for from of")
+      and @has_had_verb(first)
+      and vocabulary.is_verb(@at(@run_end(last))) {
+    return none
+  }
+
+  if is_person(word) { return first }
+  if @has_capital(joint - 1) != @has_capital(last) { return none }
+  if not @has_capital(joint - 1) and (is_object(word) or is_adjective(word)) { return none }
+  if @lower[first..joint].any(is_title) { return first }
+
+  // A bare word is a name in "Tom and Anne's", but not in "a Hoover and Anne's" or in "Newspapers
+  // and Dad's".
+  is_common_noun = is_article(@at(first - 1))
+    or is_possessive(@at(first - 1))
+    or (@lower[start..last + 1].any(is_person) and (word.ends_with("s") or not @has_capital(last)))
+  if is_common_noun { none } else { first }
+}
+
+fn Words.name_start(self, possessive: Size) -> Size {
+  var start = @person_start(possessive), last = possessive
+  while @partner_start(start, last) is some(first) {
+    last = (@lower[..start].find_last_where(word => word == "and") else panic("they're joined")) - 1
+    start = first
+  }
+
+  start
+}
+
+// Makes each owner's name one word, so that nothing later can reorder it, drop a part of it, or
+// take a part for a description.
+fn Words.with_whole_names(self) -> Words {
+  var whole = Words { written: [], lower: [] }, end = @lower.size
+  while end > 0 {
+    start = if is_possessive(@lower[end - 1]) { @name_start(end - 1) } else { end - 1 }
+    whole.written.push(joined(@written[start..end]))
+    whole.lower.push(joined(@lower[start..end]))
+    end = start
+  }
+
+  whole.written.reverse()
+  whole.lower.reverse()
+  whole
+}
