@@ -11,6 +11,8 @@ None.
 5. My words are never changed or lost, even when they don't fit.
 6. If what I say won't fit, I'm asked about it, and the house stays as it was.
 7. What's in a secret room is made of things that I remembered in the rooms around it.
+8. A room or a thing is never called by a scrambled form of its owner's name. Two people whom I name
+   differently never have their rooms merged, unless one name is just the other shortened.
 
 ## Other rules
 - The grid's squares are two feet across. A measurement is kept to within a foot, and may lie either
@@ -38,5 +40,12 @@ None.
   that room's things are combined with each other.
 - A secret room is claimed by putting a room there, as in "Behind the wardrobe was a pantry", or from
   inside, "This was the pantry". Any space that's left over stays secret.
+- A title or a family word is part of a name. So are the describing words between "my" or "our" and
+  the person, which give no size. Words after the owner describe the room. "My" turns into "your".
+- Two people joined by "and" share a room, and either one's name finds it. Capitals, stops and "my"
+  don't tell people apart. A longer name than any given before is a new person.
+- A kitchen or a hall takes its owner's name only if it's a second one. A room that isn't anyone's
+  yet goes to the first owner it's given, and keeps its name. But with a "room", bedroom, nursery,
+  study or office, a new owner always means a new room.
 - A sentence ends with its line. "It" is the room last spoken of, or walked into.
 - One word with no full stop is taken for a command. A line that isn't UTF-8 is refused, and not kept.

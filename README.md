@@ -43,6 +43,10 @@ Here's a visit, with some of the replies left out. The lines after `>` are yours
 It knows common ways to describe a house, and not all of English, so it tells you how it read each
 sentence. If that's wrong, doubt the sentence and put it another way.
 
+Rooms and things keep their owners' names, as in "Aunt Mary's room", and different people have
+different rooms. You can shorten a name that you've given, as in `go to Mary's room`. If a shortened
+name fits several people's rooms, it means the newest: the one that was added to the house last.
+
 Nothing is saved, but the same lines always make the same house. To keep yours, type it through
 `tee house.txt | tmp/main` and end with Ctrl-D. To come back, run `cat house.txt - | tmp/main`.
 
@@ -60,6 +64,7 @@ layout is used without passing that check.
 
 ## What's only tested
 - How sentences are read, and that your words reach the notebook and the screen unchanged.
+- That owners' names stay whole, and that different people's rooms stay apart.
 - That a layout is found when there is one. The search can give up on a very crowded house, and then
   it asks you, as it does when sentences contradict each other.
 - That every gap gets a secret room, and that it gives way to a room of yours.

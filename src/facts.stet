@@ -1,6 +1,7 @@
 // What a sentence says about the house. A room is known by its name, such as "the kitchen".
 import ./extents { Extent }
 import ./grid { Area, Direction }
+import ./owners { owner_in }
 import ./things { Thing }
 
 // Two rooms that touch.
@@ -22,6 +23,7 @@ pub data Furnishing { room: Text, thing: Thing }
 
 pub type Fact =
   | room(Text)
+  | owned(room: Text, owner: Text)  // For a room whose name doesn't say whose it was.
   | sized(Text, Extent)
   | on_floor(Text, Int)
   | joined(Link)
@@ -31,7 +33,7 @@ pub type Fact =
 
 pub fn Fact.rooms(self) -> List<Text> {
   match self {
-    :room(name) | :sized(name, _) | :on_floor(name, _) => [name]
+    :room(name) | :owned(name, _) | :sized(name, _) | :on_floor(name, _) => [name]
     :joined(link) => [link.from, link.to]
     :no_door(a, b) => [a, b]
     :holds(furnishing) => [furnishing.room]
@@ -42,6 +44,18 @@ pub fn Fact.rooms(self) -> List<Text> {
 // The rooms that the facts speak of, in the order that they first come up.
 pub fn room_names(facts: [Fact]) -> List<Text> {
   Set.of(facts.flat_map(fact => fact.rooms())).keys()
+}
+
+pub data KnownRoom { name: Text, owner: Text }
+
+// The same rooms, each with its owner.
+pub fn known_rooms(facts: [Fact]) -> List<KnownRoom> {
+  var owner_of = Map.of(room_names(facts), name => (name, owner_in(name)))
+  for fact in facts {
+    if fact is :owned(room, owner) { owner_of[room] = owner }
+  }
+
+  owner_of.map((name, owner) => KnownRoom { name, owner })
 }
 
 pub fn links(facts: [Fact]) -> List<Link> {

@@ -54,7 +54,7 @@ pub fn find_furnishings(
     :noun(noun) = phrase else continue
     if mentions.any(mention => mention.at == at) { continue }
     stated = stated_room(at, mentions)
-    if noun.article is :definite
+    if noun.is_definite()
         and known_thing(noun, known, stated else topic) is some(same)
         and (stated is none or same.room == stated) {
       found.push((at, same))

@@ -1,8 +1,8 @@
 // Finds the rooms that a clause mentions, and the part that each one plays in it.
 import ./english
-import ./facts { Link }
+import ./facts { KnownRoom, Link }
 import ./grid { Direction }
-import ./naming { is_vague, known_room, room_name }
+import ./naming { is_vague, known_room, note_room }
 import ./nouns { Noun }
 import ./phrases { Phrase }
 import ./room_kinds
@@ -80,7 +80,7 @@ fn is_placed_like_a_room(phrases: [Phrase], at: Size, role: Role) -> Bool {
   }
 }
 
-fn is_room(phrases: [Phrase], at: Size, role: Role, noun: Noun, known: [Text]) -> Bool {
+fn is_room(phrases: [Phrase], at: Size, role: Role, noun: Noun, known: [KnownRoom]) -> Bool {
   head = noun.head()
 
   // "The bedrooms were cold" and "we had three bedrooms" leave the rooms to be named later.
@@ -109,7 +109,11 @@ fn is_restating(phrases: [Phrase], at: Size, noun: Noun, previous: Mention) -> B
 }
 
 // Adds any new rooms to `known`.
-pub fn find_mentions(phrases: [Phrase], edit known: List<Text>, focus: Focus) -> List<Mention> {
+pub fn find_mentions(
+  phrases: [Phrase],
+  edit known: List<KnownRoom>,
+  focus: Focus,
+) -> List<Mention> {
   is_about_rooms = focus.it_means is :topic or phrases.any(phrase => phrase is :door | :way(_))
   var found = List<Mention>()
   for at, phrase in phrases {
@@ -125,8 +129,7 @@ pub fn find_mentions(phrases: [Phrase], edit known: List<Text>, focus: Focus) ->
       }
 
       for _ in 0..noun.count {
-        room = room_name(noun, known, focus.topic)
-        known.push_unique(room)
+        room = note_room(noun, edit known, focus.topic)
         found.push(Mention { at, room, role })
       }
     }

@@ -1,5 +1,5 @@
 fn found_in(sentence: Str) -> Text {
-  var known: List<Text> = ["the hall"]
+  var known = facts.known_rooms([:room("the hall")])
   found = find_mentions(phrases.clauses(sentence)[0].phrases, edit known, Focus.on("the hall"))
   found
     .map(mention => {

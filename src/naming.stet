@@ -2,8 +2,9 @@
 // noun phrase means.
 import unicode
 import ./english { capitalized, is_among, ordinal, singular }
+import ./facts { KnownRoom }
 import ./nouns { Noun }
-import ./owners { is_possessive, is_same_owner, key_words, owner_in }
+import ./owners { could_be_owner, is_possessive, is_same_owner, key_words, owner_in }
 import ./room_kinds { kind_of }
 import ./things { Thing }
 import ./vocabulary { is_adjective, size_word }
@@ -33,21 +34,12 @@ fn qualifiers(noun: Noun) -> List<Text> {
 
 // "My room" is the writer's own, but "our kitchen" and "our dining room" are everyone's.
 fn room_owner(noun: Noun) -> Str {
-  if kind_of(noun.head()) != :private { return "" }
-  if noun.owner == "your" and not qualifiers(noun).is_empty() { "" } else { noun.owner }
+  is_private = kind_of(noun.head()) == :private and qualifiers(noun).is_empty()
+  if noun.owner == "your" and not is_private { "" } else { noun.owner }
 }
 
 fn spelled(owner: Str, noun: Noun) -> Text {
   "{if owner.is_empty() { "the" } else { owner }} {(qualifiers(noun) + [noun.head()]).join(" ")}"
-}
-
-fn could_mean(owner: Str, qualifiers: [Text], head: Str, name: Str) -> Bool {
-  words = name.trim_prefix(owner_in(name)).words().list()
-  noun = words.last() else return false
-  if not owner.is_empty() and not is_same_owner(owner, owner_in(name)) { return false }
-  synonyms = if owner.is_empty() { "hall hallway" } else { "room bedroom" }
-  (noun == head or (is_among(noun, synonyms) and is_among(head, synonyms)))
-    and qualifiers.all(word => words.has(word))
 }
 
 // "The room" and "this room" name none in particular.
@@ -55,30 +47,82 @@ pub fn is_vague(noun: Noun) -> Bool {
   noun.article is not :indefinite and spelled(noun.owner, noun) == "the room"
 }
 
+// The rooms of the sort that the noun speaks of, whoever they belonged to.
+fn rooms_like(noun: Noun, known: [KnownRoom]) -> List<KnownRoom> {
+  (wanted, head) = (qualifiers(noun), noun.head())
+  heads = match head {
+    "hall" | "hallway" => "hall hallway"
+    "room" | "bedroom" if not room_owner(noun).is_empty() => "room bedroom"
+    else => head[..]
+  }
+
+  known.filter(room => {
+    is_among(room.name.cut_last(' ').1 else "", heads)
+      and wanted.all(word => is_among(word, room.name.trim_prefix(room.owner)))
+  })
+}
+
+// If a shortened name fits several owners, it means the one whose room is the newest.
+fn owned_by(owner: Str, rooms: [KnownRoom]) -> List<KnownRoom> {
+  meant = rooms.last_where(room => is_same_owner(owner, room.owner))
+    else rooms.last_where(room => could_be_owner(owner, room.owner))
+  if meant is some(found) {
+    return rooms.filter(room => is_same_owner(found.owner, room.owner))
+  }
+
+  // The kitchen can turn out to be "my mother's kitchen", if it's nobody else's.
+  rooms.filter(room => room.owner.is_empty() and kind_of(room.name) != :private)
+}
+
+// The known rooms that the noun could mean, oldest first.
+pub fn possible_rooms(noun: Noun, known: [KnownRoom]) -> List<Text> {
+  owner = room_owner(noun)
+  var rooms = rooms_like(noun, known)
+  if not owner.is_empty() { rooms = owned_by(owner, rooms) }
+  plain_name = spelled("", noun)
+  exact = rooms.first_where(
+    room => room.name == plain_name
+      or (not owner.is_empty() and room.name == spelled(room.owner, noun))
+  )
+  if exact is some(room) { [room.name] } else { rooms.map(room => room.name) }
+}
+
 // If several known rooms would do, this takes the one that's being talked about, or else the
 // newest.
-pub fn known_room(noun: Noun, known: [Text], topic: Text?) -> Text? {
-  (owner, words, head) = (room_owner(noun), qualifiers(noun), noun.head())
-  exact = spelled(owner, noun)
-  if known.has(exact) { return exact }
-  if topic is some(name) and could_mean(owner, words, head, name) { return name }
-  try known.last_where(name => could_mean(owner, words, head, name))
+pub fn known_room(noun: Noun, known: [KnownRoom], topic: Text?) -> Text? {
+  names = possible_rooms(noun, known)
+  if topic is some(name) and names.has(name) { name } else { try names.last() }
 }
 
 // The known room that the noun means, or else a name for a new one.
-pub fn room_name(noun: Noun, known: [Text], topic: Text?) -> Text {
-  (head, first_name) = (noun.head(), spelled(room_owner(noun), noun))
+fn room_name(noun: Noun, known: [KnownRoom], topic: Text?) -> Text {
+  (head, plain_name) = (noun.head(), spelled("", noun))
 
-  // A house has one kitchen, but "a bedroom" or "a closet" is one more.
+  // A house has one kitchen, whoever's it was, but "a bedroom" or "a closet" is one more.
+  is_the_only_one =
+    is_among(head, "kitchen hall hallway") and not known.any(room => room.name == plain_name)
+  first_name = if is_the_only_one { plain_name } else { spelled(room_owner(noun), noun) }
   is_another = noun.article is :indefinite
     and (noun.count > 1
       or (first_name == "the {head}" and kind_of(head) is some(:private | :nook | :service)))
   if not is_another { return known_room(noun, known, topic) else first_name }
 
   var name = copy first_name, number = 1
-  while known.has(name) {
+  while known.any(room => room.name == name) {
     number += 1
     name = "the {ordinal(number)} {first_name.trim_prefix("the ")}"
+  }
+
+  name
+}
+
+// Returns the name of the room that the noun means, and notes the room or its owner if they're new.
+pub fn note_room(noun: Noun, edit known: List<KnownRoom>, topic: Text?) -> Text {
+  name = room_name(noun, known, topic)
+  if edit known.first_where(room => room.name == name) is some(room) {
+    if room.owner.is_empty() { room.owner = room_owner(noun) }
+  } else {
+    known.push(KnownRoom { name, owner: room_owner(noun) })
   }
 
   name

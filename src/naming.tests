@@ -4,6 +4,10 @@ fn noun(text: Str) -> Noun {
   (Words.of(text).noun_at(0) else panic("no noun in {text}")).0
 }
 
+fn rooms_called(names: [Text]) -> List<KnownRoom> {
+  facts.known_rooms(names.map(name => facts.Fact.room(name)))
+}
+
 test "rooms are told apart by their owners and positions, and not by how they looked" {
   known: List<Text> = [
     "the kitchen",
@@ -25,11 +29,14 @@ test "rooms are told apart by their owners and positions, and not by how they lo
     ("grandma's room", "Grandma's room"),
     ("another closet", "the second closet"),
   )
-  expect room_name(noun(text), known, none) == name
+  expect room_name(noun(text), rooms_called(known), none) == name
 }
 
-expect room_name(noun("the bedroom"), ["your bedroom", "the spare bedroom"], "your bedroom")
-  == "your bedroom"
+expect room_name(
+  noun("the bedroom"),
+  rooms_called(["your bedroom", "the spare bedroom"]),
+  "your bedroom",
+) == "your bedroom"
 
 expect is_vague(noun("this cold room")) and not is_vague(noun("the sewing room"))
 

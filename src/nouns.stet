@@ -23,6 +23,11 @@ pub fn Noun.last_word(self) -> Str { @words.last() else panic("a noun phrase has
 pub fn Noun.head(self) -> Text { singular(@last_word()) }
 pub fn Noun.modifiers(self) -> [Text] { @words[..@words.size - 1] }
 
+// Whether it means one in particular, as "the piano" and "Mary's piano" do.
+pub fn Noun.is_definite(self) -> Bool {
+  @article is :definite or (@article is :absent and not @owner.is_empty())
+}
+
 // A sentence's words, both as they were written and in lowercase. An owner's name is one word.
 pub data Words { written: List<Text>, lower: List<Text> }
 

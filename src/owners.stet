@@ -26,3 +26,42 @@ pub fn key_words(owner: Str) -> List<Text> {
 }
 
 pub fn is_same_owner(a: Str, b: Str) -> Bool { key_words(a) == key_words(b) }
+
+// Whether the words are all in `whole`, in the same order.
+fn is_part_of(words: [Text], whole: [Text]) -> Bool {
+  var found = 0
+  for word in whole {
+    if words.get(found) == word { found += 1 }
+  }
+
+  found == words.size
+}
+
+// How many other people a name speaks of. "My mother's" isn't short for "my mother's friend's", or
+// for "his mother's".
+fn depth(person: Str) -> Int {
+  person.lower_ascii()
+      .words()
+      .filter(word => is_possessive(word) or is_among(word, "his her their")).size
+    - (if is_possessive(person.lower_ascii()) { 1 } else { 0 })
+}
+
+// "Mary's" could be "Aunt Mary's", and "Dad's" could be "Mum and Dad's".
+pub fn could_be_owner(short: Str, full: Str) -> Bool {
+  short.split_text(" and ").all(one => full.split_text(" and ").any(other => {
+    depth(one) == depth(other) and is_part_of(key_words(one), key_words(other))
+  }))
+}
+
+test could_be_owner {
+  "Mr Smith's", "Mr. John Smith's"                            => true
+  "Grandpa's", "Grandpa Joe's"                                => true
+  "your mum's", "Mum and Dad's"                               => true
+  "Aunt Mary's", "Mary's"                                     => false
+  "Ann Mary's", "Mary Ann's"                                  => false
+  "your", "your sister's"                                     => false
+  "your sister's", "your sisters'"                            => false
+  "your mother's", "your mother's friend's"                   => false
+  "Mother's", "his mother's"                                  => false
+  "your big sister's", "your big brother and little sister's" => false
+}

@@ -2,12 +2,13 @@
 import ./claiming { find_claim }
 import ./english { is_among }
 import ./extents { Extent }
-import ./facts { Fact, Link, furnishings, links, room_names }
+import ./facts { Fact, KnownRoom, Link, furnishings, known_rooms, links }
 import ./furnishing { find_furnishings }
 import ./house { House }
 import ./linking { find_links }
 import ./mentions { Focus, Mention, find_mentions, is_house }
 import ./nouns { Noun }
+import ./owners { owner_in }
 import ./phrases { Clause, Phrase, clauses }
 import ./room_kinds { kind_of }
 import ./secrets { Secret }
@@ -23,7 +24,7 @@ type Reader {
   house: read House,
   inside: Secret?,  // The secret room that the writer is standing in.
   earlier: [Fact],  // From the sentences before this one.
-  rooms: List<Text>,
+  rooms: List<KnownRoom>,
   reading: Reading,
   subject: Text? = none,         // The room that the last clause began with.
   last_noun_room: Text? = none,  // The room that the last clause ended with.
@@ -237,14 +238,15 @@ fn Reader.read_clause(edit self, clause: Clause) {
 
 pub fn read_sentence(sentence: Str, house: House, focus: Focus, inside: Secret? = none) -> Reading {
   earlier = house.facts()
-  var reader = Reader {
-    house,
-    inside,
-    earlier,
-    rooms: room_names(earlier),
-    reading: Reading { focus },
-  }
+  rooms = known_rooms(earlier)
+  var reader = Reader { house, inside, earlier, rooms, reading: Reading { focus } }
 
   for clause in clauses(sentence) { reader.read_clause(clause) }
+  for index, room in copy reader.rooms {
+    if rooms.get(index) != room and room.owner != owner_in(room.name) {
+      reader.add(:owned(room.name, room.owner))
+    }
+  }
+
   reader.reading
 }

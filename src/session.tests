@@ -276,6 +276,37 @@ test "a thing keeps its owner's name, and two Joes have a study each" {
     """
 }
 
+test "a shortened name that fits several owners means the newest room" {
+  var session = hall_and("""
+    Grandpa Joe's study was north of the hall. Uncle Joe's study was upstairs.
+    Grandpa's study was cold.
+    """)
+  expect session.reply(each("Joe's study had a desk.", "go to Joe's study"))
+    .contains("Uncle Joe's study")
+}
+
+test "a name in full is never taken for a shortened one" {
+  var session = hall_and("My brother's room was cold. My little brother's room was warm.")
+  expect session.reply("go to my brother's bedroom").contains("You are in your brother's room.")
+  expect session.reply("go to the little room").starts_with("You haven't told me")
+}
+
+test "the kitchen needs no owner's name unless there are two" {
+  var session = hall_and("""
+    My mother's kitchen was warm. Our kitchen was small. Gran's kitchen was cold.
+    Dad's workshop was dark. The workshop was damp.
+    """)
+  expect session.reply("rooms")
+    == "You remember the hall, the kitchen, Gran's kitchen and Dad's workshop."
+}
+
+test "a shortened name finds a thing, but another person's name doesn't" {
+  var session = hall_and("It had Aunt Mary's piano.")
+  expect session.reply("Mary's piano was black.") == "[3] The hall: with Aunt Mary's piano."
+  expect session.reply("Examine aunt mary's piano").ends_with("Mary's piano was black.")
+  expect session.reply("examine Cousin Mary's piano").starts_with("You don't remember")
+}
+
 // The rest of this file tries the rules in NOTES.md on random conversations. It judges the house a
 // square at a time, and uses none of the program's geometry.
 

@@ -1,11 +1,11 @@
 // Walking through the house, in prose.
 import ./curios { curios_in }
 import ./english { in_room, listed }
-import ./facts { Fact, furnishings }
+import ./facts { Fact, furnishings, known_rooms }
 import ./furnishing { known_thing }
 import ./grid { Direction }
 import ./house { House }
-import ./naming { could_be, is_vague, known_room }
+import ./naming { could_be, is_vague, possible_rooms }
 import ./nouns { Noun }
 import ./plan { Exit }
 import ./secret_prose { claimant, draft_text, secret_text, successor }
@@ -154,10 +154,8 @@ pub fn Walker.go_to(edit self, house: House, noun: Noun) -> List<Text> {
 
   // "The bedroom" is more likely to be one that's next door.
   nearby = house.exits(@room).map(exit => exit.to)
-  rooms = house.plan.rooms.keys().sorted_by(room => nearby.has(room))
-  if not is_vague(noun) and known_room(noun, rooms, none) is some(room) {
-    return @travel(house, room)
-  }
+  rooms = possible_rooms(noun, known_rooms(house.facts())).sorted_by(room => nearby.has(room))
+  if not is_vague(noun) and rooms.last() is some(room) { return @travel(house, room) }
 
   ["You haven't told me of such a room. Type \"rooms\" to see those that you have."]
 }
