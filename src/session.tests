@@ -307,6 +307,27 @@ test "a shortened name finds a thing, but another person's name doesn't" {
   expect session.reply("examine Cousin Mary's piano").starts_with("You don't remember")
 }
 
+test "a sentence with \"never\" is kept with the room that it names" {
+  var session = hall_and(
+    "The parlour was west of the hall. The kitchen was north of the hall. We were never allowed in the parlour. It had a piano."
+  )
+  expect session.reply("go to the parlour")
+    .contains("  We were never allowed in the parlour.\n  It had a piano.")
+  expect session.reply("examine the piano") == "  It had a piano."
+  kitchen = session.reply("go to the kitchen")
+  expect not kitchen.contains("allowed") and not kitchen.contains("piano")
+}
+
+test "a sentence with \"no\" is kept with the room that it names, and adds nothing" {
+  var session = hall_and(
+    "The kitchen was north of the hall. There was no piano in the hall. There was no attic."
+  )
+  expect session.reply("look").contains("  There was no piano in the hall.")
+  expect session.reply("examine the piano") == "You don't remember anything like that here."
+  expect not session.reply("north").contains("piano")
+  expect session.reply("rooms") == "You remember the hall and the kitchen."
+}
+
 // The rest of this file tries the rules in NOTES.md on random conversations. It judges the house a
 // square at a time, and uses none of the program's geometry.
 
