@@ -87,3 +87,66 @@ test "two owners have different rooms, of whatever kind" {
   expect last_reply("{house}\ngo to my mother's {kind}")
     .ends_with("A door leads north to the hall.")
 }
+
+const rooms: List<Text> = [
+  "the parlour",
+  "the dining room",
+  "Aunt Mary's bedroom",
+  "my big brother's room",
+]
+
+// The kitchen is the room that's being talked about.
+fn house_with(room: Str) -> Text {
+  "{capitalized(room)} was west of the hall. The kitchen was north of the hall."
+}
+
+const denials: List<Text> = [
+  "We were never allowed in #.",
+  "We weren't allowed into #.",
+  "I never entered #.",
+  "Mum did not use #.",
+  "No one ever sat in #.",
+  "There was no piano in #.",
+  "There wasn't a bed or a closet in #.",
+  "The fire was never lit in #.",
+  "It was never warm in #.",
+  "# had no piano.",
+  "I ran to # without shoes.",
+  "We never opened # door.",
+  "We never cleaned #'s windows.",
+  "We didn't sit in # most days.",
+]
+
+const other_memories: List<Text> = [
+  "We loved #.",
+  "Nobody went in #.",
+  "#'s walls were yellow.",
+  "# door was green.",
+  "We sat in # most days.",
+]
+
+test "a sentence that names one room is read back there, and nowhere else" {
+  set_time_limit(120s)
+  room = each(rooms)
+  for pattern in denials + other_memories {
+    sentence = capitalized(pattern.replace("#", room))
+    for place in [room[..], "the hall", "the kitchen"] {
+      reply = last_reply("{house_with(room)} {sentence}\ngo to {place}")
+      expect (sentence, place, reply.contains(sentence)) == (sentence, place, place == room)
+    }
+  }
+}
+
+test "a denial that names one room adds nothing, and makes that room \"it\"" {
+  set_time_limit(120s)
+  room = each(rooms)
+  for pattern in denials {
+    told = "{house_with(room)} {capitalized(pattern.replace("#", room))}"
+    expect last_reply("{told}\nIt was small, with a rug.")
+      == "[5] {capitalized(room)}: small, with the rug."
+    expect last_reply("{told}\nrooms") == "You remember the hall, {room} and the kitchen."
+    for thing in ["piano", "bed", "fire", "shoes"] {
+      expect last_reply("{told}\nexamine the {thing}").starts_with("You don't remember")
+    }
+  }
+}
