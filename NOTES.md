@@ -13,6 +13,7 @@ None.
 7. What's in a secret room is made of things that I remembered in the rooms around it.
 8. A room or a thing is never called by a scrambled form of its owner's name. Two people whom I name
    differently never have their rooms merged, unless one name is just the other shortened.
+9. A sentence that names just one of my rooms is read back to me in that room, unless it's set aside.
 
 ## Other rules
 - The grid's squares are two feet across. A measurement is kept to within a foot, and may lie either
@@ -48,4 +49,7 @@ None.
   yet goes to the first owner it's given, and keeps its name. But with a "room", bedroom, nursery,
   study or office, a new owner always means a new room.
 - A sentence ends with its line. "It" is the room last spoken of, or walked into.
+- A sentence with "no", "not" or "never" is kept with the room that it names, if the house has that
+  room, and "it" then means that room. What it denies adds nothing. "It" stays put if the sentence
+  is about another room, as in "It wasn't as big as the parlour".
 - One word with no full stop is taken for a command. A line that isn't UTF-8 is refused, and not kept.

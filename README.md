@@ -65,6 +65,7 @@ layout is used without passing that check.
 ## What's only tested
 - How sentences are read, and that your words reach the notebook and the screen unchanged.
 - That owners' names stay whole, and that different people's rooms stay apart.
+- That a sentence that names one room is read back in that room.
 - That a layout is found when there is one. The search can give up on a very crowded house, and then
   it asks you, as it does when sentences contradict each other.
 - That every gap gets a secret room, and that it gives way to a room of yours.

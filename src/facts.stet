@@ -24,6 +24,7 @@ pub data Furnishing { room: Text, thing: Thing }
 pub type Fact =
   | room(Text)
   | owned(room: Text, owner: Text)  // For a room whose name doesn't say whose it was.
+  | kept_with(Text)  // The sentence is read back in this room, but doesn't say that it was there.
   | sized(Text, Extent)
   | on_floor(Text, Int)
   | joined(Link)
@@ -37,8 +38,13 @@ pub fn Fact.rooms(self) -> List<Text> {
     :joined(link) => [link.from, link.to]
     :no_door(a, b) => [a, b]
     :holds(furnishing) => [furnishing.room]
-    :outer_walls(_) => []
+    :kept_with(_) | :outer_walls(_) => []
   }
+}
+
+// The rooms that the fact's sentence is read back in.
+pub fn Fact.recalled_in(self) -> List<Text> {
+  if self is :kept_with(room) { [room] } else { @rooms() }
 }
 
 // The rooms that the facts speak of, in the order that they first come up.

@@ -130,10 +130,10 @@ test "a sentence that names one room is read back there, and nowhere else" {
   room = each(rooms)
   for pattern in denials + other_memories {
     sentence = capitalized(pattern.replace("#", room))
-    for place in [room[..], "the hall", "the kitchen"] {
-      reply = last_reply("{house_with(room)} {sentence}\ngo to {place}")
-      expect (sentence, place, reply.contains(sentence)) == (sentence, place, place == room)
-    }
+    places = [room[..], "the hall", "the kitchen"].filter(
+      place => last_reply("{house_with(room)} {sentence}\ngo to {place}").contains(sentence)
+    )
+    expect "{sentence} {places.join(", ")}" == "{sentence} {room}"
   }
 }
 
@@ -143,8 +143,9 @@ test "a denial that names one room adds nothing, and makes that room \"it\"" {
   for pattern in denials {
     told = "{house_with(room)} {capitalized(pattern.replace("#", room))}"
     expect last_reply("{told}\nIt was small, with a rug.")
-      == "[5] {capitalized(room)}: small, with the rug."
-    expect last_reply("{told}\nrooms") == "You remember the hall, {room} and the kitchen."
+      == "[5] {capitalized(to_writer(room))}: small, with the rug."
+    expect last_reply("{told}\nrooms")
+      == "You remember the hall, {to_writer(room)} and the kitchen."
     for thing in ["piano", "bed", "fire", "shoes"] {
       expect last_reply("{told}\nexamine the {thing}").starts_with("You don't remember")
     }

@@ -117,8 +117,13 @@ fn need_of(fact: Fact, walls: Map<Text, Walls>) -> Need? {
       sides: List<Direction> = if link.direction is some(side) { [side] } else { compass }
       Need { ways: sides.map(side => touching(walls[link.from], side, walls[link.to])) }
     }
-    :room(_) | :owned(_, _) | :on_floor(_, _) | :no_door(_, _) | :holds(_) | :outer_walls(none) =>
-      none
+    :room(_)
+      | :owned(_, _)
+      | :kept_with(_)
+      | :on_floor(_, _)
+      | :no_door(_, _)
+      | :holds(_)
+      | :outer_walls(none) => none
     :outer_walls(some(size)) => size_need(walls_of(walls.size), size)
   }
 }

@@ -94,6 +94,27 @@ pub fn known_room(noun: Noun, known: [KnownRoom], topic: Text?) -> Text? {
   if topic is some(name) and names.has(name) { name } else { try names.last() }
 }
 
+// The known room that's named anywhere in the noun, as in "Mary's bedroom door" or "the kitchen's
+// walls". A noun such as "a closet" counts only if `is_any_noun`.
+pub fn room_named_in(noun: Noun, known: [KnownRoom], topic: Text?, is_any_noun: Bool) -> Text? {
+  at = try noun.words.find_last_where(word => {
+    ending = " {word.trim_suffix("'s").words().last() else ""}"
+    is_person = is_possessive(word) and not noun.written.contains(word)  // "Mr. Hall's"
+    not is_person and known.any(room => room.name.ends_with(ending))
+  })
+
+  owner = if is_possessive(noun.words[at]) and at + 1 < noun.words.size {
+    Text(noun.owner.lower_ascii().cut_text(noun.words[at]).0.trim())
+  } else {
+    noun.owner
+  }
+
+  words = noun.words[..at] + noun.words[at].trim_suffix("'s").words().map(word => Text(word))
+  room = Noun { ..noun, owner, words }
+  if spelled(owner, room) == "the room" or not (is_any_noun or room.is_definite()) { return none }
+  known_room(room, known, topic)
+}
+
 // The known room that the noun means, or else a name for a new one.
 fn room_name(noun: Noun, known: [KnownRoom], topic: Text?) -> Text {
   (head, plain_name) = (noun.head(), spelled("", noun))

@@ -72,7 +72,9 @@ fn Words.person_start(self, last: Size) -> Size {
       false
     } else if is_person(word) or (@has_capital(at) and (at > 0 or @has_capital(last))) {
       true
-    } else if is_adjective(word) or word.ends_with("ing") or measures.is_measure_word(word) {
+    } else if is_adjective(word)
+        or (word.ends_with("ing") and not is_article(cue))
+        or measures.is_measure_word(word) {
       false
     } else {
       @is_noun_next(first - 1)

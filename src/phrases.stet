@@ -58,7 +58,7 @@ fn direction_of(word: Str) -> Direction? {
 }
 
 // What was read, and the index of the word after it.
-data Match { phrases: List<Phrase>, end: Size }
+data Match { phrases: List<Phrase>, end: Size, noun: Noun? = none }
 
 fn one(take phrase: Phrase, end: Size) -> Match { Match { phrases: [phrase], end } }
 
@@ -147,7 +147,10 @@ fn match_at(words: Words, at: Size) -> Match {
   }
 
   if (bearing_at(words, at) else preposition_at(words, at)) is some(found) { return found }
-  if words.noun_at(at) is some((noun, end)) { return Match { phrases: phrases_of_noun(noun), end } }
+  if words.noun_at(at) is some((noun, end)) {
+    return Match { phrases: phrases_of_noun(noun), end, noun }
+  }
+
   one(:word(words.at(at)), at + 1)
 }
 
@@ -167,14 +170,16 @@ fn stands_alone(before: [Phrase], after: [Phrase]) -> Bool {
 
 pub data Clause {
   phrases: List<Phrase>,
+  nouns: List<Noun> = [],  // Including those that became a door or stairs.
   is_relative: Bool,  // It began with a word such as "which", so it's about the noun before that.
 }
 
 pub fn clauses(sentence: Str) -> List<Clause> {
   words = Words.of(sentence)
-  var phrases = List<Phrase>(), at = 0
+  var phrases = List<Phrase>(), noun_at = Map<Int, Noun>(), at = 0
   while at < words.lower.size {
     found = match_at(words, at)
+    if found.noun is some(noun) { noun_at[phrases.size] = noun }
     phrases.extend(found.phrases)
     at = found.end
   }
@@ -188,6 +193,7 @@ pub fn clauses(sentence: Str) -> List<Clause> {
       done.push(replace(edit clause, Clause { phrases: [], is_relative }))
     } else {
       clause.phrases.push(phrase)
+      if noun_at.get(index) is some(noun) { clause.nouns.push(noun) }
     }
   }
 

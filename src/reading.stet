@@ -6,7 +6,8 @@ import ./facts { Fact, KnownRoom, Link, furnishings, known_rooms, links }
 import ./furnishing { find_furnishings }
 import ./house { House }
 import ./linking { find_links }
-import ./mentions { Focus, Mention, find_mentions, is_house }
+import ./mentions { Focus, Mention, find_mentions, has_passage, is_house }
+import ./naming { is_vague, room_named_in }
 import ./nouns { Noun }
 import ./owners { owner_in }
 import ./phrases { Clause, Phrase, clauses }
@@ -126,8 +127,18 @@ fn Reader.read_outer_walls(edit self, phrases: [Phrase]) {
 fn Reader.read_denial(edit self, denied: [Phrase]) {
   if not denied.has(:door) { return }
   focus = @reading.focus
-  rooms = find_mentions(denied, edit @rooms, focus).map(mention => mention.room)
-  match rooms {
+  var rooms = copy @rooms
+  mentions = find_mentions(denied, edit rooms, focus)
+
+  // "We never opened the parlour door" doesn't wall it up.
+  if mentions is [only]
+      and only.role is :container
+      and not denied.any(phrase => phrase is :wall(_)) {
+    return
+  }
+
+  @rooms = rooms
+  match mentions.map(mention => mention.room) {
     [a, b, ..] => @add(:no_door(a, b))
     [a] if focus.topic is some(b) and a != b => @add(:no_door(b, a))
     else => if focus.last_link is some(link)
@@ -196,6 +207,63 @@ fn Reader.move_focus(edit self, phrases: [Phrase], mentions: [Mention], found: [
   }
 }
 
+// The known rooms that the clause names, whether or not it denies something of them.
+fn Reader.named_rooms(self, clause: Clause, is_any_noun: Bool) -> List<Text> {
+  Set.of(
+    clause.nouns.filter_map(noun => room_named_in(noun, @rooms, @reading.focus.topic, is_any_noun))
+  ).keys()
+}
+
+// Whether a denial is about some other room than the one that it names, as in "it wasn't as big as
+// the hall" or "…and had no door to the hall". "It was never warm in the hall" isn't.
+fn Reader.is_about_another_room(
+  self,
+  stated: [Phrase],
+  mentions: [Mention],
+  denied: [Phrase],
+) -> Bool {
+  is_set_in_room = denied.any(phrase => phrase.is_word("in inside into on"))
+    and not denied.any(phrase => phrase.is_word("like than as"))
+    and not has_passage(denied)
+  has_room_as_subject = if subject_of(stated) is some(at) {
+    mention_at(mentions, at) is not none
+  } else {
+    not @reading.facts.is_empty()
+  }
+
+  has_room_as_subject and not is_set_in_room
+}
+
+// Whether the words before a "never" say nothing yet, as in "the fire was never lit".
+fn is_only_a_subject(stated: [Phrase], mentions: [Mention]) -> Bool {
+  if mentions.any(mention => mention.role is :bystander) { return false }
+  verb = stated.find_where(phrase => phrase is :word(word) and vocabulary.is_verb(word))
+    else min(1, stated.size)
+  stated[verb..].all(phrase => phrase is :word(_) and not phrase.is_word("there here ,"))
+}
+
+fn Reader.read_statement(edit self, phrases: [Phrase], mentions: [Mention], claimed: [Link]) {
+  found = claimed + find_links(phrases, mentions, @reading.focus)
+  for mention in mentions { @add(:room(mention.room)) }
+  for link in found { @add(:joined(link)) }
+  @read_sizes(phrases, mentions)
+  @read_storey(phrases, mentions, found)
+  if mentions.is_empty() { @read_outer_walls(phrases) }
+  known = furnishings(@earlier + @reading.facts)
+  for each in find_furnishings(phrases, mentions, known, @reading.focus.topic) {
+    @add(:holds(each))
+  }
+
+  @move_focus(phrases, mentions, found)
+}
+
+fn Reader.turn_to(edit self, room: Str, clause: Clause) {
+  is_last = clause.nouns.last() is some(noun) and room.ends_with(" {noun.last_word()}")
+  @last_noun_room = if is_last { room } else { none }
+  @subject = none
+  @reading.focus = Focus { ..Focus.on(room), last_link: @reading.focus.last_link }
+}
+
 fn Reader.read_clause(edit self, clause: Clause) {
   edit focus = @reading.focus
   if clause.is_relative {
@@ -220,20 +288,28 @@ fn Reader.read_clause(edit self, clause: Clause) {
     all_phrases.find_where(phrase => phrase.is_word(vocabulary.negations)) else all_phrases.size
   (phrases, claimed) = @without_claim(all_phrases[..denial])
   mentions = find_mentions(phrases, edit @rooms, @reading.focus)
-  found = claimed + find_links(phrases, mentions, @reading.focus)
+  denied = all_phrases[denial..]
+  has_named_a_room = mentions.any(
+    mention => phrases[mention.at] is :noun(noun)
+      and not is_vague(noun)
+      and mention.role is not :bystander
+  )
 
-  for mention in mentions { @add(:room(mention.room)) }
-  for link in found { @add(:joined(link)) }
-  @read_sizes(phrases, mentions)
-  @read_storey(phrases, mentions, found)
-  if mentions.is_empty() { @read_outer_walls(phrases) }
-  known = furnishings(@earlier + @reading.facts)
-  for each in find_furnishings(phrases, mentions, known, @reading.focus.topic) {
-    @add(:holds(each))
+  // But the sentence still belongs to any room that it names there.
+  needs_a_room = not denied.is_empty() and not has_named_a_room
+  named = @named_rooms(clause, is_any_noun: needs_a_room)
+  is_turning =
+    needs_a_room and named.size == 1 and not @is_about_another_room(phrases, mentions, denied)
+  if not (is_turning and is_only_a_subject(phrases, mentions)) {
+    @read_statement(phrases, mentions, claimed)
   }
 
-  @move_focus(phrases, mentions, found)
-  @read_denial(all_phrases[denial..])
+  @read_denial(denied)
+  for room in named {
+    if not @reading.facts.has(:room(room)) { @add(:kept_with(room)) }
+  }
+
+  if is_turning { @turn_to(named[0], clause) }
 }
 
 pub fn read_sentence(sentence: Str, house: House, focus: Focus, inside: Secret? = none) -> Reading {

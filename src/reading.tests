@@ -5,7 +5,7 @@ fn short(name: Str) -> Str { name.trim_prefix("the ") }
 
 fn shown(fact: Fact) -> Text? {
   match fact {
-    :room(_) | :owned(_, _) | :holds(_) => none
+    :room(_) | :owned(_, _) | :kept_with(_) | :holds(_) => none
     :outer_walls(size) => if size is some(extent) { "house {extent}" } else { "house boxed" }
     :sized(room, :described(word)) => "{short(room)} {word.name}"
     :sized(room, extent) => "{short(room)} {extent}"
@@ -171,3 +171,22 @@ test "ways to describe the outer walls" {
   )
   expect facts_in(text) == expected
 }
+
+test "a denial moves \"it\" only to the room that it's about" {
+  (text, expected) = each(
+    ("We never sat in the hall, which had a rug.", "hall: rug"),
+    ("There was no piano in the hall, but there was a rug.", "hall: rug"),
+    ("It was warm, so we never used the hall. It had a rug.", "hall: rug"),
+    ("It wasn't as big as the hall, but it had a rug.", "den: rug"),
+    ("It was small and had no door to the hall. It had a rug.", "den: rug"),
+    ("The den was not north of the hall. It had a rug.", "den: rug"),
+    ("There was a rug, not like the one in the hall.", "den: rug"),
+    ("A rug, not like the one in the hall.", "den: rug"),
+    ("We never opened the attic door, and never saw the attic. It had a rug.", "den: rug"),
+    ("We were never allowed in the attic. There was a rug.", "den: rug"),
+    ("I never met Mr. Hall's wife. There was no room for her. It had a rug.", "den: rug"),
+  )
+  expect things_in("The den was east of the hall. {text}") == expected
+}
+
+expect facts.room_names(read_all("The key to the attic was never found.")).has("the attic")

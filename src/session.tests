@@ -328,6 +328,13 @@ test "a sentence with \"no\" is kept with the room that it names, and adds nothi
   expect session.reply("rooms") == "You remember the hall and the kitchen."
 }
 
+test "a denial doesn't keep a room in the house" {
+  var session = hall_and("The attic was dusty. The den was cold.")
+  expect session.reply("There was no attic.") == "[4] Kept with the attic."
+  _ = session.reply("doubt 2")
+  expect session.reply("rooms") == "You remember the hall and the den."
+}
+
 // The rest of this file tries the rules in NOTES.md on random conversations. It judges the house a
 // square at a time, and uses none of the program's geometry.
 

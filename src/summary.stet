@@ -1,7 +1,7 @@
 // Tells the writer how a sentence was understood, so that a misreading is noticed at once.
 import ./english { capitalized, listed }
 import ./extents { Extent }
-import ./facts { Fact, Link, furnishings, house_sizes, is_boxed, room_names }
+import ./facts { Fact, Link, furnishings, house_sizes, is_boxed }
 
 fn size_text(extent: Extent) -> Text {
   match extent {
@@ -38,7 +38,7 @@ fn detail(fact: Fact, room: Str) -> Text? {
 }
 
 pub fn summary(facts: [Fact]) -> Text {
-  rooms = room_names(facts)
+  rooms = Set.of(facts.flat_map(fact => fact.recalled_in())).keys()
   var parts = List<Text>()
   if is_boxed(facts) {
     parts.push(

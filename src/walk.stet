@@ -63,7 +63,7 @@ fn secrets_off(house: House, room: Str) -> List<Secret> {
 pub fn Walker.look(self, house: House) -> List<Text> {
   if @secret is some(secret) { return secret_text(house, secret) }
   var lines: List<Text> = ["You are {in_room(@room)}."]
-  lines.append(memories(house, fact => fact.rooms().has(@room)))
+  lines.append(memories(house, fact => fact.recalled_in().has(@room)))
   lines.push(exits_text(house.exits(@room)))
   lines + secrets_off(house, @room).map(draft_text)
 }
