@@ -335,6 +335,23 @@ test "a denial doesn't keep a room in the house" {
   expect session.reply("rooms") == "You remember the hall and the den."
 }
 
+test "a size in feet and inches counts" {
+  (sentence, reply) = each(
+    ("The porch was 12 feet 6 inches by 10 feet.", "The porch: about 13 by 10 feet."),
+    ("The lounge was 12 ft 6 in by 10 ft.", "The lounge: about 13 by 10 feet."),
+    (`The bathroom was 6'6" by 8'.`, "The bathroom: about 7 by 8 feet."),
+    ("The study was six feet six by eight feet.", "The study: about 7 by 8 feet."),
+    ("The den was 10 feet by 12 feet 3 inches.", "The den: about 10 by 12 feet."),
+  )
+  var session = hall_and("")
+  expect session.respond(sentence)[0] == "[2] {reply}"
+}
+
+test "a size that won't fit one in feet and inches is asked about" {
+  var session = hall_and("The porch was 12 feet 6 inches by 10 feet.")
+  expect session.reply("The porch was 30 by 30 feet.").contains("least sure of: 2 or 3?")
+}
+
 // The rest of this file tries the rules in NOTES.md on random conversations. It judges the house a
 // square at a time, and uses none of the program's geometry.
 
