@@ -151,3 +151,42 @@ test "a denial that names one room adds nothing, and makes that room \"it\"" {
     }
   }
 }
+
+const ways_to_write: List<Text> = [
+  "F feet I inches",
+  "F feet, I inches",
+  "F feet and I inches",
+  "F foot I",
+  "F-foot-I",
+  "F ft I in",
+  "F ft. I in.",
+  "Fft Iin",
+  "FftIins",
+  `F'I"`,
+  `F' I"`,
+  `F'-I"`,
+  "F'I''",
+  "F’I”",
+  "F′ I\u{2033}",
+]
+
+test "feet and inches count just as the same length in feet does" {
+  set_time_limit(120s)
+  sentence = each(
+    "The den was # by 10 feet.",
+    "The den was about 10 by #, with a rug.",
+    "The den was # x # north of the hall.",
+    "The den was 4 m by # and had a rug.",
+    "The den was # long and 9 feet wide.",
+    "The den was # square.",
+    "The den was # across.",
+    "A door led to a # by # den.",
+  )
+  for (feet, inches) in [(12, 6), (6, 5), (20, 9), (1, 0), (0, 3), (10_000, 11)] {
+    in_feet = last_reply(sentence.replace("#", "{F64(feet) + F64(inches) / 12.0} feet"))
+    for way in ways_to_write {
+      line = sentence.replace("#", way.replace("F", "{feet}").replace("I", "{inches}"))
+      expect "{line} {last_reply(line)}" == "{line} {in_feet}"
+    }
+  }
+}
