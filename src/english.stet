@@ -22,6 +22,22 @@ fn is_initial_in_name(before: Str, word: Str, after: Str) -> Bool {
     and not is_among(before, "a an")
 }
 
+const punctuation = ascii_set(".,; ")
+const digits = ascii_set("0123456789")
+
+// The stops in "12 ft. 6 in. by 10" don't end anything.
+fn is_within_size(before: Str, word: Str, rest: [Str]) -> Bool {
+  next = rest.first_items(2).join("")
+  if word.ends_with("ft.") and next.get(0) is some('0'..='9') {
+    unit = next.trim_start_chars(digits).words().first() else return false
+    return is_among(unit.trim_end_chars(punctuation), "in ins inch inches by x")
+  }
+
+  amount = if word is "in." | "ins." { before } else { word }
+  is_inches = (word.ends_with("in.") or word.ends_with("ins.")) and amount.get(0) is some('0'..='9')
+  (word.ends_with("ft.") or is_inches) and (next.get(0) is some('a'..='z') or next.starts_with("×"))
+}
+
 fn ends_sentence(word: Str) -> Bool {
   bare = word.trim_end_chars(closers).trim_suffix("”").trim_suffix("’")
   (bare.ends_with(".") or bare.ends_with("!") or bare.ends_with("?"))
@@ -35,10 +51,8 @@ pub fn sentences(line: Str) -> List<Str> {
   for at, word in pieces {
     end += word.size
     (before, after) = ((pieces.get(at - 1) else "").trim(), (pieces.get(at + 1) else "").trim())
-
-    // The stop in "12 ft. by 10" doesn't end anything.
-    is_unit = word.trim().ends_with("ft.") and line.get(end) is some('a'..='z')
-    goes_on = is_unit or is_initial_in_name(before, word.trim(), after)
+    goes_on = is_within_size(before, word.trim(), pieces[at + 1..])
+      or is_initial_in_name(before, word.trim(), after)
     if end == line.size or (ends_sentence(word.trim()) and not goes_on) {
       found.push(line[start..end].trim())
       start = end
@@ -58,6 +72,7 @@ fn is_digit(c: Char?) -> Bool { c is some('0'..='9') }
 fn is_in_word(chars: [Char], at: Size) -> Bool {
   (before, after) = (chars.get(at - 1), chars.get(at + 1))
   match chars[at] {
+    '\'' if is_digit(before) and after is some(' ' | '-') => is_digit(chars.get(at + 2))  // 6' 6"
     '\'' => is_letter_or_digit(before) and (is_letter_or_digit(after) or before == 's')
     '-' => is_letter_or_digit(before) and is_letter_or_digit(after)
     '.' | ',' => is_digit(before) and is_digit(after)
@@ -67,7 +82,12 @@ fn is_in_word(chars: [Char], at: Size) -> Bool {
 
 // The words as they were written, with "," for each pause and ";" for each longer break.
 pub fn words(sentence: Str) -> List<Text> {
-  chars = sentence.trim().replace("’", "'").replace("×", " x ").replace(" & ", " and ").char_list()
+  chars = sentence.trim()
+    .replace("’", "'")
+    .replace("′", "'")
+    .replace("×", " x ")
+    .replace(" & ", " and ")
+    .char_list()
   var found = List<Text>(), word = ""
   for at, c in chars {
     is_in_short_name = match c {

@@ -1,6 +1,8 @@
 expect sentences(" It was 12 ft. by 3.5  m.  Mrs. Ash said “Out!” Why?")
   == ["It was 12 ft. by 3.5  m.", "Mrs. Ash said “Out!”", "Why?"]
 
+expect sentences("It was 9 by 8 ft. 3 chairs stood there. We went in. it was cold.").size == 4
+
 expect words("My parents’ well-worn rug (3.5×2); 'café'.")
   == ["My", "parents'", "well-worn", "rug", ",", "3.5", "x", "2", ",", ";", "café"]
 

@@ -1,12 +1,14 @@
 // Reads measurements, such as "twelve by ten feet", "4m x 3.5m" and "about six paces square".
 import ./english { is_among }
 import ./extents { Extent, Feet }
+import ./vocabulary
 
 const ones = """
   zero one two three four five six seven eight nine ten eleven twelve thirteen fourteen fifteen
   sixteen seventeen eighteen nineteen
   """
 const tens = "twenty thirty forty fifty sixty seventy eighty ninety"
+const inch_words = "inch inches in ins"
 const dimensions = "wide long deep across broad"
 
 pub const hedges = "about roughly around maybe perhaps nearly almost barely only approximately just"
@@ -36,7 +38,10 @@ pub fn is_measure_word(word: Str) -> Bool {
 // Cuts up a word such as "12x10ft" or "twelve-by-ten", and leaves any other whole.
 pub fn pieces(word: Str) -> List<Text> {
   var spaced = "", was_digit = false
-  for c in word.lower_ascii().replace("'", "ft").replace("ftx", "ft x").chars {
+  for c in word.lower_ascii()
+      .replace("'", "ft")
+      .replace("ftx", "ft x")
+      .replace("inx", "in x").chars {
     is_digit = c is '0'..='9' | '.' | ','
     if is_digit != was_digit { spaced.push(' ') }
     spaced.push_char(if c == '-' { ' ' } else { c })
@@ -44,7 +49,9 @@ pub fn pieces(word: Str) -> List<Text> {
   }
 
   parts = spaced.words().map(part => Text(part))
-  if parts.all(is_measure_word) and parts.size > 1 { parts } else { [word] }
+  has_feet = parts.any(part => unit_of(part) == :foot)
+  is_measure = parts.all(part => is_measure_word(part) or (has_feet and is_among(part, inch_words)))
+  if is_measure and parts.size > 1 { parts } else { [word] }
 }
 
 type Cursor { words: [Text], at: Size = 0 }
@@ -77,13 +84,49 @@ fn Cursor.number(edit self) -> F64? {
   value
 }
 
+// Reads the inches that follow some feet, as in "6 feet 6 inches" or just "six feet six".
+fn Cursor.inches(edit self) -> F64? {
+  for unit in inch_words.words() {
+    if @peek().strip_suffix(unit) is some(digits) and number_of(digits) is some(amount) {  // "6in"
+      @at += 1
+      return amount
+    }
+  }
+
+  var ahead = copy self
+  is_joined = ahead.skip(", and")
+  amount = try ahead.number()
+
+  // The "in" isn't a unit in "ten feet six in the middle".
+  is_preposition = ahead.peek() == "in"
+    and is_among(ahead.words.get(ahead.at + 1) else "", vocabulary.definite_articles)
+  has_unit = not is_preposition and ahead.skip(inch_words)
+  next = ahead.peek()
+
+  // The number is something else in "ten feet, 6 inches below the hall" and "ten feet two doors
+  // on".
+  is_other = if has_unit {
+    is_joined and is_among(next, "above below higher lower wider longer narrower shorter from")
+  } else {
+    is_joined
+      or amount >= 12.0
+      or unit_of(next) is not none
+      or (english.singular(next) != next and not vocabulary.ends_noun_phrase(next))
+  }
+
+  if is_other { return none }
+  @at = ahead.at
+  amount
+}
+
 data Length { amount: F64, unit: Unit?, has_dimension: Bool }
 
 fn Cursor.length(edit self) -> Length? {
   _ = @skip(hedges)
-  amount = try @number()
+  var amount = try @number()
   unit = unit_of(@peek())
   if unit is not none { @at += 1 }
+  if unit == :foot and @inches() is some(inches) { amount += inches / 12.0 }
   Length { amount, unit, has_dimension: @skip(dimensions) }
 }
 

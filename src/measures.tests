@@ -41,3 +41,16 @@ test "a size that no room has is noticed" {
   expect read(each("0 by 5", "10,001 by 5", "99999999999999999999999 by 5"))
     is some(Measure { extent: none, .. })
 }
+
+test "a number after the feet isn't always inches" {
+  rest = each(
+    ", two windows",
+    " and two windows",
+    " two doors on",
+    ", 6 inches below it",
+    " 40 years ago",
+  )
+  expect read("10 by 12 feet{rest}") == Measure { extent: :measured(10, 12), word_count: 4 }
+}
+
+expect pieces("12-inch") == ["12-inch"]
