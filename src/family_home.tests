@@ -28,6 +28,11 @@ const owners: List<Text> = [
   "James and Anne's",
   "Auntie Vi and Uncle Bert's",
   "Dr. and Mrs. Patel's",
+  "Aunt Rose and Uncle Ted's",
+  "Pops and Nana's",
+  "my town granny's",
+  "my really tall cousin's",
+  "my much loved Aunt Jo's",
   "my big brother's",
   "my little brother's",
   "my very tall, bossy sister's",

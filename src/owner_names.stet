@@ -24,19 +24,30 @@ fn Words.has_capital(self, at: Int) -> Bool {
   @written.get(at) is some(word) and word != @lower[at]
 }
 
+// The verbs in "Aunt Rose" and "my much loved aunt" don't end a noun phrase, as others do.
+fn Words.is_break(self, at: Int) -> Bool {
+  match @at(at) {
+    "rose" => not (@has_capital(at) or is_title(@at(at - 1)))
+    "loved" => not is_among(@at(at - 1), "much best")
+    else => ends_noun_phrase(@at(at))
+  }
+}
+
 // Whether this word is plainly outside the name that follows it, as "corner" is in "in the corner
 // Dad's clock stood", and "shared" is in "my sister shared Mary's room".
 fn Words.is_before_name(self, at: Int) -> Bool {
   (before, word, after) = (@at(at - 1), @at(at), @at(at + 1))
   is_name_next = @has_capital(at + 1) or is_title(after)
-  if is_among(word, "very rather quite only next upstairs downstairs") { return false }
+  if is_among(word, "very rather quite really fairly only next upstairs downstairs") {
+    return false
+  }
 
   // These can join describing words, as in "my tall, bossy sister's".
   if is_among(word, ", and") {
     return is_name_next or is_possessive(after) or is_object(before) or is_person(before)
   }
 
-  if ends_noun_phrase(word) or word.ends_with("'s") or is_possessive(word) { return true }
+  if @is_break(at) or word.ends_with("'s") or is_possessive(word) { return true }
   if is_person(word) or is_among(word, vocabulary.personal) { return false }
   if vocabulary.is_never_a_name(word) { return true }
   if @has_capital(at) { return false }
@@ -45,7 +56,11 @@ fn Words.is_before_name(self, at: Int) -> Bool {
     and not (ends_noun_phrase(before)
       or is_adjective(before)
       or is_among(before, vocabulary.personal))
-  is_verb or (is_name_next and (is_object(word) or is_person(before)))
+  is_where_from = vocabulary.is_scenery(word)  // "My town granny's"
+    and is_among(before, determiners)
+    and @at(at - 2) != "in"
+    and not @has_capital(at + 1)
+  is_verb or (is_name_next and not is_where_from and (is_object(word) or is_person(before)))
 }
 
 // Whether a noun has to follow this word, so that what does follow can't be a verb.
@@ -68,7 +83,7 @@ fn Words.person_start(self, last: Size) -> Size {
     word = @at(at)
     is_in_name = if is_among(word, vocabulary.personal) {
       not is_among(cue, vocabulary.indefinite_articles)
-    } else if ends_noun_phrase(word) {
+    } else if @is_break(at) {
       false
     } else if is_person(word) or (@has_capital(at) and (at > 0 or @has_capital(last))) {
       true
@@ -108,7 +123,7 @@ fn Words.partner_start(self, start: Size, last: Size) -> Size? {
   joint = if is_among(@at(start - 1), determiners) { start - 2 } else { start - 1 }
   if @at(joint) != "and" or joint < 1 { return none }
   word = @at(joint - 1)
-  if ends_noun_phrase(word) or (is_object(word) and not is_title(@at(joint - 2))) { return none }
+  if @is_break(joint - 1) or (is_object(word) and not is_title(@at(joint - 2))) { return none }
   first = @person_start(joint - 1)
   cue_at = if is_among(@at(first - 1), determiners) { first - 2 } else { first - 1 }
 

@@ -42,13 +42,13 @@ pub const titles = """
   mr mrs ms miss dr doctor prof professor rev capt captain col colonel major sir lady lord nurse
   mother father mum mom mam ma mummy mommy mama dad pa daddy papa stepmother stepfather sister
   brother son daughter wife husband grandmother grandfather grandma grandpa granny gran grandad
-  granddad nan nana nanny aunt auntie aunty uncle cousin niece nephew
+  granddad gramps pops nan nana nanny aunt auntie aunty uncle cousin niece nephew
   """
 
 // Other words that belong to the person who follows them, and not to what that person owned.
 pub const personal = """
   big little old older oldest elder eldest young younger youngest middle twin great half step new
-  dear poor late best favourite favorite de van von der du la le
+  dear poor late much best favourite favorite de van von der du la le
   """
 
 // Words that often come just before a name, and may have a capital.
