@@ -95,7 +95,14 @@ fn Cursor.inches(edit self) -> F64? {
 
   var ahead = copy self
   is_joined = ahead.skip(", and")
-  amount = try ahead.number()
+  var amount = try ahead.number()
+
+  // The slash in "6 1/2" is gone by now.
+  if ahead.words[ahead.at..].first_items(2).filter_map(word => word.to_int()) is [top, bottom]
+      and 0 < top < bottom {
+    amount += F64(top) / F64(bottom)
+    ahead.at += 2
+  }
 
   // The "in" isn't a unit in "ten feet six in the middle".
   is_preposition = ahead.peek() == "in"

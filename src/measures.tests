@@ -54,3 +54,4 @@ test "a number after the feet isn't always inches" {
 }
 
 expect pieces("12-inch") == ["12-inch"]
+expect extent_of("12 feet 6 1/2 inches by 10 ft 5 3/4 in") == :measured(13, 10)
