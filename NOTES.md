@@ -51,6 +51,6 @@ None.
   study or office, a new owner always means a new room.
 - A sentence ends with its line. "It" is the room last spoken of, or walked into.
 - A sentence with "no", "not" or "never" is kept with the room that it names, if the house has that
-  room, and "it" then means that room. What it denies adds nothing. "It" stays put if the sentence
-  is about another room, as in "It wasn't as big as the parlour".
+  room, and "it" then means that room. What it denies adds nothing, and keeps no room in the house.
+  "It" stays put if the sentence is about another room, as in "It wasn't as big as the parlour".
 - One word with no full stop is taken for a command. A line that isn't UTF-8 is refused, and not kept.

@@ -62,6 +62,18 @@ fn sized_room(phrases: [Phrase], at: Size, mentions: [Mention], focus: Focus) ->
 
 fn Reader.add(edit self, take fact: Fact) { @reading.facts.push_unique(fact) }
 
+// "My mother's kitchen" is just called the kitchen, so its owner has to be a fact of its own.
+fn Reader.read_owners(edit self, phrases: [Phrase], mentions: [Mention]) {
+  for mention in mentions {
+    if phrases[mention.at] is :noun(noun)
+        and not noun.owner.is_empty()
+        and @rooms.first_where(room => room.name == mention.room) is some(room)
+        and room.owner != owner_in(room.name) {
+      @add(:owned(room.name, room.owner))
+    }
+  }
+}
+
 fn Reader.read_sizes(edit self, phrases: [Phrase], mentions: [Mention]) {
   for mention in mentions {
     :noun(noun) = phrases[mention.at] else continue
@@ -246,6 +258,7 @@ fn Reader.read_statement(edit self, phrases: [Phrase], mentions: [Mention], clai
   found = claimed + find_links(phrases, mentions, @reading.focus)
   for mention in mentions { @add(:room(mention.room)) }
   for link in found { @add(:joined(link)) }
+  @read_owners(phrases, mentions)
   @read_sizes(phrases, mentions)
   @read_storey(phrases, mentions, found)
   if mentions.is_empty() { @read_outer_walls(phrases) }
@@ -314,15 +327,14 @@ fn Reader.read_clause(edit self, clause: Clause) {
 
 pub fn read_sentence(sentence: Str, house: House, focus: Focus, inside: Secret? = none) -> Reading {
   earlier = house.facts()
-  rooms = known_rooms(earlier)
-  var reader = Reader { house, inside, earlier, rooms, reading: Reading { focus } }
-
-  for clause in clauses(sentence) { reader.read_clause(clause) }
-  for index, room in copy reader.rooms {
-    if rooms.get(index) != room and room.owner != owner_in(room.name) {
-      reader.add(:owned(room.name, room.owner))
-    }
+  var reader = Reader {
+    house,
+    inside,
+    earlier,
+    rooms: known_rooms(earlier),
+    reading: Reading { focus },
   }
 
+  for clause in clauses(sentence) { reader.read_clause(clause) }
   reader.reading
 }

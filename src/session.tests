@@ -300,6 +300,11 @@ test "the kitchen needs no owner's name unless there are two" {
     == "You remember the hall, the kitchen, Gran's kitchen and Dad's workshop."
 }
 
+test "a room is its owner's as long as any trusted sentence says so" {
+  var session = hall_and("Mum's kitchen was warm. Mum's kitchen was small.\ndoubt 2")
+  expect session.reply("Gran's kitchen was huge.").starts_with("[4] Gran's kitchen: huge.")
+}
+
 test "a shortened name finds a thing, but another person's name doesn't" {
   var session = hall_and("It had Aunt Mary's piano.")
   expect session.reply("Mary's piano was black.") == "[3] The hall: with Aunt Mary's piano."
