@@ -494,6 +494,22 @@ test "a jumble of the words that it knows is answered, and breaks no rule" {
   }
 }
 
+test "a jumble of names, denials and inches is kept word for word" {
+  set_time_limit(120s)
+  words = `the|a|my|her|Aunt|Mr.|J.|Mary's|MUM'S|sisters'|hall's|it's|big|Rose|and|and|&|,|of|in|in.|to|room|kitchen|bedroom|door|piano|was|had|it|no|never|wasn't|6|6'|6"|1/2|ft.|feet|inches|by|é`
+  for seed in 0..100 {
+    var rng = random.new(seed), session = hall_and("")
+    for _ in 0..30 {
+      line = "{List.filled_by(2 + rng.below(9), _ => pick(edit rng, words)).join(" ")} room."
+      count = session.house.sentences.size
+      _ = session.respond(line)
+      expect session.house.sentences[count..].map(sentence => sentence.text).join(" ") == line
+    }
+
+    check_rules(session.house)
+  }
+}
+
 test "any text at all is survived" (lines: List<Text>) {
   var session = session_after(ring)
   for line in lines { _ = session.respond(line) }
