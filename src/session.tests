@@ -357,6 +357,30 @@ test "a size that won't fit one in feet and inches is asked about" {
   expect session.reply("The porch was 30 by 30 feet.").contains("least sure of: 2 or 3?")
 }
 
+fn Session.things_in(self, room: Str) -> Text {
+  all = facts.furnishings(@house.facts())
+  listed(all.filter(each => each.room == room).map(each => each.thing.name))
+}
+
+test "a room that comes straight before its direction is still a room" {
+  var session = hall_and("""
+    There was a pantry east of the hall. It had a churn. There was a small kitchen north of the hall.
+    We had a den south of the hall. There was a study left of the hall.
+    """)
+  expect session.things_in("the pantry") == "the churn"
+  expect session.things_in("the hall") == "the clock"
+  expect session.house.facts().has(:sized("the kitchen", :described(:small)))
+  expect session.respond("look").has(
+    "Doors lead north to the kitchen, east to the pantry, south to the den and west to the study."
+  )
+}
+
+test "a direction is no part of a thing's name" {
+  var session = hall_and("There was a sofa left of the clock. There was a rug north of the sofa.")
+  expect session.things_in("the hall") == "the clock, the sofa and the rug"
+  expect session.reply("rooms") == "You remember the hall."
+}
+
 // The rest of this file tries the rules in NOTES.md on random conversations. It judges the house a
 // square at a time, and uses none of the program's geometry.
 
