@@ -195,3 +195,44 @@ test "feet and inches count just as the same length in feet does" {
     }
   }
 }
+
+test "\"east of\" is read just as \"to the east of\" is" {
+  set_time_limit(120s)
+  sentence = each(
+    "There was a # @ of the hall.",
+    "We had a # @ of it.",
+    "The # @ of the hall had a rug.",
+    "There was a # @ of Mum's room.",
+    "There was a # @ of the clock.",
+    "A # was located @ of the hall.",
+    "A # stood immediately @ of the hall.",
+    "There was a porch off the hall and a # @ of the porch.",
+  )
+  for noun in ["pantry", "small dining room", "orangery", "sofa", "heron", "jar of buttons"] {
+    for side in "north east south west left right".words() {
+      line = sentence.replace("#", noun)
+      expect "{line} {last_reply(line.replace("@", side))}"
+        == "{line} {last_reply(line.replace("@", "to the {side}"))}"
+    }
+  }
+}
+
+test "a thing that's placed by another has just its own name, and neither is a room" {
+  set_time_limit(120s)
+  place = each(
+    "left of",
+    "north of",
+    "to the right of",
+    "due west of",
+    "a little east of",
+    "north east of",
+    "south-west of",
+  )
+  for thing in ["sofa", "stuffed heron", "chest of drawers"] {
+    for other in ["clock", "churn", "window", "door"] {
+      told = "It had a churn. There was a {thing} {place} the {other}."
+      also = if other is "clock" | "churn" { " and the {other}" } else { "" }
+      expect last_reply(told).lines()[1..] == ["[3] The hall: with the {thing}{also}."]
+    }
+  }
+}
