@@ -22,7 +22,9 @@ None.
 - A wall is 1 to 10,000 feet long. Any other measurement is asked about, and isn't used.
 - Words such as "small" and "long" allow a wide range. A room of no stated size may stretch or shrink.
 - "North of" means against the north wall. Left is west, and right is east. "At the end of" and "at
-  the back of the house" are only hints.
+  the back of the house" are only hints. "A pantry east of" is just "a pantry to the east of".
+- A direction is no part of the name of a room or a thing that it follows. An unfamiliar word is a
+  room if it's placed like one, as in "an orangery east of the hall", but not beside a thing.
 - Rooms that are put side by side have a door, unless the writer says that there was none. Stairs
   have to be mentioned. "Upstairs" and "the first floor" are one floor above the ground.
 - A room whose place isn't known waits at the edge of the house, and the writer is asked where it

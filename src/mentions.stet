@@ -1,8 +1,8 @@
 // Finds the rooms that a clause mentions, and the part that each one plays in it.
 import ./english
-import ./facts { KnownRoom, Link }
+import ./facts { Furnishing, KnownRoom, Link }
 import ./grid { Direction }
-import ./naming { is_vague, known_room, note_room }
+import ./naming { could_be, is_vague, known_room, note_room }
 import ./nouns { Noun }
 import ./phrases { Phrase }
 import ./room_kinds
@@ -63,6 +63,29 @@ fn role_at(phrases: [Phrase], at: Size, previous: Mention?) -> Role {
   }
 }
 
+// Whether the clause puts something beside a thing, or a thing beside something, and neither is
+// known to be a room, as in "a heron left of the clock".
+fn arranges_things(phrases: [Phrase], known: [KnownRoom], furnished: [Furnishing]) -> Bool {
+  at = phrases.find_where(phrase => phrase is :place(some(side)) and side.is_level)
+    else return false
+  anchor = phrases.get(at + 1) else return false
+  others = phrases[..at] + phrases[at + 2..]
+  some(:noun(placed)) = others.first_where(
+    phrase => phrase is :noun(noun) and (noun.article is not :absent or noun.is_definite())
+  ) else return false
+  pair: List<Noun> = if anchor is :noun(noun) { [placed, noun] } else { [placed] }
+  has_room = pair.any(
+    noun => room_kinds.kind_of(noun.head()) is not none or known_room(noun, known, none) is not none
+  )
+  if has_room { return false }
+  if anchor is :door | :stairs { return placed.article is :indefinite }
+  pair.any(noun => {
+    things.kind_of(noun.head()) is not none
+      or english.is_among(noun.head(), vocabulary.fabric)
+      or furnished.any(each => could_be(noun, each.thing))
+  })
+}
+
 // A word such as "orangery" is taken for a room if it's placed as only a room would be.
 fn is_placed_like_a_room(phrases: [Phrase], at: Size, role: Role) -> Bool {
   is_first_noun = not phrases[..at].any(phrase => phrase is :noun(_) or phrase.is_word("it"))
@@ -74,13 +97,22 @@ fn is_placed_like_a_room(phrases: [Phrase], at: Size, role: Role) -> Bool {
     :plain => {
       has_bearing
         and (is_first_noun or is_last_noun)
-        and not phrases.any(phrase => phrase.is_word("had with stood hung sat faced looked"))
+        and not phrases.any(
+          phrase => phrase.is_word("had with stood hung sat faced looked lived grew")
+        )
     }
     :container | :bystander => false
   }
 }
 
-fn is_room(phrases: [Phrase], at: Size, role: Role, noun: Noun, known: [KnownRoom]) -> Bool {
+fn is_room(
+  phrases: [Phrase],
+  at: Size,
+  role: Role,
+  noun: Noun,
+  known: [KnownRoom],
+  furnished: [Furnishing],
+) -> Bool {
   head = noun.head()
 
   // "The bedrooms were cold" and "we had three bedrooms" leave the rooms to be named later.
@@ -92,7 +124,9 @@ fn is_room(phrases: [Phrase], at: Size, role: Role, noun: Noun, known: [KnownRoo
   }
 
   known_room(noun, known, none) is not none
-    or (noun.article is not :absent and is_placed_like_a_room(phrases, at, role))
+    or (noun.article is not :absent
+      and is_placed_like_a_room(phrases, at, role)
+      and (role is :target or not arranges_things(phrases, known, furnished)))
 }
 
 pub fn is_house(noun: Noun) -> Bool { english.is_among(noun.last_word(), vocabulary.house_words) }
@@ -108,21 +142,36 @@ fn is_restating(phrases: [Phrase], at: Size, noun: Noun, previous: Mention) -> B
     )
 }
 
+// In "the room east of the hall was a pantry", the room isn't the one that's being talked about.
+fn is_unnamed_room(phrases: [Phrase], at: Size) -> Bool {
+  phrases[at] is :noun(noun)
+    and phrases[at + 1..].first_where(phrase => not phrase.is_word("to"))
+      is some(:place(some(side)))
+    and side.is_level
+    and is_vague(noun)
+    and phrases.find_last_where(phrase => phrase.is_word(vocabulary.copulas)) is some(verb)
+    and verb > at
+    and phrases.get(verb + 1) is some(:noun(name))
+    and room_kinds.kind_of(name.head()) is not none
+}
+
 // Adds any new rooms to `known`.
 pub fn find_mentions(
   phrases: [Phrase],
   edit known: List<KnownRoom>,
   focus: Focus,
+  furnished: [Furnishing] = [],
 ) -> List<Mention> {
   is_about_rooms = focus.it_means is :topic or phrases.any(phrase => phrase is :door | :way(_))
   var found = List<Mention>()
   for at, phrase in phrases {
+    if is_unnamed_room(phrases, at) { continue }
     previous = copy found.last()
     role = role_at(phrases, at, previous)
     is_pronoun = phrase.is_word("here") or (phrase.is_word("it this") and is_about_rooms)
     if focus.topic is some(room) and (is_pronoun or (phrase is :noun(noun) and is_vague(noun))) {
       found.push(Mention { at, room, role })
-    } else if phrase is :noun(noun) and is_room(phrases, at, role, noun, known) {
+    } else if phrase is :noun(noun) and is_room(phrases, at, role, noun, known, furnished) {
       if previous is some(subject) and is_restating(phrases, at, noun, subject) {
         found.push(Mention { at, room: subject.room, role: :bystander })
         continue

@@ -75,6 +75,30 @@ fn Words.begins_with_owner(self, at: Size, has_article: Bool) -> Bool {
     and not (is_adjective(before) and (has_article or not before.ends_with("ed")))
 }
 
+// "Front" and "back" are left out, since they're nouns in "the glass front of the dresser".
+fn is_side(word: Str) -> Bool {
+  rest = word.trim_prefix("north").trim_prefix("south").trim_prefix("-")
+  is_among(rest, "east west")
+    or (vocabulary.direction_of(word) is not none
+      and not is_among(word, "front back rear")
+      and not word.ends_with("ern"))
+}
+
+// Whether the words from here say where the noun before them was, as in "a pantry east of the hall"
+// or "a sofa right by the door". They don't in "the far left of" or "a map of the Middle East".
+fn Words.begins_bearing(self, at: Size) -> Bool {
+  first = if is_among(@at(at), vocabulary.bearing_adverbs) { at + 1 } else { at }
+  var end = first
+  while is_side(@at(end)) { end += 1 }
+  before = @at(at - 1)
+  if end == first or is_side(before) or is_possessive(before) { return false }
+  if is_among(before, "far very extreme immediate little top bottom upper lower") { return false }
+  @at(end) == "of"
+    or (is_known_noun(before)
+      and not @has_capital(first)
+      and (ends_noun_phrase(@at(end)) or is_among(@at(end), "side end")))
+}
+
 // Returns the end of the run of adjectives and nouns that starts here.
 fn Words.run_end(self, start: Size) -> Size {
   var end = start
@@ -89,6 +113,7 @@ fn Words.run_end(self, start: Size) -> Size {
         and not ends_noun_phrase(after))
     if not is_filler {
       if ends_noun_phrase(word) or measure_at(@lower[end..]) is not none { return end }
+      if end > start and @begins_bearing(end) { return end }
       if end > start and looks_like_verb(before, word, after) { return end }
       if end > start and @begins_with_owner(end, is_article(@at(start - 1))) { return end }
     }

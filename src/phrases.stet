@@ -5,7 +5,7 @@ import ./grid { Direction }
 import ./measures { measure_at }
 import ./nouns { Noun, Words }
 import ./room_kinds
-import ./vocabulary { ends_noun_phrase, is_adjective, is_verb, size_word }
+import ./vocabulary { direction_of, ends_noun_phrase, is_adjective, is_verb, size_word }
 
 pub type Phrase =
   | noun(Noun)
@@ -46,17 +46,6 @@ table Idiom    | words: Str            | phrase: Phrase {
 const nearby =
   "off beside behind beyond past across between through adjoined adjoining joined connected linked"
 
-// Left and right are as someone sees them who comes in at the front door, facing north.
-fn direction_of(word: Str) -> Direction? {
-  match word.trim_suffix("wards").trim_suffix("ward").trim_suffix("ern").trim_suffix("-hand") {
-    "north" | "back" | "rear" => :north
-    "east" | "right" => :east
-    "south" | "front" => :south
-    "west" | "left" => :west
-    else => none
-  }
-}
-
 // What was read, and the index of the word after it.
 data Match { phrases: List<Phrase>, end: Size, noun: Noun? = none }
 
@@ -64,7 +53,12 @@ fn one(take phrase: Phrase, end: Size) -> Match { Match { phrases: [phrase], end
 
 fn bearing_at(words: Words, start: Size) -> Match? {
   has_article = is_among(words.at(start), "the my your its")
-  at = if has_article { start + 1 } else { start }
+  at = if has_article or is_among(words.at(start), vocabulary.bearing_adverbs) {
+    start + 1
+  } else {
+    start
+  }
+
   direction = try direction_of(words.at(at))
   if words.at(at + 1) == "wall" { return one(:wall(direction), at + 2) }
 

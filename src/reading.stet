@@ -2,7 +2,7 @@
 import ./claiming { find_claim }
 import ./english { is_among }
 import ./extents { Extent }
-import ./facts { Fact, KnownRoom, Link, furnishings, known_rooms, links }
+import ./facts { Fact, Furnishing, KnownRoom, Link, furnishings, known_rooms, links }
 import ./furnishing { find_furnishings }
 import ./house { House }
 import ./linking { find_links }
@@ -254,7 +254,13 @@ fn is_only_a_subject(stated: [Phrase], mentions: [Mention]) -> Bool {
   stated[verb..].all(phrase => phrase is :word(_) and not phrase.is_word("there here ,"))
 }
 
-fn Reader.read_statement(edit self, phrases: [Phrase], mentions: [Mention], claimed: [Link]) {
+fn Reader.read_statement(
+  edit self,
+  phrases: [Phrase],
+  mentions: [Mention],
+  claimed: [Link],
+  furnished: [Furnishing],
+) {
   found = claimed + find_links(phrases, mentions, @reading.focus)
   for mention in mentions { @add(:room(mention.room)) }
   for link in found { @add(:joined(link)) }
@@ -262,8 +268,7 @@ fn Reader.read_statement(edit self, phrases: [Phrase], mentions: [Mention], clai
   @read_sizes(phrases, mentions)
   @read_storey(phrases, mentions, found)
   if mentions.is_empty() { @read_outer_walls(phrases) }
-  known = furnishings(@earlier + @reading.facts)
-  for each in find_furnishings(phrases, mentions, known, @reading.focus.topic) {
+  for each in find_furnishings(phrases, mentions, furnished, @reading.focus.topic) {
     @add(:holds(each))
   }
 
@@ -300,7 +305,8 @@ fn Reader.read_clause(edit self, clause: Clause) {
   denial =
     all_phrases.find_where(phrase => phrase.is_word(vocabulary.negations)) else all_phrases.size
   (phrases, claimed) = @without_claim(all_phrases[..denial])
-  mentions = find_mentions(phrases, edit @rooms, @reading.focus)
+  furnished = furnishings(@earlier + @reading.facts)
+  mentions = find_mentions(phrases, edit @rooms, @reading.focus, furnished)
   denied = all_phrases[denial..]
   has_named_a_room = mentions.any(
     mention => phrases[mention.at] is :noun(noun)
@@ -314,7 +320,7 @@ fn Reader.read_clause(edit self, clause: Clause) {
   is_turning =
     needs_a_room and named.size == 1 and not @is_about_another_room(phrases, mentions, denied)
   if not (is_turning and is_only_a_subject(phrases, mentions)) {
-    @read_statement(phrases, mentions, claimed)
+    @read_statement(phrases, mentions, claimed, furnished)
   }
 
   @read_denial(denied)

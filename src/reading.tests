@@ -43,6 +43,10 @@ test "ways to say where a room was" {
   (text, expected) = each(
     ("The kitchen was north of the hall.", "hall wall north kitchen"),
     ("North of the hall was the kitchen.", "hall wall north kitchen"),
+    ("There was a den due east of the hall.", "hall wall east den"),
+    ("There was a den right off the hall.", "hall wall any den"),
+    ("There was an orangery east of the hall.", "hall wall east orangery"),
+    ("The room east of the hall was a den.", "hall wall east den"),
     (
       "To the north was the kitchen. On the left was a den.",
       "hall wall north kitchen; hall wall west den",
@@ -129,6 +133,9 @@ test "prose that only seems to lay out rooms" {
   expect facts_in(text) == ""
 }
 
+expect facts.room_names(read_all("We lived on a farm three miles north of the town."))
+  == ["the hall"]
+
 expect read_sentence("The hall was 0 by 20,000 feet.", House.new(), Focus {}).has_impossible_size
 
 test "ways to say what was in a room" {
@@ -141,6 +148,9 @@ test "ways to say what was in a room" {
     ("A door in the den led to a pantry full of jars.", "pantry: jars"),
     ("There was a piano by the door to the den.", "hall: piano"),
     ("In it were a clock and a pheasant under a dome.", "hall: clock; hall: pheasant"),
+    ("There was a sofa right by the door.", "hall: sofa"),
+    ("There was a sofa left of the harp.", "hall: sofa"),
+    ("There was a poster of Mae West.", "hall: poster of Mae West"),
     ("A trombone was in the den.", "den: trombone"),
     ("The den was full of geraniums.", "den: geraniums"),
     ("The kitchen table was scrubbed white.", "kitchen: kitchen table"),

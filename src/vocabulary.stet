@@ -1,6 +1,7 @@
 // Lists of words, by the job that they do in a sentence. Each is written with spaces between.
 import ./english { is_among }
 import ./extents { SizeWord }
+import ./grid { Direction }
 import ./measures
 
 pub const copulas = "was were is are been seemed felt measured measuring measures"
@@ -76,6 +77,20 @@ const little_words = """
   something enough
   """
 
+// Left and right are as someone sees them who comes in at the front door, facing north.
+pub fn direction_of(word: Str) -> Direction? {
+  match word.trim_suffix("wards").trim_suffix("ward").trim_suffix("ern").trim_suffix("-hand") {
+    "north" | "back" | "rear" => :north
+    "east" | "right" => :east
+    "south" | "front" => :south
+    "west" | "left" => :west
+    else => none
+  }
+}
+
+// As in "due east of the hall".
+pub const bearing_adverbs = "due immediately slightly further farther"
+
 pub const colors =
   "red orange yellow green blue purple pink brown black white grey gray gold silver cream"
 
@@ -148,7 +163,7 @@ const ideas = """
   smell scent sound noise light sun sunlight air dark darkness silence view way time day night
   morning evening afternoon year summer winter spring autumn sunday christmas feeling memory idea
   rest place space thing reason size shape name dinner supper breakfast lunch tea homework draught
-  draft chill heat dust
+  draft chill heat dust mile bit
   """
 
 // Whether this singular noun is known to be neither a room nor a furnishing.
