@@ -381,6 +381,33 @@ test "a direction is no part of a thing's name" {
   expect session.reply("rooms") == "You remember the hall."
 }
 
+const parlour_then_kitchen = "The parlour was west of the hall. The kitchen was north of the hall."
+
+test "\"it\" follows the writer into a room, but not into a comparison" {
+  (sentence, piano, room) = each(
+    ("We only went into the parlour on Sundays.", "It had a piano.", "the parlour"),
+    ("Then you came to the parlour.", "It had a piano.", "the parlour"),
+    ("Nobody ever went into the parlour.", "It had a piano.", "the parlour"),
+    ("Visitors were shown into the parlour.", "It had a piano.", "the parlour"),
+    ("The parlour's walls were green.", "There was a piano.", "the parlour"),
+    ("It was bigger than the parlour.", "It had a piano.", "the kitchen"),
+  )
+  var session = hall_and("{parlour_then_kitchen} {sentence} {piano}")
+  for place in ["the parlour", "the kitchen"] {
+    expect session.things_in(place) == (if place == room { "the piano" } else { "" })
+    expect session.reply("go to {place}").contains(piano) == (place == room)
+  }
+}
+
+test "\"it\" follows the writer into a new room" {
+  var session =
+    hall_and("From the hall you went into the kitchen. It had a stove. It was 12 by 10 feet.")
+  expect session.things_in("the kitchen") == "the stove"
+  expect session.things_in("the hall") == "the clock"
+  expect session.house.facts().filter(fact => fact is :sized(_, _))
+    == [:sized("the kitchen", :measured(12, 10))]
+}
+
 // The rest of this file tries the rules in NOTES.md on random conversations. It judges the house a
 // square at a time, and uses none of the program's geometry.
 
