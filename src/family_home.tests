@@ -236,3 +236,67 @@ test "a thing that's placed by another has just its own name, and neither is a r
     }
   }
 }
+
+const ways_in: List<Text> = [
+  "We only went into # on Sundays.",
+  "Then you came to #.",
+  "Nobody ever went into #.",
+  "Visitors were shown into #.",
+  "After dinner the men retired to #.",
+  "The cat slunk off to #.",
+  "Mum ushered the vicar into #.",
+  "Mum went in #.",
+  "Visitors entered #.",
+  "I was sent straight to #.",
+  "We'd tiptoe back to #.",
+  "As children we used to go to #.",
+  "It was a treat to go into #.",
+  "You went down the tiled hall to #.",
+  "You went into # from the hall.",
+  "We left the kitchen and walked into #.",
+  "The hall took you to #.",
+  "I ran to the hall and then to #.",
+  "We went into #, not the hall.",
+  "#'s walls were green.",
+  "#'s door was wider than the hall's.",
+]
+
+test "a room that someone goes to is the one last spoken of, whether it's known or new" {
+  set_time_limit(120s)
+  room = each(rooms)
+  house = house_with(each(room, "the porch"))
+  for pattern in ways_in {
+    sentence = capitalized(pattern.replace("#", room))
+    expect "{sentence} {last_reply("{house} {sentence}\nIt was small, with a rug.")}"
+      == "{sentence} [5] {capitalized(to_writer(room))}: small, with the rug."
+  }
+}
+
+const passing_mentions: List<Text> = [
+  "It was bigger than #.",
+  "It was as cold as #.",
+  "It was similar to #.",
+  "It came close to # in size.",
+  "Compared to #, it was warm.",
+  "I preferred it to #.",
+  "I thought it superior to #.",
+  "It was like walking into #.",
+  "The walls were greener than #'s.",
+  "The walls were greener than #'s walls.",
+  "The walls were similar to #'s walls.",
+  "It was wider than #'s window.",
+  "The window looked into #.",
+  "Mum kept the key to #.",
+  "The smell drifted into #.",
+  "I ran from #.",
+]
+
+test "a room that's only compared, or that nobody goes to, leaves \"it\" where it was" {
+  set_time_limit(120s)
+  room = each(rooms)
+  for pattern in passing_mentions {
+    sentence = capitalized(pattern.replace("#", room))
+    expect "{sentence} {last_reply("{house_with(room)} {sentence}\nIt had a rug.")}"
+      == "{sentence} [5] The kitchen: with the rug."
+  }
+}
