@@ -52,6 +52,9 @@ None.
   yet goes to the first owner it's given, and keeps its name. But with a "room", bedroom, nursery,
   study or office, a new owner always means a new room.
 - A sentence ends with its line. "It" is the room last spoken of, or walked into.
+- A room that someone goes to or into is spoken of, whether it's known or new, and so is the parlour
+  in "the parlour's walls". One that's only compared isn't. A later clause about another room comes
+  last. Going from one room to another doesn't say that they touched.
 - A sentence with "no", "not" or "never" is kept with the room that it names, if the house has that
   room, and "it" then means that room. What it denies adds nothing, and keeps no room in the house.
   "It" stays put if the sentence is about another room, as in "It wasn't as big as the parlour".

@@ -246,6 +246,12 @@ const ways_in: List<Text> = [
   "The cat slunk off to #.",
   "Mum ushered the vicar into #.",
   "Mum went in #.",
+  "Dad would vanish into #.",
+  "Then you step into #.",
+  "Everyone in the house ran like mad into #.",
+  "We went into # next to the hall.",
+  "We went into # after dinner.",
+  "We went to # most days.",
   "Visitors entered #.",
   "I was sent straight to #.",
   "We'd tiptoe back to #.",
@@ -278,6 +284,9 @@ const passing_mentions: List<Text> = [
   "It was similar to #.",
   "It came close to # in size.",
   "Compared to #, it was warm.",
+  "Compared with #, it was warm.",
+  "Unlike #, it was warm.",
+  "The walls matched #'s walls.",
   "I preferred it to #.",
   "I thought it superior to #.",
   "It was like walking into #.",

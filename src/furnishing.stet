@@ -31,7 +31,9 @@ fn is_thing(phrases: [Phrase], at: Size, noun: Noun, mentions: [Mention]) -> Boo
 
 // The room that the clause puts the thing in, if it names one.
 fn stated_room(at: Size, mentions: [Mention]) -> Text? {
-  before = mentions.last_where(each => each.at < at and each.role is :plain | :container | :target)
+  before = mentions.last_where(
+    each => each.at < at and each.role is :plain | :container | :target | :destination
+  )
   after = mentions.first_where(each => each.at > at and each.role is :container)
   chosen = if before?.role == :container { before } else { after else before }
   (chosen else mentions.first_where(each => each.role is :plain | :anchor(_)))?.room

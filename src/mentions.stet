@@ -26,7 +26,8 @@ pub type Role =
   | container           // "in the kitchen"
   | anchor(Direction?)  // "north of the kitchen", "off the kitchen"
   | target              // "a door led to the kitchen"
-  | bystander           // "I ran to the kitchen"
+  | destination         // "I ran to the kitchen"
+  | bystander           // "bigger than the kitchen"
 
 // `at` is the position of its phrase in the clause.
 pub data Mention { at: Size, room: Text, role: Role }
@@ -43,6 +44,18 @@ pub fn cue_before(phrases: [Phrase], at: Size) -> Size? {
   )
 }
 
+// Whether the phrase comes in a comparison, as in "greener than those of the parlour".
+pub fn is_compared(phrases: [Phrase], at: Size) -> Bool {
+  start = phrases[..at].find_last_where(phrase => phrase.is_word(vocabulary.comparing_words))
+    else return false
+  is_leading_in = start == 0 and phrases[0].is_word("as")  // "As a child in the parlour"
+  not is_leading_in
+    and not phrases[start..at].any(
+      phrase => phrase.is_word(", {vocabulary.people}")
+        or (phrase is :word(word) and vocabulary.is_verb(word))
+    )
+}
+
 fn role_at(phrases: [Phrase], at: Size, previous: Mention?) -> Role {
   cue_at = cue_before(phrases, at) else return :plain
   if phrases[cue_at] is :place(direction) { return :anchor(direction) }
@@ -57,8 +70,9 @@ fn role_at(phrases: [Phrase], at: Size, previous: Mention?) -> Role {
     "in" | "inside" | "of" => :container
     "from" if has_passage(phrases) => :anchor(none)
     "to" | "into" | "onto" if has_passage(phrases) => :target
+    "to" | "into" | "onto" if phrases[at] is :noun(noun) and noun.is_destination => :destination
     "from" | "to" | "into" | "onto" | "opposite" | "like" | "than" | "for" | "as" | "outside"
-      | "toward" | "towards" => :bystander
+      | "toward" | "towards" | "unlike" => :bystander
     else => :plain
   }
 }
@@ -101,7 +115,7 @@ fn is_placed_like_a_room(phrases: [Phrase], at: Size, role: Role) -> Bool {
           phrase => phrase.is_word("had with stood hung sat faced looked lived grew")
         )
     }
-    :container | :bystander => false
+    :container | :destination | :bystander => false
   }
 }
 
@@ -135,7 +149,7 @@ pub fn is_house(noun: Noun) -> Bool { english.is_among(noun.last_word(), vocabul
 fn is_restating(phrases: [Phrase], at: Size, noun: Noun, previous: Mention) -> Bool {
   between = phrases[previous.at + 1..at]
   noun.article is :indefinite
-    and previous.role is :plain
+    and previous.role is :plain | :destination
     and (between.any(phrase => phrase.is_word(vocabulary.copulas)) or noun.head() == "room")
     and between.all(
       phrase => phrase is :extent(_) or phrase.is_word("{vocabulary.copulas} , a really just only")

@@ -21,7 +21,7 @@ test "each room's part in the clause" {
       "Doors led from here to the den and a pantry",
       "the hall: anchor any, the den: target, the pantry: target",
     ),
-    ("I ran from the den to the pantry", "the den: bystander, the pantry: bystander"),
+    ("I ran from the den to the pantry", "the den: bystander, the pantry: destination"),
     ("A clock stood in the room", "the hall: container"),
     ("The den was a long passage", "the den: plain, the den: bystander"),
     (

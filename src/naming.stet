@@ -97,22 +97,18 @@ pub fn known_room(noun: Noun, known: [KnownRoom], topic: Text?) -> Text? {
 // The known room that's named anywhere in the noun, as in "Mary's bedroom door" or "the kitchen's
 // walls". A noun such as "a closet" counts only if `is_any_noun`.
 pub fn room_named_in(noun: Noun, known: [KnownRoom], topic: Text?, is_any_noun: Bool) -> Text? {
-  at = try noun.words.find_last_where(word => {
+  for at, word in reverse noun.words {
     ending = " {word.trim_suffix("'s").words().last() else ""}"
-    is_person = is_possessive(word) and not noun.written.contains(word)  // "Mr. Hall's"
-    not is_person and known.any(room => room.name.ends_with(ending))
-  })
+    if noun.is_person_at(at) or not known.any(each => each.name.ends_with(ending)) { continue }
+    room = noun.up_to(at)
+    if spelled(room.owner, room) == "the room" or not (is_any_noun or room.is_definite()) {
+      return none
+    }
 
-  owner = if is_possessive(noun.words[at]) and at + 1 < noun.words.size {
-    Text(noun.owner.lower_ascii().cut_text(noun.words[at]).0.trim())
-  } else {
-    noun.owner
+    return known_room(room, known, topic)
   }
 
-  words = noun.words[..at] + noun.words[at].trim_suffix("'s").words().map(word => Text(word))
-  room = Noun { ..noun, owner, words }
-  if spelled(owner, room) == "the room" or not (is_any_noun or room.is_definite()) { return none }
-  known_room(room, known, topic)
+  none
 }
 
 // The known room that the noun means, or else a name for a new one.

@@ -1,5 +1,5 @@
 // Reads a noun phrase, such as "my sister's small, dark bedroom" or "a jar of buttons".
-part owner_names
+part destinations, owner_names
 
 import unicode
 import ./english { capitalized, is_among, singular }
@@ -13,10 +13,11 @@ pub type Article = definite | indefinite | absent
 
 pub data Noun {
   article: Article,
-  owner: Text = "",   // As in "your", "your big brother's" or "Aunt Mary's".
-  count: Int = 1,     // A small count that was spelled out, as in "two bedrooms".
+  owner: Text = "",  // As in "your", "your big brother's" or "Aunt Mary's".
+  count: Int = 1,  // A small count that was spelled out, as in "two bedrooms".
   words: List<Text>,  // In lowercase, after the article. The last is the head.
-  written: Text,      // The same words as they were written, with any tail such as "of buttons".
+  written: Text,  // The same words as they were written, with any tail such as "of buttons".
+  is_destination: Bool = false,  // Someone goes to it, or into it.
 }
 
 pub fn Noun.last_word(self) -> Str { @words.last() else panic("a noun phrase has a word") }
@@ -26,6 +27,36 @@ pub fn Noun.modifiers(self) -> [Text] { @words[..@words.size - 1] }
 // Whether it means one in particular, as "the piano" and "Mary's piano" do.
 pub fn Noun.is_definite(self) -> Bool {
   @article is :definite or (@article is :absent and not @owner.is_empty())
+}
+
+// Whether the word is a name such as "Mr. Hall's", and so isn't a room.
+pub fn Noun.is_person_at(self, at: Size) -> Bool {
+  word = @words[at]
+  is_possessive(word) and not @written.contains(word) and (@article is :absent or word.has(' '))
+}
+
+// The noun that ends with this word, as "Mum's room" does in "Mum's room's walls".
+pub fn Noun.up_to(self, at: Size) -> Noun {
+  var owner = @owner.words().list()
+  for word in @words[at..].first_items(@words.size - 1 - at).filter(is_possessive) {
+    for _ in word.words() { _ = owner.pop() }
+  }
+
+  words = @words[..at] + @words[at].trim_suffix("'s").words().map(word => Text(word))
+  Noun { ..self, owner: owners.owner_in(owner.join(" ")), count: 1, words }
+}
+
+// The parlour in "the parlour's walls".
+pub fn Noun.owning_room(self) -> Noun? {
+  for at, word in @modifiers() {
+    if word.strip_suffix("'s") is some(name)
+        and room_kinds.kind_of(name) is not none
+        and not @is_person_at(at) {
+      return @up_to(at)
+    }
+  }
+
+  none
 }
 
 // A sentence's words, both as they were written and in lowercase. An owner's name is one word.
@@ -99,6 +130,9 @@ fn Words.begins_bearing(self, at: Size) -> Bool {
       and (ends_noun_phrase(@at(end)) or is_among(@at(end), "side end")))
 }
 
+// As in "we went into the study after dinner".
+const afterthoughts = "after before during since till whenever most first last together alone"
+
 // Returns the end of the run of adjectives and nouns that starts here.
 fn Words.run_end(self, start: Size) -> Size {
   var end = start
@@ -114,6 +148,10 @@ fn Words.run_end(self, start: Size) -> Size {
     if not is_filler {
       if ends_noun_phrase(word) or measure_at(@lower[end..]) is not none { return end }
       if end > start and @begins_bearing(end) { return end }
+      if end > start and is_among(word, afterthoughts) and room_kinds.kind_of(before) is not none {
+        return end
+      }
+
       if end > start and looks_like_verb(before, word, after) { return end }
       if end > start and @begins_with_owner(end, is_article(@at(start - 1))) { return end }
     }
@@ -135,6 +173,16 @@ fn owner_of(article: Str, modifiers: [Text]) -> Text {
   }
 
   to_writer(if is_among(article, determiners) { "{article} {names}" } else { capitalized(names) })
+}
+
+// In "a 12 by 10 den", the noun is read from after the measurement. This finds its article, or else
+// returns `start`.
+fn Words.article_at(self, start: Size) -> Size {
+  if is_article(@at(start)) { return start }
+  at = @lower[..start].find_last_where(
+    word => is_among(word, "a an") or not measures.is_measure_word(word)
+  ) else return start
+  if is_article(@at(at)) { at } else { start }
 }
 
 // Returns the noun phrase that starts here, and the index of the word after it.
@@ -167,5 +215,6 @@ pub fn Words.noun_at(self, start: Size) -> (Noun, Size)? {
 
   written = to_writer(joined(@written[at..tail_end]))
   owner = owner_of(@at(start), @written[at..end - 1])
-  (Noun { article, owner, count, words, written }, tail_end)
+  is_destination = @is_destination(@article_at(start))
+  (Noun { article, owner, count, words, written, is_destination }, tail_end)
 }

@@ -38,6 +38,7 @@ table Idiom    | words: Str            | phrase: Phrase {
   backed       | "backed onto"         | :place(none)
   joined_to    | "joined to"           | :place(none)
   connected_to | "connected to"        | :place(none)
+  compared     | "compared with"       | :word("than")
   ground_floor | "the ground floor"    | :storey(0)
   first_floor  | "the first floor"     | :storey(1)
   second_floor | "the second floor"    | :storey(2)
@@ -121,6 +122,21 @@ fn phrases_of_noun(noun: Noun) -> List<Phrase> {
   phrases
 }
 
+// A clause that begins "the parlour's sofa" is set in the parlour.
+fn setting_of(noun: Noun, words: Words, start: Size, end: Size) -> List<Phrase> {
+  room = noun.owning_room() else return []
+  before = words.at(start - 1)
+  is_subject = start == 0
+    or (is_verb(words.at(end))
+      and (is_among(before, ", and all that remember {vocabulary.conjunctions}")
+        or not ends_noun_phrase(before)))
+  if is_subject and room_kinds.kind_of(noun.head()) is none {
+    [:word("in"), :noun(room)]
+  } else {
+    []
+  }
+}
+
 fn match_at(words: Words, at: Size) -> Match {
   for idiom in Idiom.all {
     wanted = idiom.words.words().list()
@@ -140,9 +156,14 @@ fn match_at(words: Words, at: Size) -> Match {
     )
   }
 
+  // "You step into the den" speaks of no stairs.
+  if words.at(at) == "step" and is_among(words.at(at - 1), "{vocabulary.people} would to") {
+    return one(:word("step"), at + 1)
+  }
+
   if (bearing_at(words, at) else preposition_at(words, at)) is some(found) { return found }
   if words.noun_at(at) is some((noun, end)) {
-    return Match { phrases: phrases_of_noun(noun), end, noun }
+    return Match { phrases: setting_of(noun, words, at, end) + phrases_of_noun(noun), end, noun }
   }
 
   one(:word(words.at(at)), at + 1)

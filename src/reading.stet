@@ -6,10 +6,10 @@ import ./facts { Fact, Furnishing, KnownRoom, Link, furnishings, known_rooms, li
 import ./furnishing { find_furnishings }
 import ./house { House }
 import ./linking { find_links }
-import ./mentions { Focus, Mention, find_mentions, has_passage, is_house }
+import ./mentions { Focus, Mention, find_mentions, has_passage, is_compared, is_house }
 import ./naming { is_vague, room_named_in }
 import ./nouns { Noun }
-import ./owners { owner_in }
+import ./owners { is_possessive, owner_in }
 import ./phrases { Clause, Phrase, clauses }
 import ./room_kinds { kind_of }
 import ./secrets { Secret }
@@ -54,7 +54,9 @@ fn sized_room(phrases: [Phrase], at: Size, mentions: [Mention], focus: Focus) ->
   if phrases.get(at - 1) is some(:noun(_)) { return mention_at(mentions, at - 1)?.room }
   subject = subject_of(phrases)
     else return if focus.it_means is :topic { focus.topic } else { none }
-  nearest = mentions.last_where(mention => mention.at < at and mention.role is :plain | :target)
+  nearest = mentions.last_where(
+    mention => mention.at < at and mention.role is :plain | :target | :destination
+  )
   is_predicate = nearest is some(mention)
     and phrases[mention.at..at].any(phrase => phrase.is_word(vocabulary.copulas))
   if nearest is none or is_predicate { mention_at(mentions, subject)?.room } else { nearest?.room }
@@ -206,7 +208,11 @@ fn Reader.move_focus(edit self, phrases: [Phrase], mentions: [Mention], found: [
     return
   }
 
-  if mentions.first_where(mention => mention.role is not :bystander) is some(mention) {
+  spoken_of = mentions.first_where(
+    each => each.role is not :bystander
+      and not (each.role is :container and is_compared(phrases, each.at))
+  )
+  if spoken_of is some(mention) {
     focus = Focus { ..Focus.on(mention.room), last_link: focus.last_link }
   }
 
@@ -235,7 +241,7 @@ fn Reader.is_about_another_room(
   denied: [Phrase],
 ) -> Bool {
   is_set_in_room = denied.any(phrase => phrase.is_word("in inside into on"))
-    and not denied.any(phrase => phrase.is_word("like than as"))
+    and not denied.any(phrase => phrase.is_word(vocabulary.comparing_words))
     and not has_passage(denied)
   has_room_as_subject = if subject_of(stated) is some(at) {
     mention_at(mentions, at) is not none
@@ -248,7 +254,7 @@ fn Reader.is_about_another_room(
 
 // Whether the words before a "never" say nothing yet, as in "the fire was never lit".
 fn is_only_a_subject(stated: [Phrase], mentions: [Mention]) -> Bool {
-  if mentions.any(mention => mention.role is :bystander) { return false }
+  if mentions.any(mention => mention.role is :destination | :bystander) { return false }
   verb = stated.find_where(phrase => phrase is :word(word) and vocabulary.is_verb(word))
     else min(1, stated.size)
   stated[verb..].all(phrase => phrase is :word(_) and not phrase.is_word("there here ,"))
@@ -273,6 +279,40 @@ fn Reader.read_statement(
   }
 
   @move_focus(phrases, mentions, found)
+}
+
+// The last room that someone goes to, unless the clause goes on to speak of another.
+fn Reader.room_gone_to(self, clause: Clause, stated: [Phrase], mentions: [Mention]) -> Text? {
+  for noun in reverse clause.nouns {
+    mention = mentions.last_where(each => stated[each.at] is :noun(named) and named == noun)
+    if noun.is_destination {
+      room = mention?.room else room_named_in(noun, @rooms, @reading.focus.topic, false)
+      if room is not none { return room }
+    } else if mention?.role == :plain {
+      return none
+    }
+  }
+
+  none
+}
+
+// The room whose part the clause is about, as in "the den's walls were green" or "we painted the
+// den's walls".
+fn Reader.room_of_part(self, stated: [Phrase], mentions: [Mention]) -> Text? {
+  subject = try subject_of(stated)
+  for at, phrase in stated {
+    :noun(noun) = phrase else continue
+    is_part = noun.modifiers().any(is_possessive) and mention_at(mentions, at) is none
+    if not is_part or not (at == subject or stated[subject].is_word(vocabulary.people)) { continue }
+    if is_compared(stated, at) or (stated.get(at - 1) is some(cue) and cue.is_word("to from")) {
+      continue
+    }
+
+    room = room_named_in(noun, @rooms, @reading.focus.topic, false) else continue
+    if mentions.all(mention => mention.room == room or mention.role is :bystander) { return room }
+  }
+
+  none
 }
 
 fn Reader.turn_to(edit self, room: Str, clause: Clause) {
@@ -319,6 +359,7 @@ fn Reader.read_clause(edit self, clause: Clause) {
   named = @named_rooms(clause, is_any_noun: needs_a_room)
   is_turning =
     needs_a_room and named.size == 1 and not @is_about_another_room(phrases, mentions, denied)
+  fact_count = @reading.facts.size
   if not (is_turning and is_only_a_subject(phrases, mentions)) {
     @read_statement(phrases, mentions, claimed, furnished)
   }
@@ -328,7 +369,18 @@ fn Reader.read_clause(edit self, clause: Clause) {
     if not @reading.facts.has(:room(room)) { @add(:kept_with(room)) }
   }
 
-  if is_turning { @turn_to(named[0], clause) }
+  // A clause that joins rooms or furnishes one has already said what "it" means.
+  said = @reading.facts[fact_count..]
+  next_topic: Text? = if is_turning {
+    named[0]
+  } else if not links(said).is_empty() {
+    none
+  } else {
+    @room_gone_to(clause, phrases, mentions)
+      else (if furnishings(said).is_empty() { @room_of_part(phrases, mentions) } else { none })
+  }
+
+  if next_topic is some(room) { @turn_to(room, clause) }
 }
 
 pub fn read_sentence(sentence: Str, house: House, focus: Focus, inside: Secret? = none) -> Reading {

@@ -151,6 +151,12 @@ test "ways to say what was in a room" {
     ("There was a sofa right by the door.", "hall: sofa"),
     ("There was a sofa left of the harp.", "hall: sofa"),
     ("There was a poster of Mae West.", "hall: poster of Mae West"),
+    ("Then you came to a den with a desk.", "den: desk"),
+    ("We went into the den and sat on a sofa.", "den: sofa"),
+    ("You came to a 12 by 10 den. It had a rug.", "den: rug"),
+    ("I remember the passage to the den. It had a rug.", "passage: rug"),
+    ("The den's sofa was green.", "den: den's sofa"),
+    ("It had the den's old sofa.", "hall: den's old sofa"),
     ("A trombone was in the den.", "den: trombone"),
     ("The den was full of geraniums.", "den: geraniums"),
     ("The kitchen table was scrubbed white.", "kitchen: kitchen table"),
@@ -187,6 +193,7 @@ test "a denial moves \"it\" only to the room that it's about" {
     ("We never sat in the hall, which had a rug.", "hall: rug"),
     ("There was no piano in the hall, but there was a rug.", "hall: rug"),
     ("It was warm, so we never used the hall. It had a rug.", "hall: rug"),
+    ("We never went from the den into the hall. It had a rug.", "hall: rug"),
     ("It wasn't as big as the hall, but it had a rug.", "den: rug"),
     ("It was small and had no door to the hall. It had a rug.", "den: rug"),
     ("The den was not north of the hall. It had a rug.", "den: rug"),

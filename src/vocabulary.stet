@@ -29,6 +29,8 @@ pub const shifting_verbs = "open move push pull shift search"
 pub const negations =
   "no not never nor neither without wasn't weren't isn't didn't hadn't doesn't couldn't don't"
 
+pub const comparing_words = "than like unlike as"
+
 pub const definite_articles = "the this these those our its his her their my"
 pub const indefinite_articles = "a an another some one several many few"
 
@@ -74,7 +76,7 @@ const little_words = """
   past beyond opposite toward towards than there here it them also too always still once often
   sometimes ever very quite rather really fairly all both each every full again away back directly
   straight somewhere everywhere upstairs downstairs what who how itself nothing everything
-  something enough
+  something enough unlike
   """
 
 // Left and right are as someone sees them who comes in at the front door, facing north.
