@@ -408,6 +408,17 @@ test "\"it\" follows the writer into a new room" {
     == [:sized("the kitchen", :measured(12, 10))]
 }
 
+test "speaking of a door doesn't take it away, but denying that there was one does" {
+  var session = hall_and("")
+  expect not session.reply(
+    "The kitchen was north of the hall. Mum never locked the door between the hall and the kitchen. I never shut the door to the kitchen. There was no lock on the door to the kitchen."
+  ).contains("no door")
+  expect session.reply("north").starts_with("You are in the kitchen.")
+  _ = session.reply("south")
+  _ = session.reply("There was never a door between the hall and the kitchen.")
+  expect session.reply("north") == "You don't remember a door in the north wall."
+}
+
 // The rest of this file tries the rules in NOTES.md on random conversations. It judges the house a
 // square at a time, and uses none of the program's geometry.
 
