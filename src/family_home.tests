@@ -309,3 +309,95 @@ test "a room that's only compared, or that nobody goes to, leaves \"it\" where i
       == "{sentence} [5] The kitchen: with the rug."
   }
 }
+
+// The hall's doors, in a house where the kitchen is being talked about.
+fn hall_doors_after(sentence: Str) -> Text {
+  "{sentence} {last_reply("{house_with("the parlour")} {sentence}\nlook").cut_last('\n').1 else ""}"
+}
+
+test "a door stays unless the writer says that there was none" {
+  set_time_limit(120s)
+  pattern = each(
+    "Mum never locked the door #.",
+    "We never used our door #.",
+    "No one opened Mum's door #.",
+    "There was no lock on the door #.",
+    "I don't remember the door #.",
+    "It wasn't the door #.",
+    "We never locked a door #.",
+    "We didn't slam doors #.",
+    "We didn't lock any doors #.",
+    "Mum locked no doors #.",
+    "There was no lock on any door #.",
+    "There was never a closed door #.",
+    "There was no other door #.",
+    "There wasn't another door #.",
+    "There was no glass door #.",
+    "No door # was ever locked.",
+    "There was no window, just a door #.",
+    "There was no door to the garden, only the door #.",
+    "You couldn't get by without opening a door #.",
+  )
+  for place in [
+    "between the hall and the kitchen",
+    "between them",
+    "to the hall",
+    "to the kitchen",
+  ] {
+    sentence = pattern.replace("#", place)
+    expect hall_doors_after(sentence)
+      == "{sentence} Doors lead north to the kitchen and west to the parlour."
+  }
+}
+
+test "a denial takes away the door that it speaks of, and no other" {
+  set_time_limit(120s)
+  pattern = each(
+    "There was no door #.",
+    "There was never a door #.",
+    "There had never been a connecting door #.",
+    "There weren't any doors #.",
+    "There wasn't even a door #.",
+    "There was no window or door #.",
+    "There was neither a window nor a door #.",
+    "There was no sign of a door #.",
+    "We didn't have a door #.",
+    "I don't remember a door #.",
+    "Dad never built a door #.",
+  )
+  (both, north, west) = (
+    "Doors lead north to the kitchen and west to the parlour.",
+    "A door leads north to the kitchen.",
+    "A door leads west to the parlour.",
+  )
+  for (place, doors) in [
+    ("between the hall and the parlour", north),
+    ("in the west wall of the hall", north),
+    ("from the hall to the kitchen", west),
+    ("between them", west),
+    ("to the hall", west),
+    ("to the kitchen", west),
+    ("to the parlour or the hall", west),
+    ("to the hall, only the door to the parlour", west),
+    ("to the parlour", both),
+    ("to the garden", both),
+    ("between the hall and the garden", both),
+    ("in the east wall of the hall", both),
+    ("behind the stove", both),
+    ("to keep the mice out", both),
+  ] {
+    sentence = pattern.replace("#", place)
+    expect hall_doors_after(sentence) == "{sentence} {doors}"
+  }
+}
+
+test "a denied door's rooms may be named before the denial" {
+  sentence = each(
+    "The hall and the parlour had no door between them.",
+    "From the hall there was no door to the parlour.",
+    "The parlour didn't have a door to the hall.",
+    "The parlour wasn't joined to the hall by a door.",
+    "The hall and the parlour weren't connected by a door.",
+  )
+  expect hall_doors_after(sentence) == "{sentence} A door leads north to the kitchen."
+}
