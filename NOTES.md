@@ -14,6 +14,7 @@ None.
 8. A room or a thing is never called by a scrambled form of its owner's name. Two people whom I name
    differently never have their rooms merged, unless one name is just the other shortened.
 9. A sentence that names just one of my rooms is read back to me in that room, unless it's set aside.
+10. A door goes only when I say that there was none, or doubt what gave it.
 
 ## Other rules
 - The grid's squares are two feet across. A measurement is kept to within a foot, and may lie either
@@ -27,6 +28,9 @@ None.
   room if it's placed like one, as in "an orangery east of the hall", but not beside a thing.
 - Rooms that are put side by side have a door, unless the writer says that there was none. Stairs
   have to be mentioned. "Upstairs" and "the first floor" are one floor above the ground.
+- "No door", "didn't have a door", "never a door" and the like take away just the door between the
+  rooms that are meant. "The door" never does, and nor does "no other door", "no hatch" or "never
+  locked a door". A door that's spoken of after a "no", "not" or "never" isn't added, either.
 - A room whose place isn't known waits at the edge of the house, and the writer is asked where it
   was. `go to` reaches it all the same. Gardens and streets aren't rooms.
 - Rooms may move to make a new sentence fit. Given a choice, a room goes where it shuts in a gap.

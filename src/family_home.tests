@@ -333,6 +333,11 @@ test "a door stays unless the writer says that there was none" {
     "There was no other door #.",
     "There wasn't another door #.",
     "There was no glass door #.",
+    "There was no hatch #.",
+    "There was no door on the cupboard #.",
+    "We never had a door locked #.",
+    "We were never without a door #.",
+    "No, there was a door #.",
     "No door # was ever locked.",
     "There was no window, just a door #.",
     "There was no door to the garden, only the door #.",
@@ -359,8 +364,10 @@ test "a denial takes away the door that it speaks of, and no other" {
     "There weren't any doors #.",
     "There wasn't even a door #.",
     "There was no window or door #.",
+    "There was no door or hatch #.",
     "There was neither a window nor a door #.",
     "There was no sign of a door #.",
+    "There never used to be a door #.",
     "We didn't have a door #.",
     "I don't remember a door #.",
     "Dad never built a door #.",

@@ -34,7 +34,9 @@ pub data Mention { at: Size, room: Text, role: Role }
 
 // Whether the clause speaks of a way from one room to another.
 pub fn has_passage(phrases: [Phrase]) -> Bool {
-  phrases.any(phrase => phrase is :door | :stairs or phrase.is_word(vocabulary.leading_verbs))
+  phrases.any(
+    phrase => phrase is :door | :missing_door | :stairs or phrase.is_word(vocabulary.leading_verbs)
+  )
 }
 
 // The position of the phrase that introduces this one, as "to" does in "to a 12 by 10 den".
@@ -176,7 +178,8 @@ pub fn find_mentions(
   focus: Focus,
   furnished: [Furnishing] = [],
 ) -> List<Mention> {
-  is_about_rooms = focus.it_means is :topic or phrases.any(phrase => phrase is :door | :way(_))
+  is_about_rooms =
+    focus.it_means is :topic or phrases.any(phrase => phrase is :door | :missing_door | :way(_))
   var found = List<Mention>()
   for at, phrase in phrases {
     if is_unnamed_room(phrases, at) { continue }

@@ -1,4 +1,6 @@
 // Cuts a sentence into clauses, and each clause into phrases.
+part door_denials
+
 import ./english { is_among, singular }
 import ./extents { Extent }
 import ./grid { Direction }
@@ -10,6 +12,7 @@ import ./vocabulary { direction_of, ends_noun_phrase, is_adjective, is_verb, siz
 pub type Phrase =
   | noun(Noun)
   | door
+  | missing_door  // The door in "no door" or "never a door".
   | stairs
   | stairhead              // "at the top of the stairs"
   | way(Direction)         // "north", "on the left"
@@ -94,7 +97,7 @@ fn preposition_at(words: Words, at: Size) -> Match? {
   one(phrase, at + 1)
 }
 
-fn phrases_of_noun(noun: Noun) -> List<Phrase> {
+fn phrases_of_noun(noun: Noun, words: Words, start: Size, end: Size) -> List<Phrase> {
   if noun.article is :absent and noun.words.all(is_adjective) {
     return noun.words.filter_map(
       word => size_word(word).map(size => Phrase.extent(:described(size)))
@@ -110,7 +113,7 @@ fn phrases_of_noun(noun: Noun) -> List<Phrase> {
   }
 
   if is_among(noun.head(), vocabulary.door_words) {
-    phrases.push(:door)
+    phrases.push(if is_denied_door(noun, words, start, end) { :missing_door } else { :door })
     if is_among(noun.modifiers().join(""), "north east south west")
         and direction_of(noun.words[0]) is some(side) {
       phrases.push(:way(side))
@@ -163,7 +166,11 @@ fn match_at(words: Words, at: Size) -> Match {
 
   if (bearing_at(words, at) else preposition_at(words, at)) is some(found) { return found }
   if words.noun_at(at) is some((noun, end)) {
-    return Match { phrases: setting_of(noun, words, at, end) + phrases_of_noun(noun), end, noun }
+    return Match {
+      phrases: setting_of(noun, words, at, end) + phrases_of_noun(noun, words, at, end),
+      end,
+      noun,
+    }
   }
 
   one(:word(words.at(at)), at + 1)

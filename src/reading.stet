@@ -14,6 +14,7 @@ import ./phrases { Clause, Phrase, clauses }
 import ./room_kinds { kind_of }
 import ./secrets { Secret }
 import ./vocabulary { size_word }
+import ./walling { door_denials, walled_off }
 
 pub data Reading {
   facts: List<Fact> = [],
@@ -137,28 +138,15 @@ fn Reader.read_outer_walls(edit self, phrases: [Phrase]) {
   }
 }
 
-// Reads "…no door between the hall and the den", "…no door to the den" or "…no door between them".
-fn Reader.read_denial(edit self, denied: [Phrase]) {
-  if not denied.has(:door) { return }
-  focus = @reading.focus
-  var rooms = copy @rooms
-  mentions = find_mentions(denied, edit rooms, focus)
-
-  // "We never opened the parlour door" doesn't wall it up.
-  if mentions is [only]
-      and only.role is :container
-      and not denied.any(phrase => phrase is :wall(_)) {
-    return
-  }
-
-  @rooms = rooms
-  match mentions.map(mention => mention.room) {
-    [a, b, ..] => @add(:no_door(a, b))
-    [a] if focus.topic is some(b) and a != b => @add(:no_door(b, a))
-    else => if focus.last_link is some(link)
-        and denied.any(phrase => phrase is :place(_) or phrase.is_word("to")) {
-      @add(:no_door(link.from, link.to))
-    }
+fn Reader.read_missing_doors(edit self, denied: [Phrase], stated: [Mention]) {
+  if not denied.has(:missing_door) { return }
+  joined = links(@earlier) + links(@reading.facts)
+  for denial in door_denials(denied) {
+    var rooms = copy @rooms
+    mentions = find_mentions(denial, edit rooms, @reading.focus)
+    pairs = walled_off(denial, stated, mentions, @reading.focus, joined)
+    if not pairs.is_empty() { @rooms = rooms }
+    for (a, b) in pairs { @add(:no_door(a, b)) }
   }
 }
 
@@ -364,7 +352,7 @@ fn Reader.read_clause(edit self, clause: Clause) {
     @read_statement(phrases, mentions, claimed, furnished)
   }
 
-  @read_denial(denied)
+  @read_missing_doors(denied, mentions)
   for room in named {
     if not @reading.facts.has(:room(room)) { @add(:kept_with(room)) }
   }
