@@ -419,6 +419,29 @@ test "speaking of a door doesn't take it away, but denying that there was one do
   expect session.reply("north") == "You don't remember a door in the north wall."
 }
 
+test "my mother is Mum, my father is Dad, and my parents are both" {
+  var session = hall_and("""
+    My mother's kitchen was north of the hall. Mum's kitchen had a stove.
+    My father's study was east of the hall. Dad's study had a desk.
+    My parents' room was west of the hall. Mum and Dad's room had a bed.
+    """)
+  expect session.reply("rooms")
+    == "You remember the hall, the kitchen, your father's study and your parents' room."
+  expect session.house.plan.rooms.keys().map(room => session.things_in(room))
+    == ["the clock", "the stove", "the desk", "the bed"]
+  expect session.reply("go to Dad and Mum's room").starts_with("You are in your parents' room.")
+}
+
+test "a stepmother, another's mother and two grandmothers stay apart" {
+  var session = hall_and("""
+    Mum's room was east of the hall. My stepmother's room was west of the hall.
+    Tom's mother's room was north of the hall. Granny's room was south of the hall.
+    Nana's room was upstairs.
+    """)
+  expect session.house.plan.rooms.size == 6 and session.house.trusted.size == 6
+  expect session.reply("go to my mother's room").starts_with("You are in Mum's room.")
+}
+
 // The rest of this file tries the rules in NOTES.md on random conversations. It judges the house a
 // square at a time, and uses none of the program's geometry.
 
