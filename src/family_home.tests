@@ -408,3 +408,74 @@ test "a denied door's rooms may be named before the denial" {
   )
   expect hall_doors_after(sentence) == "{sentence} A door leads north to the kitchen."
 }
+
+const mothers = "mother mum mummy mom mommy mama ma"
+const fathers = "father dad daddy papa pa"
+
+fn names_for(parent: Str) -> List<Text> {
+  var names = List<Text>()
+  for word in parent.words() {
+    names.append(["{capitalized(word)}'s", "my {word}'s", "our {word}'s"])
+  }
+
+  names
+}
+
+const couples: List<Text> = [
+  "my parents'",
+  "our parents'",
+  "Mum and Dad's",
+  "Papa and Mama's",
+  "my mother and father's",
+  "my dad and my mom's",
+  "Ma's and Pa's",
+]
+
+test "any name for a parent finds their room and their things, which keep the first name" {
+  set_time_limit(120s)
+  names = each(names_for(mothers), names_for(fathers), copy couples)
+  first = each(names)
+  var session = Session.new()
+  _ = session.respond("{capitalized(first)} study had {first} desk.")
+  for name in names {
+    expect session.respond("{capitalized(name)} study had {name} desk.")[0].cut(' ').1
+      == "{capitalized(to_writer(first))} study: with {to_writer(first)} desk."
+    expect session.respond("go to {name} study")[0] == "You are in {to_writer(first)} study."
+  }
+}
+
+test "either parent's name finds a room that they shared" {
+  (couple, one) = (each(couples), each("Mummy's", "my father's"))
+  expect last_reply("{capitalized(couple)} room was off the hall.\ngo to {one} room")
+    .starts_with("You are in {to_writer(couple)} room.")
+}
+
+test "nobody else's room is merged with a parent's, whichever comes first" {
+  set_time_limit(120s)
+  other = each(
+    "my stepmother's",
+    "my step-mum's",
+    "my step mother's",
+    "my foster father's",
+    "my grandmother's",
+    "my grandparents'",
+    "my mother-in-law's",
+    "my mother's mother's",
+    "Mum's friend's",
+    "Tom's mother's",
+    "her mum's",
+    "their parents'",
+    "Tom's parents'",
+    "Tom's mum and dad's",
+    "his mother and father's",
+  )
+  for parent in ["Mum's", "my mother's", "Dad's", "my father's", "my parents'", "Mum and Dad's"] {
+    for (a, b) in [(parent, other), (other, parent)] {
+      expect last_reply("{capitalized(a)} room was cold. {capitalized(b)} room was warm.\nrooms")
+        == "You remember the hall, {to_writer(a)} room and {to_writer(b)} room."
+    }
+  }
+}
+
+expect last_reply("Ma's room was cold. Pa's room was warm.\nrooms")
+  == "You remember the hall, Ma's room and Pa's room."
