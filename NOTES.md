@@ -12,7 +12,8 @@ None.
 6. If what I say won't fit, I'm asked about it, and the house stays as it was.
 7. What's in a secret room is made of things that I remembered in the rooms around it.
 8. A room or a thing is never called by a scrambled form of its owner's name. Two people whom I name
-   differently never have their rooms merged, unless one name is just the other shortened.
+   differently never have their rooms merged, unless one name is just the other shortened, or both
+   are names for the same parent or parents (README.md lists them).
 9. A sentence that names just one of my rooms is read back to me in that room, unless it's set aside.
 10. A door goes only when I say that there was none, or doubt what gave it.
 
@@ -52,6 +53,8 @@ None.
   the person, which give no size. Words after the owner describe the room. "My" turns into "your".
 - Two people joined by "and" share a room, and either one's name finds it. Capitals, stops and "my"
   don't tell people apart. A longer name than any given before is a new person.
+- Any of a parent's names finds their things too, and finds "my parents' room" if they have none of
+  their own. The names aren't swapped inside longer ones: "Mum's friend" isn't "my mother's friend".
 - A kitchen or a hall takes its owner's name only if it's a second one. A room that isn't anyone's
   yet goes to the first owner it's given, and keeps its name. But with a "room", bedroom, nursery,
   study or office, a new owner always means a new room.

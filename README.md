@@ -47,6 +47,11 @@ Rooms and things keep their owners' names, as in "Aunt Mary's room", and differe
 different rooms. You can shorten a name that you've given, as in `go to Mary's room`. If a shortened
 name fits several people's rooms, it means the newest: the one that was added to the house last.
 
+Your parents are the exception. Standing alone, or after "my" or "our", mother, mum, mummy, mom,
+mommy, mama and ma are one person, and so are father, dad, daddy, papa and pa. "My parents" are those
+two together, in either order. A room keeps the name that you first gave it, and any of these finds
+it. A stepmother and someone else's mother stay apart, and so do Granny and Nana.
+
 Nothing is saved, but the same lines always make the same house. To keep yours, type it through
 `tee house.txt | tmp/main` and end with Ctrl-D. To come back, run `cat house.txt - | tmp/main`.
 

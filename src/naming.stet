@@ -4,7 +4,7 @@ import unicode
 import ./english { capitalized, is_among, ordinal, singular }
 import ./facts { KnownRoom }
 import ./nouns { Noun }
-import ./owners { could_be_owner, is_possessive, is_same_owner, key_words, owner_in }
+import ./owners { could_be_owner, is_parent, is_possessive, is_same_owner, key_words, owner_in }
 import ./room_kinds { kind_of }
 import ./things { Thing }
 import ./vocabulary { is_adjective, size_word }
@@ -169,7 +169,9 @@ pub fn thing_of(noun: Noun) -> Thing {
 pub fn could_be(noun: Noun, thing: Thing) -> Bool {
   words = unicode.lower(thing.name).words().map(word => singular(word.trim_suffix(",")))
   noun.words.all(word => {
-    if is_possessive(word) {
+    if is_possessive(word) and is_parent(noun.owner) {
+      could_be_owner(noun.owner, owner_in(thing.name))
+    } else if is_possessive(word) {
       key_words(word).all(each => key_words(owner_in(thing.name)).has(each))
     } else {
       words.has(singular(word))

@@ -25,8 +25,6 @@ pub fn key_words(owner: Str) -> List<Text> {
   unicode.lower(owner).replace(",", "").words().filter(word => word != "your").map(bare)
 }
 
-pub fn is_same_owner(a: Str, b: Str) -> Bool { key_words(a) == key_words(b) }
-
 // Whether the words are all in `whole`, in the same order.
 fn is_part_of(words: [Text], whole: [Text]) -> Bool {
   var found = 0
@@ -46,11 +44,58 @@ fn depth(person: Str) -> Int {
     - (if is_possessive(person.lower_ascii()) { 1 } else { 0 })
 }
 
+// The writer's own parents, who are the only people to go by several names.
+table Parent | names: Str {
+  mother     | "mother mum mummy mom mommy mama ma parents"
+  father     | "father dad daddy papa pa parents"
+}
+
+data Person { name: Text, parent: Parent? = none }
+
+// Those who share an owner's name. "My parents" are two.
+fn people_in(owner: Str) -> List<Person> {
+  var people = List<Person>(), whose = ""
+  for name in owner.split_text(" and ") {
+    word = bare(name.lower_ascii().trim_prefix("your "))
+    parents = Parent.all.filter(parent => is_among(word, parent.names))
+    if parents.is_empty() {
+      people.push(Person { name })
+      whose = if depth(name) > 0 { name.cut_last(' ').0 } else { "" }
+    } else if whose.is_empty() or name.starts_with("your ") {
+      for parent in parents { people.push(Person { name, parent }) }
+    } else {
+      people.push(Person { name: "{whose} {name}" })  // The dad in "Tom's mum and dad's" is Tom's.
+    }
+  }
+
+  people
+}
+
+fn Person.key(self) -> (Bool, Text) {
+  if @parent is some(parent) { (true, parent.name) } else { (false, key_words(@name).join(" ")) }
+}
+
+pub fn is_same_owner(a: Str, b: Str) -> Bool {
+  people_in(a).map(person => person.key()).sorted()
+    == people_in(b).map(person => person.key()).sorted()
+}
+
+// Whether the owner is one of the writer's parents, or both.
+pub fn is_parent(owner: Str) -> Bool { people_in(owner).all(person => person.parent is not none) }
+
+fn Person.could_be(self, other: Person) -> Bool {
+  if @parent is not none {
+    if other.parent is not none { return @parent == other.parent }
+    if key_words(other.name).any(word => is_among(word, "step foster god grand")) { return false }
+  }
+
+  depth(@name) == depth(other.name) and is_part_of(key_words(@name), key_words(other.name))
+}
+
 // "Mary's" could be "Aunt Mary's", and "Dad's" could be "Mum and Dad's".
 pub fn could_be_owner(short: Str, full: Str) -> Bool {
-  short.split_text(" and ").all(one => full.split_text(" and ").any(other => {
-    depth(one) == depth(other) and is_part_of(key_words(one), key_words(other))
-  }))
+  others = people_in(full)
+  people_in(short).all(one => others.any(other => one.could_be(other)))
 }
 
 test could_be_owner {
