@@ -442,6 +442,17 @@ test "a stepmother, another's mother and two grandmothers stay apart" {
   expect session.reply("go to my mother's room").starts_with("You are in Mum's room.")
 }
 
+test "an owner who comes after \"the\" or \"a\" isn't a personal name" {
+  var session = hall_and("")
+  expect session.respond(
+    "The maid's room was north of the hall. The children's playroom was west of the hall. There was a butler's pantry east of the hall."
+  )[0] == "[2] The maid's room: north of the hall."
+  expect session.respond("look").has(
+    "Doors lead north to the maid's room, east to the butler's pantry and west to the children's playroom."
+  )
+  expect session.reply("go to the playroom").starts_with("You are in the children's playroom.")
+}
+
 // The rest of this file tries the rules in NOTES.md on random conversations. It judges the house a
 // square at a time, and uses none of the program's geometry.
 
