@@ -480,3 +480,26 @@ test "nobody else's room is merged with a parent's, whichever comes first" {
 
 expect last_reply("Ma's room was cold. Pa's room was warm.\nrooms")
   == "You remember the hall, Ma's room and Pa's room."
+
+test "an owner who's introduced with \"the\" or \"a\" has \"the\" wherever they're mentioned" {
+  set_time_limit(120s)
+  sentence = each(
+    "The # room was east of the hall.",
+    "There was a # room east of the hall.",
+    "A door led east to a small # room.",
+    "A door led east to a 12 by 10 # room.",
+    "A door led east to the 12 by 10 foot # room.",
+  )
+  for owner in ["maid's", "children's", "twins'", "au pair's", "Colonel's", "cook's daughter's"] {
+    (told, room) = (sentence.replace("#", owner), "the {owner} room")
+    expect last_reply("{told}\nrooms") == "You remember the hall and {room}."
+    expect last_reply("{told}\nlook").ends_with("A door leads east to {room}.")
+    for name in [room, "{owner} room", "our {owner} bedroom"] {
+      expect last_reply("{told}\ngo to {name}").starts_with("You are in {room}.")
+      expect last_reply("{told}\nlook\nThere was no bed in {name}.") == "[3] Kept with {room}."
+    }
+
+    expect last_reply("It had a {owner} bed and a 6 by 4 {owner} table.")
+      == "[2] The hall: with the {owner} bed and the {owner} table."
+  }
+}
