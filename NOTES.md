@@ -51,8 +51,9 @@ None.
   inside, "This was the pantry". Any space that's left over stays secret.
 - A title or a family word is part of a name. So are the describing words between "my" or "our" and
   the person, which give no size. Words after the owner describe the room. "My" turns into "your".
-- Two people joined by "and" share a room, and either one's name finds it. Capitals, stops and "my"
-  don't tell people apart. A longer name than any given before is a new person.
+- An owner who's introduced with "the" or "a" isn't a personal name, so it's "the maid's room".
+- Two people joined by "and" share a room, and either one's name finds it. Capitals, stops, "my" and
+  "the" don't tell people apart. A longer name than any given before is a new person.
 - Any of a parent's names finds their things too, and finds "my parents' room" if they have none of
   their own. The names aren't swapped inside longer ones: "Mum's friend" isn't "my mother's friend".
 - A kitchen or a hall takes its owner's name only if it's a second one. A room that isn't anyone's

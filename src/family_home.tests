@@ -503,3 +503,8 @@ test "an owner who's introduced with \"the\" or \"a\" has \"the\" wherever they'
       == "[2] The hall: with the {owner} bed and the {owner} table."
   }
 }
+
+expect last_reply("Two maids' rooms were off the hall.\ngo to the second maids' room")
+  .starts_with("You are in the second maids' room.")
+
+expect last_reply("In the dark Mum's room was cold.").starts_with("[2] Kept with Mum's room.")

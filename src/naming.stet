@@ -78,6 +78,10 @@ fn owned_by(owner: Str, rooms: [KnownRoom]) -> List<KnownRoom> {
 pub fn possible_rooms(noun: Noun, known: [KnownRoom]) -> List<Text> {
   owner = room_owner(noun)
   var rooms = rooms_like(noun, known)
+
+  // The number in "the second maids' room" reads like a part of its owner.
+  full_name = spelled(owner, noun)
+  if owner.starts_with("the ") and rooms.any(room => room.name == full_name) { return [full_name] }
   if not owner.is_empty() { rooms = owned_by(owner, rooms) }
   plain_name = spelled("", noun)
   exact = rooms.first_where(
@@ -99,7 +103,9 @@ pub fn known_room(noun: Noun, known: [KnownRoom], topic: Text?) -> Text? {
 pub fn room_named_in(noun: Noun, known: [KnownRoom], topic: Text?, is_any_noun: Bool) -> Text? {
   for at, word in reverse noun.words {
     ending = " {word.trim_suffix("'s").words().last() else ""}"
-    if noun.is_person_at(at) or not known.any(each => each.name.ends_with(ending)) { continue }
+    could_be_room = is_among(ending.trim(), "room bedroom hall hallway")
+      or known.any(each => each.name.ends_with(ending))
+    if noun.is_person_at(at) or not could_be_room { continue }
     room = noun.up_to(at)
     if spelled(room.owner, room) == "the room" or not (is_any_noun or room.is_definite()) {
       return none
@@ -149,7 +155,7 @@ pub fn thing_of(noun: Noun) -> Thing {
   whose = noun.owner.cut(' ').0
   article = if is_among(whose, "your his her their") {
     "{whose} "
-  } else if is_possessive(noun.words[0]) and noun.article is :absent {
+  } else if is_possessive(noun.words[0]) and noun.article is :absent and whose != "the" {
     ""
   } else {
     "the "

@@ -13,7 +13,7 @@ pub type Article = definite | indefinite | absent
 
 pub data Noun {
   article: Article,
-  owner: Text = "",  // As in "your", "your big brother's" or "Aunt Mary's".
+  owner: Text = "",  // As in "your", "your big brother's", "the maid's" or "Aunt Mary's".
   count: Int = 1,  // A small count that was spelled out, as in "two bedrooms".
   words: List<Text>,  // In lowercase, after the article. The last is the head.
   written: Text,  // The same words as they were written, with any tail such as "of buttons".
@@ -166,12 +166,14 @@ fn to_writer(phrase: Str) -> Text {
   phrase.words().map(word => if word is "my" | "our" { "your" } else { word }).join(" ")
 }
 
-fn owner_of(article: Str, modifiers: [Text]) -> Text {
+// `has_the` is for an owner that isn't a personal name, as in "a maid's room".
+fn owner_of(article: Str, has_the: Bool, modifiers: [Text]) -> Text {
   names = modifiers.filter(word => is_possessive(word.lower_ascii())).join(" ")
   if names.is_empty() {
     return if article is "my" | "our" { "your" } else { "" }
   }
 
+  if has_the { return to_writer("the {names}") }
   to_writer(if is_among(article, determiners) { "{article} {names}" } else { capitalized(names) })
 }
 
@@ -183,6 +185,15 @@ fn Words.article_at(self, start: Size) -> Size {
     word => is_among(word, "a an") or not measures.is_measure_word(word)
   ) else return start
   if is_article(@at(at)) { at } else { start }
+}
+
+// Whether the article belongs to any owner in the run of words from `at`. It doesn't in "a pile of
+// Mum's books" or "In the dark Mum's room was cold".
+fn Words.introduces_owner(self, article: Size, at: Size, count: Int) -> Bool {
+  is_leading_in = article == 1 and not is_possessive(@at(at)) and @has_capital(at + 1)
+  (is_among(@at(article), "the a an another") or count > 1)
+    and @at(at - 1) != "of"
+    and not is_leading_in
 }
 
 // Returns the noun phrase that starts here, and the index of the word after it.
@@ -214,7 +225,8 @@ pub fn Words.noun_at(self, start: Size) -> (Noun, Size)? {
   }
 
   written = to_writer(joined(@written[at..tail_end]))
-  owner = owner_of(@at(start), @written[at..end - 1])
-  is_destination = @is_destination(@article_at(start))
+  first = @article_at(start)
+  owner = owner_of(@at(start), @introduces_owner(first, at, count), @written[at..end - 1])
+  is_destination = @is_destination(first)
   (Noun { article, owner, count, words, written, is_destination }, tail_end)
 }

@@ -1,5 +1,5 @@
 // Compares owners, who are written as the program says them: "Aunt Mary's", "your big brother's",
-// or just "your". An empty text is nobody.
+// "the maid's", or just "your". An empty text is nobody.
 import unicode
 import ./english { is_among }
 
@@ -22,7 +22,7 @@ pub fn owner_in(name: Str) -> Text {
 // The words that tell one owner from another. "Mum" and "my mum" are the same person.
 pub fn key_words(owner: Str) -> List<Text> {
   if owner == "your" { return [owner] }
-  unicode.lower(owner).replace(",", "").words().filter(word => word != "your").map(bare)
+  unicode.lower(owner).replace(",", "").words().filter(word => word is not "your" | "the").map(bare)
 }
 
 // Whether the words are all in `whole`, in the same order.
