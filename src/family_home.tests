@@ -478,6 +478,12 @@ test "nobody else's room is merged with a parent's, whichever comes first" {
   }
 }
 
+expect last_reply("It had Mum's piano.\nHis mum's piano was black.")
+  == "[3] The hall: with his mum's piano."
+
+expect last_reply("My parents' room was off the hall.\nGO TO MUM AND DAD'S ROOM")
+  .starts_with("You are in your parents' room.")
+
 expect last_reply("Ma's room was cold. Pa's room was warm.\nrooms")
   == "You remember the hall, Ma's room and Pa's room."
 

@@ -175,7 +175,7 @@ pub fn thing_of(noun: Noun) -> Thing {
 pub fn could_be(noun: Noun, thing: Thing) -> Bool {
   words = unicode.lower(thing.name).words().map(word => singular(word.trim_suffix(",")))
   noun.words.all(word => {
-    if is_possessive(word) and is_parent(noun.owner) {
+    if is_possessive(word) and (is_parent(noun.owner) or is_parent(owner_in(thing.name))) {
       could_be_owner(noun.owner, owner_in(thing.name))
     } else if is_possessive(word) {
       key_words(word).all(each => key_words(owner_in(thing.name)).has(each))

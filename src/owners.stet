@@ -55,8 +55,9 @@ data Person { name: Text, parent: Parent? = none }
 // Those who share an owner's name. "My parents" are two.
 fn people_in(owner: Str) -> List<Person> {
   var people = List<Person>(), whose = ""
-  for name in owner.split_text(" and ") {
-    word = bare(name.lower_ascii().trim_prefix("your "))
+  lower = owner.lower_ascii()
+  for name in lower.split_text(" and ") {
+    word = bare(name.trim_prefix("your "))
     parents = Parent.all.filter(parent => is_among(word, parent.names))
     if parents.is_empty() {
       people.push(Person { name })

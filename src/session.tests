@@ -606,6 +606,21 @@ test "a jumble of names, denials and inches is kept word for word" {
   }
 }
 
+test "a jumble of journeys, parents and \"the door\" is kept, and walls nothing up" {
+  set_time_limit(120s)
+  words = "the|a|my|two|we|it|Mum|and|or|,|Dad's|parents'|maid's|parlour's|room's|room|hall|kitchen|walls|sofa|heron|the door|the door|went|step|walked|would|was|had|no|never|without|to|into|from|between|than|east|left|due|of|12|by|then|them"
+  for seed in 0..100 {
+    var rng = random.new(seed), session = hall_and(parlour_then_kitchen)
+    for _ in 0..30 {
+      line = "So {List.filled_by(2 + rng.below(9), _ => pick(edit rng, words)).join(" ")}."
+      expect not "{line} {session.reply(line)}".contains("no door")
+      expect session.house.sentences.last()?.text == line
+    }
+
+    check_rules(session.house)
+  }
+}
+
 test "any text at all is survived" (lines: List<Text>) {
   var session = session_after(ring)
   for line in lines { _ = session.respond(line) }
