@@ -1,7 +1,8 @@
 # Notes
 
 ## Open questions
-None.
+- Should "We never went into the attic" add an attic, if the house has none yet? It speaks of going
+  into a new room, but a denial adds nothing. For now it adds none, and "it" stays where it was.
 
 ## Rules that must always hold
 1. No two of my rooms are in the same place.

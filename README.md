@@ -41,7 +41,13 @@ Here's a visit, with some of the replies left out. The lines after `>` are yours
 | `help`, `quit` | |
 
 It knows common ways to describe a house, and not all of English, so it tells you how it read each
-sentence. If that's wrong, doubt the sentence and put it another way.
+sentence. If that's wrong, doubt the sentence and put it another way. It has two limits that are easy
+to meet:
+- Only "and" joins people's names, so "Mum, Dad and Joe's room" loses Mum.
+- A side in inches alone, as in "6 feet by 30 inches", gives no size.
+
+"It" is the room that was last spoken of, which includes one that someone goes to or into, but not
+one that's only compared. A door goes only if you say that there was none, or doubt what gave it.
 
 Rooms and things keep their owners' names, as in "Aunt Mary's room", and different people have
 different rooms. You can shorten a name that you've given, as in `go to Mary's room`. If a shortened
@@ -69,7 +75,9 @@ layout is used without passing that check.
 
 ## What's only tested
 - How sentences are read, and that your words reach the notebook and the screen unchanged.
-- That owners' names stay whole, and that different people's rooms stay apart.
+- That owners' names stay whole, that different people's rooms stay apart, and that each of a
+  parent's names finds their room.
+- That a door is only taken away by a sentence that says that there was none.
 - That a sentence that names one room is read back in that room.
 - That a layout is found when there is one. The search can give up on a very crowded house, and then
   it asks you, as it does when sentences contradict each other.
