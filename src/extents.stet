@@ -39,6 +39,16 @@ pub fn Extent.spans(self) -> (Span, Span) {
   }
 }
 
+pub fn Extent.least_squares(self) -> Int {
+  (one, other) = @spans()
+  one.least * other.least
+}
+
+pub fn Extent.most_squares(self) -> Int? {
+  (one, other) = @spans()
+  (try one.most) * (try other.most)
+}
+
 // People seldom say which way a room's length ran, so it may lie either way.
 pub fn Extent.allows(self, area: Area) -> Bool {
   claim if result and self is :measured(a, b) {

@@ -96,7 +96,7 @@ pub fn House.rivals(self, index: Size) -> List<Int> {
     while at < rivals.size {
       end = min(at + step, rivals.size)
       rest = Set.of(rivals[..at] + rivals[end..] + [index])
-      if arrange(facts_of(@sentences, rest), @plan) is none {
+      if arrange(facts_of(@sentences, rest), @plan, :brief) is none {
         rivals.remove_range(at, end)
       } else {
         at = end

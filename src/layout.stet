@@ -9,6 +9,12 @@ import ./solver { Bound, Need, at_least, at_most, exactly }
 // Packing rooms is a hard problem in general, so each attempt gives up after this many choices.
 const max_choices = 2000
 
+// The last attempt may go on for longer, if the writer's sentence depends on it.
+pub table Patience | last_max_choices: Size {
+  brief            | max_choices
+  full             | 10 * max_choices
+}
+
 // The positions of an area's walls among the solver's values.
 data Walls { west: Size, east: Size, north: Size, south: Size }
 
@@ -136,7 +142,7 @@ fn hinted_need(link: Link, sketched: Map<Text, Area>, walls: Map<Text, Walls>) -
   Need { ways: [touching(walls[link.from], side, walls[link.to])] }
 }
 
-fn repair(sketched: Map<Text, Area>, facts: [Fact], give: Give) -> Map<Text, Area>? {
+fn repair(sketched: Map<Text, Area>, facts: [Fact], give: Give, choices: Size) -> Map<Text, Area>? {
   var walls = Map<Text, Walls>(), start = List<Int>(), needs = List<Need>()
   outer = walls_of(sketched.size)
   for name, area in sketched {
@@ -155,7 +161,7 @@ fn repair(sketched: Map<Text, Area>, facts: [Fact], give: Give) -> Map<Text, Are
   }
 
   floors = sketched.values().map(area => area.floor)
-  values = try solver.solve(start, needs, max_choices, now => first_overlap(floors, now))
+  values = try solver.solve(start, needs, choices, now => first_overlap(floors, now))
 
   // The solver only pushes east and south, so slide the house back to where its first room was.
   settled = List.filled_by(values.size, i => {
@@ -183,8 +189,21 @@ fn has_plain_contradiction(facts: [Fact]) -> Bool {
     or sizes.any(size => not sizes.all(other => size.agrees_with(other)))
 }
 
+// Whether the rooms on some floor need more squares than the outer walls hold. The solver would
+// only find that out by trying every way to pack them.
+fn is_overfull(sketched: Map<Text, Area>, facts: [Fact]) -> Bool {
+  capacity = house_sizes(facts).filter_map(size => size.most_squares()).min() else return false
+  var least = Map.of(sketched.keys(), name => (name, 1)), needed = Map<Int, Int>()
+  for fact in facts {
+    if fact is :sized(name, extent) { least[name] = max(least[name], extent.least_squares()) }
+  }
+
+  for name, area in sketched { needed.get_or_insert(area.floor, 0) += least[name] }
+  needed.any((_, squares) => squares > capacity)
+}
+
 // Returns none if the facts contradict each other, or if no way to fit them was found.
-pub fn arrange(facts: [Fact], before: Plan) -> Plan? {
+pub fn arrange(facts: [Fact], before: Plan, patience: Patience = :full) -> Plan? {
   claim if result is some(plan) {
     every fact in facts { plan.agrees_with(fact) }
   }
@@ -200,7 +219,9 @@ pub fn arrange(facts: [Fact], before: Plan) -> Plan? {
       sketch(facts, before.rooms)
     }
 
-    rooms = repair(sketched, facts, attempt.give) else continue
+    if is_overfull(sketched, facts) { return none }
+    choices = if attempt is :redraw_and_squeeze { patience.last_max_choices } else { max_choices }
+    rooms = repair(sketched, facts, attempt.give, choices) else continue
     plan = Plan.of(rooms) else panic("the solver leaves no overlap")
     if facts.all(fact => plan.agrees_with(fact)) { return plan }
   }

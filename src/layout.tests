@@ -107,3 +107,16 @@ test "rooms of no stated size shrink to fit a house that's measured afterward" {
   ]
   expect arrange_in_turn(facts) is not none
 }
+
+test "a floor is only too full if its own rooms are, at their smallest" {
+  facts: List<Fact> = [
+    :outer_walls(:measured(19, 9)),
+    sized("hall", 11, 11),
+    sized("den", 11, 11),
+    :sized("den", :described(:large)),
+    :on_floor("attic", 1),
+    sized("attic", 20, 10),
+  ]
+  expect arrange_in_turn(facts) is not none
+  expect arrange_in_turn(facts + [:room("closet")]) is none
+}

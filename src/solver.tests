@@ -1,3 +1,5 @@
+import random
+
 type Index = Int where 0 <= it <= 2
 type Gap = Int where -2 <= it <= 2
 data SmallBound { low: Index, high: Index, gap: Gap }
@@ -32,4 +34,31 @@ test "takes the way that moves least, and gives up when it's out of choices" {
   unmet_by = [0, 3, 7]
   expect solve(unmet_by, [], 1, now => if apart.is_met(now) { none } else { apart }) == [0, 5, 7]
   expect solve(unmet_by, [apart], 0, _ => none) is none
+}
+
+fn has_answer_by_ways(chosen: [Need], rest: [Need]) -> Bool {
+  if solve([0; 6], chosen, 0, _ => none) is none { return false }
+  next = rest.first() else return true
+  next.ways.any(way => has_answer_by_ways(chosen + [Need { ways: [way] }], rest[1..]))
+}
+
+test "skipping and remembering dead ends loses no answer" {
+  var solved = 0
+  for seed in 0..400 {
+    var rng = random.new(seed)
+    needs = List.filled_by(10, _ => Need {
+      ways: List.filled_by(3, _ => {
+        List.filled_by(2, _ => at_least(rng.below(6), rng.below(6), rng.below(4) - 1))
+      }),
+    })
+
+    answer = solve([0; 6], needs, 100_000, _ => none)
+    expect (answer is not none) == has_answer_by_ways([], needs)
+    if answer is some(values) {
+      expect needs.all(need => need.is_met(values))
+      solved += 1
+    }
+  }
+
+  expect 100 < solved < 300
 }
