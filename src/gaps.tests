@@ -12,11 +12,13 @@ test "a ring of rooms shuts in a gap, even if they meet only at their corners" {
   expect find_gaps([]).is_empty()
 }
 
-fn squares_of(areas: [Area]) -> Set<Square> {
-  var squares = Set<Square>()
+data Cell { floor: Int, x: Int, y: Int }
+
+fn squares_of(areas: [Area]) -> Set<Cell> {
+  var squares = Set<Cell>()
   for each in areas {
     for x in each.west..each.east {
-      for y in each.north..each.south { squares.add(Square { floor: each.floor, x, y }) }
+      for y in each.north..each.south { squares.add(Cell { floor: each.floor, x, y }) }
     }
   }
 
@@ -24,14 +26,14 @@ fn squares_of(areas: [Area]) -> Set<Square> {
 }
 
 // A plain model: pours water on a square, and sees whether it leaks out of a 12 by 12 plot.
-fn puddle(start: Square, taken: Set<Square>) -> Set<Square>? {
-  var wet = Set<Square>(), waiting: List<Square> = [start]
+fn puddle(start: Cell, taken: Set<Cell>) -> Set<Cell>? {
+  var wet = Set<Cell>(), waiting: List<Cell> = [start]
   while waiting.pop() is some(at) {
     if taken.has(at) or wet.has(at) { continue }
     if not (0 <= at.x < 12 and 0 <= at.y < 12) { return none }
     wet.add(at)
     for (x, y) in [(at.x - 1, at.y), (at.x + 1, at.y), (at.x, at.y - 1), (at.x, at.y + 1)] {
-      waiting.push(Square { ..at, x, y })
+      waiting.push(Cell { ..at, x, y })
     }
   }
 
@@ -47,7 +49,7 @@ test "the gaps are just the places where water would stand" {
       _ => area(rng.below(9), rng.below(9), 1 + rng.below(4), 1 + rng.below(4), rng.below(2)),
     )
     taken = squares_of(rooms)
-    var expected = List<Set<Square>>()
+    var expected = List<Set<Cell>>()
     for square in squares_of([area(0, 0, 12, 12), area(0, 0, 12, 12, floor: 1)]) {
       if puddle(square, taken) is some(wet) and not wet.is_empty() { expected.push_unique(wet) }
     }

@@ -15,7 +15,7 @@ pub table Direction | opposite: Direction | is_level: Bool {
 pub const compass: List<Direction> = [:north, :east, :south, :west]
 
 // x grows to the east, and y to the south.
-pub data Square { floor: Int, x: Int, y: Int }
+pub spec data Square { floor: Int, x: Int, y: Int }
 
 // A rectangle of squares on one floor. `east` and `south` are just past its last squares.
 pub data Area { floor: Int, west: Int, east: Int, north: Int, south: Int }
@@ -29,6 +29,10 @@ pub spec fn covers(area: Area, square: Square) -> Bool {
   square.floor == area.floor
     and area.west <= square.x < area.east
     and area.north <= square.y < area.south
+}
+
+pub spec fn any_covers(areas: [Area], square: Square) -> Bool {
+  any area in areas { covers(area, square) }
 }
 
 // Whether one step in this direction leads from the first square to the second.
@@ -57,6 +61,11 @@ pub fn Area.surrounds(self, other: Area) -> Bool {
 
 // The smallest area that surrounds them all, on the floor of the first.
 pub fn bounds(areas: [Area]) -> Area? {
+  claim (result is none) == areas.is_empty()
+  claim if result is some(all) {
+    every area in areas { all.surrounds(area) }
+  }
+
   var all = copy (try areas.first())
   for area in areas {
     all = Area {
@@ -98,7 +107,7 @@ pub fn Area.side_toward(self, other: Area) -> Direction? {
 }
 
 // The square of `area` that's nearest to the northwest corner of `other`.
-spec fn nearest(area: Area, other: Area) -> Square {
+pub spec fn nearest(area: Area, other: Area) -> Square {
   Square {
     floor: area.floor,
     x: max(area.west, min(other.west, area.east - 1)),
