@@ -59,12 +59,22 @@ pub fn Area.surrounds(self, other: Area) -> Bool {
   @west <= other.west and other.east <= @east and @north <= other.north and other.south <= @south
 }
 
+// Whether each of the walls has one of the areas against it.
+pub spec fn is_snug(walls: Area, areas: [Area]) -> Bool {
+  (any area in areas { area.west == walls.west })
+    and (any area in areas { area.east == walls.east })
+    and (any area in areas { area.north == walls.north })
+    and (any area in areas { area.south == walls.south })
+}
+
 // The smallest area that surrounds them all, on the floor of the first.
 pub fn bounds(areas: [Area]) -> Area? {
   claim (result is none) == areas.is_empty()
   claim if result is some(all) {
     every area in areas { all.surrounds(area) }
   }
+
+  claim if result is some(all) { is_snug(all, areas) }
 
   var all = copy (try areas.first())
   for area in areas {

@@ -2,7 +2,7 @@
 import ./facts { Fact }
 import ./layout { arrange }
 import ./plan { Exit, Plan }
-import ./secrets { Secret, are_secrets_of, find_secrets }
+import ./secrets { Secret, are_secrets_of, fill_the_gaps, find_secrets }
 
 // `text` is exactly what the writer wrote.
 pub data Sentence { text: Text, facts: List<Fact> }
@@ -11,13 +11,17 @@ pub data Sentence { text: Text, facts: List<Fact> }
 pub type House {
   pub readonly sentences: List<Sentence> = [],
   pub readonly trusted: Set<Int> = Set(),
+  pub readonly facts: List<Fact> = [],  // What the trusted sentences say, in order.
   pub readonly plan: Plan = Plan.empty(),
   pub readonly secrets: List<Secret> = [],
 }
   // No secret room overlaps another room of either sort, and each touches the room it's entered
   // from.
   claim are_secrets_of(@plan, @secrets)
+  // The secret rooms take all the space that the walls shut in, and no other.
+  claim fill_the_gaps(@secrets, @plan, @plan.outer_walls(@facts))
   claim every index in @trusted { 0 <= index < @sentences.size }
+  claim are_facts_of(@facts, @sentences, @trusted)
   // The plan agrees with every trusted sentence.
   claim every index in @trusted {
     every fact in @sentences[index].facts { @plan.agrees_with(fact) }
@@ -30,12 +34,19 @@ pub type House {
 
 pub fn House.new() -> House { House {} }
 
-fn facts_of(sentences: [Sentence], chosen: Set<Int>) -> List<Fact> {
-  claim every index, sentence in sentences {
+spec fn are_facts_of(facts: [Fact], sentences: [Sentence], chosen: Set<Int>) -> Bool {
+  (every index, sentence in sentences {
     if chosen.has(index) {
-      every fact in sentence.facts { result.has(fact) }
+      every fact in sentence.facts { facts.has(fact) }
     }
-  }
+  })
+    and (every fact in facts {
+      any index, sentence in sentences { chosen.has(index) and sentence.facts.has(fact) }
+    })
+}
+
+fn facts_of(sentences: [Sentence], chosen: Set<Int>) -> List<Fact> {
+  claim are_facts_of(result, sentences, chosen)
 
   var facts = List<Fact>()
   for at, sentence in sentences {
@@ -45,9 +56,7 @@ fn facts_of(sentences: [Sentence], chosen: Set<Int>) -> List<Fact> {
   facts
 }
 
-pub fn House.facts(self) -> List<Fact> { facts_of(@sentences, @trusted) }
-
-pub fn House.exits(self, room: Str) -> List<Exit> { @plan.exits(room, @facts()) }
+pub fn House.exits(self, room: Str) -> List<Exit> { @plan.exits(room, @facts) }
 
 // Keeps the sentence, as yet untrusted, and returns its index.
 pub fn House.write(edit self, take sentence: Sentence) -> Size {
@@ -72,6 +81,7 @@ pub fn House.trust(edit self, index: Size) -> Bool {
   @plan = arrange(facts, @plan) else return false
   @secrets = find_secrets(@plan, facts)
   @trusted = chosen
+  @facts = facts
   true
 }
 
@@ -84,6 +94,7 @@ pub fn House.doubt(edit self, index: Size) {
   facts = facts_of(@sentences, @trusted)
   @plan = arrange(facts, @plan) else panic("fewer facts still fit the same plan")
   @secrets = find_secrets(@plan, facts)
+  @facts = facts
 }
 
 // For a sentence that won't fit, finds the trusted ones that are in its way. None of those can be

@@ -57,6 +57,29 @@ pub fn fit_inside(rooms: [Area], house_size: Extent?) -> Bool {
 // Returns none unless the writer has said that the house was a box. They're the same on every
 // floor.
 pub fn Plan.outer_walls(self, facts: [Fact]) -> Area? {
+  claim if result is not none {
+    any fact in facts { fact is :outer_walls(_) }
+  }
+
+  claim if result is none
+      and not @rooms.is_empty()
+      and (every fact in facts { @agrees_with(fact) }) {
+    every fact in facts { fact is not :outer_walls(_) }
+  }
+
+  // They go round every room. They have a size that the writer gave, or else just fit the rooms.
+  claim if result is some(walls) {
+    every area in @rooms.values() { walls.surrounds(area) }
+  }
+
+  claim if result is some(walls) {
+    if any fact in facts { fact is :outer_walls(some(_)) } {
+      any fact in facts { fact is :outer_walls(some(size)) and size.allows(walls) }
+    } else {
+      grid.is_snug(walls, @rooms.values())
+    }
+  }
+
   if not is_boxed(facts) { return none }
   all = try grid.bounds(@rooms.values())
   if house_sizes(facts).last() is some(size) { size.around(all) } else { all }

@@ -372,7 +372,7 @@ fn Reader.read_clause(edit self, clause: Clause) {
 }
 
 pub fn read_sentence(sentence: Str, house: House, focus: Focus, inside: Secret? = none) -> Reading {
-  earlier = house.facts()
+  earlier = house.facts
   var reader = Reader {
     house,
     inside,

@@ -25,7 +25,7 @@ fn read_all(text: Str) -> List<Fact> {
     focus = reading.focus
   }
 
-  house.facts()
+  house.facts
 }
 
 fn facts_in(text: Str) -> Text { read_all(text).filter_map(shown).join("; ") }

@@ -37,7 +37,7 @@ fn neighbor_names(secret: Secret) -> Text {
 
 pub fn secret_text(house: House, secret: Secret) -> List<Text> {
   var lines: List<Text> = ["You are in a room that was never there. {shape_text(secret)}"]
-  curios = curios_in(secret, furnishings(house.facts()))
+  curios = curios_in(secret, furnishings(house.facts))
   if curios.is_empty() {
     lines.push(
       "It's bare. Pale shapes on the walls wait for you to remember what was in {neighbor_names(secret)}."

@@ -1,8 +1,8 @@
 // Opens a secret room in each gap, behind a piece of furniture.
 import ./english { ordinal }
 import ./facts { Fact, Furnishing, furnishings }
-import ./gaps { Gap, find_gaps, is_clear_of }
-import ./grid { Area, Direction, compass }
+import ./gaps { Gap, find_gaps, is_clear_of, is_enclosed, is_shut_in }
+import ./grid { Area, Direction, Square, any_covers, compass }
 import ./plan { Plan }
 import ./things { Thing }
 
@@ -28,6 +28,19 @@ pub spec fn are_secrets_of(plan: Plan, secrets: [Secret]) -> Bool {
       every i in 0..j { is_clear_of(secrets[i].pieces, secrets[j].pieces) }
     })
     and (every secret in secrets { borders(plan, secret.entrance, secret.pieces) })
+}
+
+// Whether a square is in a secret room just when it's enclosed, and each of those rooms goes on
+// until it meets walls.
+pub spec fn fill_the_gaps(secrets: [Secret], plan: Plan, outer_walls: Area?) -> Bool {
+  rooms = plan.rooms.values()
+  (every square: Square {
+    is_enclosed(square, rooms, outer_walls)
+      == any secret in secrets { any_covers(secret.pieces, square) }
+  })
+    and (every secret in secrets {
+      not secret.pieces.is_empty() and is_shut_in(secret.pieces, rooms, outer_walls)
+    })
 }
 
 fn neighbors_of(gap: Gap, plan: Plan) -> List<Neighbor> {
@@ -95,6 +108,7 @@ fn secret_in(gap: Gap, plan: Plan, all: [Furnishing], earlier: [Secret]) -> Secr
 
 pub fn find_secrets(plan: Plan, facts: [Fact]) -> List<Secret> {
   claim are_secrets_of(plan, result)
+  claim fill_the_gaps(result, plan, plan.outer_walls(facts))
 
   gaps = find_gaps(plan.rooms.values(), plan.outer_walls(facts))
   all = furnishings(facts)

@@ -80,7 +80,7 @@ fn Session.ask_about(edit self, index: Size) {
 
 // Asks where any new room was, if nothing says.
 fn Session.ask_where(edit self, new_rooms: [Text]) {
-  tied = links(@house.facts())
+  tied = links(@house.facts)
   first = @house.plan.rooms.keys().first() else return
   adrift = new_rooms.filter(
     room => room != first and not tied.any(link => link.from == room or link.to == room)
@@ -94,7 +94,7 @@ fn Session.ask_where(edit self, new_rooms: [Text]) {
 
 // Rooms seldom make a ring, so most houses only have gaps once their outer walls are known.
 fn Session.ask_shape(edit self) {
-  (known, rooms) = (@house.facts(), @house.plan.rooms.values())
+  (known, rooms) = (@house.facts, @house.plan.rooms.values())
   if @shape_question is not :unasked or is_boxed(known) or links(known).size < 3 { return }
   if not @house.secrets.is_empty() or find_gaps(rooms, grid.bounds(rooms)).is_empty() { return }
   @say("Seen from outside, was the house a plain box, with four straight walls? (yes or no)")

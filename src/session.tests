@@ -358,7 +358,7 @@ test "a size that won't fit one in feet and inches is asked about" {
 }
 
 fn Session.things_in(self, room: Str) -> Text {
-  all = facts.furnishings(@house.facts())
+  all = facts.furnishings(@house.facts)
   listed(all.filter(each => each.room == room).map(each => each.thing.name))
 }
 
@@ -369,7 +369,7 @@ test "a room that comes straight before its direction is still a room" {
     """)
   expect session.things_in("the pantry") == "the churn"
   expect session.things_in("the hall") == "the clock"
-  expect session.house.facts().has(:sized("the kitchen", :described(:small)))
+  expect session.house.facts.has(:sized("the kitchen", :described(:small)))
   expect session.respond("look").has(
     "Doors lead north to the kitchen, east to the pantry, south to the den and west to the study."
   )
@@ -404,7 +404,7 @@ test "\"it\" follows the writer into a new room" {
     hall_and("From the hall you went into the kitchen. It had a stove. It was 12 by 10 feet.")
   expect session.things_in("the kitchen") == "the stove"
   expect session.things_in("the hall") == "the clock"
-  expect session.house.facts().filter(fact => fact is :sized(_, _))
+  expect session.house.facts.filter(fact => fact is :sized(_, _))
     == [:sized("the kitchen", :measured(12, 10))]
 }
 
@@ -523,7 +523,7 @@ fn check_rules(house: House) {
     expect house.exits(name).all(exit => meets([area], exit.side, [rooms[exit.to]]))
   }
 
-  things = facts.furnishings(house.facts())
+  things = facts.furnishings(house.facts)
   for secret in house.secrets {
     expect meets([rooms[secret.entrance.room]], secret.entrance.side, secret.pieces)
     expect secret.is_cover_remembered
@@ -536,7 +536,7 @@ fn check_rules(house: House) {
   }
 
   // A boxed house has no space left over, on any floor that has a room.
-  if is_boxed(house.facts()) and taken.size > 0 {
+  if is_boxed(house.facts) and taken.size > 0 {
     (xs, ys) = (Set.of(taken.map(cell => cell.1)), Set.of(taken.map(cell => cell.2)))
     expect taken.size == Set.of(taken.map(cell => cell.0)).size * xs.size * ys.size
   }

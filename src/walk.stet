@@ -91,12 +91,11 @@ pub fn Walker.step(edit self, house: House, side: Direction) -> List<Text> {
 
 // The rooms in between, on a shortest walk from one room to another.
 fn route(house: House, from: Str, to: Str) -> List<Text>? {
-  known = house.facts()
   var came_from = Map<Text, Text>(), waiting = Deque<Text>()
   waiting.push_back(from)
   while not came_from.has(to) {
     room = try waiting.pop_front()
-    for exit in house.plan.exits(room, known) {
+    for exit in house.exits(room) {
       if exit.to == from or came_from.has(exit.to) { continue }
       came_from[exit.to] = room
       waiting.push_back(exit.to)
@@ -154,7 +153,7 @@ pub fn Walker.go_to(edit self, house: House, noun: Noun) -> List<Text> {
 
   // "The bedroom" is more likely to be one that's next door.
   nearby = house.exits(@room).map(exit => exit.to)
-  rooms = possible_rooms(noun, known_rooms(house.facts())).sorted_by(room => nearby.has(room))
+  rooms = possible_rooms(noun, known_rooms(house.facts)).sorted_by(room => nearby.has(room))
   if not is_vague(noun) and rooms.last() is some(room) { return @travel(house, room) }
 
   ["You haven't told me of such a room. Type \"rooms\" to see those that you have."]
@@ -168,7 +167,7 @@ pub fn Walker.go_back(edit self, house: House) -> List<Text> {
 
 // Says why the walker can't reach a thing, unless it's in this room.
 fn Walker.absence(self, house: House, noun: Noun) -> Text? {
-  all = furnishings(house.facts())
+  all = furnishings(house.facts)
   found = known_thing(noun, all, @room) else return "You don't remember anything like that here."
   if found.room == @room {
     none
@@ -178,7 +177,7 @@ fn Walker.absence(self, house: House, noun: Noun) -> Text? {
 }
 
 fn examine_curio(house: House, secret: Secret, noun: Noun) -> Text {
-  curios = curios_in(secret, furnishings(house.facts()))
+  curios = curios_in(secret, furnishings(house.facts))
   curio = curios.first_where(each => each.body.thing.noun.ends_with(noun.head()))
     else curios.first_where(each => each.text().contains(noun.head()))
     else return "There's nothing like that in here, or not yet."
