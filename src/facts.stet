@@ -65,6 +65,8 @@ pub fn known_rooms(facts: [Fact]) -> List<KnownRoom> {
 }
 
 pub fn links(facts: [Fact]) -> List<Link> {
+  claim every link: Link { result.has(link) == facts.has(:joined(link)) }
+
   facts.filter_map(fact => if fact is :joined(link) { link } else { none })
 }
 
@@ -75,7 +77,30 @@ pub fn house_sizes(facts: [Fact]) -> List<Extent> {
 pub fn is_boxed(facts: [Fact]) -> Bool { facts.any(fact => fact is :outer_walls(_)) }
 
 pub fn is_walled_off(facts: [Fact], link: Link) -> Bool {
+  claim result == deny_a_door(facts, link.from, link.to)
+
   facts.any(fact => fact is :no_door(a, b) and link.is_between(a, b))
+}
+
+// Whether the link gives the two rooms a door or stairs. Putting them side by side is enough, but
+// putting one above the other isn't.
+pub spec fn Link.gives_a_door(self, a: Str, b: Str) -> Bool {
+  ((@from == a and @to == b) or (@from == b and @to == a))
+    and (@has_door or @direction is not some(:up | :down))
+}
+
+pub spec fn give_a_door(facts: [Fact], a: Str, b: Str) -> Bool {
+  any fact in facts { fact is :joined(link) and link.gives_a_door(a, b) }
+}
+
+pub spec fn deny_a_door(facts: [Fact], a: Str, b: Str) -> Bool {
+  any fact in facts {
+    fact is :no_door(one, other) and ((one == a and other == b) or (one == b and other == a))
+  }
+}
+
+pub spec fn leave_a_door(facts: [Fact], a: Str, b: Str) -> Bool {
+  give_a_door(facts, a, b) and not deny_a_door(facts, a, b)
 }
 
 // Each thing once, in the order that they were remembered, against the last wall that it was given.

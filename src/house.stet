@@ -1,5 +1,5 @@
 // All that the writer has said, and a plan that agrees with the part of it that's trusted.
-import ./facts { Fact }
+import ./facts { Fact, deny_a_door, give_a_door, leave_a_door }
 import ./layout { arrange }
 import ./plan { Exit, Plan }
 import ./secrets { Secret, are_secrets_of, fill_the_gaps, find_secrets }
@@ -31,6 +31,22 @@ pub type House {
     @sentences.size >= (old @sentences).size
       and @sentences[..(old @sentences).size] == old @sentences
   }
+  // A door goes only when a sentence that denies it is trusted, or one that gave it is doubted.
+  claim every method {
+    every a: Text {
+      every b: Text {
+        if leave_a_door(old @facts, a, b) and not leave_a_door(@facts, a, b) {
+          any index, sentence in @sentences {
+            if @trusted.has(index) {
+              not (old @trusted).has(index) and deny_a_door(sentence.facts, a, b)
+            } else {
+              (old @trusted).has(index) and give_a_door(sentence.facts, a, b)
+            }
+          }
+        }
+      }
+    }
+  }
 
 pub fn House.new() -> House { House {} }
 
@@ -56,7 +72,30 @@ fn facts_of(sentences: [Sentence], chosen: Set<Int>) -> List<Fact> {
   facts
 }
 
-pub fn House.exits(self, room: Str) -> List<Exit> { @plan.exits(room, @facts) }
+pub spec fn House.has_exit(self, room: Str, exit: Exit) -> Bool {
+  leave_a_door(@facts, room, exit.to) and @plan.really_joins(room, exit)
+}
+
+pub fn House.exits(self, room: Str) -> List<Exit> {
+  claim every exit: Exit { result.has(exit) == @has_exit(room, exit) }
+
+  // No door is left out because of how the rooms were laid.
+  claim every to: Text {
+    if leave_a_door(@facts, room, to) {
+      any exit in result { exit.to == to }
+    }
+  }
+
+  prove @plan.has_links(@facts)
+  @plan.exits(room, @facts)
+}
+
+// Whoever goes through a door can come back through it, by going the opposite way.
+pub proof fn doors_work_both_ways(house: House, room: Text, exit: Exit) {
+  claim if house.exits(room).has(exit) {
+    house.exits(exit.to).has(Exit { side: exit.side.opposite, to: room })
+  }
+}
 
 // Keeps the sentence, as yet untrusted, and returns its index.
 pub fn House.write(edit self, take sentence: Sentence) -> Size {

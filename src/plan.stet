@@ -1,6 +1,8 @@
 // Where each of the writer's rooms lies, and whether that agrees with what they said.
 import ./extents { Extent }
-import ./facts { Fact, Link, house_sizes, is_boxed, is_walled_off, links }
+import ./facts {
+  Fact, Link, deny_a_door, house_sizes, is_boxed, is_walled_off, leave_a_door, links,
+}
 import ./grid { Area, Direction }
 
 pub type Plan { pub readonly rooms: Map<Text, Area> }
@@ -88,10 +90,31 @@ pub fn Plan.outer_walls(self, facts: [Fact]) -> Area? {
 // A door or a staircase, as seen from one of its rooms.
 pub data Exit { side: Direction, to: Text }
 
+spec fn Plan.has_link(self, link: Link) -> Bool {
+  @rooms.get(link.from) is some(from)
+    and @rooms.get(link.to) is some(to)
+    and are_linked(from, link.direction, to)
+}
+
+pub spec fn Plan.has_links(self, facts: [Fact]) -> Bool {
+  every fact in facts {
+    if fact is :joined(link) { @has_link(link) }
+  }
+}
+
 // Rooms that the writer put side by side have a door, unless the writer says that they didn't.
 // Stairs are never taken for granted.
 fn Plan.exit_by(self, link: Link, room: Str, facts: [Fact]) -> Exit? {
   claim if result is some(exit) { @really_joins(room, exit) }
+  claim if result is some(exit) and facts.has(:joined(link)) and @has_link(link) {
+    leave_a_door(facts, room, exit.to)
+  }
+
+  claim every to: Text {
+    if @has_link(link) and link.gives_a_door(room, to) and not deny_a_door(facts, room, to) {
+      result is some(exit) and exit.to == to
+    }
+  }
 
   to = if link.from == room { link.to } else if link.to == room { link.from } else { return none }
   side = try (try @rooms.get(room)).side_toward(try @rooms.get(to))
@@ -109,8 +132,28 @@ pub fn Plan.exits(self, room: Str, facts: [Fact]) -> List<Exit> {
   // Every door joins rooms that really touch, on the side that the walker is told.
   claim every exit in result { @really_joins(room, exit) }
 
+  // The doors are just those that the writer gave, and hasn't denied.
+  claim if @has_links(facts) {
+    every to: Text {
+      (any exit in result { exit.to == to }) == leave_a_door(facts, room, to)
+    }
+  }
+
   var exits = List<Exit>()
-  for link in links(facts) {
+  all = links(facts)
+  for done, link in all {
+    invariant if @has_links(facts) {
+      every exit in exits { leave_a_door(facts, room, exit.to) }
+    }
+
+    invariant every each in all[..done] {
+      every to: Text {
+        if @has_link(each) and each.gives_a_door(room, to) and not deny_a_door(facts, room, to) {
+          any exit in exits { exit.to == to }
+        }
+      }
+    }
+
     invariant every exit in exits { @really_joins(room, exit) }
 
     if @exit_by(link, room, facts) is some(exit) { exits.push_unique(exit) }
