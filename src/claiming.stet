@@ -4,7 +4,7 @@ import ./naming { could_be }
 import ./phrases { Phrase }
 import ./plan { Plan }
 import ./room_kinds { kind_of }
-import ./secrets { Secret }
+import ./secrets { Secret, borders }
 import ./vocabulary { copulas }
 
 // `rest` is the clause without the words that point to the secret room.
@@ -53,6 +53,11 @@ pub fn find_claim(phrases: [Phrase], secrets: [Secret], inside: Secret?, topic: 
 
 // The door behind the furniture becomes the new room's.
 pub fn Claim.link_to(self, room: Str, plan: Plan) -> Link {
+  claim result.to == room and result.from == @secret.entrance.room and result.has_door
+  claim if borders(plan, @secret.entrance, @secret.pieces) {
+    plan.faces_claim(result) and result.space is some(space) and @secret.pieces.has(space)
+  }
+
   (from, side) = (@secret.entrance.room, @secret.entrance.side)
   at_the_door = @secret.pieces.filter(piece => plan.rooms[from].touches(side, piece))
   Link {

@@ -1,5 +1,5 @@
 // All that the writer has said, and a plan that agrees with the part of it that's trusted.
-import ./facts { Fact, deny_a_door, give_a_door, leave_a_door }
+import ./facts { Fact, Link, deny_a_door, give_a_door, leave_a_door, links }
 import ./layout { arrange }
 import ./plan { Exit, Plan }
 import ./secrets { Secret, are_secrets_of, fill_the_gaps, find_secrets }
@@ -105,6 +105,11 @@ pub fn House.write(edit self, take sentence: Sentence) -> Size {
   @sentences.size - 1
 }
 
+// The links by which a sentence claims secret rooms.
+fn House.claims_in(self, index: Size) -> List<Link> {
+  links(@sentences[index].facts).filter(link => @plan.faces_claim(link))
+}
+
 // Returns false if the sentence won't fit with those that are trusted already.
 pub fn House.trust(edit self, index: Size) -> Bool {
   require index < @sentences.size
@@ -114,10 +119,18 @@ pub fn House.trust(edit self, index: Size) -> Bool {
     identical(self, old self)
   }
 
+  // A room that claims a secret room's space gets some or all of it.
+  claim if result and not (old @trusted).has(index) {
+    every fact in @sentences[index].facts {
+      if fact is :joined(link) and (old @plan).faces_claim(link) { @plan.grants_claim(link) }
+    }
+  }
+
+  if @trusted.has(index) { return true }
   var chosen = copy @trusted
   chosen.add(index)
   facts = facts_of(@sentences, chosen)
-  @plan = arrange(facts, @plan) else return false
+  @plan = arrange(facts, @plan, @claims_in(index)) else return false
   @secrets = find_secrets(@plan, facts)
   @trusted = chosen
   @facts = facts
@@ -139,6 +152,7 @@ pub fn House.doubt(edit self, index: Size) {
 // For a sentence that won't fit, finds the trusted ones that are in its way. None of those can be
 // left out, so the writer is asked about as few as possible.
 pub fn House.rivals(self, index: Size) -> List<Int> {
+  claims = @claims_in(index)
   var rivals = @trusted.keys().sorted()
   var step = rivals.size
   while step > 0 {
@@ -146,7 +160,7 @@ pub fn House.rivals(self, index: Size) -> List<Int> {
     while at < rivals.size {
       end = min(at + step, rivals.size)
       rest = Set.of(rivals[..at] + rivals[end..] + [index])
-      if arrange(facts_of(@sentences, rest), @plan, :brief) is none {
+      if arrange(facts_of(@sentences, rest), @plan, claims, :brief) is none {
         rivals.remove_range(at, end)
       } else {
         at = end

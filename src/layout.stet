@@ -142,31 +142,67 @@ fn hinted_need(link: Link, sketched: Map<Text, Area>, walls: Map<Text, Walls>) -
   Need { ways: [touching(walls[link.from], side, walls[link.to])] }
 }
 
-fn repair(sketched: Map<Text, Area>, facts: [Fact], give: Give, choices: Size) -> Map<Text, Area>? {
+// A room whose northwest corner stays at this point, while the others move around it.
+data Anchor { walls: Walls, west: Int, north: Int }
+
+fn claim_need(room: Walls, space: Area, anchor: Anchor) -> Need {
+  way: List<Bound> = [
+    at_least(room.east, anchor.walls.west, space.west + 1 - anchor.west),
+    at_most(room.west, anchor.walls.west, space.east - 1 - anchor.west),
+    at_least(room.south, anchor.walls.north, space.north + 1 - anchor.north),
+    at_most(room.north, anchor.walls.north, space.south - 1 - anchor.north),
+  ]
+
+  Need { ways: [way] }
+}
+
+// What one attempt at a layout may do, and the claims that it has to grant.
+data Terms { give: Give, max_choices: Size, claims: [Link] }
+
+fn repair(
+  sketched: Map<Text, Area>,
+  facts: [Fact],
+  before: Plan,
+  terms: Terms,
+) -> Map<Text, Area>? {
   var walls = Map<Text, Walls>(), start = List<Int>(), needs = List<Need>()
   outer = walls_of(sketched.size)
   for name, area in sketched {
     own = walls_of(walls.size)
     walls[name] = own
     start.extend([area.west, area.east, area.north, area.south])
-    needs.push(shape_need(own, area, give))
+    needs.push(shape_need(own, area, terms.give))
     needs.push(within(outer, own))
   }
 
   house = grid.bounds(sketched.values()) else panic("an empty plan needs no repair")
   start.extend([house.west, house.east, house.north, house.south])
   needs.append(facts.filter_map(fact => need_of(fact, walls)))
-  if give is :rigid {
+  if terms.give is :rigid {
     needs.append(links(facts).filter_map(link => hinted_need(link, sketched, walls)))
   }
 
-  floors = sketched.values().map(area => area.floor)
-  values = try solver.solve(start, needs, choices, now => first_overlap(floors, now))
+  // A claimed space is measured from the room that it opens off.
+  anchor = if terms.claims.first() is some(link) and before.rooms.get(link.from) is some(area) {
+    Anchor { walls: walls[link.from], west: area.west, north: area.north }
+  } else {
+    Anchor { walls: walls_of(0), west: start[0], north: start[2] }
+  }
 
-  // The solver only pushes east and south, so slide the house back to where its first room was.
+  for link in terms.claims {
+    if link.space is some(space) { needs.push(claim_need(walls[link.to], space, anchor)) }
+  }
+
+  floors = sketched.values().map(area => area.floor)
+  values = try solver.solve(start, needs, terms.max_choices, now => first_overlap(floors, now))
+
+  // The solver only pushes east and south, so slide the house back to its anchor.
   settled = List.filled_by(values.size, i => {
-    corner = if i % 4 < 2 { 0 } else { 2 }
-    values[i] - values[corner] + start[corner]
+    if i % 4 < 2 {
+      values[i] - values[anchor.walls.west] + anchor.west
+    } else {
+      values[i] - values[anchor.walls.north] + anchor.north
+    }
   })
 
   Map.of(sketched.keys(), name => (name, walls[name].area(sketched[name].floor, settled)))
@@ -202,28 +238,52 @@ fn is_overfull(sketched: Map<Text, Area>, facts: [Fact]) -> Bool {
   needed.any((_, squares) => squares > capacity)
 }
 
+fn is_answer(plan: Plan, facts: [Fact], claims: [Link]) -> Bool {
+  facts.all(fact => plan.agrees_with(fact)) and claims.all(link => plan.grants_claim(link))
+}
+
+// `claims` are the links, among the facts, whose rooms have to get the space that they claim.
 // Returns none if the facts contradict each other, or if no way to fit them was found.
-pub fn arrange(facts: [Fact], before: Plan, patience: Patience = :full) -> Plan? {
+pub fn arrange(
+  facts: [Fact],
+  before: Plan,
+  claims: [Link] = [],
+  patience: Patience = :full,
+) -> Plan? {
   claim if result is some(plan) {
     every fact in facts { plan.agrees_with(fact) }
   }
 
+  claim if result is some(plan) {
+    every link in claims { plan.grants_claim(link) }
+  }
+
   if has_plain_contradiction(facts) { return none }
   kept = before.keeping(Set.of(room_names(facts)))
-  if facts.all(fact => kept.agrees_with(fact)) { return kept }
+  if is_answer(kept, facts, claims) { return kept }
+
+  // A room that claimed a space earlier stays there, unless that leaves no way but to squeeze.
+  all_claims =
+    claims + links(facts).filter(link => before.faces_claim(link) and before.grants_claim(link))
+  var staying = copy before.rooms
+  staying.retain((name, _) => claims.all(link => link.to != name or before.grants_claim(link)))
 
   for attempt in Attempt.all {
-    sketched = if attempt.starts_afresh {
-      sketch(facts, Map())
-    } else {
-      sketch(facts, before.rooms)
+    sketched = if attempt.starts_afresh { sketch(facts, Map()) } else { sketch(facts, staying) }
+    if is_overfull(sketched, facts) { return none }
+    terms = Terms {
+      give: attempt.give,
+      max_choices: if attempt is :redraw_and_squeeze {
+        patience.last_max_choices
+      } else {
+        max_choices
+      },
+      claims: if attempt.give is :free { claims } else { all_claims[..] },
     }
 
-    if is_overfull(sketched, facts) { return none }
-    choices = if attempt is :redraw_and_squeeze { patience.last_max_choices } else { max_choices }
-    rooms = repair(sketched, facts, attempt.give, choices) else continue
+    rooms = repair(sketched, facts, before, terms) else continue
     plan = Plan.of(rooms) else panic("the solver leaves no overlap")
-    if facts.all(fact => plan.agrees_with(fact)) { return plan }
+    if is_answer(plan, facts, claims) { return plan }
   }
 
   none

@@ -87,6 +87,19 @@ pub fn Plan.outer_walls(self, facts: [Fact]) -> Area? {
   if house_sizes(facts).last() is some(size) { size.around(all) } else { all }
 }
 
+// Whether the link claims a space, and its door still opens on that. It may not, if the rooms have
+// moved since the sentence was written.
+pub fn Plan.faces_claim(self, link: Link) -> Bool {
+  link.space is some(space)
+    and @rooms.get(link.from) is some(from)
+    and are_linked(from, link.direction, space)
+}
+
+// Whether the link's room has some or all of the space that it claims.
+pub fn Plan.grants_claim(self, link: Link) -> Bool {
+  link.space is some(space) and @rooms.get(link.to) is some(room) and room.overlaps(space)
+}
+
 // A door or a staircase, as seen from one of its rooms.
 pub data Exit { side: Direction, to: Text }
 

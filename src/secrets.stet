@@ -17,7 +17,7 @@ pub data Secret {
   is_cover_remembered: Bool,
 }
 
-spec fn borders(plan: Plan, neighbor: Neighbor, pieces: [Area]) -> Bool {
+pub spec fn borders(plan: Plan, neighbor: Neighbor, pieces: [Area]) -> Bool {
   plan.rooms.get(neighbor.room) is some(area)
     and any piece in pieces { area.touches(neighbor.side, piece) }
 }

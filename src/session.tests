@@ -154,6 +154,18 @@ test "a secret room gives way to the room that the writer puts there" {
   expect walls.all((name, area) => session.house.plan.rooms[name] == area)
 }
 
+test "a room that's already on that side of the hall moves into the space that it claims" {
+  var session = session_after("{ring}\nopen the wardrobe")
+  expect session.reply(each("This was the kitchen.", "Behind the wardrobe was the kitchen."))
+    .contains("gives way to the kitchen.\nYou find yourself in the kitchen.")
+}
+
+test "a room that can't be in the space that it claims is asked about" {
+  var session = session_after("{ring}\nThe bedroom was upstairs.")
+  expect session.reply("Behind the wardrobe was the bedroom.").contains("least sure of: 7 or 8?")
+  expect session.reply("7").contains("gives way to the bedroom.")
+}
+
 test "a secret room keeps what the writer doesn't claim" {
   var session = session_after(ring)
   expect session.reply("Behind the wardrobe was a closet, 4 by 4.")
