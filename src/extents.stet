@@ -61,8 +61,20 @@ pub fn Extent.allows(self, area: Area) -> Bool {
     or (one.allows(area.depth()) and other.allows(area.width()))
 }
 
+spec fn Span.reaches(self, squares: Int) -> Bool {
+  if @most is some(most) { squares <= most } else { true }
+}
+
+pub spec fn Extent.can_hold(self, area: Area) -> Bool {
+  (one, other) = @spans()
+  (width, depth) = (area.east - area.west, area.south - area.north)
+  (one.reaches(width) and other.reaches(depth)) or (one.reaches(depth) and other.reaches(width))
+}
+
 // Walls of this size that have the rooms inside them, and share their northwest corner.
 pub fn Extent.around(self, rooms: Area) -> Area? {
+  claim (result is not none) == @can_hold(rooms)
+
   (one, other) = @spans()
   for (width, depth) in [(one, other), (other, one)] {
     walls = Area {
@@ -79,6 +91,8 @@ pub fn Extent.around(self, rooms: Area) -> Area? {
 
 // Whether the two could be sizes of the same thing.
 pub fn Extent.agrees_with(self, other: Extent) -> Bool {
+  claim if self == other { result }
+
   corner = Area { floor: 0, west: 0, east: 1, north: 0, south: 1 }
   (@around(corner) is some(area) and other.allows(area))
     or (other.around(corner) is some(area) and @allows(area))

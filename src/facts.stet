@@ -32,7 +32,19 @@ pub type Fact =
   | holds(Furnishing)
   | outer_walls(Extent?)  // The house was a plain box, perhaps of a known size.
 
+pub spec fn Fact.is_about(self, room: Str) -> Bool {
+  match self {
+    :room(name) | :owned(name, _) | :sized(name, _) | :on_floor(name, _) => room == name
+    :joined(link) => room == link.from or room == link.to
+    :no_door(a, b) => room == a or room == b
+    :holds(furnishing) => room == furnishing.room
+    :kept_with(_) | :outer_walls(_) => false
+  }
+}
+
 pub fn Fact.rooms(self) -> List<Text> {
+  claim every name: Text { result.has(name) == @is_about(name) }
+
   match self {
     :room(name) | :owned(name, _) | :sized(name, _) | :on_floor(name, _) => [name]
     :joined(link) => [link.from, link.to]
@@ -49,6 +61,12 @@ pub fn Fact.recalled_in(self) -> List<Text> {
 
 // The rooms that the facts speak of, in the order that they first come up.
 pub fn room_names(facts: [Fact]) -> List<Text> {
+  claim every fact in facts {
+    every name: Text {
+      if fact.is_about(name) { result.has(name) }
+    }
+  }
+
   Set.of(facts.flat_map(fact => fact.rooms())).keys()
 }
 
@@ -101,6 +119,16 @@ pub spec fn deny_a_door(facts: [Fact], a: Str, b: Str) -> Bool {
 
 pub spec fn leave_a_door(facts: [Fact], a: Str, b: Str) -> Bool {
   give_a_door(facts, a, b) and not deny_a_door(facts, a, b)
+}
+
+// Whether a door is both spoken of and denied, or the house is given two sizes that disagree.
+pub spec fn contradict_each_other(facts: [Fact]) -> Bool {
+  any fact in facts {
+    (fact is :joined(link) and link.has_door and deny_a_door(facts, link.from, link.to))
+      or (fact is :outer_walls(some(size)) and any other in facts {
+        other is :outer_walls(some(other_size)) and not size.agrees_with(other_size)
+      })
+  }
 }
 
 // Each thing once, in the order that they were remembered, against the last wall that it was given.

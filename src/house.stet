@@ -1,5 +1,5 @@
 // All that the writer has said, and a plan that agrees with the part of it that's trusted.
-import ./facts { Fact, Link, deny_a_door, give_a_door, leave_a_door, links }
+import ./facts { Fact, Link, deny_a_door, give_a_door, leave_a_door, links, contradict_each_other }
 import ./layout { arrange }
 import ./plan { Exit, Plan }
 import ./secrets { Secret, are_secrets_of, fill_the_gaps, find_secrets }
@@ -22,6 +22,7 @@ pub type House {
   claim fill_the_gaps(@secrets, @plan, @plan.outer_walls(@facts))
   claim every index in @trusted { 0 <= index < @sentences.size }
   claim are_facts_of(@facts, @sentences, @trusted)
+  claim not contradict_each_other(@facts)
   // The plan agrees with every trusted sentence.
   claim every index in @trusted {
     every fact in @sentences[index].facts { @plan.agrees_with(fact) }
@@ -110,6 +111,14 @@ fn House.claims_in(self, index: Size) -> List<Link> {
   links(@sentences[index].facts).filter(link => @plan.faces_claim(link))
 }
 
+// Whether the facts are true of the rooms as they lie, and neither claim a secret room nor
+// contradict what's trusted.
+spec fn House.bears_out(self, facts: [Fact]) -> Bool {
+  not contradict_each_other(@facts + facts) and every fact in facts {
+    @plan.agrees_with(fact) and not (fact is :joined(link) and link.space is not none)
+  }
+}
+
 // Returns false if the sentence won't fit with those that are trusted already.
 pub fn House.trust(edit self, index: Size) -> Bool {
   require index < @sentences.size
@@ -118,6 +127,9 @@ pub fn House.trust(edit self, index: Size) -> Bool {
   } else {
     identical(self, old self)
   }
+
+  // A sentence that's already true of the rooms is trusted, and moves none of them.
+  claim if (old self).bears_out(@sentences[index].facts) { result and @plan.is_part_of(old @plan) }
 
   // A room that claims a secret room's space gets some or all of it.
   claim if result and not (old @trusted).has(index) {
@@ -141,6 +153,8 @@ pub fn House.doubt(edit self, index: Size) {
   claim every other: Int {
     @trusted.has(other) == (other != index and (old @trusted).has(other))
   }
+
+  claim @plan.is_part_of(old @plan)
 
   _ = @trusted.swap_remove(index)
   facts = facts_of(@sentences, @trusted)

@@ -1,8 +1,8 @@
 // Finds a plan that agrees with the facts, by sketching one and having the solver repair it.
 import ./extents { Extent, Span }
-import ./facts { Fact, Link, house_sizes, is_walled_off, links, room_names }
+import ./facts { Fact, Link, house_sizes, is_walled_off, links, contradict_each_other, room_names }
 import ./grid { Area, Direction, compass }
-import ./plan { Plan }
+import ./plan { Plan, part_still_agrees }
 import ./sketch { sketch }
 import ./solver { Bound, Need, at_least, at_most, exactly }
 
@@ -220,6 +220,8 @@ table Attempt        | starts_afresh: Bool | give: Give {
 
 // Finds facts that deny each other, though a plan could agree with each of them.
 fn has_plain_contradiction(facts: [Fact]) -> Bool {
+  claim result == contradict_each_other(facts)
+
   sizes = house_sizes(facts)
   links(facts).any(link => link.has_door and is_walled_off(facts, link))
     or sizes.any(size => not sizes.all(other => size.agrees_with(other)))
@@ -258,8 +260,28 @@ pub fn arrange(
     every link in claims { plan.grants_claim(link) }
   }
 
+  claim if contradict_each_other(facts) { result is none }
+
+  // What's already true of the rooms is never refused, and moves none of them.
+  claim if claims.is_empty()
+      and not contradict_each_other(facts)
+      and (every fact in facts { before.agrees_with(fact) }) {
+    result is some(plan) and plan.is_part_of(before)
+  }
+
   if has_plain_contradiction(facts) { return none }
   kept = before.keeping(Set.of(room_names(facts)))
+  prove kept.is_part_of(before)
+  prove every fact in facts {
+    every name, _ in before.rooms { kept.rooms.has(name) or not fact.is_about(name) }
+  }
+
+  prove every fact in facts {
+    if before.agrees_with(fact) returns true and kept.agrees_with(fact) returns agrees { agrees }
+  } by {
+    part_still_agrees(kept, before, fact)
+  }
+
   if is_answer(kept, facts, claims) { return kept }
 
   // A room that claimed a space earlier stays there, unless that leaves no way but to squeeze.

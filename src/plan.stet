@@ -23,6 +23,10 @@ pub fn Plan.of(take rooms: Map<Text, Area>) -> Plan? {
 }
 
 pub fn Plan.keeping(self, names: Set<Text>) -> Plan {
+  claim every name: Text {
+    result.rooms.get(name) == if names.has(name) { @rooms.get(name) } else { none }
+  }
+
   var rooms = copy @rooms
   rooms.retain((name, _) => names.has(name))
   Plan { rooms }
@@ -47,6 +51,24 @@ pub fn Plan.agrees_with(self, fact: Fact) -> Bool {
     :no_door(a, b) => @rooms.has(a) and @rooms.has(b)
     :holds(furnishing) => @rooms.has(furnishing.room)
     :outer_walls(size) => fit_inside(@rooms.values(), size)
+  }
+}
+
+// Whether each of the plan's rooms is just where it was in the other plan.
+pub spec fn Plan.is_part_of(self, other: Plan) -> Bool {
+  every name, area in @rooms { other.rooms.get(name) == area }
+}
+
+// Taking rooms away can't make a fact false, unless it's about one of them.
+pub proof fn part_still_agrees(part: Plan, whole: Plan, fact: Fact) {
+  require part.is_part_of(whole)
+  require every name, _ in whole.rooms { part.rooms.has(name) or not fact.is_about(name) }
+  claim if whole.agrees_with(fact) returns true and part.agrees_with(fact) returns agrees { agrees }
+
+  prove every area in part.rooms.values() { whole.rooms.values().has(area) }
+  prove if grid.bounds(part.rooms.values()) is some(inner)
+      and grid.bounds(whole.rooms.values()) is some(outer) {
+    outer.surrounds(inner)
   }
 }
 
