@@ -15,17 +15,48 @@ pub type Recipe = habit | part | shadow | swarm | shifting | nested
 // The same things always make the same choice, so a room doesn't change between visits.
 fn dice(names: Str) -> Int { Int(fnv.hash_32(names) >> 8) }
 
+// Whether each side has the things of one room, and no two sides have the same room's.
+spec fn are_sides(sides: [List<Furnishing>]) -> Bool {
+  every i, side in sides {
+    not side.is_empty() and every j, other in sides {
+      every a in side {
+        every b in other { (a.room == b.room) == (i == j) }
+      }
+    }
+  }
+}
+
+spec fn is_on_a_side(thing: Furnishing, sides: [List<Furnishing>]) -> Bool {
+  any side in sides { side.has(thing) }
+}
+
 // The things in each neighboring room that has any.
 fn sides(secret: Secret, all: [Furnishing]) -> List<List<Furnishing>> {
+  claim are_sides(result)
+  claim every each: Furnishing {
+    is_on_a_side(each, result) == (all.has(each) and secret.is_beside(each.room))
+  }
+
   rooms = Set.of(secret.neighbors.map(neighbor => neighbor.room)).keys()
   rooms.map(room => all.filter(each => each.room == room)).filter(things => not things.is_empty())
 }
 
+spec fn is_pair_from(a: Furnishing, b: Furnishing, sides: [List<Furnishing>]) -> Bool {
+  is_on_a_side(a, sides) and is_on_a_side(b, sides) and (sides.size == 1 or a.room != b.room)
+}
+
 // Goes round the sides, pairing a thing from each with one from the next.
 fn pairs(sides: [List<Furnishing>]) -> List<(Furnishing, Furnishing)> {
+  proved require are_sides(sides)
+  claim result.is_empty() == sides.is_empty()
+  claim every pair in result { is_pair_from(pair.0, pair.1, sides) }
+
   var found = List<(Furnishing, Furnishing)>(), uses = List.filled(sides.size, 0)
   if sides.is_empty() { return found }
   for turn in 0..max(sides.size, 3) {
+    invariant turn == 0 or not found.is_empty()
+    invariant every pair in found { is_pair_from(pair.0, pair.1, sides) }
+
     var picked = List<Furnishing>()
     for side in [turn % sides.size, (turn + 1) % sides.size] {
       picked.push(sides[side][uses[side] % sides[side].size])
@@ -57,6 +88,21 @@ fn recipe_for(body: Thing, guest: Thing, earlier: [Curio]) -> Recipe {
 }
 
 pub fn curios_in(secret: Secret, all: [Furnishing]) -> List<Curio> {
+  claim result.is_empty() == every each in all { not secret.is_beside(each.room) }
+  claim every curio in result {
+    all.has(curio.body)
+      and secret.is_beside(curio.body.room)
+      and all.has(curio.guest)
+      and secret.is_beside(curio.guest.room)
+  }
+
+  // A room's things are only combined with each other if no other neighbor has any.
+  claim every curio in result {
+    curio.body.room != curio.guest.room or every each in all {
+      each.room == curio.body.room or not secret.is_beside(each.room)
+    }
+  }
+
   var curios = List<Curio>()
   for (body, guest) in pairs(sides(secret, all)) {
     curios.push(Curio { body, guest, recipe: recipe_for(body.thing, guest.thing, curios) })

@@ -131,10 +131,36 @@ pub spec fn contradict_each_other(facts: [Fact]) -> Bool {
   }
 }
 
+// Whether a fact puts this thing in this room, against whatever wall.
+pub spec fn is_remembered(furnishing: Furnishing, facts: [Fact]) -> Bool {
+  any fact in facts {
+    fact is :holds(each)
+      and each.room == furnishing.room
+      and Thing { ..each.thing, wall: furnishing.thing.wall } == furnishing.thing
+  }
+}
+
 // Each thing once, in the order that they were remembered, against the last wall that it was given.
 pub fn furnishings(facts: [Fact]) -> List<Furnishing> {
+  claim every each in result { is_remembered(each, facts) }
+  claim every fact in facts {
+    if fact is :holds(told) {
+      any each in result {
+        each.room == told.room and each.thing.name == told.thing.name
+      }
+    }
+  }
+
   var found = Map<(Text, Text), Furnishing>()
-  for fact in facts {
+  for done, fact in facts {
+    invariant every key, each in found {
+      key == (each.room, each.thing.name) and is_remembered(each, facts)
+    }
+
+    invariant every earlier in facts[..done] {
+      if earlier is :holds(told) { found.has((told.room, told.thing.name)) }
+    }
+
     :holds(each) = fact else continue
     edit known = found.get_or_insert((each.room, each.thing.name), each)
     known.thing.wall = each.thing.wall else known.thing.wall

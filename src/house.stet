@@ -1,8 +1,12 @@
 // All that the writer has said, and a plan that agrees with the part of it that's trusted.
-import ./facts { Fact, Link, deny_a_door, give_a_door, leave_a_door, links, contradict_each_other }
+import ./curios { Curio }
+import ./facts {
+  Fact, Furnishing, Link, contradict_each_other, deny_a_door, furnishings, give_a_door,
+  is_remembered, leave_a_door, links,
+}
 import ./layout { arrange }
 import ./plan { Exit, Plan }
-import ./secrets { Secret, are_secrets_of, fill_the_gaps, find_secrets }
+import ./secrets { Neighbor, Secret, are_secrets_of, borders, fill_the_gaps, find_secrets }
 
 // `text` is exactly what the writer wrote.
 pub data Sentence { text: Text, facts: List<Fact> }
@@ -96,6 +100,36 @@ pub proof fn doors_work_both_ways(house: House, room: Text, exit: Exit) {
   claim if house.exits(room).has(exit) {
     house.exits(exit.to).has(Exit { side: exit.side.opposite, to: room })
   }
+}
+
+spec fn House.is_next_door(self, room: Str, secret: Secret) -> Bool {
+  any neighbor: Neighbor {
+    neighbor.room == room and neighbor.side.is_level and borders(@plan, neighbor, secret.pieces)
+  }
+}
+
+spec fn House.lends(self, thing: Furnishing, secret: Secret) -> Bool {
+  is_remembered(thing, @facts) and @is_next_door(thing.room, secret)
+}
+
+pub fn House.curios_in(self, secret: Secret) -> List<Curio> {
+  // Each is made of things that the writer put in rooms that share a wall with the secret one.
+  claim if @secrets.has(secret) {
+    every curio in result { @lends(curio.body, secret) and @lends(curio.guest, secret) }
+  }
+
+  // The room is only bare if there are no such things.
+  claim if @secrets.has(secret) and result.is_empty() {
+    every fact in @facts {
+      not (fact is :holds(each) and @is_next_door(each.room, secret))
+    }
+  }
+
+  prove if @secrets.has(secret) {
+    every neighbor in secret.neighbors { @is_next_door(neighbor.room, secret) }
+  }
+
+  curios.curios_in(secret, furnishings(@facts))
 }
 
 // Keeps the sentence, as yet untrusted, and returns its index.

@@ -1,6 +1,6 @@
 // Finds a plan that agrees with the facts, by sketching one and having the solver repair it.
 import ./extents { Extent, Span }
-import ./facts { Fact, Link, house_sizes, is_walled_off, links, contradict_each_other, room_names }
+import ./facts { Fact, Link, contradict_each_other, house_sizes, is_walled_off, links, room_names }
 import ./grid { Area, Direction, compass }
 import ./plan { Plan, part_still_agrees }
 import ./sketch { sketch }

@@ -1,7 +1,5 @@
 // Describes secret rooms, and how they come and go as the writer remembers more.
-import ./curios { curios_in }
 import ./english { capitalized, in_room, listed }
-import ./facts { furnishings }
 import ./grid { feet_per_square }
 import ./house { House }
 import ./secrets { Secret }
@@ -37,7 +35,7 @@ fn neighbor_names(secret: Secret) -> Text {
 
 pub fn secret_text(house: House, secret: Secret) -> List<Text> {
   var lines: List<Text> = ["You are in a room that was never there. {shape_text(secret)}"]
-  curios = curios_in(secret, furnishings(house.facts))
+  curios = house.curios_in(secret)
   if curios.is_empty() {
     lines.push(
       "It's bare. Pale shapes on the walls wait for you to remember what was in {neighbor_names(secret)}."

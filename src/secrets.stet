@@ -22,12 +22,20 @@ pub spec fn borders(plan: Plan, neighbor: Neighbor, pieces: [Area]) -> Bool {
     and any piece in pieces { area.touches(neighbor.side, piece) }
 }
 
+// Whether these are just the rooms that share a wall with the pieces.
+spec fn are_neighbors_of(plan: Plan, neighbors: [Neighbor], pieces: [Area]) -> Bool {
+  every neighbor: Neighbor {
+    neighbors.has(neighbor) == (neighbor.side.is_level and borders(plan, neighbor, pieces))
+  }
+}
+
 pub spec fn are_secrets_of(plan: Plan, secrets: [Secret]) -> Bool {
   (every secret in secrets { is_clear_of(secret.pieces, plan.rooms.values()) })
     and (every j in 0..secrets.size {
       every i in 0..j { is_clear_of(secrets[i].pieces, secrets[j].pieces) }
     })
     and (every secret in secrets { borders(plan, secret.entrance, secret.pieces) })
+    and (every secret in secrets { are_neighbors_of(plan, secret.neighbors, secret.pieces) })
 }
 
 // Whether a square is in a secret room just when it's enclosed, and each of those rooms goes on
@@ -44,11 +52,16 @@ pub spec fn fill_the_gaps(secrets: [Secret], plan: Plan, outer_walls: Area?) -> 
 }
 
 fn neighbors_of(gap: Gap, plan: Plan) -> List<Neighbor> {
-  claim every neighbor in result { borders(plan, neighbor, gap.pieces) }
+  claim are_neighbors_of(plan, result, gap.pieces)
 
   var found = List<Neighbor>()
   for room, area in plan.rooms {
-    invariant every neighbor in found { borders(plan, neighbor, gap.pieces) }
+    invariant every neighbor: Neighbor {
+      found.has(neighbor)
+        == (not _rest.has(neighbor.room)
+          and neighbor.side.is_level
+          and borders(plan, neighbor, gap.pieces))
+    }
 
     for side in compass {
       if gap.pieces.any(piece => area.touches(side, piece)) { found.push(Neighbor { room, side }) }
@@ -79,6 +92,7 @@ fn stranger(taken: [Text]) -> Thing {
 // A wardrobe or the like is best, and then whatever was remembered first.
 fn secret_in(gap: Gap, plan: Plan, all: [Furnishing], earlier: [Secret]) -> Secret {
   claim result.pieces == gap.pieces and borders(plan, result.entrance, result.pieces)
+  claim are_neighbors_of(plan, result.neighbors, result.pieces)
 
   neighbors = neighbors_of(gap, plan)
   used = earlier.map(secret => Furnishing { room: secret.entrance.room, thing: secret.cover })
@@ -116,13 +130,19 @@ pub fn find_secrets(plan: Plan, facts: [Fact]) -> List<Secret> {
   for done, gap in gaps {
     invariant secrets.size == done
     invariant every i in 0..done {
-      secrets[i].pieces == gaps[i].pieces and borders(plan, secrets[i].entrance, secrets[i].pieces)
+      secrets[i].pieces == gaps[i].pieces
+        and borders(plan, secrets[i].entrance, secrets[i].pieces)
+        and are_neighbors_of(plan, secrets[i].neighbors, secrets[i].pieces)
     }
 
     secrets.push(secret_in(gap, plan, all, secrets))
   }
 
   secrets
+}
+
+pub spec fn Secret.is_beside(self, room: Str) -> Bool {
+  any neighbor in @neighbors { neighbor.room == room }
 }
 
 pub fn Secret.overlaps(self, area: Area) -> Bool { @pieces.any(piece => piece.overlaps(area)) }

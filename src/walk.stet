@@ -1,5 +1,4 @@
 // Walking through the house, in prose.
-import ./curios { curios_in }
 import ./english { in_room, listed }
 import ./facts { Fact, furnishings, known_rooms }
 import ./furnishing { known_thing }
@@ -177,7 +176,7 @@ fn Walker.absence(self, house: House, noun: Noun) -> Text? {
 }
 
 fn examine_curio(house: House, secret: Secret, noun: Noun) -> Text {
-  curios = curios_in(secret, furnishings(house.facts))
+  curios = house.curios_in(secret)
   curio = curios.first_where(each => each.body.thing.noun.ends_with(noun.head()))
     else curios.first_where(each => each.text().contains(noun.head()))
     else return "There's nothing like that in here, or not yet."
