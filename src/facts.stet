@@ -67,6 +67,10 @@ pub fn room_names(facts: [Fact]) -> List<Text> {
     }
   }
 
+  claim every name in result {
+    any fact in facts { fact.is_about(name) }
+  }
+
   Set.of(facts.flat_map(fact => fact.rooms())).keys()
 }
 
@@ -74,6 +78,10 @@ pub data KnownRoom { name: Text, owner: Text }
 
 // The same rooms, each with its owner.
 pub fn known_rooms(facts: [Fact]) -> List<KnownRoom> {
+  claim every room in result {
+    any fact in facts { fact.is_about(room.name) }
+  }
+
   var owner_of = Map.of(room_names(facts), name => (name, owner_in(name)))
   for fact in facts {
     if fact is :owned(room, owner) { owner_of[room] = owner }

@@ -135,6 +135,7 @@ pub fn House.curios_in(self, secret: Secret) -> List<Curio> {
 // Keeps the sentence, as yet untrusted, and returns its index.
 pub fn House.write(edit self, take sentence: Sentence) -> Size {
   claim @sentences == old @sentences + [old sentence]
+  claim identical(self, House { ..old self, sentences: @sentences })
 
   @sentences.push(sentence)
   @sentences.size - 1

@@ -76,6 +76,10 @@ fn owned_by(owner: Str, rooms: [KnownRoom]) -> List<KnownRoom> {
 
 // The known rooms that the noun could mean, oldest first.
 pub fn possible_rooms(noun: Noun, known: [KnownRoom]) -> List<Text> {
+  claim every name in result {
+    any room in known { room.name == name }
+  }
+
   owner = room_owner(noun)
   var rooms = rooms_like(noun, known)
 

@@ -49,9 +49,15 @@ pub type Session {
   focus: Focus = Focus {},
   questions: List<Question> = [],
   shape_question: ShapeQuestion = :unasked,
-  walker: Walker? = none,  // There's one whenever the house has a room.
+  walker: Walker? = none,
   output: List<Text> = [],
   pub readonly is_over: Bool = false,
+}
+  // The walker is always somewhere in the house as it now stands, unless that has no rooms.
+  claim is_settled(@walker, @house)
+
+spec fn is_settled(walker: Walker?, house: House) -> Bool {
+  if walker is some(current) { current.is_in(house) } else { house.plan.rooms.is_empty() }
 }
 
 pub fn Session.new() -> Session { Session {} }
@@ -114,25 +120,30 @@ fn Session.answer_shape(edit self, line: Str, is_box: Bool) {
   @take_up(@house.write(Sentence { text: line.trim(), facts: [:outer_walls(none)] }))
 }
 
-// Follows a change to the house, whose secret rooms were `before` until then.
-fn Session.settle(edit self, before: [Secret]) {
-  @output.append(news(before, @house))
-  walker = @walker.take() else {
-    @walker = @house.plan.rooms.keys().first().map(room => Walker.new(room))
-    return
+// Follows a change to the house, whose secret rooms were `before` until then, and returns what to
+// say of it.
+fn settle(edit walker: Walker?, house: House, before: [Secret]) -> List<Text> {
+  claim is_settled(walker, house)
+
+  var lines = news(before, house)
+  current = walker.take() else {
+    walker = house.plan.rooms.keys().first().map(room => Walker.new(room))
+    return lines
   }
 
-  (moved, notice) = walker.resettled(@house) else return
-  @walker = moved
-  if notice is some(line) { @say(line) }
+  (moved, notice) = current.resettled(house) else return lines
+  walker = moved
+  if notice is some(line) { lines.push(line) }
+  lines
 }
 
 fn Session.take_up(edit self, index: Size) {
   @questions.retain(question => question.sentence != index)
   before = copy @house.secrets
   if not @house.trust(index) { return @ask_about(index) }
+  changes = settle(edit @walker, @house, before)
   @say("[{index + 1}] {summary(@house.sentences[index].facts)}")
-  @settle(before)
+  @output.append(changes)
 }
 
 fn Session.describe(edit self, text: Str) {
@@ -161,8 +172,9 @@ fn Session.describe_line(edit self, line: Str) {
 fn Session.set_aside(edit self, index: Size) {
   before = copy @house.secrets
   @house.doubt(index)
+  changes = settle(edit @walker, @house, before)
   @say("Set aside, but kept: {@quoted(index)}")
-  @settle(before)
+  @output.append(changes)
   if [@focus.topic, @focus.standpoint].any(
     name => name is some(room) and not @house.plan.rooms.has(room)
   ) {

@@ -17,6 +17,16 @@ pub type Walker {
   came_from: Text? = none,
 }
 
+// Whether it's in one of the writer's rooms, or in a secret room that opens off that one.
+pub spec fn Walker.is_in(self, house: House) -> Bool {
+  house.plan.rooms.has(@room)
+    and (if @secret is some(secret) {
+      house.secrets.has(secret) and secret.entrance.room == @room
+    } else {
+      true
+    })
+}
+
 pub fn Walker.new(room: Str) -> Walker { Walker { room } }
 
 // The writer's own sentences, word for word, that have a fact of this sort.
@@ -68,6 +78,8 @@ pub fn Walker.look(self, house: House) -> List<Text> {
 }
 
 fn Walker.arrive(edit self, house: House, room: Str, how: Text?) -> List<Text> {
+  claim @room == room and @secret == old @secret
+
   @came_from = replace(edit @room, room)
   var lines = @look(house)
   if how is some(line) { lines.insert(0, line) }
@@ -75,6 +87,14 @@ fn Walker.arrive(edit self, house: House, room: Str, how: Text?) -> List<Text> {
 }
 
 pub fn Walker.step(edit self, house: House, side: Direction) -> List<Text> {
+  claim if (old self).is_in(house) { @is_in(house) }
+
+  // It never goes through a wall, and it does go through a door that's the only one on that side.
+  claim @room == old @room or house.has_exit(old @room, Exit { side, to: @room })
+  claim if old @secret is none and house.exits(old @room).count(exit => exit.side == side) == 1 {
+    house.has_exit(old @room, Exit { side, to: @room })
+  }
+
   if @secret is some(secret) {
     if side == secret.entrance.side.opposite { return @go_back(house) }
     return ["There's only one way out of here, and that's back."]
@@ -111,6 +131,8 @@ fn route(house: House, from: Str, to: Str) -> List<Text>? {
 }
 
 fn Walker.travel(edit self, house: House, room: Str) -> List<Text> {
+  claim @room == room and @secret is none
+
   @secret = none
   if room == @room { return @look(house) }
   how: Text? = match route(house, @room, room) {
@@ -123,6 +145,9 @@ fn Walker.travel(edit self, house: House, room: Str) -> List<Text> {
 }
 
 pub fn Walker.go_behind(edit self, house: House, noun: Noun) -> List<Text> {
+  claim if (old self).is_in(house) { @is_in(house) }
+  claim @room == old @room
+
   if @secret is some(secret) {
     return if could_be(noun, secret.cover) {
       @go_back(house)
@@ -146,6 +171,8 @@ pub fn Walker.go_behind(edit self, house: House, noun: Noun) -> List<Text> {
 }
 
 pub fn Walker.go_to(edit self, house: House, noun: Noun) -> List<Text> {
+  claim if (old self).is_in(house) { @is_in(house) }
+
   if things.kind_of(noun.head()) is not none or noun.words == ["secret", "room"] {
     return @go_behind(house, noun)
   }
@@ -159,6 +186,9 @@ pub fn Walker.go_to(edit self, house: House, noun: Noun) -> List<Text> {
 }
 
 pub fn Walker.go_back(edit self, house: House) -> List<Text> {
+  claim if (old self).is_in(house) { @is_in(house) }
+  claim @secret is none
+
   if @secret is not none { return @travel(house, copy @room) }
   if copy @came_from is some(room) and house.plan.rooms.has(room) { return @travel(house, room) }
   ["You haven't come from anywhere."]
@@ -196,6 +226,13 @@ pub fn Walker.examine(self, house: House, noun: Noun) -> List<Text> {
 // Finds the walker's place in a house that has changed, and says so if it had to move. Returns
 // none if the house has no rooms left.
 pub fn Walker.resettled(self, house: House) -> (Walker, Text?)? {
+  claim if result is some((moved, _)) { moved.is_in(house) } else { house.plan.rooms.is_empty() }
+
+  // A walker in one of the writer's rooms stays there for as long as the room does.
+  claim if @secret is none and house.plan.rooms.has(@room) {
+    result is some((moved, _)) and moved == self
+  }
+
   taker = if @secret is some(secret) { claimant(secret, house) } else { none }
   if @secret is some(secret) {
     // If the writer has claimed the part by the door, that's where the walker was standing.
