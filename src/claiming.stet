@@ -1,6 +1,6 @@
 // Notices when a clause says what a secret room really was.
 import ./facts { Link }
-import ./naming { could_be }
+import ./naming { could_be, distance }
 import ./phrases { Phrase }
 import ./plan { Plan }
 import ./room_kinds { kind_of }
@@ -15,7 +15,7 @@ fn claim_by_cover(phrases: [Phrase], secrets: [Secret], topic: Text?) -> Claim? 
   for at in 1..phrases.size {
     [:place(none), :noun(noun)] = phrases[at - 1..at + 1] else continue
     matches = secrets.filter(secret => could_be(noun, secret.cover))
-    if matches.min_by(secret => (secret.entrance.room != topic, secret.cover.name.size))
+    if matches.min_by(secret => (secret.entrance.room != topic, distance(noun, secret.cover)))
         is some(secret) {
       return Claim { secret, rest: phrases[..at - 1] + phrases[at + 1..] }
     }

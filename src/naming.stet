@@ -188,3 +188,9 @@ pub fn could_be(noun: Noun, thing: Thing) -> Bool {
     }
   })
 }
+
+// Of the things that a noun could be, the least distant is the one that's meant. "The wardrobes"
+// is nearer to a plural, and "the wardrobe" is nearer to itself than to "the second wardrobe".
+pub fn distance(noun: Noun, thing: Thing) -> (Bool, Int) {
+  (not unicode.lower(thing.name).ends_with(noun.last_word()), thing.name.size)
+}

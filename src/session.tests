@@ -233,6 +233,15 @@ test "several new secret rooms are told of together, and can be listed again" {
   expect session.reply("rooms").ends_with(" and behind the clock in the hall.")
 }
 
+test "the wardrobe and the wardrobes hide different secret rooms" {
+  var session = session_after(
+    "The hall was 4 by 20, with a wardrobe. It had two wardrobes. The den was east of the hall, 4 by 4. The study was west of the hall, 4 by 4. The house was square."
+  )
+  cover = each("the wardrobe", "the wardrobes")
+  expect session.reply("look behind {cover}").starts_with("You squeeze behind {cover}, ")
+  expect session.reply("Behind {cover} was a pantry.").contains("behind {cover} gives way")
+}
+
 test "a room at the end of the hall stays there while others can move instead" {
   var session = session_after("""
     The hall was long. On the left was the den, 15 by 12. The kitchen was at the end of the hall.
@@ -585,6 +594,40 @@ test "the rules hold all through a conversation" {
   }
 
   expect secrets_seen > 1000 and visits > 50 and questions > 100
+}
+
+test "every door that's told of can be walked, and every secret room entered as the hint says" {
+  set_time_limit(120s)
+  furniture = "a wardrobe|an old wardrobe|a big oak wardrobe|Mum's wardrobe|Dad's wardrobe|two wardrobes|a press|a chest|a chest of drawers|bookshelves|a clock|a grandfather clock"
+  var doors = 0, visits = 0
+  for seed in 0..60 {
+    var rng = random.new(seed), session = hall_and("The house was square.")
+    for _ in 0..25 { _ = session.respond(random_line(edit rng)) }
+    for _ in 0..rng.below(5) {
+      _ = session.respond("The hall had {pick(edit rng, furniture)}.")
+    }
+
+    house = copy session.house
+    for room, _ in house.plan.rooms {
+      for exit in house.exits(room) {
+        ways = session.respond("go to {room}").filter(line => line.contains(" lead"))
+        expect ways is [line] and line.contains("{exit.side.name} to ") and line.contains(exit.to)
+        expect session.respond(exit.side.name)[0].contains(exit.to)
+        doors += 1
+      }
+    }
+
+    for secret in house.secrets {
+      expect session.reply("rooms").contains(where_to_look(secret))
+      _ = session.respond("go to {secret.entrance.room}")
+      expect session.respond("look behind {secret.cover.name}")[0]
+        == "You squeeze behind {secret.cover.name}, and the wall isn't there."
+      expect session.walker?.secret == secret
+      visits += 1
+    }
+  }
+
+  expect doors > 300 and visits > 100
 }
 
 test "a jumble of the words that it knows is answered, and breaks no rule" {

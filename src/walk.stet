@@ -4,7 +4,7 @@ import ./facts { Fact, furnishings, known_rooms }
 import ./furnishing { known_thing }
 import ./grid { Direction }
 import ./house { House }
-import ./naming { could_be, is_vague, possible_rooms }
+import ./naming { could_be, distance, is_vague, possible_rooms }
 import ./nouns { Noun }
 import ./plan { Exit }
 import ./secret_prose { claimant, draft_text, secret_text, successor }
@@ -156,10 +156,9 @@ pub fn Walker.go_behind(edit self, house: House, noun: Noun) -> List<Text> {
     }
   }
 
-  // Of "the wardrobe" and "the second wardrobe", the shorter name is the closer match.
   matches = secrets_off(house, @room)
     .filter(secret => could_be(noun, secret.cover) or noun.words == ["secret", "room"])
-  secret = matches.min_by(secret => secret.cover.name.size) else {
+  secret = matches.min_by(secret => distance(noun, secret.cover)) else {
     if @absence(house, noun) is some(line) { return [line] }
     return ["You find the wall, some dust, and nothing else."]
   }
