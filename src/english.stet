@@ -44,22 +44,53 @@ fn ends_sentence(word: Str) -> Bool {
     and not is_among(bare.lower_ascii(), "{short_titles} approx.")
 }
 
+// The text without its spaces, tabs and line ends.
+pub spec fn ink(text: [u8]) -> [u8] {
+  text.filter(byte => byte is not ' ' | '\t' | '\n' | '\r' | 12)
+}
+
+spec fn is_slice_of(part: [u8], whole: [u8]) -> Bool {
+  opaque
+  any at in 0..=whole.size { appears_at(whole, part, at) }
+}
+
+proof fn trimming_keeps_the_ink(text: [u8]) { claim ink(text.trim()) == ink(text) }
+
+proof fn trimming_leaves_a_slice(line: [u8], start: Int, end: Int) {
+  require 0 <= start <= end <= line.size
+  claim is_slice_of(line[start..end].trim(), line)
+
+  prove appears_at(line, line[start..end].trim(), start + spaces_from(line[start..end], 0))
+}
+
 // Each sentence is a slice of the line, so only the space between sentences is left out.
 pub fn sentences(line: Str) -> List<Str> {
+  claim result.flat_map(sentence => ink(sentence)) == ink(line)
+  claim every sentence in result { is_slice_of(sentence, line) }
+
   var found = List<Str>(), start = 0, end = 0
   pieces = line.split_inclusive(' ').list()
+  prove pieces.sum(piece => piece.size) == line.size
   for at, word in pieces {
+    invariant 0 <= start <= end <= line.size and end == pieces[..at].sum(piece => piece.size)
+    invariant end < line.size or start == end
+    invariant found.flat_map(sentence => ink(sentence)) == ink(line.bytes[..start])
+    invariant every sentence in found { is_slice_of(sentence, line) }
+
     end += word.size
     (before, after) = ((pieces.get(at - 1) else "").trim(), (pieces.get(at + 1) else "").trim())
     goes_on = is_within_size(before, word.trim(), pieces[at + 1..])
       or is_initial_in_name(before, word.trim(), after)
     if end == line.size or (ends_sentence(word.trim()) and not goes_on) {
-      found.push(line[start..end].trim())
+      proof trimming_keeps_the_ink(line.bytes[start..end])
+      proof trimming_leaves_a_slice(line, start, end)
+      sentence = line[start..end].trim()
+      if not sentence.is_empty() { found.push(sentence) }
       start = end
     }
   }
 
-  found.filter(sentence => not sentence.is_empty())
+  found
 }
 
 fn is_letter_or_digit(c: Char?) -> Bool {

@@ -10,6 +10,15 @@ data Options {}
 Options is cli.Cli
 
 fn converse() {
+  // The session is given each line that's read, just as it was read, if it's UTF-8.
+  claim before Session.respond(_, line) {
+    last io.Reader.read_line returned some(bytes) and bytes == line.bytes
+  }
+
+  claim after io.Reader.read_line(_, _) returned some(bytes) {
+    not is_utf8(bytes) or any Session.respond(_, line) returned _ { line.bytes == bytes }
+  }
+
   var session = Session.new(), input = io.stdin()
   Console.print("{greeting}\n")
   while not session.is_over and input.read_line() is some(bytes) {

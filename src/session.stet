@@ -55,12 +55,16 @@ pub type Session {
 }
   // The walker is always somewhere in the house as it now stands, unless that has no rooms.
   claim is_settled(@walker, @house)
+  // No line changes or removes a sentence in the notebook.
+  claim every method { (old @house.sentences).is_prefix_of(@house.sentences) }
 
 spec fn is_settled(walker: Walker?, house: House) -> Bool {
   if walker is some(current) { current.is_in(house) } else { house.plan.rooms.is_empty() }
 }
 
 pub fn Session.new() -> Session { Session {} }
+
+spec fn Session.notebook(self) -> [[u8]] { @house.sentences.map(sentence => sentence.text.bytes) }
 
 fn Session.say(edit self, line: Str) { @output.push(line) }
 
@@ -138,6 +142,13 @@ fn settle(edit walker: Walker?, house: House, before: [Secret]) -> List<Text> {
 }
 
 fn Session.take_up(edit self, index: Size) {
+  claim @house.sentences == old @house.sentences
+
+  // If the sentence won't fit, the writer is asked about it, and the house stays as it was.
+  claim if not @house.trusted.has(index) {
+    identical(@house, old @house) and Session.ask_about(index: index) called
+  }
+
   @questions.retain(question => question.sentence != index)
   before = copy @house.secrets
   if not @house.trust(index) { return @ask_about(index) }
@@ -147,6 +158,8 @@ fn Session.take_up(edit self, index: Size) {
 }
 
 fn Session.describe(edit self, text: Str) {
+  claim @notebook() == (old self).notebook() + [text.bytes]
+
   reading = read_sentence(text, @house, @focus, @walker?.secret)
   @focus = reading.focus
 
@@ -163,13 +176,24 @@ fn Session.describe(edit self, text: Str) {
 }
 
 fn Session.describe_line(edit self, line: Str) {
+  claim @notebook() == (old self).notebook() + english.sentences(line).map(text => text.bytes)
+
   known = Set.of(@house.plan.rooms.keys())
-  for text in english.sentences(line) { @describe(text) }
+  texts = english.sentences(line)
+  for done, text in texts {
+    invariant @notebook() == (old self).notebook() + texts[..done].map(each => each.bytes)
+    invariant (old @house.sentences).is_prefix_of(@house.sentences)
+
+    @describe(text)
+  }
+
   @ask_where(@house.plan.rooms.keys().filter(room => not known.has(room)))
   if not line.is_blank() { @ask_shape() }
 }
 
 fn Session.set_aside(edit self, index: Size) {
+  claim @house.sentences == old @house.sentences
+
   before = copy @house.secrets
   @house.doubt(index)
   changes = settle(edit @walker, @house, before)
@@ -202,7 +226,18 @@ fn Session.answer(edit self, index: Size) {
   @say("I haven't asked about that one. To set it aside, type \"doubt {index + 1}\".")
 }
 
+// Whether each sentence has a line, which gives its number and then its very words.
+spec fn reads_back(lines: [Text], sentences: [Sentence]) -> Bool {
+  every index, sentence in sentences {
+    any line in lines {
+      "[{index + 1}] {sentence.text}".bytes.is_prefix_of(line.bytes)
+    }
+  }
+}
+
 fn Session.recall(edit self) {
+  claim reads_back(@output, @house.sentences)
+
   if @house.sentences.is_empty() { @say("You haven't told me anything yet.") }
   for index in 0..@house.sentences.size {
     @say("{@quoted(index)}{if @house.trusted.has(index) { "" } else { "  (set aside)" }}")
@@ -237,6 +272,22 @@ fn Session.walk(edit self, move: Move) {
 }
 
 pub fn Session.respond(edit self, line: Str) -> List<Text> {
+  // A line that isn't a command goes into the notebook, a sentence at a time, whether or not it
+  // fits. The only command that adds anything is a "yes".
+  claim if command_in(line) is none {
+    @notebook() == (old self).notebook() + english.sentences(line).map(text => text.bytes)
+  }
+
+  claim if command_in(line) is some(command) {
+    @notebook() == (old self).notebook()
+      or (command is :yes and @notebook() == (old self).notebook() + [line.trim().bytes])
+  }
+
+  claim if command_in(line) is some(:recall) { reads_back(result, @house.sentences) }
+
+  // Walking changes nothing in the house.
+  claim if command_in(line) is some(:move(_)) { identical(@house, old @house) }
+
   match command_in(line) {
     none => @describe_line(line)
     some(:help) => for each in help.lines() { @say(each) }
