@@ -169,7 +169,11 @@ pub fn House.trust(edit self, index: Size) -> Bool {
   // A room that claims a secret room's space gets some or all of it.
   claim if result and not (old @trusted).has(index) {
     every fact in @sentences[index].facts {
-      if fact is :joined(link) and (old @plan).faces_claim(link) { @plan.grants_claim(link) }
+      if fact is :joined(link) and (old @plan).faces_claim(link) {
+        link.space is some(space)
+          and @plan.rooms.get(link.to) is some(room)
+          and room.overlaps(space)
+      }
     }
   }
 

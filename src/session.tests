@@ -166,6 +166,15 @@ test "a room that can't be in the space that it claims is asked about" {
   expect session.reply("7").contains("gives way to the bedroom.")
 }
 
+test "a claim can be doubted and trusted again, even after the rooms have moved" {
+  var session = session_after("{ring}\nBehind the wardrobe was a pantry.")
+  expect session.reply("doubt 7").contains("Something doesn't add up.")
+  expect session.reply("trust 7").ends_with("gives way to the pantry.")
+  _ = session.reply("doubt 7")
+  _ = session.reply("The hall was upstairs.")
+  expect session.reply("trust 7").starts_with("[7] The pantry: east of the hall.")
+}
+
 test "a secret room keeps what the writer doesn't claim" {
   var session = session_after(ring)
   expect session.reply("Behind the wardrobe was a closet, 4 by 4.")
@@ -563,6 +572,10 @@ fn check_rules(house: House) {
   }
 }
 
+fn doors_of(house: House) -> Set<(Text, Text)> {
+  Set.of(house.plan.rooms.keys().flat_map(room => house.exits(room).map(exit => (room, exit.to))))
+}
+
 test "the rules hold all through a conversation" {
   set_time_limit(120s)
   var secrets_seen = 0, visits = 0, questions = 0
@@ -579,6 +592,11 @@ test "the rules hold all through a conversation" {
           and session.house.plan.rooms == before.plan.rooms
           and session.house.secrets == before.secrets
         questions += 1
+      }
+
+      // A line that ends with a number doubts a sentence, or trusts one that may be a denial.
+      if not line.contains("no door") and line.bytes.last() is not some('0'..='9') {
+        expect doors_of(session.house).has_all(doors_of(before))
       }
 
       check_rules(session.house)
