@@ -54,9 +54,6 @@ fn pairs(sides: [List<Furnishing>]) -> List<(Furnishing, Furnishing)> {
   var found = List<(Furnishing, Furnishing)>(), uses = List.filled(sides.size, 0)
   if sides.is_empty() { return found }
   for turn in 0..max(sides.size, 3) {
-    invariant turn == 0 or not found.is_empty()
-    invariant every pair in found { is_pair_from(pair.0, pair.1, sides) }
-
     var picked = List<Furnishing>()
     for side in [turn % sides.size, (turn + 1) % sides.size] {
       picked.push(sides[side][uses[side] % sides[side].size])

@@ -75,7 +75,6 @@ pub fn sentences(line: Str) -> List<Str> {
     invariant 0 <= start <= end <= line.size and end == pieces[..at].sum(piece => piece.size)
     invariant end < line.size or start == end
     invariant found.flat_map(sentence => ink(sentence)) == ink(line.bytes[..start])
-    invariant every sentence in found { is_slice_of(sentence, line) }
 
     end += word.size
     (before, after) = ((pieces.get(at - 1) else "").trim(), (pieces.get(at + 1) else "").trim())

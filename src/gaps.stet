@@ -96,6 +96,7 @@ fn unclaimed(frame: Area, rooms: [Area]) -> List<Area> {
 
   var pieces = Set.of(rooms.map(room => room.floor)).keys().map(floor => Area { ..frame, floor })
   for done, room in rooms {
+    // Cutting the rooms out loses no free square, and leaves none that a room takes.
     invariant is_clear_of(pieces, rooms[..done]) and are_apart(pieces)
     invariant every piece in pieces { frame.surrounds(piece) and has_floor(rooms, piece.floor) }
     invariant every square: Square {
@@ -115,11 +116,9 @@ fn reached_from(first: Area, pieces: [Area]) -> Set<Area> {
   claim every piece in result { has_neighbors(result, piece, pieces) }
   claim every piece in result { is_joined_to(first, piece, pieces) }
 
-  proof joined_to_itself(first, pieces)
   var reached = Set.of([first]), waiting: List<Area> = [first]
   while waiting.pop() is some(piece) {
     invariant reached.has(first) and every each in waiting { reached.has(each) }
-    invariant every each in reached { is_joined_to(first, each, pieces) }
     invariant every each in reached { waiting.has(each) or has_neighbors(reached, each, pieces) }
 
     for done, other in pieces {

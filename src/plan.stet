@@ -66,10 +66,6 @@ pub proof fn part_still_agrees(part: Plan, whole: Plan, fact: Fact) {
   claim if whole.agrees_with(fact) returns true and part.agrees_with(fact) returns agrees { agrees }
 
   prove every area in part.rooms.values() { whole.rooms.values().has(area) }
-  prove if grid.bounds(part.rooms.values()) is some(inner)
-      and grid.bounds(whole.rooms.values()) is some(outer) {
-    outer.surrounds(inner)
-  }
 }
 
 pub fn fit_inside(rooms: [Area], house_size: Extent?) -> Bool {

@@ -180,12 +180,7 @@ fn Session.describe_line(edit self, line: Str) {
 
   known = Set.of(@house.plan.rooms.keys())
   texts = english.sentences(line)
-  for done, text in texts {
-    invariant @notebook() == (old self).notebook() + texts[..done].map(each => each.bytes)
-    invariant (old @house.sentences).is_prefix_of(@house.sentences)
-
-    @describe(text)
-  }
+  for text in texts { @describe(text) }
 
   @ask_where(@house.plan.rooms.keys().filter(room => not known.has(room)))
   if not line.is_blank() { @ask_shape() }

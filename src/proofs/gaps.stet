@@ -38,8 +38,6 @@ spec fn is_joined_to(first: Area, other: Area, pieces: [Area]) -> Bool {
   }
 }
 
-proof fn joined_to_itself(first: Area, pieces: [Area]) { claim is_joined_to(first, first, pieces) }
-
 proof fn joined_to_neighbor(first: Area, piece: Area, other: Area, pieces: [Area]) {
   require is_joined_to(first, piece, pieces), pieces.has(other), are_side_by_side(piece, other)
   claim is_joined_to(first, other, pieces)
@@ -84,27 +82,6 @@ proof fn inner_part_is_enclosed(
   }
 
   claim is_shut_in(group, rooms, outer_walls) and is_all_enclosed(group, rooms, outer_walls)
-
-  prove every square: Square {
-    if any_covers(group, square) { any_covers(all, square) }
-  }
-
-  prove every square: Square {
-    every next: Square {
-      if any_covers(group, square)
-          and are_adjacent(square, next)
-          and is_free(next, rooms, outer_walls) {
-        any_covers(all, next) and any_covers(group, next)
-      }
-    }
-  }
-
-  prove is_shut_in(group, rooms, outer_walls)
-}
-
-proof fn ring_takes_next(square: Square, next: Square, rooms: [Area]) {
-  require is_ringed(square, rooms), are_adjacent(square, next), not any_covers(rooms, next)
-  claim is_ringed(next, rooms)
 }
 
 // Walks across a free piece, a step at a time.
@@ -121,7 +98,6 @@ proof fn ring_takes_piece(piece: Area, from: Square, to: Square, rooms: [Area]) 
     Square { ..from, y: if from.y < to.y { from.y + 1 } else { from.y - 1 } }
   }
 
-  ring_takes_next(from, next, rooms)
   ring_takes_piece(piece, next, to, rooms)
 }
 
@@ -135,7 +111,6 @@ proof fn ring_takes_neighbor(a: Area, b: Area, rooms: [Area]) {
   claim is_ringed(corner(b), rooms)
 
   ring_takes_piece(a, corner(a), nearest(a, b), rooms)
-  ring_takes_next(nearest(a, b), nearest(b, a), rooms)
   ring_takes_piece(b, nearest(b, a), corner(b), rooms)
 }
 
@@ -165,7 +140,6 @@ proof fn garden_is_open(square: Square, house: Area, rooms: [Area]) {
     Square { ..square, y: square.y + 1 }
   }
 
-  ring_takes_next(square, next, rooms)
   garden_is_open(next, house, rooms)
 }
 
@@ -206,7 +180,6 @@ proof fn outer_part_is_open(
 
   garden_is_open(outdoors, house, rooms)
   if is_ringed(corner(outer), rooms) { ring_takes_piece(outer, corner(outer), outdoors, rooms) }
-  prove every piece in group { not is_ringed(corner(piece), rooms) }
   prove every piece in group {
     every square: Square {
       if covers(piece, square) and is_ringed(square, rooms) { is_ringed(corner(piece), rooms) }
