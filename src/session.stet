@@ -142,6 +142,7 @@ fn settle(edit walker: Walker?, house: House, before: [Secret]) -> List<Text> {
 }
 
 fn Session.take_up(edit self, index: Size) {
+  claim @house.trusted.has_all(old @house.trusted)
   claim @house.sentences == old @house.sentences
 
   // If the sentence won't fit, the writer is asked about it, and the house stays as it was.
@@ -159,6 +160,7 @@ fn Session.take_up(edit self, index: Size) {
 
 fn Session.describe(edit self, text: Str) {
   claim @notebook() == (old self).notebook() + [text.bytes]
+  claim @house.trusted.has_all(old @house.trusted)
 
   reading = read_sentence(text, @house, @focus, @walker?.secret)
   @focus = reading.focus
@@ -176,6 +178,7 @@ fn Session.describe(edit self, text: Str) {
 }
 
 fn Session.describe_line(edit self, line: Str) {
+  claim @house.trusted.has_all(old @house.trusted)
   claim @notebook() == (old self).notebook() + english.sentences(line).map(text => text.bytes)
 
   known = Set.of(@house.plan.rooms.keys())
@@ -277,6 +280,9 @@ pub fn Session.respond(edit self, line: Str) -> List<Text> {
     @notebook() == (old self).notebook()
       or (command is :yes and @notebook() == (old self).notebook() + [line.trim().bytes])
   }
+
+  // Saying more never sets an earlier sentence aside, so it can't take a door away like that.
+  claim if command_in(line) is none { @house.trusted.has_all(old @house.trusted) }
 
   claim if command_in(line) is some(:recall) { reads_back(result, @house.sentences) }
 
