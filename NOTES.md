@@ -3,6 +3,8 @@
 ## Open questions
 - Should "We never went into the attic" add an attic, if the house has none yet? It speaks of going
   into a new room, but a denial adds nothing. For now it adds none, and "it" stays where it was.
+- Should a room that can't fit on the ground floor be guessed to be upstairs? For now it's asked
+  about, so in a full house the writer has to give a new room's floor along with its size, or first.
 
 ## Rules that must always hold
 1. No two of my rooms are in the same place.
@@ -36,6 +38,7 @@
 - A room whose place isn't known waits at the edge of the house, and the writer is asked where it
   was. `go to` reaches it all the same. Gardens and streets aren't rooms.
 - Rooms may move to make a new sentence fit. Given a choice, a room goes where it shuts in a gap.
+- A room is on the ground floor unless the writer's sentences put it on another.
 - A sentence that won't fit is set aside at once, so the question about it can be answered later, or
   never. A sentence that's set aside claims no space, and a room goes when no trusted one mentions it.
 - Outer walls are the same on every floor that has a room. Without a size, they just fit the rooms.
@@ -49,7 +52,10 @@
 - A secret room is bare until something is remembered next door. If only one neighbor is furnished,
   that room's things are combined with each other.
 - A secret room is claimed by putting a room there, as in "Behind the wardrobe was a pantry", or from
-  inside, "This was the pantry". Any space that's left over stays secret.
+  inside, "This was the pantry". Any space that's left over stays secret. A room that's too large
+  for the space pushes the others aside, and one that can't be there at all is asked about.
+- A room keeps the space that it claimed, unless a later sentence can't easily be fitted around it.
+  A claim that's trusted again after its door has moved away is just a door on that side.
 - A title or a family word is part of a name. So are the describing words between "my" or "our" and
   the person, which give no size. Words after the owner describe the room. "My" turns into "your".
 - An owner who's introduced with "the" or "a" isn't a personal name, so it's "the maid's room".
@@ -67,4 +73,5 @@
 - A sentence with "no", "not" or "never" is kept with the room that it names, if the house has that
   room, and "it" then means that room. What it denies adds nothing, and keeps no room in the house.
   "It" stays put if the sentence is about another room, as in "It wasn't as big as the parlour".
-- One word with no full stop is taken for a command. A line that isn't UTF-8 is refused, and not kept.
+- One word with no full stop is taken for a command, and so is a number or a "no" on its own line,
+  even with one. A line that isn't UTF-8 is refused, and not kept.

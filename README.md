@@ -62,25 +62,59 @@ Nothing is saved, but the same lines always make the same house. To keep yours, 
 `tee house.txt | tmp/main` and end with Ctrl-D. To come back, run `cat house.txt - | tmp/main`.
 
 ## What's proved
+These rules are about the house as the program holds it, and about your sentences as they were read.
+None of them says that the program can't crash, or that it answers quickly.
+
+**Gaps and secret rooms**
+- Every bit of space that your rooms or outer walls shut in is part of a secret room, and nothing
+  else is. So an open recess never gets one. One space is never split between two secret rooms.
+- There are outer walls just when you've described them. They go round every room, and have a size
+  that you gave, or else just fit.
 - A secret room never overlaps one of your rooms, or another secret room, and it touches the room
   that it's entered from.
-- Every door or staircase that a room is given leads to a room that touches it on that side.
-- Once a sentence is in the house's notebook, it's never changed or removed.
+- When a sentence that claims a secret room is accepted, the claiming room has some or all of that
+  room's space. This leaves out a claim that's trusted later, once its door no longer faces the space.
+- A secret room's furnishings are made from things that you put in rooms that share a wall with it.
+  It's only bare if they all are, and each furnishing mixes two rooms' things if two have any.
+
+**Doors and walking**
+- Two rooms have a door or stairs just when a trusted sentence gives them one, and none denies it.
+- Every door or staircase leads to a room that touches on that side, and works both ways.
+- A door goes only when a sentence that denies it is trusted, or one that gave it is doubted.
+  Describing more of the house never sets an earlier sentence aside.
+- Once the house has a room, you're always in one that exists, or in a secret room that opens off it.
+- From one of your rooms, a step only leads to another by a door or stairs on that side. If that side
+  has just one, you do go through. Walking changes nothing in the house.
+
+**Your words**
+- Every line that's read goes into the notebook, unless it's taken for a command or isn't UTF-8. Its
+  sentences are slices of the line, in order, and nothing but white space is left out.
+- Once a sentence is in the notebook, it's never changed or removed. The reply to `recall` has each
+  one, word for word, after its number.
 - Trying a sentence that won't fit leaves all the rooms, secret or not, as they were.
+- A sentence that's already true of the rooms as they lie is accepted, and moves none of them. This
+  leaves out one that claims a secret room, that makes a door both spoken of and denied, or that gives
+  the house a size that disagrees with another. Doubting a sentence moves no room by itself.
 
 ## What's checked as it runs
-Each time that the rooms are laid out, the layout is checked: none of your rooms overlap, and their
-sizes, floors and neighbors agree with how each trusted sentence was read. It's proved that no
-layout is used without passing that check.
+Each time that the rooms are laid out, the layout is checked: none of your rooms overlap, their
+sizes, floors and neighbors agree with how each trusted sentence was read, and a new claim has its
+space. It's proved that no layout is used without passing that check, and the rules above about
+claims, doors and outer walls rest on it.
 
 ## What's only tested
-- How sentences are read, and that your words reach the notebook and the screen unchanged.
+- How sentences are read, including which ones deny a door or claim a secret room, and which lines
+  are commands.
+- That a line is only cut between words, and that replies reach the screen unchanged.
 - That owners' names stay whole, that different people's rooms stay apart, and that each of a
   parent's names finds their room.
-- That a door is only taken away by a sentence that says that there was none.
 - That a sentence that names one room is read back in that room.
-- That a layout is found when there is one. The search can give up on a very crowded house, and then
-  it asks you, as it does when sentences contradict each other.
-- That every gap gets a secret room, and that it gives way to a room of yours.
-- That a secret room's furnishings come from the rooms that touch it.
-- Walking, including that no door is left out, and all of the prose.
+- That a true sentence is accepted when rooms have to be added or moved for it. The search can give
+  up on a tightly packed house, and then it asks you, as it does when sentences contradict each other.
+  It gave up on 4 of 5,000 drawn houses whose rooms nearly or wholly filled their outer walls.
+- That separate gaps get separate secret rooms, and that each is behind its own piece of furniture,
+  where the hint says.
+- That a new room which fits in the space that it claims lies wholly inside it, and that a room
+  stays in its claimed space when you measure it afterward.
+- Which room `go to` and `back` choose, the way that they take, and all of the prose, including the
+  questions and the words for a secret room's furnishings.
