@@ -483,6 +483,65 @@ test "an owner who comes after \"the\" or \"a\" isn't a personal name" {
   expect session.reply("go to the playroom").starts_with("You are in the children's playroom.")
 }
 
+fn parlour_and(lines: Str) -> Session { hall_and("The parlour was west of the hall. {lines}") }
+
+// The last line of what's said on coming into the room.
+fn Session.ways_from(edit self, room: Str) -> Text {
+  @respond("go to {room}").last() else panic("there's always a reply")
+}
+
+fn Session.rooms_recalling(edit self, sentence: Str) -> Text {
+  rooms = @house.plan.rooms.keys()
+  listed(rooms.filter(room => @respond("go to {room}").has("  {sentence}")))
+}
+
+test "the door to a room that has one is that door" {
+  side = each(Direction.north, Direction.east)
+  sentence = each(
+    "The door to the parlour was green.",
+    "The door to the parlour was never shut.",
+    "The door into the parlour had a brass handle.",
+    "I listened at the door to the parlour.",
+  )
+  var session = parlour_and("The kitchen was {side.name} of the hall. {sentence} It had a piano.")
+  expect session.house.trusted.size == 5
+  expect session.things_in("the parlour").ends_with("the piano")
+  expect session.rooms_recalling(sentence) == "the parlour"
+  expect session.rooms_recalling("It had a piano.") == "the parlour"
+  expect session.ways_from("the kitchen") == "A door leads {side.opposite.name} to the hall."
+  expect session.ways_from("the parlour") == "A door leads east to the hall."
+}
+
+test "a door to a room, and the door to one that has none, are new doors" {
+  (sentence, room) = each(
+    ("There was a door to the parlour.", "parlour"),
+    ("The door to the pantry was green.", "pantry"),
+  )
+  var session = parlour_and("The kitchen was north of the hall.")
+  expect session.respond(sentence)[0] == "[4] The {room}: next to the kitchen."
+  expect session.ways_from("the kitchen").contains("the {room}")
+}
+
+const landing_then_kitchen =
+  "Stairs led up from the hall to the landing. The kitchen was north of the hall."
+
+test "the stairs to a room that has some are those stairs" {
+  var session = parlour_and("{landing_then_kitchen} The stairs to the landing were steep.")
+  expect session.house.trusted.size == 5
+  expect session.ways_from("the kitchen") == "A door leads south to the hall."
+}
+
+test "the front door joins no rooms" {
+  sentence = "The front door opened into the hall."
+  var session = parlour_and(
+    "{landing_then_kitchen} The stairs to the landing were steep. The scullery was north of the kitchen. {sentence}"
+  )
+  expect session.house.trusted.size == 7
+  expect session.ways_from("the kitchen")
+    == "Doors lead north to the scullery and south to the hall."
+  expect session.rooms_recalling(sentence) == "the hall"
+}
+
 // The rest of this file tries the rules in NOTES.md on random conversations. It judges the house a
 // square at a time, and uses none of the program's geometry.
 
