@@ -707,6 +707,81 @@ test "every door that's told of can be walked, and every secret room entered as 
   expect doors > 300 and visits > 100
 }
 
+// Checks that a sentence is taken, belongs to this room alone, and leaves the house's shape alone.
+fn expect_only_a_mention(before: Session, sentence: Str, room: Str) {
+  var session = copy before
+  reply = session.reply(sentence)
+  is_same = session.house.plan.rooms == before.house.plan.rooms
+    and doors_of(session.house) == doors_of(before.house)
+    and session.house.trusted.has(before.house.sentences.size)
+  expect "{sentence} {if is_same { "" } else { reply }}" == "{sentence} "
+  expect "{sentence} {session.respond("It had a harp.")[0].cut(' ').1 else ""}"
+    == "{sentence} {capitalized(room)}: with the harp."
+  expect "{sentence} {session.rooms_recalling(sentence)}" == "{sentence} {room}"
+}
+
+// Tries sentences about each room of a drawn house, wherever the conversation had got to.
+fn for_drawn_rooms(check: fn(Session, Str, edit random.Rng)) {
+  for seed in 0..25 {
+    var rng = random.new(seed), session = Session.new()
+    for _ in 0..25 { _ = session.respond(random_line(edit rng)) }
+    for room, _ in session.house.plan.rooms { check(session, room, edit rng) }
+  }
+}
+
+const talk_of_a_way: List<Text> = [
+  "The # was green.",
+  "The old oak # creaked.",
+  "That # was always cold.",
+  "The # had a brass rail on it.",
+  "The # was never used.",
+  "The # was green and stood next to the window.",
+  "I listened at the #.",
+  "Mum painted the # blue.",
+  "We never used the #.",
+  "It was the # that I loved.",
+  "I remember the #, which was lovely.",
+]
+
+test "speaking of a door or stairs that a room has changes no way, and moves no room" {
+  set_time_limit(120s)
+  is_door = each(true, false)
+  ways = if is_door {
+    "door to|door into|doorway to|door leading to|door that led into|door through to"
+  } else {
+    "stairs to|staircase to|steps into|stairs which led to"
+  }
+
+  var count = 0
+  for_drawn_rooms((session, room, edit rng) => {
+    if not session.house.exits(room).any(exit => exit.side.is_level == is_door) { return }
+    for pattern in talk_of_a_way {
+      expect_only_a_mention(session, pattern.replace("#", "{pick(edit rng, ways)} {room}"), room)
+      count += 1
+    }
+  })
+
+  expect count > 100
+}
+
+test "a front or back door that's spoken of with one room joins it to no other" {
+  set_time_limit(120s)
+  pattern = each(
+    "The # opened into @.",
+    "The # led straight to @.",
+    "The big green # to @ was never locked.",
+    "A # opened north into @.",
+    "Through the # you came into @.",
+    "The # was green and opened into @.",
+    "The #, which opened into @, was green.",
+    "Steps went up to a # that led to @.",
+  )
+  for_drawn_rooms((session, room, edit rng) => {
+    door = pick(edit rng, "front door|back door")
+    expect_only_a_mention(session, pattern.replace("#", door).replace("@", room), room)
+  })
+}
+
 test "a jumble of the words that it knows is answered, and breaks no rule" {
   set_time_limit(120s)
   words = "the|the|a|my|two|hall|room|bedrooms|kitchen|house|wardrobe|father's|door|stairs|top of the stairs|was|was|had|led|it|this|north|left|of|of|to|from|in|off|behind|between|above|upstairs|at the end of|wall|no|and|,|which|small|12|by|feet|square|back|go|look|open|secret room|.|é|'|-"
