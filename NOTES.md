@@ -19,6 +19,8 @@
    are names for the same parent or parents (README.md lists them).
 9. A sentence that names just one of my rooms is read back to me in that room, unless it's set aside.
 10. A door goes only when I say that there was none, or doubt what gave it.
+11. Speaking of a door or stairs that a room already has never adds a way between two rooms, or takes
+    one away.
 
 ## Other rules
 - The grid's squares are two feet across. A measurement is kept to within a foot, and may lie either
@@ -35,6 +37,10 @@
 - "No door", "didn't have a door", "never a door" and the like take away just the door between the
   rooms that are meant. "The door" never does, and nor does "no other door", "no hatch" or "never
   locked a door". A door that's spoken of after a "no", "not" or "never" isn't added, either.
+- "The door to" or "into" a room that has a door means that door, unless the clause gives its side or
+  the room that it leads from, and likewise for stairs. The sentence is kept with that room, and "it"
+  means that room, but "to the north" is reckoned from where it was before. "The other door" and "its
+  door" are new ones. Stairs don't count as a room's door, except for a cellar's.
 - A room whose place isn't known waits at the edge of the house, and the writer is asked where it
   was. `go to` reaches it all the same. Gardens and streets aren't rooms.
 - Rooms may move to make a new sentence fit. Given a choice, a room goes where it shuts in a gap.

@@ -68,7 +68,7 @@ pub fn find_furnishings(
   // A wall goes with the nearest thing, unless it's the wall that a door was in.
   for at, phrase in phrases {
     if phrase is :wall(side)
-        and not phrases.has(:door)
+        and not phrases.any(each => each is :door(_))
         and found.find_min_by(((index, _)) => (index - at).abs()) is some(nearest) {
       found[nearest].1.thing.wall = side
     }

@@ -2,20 +2,22 @@
 import ./facts { Link }
 import ./grid { Direction }
 import ./mentions { Focus, Mention, has_passage }
-import ./phrases { Phrase }
+import ./phrases { Phrase, is_way }
 import ./room_kinds { kind_of }
 import ./vocabulary { copulas, leading_verbs }
 
 // Whether a direction can reach a room across this phrase, as in "to the north there was a den".
 fn is_transparent(phrase: Phrase) -> Bool {
-  phrase is :door | :stairs | :extent(_) | :storey(_)
+  phrase is :door(_) | :stairs(_) | :extent(_) | :storey(_)
     or phrase.is_word(
       "{copulas} {leading_verbs} , a to into onto on at in there lay stood went directly just straight"
     )
 }
 
+fn has_stairs(phrases: [Phrase]) -> Bool { phrases.any(phrase => phrase is :stairs(_)) }
+
 // The direction that goes with a room, before it or else after it.
-fn direction_near(phrases: [Phrase], at: Size) -> Direction? {
+pub fn direction_near(phrases: [Phrase], at: Size) -> Direction? {
   is_passage = has_passage(phrases)
   for side in [phrases[..at].reversed(), copy phrases[at + 1..]] {
     match side.first_where(phrase => not is_transparent(phrase)) {
@@ -34,7 +36,7 @@ fn only_direction(phrases: [Phrase]) -> Direction? {
   stated = phrases.filter_map(phrase => {
     match phrase {
       :way(direction) | :wall(direction) => direction
-      :storey(floor) if phrases.has(:stairs) => if floor == 0 {
+      :storey(floor) if has_stairs(phrases) => if floor == 0 {
         Direction.down
       } else {
         Direction.up
@@ -56,7 +58,7 @@ fn link_to(phrases: [Phrase], from: Str, to: Mention, stated: Direction?) -> Lin
   if to.role is :target and direction is not some(:up | :down) {
     is_to_cellar = kind_of(to.room) == :cellar and kind_of(from) != :cellar
     if is_to_cellar and direction is none { direction = :down }
-    if phrases.has(:stairs) {
+    if has_stairs(phrases) {
       direction = if is_to_cellar or kind_of(from) == :loft { :down } else { :up }
     }
   }
@@ -67,6 +69,7 @@ fn link_to(phrases: [Phrase], from: Str, to: Mention, stated: Direction?) -> Lin
     to: to.room,
     direction,
     has_door: has_passage(phrases),
+    has_stairs: has_stairs(phrases),
     likely_side: copy sides.first(),
     is_at_end: phrases.has(:end_of),
   }
@@ -91,7 +94,8 @@ fn anchored_links(
     }
 
     // In "…and was north of the hall", the subject goes without saying.
-    has_subject = phrases.count(phrase => phrase is :noun(_) | :door | :stairs) > anchors.size
+    has_subject = phrases.count(phrase => phrase is :noun(_) | :known_way or is_way(phrase))
+        > anchors.size
       or phrases.any(phrase => phrase.is_word(vocabulary.people))
     if has_subject or focus.it_means is not :topic { return [] }
     room = focus.topic else return []

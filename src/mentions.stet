@@ -17,6 +17,7 @@ pub data Focus {
   standpoint: Text? = none,  // The room that "to the north" is reckoned from.
   it_means: Referent = :topic,
   last_link: Link? = none,  // The rooms that "between them" means.
+  door: List<Phrase> = [],  // The door that the last clause was about.
 }
 
 pub fn Focus.on(room: Text?) -> Focus { Focus { topic: room, standpoint: room } }
@@ -35,7 +36,8 @@ pub data Mention { at: Size, room: Text, role: Role }
 // Whether the clause speaks of a way from one room to another.
 pub fn has_passage(phrases: [Phrase]) -> Bool {
   phrases.any(
-    phrase => phrase is :door | :missing_door | :stairs or phrase.is_word(vocabulary.leading_verbs)
+    phrase => phrase is :door(_) | :missing_door | :stairs(_)
+      or phrase.is_word(vocabulary.leading_verbs)
   )
 }
 
@@ -94,7 +96,7 @@ fn arranges_things(phrases: [Phrase], known: [KnownRoom], furnished: [Furnishing
     noun => room_kinds.kind_of(noun.head()) is not none or known_room(noun, known, none) is not none
   )
   if has_room { return false }
-  if anchor is :door | :stairs { return placed.article is :indefinite }
+  if anchor is :door(_) | :stairs(_) { return placed.article is :indefinite }
   pair.any(noun => {
     things.kind_of(noun.head()) is not none
       or english.is_among(noun.head(), vocabulary.fabric)
@@ -179,7 +181,7 @@ pub fn find_mentions(
   furnished: [Furnishing] = [],
 ) -> List<Mention> {
   is_about_rooms =
-    focus.it_means is :topic or phrases.any(phrase => phrase is :door | :missing_door | :way(_))
+    focus.it_means is :topic or phrases.any(phrase => phrase is :door(_) | :missing_door | :way(_))
   var found = List<Mention>()
   for at, phrase in phrases {
     if is_unnamed_room(phrases, at) { continue }

@@ -9,16 +9,20 @@ import ./nouns { Noun, Words }
 import ./room_kinds
 import ./vocabulary { direction_of, ends_noun_phrase, is_adjective, is_verb, size_word }
 
+// "The door" may be one that the house has already, but "a door" and "the other door" can't be.
+pub type Which = the | another
+
 pub type Phrase =
   | noun(Noun)
-  | door
+  | door(Which)
   | missing_door  // The door in "no door" or "never a door".
-  | stairs
-  | stairhead              // "at the top of the stairs"
-  | way(Direction)         // "north", "on the left"
-  | end_of                 // Comes before the `place` in "at the end of".
-  | place(Direction?)      // "north of", "next to"
-  | wall(Direction)        // "the north wall"
+  | stairs(Which)
+  | known_way  // A door or stairs that has turned out to be one that the house has already.
+  | stairhead  // "at the top of the stairs"
+  | way(Direction)  // "north", "on the left"
+  | end_of  // Comes before the `place` in "at the end of".
+  | place(Direction?)  // "north of", "next to"
+  | wall(Direction)  // "the north wall"
   | house_side(Direction)  // "the back of the house"
   | storey(Int)
   | extent(Extent)
@@ -26,6 +30,8 @@ pub type Phrase =
   | word(Text)
 
 pub fn Phrase.is_word(self, list: Str) -> Bool { self is :word(word) and is_among(word, list) }
+
+pub fn is_way(phrase: Phrase) -> Bool { phrase is :door(_) | :stairs(_) }
 
 // The first row that matches is used.
 table Idiom    | words: Str            | phrase: Phrase {
@@ -94,7 +100,19 @@ fn preposition_at(words: Words, at: Size) -> Match? {
     else => return none
   }
 
-  one(phrase, at + 1)
+  var found = one(phrase, at + 1)
+  if phrase is :place(_) and is_among(word, vocabulary.within) {
+    found.phrases.insert(0, :word(word))
+  }
+
+  found
+}
+
+fn which_way(noun: Noun, words: Words, start: Size) -> Which {
+  is_definite = noun.is_definite() or (noun.article is :absent and words.at(start - 1) == "that")
+  is_another =
+    words.at(start) == "its" or noun.modifiers().any(word => is_among(word, "other second third"))
+  if is_definite and not is_another { :the } else { :another }
 }
 
 fn phrases_of_noun(noun: Noun, words: Words, start: Size, end: Size) -> List<Phrase> {
@@ -112,14 +130,17 @@ fn phrases_of_noun(noun: Noun, words: Words, start: Size, end: Size) -> List<Phr
     phrases.append([:word("in"), :noun(Noun { ..noun, words: noun.modifiers() })])
   }
 
+  which = which_way(noun, words, start)
   if is_among(noun.head(), vocabulary.door_words) {
-    phrases.push(if is_denied_door(noun, words, start, end) { :missing_door } else { :door })
+    phrases.push(if is_denied_door(noun, words, start, end) { :missing_door } else { :door(which) })
     if is_among(noun.modifiers().join(""), "north east south west")
         and direction_of(noun.words[0]) is some(side) {
       phrases.push(:way(side))
     }
   } else {
-    phrases.push(if is_among(noun.head(), vocabulary.stair_words) { :stairs } else { :noun(noun) })
+    phrases.push(
+      if is_among(noun.head(), vocabulary.stair_words) { :stairs(which) } else { :noun(noun) }
+    )
   }
 
   phrases
@@ -200,7 +221,11 @@ pub fn clauses(sentence: Str) -> List<Clause> {
   words = Words.of(sentence)
   var phrases = List<Phrase>(), noun_at = Map<Int, Noun>(), at = 0
   while at < words.lower.size {
-    found = match_at(words, at)
+    // "The door that led to the den" is just "the door leading to the den".
+    is_leading = phrases.last() is some(:door(:the) | :stairs(:the))
+      and is_among(words.at(at), "that which")
+      and is_among(words.at(at + 1), "led leads opened opens")
+    found = if is_leading { one(:word("leading"), at + 2) } else { match_at(words, at) }
     if found.noun is some(noun) { noun_at[phrases.size] = noun }
     phrases.extend(found.phrases)
     at = found.end

@@ -13,12 +13,18 @@ fn sketched(phrase: Phrase) -> Text {
 test "sentences are cut into clauses and phrases" {
   (sentence, expected) = each(
     ("To the left of the hall was the north bedroom.", "to <west of> [hall] was [north bedroom]"),
-    ("A door in the east wall led to a 12x10 den", "<door> in <east wall> led to <size> [den]"),
+    (
+      "A door in the east wall led to a 12x10 den",
+      "<door(another)> in <east wall> led to <size> [den]",
+    ),
     (
       "The hall was long and dark, and had a clock and a rug",
       "[hall] was <size> , / had [clock] and [rug]",
     ),
-    ("Stairs led down to a cellar that held coal", "<stairs> led <down> to [cellar] / held [coal]"),
+    (
+      "Stairs led down to a cellar that held coal",
+      "<stairs(another)> led <down> to [cellar] / held [coal]",
+    ),
     (
       "The den was to the north and the study to the east",
       "[den] was to <north> / [study] to <east>",
@@ -29,7 +35,7 @@ test "sentences are cut into clauses and phrases" {
     ),
     (
       "Down the hall, upstairs, was a den which had a bed",
-      "<near of> [hall] , <storey(1)> , was [den] / had [bed]",
+      "down <near of> [hall] , <storey(1)> , was [den] / had [bed]",
     ),
   )
   expect clauses(sentence).map(clause => clause.phrases.map(sketched).join(" ")).join(" / ")

@@ -1,5 +1,6 @@
 // Reads a sentence, and returns the facts that it gives about the house.
 import ./claiming { find_claim }
+import ./doorways { Doorways, find_doorways, with_subject }
 import ./english { is_among }
 import ./extents { Extent }
 import ./facts { Fact, Furnishing, KnownRoom, Link, furnishings, known_rooms, links }
@@ -40,7 +41,7 @@ fn mention_at(mentions: [Mention], at: Int) -> read Mention? {
 fn subject_of(phrases: [Phrase]) -> Size? {
   for at, phrase in phrases {
     is_candidate =
-      phrase is :noun(_) | :door | :stairs or phrase.is_word("it this {vocabulary.people}")
+      phrase is :noun(_) | :door(_) | :stairs(_) or phrase.is_word("it this {vocabulary.people}")
     is_object = phrases.get(at - 1) is some(cue)
       and (cue is :place(_) or cue.is_word("in on at of from to by against"))
     if is_candidate and not is_object { return at }
@@ -154,7 +155,7 @@ fn Reader.read_missing_doors(edit self, denied: [Phrase], stated: [Mention]) {
 fn Reader.with_stairhead(self, phrases: [Phrase], edit focus: Focus) -> List<Phrase> {
   at = phrases.find(:stairhead) else return copy phrases
   stairs = links(@earlier).first_where(link => link.direction == :up and link.has_door)
-  var meaning: List<Phrase> = [:way(:up), :stairs]
+  var meaning: List<Phrase> = [:way(:up), :stairs(:the)]
   if stairs is some(link)
       and not phrases.any(phrase => phrase is :noun(noun) and link.to.ends_with(noun.head())) {
     focus = Focus.on(link.to)
@@ -252,10 +253,12 @@ fn Reader.read_statement(
   edit self,
   phrases: [Phrase],
   mentions: [Mention],
+  doorways: Doorways,
   claimed: [Link],
   furnished: [Furnishing],
 ) {
-  found = claimed + find_links(phrases, mentions, @reading.focus)
+  standpoint = copy @reading.focus.standpoint
+  found = claimed + find_links(doorways.phrases, doorways.joinable, @reading.focus)
   for mention in mentions { @add(:room(mention.room)) }
   for link in found { @add(:joined(link)) }
   @read_owners(phrases, mentions)
@@ -267,6 +270,13 @@ fn Reader.read_statement(
   }
 
   @move_focus(phrases, mentions, found)
+
+  // "It" means the room behind the door, but nobody has gone in.
+  if doorways.room is some(mention) and (found.is_empty() or mentions.last() == mention) {
+    @reading.focus.topic = mention.room
+    @reading.focus.it_means = :topic
+    if found.is_empty() { @reading.focus.standpoint = standpoint }
+  }
 }
 
 // The last room that someone goes to, unless the clause goes on to speak of another.
@@ -326,15 +336,18 @@ fn Reader.read_clause(edit self, clause: Clause) {
   }
 
   var next_focus = copy focus
-  all_phrases = @with_stairhead(clause.phrases, edit next_focus)
+  all_phrases = @with_stairhead(with_subject(clause, focus.door), edit next_focus)
   @reading.focus = next_focus
 
   // Nothing after a "no" or a "not" is taken to be there.
   denial =
     all_phrases.find_where(phrase => phrase.is_word(vocabulary.negations)) else all_phrases.size
   (phrases, claimed) = @without_claim(all_phrases[..denial])
-  furnished = furnishings(@earlier + @reading.facts)
-  mentions = find_mentions(phrases, edit @rooms, @reading.focus, furnished)
+  so_far = @earlier + @reading.facts
+  furnished = furnishings(so_far)
+  doorways =
+    find_doorways(phrases, find_mentions(phrases, edit @rooms, @reading.focus, furnished), so_far)
+  mentions = doorways.mentions
   denied = all_phrases[denial..]
   has_named_a_room = mentions.any(
     mention => phrases[mention.at] is :noun(noun)
@@ -349,7 +362,7 @@ fn Reader.read_clause(edit self, clause: Clause) {
     needs_a_room and named.size == 1 and not @is_about_another_room(phrases, mentions, denied)
   fact_count = @reading.facts.size
   if not (is_turning and is_only_a_subject(phrases, mentions)) {
-    @read_statement(phrases, mentions, claimed, furnished)
+    @read_statement(phrases, mentions, doorways, claimed, furnished)
   }
 
   @read_missing_doors(denied, mentions)
@@ -369,6 +382,7 @@ fn Reader.read_clause(edit self, clause: Clause) {
   }
 
   if next_topic is some(room) { @turn_to(room, clause) }
+  @reading.focus.door = doorways.subject
 }
 
 pub fn read_sentence(sentence: Str, house: House, focus: Focus, inside: Secret? = none) -> Reading {

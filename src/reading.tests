@@ -103,6 +103,66 @@ test "ways to say that there was a door, or stairs" {
   expect facts_in(text) == expected
 }
 
+const den_and_study =
+  "Stairs led up to a landing. The den was west of the hall. The study was north of the hall."
+
+// The links that the text adds to a house where the study is being talked about.
+fn added_by(text: Str) -> Text {
+  facts_in("{den_and_study} {text}").trim_prefix(facts_in(den_and_study)).trim_prefix("; ")
+}
+
+test "the door to a room is a new one if it has a side, or a room that it leads from" {
+  (text, expected) = each(
+    ("The door to the den was on the left.", "study door west den"),
+    ("The west door to the den was green.", "study door west den"),
+    ("The door to the den was in the west wall.", "study door west den"),
+    ("The door from the study to the den was green.", "study door any den"),
+    ("The door to the den was in the study.", "study door any den"),
+    ("The door to the den was off the study.", "study door any den"),
+    ("The door to the den was green and led from the study.", "study door any den"),
+    ("The study door to the den was green.", "study door any den"),
+    ("The study had the door to the den.", "study door any den"),
+    ("Its door to the den was green.", "study door any den"),
+    ("The other door to the den was green.", "study door any den"),
+    ("The door to the den opened into the hall.", "den door any hall"),
+    ("The doors to the den and the pantry were green.", "study door any pantry"),
+    ("The door to the den was green and the door to the pantry was red.", "study door any pantry"),
+    ("The stairs from the study to the landing were steep.", "study door up landing"),
+    ("The stairs to the attic were steep.", "study door up attic"),
+    ("Beside the stairs to the landing was a door to a porch.", "study door any porch"),
+  )
+  expect added_by(text) == expected
+}
+
+test "other rooms and sides that come up with a known door don't make it a new one" {
+  text = each(
+    "The door to the den was next to the study.",
+    "The door to the den was next to the study door.",
+    "The door to the den was green and was next to the study.",
+    "The door to the den was between the study and the landing.",
+    "The door to the den was wider than the one in the study.",
+    "The doors to the den and the hall were green.",
+    "A clock stood against the north wall, by the door to the den.",
+    "I sat in the study and listened at the door to the den.",
+    "The stairs up to the landing were steep.",
+    "We ran down the stairs to the hall.",
+    "The door to the den was at the foot of the stairs to the landing.",
+  )
+  expect "{text} {added_by(text)}" == "{text} "
+}
+
+test "a hatch is a room's door, but stairs are only a cellar's" {
+  (text, expected) = each(
+    ("A hatch led up to the loft. The hatch to the loft was stiff.", "hall door up loft"),
+    ("Steps led to the cellar. The door to the cellar was locked.", "hall door down cellar"),
+    (
+      "Stairs led to a landing. The den was upstairs. The door to the landing was green.",
+      "hall door up landing; den on 1; den door any landing",
+    ),
+  )
+  expect facts_in(text) == expected
+}
+
 test "ways to give a size" {
   (text, expected) = each(
     ("It was long and narrow.", "hall long; hall narrow"),

@@ -29,6 +29,9 @@ pub const shifting_verbs = "open move push pull shift search"
 pub const negations =
   "no not never nor neither without wasn't weren't isn't didn't hadn't doesn't couldn't don't"
 
+// A door that's "off the hall" or "along the hall" is in one of the hall's own walls.
+pub const within = "off along down across"
+
 pub const comparing_words = "than like unlike as"
 
 pub const definite_articles = "the this these those our its his her their my"

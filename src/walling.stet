@@ -13,7 +13,7 @@ pub fn door_denials(phrases: [Phrase]) -> List<List<Phrase>> {
     start = phrases[..at].find_last_where(each => each.is_word(vocabulary.negations)) else continue
     var end = at + 1
     while end < phrases.size
-        and (phrases[end] is not :door | :missing_door or phrases[end - 1].is_word("or")) {
+        and (phrases[end] is not :door(_) | :missing_door or phrases[end - 1].is_word("or")) {
       end += 1
     }
 

@@ -1,0 +1,142 @@
+// Tells a door or stairs that a clause only speaks of from one that it adds to the house.
+import ./facts { Fact, Link, is_walled_off, links }
+import ./grid { Direction }
+import ./linking { direction_near }
+import ./mentions { Mention, cue_before, has_passage, is_compared }
+import ./phrases { Clause, Phrase, is_way }
+import ./room_kinds { kind_of }
+import ./vocabulary { copulas, leading_verbs }
+
+// Whether the link is a door or stairs of the room's, such as "the door to" it could mean.
+fn could_mean(way: Phrase, slope: Direction?, room: Str, link: Link) -> Bool {
+  if link.from != room and link.to != room { return false }
+  some(:up | :down) = link.direction else return way is :door(_)
+  arriving = if link.to == room { link.direction } else { link.direction?.opposite }
+
+  // A door to a cellar always comes with its steps.
+  link.has_door
+    and (slope is none or slope == arriving)
+    and (way is :stairs(_) or not link.has_stairs or kind_of(room) == :cellar)
+}
+
+// The rooms in "the door to the den" or "the doors to the den and the hall".
+fn rooms_after(phrases: [Phrase], way: Size, mentions: [Mention]) -> List<Mention> {
+  var found = List<Mention>()
+  for mention in mentions.filter(each => each.at > way) {
+    is_next = phrases[(found.last()?.at else way) + 1..max(mention.at, way + 1)].all(
+      phrase => phrase is :way(_) | :place(none) | :extent(_) | :storey(_)
+        or phrase.is_word("to into onto leading back out and ,")
+    )
+    if not is_next or mention.role is not :target { break }
+    found.push(mention)
+  }
+
+  found
+}
+
+// Whether the clause says that the door or stairs led from this room.
+fn is_origin(phrases: [Phrase], way: Size, mention: Mention, mentions: [Mention]) -> Bool {
+  before = phrases[..mention.at]
+  match mention.role {
+    :anchor(side) => {
+      is_on_its_wall = side is not none
+        or before.last_items(2)
+          .any(phrase => phrase is :end_of or phrase.is_word(vocabulary.within))
+      before.last() == :word("from")
+        or (is_on_its_wall and not mentions.any(each => each.role is :plain))
+    }
+    :container => {
+      if phrases.get(mention.at + 1) is some(next) and is_way(next) { return mention.at + 1 == way }
+      not is_compared(phrases, mention.at)
+        and not phrases.any(phrase => phrase.is_word(vocabulary.people))
+    }
+    :plain if mention.at < way => {
+      phrases[mention.at..way].any(phrase => phrase.is_word("{leading_verbs} here"))
+        or phrases[way - 1].is_word("had has with and")
+    }
+    :plain => phrases[mention.at].is_word("here")
+    :target | :destination | :bystander => false
+  }
+}
+
+// The wall is the clock's in "a clock stood against the north wall, by the door to the den".
+fn gives_a_side(phrases: [Phrase], room: Mention, mentions: [Mention]) -> Bool {
+  if direction_near(phrases, room.at) is some(side) and side.is_level { return true }
+  side =
+    phrases.find_where(phrase => phrase is :way(it) | :wall(it) and it.is_level) else return false
+  between = if side < room.at { phrases[side..room.at] } else { phrases[room.at + 1..side] }
+  is_first = phrases.find_where(phrase => phrase is :noun(_)) == room.at
+  is_first
+    and not between.any(phrase => phrase is :noun(_))
+    and not mentions.any(each => each.role is :plain)
+}
+
+// The rooms whose own door or stairs the phrase at `way` means.
+fn rooms_that_have(
+  phrases: [Phrase],
+  way: Size,
+  mentions: [Mention],
+  facts: [Fact],
+) -> List<Mention> {
+  if phrases[way] is not :door(:the) | :stairs(:the) { return [] }
+  if mentions.any(mention => is_origin(phrases, way, mention, mentions)) { return [] }
+  rooms_after(phrases, way, mentions).filter(mention => {
+    slope = direction_near(phrases, mention.at)
+    not gives_a_side(phrases, mention, mentions)
+      and links(facts).any(
+        link => could_mean(phrases[way], slope, mention.room, link)
+          and not is_walled_off(facts, link)
+      )
+  })
+}
+
+// A clause, once its known doors and stairs can't be taken for new ones.
+pub data Doorways {
+  phrases: List<Phrase>,    // For finding links.
+  joinable: List<Mention>,  // Likewise.
+  mentions: List<Mention>,  // All of them, but for any "it" that's a door.
+  room: Mention? = none,    // The last room whose door or stairs is spoken of.
+  // The door that the clause is about, which the next may leave unsaid.
+  subject: List<Phrase> = [],
+}
+
+fn Doorways.note_known(edit self, way: Size, facts: [Fact]) {
+  rooms = rooms_that_have(@phrases, way, @joinable, facts)
+  last = rooms.last() else return
+  listed = rooms_after(@phrases, way, @joinable)
+  @room = last
+  if way == 0 { @subject = copy @phrases[..last.at + 1] }
+
+  // As in "it was the door to the den" and "the door to the den had a bolt on it".
+  @mentions.retain(each => {
+    is_it = @phrases[each.at].is_word("it this") and each.role is not :target
+    not (is_it and (each.at > way or (each.at + 2 == way and @phrases[way - 1].is_word(copulas))))
+  })
+
+  @joinable.retain(each => @mentions.has(each))
+
+  // "The door to the den opened into the hall" gives the room on its other side.
+  if @phrases.get(last.at + 1) is some(verb) and verb.is_word(leading_verbs) {
+    for edit each in @joinable {
+      if each == last { each.role = :container }
+    }
+
+    return
+  }
+
+  @joinable.retain(each => not rooms.has(each))
+  if rooms == listed { @phrases[way] = :known_way }
+  if not has_passage(@phrases) { @joinable.retain(each => each.role is not :target) }
+}
+
+pub fn find_doorways(phrases: [Phrase], mentions: [Mention], facts: [Fact]) -> Doorways {
+  var found = Doorways { phrases, joinable: mentions, mentions }
+  for at in 0..phrases.size { found.note_known(at, facts) }
+  found
+}
+
+// Puts the door back in "…and was next to the hall".
+pub fn with_subject(clause: Clause, door: [Phrase]) -> List<Phrase> {
+  is_unsaid = clause.phrases[0] is :word(first) and vocabulary.is_verb(first)
+  if is_unsaid and not clause.is_relative { door + clause.phrases } else { copy clause.phrases }
+}
