@@ -41,6 +41,8 @@
   the room that it leads from, and likewise for stairs. The sentence is kept with that room, and "it"
   means that room, but "to the north" is reckoned from where it was before. "The other door" and "its
   door" are new ones. Stairs don't count as a room's door, except for a cellar's.
+- The front or back door leads outside, so it joins two rooms only if its clause gives both. After
+  "the front door opened into the hall", "it" is the hall, and directions are reckoned from there.
 - A room whose place isn't known waits at the edge of the house, and the writer is asked where it
   was. `go to` reaches it all the same. Gardens and streets aren't rooms.
 - Rooms may move to make a new sentence fit. Given a choice, a room goes where it shuts in a gap.

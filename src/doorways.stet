@@ -100,27 +100,61 @@ pub data Doorways {
   subject: List<Phrase> = [],
 }
 
+// "It" isn't a room in "it was the door to the den" or "the door to the den had a bolt on it".
+fn Doorways.drop_pronouns(edit self, way: Size) {
+  @mentions.retain(each => {
+    is_it = @phrases[each.at].is_word("it this")
+      and each.role is not :target
+      and @phrases.get(each.at - 1) != :word("from")
+    not (is_it and (each.at > way or (each.at + 2 == way and @phrases[way - 1].is_word(copulas))))
+  })
+
+  @joinable.retain(each => @mentions.any(kept => kept.at == each.at))
+}
+
+fn begins_with_verb(phrases: [Phrase]) -> Bool {
+  phrases.first() is some(:word(first)) and vocabulary.is_verb(first)
+}
+
+// The front door leads in from outside, so the room that it reaches is where any links set out
+// from.
+fn Doorways.note_outer(edit self) {
+  way = @phrases.find(:door(:outer)) else return
+  if begins_with_verb(@phrases) { return }  // "…and had a back door to the porch"
+  is_subject = not @phrases[..way].any(phrase => phrase is :noun(_) or is_way(phrase))
+  if is_subject and @mentions.is_empty() { @subject = [:door(:outer)] }
+  room = copy @joinable.first_where(each => each.role is :target) else return
+  is_reached = rooms_after(@phrases, way, @joinable).has(room)
+    or (way < room.at and @phrases[..room.at].filter(is_way).all(each => each is :door(:outer)))
+  if not is_reached { return }
+
+  @drop_pronouns(way)
+  is_joined = @joinable.any(
+    each => each.role is :anchor(_) or (each.at < room.at and each.role is :plain | :container)
+  )
+  if not is_joined { @room = @start_from(room) }
+}
+
+fn Doorways.start_from(edit self, room: Mention) -> Mention {
+  start = Mention { ..room, role: :container }
+  for edit each in @joinable {
+    if each == room { each = start }
+  }
+
+  start
+}
+
 fn Doorways.note_known(edit self, way: Size, facts: [Fact]) {
   rooms = rooms_that_have(@phrases, way, @joinable, facts)
   last = rooms.last() else return
   listed = rooms_after(@phrases, way, @joinable)
   @room = last
   if way == 0 { @subject = copy @phrases[..last.at + 1] }
-
-  // As in "it was the door to the den" and "the door to the den had a bolt on it".
-  @mentions.retain(each => {
-    is_it = @phrases[each.at].is_word("it this") and each.role is not :target
-    not (is_it and (each.at > way or (each.at + 2 == way and @phrases[way - 1].is_word(copulas))))
-  })
-
-  @joinable.retain(each => @mentions.has(each))
+  @drop_pronouns(way)
 
   // "The door to the den opened into the hall" gives the room on its other side.
   if @phrases.get(last.at + 1) is some(verb) and verb.is_word(leading_verbs) {
-    for edit each in @joinable {
-      if each == last { each.role = :container }
-    }
-
+    @room = @start_from(last)
     return
   }
 
@@ -132,11 +166,18 @@ fn Doorways.note_known(edit self, way: Size, facts: [Fact]) {
 pub fn find_doorways(phrases: [Phrase], mentions: [Mention], facts: [Fact]) -> Doorways {
   var found = Doorways { phrases, joinable: mentions, mentions }
   for at in 0..phrases.size { found.note_known(at, facts) }
+  found.note_outer()
   found
 }
 
-// Puts the door back in "…and was next to the hall".
+// Puts the door back in "…and was next to the hall", or in "it opened into the hall" after "the
+// front door was green".
 pub fn with_subject(clause: Clause, door: [Phrase]) -> List<Phrase> {
-  is_unsaid = clause.phrases[0] is :word(first) and vocabulary.is_verb(first)
-  if is_unsaid and not clause.is_relative { door + clause.phrases } else { copy clause.phrases }
+  rest = clause.phrases[(if clause.phrases[0].is_word("it") { 1 } else { 0 })..]
+  if door == [:door(:outer)] and rest.first() is some(verb) and verb.is_word(leading_verbs) {
+    return door + rest
+  }
+
+  is_unsaid = begins_with_verb(clause.phrases) and not clause.is_relative
+  if is_unsaid { door + clause.phrases } else { copy clause.phrases }
 }

@@ -10,7 +10,8 @@ import ./room_kinds
 import ./vocabulary { direction_of, ends_noun_phrase, is_adjective, is_verb, size_word }
 
 // "The door" may be one that the house has already, but "a door" and "the other door" can't be.
-pub type Which = the | another
+// The front door and the back door are `outer`.
+pub type Which = the | another | outer
 
 pub type Phrase =
   | noun(Noun)
@@ -109,9 +110,14 @@ fn preposition_at(words: Words, at: Size) -> Match? {
 }
 
 fn which_way(noun: Noun, words: Words, start: Size) -> Which {
+  if words.at(start) == "its" { return :another }  // That gives the room that it leads from.
+  is_outer = is_among(noun.head(), "door doorway")
+    and noun.modifiers().any(word => is_among(word, "front back rear"))
+    and noun.modifiers().all(word => room_kinds.kind_of(word) is none)
+  if is_outer { return :outer }
+
   is_definite = noun.is_definite() or (noun.article is :absent and words.at(start - 1) == "that")
-  is_another =
-    words.at(start) == "its" or noun.modifiers().any(word => is_among(word, "other second third"))
+  is_another = noun.modifiers().any(word => is_among(word, "other second third"))
   if is_definite and not is_another { :the } else { :another }
 }
 
@@ -222,7 +228,7 @@ pub fn clauses(sentence: Str) -> List<Clause> {
   var phrases = List<Phrase>(), noun_at = Map<Int, Noun>(), at = 0
   while at < words.lower.size {
     // "The door that led to the den" is just "the door leading to the den".
-    is_leading = phrases.last() is some(:door(:the) | :stairs(:the))
+    is_leading = phrases.last() is some(:door(:the | :outer) | :stairs(:the))
       and is_among(words.at(at), "that which")
       and is_among(words.at(at + 1), "led leads opened opens")
     found = if is_leading { one(:word("leading"), at + 2) } else { match_at(words, at) }

@@ -271,11 +271,11 @@ fn Reader.read_statement(
 
   @move_focus(phrases, mentions, found)
 
-  // "It" means the room behind the door, but nobody has gone in.
+  // "It" means the room behind the door, but nobody has gone in unless it's the start of any links.
   if doorways.room is some(mention) and (found.is_empty() or mentions.last() == mention) {
     @reading.focus.topic = mention.room
     @reading.focus.it_means = :topic
-    if found.is_empty() { @reading.focus.standpoint = standpoint }
+    if found.is_empty() and mention.role is :target { @reading.focus.standpoint = standpoint }
   }
 }
 

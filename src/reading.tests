@@ -151,6 +151,24 @@ test "other rooms and sides that come up with a known door don't make it a new o
   expect "{text} {added_by(text)}" == "{text} "
 }
 
+test "a front or back door joins two rooms only if both are given" {
+  (text, expected) = each(
+    ("The back door led from the study to a porch.", "study door any porch"),
+    ("The study's back door led to a porch.", "study door any porch"),
+    ("It was cold and had a back door to a porch.", "study door any porch"),
+    ("There was a back door between the study and a porch.", "study door any porch"),
+    ("The front door opened into a porch.", ""),
+    ("The front door was green. It opened into the hall.", ""),
+    ("The front door to the hall had a mat under it.", ""),
+    ("The front door opened into the hall. It led to a porch.", "hall door any porch"),
+    ("The front door opened into the hall. On the right was a porch.", "hall wall east porch"),
+    ("The front door opened into the hall, with a door to a porch.", "hall door any porch"),
+    ("A mat lay by the back door. It led to a porch.", "study door any porch"),
+    ("By the front door, stairs led to an attic.", "study door up attic"),
+  )
+  expect "{text} {added_by(text)}" == "{text} {expected}"
+}
+
 test "a hatch is a room's door, but stairs are only a cellar's" {
   (text, expected) = each(
     ("A hatch led up to the loft. The hatch to the loft was stiff.", "hall door up loft"),
