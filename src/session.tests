@@ -542,6 +542,23 @@ test "the front door joins no rooms" {
   expect session.rooms_recalling(sentence) == "the hall"
 }
 
+test "being unsure loses nothing, and the words come back as they were typed" {
+  var session = hall_and("")
+  line = "The kitchen must have been north of the hall. It must have been 12 by 10 feet. The parlour may have been west of the hall."
+  expect session.reply(line) == """
+    [2] The kitchen: north of the hall.
+    [3] The kitchen: about 12 by 10 feet.
+    [4] The parlour: west of the hall.
+    """
+  expect session.ways_from("the hall") == "Doors lead north to the kitchen and west to the parlour."
+  expect session.respond("recall")[1..].map(each => each[4..]).join(" ") == line
+}
+
+test "a few unsure words on their own aren't taken for a command" {
+  var session = hall_and("")
+  expect session.reply(each("Must have been", "used to be")) == "[2] Kept with the hall."
+}
+
 // The rest of this file tries the rules in NOTES.md on random conversations. It judges the house a
 // square at a time, and uses none of the program's geometry.
 
