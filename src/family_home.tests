@@ -514,3 +514,35 @@ expect last_reply("Two maids' rooms were off the hall.\ngo to the second maids' 
   .starts_with("You are in the second maids' room.")
 
 expect last_reply("In the dark Mum's room was cold.").starts_with("[2] Kept with Mum's room.")
+
+test "an unsure \"was\" is read just as \"was\" is, wherever it comes" {
+  set_time_limit(120s)
+  pattern = each(
+    "The den # east of the hall, and # 12 by 10 feet.",
+    "East of the hall # an orangery, which # tiny.",
+    "It # long and narrow.",
+    "There # a churn in Mum's room.",
+    "Mum and Dad's room # upstairs.",
+    "The house # square.",
+    "There # a door to the den.",
+    "There # no door between the hall and the parlour.",
+    "There never # a door to the hall.",
+    "The door to the parlour # green.",
+    "Visitors # shown into the parlour.",
+    "The den # 12 ft. 6 in. by 10 ft. and # north of the kitchen.",
+    "# a piano in the hall.",
+    "The house was 40 by 40 feet. Behind the clock # a pantry.",
+    "The house was 40 by 40 feet.\nlook\nlook behind the clock\nThis # the pantry.",
+    "The den was south of the hall.\nYes, it #",
+  )
+  told = "{house_with("the parlour")} {pattern}"
+  for after in ["", "\nIt had a rug."] {
+    sure = last_reply(told.replace("#", "was") + after)
+    for verb in "must have been|may have been|might have been|would have been|used to be|Must've been".split(
+      '|'
+    ) {
+      line = told.replace("#", verb)
+      expect "{line} {last_reply(line + after)}" == "{line} {sure}"
+    }
+  }
+}
