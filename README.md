@@ -46,6 +46,9 @@ to meet:
 - Only "and" joins people's names, so "Mum, Dad and Joe's room" loses Mum.
 - A side in inches alone, as in "6 feet by 30 inches", gives no size.
 
+You needn't be sure. "Must have been", "may have been", "might have been", "would have been" and
+"used to be" are all read as "was", and read back as you typed them.
+
 "It" is the room that was last spoken of, which includes one that someone goes to or into, but not
 one that's only compared. A door goes only if you say that there was none, or doubt what gave it.
 

@@ -86,6 +86,7 @@ pub fn command_in(line: Str) -> Command? {
     ["doubt", number] => :doubt(try number.to_int())
     ["trust", number] => :trust(try number.to_int())
     [number] if number.to_int() is some(n) => :answer(n)
+    ["was"] if line.trim().has(' ') => none  // "Must have been" is more than one word.
     _ if english.sentences(line).size > 1 => none
     [_] if not line.trim().ends_with(".") =>
       move_in(words).map(move => Command.move(move)) else :unknown

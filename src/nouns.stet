@@ -59,11 +59,35 @@ pub fn Noun.owning_room(self) -> Noun? {
   none
 }
 
-// A sentence's words, both as they were written and in lowercase. An owner's name is one word.
+// A sentence's words, both as they were written and in lowercase. An owner's name is one word, and
+// "must have been" and the like are "was".
 pub data Words { written: List<Text>, lower: List<Text> }
 
+// How many words at the end are a way to say "was".
+fn unsure_ending(words: [Text]) -> Size {
+  match words.last_items(3).map(word => word.lower_ascii()) {
+    ["must" | "may" | "might" | "would", "have", "been"] | ["used", "to", "be"] => 3
+    [.., "must've" | "may've" | "might've" | "would've", "been"] => 2
+    else => 0
+  }
+}
+
+fn with_plain_was(words: [Text]) -> List<Text> {
+  var plain = List<Text>()
+  for word in words {
+    plain.push(word)
+    count = unsure_ending(plain)
+    if count > 0 {
+      plain.truncate(plain.size - count)
+      plain.push("was")
+    }
+  }
+
+  plain
+}
+
 pub fn Words.of(sentence: Str) -> Words {
-  written = english.words(sentence).flat_map(measures.pieces)
+  written = with_plain_was(english.words(sentence)).flat_map(measures.pieces)
   lower = written.map(word => unicode.lower(word))
   var words = Words { written, lower }.with_whole_names()
   if words.lower.size > 0 and not is_possessive(words.lower[0]) {
