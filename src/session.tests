@@ -559,6 +559,22 @@ test "a few unsure words on their own aren't taken for a command" {
   expect session.reply(each("Must have been", "used to be")) == "[2] Kept with the hall."
 }
 
+test "a denial that begins with \"between\" takes away that door, and adds none" {
+  denial = each("there was no door", "there wasn't a door", "there was never a door")
+  var session =
+    parlour_and("The kitchen was north of the hall. Between the hall and the parlour {denial}.")
+  expect session.ways_from("the hall") == "A door leads north to the kitchen."
+  expect session.ways_from("the kitchen") == "A door leads south to the hall."
+  expect session.ways_from("the parlour") == "You don't remember a way out of here yet."
+}
+
+test "a door that's told of after \"between\" stays" {
+  var session = parlour_and(
+    "The kitchen was north of the hall. Between the hall and the parlour there was a glass door."
+  )
+  expect session.ways_from("the parlour") == "A door leads east to the hall."
+}
+
 // The rest of this file tries the rules in NOTES.md on random conversations. It judges the house a
 // square at a time, and uses none of the program's geometry.
 
