@@ -546,3 +546,69 @@ test "an unsure \"was\" is read just as \"was\" is, wherever it comes" {
     }
   }
 }
+
+// The reply to a sentence, and then each room's doors.
+fn doors_after(sentence: Str) -> Text {
+  var session = Session.new()
+  _ = session.respond("The hall had a clock. {house_with("the parlour")}")
+  var lines = session.respond(sentence)
+  for room in ["the hall", "the parlour", "the kitchen"] {
+    lines.extend(session.respond("go to {room}").last_items(1))
+  }
+
+  lines.join(" ")
+}
+
+test "a denial is read the same, whether \"between\" comes first or last" {
+  set_time_limit(120s)
+  pattern = each(
+    "there was no door#",
+    "there was never a door#",
+    "there had never been a connecting door#",
+    "there weren't any doors#",
+    "there was no window, hatch or door#",
+    "there was no door or hatch#",
+    "there was neither a window nor a door#",
+    "there never used to be a door#",
+    "there must have been no door#",
+    "there was no door#, only an arch",
+    "there was no door#, but there was a rug",
+    "there was a curtain but no door#",
+    "there was a wall with no door#",
+    "we didn't have a door#",
+    "I don't remember a door#",
+    "Dad never built a door#",
+    "the builders never put a door#",
+    "no door# was ever built",
+    "no door# was ever locked",
+    "there was no glass door#",
+    "there was no window#",
+    "we never locked the door#",
+  )
+  for place in ["the hall and the parlour", "the kitchen and the hall", "them", "it and the hall"] {
+    for lead in ["", "Oddly, ", "It was cold, but ", "I think that "] {
+      last = doors_after(capitalized(lead + pattern.replace("#", " between {place}") + "."))
+      for pause in ["", ","] {
+        first = capitalized("{lead}between {place}{pause} {pattern.replace("#", "")}.")
+        expect "{first} {doors_after(first)}" == "{first} {last}"
+      }
+    }
+  }
+}
+
+test "a place where there was nothing isn't where the last room was" {
+  place = each("Between the hall and the parlour", "Next to the parlour", "East of the hall")
+  sentence = "{place} there was {each("nothing", "no window", "never a lamp")}."
+  expect "{sentence} {doors_after(sentence).cut('.').1 else ""}"
+    == "{sentence} {doors_after("It was cold.").cut('.').1 else ""}"
+}
+
+test "a room that's between two others is still put there, whatever it lacked" {
+  sentence = each(
+    "Between the kitchen and the parlour was a den with no door.",
+    "Between the kitchen and the parlour there was a den, but no window.",
+    "The den, between the kitchen and the parlour, had no window.",
+    "The den was small and between the kitchen and the parlour, with no window.",
+  )
+  expect "{sentence} {doors_after(sentence)}".contains("next to the kitchen, next to the parlour")
+}
