@@ -37,6 +37,7 @@
 - "No door", "didn't have a door", "never a door" and the like take away just the door between the
   rooms that are meant. "The door" never does, and nor does "no other door", "no hatch" or "never
   locked a door". A door that's spoken of after a "no", "not" or "never" isn't added, either.
+  "Between the hall and the parlour" may come before the denial, or after it.
 - "The door to" or "into" a room that has a door means that door, unless the clause gives its side or
   the room that it leads from, and likewise for stairs. The sentence is kept with that room, and "it"
   means that room, but "to the north" is reckoned from where it was before. "The other door" and "its

@@ -82,3 +82,100 @@ fn is_denied_door(door: Noun, words: Words, start: Size, end: Size) -> Bool {
     and leads_to_object(words, negation, start)
     and not denies_something_else(words, negation, end)
 }
+
+fn is_room_word(word: Str) -> Bool { room_kinds.kind_of(word) is not none }
+
+fn begins_clause(word: Str) -> Bool {
+  is_among(word, "{vocabulary.conjunctions} {vocabulary.relatives}")
+}
+
+// The position of the first word from here that's wanted, or else the end of the sentence.
+fn next_word(words: Words, start: Size, is_wanted: fn(Str) -> Bool) -> Size {
+  for at in start..words.lower.size {
+    if is_wanted(words.at(at)) { return at }
+  }
+
+  max(start, words.lower.size)
+}
+
+// The end of "between the hall and the den" or "between them".
+fn end_of_pair(words: Words, between: Size) -> Size {
+  if words.at(between + 1) == "them" { return between + 2 }
+  joint = next_word(words, between, word => word == "and")
+  for at in between + 2..words.lower.size {
+    word = words.at(at)
+    is_after_room = at > joint and is_room_word(words.at(at - 1)) and not is_room_word(word)
+    if is_after_room
+        or is_verb(word)
+        or is_among(word, ", there with {vocabulary.people} {vocabulary.negations}") {
+      return at
+    }
+  }
+
+  words.lower.size
+}
+
+// Whether nothing before the "between" could be what lay there, as the den is in "the den, between
+// the hall and the study, had no door".
+fn is_leading_in(words: Words, between: Size, end: Size) -> Bool {
+  for word in reverse words.lower[..between] {
+    if begins_clause(word) or word == "and" or (word == "," and words.at(end) != ",") { break }
+    if is_room_word(word) or is_among(word, "{vocabulary.copulas} {vocabulary.negations}") {
+      return false
+    }
+
+    is_article = is_among(word, "{vocabulary.definite_articles} {vocabulary.indefinite_articles}")
+    if (is_article or word == "it") and words.at(end) != "there" { return false }
+  }
+
+  true
+}
+
+// Where "between…" would go in the denial that starts here. There's none in "was a den with no
+// door", but there is in "there was a curtain but no door".
+fn place_in_denial(words: Words, start: Size) -> Size? {
+  negation = next_word(words, start, word => is_among(word, vocabulary.negations))
+  if negation == words.lower.size or is_among(words.at(start), "with and but") { return none }
+  is_instead = words.at(negation + 1) == "door"
+    and (is_among(words.at(negation - 1), ", and but") or words.at(negation - 2) == "wall")
+  verb = min(next_word(words, start, is_verb), negation)
+  if words.lower[start..negation].any(word => is_room_word(word) or word == "door")
+      or (not is_instead
+        and words.lower[verb..negation].any(
+          word => begins_clause(word) or is_among(word, ", and with the a an")
+        )) {
+    return none
+  }
+
+  end = next_word(words, negation, begins_clause)
+  door = next_word(words, negation, word => is_among(singular(word), vocabulary.door_words))
+  if door < end {
+    return min(end, next_word(words, door, word => is_among(word, ", and") or is_verb(word)))
+  }
+
+  if words.lower[start..end].any(word => is_verb(word) or word.ends_with("n't")) {
+    end
+  } else {
+    none
+  }
+}
+
+// Turns "between the hall and the den there was no door" into "there was no door between the hall
+// and the den".
+fn with_between_last(take words: Words) -> Words {
+  var moved = words
+  for between in reverse 0..moved.lower.size {
+    if moved.at(between) != "between" { continue }
+    end = end_of_pair(moved, between)
+    start = if moved.at(end) == "," { end + 1 } else { end }
+    if not is_leading_in(moved, between, end) { continue }
+    to = place_in_denial(moved, start) else continue
+    order = [(0, between), (start, to), (between, end), (to, moved.lower.size)]
+    moved = Words {
+      written: order.flat_map(((a, b)) => copy moved.written[a..b]),
+      lower: order.flat_map(((a, b)) => copy moved.lower[a..b]),
+    }
+  }
+
+  moved
+}

@@ -579,6 +579,7 @@ test "a denial is read the same, whether \"between\" comes first or last" {
     "I don't remember a door#",
     "Dad never built a door#",
     "the builders never put a door#",
+    "no door#",
     "no door# was ever built",
     "no door# was ever locked",
     "there was no glass door#",
@@ -609,6 +610,7 @@ test "a room that's between two others is still put there, whatever it lacked" {
     "Between the kitchen and the parlour there was a den, but no window.",
     "The den, between the kitchen and the parlour, had no window.",
     "The den was small and between the kitchen and the parlour, with no window.",
+    "The den was small and between the kitchen and the parlour, not upstairs.",
   )
   expect "{sentence} {doors_after(sentence)}".contains("next to the kitchen, next to the parlour")
 }

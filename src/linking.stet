@@ -97,6 +97,7 @@ fn anchored_links(
     has_subject = phrases.count(phrase => phrase is :noun(_) | :known_way or is_way(phrase))
         > anchors.size
       or phrases.any(phrase => phrase.is_word(vocabulary.people))
+      or phrases[anchors[0].at..].any(phrase => phrase.is_word("there"))
     if has_subject or focus.it_means is not :topic { return [] }
     room = focus.topic else return []
     placed = [Mention { at: 0, room, role: :plain }]

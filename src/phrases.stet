@@ -224,7 +224,7 @@ pub data Clause {
 }
 
 pub fn clauses(sentence: Str) -> List<Clause> {
-  words = Words.of(sentence)
+  words = with_between_last(Words.of(sentence))
   var phrases = List<Phrase>(), noun_at = Map<Int, Noun>(), at = 0
   while at < words.lower.size {
     // "The door that led to the den" is just "the door leading to the den".
