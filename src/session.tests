@@ -575,6 +575,19 @@ test "a door that's told of after \"between\" stays" {
   expect session.ways_from("the parlour") == "A door leads east to the hall."
 }
 
+test "a thing is in the room of the one that it stood by" {
+  (sentence, thing, room) = each(
+    ("On the piano stood a vase.", "the vase", "the parlour"),
+    ("Beside the piano was a stool.", "the stool", "the parlour"),
+    ("There was a rug under the piano.", "the rug", "the parlour"),
+    ("Behind the clock was a mirror.", "the mirror", "the hall"),
+  )
+  var session = parlour_and("It had a piano. The kitchen was north of the hall. {sentence}")
+  expect session.things_in(room).ends_with(" and {thing}")
+  expect session.things_in("the kitchen") == ""
+  expect session.rooms_recalling(sentence) == room
+}
+
 // The rest of this file tries the rules in NOTES.md on random conversations. It judges the house a
 // square at a time, and uses none of the program's geometry.
 
