@@ -614,3 +614,32 @@ test "a room that's between two others is still put there, whatever it lacked" {
   )
   expect "{sentence} {doors_after(sentence)}".contains("next to the kitchen, next to the parlour")
 }
+
+test "a thing that's placed by a remembered one is in its room, wherever the talk has got to" {
+  set_time_limit(120s)
+  pattern = each(
+    "@ the # stood a vase.",
+    "@ the #, there was a vase.",
+    "There was a vase @ the #.",
+    "A vase sat @ the #.",
+    "Mum kept a vase @ the #.",
+    "There was a vase that stood @ the #.",
+    "It was cold, and @ the # stood a vase.",
+    "The # had a vase @ it.",
+    "The # was old. @ it stood a vase.",
+  )
+  house = "The parlour was west of the hall. It had a piano. The den had a churn."
+  places = "on|under|beside|behind|beneath|next to|on top of|above|by|left of"
+  for (landmark, room) in [("clock", "the hall"), ("piano", "the parlour"), ("churn", "the den")] {
+    for place in places.split('|') {
+      told = pattern.replace("@", place).replace("#", landmark)
+      var session = Session.new()
+      _ = session.respond("The hall had a clock. {house} The kitchen was north of the hall. {told}")
+      for other in ["the hall", "the parlour", "the den", "the kitchen"] {
+        is_recalled = session.respond("go to {other}").any(line => line.contains("vase"))
+        is_there = session.respond("examine the vase")[0].starts_with("  ")
+        expect (told, other, is_recalled, is_there) == (told, other, other == room, other == room)
+      }
+    }
+  }
+}
