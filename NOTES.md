@@ -79,6 +79,9 @@
 - A room that someone goes to or into is spoken of, whether it's known or new, and so is the parlour
   in "the parlour's walls". One that's only compared isn't. A later clause about another room comes
   last. Going from one room to another doesn't say that they touched.
+- A thing that's on, under, beside, behind or otherwise by a remembered one is in that one's room,
+  unless the sentence names a room or says that "it" had the thing. If several rooms have such a
+  thing, the one that's being talked about is meant, or else the newest. "It" stays the same room.
 - A sentence with "no", "not" or "never" is kept with the room that it names, if the house has that
   room, and "it" then means that room. What it denies adds nothing, and keeps no room in the house.
   "It" stays put if the sentence is about another room, as in "It wasn't as big as the parlour".

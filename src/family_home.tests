@@ -624,7 +624,7 @@ test "a thing that's placed by a remembered one is in its room, wherever the tal
     "A vase sat @ the #.",
     "Mum kept a vase @ the #.",
     "There was a vase that stood @ the #.",
-    "It was cold, and @ the # stood a vase.",
+    "Mum was proud, and @ the # stood a vase.",
     "The # had a vase @ it.",
     "The # was old. @ it stood a vase.",
   )

@@ -45,9 +45,11 @@ pub fn known_thing(noun: Noun, known: [Furnishing], topic: Text?) -> read Furnis
     else known.last_where(each => could_be(noun, each.thing))
 }
 
+// `nearby` has the room of any remembered thing that each phrase is placed by.
 pub fn find_furnishings(
   phrases: [Phrase],
   mentions: [Mention],
+  nearby: Map<Int, Text>,
   known: [Furnishing],
   topic: Text?,
 ) -> List<Furnishing> {
@@ -55,7 +57,7 @@ pub fn find_furnishings(
   for at, phrase in phrases {
     :noun(noun) = phrase else continue
     if mentions.any(mention => mention.at == at) { continue }
-    stated = stated_room(at, mentions)
+    stated = stated_room(at, mentions) else copy nearby.get(at)
     if noun.is_definite()
         and known_thing(noun, known, stated else topic) is some(same)
         and (stated is none or same.room == stated) {

@@ -16,8 +16,9 @@ pub data Focus {
   topic: Text? = none,       // The room that's being talked about.
   standpoint: Text? = none,  // The room that "to the north" is reckoned from.
   it_means: Referent = :topic,
-  last_link: Link? = none,  // The rooms that "between them" means.
-  door: List<Phrase> = [],  // The door that the last clause was about.
+  thing_room: Text? = none,  // Where the thing is, if "it" means one.
+  last_link: Link? = none,   // The rooms that "between them" means.
+  door: List<Phrase> = [],   // The door that the last clause was about.
 }
 
 pub fn Focus.on(room: Text?) -> Focus { Focus { topic: room, standpoint: room } }

@@ -6,6 +6,7 @@ import ./extents { Extent }
 import ./facts { Fact, Furnishing, KnownRoom, Link, furnishings, known_rooms, links }
 import ./furnishing { find_furnishings }
 import ./house { House }
+import ./landmarks { find_landmarks, room_by }
 import ./linking { find_links }
 import ./mentions { Focus, Mention, find_mentions, has_passage, is_compared, is_house }
 import ./naming { is_vague, room_named_in }
@@ -27,6 +28,7 @@ type Reader {
   house: read House,
   inside: Secret?,  // The secret room that the writer is standing in.
   earlier: [Fact],  // From the sentences before this one.
+  clauses: [Clause],
   rooms: List<KnownRoom>,
   reading: Reading,
   subject: Text? = none,         // The room that the last clause began with.
@@ -249,13 +251,49 @@ fn is_only_a_subject(stated: [Phrase], mentions: [Mention]) -> Bool {
   stated[verb..].all(phrase => phrase is :word(_) and not phrase.is_word("there here ,"))
 }
 
+// Returns the room of any remembered thing that each noun is placed by, and drops the mention of
+// any "it" that's such a thing. A sentence that names a room has said where its things were.
+fn Reader.rooms_nearby(
+  self,
+  index: Size,
+  phrases: [Phrase],
+  edit mentions: List<Mention>,
+  furnished: [Furnishing],
+) -> Map<Int, Text> {
+  // "A rug that lay under the piano" is placed by the next clause.
+  var whole = copy phrases
+  if @clauses.get(index + 1) is some(next)
+      and next.is_relative
+      and phrases.last() is some(:noun(_))
+      and next.phrases[0].is_word("{vocabulary.placing_verbs} {vocabulary.copulas}")
+      and not next.phrases.any(phrase => phrase.is_word(vocabulary.negations)) {
+    whole.append([:word("that")] + next.phrases)
+  }
+
+  var nearby = Map<Int, Text>()
+  landmarks = find_landmarks(whole, furnished, @reading.focus)
+  if landmarks.is_empty()
+      or not mentions.all(each => each.role is :bystander or landmarks.any(it => it.at == each.at))
+      or (@reading.focus.topic is some(topic)
+        and @clauses.any(clause => @named_rooms(clause, is_any_noun: true).has(topic))) {
+    return nearby
+  }
+
+  mentions.retain(each => phrases[each.at] is :noun(_) or each.role is :bystander)
+  for at, phrase in phrases {
+    if phrase is :noun(_) and room_by(landmarks, whole, at) is some(room) { nearby[at] = room }
+  }
+
+  nearby
+}
+
 fn Reader.read_statement(
   edit self,
   phrases: [Phrase],
   mentions: [Mention],
   doorways: Doorways,
   claimed: [Link],
-  furnished: [Furnishing],
+  things: [Furnishing],
 ) {
   standpoint = copy @reading.focus.standpoint
   found = claimed + find_links(doorways.phrases, doorways.joinable, @reading.focus)
@@ -265,11 +303,10 @@ fn Reader.read_statement(
   @read_sizes(phrases, mentions)
   @read_storey(phrases, mentions, found)
   if mentions.is_empty() { @read_outer_walls(phrases) }
-  for each in find_furnishings(phrases, mentions, furnished, @reading.focus.topic) {
-    @add(:holds(each))
-  }
+  for each in things { @add(:holds(each)) }
 
   @move_focus(phrases, mentions, found)
+  if phrases.any(phrase => phrase is :noun(_)) { @reading.focus.thing_room = things.first()?.room }
 
   // "It" means the room behind the door, but nobody has gone in unless it's the start of any links.
   if doorways.room is some(mention) and (found.is_empty() or mentions.last() == mention) {
@@ -320,7 +357,8 @@ fn Reader.turn_to(edit self, room: Str, clause: Clause) {
   @reading.focus = Focus { ..Focus.on(room), last_link: @reading.focus.last_link }
 }
 
-fn Reader.read_clause(edit self, clause: Clause) {
+fn Reader.read_clause(edit self, index: Size) {
+  clause = @clauses[index]
   edit focus = @reading.focus
   if clause.is_relative {
     if focus.it_means is not :house {
@@ -347,7 +385,8 @@ fn Reader.read_clause(edit self, clause: Clause) {
   furnished = furnishings(so_far)
   doorways =
     find_doorways(phrases, find_mentions(phrases, edit @rooms, @reading.focus, furnished), so_far)
-  mentions = doorways.mentions
+  var mentions = copy doorways.mentions
+  nearby = @rooms_nearby(index, phrases, edit mentions, furnished)
   denied = all_phrases[denial..]
   has_named_a_room = mentions.any(
     mention => phrases[mention.at] is :noun(noun)
@@ -362,7 +401,8 @@ fn Reader.read_clause(edit self, clause: Clause) {
     needs_a_room and named.size == 1 and not @is_about_another_room(phrases, mentions, denied)
   fact_count = @reading.facts.size
   if not (is_turning and is_only_a_subject(phrases, mentions)) {
-    @read_statement(phrases, mentions, doorways, claimed, furnished)
+    things = find_furnishings(phrases, mentions, nearby, furnished, @reading.focus.topic)
+    @read_statement(phrases, mentions, doorways, claimed, things)
   }
 
   @read_missing_doors(denied, mentions)
@@ -386,15 +426,16 @@ fn Reader.read_clause(edit self, clause: Clause) {
 }
 
 pub fn read_sentence(sentence: Str, house: House, focus: Focus, inside: Secret? = none) -> Reading {
-  earlier = house.facts
+  (earlier, parts) = (house.facts, clauses(sentence))
   var reader = Reader {
     house,
     inside,
     earlier,
+    clauses: parts,
     rooms: known_rooms(earlier),
     reading: Reading { focus },
   }
 
-  for clause in clauses(sentence) { reader.read_clause(clause) }
+  for index in 0..parts.size { reader.read_clause(index) }
   reader.reading
 }

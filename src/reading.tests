@@ -254,6 +254,33 @@ test "ways to say what was in a room" {
   expect things_in(text) == expected
 }
 
+test "each thing goes by its own landmark, unless the sentence names a room" {
+  (text, expected) = each(
+    ("On the piano stood a vase, a lamp, and a bowl.", "den: vase; den: lamp; den: bowl"),
+    ("A vase, a lamp, and a bowl stood on the piano.", "den: vase; den: lamp; den: bowl"),
+    ("There was a vase on the piano and a rug under the clock.", "den: vase; hall: rug"),
+    ("On the piano stood a vase, and under the clock a rug.", "den: vase; hall: rug"),
+    ("On the piano stood a vase, and in the corner a stove.", "den: vase; study: stove"),
+    ("There was a rug under the piano and a stove in the corner.", "den: rug; study: stove"),
+    ("There was a stove in the corner and a rug under the piano.", "study: stove; den: rug"),
+    ("There was a stove, and a rug under the piano.", "study: stove; den: rug"),
+    ("There was a stove and a rug that lay under the piano.", "study: stove; den: rug"),
+    ("There was a rug under the piano, with a vase on it.", "den: rug; den: vase"),
+    ("On the piano stood a vase. There was a stove.", "den: vase; study: stove"),
+    ("A picture hung on the wall.", "study: picture"),
+    ("On a piano stood a vase.", "study: piano; study: vase"),
+    ("In the study a vase stood on the piano.", "study: vase; study: piano"),
+    ("The study was cold, and on the piano stood a vase.", "study: vase"),
+    ("It had a piano. On the piano stood a vase.", "study: piano; study: vase"),
+    (
+      "The attic had a piano. The hall was cold. On the piano stood a vase.",
+      "attic: piano; attic: vase",
+    ),
+  )
+  house = "It had a wall clock. The den had a piano. The study was north of the hall."
+  expect things_in("{house} {text}") == "hall: wall clock; den: piano; {expected}"
+}
+
 test "ways to describe the outer walls" {
   (text, expected) = each(
     ("The house was square.", "house boxed"),
