@@ -588,6 +588,44 @@ test "a thing is in the room of the one that it stood by" {
   expect session.rooms_recalling(sentence) == room
 }
 
+const behind_the_wardrobe = """
+  The house was 20 by 20 feet. The hall was 10 by 20 feet, with a wardrobe.
+  look behind the wardrobe
+  """
+
+test "a secret room gives way to any name that it's given from inside" {
+  (words, room) = each(
+    ("This was", "the darkroom"),
+    ("This was", "the airing cupboard"),
+    ("This was", "the coal hole"),
+    ("This was", "Dad's darkroom"),
+    ("That was", "the pantry"),
+    ("This must have been", "the pantry"),
+    ("This used to be", "the pantry"),
+  )
+  var session = session_after(behind_the_wardrobe)
+  expect session.reply("{words} {room}.") == """
+    [3] {capitalized(room)}: east of the hall.
+    The secret room behind the wardrobe gives way to {room}.
+    You find yourself in {room}.
+    """
+  expect session.reply("rooms") == "You remember the hall and {room}."
+}
+
+test "a remark from inside a secret room claims nothing" {
+  remark = each(
+    "This was a surprise. This was strange. This wasn't the darkroom.",
+    "That was a surprise. That wasn't the darkroom. This was never the darkroom.",
+    "This was the end. That was the last time. This was the best part of the house.",
+    "This was the secret room. This was the room where we hid. That was my mother.",
+    "This was the hall. This was the hall wall. This was my favourite place.",
+    "I had a box that was the darkroom. The darkroom was cold.",
+  )
+  var session = session_after("{behind_the_wardrobe}\n{remark}")
+  expect session.reply("rooms").starts_with("You remember the hall.\n")
+  expect session.reply("look").starts_with("You are in a room that was never there.")
+}
+
 // The rest of this file tries the rules in NOTES.md on random conversations. It judges the house a
 // square at a time, and uses none of the program's geometry.
 
