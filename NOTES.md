@@ -9,7 +9,8 @@
 ## Rules that must always hold
 1. No two of my rooms are in the same place.
 2. Every door, and every staircase, joins two rooms that really touch.
-3. A secret room takes only space that I haven't claimed, and gives way when I claim it.
+3. A secret room takes only space that I haven't claimed, and gives way when I claim it, or name it
+   from inside.
 4. Wherever my walls shut in unclaimed space, there's a secret room behind a piece of furniture.
 5. My words are never changed or lost, even when they don't fit.
 6. If what I say won't fit, I'm asked about it, and the house stays as it was.
@@ -63,6 +64,10 @@
 - A secret room is claimed by putting a room there, as in "Behind the wardrobe was a pantry", or from
   inside, "This was the pantry". Any space that's left over stays secret. A room that's too large
   for the space pushes the others aside, and one that can't be there at all is asked about.
+- From inside, "This was" or "That was" and any name with "the" or an owner is a claim. The room has
+  the whole name, less words that only describe it, and that name finds it afterward. "The cupboard"
+  alone is still furniture, but "the hole" can be the coal hole. A person, a time or a part of
+  something isn't a name, so "That was the end" and "This was the heart of the house" claim nothing.
 - A room keeps the space that it claimed, unless a later sentence can't easily be fitted around it.
   A claim that's trusted again after its door has moved away is just a door on that side.
 - A title or a family word is part of a name. So are the describing words between "my" or "our" and

@@ -41,10 +41,13 @@ Here's a visit, with some of the replies left out. The lines after `>` are yours
 | `help`, `quit` | |
 
 It knows common ways to describe a house, and not all of English, so it tells you how it read each
-sentence. If that's wrong, doubt the sentence and put it another way. It has two limits that are easy
+sentence. If that's wrong, doubt the sentence and put it another way. It has three limits that are easy
 to meet:
 - Only "and" joins people's names, so "Mum, Dad and Joe's room" loses Mum.
 - A side in inches alone, as in "6 feet by 30 inches", gives no size.
+- From outside, only a word that it knows for a room claims a secret one, since "Behind the wardrobe
+  was a darkroom" can't be told from "a damp patch". So go in, by `look behind the wardrobe`, and say
+  "This was the darkroom". From inside, any name with "the" or an owner will do.
 
 You needn't be sure. "Must have been", "may have been", "might have been", "would have been" and
 "used to be" are all read as "was", and read back as you typed them.

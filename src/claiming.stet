@@ -1,11 +1,15 @@
 // Notices when a clause says what a secret room really was.
+import ./english { is_among }
 import ./facts { Link }
+import ./mentions { is_house }
 import ./naming { could_be, distance }
-import ./phrases { Phrase }
+import ./nouns { Noun }
+import ./owners { is_possessive }
+import ./phrases { Phrase, has_setting }
 import ./plan { Plan }
 import ./room_kinds { kind_of }
 import ./secrets { Secret, borders }
-import ./vocabulary { copulas }
+import ./vocabulary { copulas, is_adjective, is_scenery }
 
 // `rest` is the clause without the words that point to the secret room.
 pub data Claim { secret: Secret, rest: List<Phrase> }
@@ -44,6 +48,48 @@ fn claim_by_name(phrases: [Phrase], secrets: [Secret], inside: Secret?) -> Claim
   }
 
   none
+}
+
+// Whether a room could be called this. "The wash house" could, but not "the end" or "the best
+// place".
+fn could_name_a_room(noun: Noun) -> Bool {
+  if not noun.is_definite() or noun.words == ["room"] and noun.owner.is_empty() { return false }
+  if noun.head() != "gap" and not is_scenery(noun.head()) and not is_house(noun) { return true }
+  is_among(noun.head(), "space place corner yard garden house")
+    and noun.modifiers().last() is some(word)
+    and not (is_adjective(word) or is_possessive(word) or word.ends_with("est"))
+    and not is_among(word, "same first last secret")
+}
+
+fn is_aside(phrase: Phrase) -> Bool {
+  phrase.is_word(", really once just also always perhaps maybe i think of")
+    or (phrase is :noun(noun)
+      and noun.article is :absent
+      and noun.words is [word]
+      and (word.ends_with("ly") or word == "course"))
+}
+
+// Takes "this was the darkroom" apart.
+pub data Naming { before: List<Phrase>, name: Noun, after: List<Phrase> }
+
+pub fn find_naming(phrases: [Phrase]) -> Naming? {
+  this = try phrases.find(:word("this"))
+  verb = this + 1 + try phrases[this + 1..].find_where(phrase => not is_aside(phrase))
+  if not phrases[verb].is_word("was is") { return none }
+  var at = verb + 1 + try phrases[verb + 1..].find_where(phrase => not is_aside(phrase))
+  if has_setting(phrases[at..]) { at += 2 }
+  :noun(noun) = phrases[at] else return none
+  name = noun.without_afterthought()
+
+  // "The heart of the house" isn't a name.
+  is_part = phrases.get(at + 1) == :word("of") and kind_of(name.head()) is none
+  if is_part or not could_name_a_room(name) { return none }
+  Naming { before: phrases[..this] + [phrases[verb]], name, after: phrases[at + 1..] }
+}
+
+pub fn Naming.as_claim(self, inside: Secret, secrets: [Secret], topic: Text?) -> Claim {
+  rest = @before + [:noun(@name)] + @after
+  claim_by_cover(rest, secrets, topic) else Claim { secret: inside, rest }
 }
 
 // `inside` is the secret room that the writer is standing in.

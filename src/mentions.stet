@@ -2,7 +2,7 @@
 import ./english
 import ./facts { Furnishing, KnownRoom, Link }
 import ./grid { Direction }
-import ./naming { could_be, is_vague, known_room, note_room }
+import ./naming { could_be, is_other_than_a_room, is_vague, known_room, note_room }
 import ./nouns { Noun }
 import ./phrases { Phrase }
 import ./room_kinds
@@ -132,18 +132,18 @@ fn is_room(
   known: [KnownRoom],
   furnished: [Furnishing],
 ) -> Bool {
+  if noun.is_name { return true }
   head = noun.head()
 
   // "The bedrooms were cold" and "we had three bedrooms" leave the rooms to be named later.
   is_placed = has_passage(phrases) or phrases.any(phrase => phrase is :place(_) | :way(_))
-  if head != noun.last_word() and not (noun.count > 1 and is_placed) { return false }
+  is_plural =
+    head != noun.last_word() and not known.any(room => room.name.ends_with(" {noun.last_word()}"))
+  if is_plural and not (noun.count > 1 and is_placed) { return false }
   if room_kinds.kind_of(head) is not none { return true }
-  if things.kind_of(head) is not none or vocabulary.is_scenery(head) or is_house(noun) {
-    return false
-  }
-
   known_room(noun, known, none) is not none
     or (noun.article is not :absent
+      and not is_other_than_a_room(noun)
       and is_placed_like_a_room(phrases, at, role)
       and (role is :target or not arranges_things(phrases, known, furnished)))
 }
@@ -189,7 +189,8 @@ pub fn find_mentions(
     previous = copy found.last()
     role = role_at(phrases, at, previous)
     is_pronoun = phrase.is_word("here") or (phrase.is_word("it this") and is_about_rooms)
-    if focus.topic is some(room) and (is_pronoun or (phrase is :noun(noun) and is_vague(noun))) {
+    if focus.topic is some(room)
+        and (is_pronoun or (phrase is :noun(noun) and is_vague(noun, known))) {
       found.push(Mention { at, room, role })
     } else if phrase is :noun(noun) and is_room(phrases, at, role, noun, known, furnished) {
       if previous is some(subject) and is_restating(phrases, at, noun, subject) {

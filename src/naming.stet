@@ -20,6 +20,7 @@ const positions = """
 fn qualifiers(noun: Noun) -> List<Text> {
   modifiers = noun.modifiers().map(word => Text(if word == "other" { "second" } else { word }))
   head = noun.head()
+  if noun.is_name and whole_name(noun) is [_, ..] { return whole_name(noun) }
   found = modifiers.filter(word => {
     is_among(word, positions)
       or (head == "room" and not is_adjective(word) and not is_possessive(word))
@@ -29,7 +30,66 @@ fn qualifiers(noun: Noun) -> List<Text> {
     return found
   }
 
-  modifiers.filter(word => size_word(word) is not none or is_among(word, vocabulary.colors))
+  telling = modifiers.filter(is_size_or_color)
+  if noun.is_name and telling.is_empty() and head == "room" { modifiers } else { telling }
+}
+
+fn is_size_or_color(word: Str) -> Bool {
+  size_word(word) is not none or is_among(word, vocabulary.colors)
+}
+
+// The same words, for a name that's given whole. An adjective is a part of "the cold store" or "the
+// china cupboard", whose nouns aren't rooms without one.
+fn whole_name(noun: Noun) -> List<Text> {
+  is_a_room = kind_of(noun.head()) is not none or noun.head().ends_with("room")
+  noun.modifiers()
+    .filter(word => {
+      is_describing =
+        size_word(word) is not none or word == "old" or (is_a_room and is_adjective(word))
+      not is_describing and not is_possessive(word)
+    })
+    .map(word => Text(if word == "other" { "second" } else { word }))
+}
+
+// The words that a room's name only has because it was given whole, such as "airing".
+fn own_words(room: KnownRoom) -> List<Text> {
+  var words = room.name.trim_prefix(owner_in(room.name)).words().map(word => Text(word))
+  head = words.pop() else ""
+  words.filter(word => {
+    is_usual = is_among(word, "the {positions}")
+      or (is_among(head, "room bedroom") and is_size_or_color(word))
+      or (head == "room" and not is_adjective(word))
+    not is_usual
+  })
+}
+
+// Whether the noun's last word is known to mean something that isn't a room.
+pub fn is_other_than_a_room(noun: Noun) -> Bool {
+  head = noun.head()
+  things.kind_of(head) is not none
+    or vocabulary.is_scenery(head)
+    or is_among(noun.last_word(), vocabulary.house_words)
+}
+
+// For a noun and a room that end with the same word. "The hole" can be short for the coal hole, but
+// "a mouse hole" can't, and "the cupboard" isn't the airing cupboard.
+fn could_be_called(room: KnownRoom, noun: Noun) -> Bool {
+  own = own_words(room)
+  has_other_words = noun.modifiers().any(
+    word => not (is_adjective(word)
+      or is_possessive(word)
+      or is_among(word, positions)
+      or own.has(word))
+  )
+  is_whole = own.all(word => noun.words.has(word))
+    and (owner_in(room.name).is_empty() or not noun.owner.is_empty())
+  if is_other_than_a_room(noun) {
+    return is_whole and not has_other_words and noun.article is not :indefinite
+  }
+
+  is_whole
+    or ((own.is_empty() or not (has_other_words or noun.owner.starts_with("the ")))
+      and (kind_of(noun.head()) is not none or noun.article is not :indefinite))
 }
 
 // "My room" is the writer's own, but "our kitchen" and "our dining room" are everyone's.
@@ -39,12 +99,15 @@ fn room_owner(noun: Noun) -> Str {
 }
 
 fn spelled(owner: Str, noun: Noun) -> Text {
-  "{if owner.is_empty() { "the" } else { owner }} {(qualifiers(noun) + [noun.head()]).join(" ")}"
+  last = if noun.is_name { Text(noun.last_word()) } else { noun.head() }
+  "{if owner.is_empty() { "the" } else { owner }} {(qualifiers(noun) + [last]).join(" ")}"
 }
 
-// "The room" and "this room" name none in particular.
-pub fn is_vague(noun: Noun) -> Bool {
-  noun.article is not :indefinite and spelled(noun.owner, noun) == "the room"
+// "The room" and "this room" name none in particular. Nor does "the dark room", unless it's known.
+pub fn is_vague(noun: Noun, known: [KnownRoom] = []) -> Bool {
+  noun.article is not :indefinite
+    and spelled(noun.owner, noun) == "the room"
+    and not (noun.words.size > 1 and known.any(room => room.name == "the {noun.words.join(" ")}"))
 }
 
 // The rooms of the sort that the noun speaks of, whoever they belonged to.
@@ -57,8 +120,10 @@ fn rooms_like(noun: Noun, known: [KnownRoom]) -> List<KnownRoom> {
   }
 
   known.filter(room => {
-    is_among(room.name.cut_last(' ').1 else "", heads)
+    last = room.name.cut_last(' ').1 else ""
+    (is_among(last, heads) or last == noun.last_word())
       and wanted.all(word => is_among(word, room.name.trim_prefix(room.owner)))
+      and could_be_called(room, noun)
   })
 }
 
@@ -89,9 +154,12 @@ pub fn possible_rooms(noun: Noun, known: [KnownRoom]) -> List<Text> {
   if not owner.is_empty() { rooms = owned_by(owner, rooms) }
   plain_name = spelled("", noun)
   exact = rooms.first_where(
-    room => room.name == plain_name
-      or (not owner.is_empty() and room.name == spelled(room.owner, noun))
+    room => own_words(room) is [_, ..] and own_words(room).all(word => noun.words.has(word))
   )
+    else rooms.first_where(
+      room => room.name == plain_name
+        or (not owner.is_empty() and room.name == spelled(room.owner, noun))
+    )
   if exact is some(room) { [room.name] } else { rooms.map(room => room.name) }
 }
 
@@ -111,7 +179,9 @@ pub fn room_named_in(noun: Noun, known: [KnownRoom], topic: Text?, is_any_noun: 
       or known.any(each => each.name.ends_with(ending))
     if noun.is_person_at(at) or not could_be_room { continue }
     room = noun.up_to(at)
-    if spelled(room.owner, room) == "the room" or not (is_any_noun or room.is_definite()) {
+    if is_other_than_a_room(room) and known_room(room, known, topic) is none { continue }
+    if is_vague(Noun { ..room, article: :definite }, known)
+        or not (is_any_noun or room.is_definite()) {
       return none
     }
 
@@ -129,6 +199,7 @@ fn room_name(noun: Noun, known: [KnownRoom], topic: Text?) -> Text {
   is_the_only_one =
     is_among(head, "kitchen hall hallway") and not known.any(room => room.name == plain_name)
   first_name = if is_the_only_one { plain_name } else { spelled(room_owner(noun), noun) }
+  if noun.is_name { return first_name }
   is_another = noun.article is :indefinite
     and (noun.count > 1
       or (first_name == "the {head}" and kind_of(head) is some(:private | :nook | :service)))

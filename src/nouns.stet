@@ -18,6 +18,7 @@ pub data Noun {
   words: List<Text>,  // In lowercase, after the article. The last is the head.
   written: Text,  // The same words as they were written, with any tail such as "of buttons".
   is_destination: Bool = false,  // Someone goes to it, or into it.
+  is_name: Bool = false,  // The writer is giving it to a new room, whatever its words.
 }
 
 pub fn Noun.last_word(self) -> Str { @words.last() else panic("a noun phrase has a word") }
@@ -115,7 +116,9 @@ fn looks_like_verb(before: Str, word: Str, after: Str) -> Bool {
     return ["ed", "ing", "ly", "s"].any(ending => word.ends_with(ending)) or is_adjective(word)
   }
 
-  ["ed", "ing", "ly"].any(ending => word.ends_with(ending)) and not is_known_noun(after)
+  ["ed", "ing", "ly"].any(ending => word.ends_with(ending))
+    and not is_known_noun(after)
+    and not is_among(word, "shed wing")
 }
 
 fn is_article(word: Str) -> Bool {
@@ -156,6 +159,14 @@ fn Words.begins_bearing(self, at: Size) -> Bool {
 
 // As in "we went into the study after dinner".
 const afterthoughts = "after before during since till whenever most first last together alone"
+
+// Leaves out what has run on after a word that isn't known, as in "the darkroom before the war".
+pub fn Noun.without_afterthought(self) -> Noun {
+  end = @words[1..].find_where(
+    word => is_among(word, "{afterthoughts} years") or (is_title(word) and not is_possessive(word))
+  )
+  if end is some(at) { Noun { ..self, words: @words[..at + 1] } } else { self }
+}
 
 // Returns the end of the run of adjectives and nouns that starts here.
 fn Words.run_end(self, start: Size) -> Size {

@@ -152,6 +152,11 @@ fn phrases_of_noun(noun: Noun, words: Words, start: Size, end: Size) -> List<Phr
   phrases
 }
 
+// Whether the phrases begin with the three that "the kitchen table" is read as.
+pub fn has_setting(phrases: [Phrase]) -> Bool {
+  phrases is [:word("in"), :noun(room), :noun(thing), ..] and thing.modifiers() == room.words
+}
+
 // A clause that begins "the parlour's sofa" is set in the parlour.
 fn setting_of(noun: Noun, words: Words, start: Size, end: Size) -> List<Phrase> {
   room = noun.owning_room() else return []
@@ -221,6 +226,7 @@ pub data Clause {
   phrases: List<Phrase>,
   nouns: List<Noun> = [],  // Including those that became a door or stairs.
   is_relative: Bool,  // It began with a word such as "which", so it's about the noun before that.
+  is_pointing: Bool = false,  // It began with a "that" that has no such noun.
 }
 
 pub fn clauses(sentence: Str) -> List<Clause> {
@@ -243,7 +249,11 @@ pub fn clauses(sentence: Str) -> List<Clause> {
     if is_relative
         or phrase.is_word(vocabulary.conjunctions)
         or (phrase.is_word(", and") and stands_alone(clause.phrases, phrases[index + 1..])) {
-      done.push(replace(edit clause, Clause { phrases: [], is_relative }))
+      has_noun = clause.phrases.last() is some(last)
+        and (is_way(last)
+          or (last is :noun(noun) and (noun.article is not :absent or noun.is_definite())))
+      is_pointing = phrase.is_word("that") and not has_noun
+      done.push(replace(edit clause, Clause { phrases: [], is_relative, is_pointing }))
     } else {
       clause.phrases.push(phrase)
       if noun_at.get(index) is some(noun) { clause.nouns.push(noun) }

@@ -1,5 +1,6 @@
 // Reads a sentence, and returns the facts that it gives about the house.
-import ./claiming { find_claim }
+import unicode
+import ./claiming { Claim, find_claim, find_naming }
 import ./doorways { Doorways, find_doorways, with_subject }
 import ./english { is_among }
 import ./extents { Extent }
@@ -9,10 +10,10 @@ import ./house { House }
 import ./landmarks { find_landmarks, room_by }
 import ./linking { find_links }
 import ./mentions { Focus, Mention, find_mentions, has_passage, is_compared, is_house }
-import ./naming { is_vague, room_named_in }
+import ./naming { is_vague, known_room, room_named_in }
 import ./nouns { Noun }
 import ./owners { is_possessive, owner_in }
-import ./phrases { Clause, Phrase, clauses }
+import ./phrases { Clause, Phrase, clauses, has_setting }
 import ./room_kinds { kind_of }
 import ./secrets { Secret }
 import ./vocabulary { size_word }
@@ -167,9 +168,50 @@ fn Reader.with_stairhead(self, phrases: [Phrase], edit focus: Focus) -> List<Phr
   phrases[..at] + meaning + phrases[at + 1..]
 }
 
+// "The hall cupboard" doesn't speak of the hall, if it's a room of its own.
+fn Reader.with_whole_rooms(self, phrases: [Phrase]) -> List<Phrase> {
+  var whole = List<Phrase>()
+  for phrase in phrases {
+    whole.push(phrase)
+    if has_setting(whole.last_items(3))
+        and phrase is :noun(noun)
+        and known_room(noun, @rooms, none) is not none {
+      whole.remove_range(whole.size - 3, whole.size - 1)
+    }
+  }
+
+  whole
+}
+
+// Whether a name for a secret room means a room that the house has already. "The broom closet" is
+// only the closet if the writer has called it that before.
+fn Reader.is_known_name(self, name: Noun, secret: Secret) -> Bool {
+  room = known_room(name, @rooms, @reading.focus.topic) else return false
+  is_in_full = known_room(Noun { ..name, is_name: true }, @rooms, room) == room
+    and not (name.owner.starts_with("the ") and owner_in(room).is_empty())
+  room != secret.entrance.room
+    and (is_in_full
+      or @house.sentences.any(
+        each => each.facts.has(:room(room))
+          and unicode.lower(each.text).contains(name.words.join(" "))
+      ))
+}
+
+fn Reader.claim_in(self, phrases: [Phrase], is_pointing: Bool) -> Claim? {
+  topic = @reading.focus.topic
+  secret = @inside else return find_claim(phrases, @house.secrets, none, topic)
+
+  // "That was" is just "this was".
+  is_that = is_pointing and phrases.first() is some(verb) and verb.is_word("was is")
+  pointed: List<Phrase> = if is_that { [:word("this")] + phrases } else { copy phrases }
+  var naming = find_naming(pointed) else return find_claim(pointed, @house.secrets, secret, topic)
+  naming.name.is_name = not @is_known_name(naming.name, secret)
+  naming.as_claim(secret, @house.secrets, topic)
+}
+
 // If the clause puts a room where a secret one is, returns the rest of the clause, and that link.
-fn Reader.without_claim(self, phrases: [Phrase]) -> (List<Phrase>, List<Link>) {
-  if find_claim(phrases, @house.secrets, @inside, @reading.focus.topic) is some(found) {
+fn Reader.without_claim(self, phrases: [Phrase], is_pointing: Bool) -> (List<Phrase>, List<Link>) {
+  if @claim_in(phrases, is_pointing) is some(found) {
     var rooms = copy @rooms
     mentions = find_mentions(found.rest, edit rooms, @reading.focus)
     if mentions.first_where(each => each.role is :plain and each.room != found.secret.entrance.room)
@@ -374,13 +416,14 @@ fn Reader.read_clause(edit self, index: Size) {
   }
 
   var next_focus = copy focus
-  all_phrases = @with_stairhead(with_subject(clause, focus.door), edit next_focus)
+  all_phrases =
+    @with_stairhead(@with_whole_rooms(with_subject(clause, focus.door)), edit next_focus)
   @reading.focus = next_focus
 
   // Nothing after a "no" or a "not" is taken to be there.
   denial =
     all_phrases.find_where(phrase => phrase.is_word(vocabulary.negations)) else all_phrases.size
-  (phrases, claimed) = @without_claim(all_phrases[..denial])
+  (phrases, claimed) = @without_claim(all_phrases[..denial], clause.is_pointing)
   so_far = @earlier + @reading.facts
   furnished = furnishings(so_far)
   doorways =
@@ -390,7 +433,7 @@ fn Reader.read_clause(edit self, index: Size) {
   denied = all_phrases[denial..]
   has_named_a_room = mentions.any(
     mention => phrases[mention.at] is :noun(noun)
-      and not is_vague(noun)
+      and not is_vague(noun, @rooms)
       and mention.role is not :bystander
   )
 

@@ -172,14 +172,13 @@ pub fn Walker.go_behind(edit self, house: House, noun: Noun) -> List<Text> {
 pub fn Walker.go_to(edit self, house: House, noun: Noun) -> List<Text> {
   claim if (old self).is_in(house) { @is_in(house) }
 
-  if things.kind_of(noun.head()) is not none or noun.words == ["secret", "room"] {
-    return @go_behind(house, noun)
-  }
-
   // "The bedroom" is more likely to be one that's next door.
   nearby = house.exits(@room).map(exit => exit.to)
-  rooms = possible_rooms(noun, known_rooms(house.facts)).sorted_by(room => nearby.has(room))
-  if not is_vague(noun) and rooms.last() is some(room) { return @travel(house, room) }
+  known = known_rooms(house.facts)
+  rooms = possible_rooms(noun, known).sorted_by(room => nearby.has(room))
+  is_thing = things.kind_of(noun.head()) is not none and rooms.is_empty()
+  if is_thing or noun.words == ["secret", "room"] { return @go_behind(house, noun) }
+  if not is_vague(noun, known) and rooms.last() is some(room) { return @travel(house, room) }
 
   ["You haven't told me of such a room. Type \"rooms\" to see those that you have."]
 }
