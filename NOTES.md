@@ -1,10 +1,8 @@
 # Notes
 
 ## Open questions
-- Should "We never went into the attic" add an attic, if the house has none yet? It speaks of going
-  into a new room, but a denial adds nothing. For now it adds none, and "it" stays where it was.
-- Should a room that can't fit on the ground floor be guessed to be upstairs? For now it's asked
-  about, so in a full house the writer has to give a new room's floor along with its size, or first.
+- Should every denial that speaks of "the attic" add one, as "We never went into the attic" does? For
+  now only going to or into it does, so "We were never allowed in the attic" adds none.
 
 ## Rules that must always hold
 1. No two of my rooms are in the same place.
@@ -48,7 +46,8 @@
 - A room whose place isn't known waits at the edge of the house, and the writer is asked where it
   was. `go to` reaches it all the same. Gardens and streets aren't rooms.
 - Rooms may move to make a new sentence fit. Given a choice, a room goes where it shuts in a gap.
-- A room is on the ground floor unless the writer's sentences put it on another.
+- A room is on the ground floor unless the writer's sentences put it on another. One that can't fit
+  there is asked about, and is never guessed to be upstairs.
 - A sentence that won't fit is set aside at once, so the question about it can be answered later, or
   never. A sentence that's set aside claims no space, and a room goes when no trusted one mentions it.
 - Outer walls are the same on every floor that has a room. Without a size, they just fit the rooms.
@@ -89,6 +88,7 @@
   thing, the one that's being talked about is meant, or else the newest. "It" stays the same room.
 - A sentence with "no", "not" or "never" is kept with the room that it names, if the house has that
   room, and "it" then means that room. What it denies adds nothing, and keeps no room in the house.
+  But "We never went into the attic" adds an attic, since "the attic" says that there was one.
   "It" stays put if the sentence is about another room, as in "It wasn't as big as the parlour".
 - One word with no full stop is taken for a command, and so is a number or a "no" on its own line,
   even with one. A line that isn't UTF-8 is refused, and not kept.

@@ -749,3 +749,20 @@ test "a room that was spoken of by the same name is the one that claims the spac
 
   expect session.respond("rooms")[0] == "You remember the hall and {room}."
 }
+
+test "\"we never went into\" adds just what \"nobody ever went into\" does" {
+  set_time_limit(120s)
+  way = each("go into", "go up to", "enter", "venture into")
+  for room in rooms
+      + ["the huge attic", "Mum's kitchen", "the garden", "the room", "the bedrooms"] {
+    for after in ["", "\nIt had a trunk.", "\nrooms", "\nGran's kitchen was cold."] {
+      expected = last_reply("Nobody would ever {way} {room}.{after}")
+      for denial in ["We would never", "I didn't", "No one would"] {
+        line = "{denial} {way} {room}."
+        expect "{line} {last_reply(line + after)}" == "{line} {expected}"
+      }
+    }
+  }
+}
+
+expect last_reply("We never went into an attic.\nrooms") == "You remember the hall."

@@ -154,6 +154,19 @@ fn Reader.read_missing_doors(edit self, denied: [Phrase], stated: [Mention]) {
   }
 }
 
+// "We never went into the attic" still says that there was an attic.
+fn Reader.read_unvisited_rooms(edit self, denied: [Phrase]) {
+  for phrase in denied {
+    :noun(noun) = phrase else continue
+    if not noun.is_destination or not noun.is_definite() or is_vague(noun, @rooms) { continue }
+    count = @rooms.size
+    mentions = find_mentions([phrase], edit @rooms, @reading.focus)
+    for mention in mentions { @add(:room(mention.room)) }
+    @read_owners([phrase], mentions)
+    if @rooms.size > count { @read_sizes([phrase], mentions) }
+  }
+}
+
 // "The top of the stairs" is a room, if some stairs are known, and else it's the way to one.
 fn Reader.with_stairhead(self, phrases: [Phrase], edit focus: Focus) -> List<Phrase> {
   at = phrases.find(:stairhead) else return copy phrases
@@ -439,9 +452,10 @@ fn Reader.read_clause(edit self, index: Size) {
 
   // But the sentence still belongs to any room that it names there.
   needs_a_room = not denied.is_empty() and not has_named_a_room
+  is_about_another = @is_about_another_room(phrases, mentions, denied)
+  @read_unvisited_rooms(denied)
   named = @named_rooms(clause, is_any_noun: needs_a_room)
-  is_turning =
-    needs_a_room and named.size == 1 and not @is_about_another_room(phrases, mentions, denied)
+  is_turning = needs_a_room and named.size == 1 and not is_about_another
   fact_count = @reading.facts.size
   if not (is_turning and is_only_a_subject(phrases, mentions)) {
     things = find_furnishings(phrases, mentions, nearby, furnished, @reading.focus.topic)

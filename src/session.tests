@@ -626,6 +626,17 @@ test "a remark from inside a secret room claims nothing" {
   expect session.reply("look").starts_with("You are in a room that was never there.")
 }
 
+test "a room that we never went into was there all the same" {
+  var session = parlour_and("We never went into the attic. It had a trunk.")
+  expect session.reply("rooms") == "You remember the hall, the parlour and the attic."
+  expect session.things_in("the attic") == "the trunk"
+}
+
+test "a room that we never went into stays when its other sentences are doubted" {
+  var session = hall_and("The attic was dusty. We never went into the attic.\ndoubt 2")
+  expect session.reply("rooms") == "You remember the hall and the attic."
+}
+
 // The rest of this file tries the rules in NOTES.md on random conversations. It judges the house a
 // square at a time, and uses none of the program's geometry.
 
