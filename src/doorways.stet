@@ -1,4 +1,5 @@
 // Tells a door or stairs that a clause only speaks of from one that it adds to the house.
+import ./english { is_among }
 import ./facts { Fact, Link, is_walled_off, links }
 import ./grid { Direction }
 import ./linking { direction_near }
@@ -34,6 +35,12 @@ fn rooms_after(phrases: [Phrase], way: Size, mentions: [Mention]) -> List<Mentio
   found
 }
 
+// A verb that isn't in the vocabulary is read as a bare noun.
+fn is_noticing(phrase: Phrase) -> Bool {
+  phrase.is_word("saw")
+    or (phrase is :noun(noun) and is_among(noun.last_word(), "see seen hear heard"))
+}
+
 // Whether the clause says that the door or stairs led from this room.
 fn is_origin(phrases: [Phrase], way: Size, mention: Mention, mentions: [Mention]) -> Bool {
   before = phrases[..mention.at]
@@ -42,7 +49,8 @@ fn is_origin(phrases: [Phrase], way: Size, mention: Mention, mentions: [Mention]
       is_on_its_wall = side is not none
         or before.last_items(2)
           .any(phrase => phrase is :end_of or phrase.is_word(vocabulary.within))
-      before.last() == :word("from")
+      is_seen = phrases.any(is_noticing)
+      (before.last() == :word("from") and not is_seen)
         or (is_on_its_wall and not mentions.any(each => each.role is :plain))
     }
     :container => {
@@ -71,7 +79,7 @@ fn gives_a_side(phrases: [Phrase], room: Mention, mentions: [Mention]) -> Bool {
     and not mentions.any(each => each.role is :plain)
 }
 
-// The rooms whose own door or stairs the phrase at `way` means.
+// The rooms that the phrase at `way` leads to, and that have such a door or stairs already.
 fn rooms_that_have(
   phrases: [Phrase],
   way: Size,
@@ -79,14 +87,11 @@ fn rooms_that_have(
   facts: [Fact],
 ) -> List<Mention> {
   if phrases[way] is not :door(:the) | :stairs(:the) { return [] }
-  if mentions.any(mention => is_origin(phrases, way, mention, mentions)) { return [] }
   rooms_after(phrases, way, mentions).filter(mention => {
     slope = direction_near(phrases, mention.at)
-    not gives_a_side(phrases, mention, mentions)
-      and links(facts).any(
-        link => could_mean(phrases[way], slope, mention.room, link)
-          and not is_walled_off(facts, link)
-      )
+    links(facts).any(
+      link => could_mean(phrases[way], slope, mention.room, link) and not is_walled_off(facts, link)
+    )
   })
 }
 
@@ -147,6 +152,15 @@ fn Doorways.start_from(edit self, room: Mention) -> Mention {
 fn Doorways.note_known(edit self, way: Size, facts: [Fact]) {
   rooms = rooms_that_have(@phrases, way, @joinable, facts)
   last = rooms.last() else return
+  if @joinable.find_where(each => is_origin(@phrases, way, each, @joinable)) is some(index) {
+    // Links set out from the first room, and the hall is last in "the door to the den was in the
+    // hall".
+    origin = @joinable.remove(index)
+    @joinable.insert(if origin.role is :container { 0 } else { index }, origin)
+    return
+  }
+
+  if gives_a_side(@phrases, last, @joinable) { return }
   listed = rooms_after(@phrases, way, @joinable)
   @room = last
   if way == 0 { @subject = copy @phrases[..last.at + 1] }

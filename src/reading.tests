@@ -118,6 +118,8 @@ test "the door to a room is a new one if it has a side, or a room that it leads 
     ("The door to the den was in the west wall.", "study door west den"),
     ("The door from the study to the den was green.", "study door any den"),
     ("The door to the den was in the study.", "study door any den"),
+    ("The door to the den was in the hall.", "hall door any den"),
+    ("The door to the den was in the west wall of the hall.", "hall door west den"),
     ("The door to the den was off the study.", "study door any den"),
     ("The door to the den was green and led from the study.", "study door any den"),
     ("The study door to the den was green.", "study door any den"),
@@ -144,6 +146,7 @@ test "other rooms and sides that come up with a known door don't make it a new o
     "The doors to the den and the hall were green.",
     "A clock stood against the north wall, by the door to the den.",
     "I sat in the study and listened at the door to the den.",
+    "I could see the door to the den from the study.",
     "The stairs up to the landing were steep.",
     "We ran down the stairs to the hall.",
     "The door to the den was at the foot of the stairs to the landing.",
