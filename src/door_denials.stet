@@ -136,9 +136,12 @@ fn is_leading_in(words: Words, between: Size, end: Size) -> Bool {
 fn place_in_denial(words: Words, start: Size) -> Size? {
   negation = next_word(words, start, word => is_among(word, vocabulary.negations))
   if negation == words.lower.size or is_among(words.at(start), "with and but") { return none }
-  is_instead = words.at(negation + 1) == "door"
-    and (is_among(words.at(negation - 1), ", and but") or words.at(negation - 2) == "wall")
-  verb = min(next_word(words, start, is_verb), negation)
+  is_instead = words.lower[negation..].first_items(3).has("door")
+    and (is_among(words.at(negation - 1), ", and but")
+      or words.lower[..negation].last_items(2).has("wall"))
+  subject =
+    next_word(words, start, word => not is_among(word, "i think believe remember recall that ,"))
+  verb = min(next_word(words, subject, is_verb), negation)
   if words.lower[start..negation].any(word => is_room_word(word) or word == "door")
       or (not is_instead
         and words.lower[verb..negation].any(

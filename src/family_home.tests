@@ -575,6 +575,9 @@ test "a denial is read the same, whether \"between\" comes first or last" {
     "there was no door#, but there was a rug",
     "there was a curtain but no door#",
     "there was a wall with no door#",
+    "there was a wall without a door#",
+    "I think, there was no door#",
+    "I remember that there was no door#",
     "we didn't have a door#",
     "I don't remember a door#",
     "Dad never built a door#",
