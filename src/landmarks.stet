@@ -33,7 +33,6 @@ fn remembered_in(phrase: Phrase, known: [Furnishing], topic: Text?) -> Text? {
 
 // The room of the thing that "on it" means, as in "the piano had a vase on it".
 fn room_of_it(before: [Phrase], known: [Furnishing], focus: Focus) -> Text? {
-  if before.last() is some(cue) and cue.is_word("in inside") { return none }
   placed = before.find_last_where(is_noun) else 0
   before[..placed].filter_map(phrase => remembered_in(phrase, known, focus.topic)).first()
     else if focus.it_means is :thing { focus.thing_room } else { none }

@@ -327,14 +327,15 @@ fn Reader.rooms_nearby(
 
   var nearby = Map<Int, Text>()
   landmarks = find_landmarks(whole, furnished, @reading.focus)
-  if landmarks.is_empty()
-      or not mentions.all(each => each.role is :bystander or landmarks.any(it => it.at == each.at))
+  first = landmarks.first() else return nearby
+  rooms = mentions.filter(each => each.at < first.at or not phrases[each.at].is_word("it"))
+  if rooms.any(each => each.role is not :bystander)
       or (@reading.focus.topic is some(topic)
         and @clauses.any(clause => @named_rooms(clause, is_any_noun: true).has(topic))) {
     return nearby
   }
 
-  mentions.retain(each => phrases[each.at] is :noun(_) or each.role is :bystander)
+  mentions = rooms
   for at, phrase in phrases {
     if phrase is :noun(_) and room_by(landmarks, whole, at) is some(room) { nearby[at] = room }
   }

@@ -269,6 +269,8 @@ test "each thing goes by its own landmark, unless the sentence names a room" {
     ("There was a stove, and a rug under the piano.", "study: stove; den: rug"),
     ("There was a stove and a rug that lay under the piano.", "study: stove; den: rug"),
     ("There was a rug under the piano, with a vase on it.", "den: rug; den: vase"),
+    ("On the piano stood a vase with a fern in it.", "den: vase; den: fern"),
+    ("On the piano stood a vase with a ribbon all around it.", "den: vase; den: ribbon"),
     ("On the piano stood a vase. There was a stove.", "den: vase; study: stove"),
     ("A picture hung on the wall.", "study: picture"),
     ("On a piano stood a vase.", "study: piano; study: vase"),
