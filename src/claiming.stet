@@ -54,7 +54,10 @@ fn claim_by_name(phrases: [Phrase], secrets: [Secret], inside: Secret?) -> Claim
 // place".
 fn could_name_a_room(noun: Noun) -> Bool {
   if not noun.is_definite() or noun.words == ["room"] and noun.owner.is_empty() { return false }
-  if noun.head() != "gap" and not is_scenery(noun.head()) and not is_house(noun) { return true }
+  if not is_among(noun.head(), "gap part") and not is_scenery(noun.head()) and not is_house(noun) {
+    return true
+  }
+
   is_among(noun.head(), "space place corner yard garden house")
     and noun.modifiers().last() is some(word)
     and not (is_adjective(word) or is_possessive(word) or word.ends_with("est"))

@@ -666,6 +666,8 @@ const secret_names: List<Text> = [
   "the darkroom",
   "the dark room",
   "the sewing room",
+  "the still room",
+  "the blue baby cupboard",
   "the airing cupboard",
   "the china cupboard",
   "the hall cupboard",

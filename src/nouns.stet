@@ -162,10 +162,15 @@ const afterthoughts = "after before during since till whenever most first last t
 
 // Leaves out what has run on after a word that isn't known, as in "the darkroom before the war".
 pub fn Noun.without_afterthought(self) -> Noun {
-  end = @words[1..].find_where(
-    word => is_among(word, "{afterthoughts} years") or (is_title(word) and not is_possessive(word))
-  )
-  if end is some(at) { Noun { ..self, words: @words[..at + 1] } } else { self }
+  for at in 1..@words.size {
+    (before, word) = (@words[at - 1], @words[at])
+    is_over = is_among(word, "{afterthoughts} years") or is_title(word)
+    if is_over and not (is_adjective(before) or is_possessive(before) or is_possessive(word)) {
+      return Noun { ..self, words: @words[..at] }
+    }
+  }
+
+  self
 }
 
 // Returns the end of the run of adjectives and nouns that starts here.
@@ -180,6 +185,7 @@ fn Words.run_end(self, start: Size) -> Size {
       or (is_among(word, "very rather quite back upstairs downstairs")
         and (end == start or not is_known_noun(before))
         and not ends_noun_phrase(after))
+      or (word == "still" and is_article(before) and after == "room")
     if not is_filler {
       if ends_noun_phrase(word) or measure_at(@lower[end..]) is not none { return end }
       if end > start and @begins_bearing(end) { return end }

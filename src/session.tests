@@ -617,7 +617,7 @@ test "a remark from inside a secret room claims nothing" {
     "This was a surprise. This was strange. This wasn't the darkroom.",
     "That was a surprise. That wasn't the darkroom. This was never the darkroom.",
     "This was the end. That was the last time. This was the best part of the house.",
-    "This was the gap. This was the room where we hid. That was my mother.",
+    "That was the best part. This was the gap. This was the room where we hid. That was my mother.",
     "This was the hall. This was the hall wall. This was my favourite place.",
     "I had a box that was the darkroom. The darkroom was cold.",
   )
