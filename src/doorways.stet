@@ -44,6 +44,10 @@ fn is_noticing(phrase: Phrase) -> Bool {
 // Whether the clause says that the door or stairs led from this room.
 fn is_origin(phrases: [Phrase], way: Size, mention: Mention, mentions: [Mention]) -> Bool {
   before = phrases[..mention.at]
+  if mention.at > way and phrases[mention.at].is_word("it") {
+    return before.last() == :word("from")
+  }
+
   match mention.role {
     :anchor(side) => {
       is_on_its_wall = side is not none
@@ -55,7 +59,10 @@ fn is_origin(phrases: [Phrase], way: Size, mention: Mention, mentions: [Mention]
     }
     :container => {
       if phrases.get(mention.at + 1) is some(next) and is_way(next) { return mention.at + 1 == way }
-      not is_compared(phrases, mention.at)
+      is_likeness = before is [.., :noun(noun), :word("of")]  // "The colour of the hall"
+        and not is_among(noun.head(), vocabulary.fabric)
+      not is_likeness
+        and not is_compared(phrases, mention.at)
         and not phrases.any(phrase => phrase.is_word(vocabulary.people))
     }
     :plain if mention.at < way => {

@@ -143,6 +143,7 @@ test "other rooms and sides that come up with a known door don't make it a new o
     "The door to the den was green and was next to the study.",
     "The door to the den was between the study and the landing.",
     "The door to the den was wider than the one in the study.",
+    "The door to the den was the colour of the study.",
     "The doors to the den and the hall were green.",
     "A clock stood against the north wall, by the door to the den.",
     "I sat in the study and listened at the door to the den.",

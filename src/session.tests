@@ -829,6 +829,8 @@ const talk_of_a_way: List<Text> = [
   "The old oak # creaked.",
   "That # was always cold.",
   "The # had a brass rail on it.",
+  "The # had a crack in it.",
+  "The # had a curtain across it.",
   "The # was never used.",
   "The # was green and stood next to the window.",
   "I listened at the #.",
