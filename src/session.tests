@@ -925,6 +925,22 @@ test "a jumble of journeys, parents and \"the door\" is kept, and walls nothing 
   }
 }
 
+test "a jumble of doors, landmarks and namings is kept, and breaks no rule" {
+  set_time_limit(120s)
+  words = "this was|that was|that|the|the|a|the door to|the stairs to|the front door|door|led|opened into|between|and|,|but|there was|no|never|went into|must have been|used to|it|them|on|under|in|of|top|from|off|left|hall|den|room|dark|airing cupboard|hole|Dad's|piano|wardrobe|vase"
+  start = session_after("{ring}\nopen the wardrobe")
+  for seed in 0..100 {
+    var rng = random.new(seed), session = copy start
+    for _ in 0..20 {
+      line = "So {List.filled_by(1 + rng.below(9), _ => pick(edit rng, words)).join(" ")}."
+      _ = session.respond(line)
+      expect session.house.sentences.last()?.text == line
+    }
+
+    check_rules(session.house)
+  }
+}
+
 test "any text at all is survived" (lines: List<Text>) {
   var session = session_after(ring)
   for line in lines { _ = session.respond(line) }
