@@ -24,10 +24,12 @@ fn could_mean(way: Phrase, slope: Direction?, room: Str, link: Link) -> Bool {
 fn rooms_after(phrases: [Phrase], way: Size, mentions: [Mention]) -> List<Mention> {
   var found = List<Mention>()
   for mention in mentions.filter(each => each.at > way) {
-    is_next = phrases[(found.last()?.at else way) + 1..max(mention.at, way + 1)].all(
-      phrase => phrase is :way(_) | :place(none) | :extent(_) | :storey(_)
-        or phrase.is_word("to into onto leading back out and ,")
-    )
+    last = found.last()?.at else way  // "Two bedrooms" are both in one phrase.
+    is_next = mention.at == last
+      or phrases[last + 1..mention.at].all(
+        phrase => phrase is :way(_) | :place(none) | :extent(_) | :storey(_)
+          or phrase.is_word("to into onto leading back out and ,")
+      )
     if not is_next or mention.role is not :target { break }
     found.push(mention)
   }

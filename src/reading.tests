@@ -130,6 +130,10 @@ test "the door to a room is a new one if it has a side, or a room that it leads 
     ("The doors to the den and the pantry were green.", "study door any pantry"),
     ("The door to the den was green and the door to the pantry was red.", "study door any pantry"),
     ("The stairs from the study to the landing were steep.", "study door up landing"),
+    (
+      "The doors to two bedrooms were green.",
+      "study door any bedroom; study door any second bedroom",
+    ),
     ("The stairs to the attic were steep.", "study door up attic"),
     ("Beside the stairs to the landing was a door to a porch.", "study door any porch"),
   )

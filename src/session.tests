@@ -927,7 +927,7 @@ test "a jumble of journeys, parents and \"the door\" is kept, and walls nothing 
 
 test "a jumble of doors, landmarks and namings is kept, and breaks no rule" {
   set_time_limit(120s)
-  words = "this was|that was|that|the|the|a|the door to|the stairs to|the front door|door|led|opened into|between|and|,|but|there was|no|never|went into|must have been|used to|it|them|on|under|in|of|top|from|off|left|hall|den|room|dark|airing cupboard|hole|Dad's|piano|wardrobe|vase"
+  words = "this was|that was|that|the|the|a|the door to|the stairs to|the front door|door|led|opened into|between|and|,|but|there was|no|never|went into|must have been|used to|it|them|on|under|in|of|top|from|off|left|hall|den|two bedrooms|room|dark|airing cupboard|hole|Dad's|piano|wardrobe|vase"
   start = session_after("{ring}\nopen the wardrobe")
   for seed in 0..100 {
     var rng = random.new(seed), session = copy start
