@@ -773,4 +773,5 @@ test "\"we never went into\" adds just what \"nobody ever went into\" does" {
 expect last_reply("We never went into the attic or the cellar.\nrooms")
   == "You remember the hall, the attic and the cellar."
 
-expect last_reply("We never went into an attic.\nrooms") == "You remember the hall."
+expect last_reply("We never went into an attic. Mum never locked the door to the pantry.\nrooms")
+  == "You remember the hall."

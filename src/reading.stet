@@ -157,13 +157,14 @@ fn Reader.read_missing_doors(edit self, denied: [Phrase], stated: [Mention]) {
 // "We never went into the attic" still says that there was an attic.
 fn Reader.read_unvisited_rooms(edit self, denied: [Phrase]) {
   var is_destination = false
-  for phrase in denied {
+  for at, phrase in denied {
     :noun(noun) = phrase else {
       is_destination = is_destination and phrase.is_word(", or nor")
       continue
     }
 
-    is_destination = is_destination or noun.is_destination
+    is_behind_door = denied[..at] is [.., :door(_) | :missing_door, :word("to")]
+    is_destination = is_destination or (noun.is_destination and not is_behind_door)
     if not is_destination or not noun.is_definite() or is_vague(noun, @rooms) { continue }
     count = @rooms.size
     mentions = find_mentions([phrase], edit @rooms, @reading.focus)
