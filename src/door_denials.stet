@@ -107,7 +107,7 @@ fn end_of_pair(words: Words, between: Size) -> Size {
     is_after_room = at > joint and is_room_word(words.at(at - 1)) and not is_room_word(word)
     if is_after_room
         or is_verb(word)
-        or is_among(word, ", there with {vocabulary.people} {vocabulary.negations}") {
+        or is_among(word, ", there with between {vocabulary.people} {vocabulary.negations}") {
       return at
     }
   }
@@ -134,8 +134,9 @@ fn is_leading_in(words: Words, between: Size, end: Size) -> Bool {
 // Where "between…" would go in the denial that starts here. There's none in "was a den with no
 // door", but there is in "there was a curtain but no door".
 fn place_in_denial(words: Words, start: Size) -> Size? {
+  if is_among(words.at(start), "with and but between") { return none }
   negation = next_word(words, start, word => is_among(word, vocabulary.negations))
-  if negation == words.lower.size or is_among(words.at(start), "with and but") { return none }
+  if negation == words.lower.size { return none }
   is_instead = words.lower[negation..].first_items(3).has("door")
     and (is_among(words.at(negation - 1), ", and but")
       or words.lower[..negation].last_items(2).has("wall"))
@@ -171,8 +172,8 @@ fn with_between_last(take words: Words) -> Words {
     if moved.at(between) != "between" { continue }
     end = end_of_pair(moved, between)
     start = if moved.at(end) == "," { end + 1 } else { end }
-    if not is_leading_in(moved, between, end) { continue }
     to = place_in_denial(moved, start) else continue
+    if not is_leading_in(moved, between, end) { continue }
     order = [(0, between), (start, to), (between, end), (to, moved.lower.size)]
     moved = Words {
       written: order.flat_map(((a, b)) => copy moved.written[a..b]),
