@@ -102,7 +102,7 @@ fn next_word(words: Words, start: Size, is_wanted: fn(Str) -> Bool) -> Size {
 fn end_of_pair(words: Words, between: Size) -> Size {
   if words.at(between + 1) == "them" { return between + 2 }
   joint = next_word(words, between, word => word == "and")
-  for at in between + 2..words.lower.size {
+  for at in between + 1..words.lower.size {
     word = words.at(at)
     is_after_room = at > joint and is_room_word(words.at(at - 1)) and not is_room_word(word)
     if is_after_room
@@ -171,6 +171,7 @@ fn with_between_last(take words: Words) -> Words {
   for between in reverse 0..moved.lower.size {
     if moved.at(between) != "between" { continue }
     end = end_of_pair(moved, between)
+    if end == between + 1 { continue }
     start = if moved.at(end) == "," { end + 1 } else { end }
     to = place_in_denial(moved, start) else continue
     if not is_leading_in(moved, between, end) { continue }
