@@ -672,6 +672,7 @@ const secret_names: List<Text> = [
   "the china cupboard",
   "the hall cupboard",
   "the coal hole",
+  "the deep coal hole",
   "the glory hole",
   "the broom closet",
   "the linen closet",

@@ -52,8 +52,8 @@ fn whole_name(noun: Noun) -> List<Text> {
 }
 
 // The words that a room's name only has because it was given whole, such as "airing".
-fn own_words(room: KnownRoom) -> List<Text> {
-  var words = room.name.trim_prefix(owner_in(room.name)).words().map(word => Text(word))
+fn own_words(room: Str) -> List<Text> {
+  var words = room.trim_prefix(owner_in(room)).words().map(word => Text(word))
   head = words.pop() else ""
   words.filter(word => {
     is_usual = is_among(word, "the {positions}")
@@ -61,6 +61,10 @@ fn own_words(room: KnownRoom) -> List<Text> {
       or (head == "room" and not is_adjective(word))
     not is_usual
   })
+}
+
+pub fn has_own_words_of(room: Str, noun: Noun) -> Bool {
+  own_words(room).all(word => noun.words.has(word))
 }
 
 // Whether the noun's last word is known to mean something that isn't a room.
@@ -74,14 +78,14 @@ pub fn is_other_than_a_room(noun: Noun) -> Bool {
 // For a noun and a room that end with the same word. "The hole" can be short for the coal hole, but
 // "a mouse hole" can't, and "the cupboard" isn't the airing cupboard.
 fn could_be_called(room: KnownRoom, noun: Noun) -> Bool {
-  own = own_words(room)
+  own = own_words(room.name)
   has_other_words = noun.modifiers().any(
     word => not (is_adjective(word)
       or is_possessive(word)
       or is_among(word, positions)
       or own.has(word))
   )
-  is_whole = own.all(word => noun.words.has(word))
+  is_whole = has_own_words_of(room.name, noun)
     and (owner_in(room.name).is_empty() or not noun.owner.is_empty())
   if is_other_than_a_room(noun) {
     return is_whole and not has_other_words and noun.article is not :indefinite
@@ -112,6 +116,8 @@ pub fn is_vague(noun: Noun, known: [KnownRoom] = []) -> Bool {
 
 // The rooms of the sort that the noun speaks of, whoever they belonged to.
 fn rooms_like(noun: Noun, known: [KnownRoom]) -> List<KnownRoom> {
+  claim every room in result { known.has(room) }
+
   (wanted, head) = (qualifiers(noun), noun.head())
   heads = match head {
     "hall" | "hallway" => "hall hallway"
@@ -129,6 +135,8 @@ fn rooms_like(noun: Noun, known: [KnownRoom]) -> List<KnownRoom> {
 
 // If a shortened name fits several owners, it means the one whose room is the newest.
 fn owned_by(owner: Str, rooms: [KnownRoom]) -> List<KnownRoom> {
+  claim every room in result { rooms.has(room) }
+
   meant = rooms.last_where(room => is_same_owner(owner, room.owner))
     else rooms.last_where(room => could_be_owner(owner, room.owner))
   if meant is some(found) {
@@ -137,6 +145,14 @@ fn owned_by(owner: Str, rooms: [KnownRoom]) -> List<KnownRoom> {
 
   // The kitchen can turn out to be "my mother's kitchen", if it's nobody else's.
   rooms.filter(room => room.owner.is_empty() and kind_of(room.name) != :private)
+}
+
+// The position of the room with the longest name that was given whole, and that the noun repeats.
+fn named_in_full(noun: Noun, rooms: [KnownRoom]) -> Size? {
+  lengths =
+    rooms.map(room => if has_own_words_of(room.name, noun) { own_words(room.name).size } else { 0 })
+  longest = try lengths.find_max_by(length => length)
+  if lengths[longest] > 0 { longest } else { none }
 }
 
 // The known rooms that the noun could mean, oldest first.
@@ -152,14 +168,12 @@ pub fn possible_rooms(noun: Noun, known: [KnownRoom]) -> List<Text> {
   full_name = spelled(owner, noun)
   if owner.starts_with("the ") and rooms.any(room => room.name == full_name) { return [full_name] }
   if not owner.is_empty() { rooms = owned_by(owner, rooms) }
+  if named_in_full(noun, rooms) is some(at) { return [rooms[at].name] }
   plain_name = spelled("", noun)
   exact = rooms.first_where(
-    room => own_words(room) is [_, ..] and own_words(room).all(word => noun.words.has(word))
+    room => room.name == plain_name
+      or (not owner.is_empty() and room.name == spelled(room.owner, noun))
   )
-    else rooms.first_where(
-      room => room.name == plain_name
-        or (not owner.is_empty() and room.name == spelled(room.owner, noun))
-    )
   if exact is some(room) { [room.name] } else { rooms.map(room => room.name) }
 }
 

@@ -10,7 +10,7 @@ import ./house { House }
 import ./landmarks { find_landmarks, room_by }
 import ./linking { find_links }
 import ./mentions { Focus, Mention, find_mentions, has_passage, is_compared, is_house }
-import ./naming { is_vague, known_room, room_named_in }
+import ./naming { has_own_words_of, is_vague, known_room, room_named_in }
 import ./nouns { Noun }
 import ./owners { is_possessive, owner_in }
 import ./phrases { Clause, Phrase, clauses, has_setting }
@@ -210,6 +210,7 @@ fn Reader.is_known_name(self, name: Noun, secret: Secret) -> Bool {
   is_in_full = known_room(Noun { ..name, is_name: true }, @rooms, room) == room
     and not (name.owner.starts_with("the ") and owner_in(room).is_empty())
   room != secret.entrance.room
+    and has_own_words_of(room, name)
     and (is_in_full
       or @house.sentences.any(
         each => each.facts.has(:room(room))
