@@ -54,6 +54,8 @@ You needn't be sure. "Must have been", "may have been", "might have been", "woul
 
 "It" is the room that was last spoken of, which includes one that someone goes to or into, but not
 one that's only compared. A door goes only if you say that there was none, or doubt what gave it.
+"The door to" a room that has one means that door, unless you give its side or the room that it leads
+from. To add another, say "a door to". A thing that's by one you've remembered goes in the same room.
 
 Rooms and things keep their owners' names, as in "Aunt Mary's room", and different people have
 different rooms. You can shorten a name that you've given, as in `go to Mary's room`. If a shortened
@@ -111,6 +113,9 @@ claims, doors and outer walls rest on it.
 ## What's only tested
 - How sentences are read, including which ones deny a door or claim a secret room, and which lines
   are commands.
+- That speaking of a door or stairs that a room has, or of the front door, adds no way and takes none.
+- That a secret room gives way to a name that's given from inside, and that the name finds it again.
+- That a thing goes in the room of the one that it stood by, and that "must have been" is "was".
 - That a line is only cut between words, and that replies reach the screen unchanged.
 - That owners' names stay whole, that different people's rooms stay apart, and that each of a
   parent's names finds their room.
