@@ -49,3 +49,97 @@ test "stairs that weren't put anywhere start from the room last spoken of" {
   expect reading_of("The stairs were in the hall. {kitchen}", "Steps led down to the cellar.")
     == "The cellar: downstairs from the kitchen."
 }
+
+const ways_to_put_stairs: List<Text> = [
+  "The stairs were in #.",
+  "The stairs must have been in #.",
+  "The staircase stood in the corner of #.",
+  "The stairs were at the end of #.",
+  "The stairs began in #.",
+  "The stairs in # were never swept.",
+  "The stairs were steep and rose from #.",
+  "The stairs wound up from #.",
+  "From # the stairs went up.",
+  "A flight of stairs led up from #.",
+  "In # there was a spiral staircase.",
+  "We had a staircase in #.",
+  "I remember the stairs in #.",
+  "# had a mirror and a steep staircase.",
+  "# was cold, with a staircase.",
+  "# was cold and had a staircase.",
+  "# was cold. It had the stairs.",
+  "# was where the stairs were.",
+  "# stairs were steep.",
+]
+
+const ways_to_lead_up: List<Text> = [
+  "At the top of the stairs was #.",
+  "The stairs led to #.",
+  "The staircase went up to #.",
+  "The stairs to # were steep.",
+  "I climbed the stairs to #.",
+  "Up the stairs was #.",
+  "The stairs were steep and led up to #.",
+  "The stairs were steep. They led up to #.",
+  "The stairs, which were steep, led up to #.",
+  "# had a chest. The stairs led up to it.",
+]
+
+test "however the stairs were put in a room, they start there, whatever room was spoken of last" {
+  set_time_limit(120s)
+  pattern = each(ways_to_put_stairs)
+  rooms: List<Text> = ["the hall", "the parlour", "the kitchen"]
+  for index, room in rooms {
+    story = """
+      The parlour was west of the hall. {kitchen} {pattern.replace("#", room)}
+      We sat in {rooms[(index + 1) % 3]}.
+      """
+    start = after(story)
+    expect not rooms.any(each => ways_from(start, each).contains("Stairs"))
+    for way in ways_to_lead_up {
+      var session = copy start
+      _ = session.respond(way.replace("#", "the landing"))
+      expect "{way} {ways_from(session, "the landing")}" == "{way} Stairs lead down to {room}."
+    }
+  }
+}
+
+test "other ways up and down leave the stairs where they were put" {
+  other = each(
+    "Steps led down to the cellar.",
+    "Steps led down from the hall to the cellar.",
+    "A ladder led up to the loft.",
+    "The back stairs were in the kitchen.",
+    "The porch had stone steps.",
+    "The attic stairs were steep.",
+    "The stairs weren't in the kitchen.",
+    "From the kitchen you could see the stairs.",
+    "The stairs could be seen from the kitchen.",
+    "The stairs were next to the kitchen.",
+    "The stairs were by the kitchen door.",
+    "In the kitchen we could hear the stairs.",
+    "The kitchen had a view of the stairs.",
+  )
+  session = after(
+    "The stairs were in the hall. {kitchen} {other} The kitchen was warm. At the top of the stairs was the landing."
+  )
+  expect ways_from(session, "the landing") == "Stairs lead down to the hall."
+}
+
+test "the stairs start where they were put, whether they go up or down, until that's doubted" {
+  (story, sentence, reading) = each(
+    ("", "The stairs led down to the cellar.", "The cellar: downstairs from the hall."),
+    ("\ndoubt 1", "The stairs led up to the landing.", "The landing: upstairs from the kitchen."),
+    (
+      "\ndoubt 1",
+      "The stairs to the landing were in the hall.",
+      "The landing: upstairs from the hall.",
+    ),
+    (
+      "The stairs led to the landing. It had a staircase. My bedroom was north of the landing.",
+      "The stairs led up to the attic.",
+      "The attic: upstairs from the landing.",
+    ),
+  )
+  expect reading_of("The stairs were in the hall. {kitchen} {story}", sentence) == reading
+}
