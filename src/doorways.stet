@@ -17,7 +17,7 @@ fn could_mean(way: Phrase, slope: Direction?, room: Str, link: Link) -> Bool {
   // A door to a cellar always comes with its steps.
   link.has_door
     and (slope is none or slope == arriving)
-    and (way is :stairs(_) or not link.has_stairs or kind_of(room) == :cellar)
+    and (way is :stairs(_, _) or link.stairs is none or kind_of(room) == :cellar)
 }
 
 // The rooms in "the door to the den" or "the doors to the den and the hall".
@@ -95,7 +95,7 @@ fn rooms_that_have(
   mentions: [Mention],
   facts: [Fact],
 ) -> List<Mention> {
-  if phrases[way] is not :door(:the) | :stairs(:the) { return [] }
+  if phrases[way] is not :door(:the) | :stairs(:the, _) { return [] }
   rooms_after(phrases, way, mentions).filter(mention => {
     slope = direction_near(phrases, mention.at)
     links(facts).any(
@@ -110,7 +110,7 @@ pub data Doorways {
   joinable: List<Mention>,  // Likewise.
   mentions: List<Mention>,  // All of them, but for any "it" that's a door.
   room: Mention? = none,    // The last room whose door or stairs is spoken of.
-  // The door that the clause is about, which the next may leave unsaid.
+  // The door or stairs that the clause is about, which the next may leave unsaid.
   subject: List<Phrase> = [],
 }
 
@@ -188,14 +188,38 @@ fn Doorways.note_known(edit self, way: Size, facts: [Fact]) {
 
 pub fn find_doorways(phrases: [Phrase], mentions: [Mention], facts: [Fact]) -> Doorways {
   var found = Doorways { phrases, joinable: mentions, mentions }
+  if phrases is [:stairs(_, _), ..]
+      and not phrases.any(phrase => phrase is :noun(noun) and noun.article is not :absent)
+      and mentions.is_empty() {
+    found.subject = [phrases[0]]
+  }
+
   for at in 0..phrases.size { found.note_known(at, facts) }
   found.note_outer()
   found
 }
 
+// Puts the stairs back in "…and led up to the landing" or "they led up to the landing".
+fn with_stairs(clause: Clause, stairs: [Phrase]) -> List<Phrase> {
+  if not clause.phrases[0].is_word("it they") {
+    return if begins_with_verb(clause.phrases) {
+      stairs + clause.phrases
+    } else {
+      copy clause.phrases
+    }
+  }
+
+  rest = clause.phrases[1..]
+  is_meant = rest.first() is some(verb)
+    and verb.is_word(leading_verbs)
+    and (clause.phrases[0].is_word("they") or rest.get(1) is some(:way(:up | :down)))
+  if is_meant { stairs + rest } else { copy clause.phrases }
+}
+
 // Puts the door back in "…and was next to the hall", or in "it opened into the hall" after "the
 // front door was green".
 pub fn with_subject(clause: Clause, door: [Phrase]) -> List<Phrase> {
+  if door is [:stairs(_, _)] { return with_stairs(clause, door) }
   rest = clause.phrases[(if clause.phrases[0].is_word("it") { 1 } else { 0 })..]
   if door == [:door(:outer)] and rest.first() is some(verb) and verb.is_word(leading_verbs) {
     return door + rest

@@ -9,11 +9,12 @@ pub data Link {
   from: Text,
   to: Text,
   direction: Direction? = none,  // None means any side, on the same floor.
-  has_door: Bool = false,  // Whether the writer spoke of a door or stairs between them.
-  has_stairs: Bool = false,  // Whether they spoke of stairs, and not just of a door or a hatch.
+  has_door: Bool = false,        // Whether the writer spoke of a door or stairs between them.
+  // What they called the stairs, unless they only spoke of a door or a hatch.
+  stairs: Text? = none,
   likely_side: Direction? = none,  // Where to try `to` first, if `direction` is none.
-  is_at_end: Bool = false,  // Whether to try the short walls of `from` first.
-  space: Area? = none,  // The part of a secret room that `to` claims, if it claims one.
+  is_at_end: Bool = false,         // Whether to try the short walls of `from` first.
+  space: Area? = none,             // The part of a secret room that `to` claims, if it claims one.
 }
 
 pub fn Link.is_between(self, a: Str, b: Str) -> Bool {

@@ -8,13 +8,21 @@ import ./vocabulary { copulas, leading_verbs }
 
 // Whether a direction can reach a room across this phrase, as in "to the north there was a den".
 fn is_transparent(phrase: Phrase) -> Bool {
-  phrase is :door(_) | :stairs(_) | :extent(_) | :storey(_)
+  phrase is :door(_) | :stairs(_, _) | :extent(_) | :storey(_)
     or phrase.is_word(
       "{copulas} {leading_verbs} , a to into onto on at in there lay stood went directly just straight"
     )
 }
 
-fn has_stairs(phrases: [Phrase]) -> Bool { phrases.any(phrase => phrase is :stairs(_)) }
+fn stairs_in(phrases: [Phrase]) -> Text? {
+  for phrase in phrases {
+    if phrase is :stairs(_, name) { return name }
+  }
+
+  none
+}
+
+fn has_stairs(phrases: [Phrase]) -> Bool { stairs_in(phrases) is not none }
 
 // The direction that goes with a room, before it or else after it.
 pub fn direction_near(phrases: [Phrase], at: Size) -> Direction? {
@@ -69,7 +77,7 @@ fn link_to(phrases: [Phrase], from: Str, to: Mention, stated: Direction?) -> Lin
     to: to.room,
     direction,
     has_door: has_passage(phrases),
-    has_stairs: has_stairs(phrases),
+    stairs: stairs_in(phrases),
     likely_side: copy sides.first(),
     is_at_end: phrases.has(:end_of),
   }

@@ -37,7 +37,7 @@ pub data Mention { at: Size, room: Text, role: Role }
 // Whether the clause speaks of a way from one room to another.
 pub fn has_passage(phrases: [Phrase]) -> Bool {
   phrases.any(
-    phrase => phrase is :door(_) | :missing_door | :stairs(_)
+    phrase => phrase is :door(_) | :missing_door | :stairs(_, _)
       or phrase.is_word(vocabulary.leading_verbs)
   )
 }
@@ -97,7 +97,7 @@ fn arranges_things(phrases: [Phrase], known: [KnownRoom], furnished: [Furnishing
     noun => room_kinds.kind_of(noun.head()) is not none or known_room(noun, known, none) is not none
   )
   if has_room { return false }
-  if anchor is :door(_) | :stairs(_) { return placed.article is :indefinite }
+  if anchor is :door(_) | :stairs(_, _) { return placed.article is :indefinite }
   pair.any(noun => {
     things.kind_of(noun.head()) is not none
       or english.is_among(noun.head(), vocabulary.fabric)

@@ -112,6 +112,10 @@ fn is_known_noun(word: Str) -> Bool {
 // There's no list of every verb, so this goes by the word's ending and its neighbors.
 fn looks_like_verb(before: Str, word: Str, after: Str) -> Bool {
   if is_known_noun(word) or is_adjective(before) or is_possessive(before) { return false }
+  if is_among(singular(before), vocabulary.stair_words) and is_among(word, vocabulary.stair_verbs) {
+    return true
+  }
+
   if is_known_noun(before) {
     return ["ed", "ing", "ly", "s"].any(ending => word.ends_with(ending)) or is_adjective(word)
   }

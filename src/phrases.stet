@@ -17,7 +17,7 @@ pub type Phrase =
   | noun(Noun)
   | door(Which)
   | missing_door  // The door in "no door" or "never a door".
-  | stairs(Which)
+  | stairs(Which, name: Text)  // The name tells one flight from another, as "back stairs" does.
   | known_way  // A door or stairs that has turned out to be one that the house has already.
   | stairhead  // "at the top of the stairs"
   | way(Direction)  // "north", "on the left"
@@ -32,7 +32,7 @@ pub type Phrase =
 
 pub fn Phrase.is_word(self, list: Str) -> Bool { self is :word(word) and is_among(word, list) }
 
-pub fn is_way(phrase: Phrase) -> Bool { phrase is :door(_) | :stairs(_) }
+pub fn is_way(phrase: Phrase) -> Bool { phrase is :door(_) | :stairs(_, _) }
 
 // The first row that matches is used.
 table Idiom    | words: Str            | phrase: Phrase {
@@ -121,6 +121,21 @@ fn which_way(noun: Noun, words: Words, start: Size) -> Which {
   if is_definite and not is_another { :the } else { :another }
 }
 
+// The name of any flight that's just called stairs or a staircase, however it's described.
+pub const plain_stairs = "stairs"
+
+const flight_words = "back rear side outside outer secret hidden service servant maid"
+
+fn flight_name(noun: Noun) -> Text {
+  telling = noun.modifiers()
+    .map(word => singular(word.trim_suffix("'s").trim_suffix("'")))
+    .filter(
+      word => is_among(word, flight_words) or room_kinds.kind_of(word) is some(:loft | :cellar)
+    )
+  head: Text = if is_among(noun.head(), "step ladder") { noun.head() } else { plain_stairs }
+  (telling + [head]).join(" ")
+}
+
 fn phrases_of_noun(noun: Noun, words: Words, start: Size, end: Size) -> List<Phrase> {
   if noun.article is :absent and noun.words.all(is_adjective) {
     return noun.words.filter_map(
@@ -145,7 +160,11 @@ fn phrases_of_noun(noun: Noun, words: Words, start: Size, end: Size) -> List<Phr
     }
   } else {
     phrases.push(
-      if is_among(noun.head(), vocabulary.stair_words) { :stairs(which) } else { :noun(noun) }
+      if is_among(noun.head(), vocabulary.stair_words) {
+        :stairs(which, flight_name(noun))
+      } else {
+        :noun(noun)
+      }
     )
   }
 
@@ -234,7 +253,8 @@ pub fn clauses(sentence: Str) -> List<Clause> {
   var phrases = List<Phrase>(), noun_at = Map<Int, Noun>(), at = 0
   while at < words.lower.size {
     // "The door that led to the den" is just "the door leading to the den".
-    is_leading = phrases.last() is some(:door(:the | :outer) | :stairs(:the))
+    is_leading = (phrases is [.., :door(:the | :outer) | :stairs(_, _)]
+        or phrases is [.., :stairs(_, _), :word(",")])
       and is_among(words.at(at), "that which")
       and is_among(words.at(at + 1), "led leads opened opens")
     found = if is_leading { one(:word("leading"), at + 2) } else { match_at(words, at) }

@@ -6,6 +6,7 @@ fn sketched(phrase: Phrase) -> Text {
     :way(side) => "<{side.name}>"
     :wall(side) => "<{side.name} wall>"
     :extent(_) => "<size>"
+    :stairs(which, name) => "<{name}({which})>"
     else => "<{phrase}>"
   }
 }
@@ -25,6 +26,11 @@ test "sentences are cut into clauses and phrases" {
       "Stairs led down to a cellar that held coal",
       "<stairs(another)> led <down> to [cellar] / held [coal]",
     ),
+    (
+      "The steep back staircase, which led to the stone steps",
+      "<back stairs(the)> , leading to <step(the)>",
+    ),
+    ("The stairs wound up", "<stairs(the)> [wound] <up>"),
     (
       "The den was to the north and the study to the east",
       "[den] was to <north> / [study] to <east>",

@@ -13,7 +13,7 @@ import ./mentions { Focus, Mention, find_mentions, has_passage, is_compared, is_
 import ./naming { has_own_words_of, is_vague, known_room, room_named_in }
 import ./nouns { Noun }
 import ./owners { is_possessive, owner_in }
-import ./phrases { Clause, Phrase, clauses, has_setting }
+import ./phrases { Clause, Phrase, clauses, has_setting, plain_stairs }
 import ./room_kinds { kind_of }
 import ./secrets { Secret }
 import ./vocabulary { size_word }
@@ -44,7 +44,7 @@ fn mention_at(mentions: [Mention], at: Int) -> read Mention? {
 fn subject_of(phrases: [Phrase]) -> Size? {
   for at, phrase in phrases {
     is_candidate =
-      phrase is :noun(_) | :door(_) | :stairs(_) or phrase.is_word("it this {vocabulary.people}")
+      phrase is :noun(_) | :door(_) | :stairs(_, _) or phrase.is_word("it this {vocabulary.people}")
     is_object = phrases.get(at - 1) is some(cue)
       and (cue is :place(_) or cue.is_word("in on at of from to by against"))
     if is_candidate and not is_object { return at }
@@ -178,7 +178,7 @@ fn Reader.read_unvisited_rooms(edit self, denied: [Phrase]) {
 fn Reader.with_stairhead(self, phrases: [Phrase], edit focus: Focus) -> List<Phrase> {
   at = phrases.find(:stairhead) else return copy phrases
   stairs = links(@earlier).first_where(link => link.direction == :up and link.has_door)
-  var meaning: List<Phrase> = [:way(:up), :stairs(:the)]
+  var meaning: List<Phrase> = [:way(:up), :stairs(:the, plain_stairs)]
   if stairs is some(link)
       and not phrases.any(phrase => phrase is :noun(noun) and link.to.ends_with(noun.head())) {
     focus = Focus.on(link.to)

@@ -94,6 +94,9 @@ test "ways to say that there was a door, or stairs" {
     ),
     ("Stairs on the left led to a landing.", "hall door up landing"),
     ("Steps went down from the den to the cellar.", "den door down cellar"),
+    ("It had a staircase, which led to a landing.", "hall door up landing"),
+    ("The stairs were steep and led to a landing.", "hall door up landing"),
+    ("The stairs were steep. They led to a landing.", "hall door up landing"),
     ("At the top of the stairs was a landing.", "hall door up landing"),
     (
       "Stairs led to a landing. My room was at the top of the stairs.",

@@ -147,6 +147,13 @@ pub fn ends_noun_phrase(word: Str) -> Bool {
 
 pub const door_words = "door doorway archway arch hatch trapdoor"
 pub const stair_words = "stair staircase stairway step ladder"
+
+// What stairs do, besides leading somewhere. Some of these are only verbs after a word for stairs.
+pub const stair_verbs = """
+  went go goes rose rise rises ran run runs climbed climb wound wind curved swept began begin started
+  start
+  """
+
 pub const house_words = "house home cottage flat apartment bungalow farmhouse building"
 
 // Parts of a room, which aren't furnishings.
