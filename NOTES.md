@@ -20,6 +20,7 @@
 10. A door goes only when I say that there was none, or doubt what gave it.
 11. Speaking of a door or stairs that a room already has never adds a way between two rooms, or takes
     one away.
+12. The stairs start in the room where I said they were.
 
 ## Other rules
 - The grid's squares are two feet across. A measurement is kept to within a foot, and may lie either
@@ -41,6 +42,9 @@
   the room that it leads from, and likewise for stairs. The sentence is kept with that room, and "it"
   means that room, but "to the north" is reckoned from where it was before. "The other door" and "its
   door" are new ones. Stairs don't count as a room's door, except for a cellar's.
+- Stairs that were in a room, at its end or on one of its walls, or that went from it, are no way out
+  until the writer says where they led. Stairs that are only next to a room aren't in it. If nobody
+  has said where they were, they start from the room last spoken of.
 - The front or back door leads outside, so it joins two rooms only if its clause gives both. After
   "the front door opened into the hall", "it" is the hall, and directions are reckoned from there.
 - A room whose place isn't known waits at the edge of the house, and the writer is asked where it

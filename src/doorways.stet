@@ -126,7 +126,7 @@ fn Doorways.drop_pronouns(edit self, way: Size) {
   @joinable.retain(each => @mentions.any(kept => kept.at == each.at))
 }
 
-fn begins_with_verb(phrases: [Phrase]) -> Bool {
+pub fn begins_with_verb(phrases: [Phrase]) -> Bool {
   phrases.first() is some(:word(first)) and vocabulary.is_verb(first)
 }
 

@@ -30,13 +30,15 @@ pub type Fact =
   | sized(Text, Extent)
   | on_floor(Text, Int)
   | joined(Link)
+  | stairs(room: Text, name: Text, slope: Direction?)  // They start here, but lead nowhere yet.
   | no_door(Text, Text)
   | holds(Furnishing)
   | outer_walls(Extent?)  // The house was a plain box, perhaps of a known size.
 
 pub spec fn Fact.is_about(self, room: Str) -> Bool {
   match self {
-    :room(name) | :owned(name, _) | :sized(name, _) | :on_floor(name, _) => room == name
+    :room(name) | :owned(name, _) | :sized(name, _) | :on_floor(name, _) | :stairs(name, _, _) =>
+      room == name
     :joined(link) => room == link.from or room == link.to
     :no_door(a, b) => room == a or room == b
     :holds(furnishing) => room == furnishing.room
@@ -48,7 +50,9 @@ pub fn Fact.rooms(self) -> List<Text> {
   claim every name: Text { result.has(name) == @is_about(name) }
 
   match self {
-    :room(name) | :owned(name, _) | :sized(name, _) | :on_floor(name, _) => [name]
+    :room(name) | :owned(name, _) | :sized(name, _) | :on_floor(name, _) | :stairs(name, _, _) => [
+      name,
+    ]
     :joined(link) => [link.from, link.to]
     :no_door(a, b) => [a, b]
     :holds(furnishing) => [furnishing.room]

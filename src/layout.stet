@@ -127,6 +127,7 @@ fn need_of(fact: Fact, walls: Map<Text, Walls>) -> Need? {
       | :owned(_, _)
       | :kept_with(_)
       | :on_floor(_, _)
+      | :stairs(_, _, _)
       | :no_door(_, _)
       | :holds(_)
       | :outer_walls(none) => none

@@ -124,15 +124,19 @@ fn which_way(noun: Noun, words: Words, start: Size) -> Which {
 // The name of any flight that's just called stairs or a staircase, however it's described.
 pub const plain_stairs = "stairs"
 
-const flight_words = "back rear side outside outer secret hidden service servant maid"
+const flight_words =
+  "back rear side outside outer secret hidden service servant's servants' maid's maids'"
 
 fn flight_name(noun: Noun) -> Text {
-  telling = noun.modifiers()
-    .map(word => singular(word.trim_suffix("'s").trim_suffix("'")))
-    .filter(
-      word => is_among(word, flight_words) or room_kinds.kind_of(word) is some(:loft | :cellar)
-    )
-  head: Text = if is_among(noun.head(), "step ladder") { noun.head() } else { plain_stairs }
+  telling = noun.modifiers().filter(
+    word => is_among(word, flight_words) or room_kinds.kind_of(word) is some(:loft | :cellar)
+  )
+  head: Text = match noun.head() {
+    "step" => "steps"
+    "ladder" => "ladder"
+    else => plain_stairs
+  }
+
   (telling + [head]).join(" ")
 }
 

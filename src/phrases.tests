@@ -28,7 +28,7 @@ test "sentences are cut into clauses and phrases" {
     ),
     (
       "The steep back staircase, which led to the stone steps",
-      "<back stairs(the)> , leading to <step(the)>",
+      "<back stairs(the)> , leading to <steps(the)>",
     ),
     ("The stairs wound up", "<stairs(the)> [wound] <up>"),
     (

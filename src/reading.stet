@@ -1,14 +1,14 @@
 // Reads a sentence, and returns the facts that it gives about the house.
 import unicode
 import ./claiming { Claim, find_claim, find_naming }
-import ./doorways { Doorways, find_doorways, with_subject }
+import ./doorways { Doorways, begins_with_verb, find_doorways, with_subject }
 import ./english { is_among }
 import ./extents { Extent }
 import ./facts { Fact, Furnishing, KnownRoom, Link, furnishings, known_rooms, links }
+import ./flights { start_of }
 import ./furnishing { find_furnishings }
 import ./house { House }
 import ./landmarks { find_landmarks, room_by }
-import ./linking { find_links }
 import ./mentions { Focus, Mention, find_mentions, has_passage, is_compared, is_house }
 import ./naming { has_own_words_of, is_vague, known_room, room_named_in }
 import ./nouns { Noun }
@@ -16,6 +16,7 @@ import ./owners { is_possessive, owner_in }
 import ./phrases { Clause, Phrase, clauses, has_setting, plain_stairs }
 import ./room_kinds { kind_of }
 import ./secrets { Secret }
+import ./stairways { Stairway, find_stairway }
 import ./vocabulary { size_word }
 import ./walling { door_denials, walled_off }
 
@@ -180,6 +181,7 @@ fn Reader.with_stairhead(self, phrases: [Phrase], edit focus: Focus) -> List<Phr
   stairs = links(@earlier).first_where(link => link.direction == :up and link.has_door)
   var meaning: List<Phrase> = [:way(:up), :stairs(:the, plain_stairs)]
   if stairs is some(link)
+      and start_of(plain_stairs, :up, @earlier) is none
       and not phrases.any(phrase => phrase is :noun(noun) and link.to.ends_with(noun.head())) {
     focus = Focus.on(link.to)
     meaning = [:place(none), :word("here")]
@@ -356,13 +358,15 @@ fn Reader.read_statement(
   phrases: [Phrase],
   mentions: [Mention],
   doorways: Doorways,
+  stairway: Stairway,
   claimed: [Link],
   things: [Furnishing],
 ) {
   standpoint = copy @reading.focus.standpoint
-  found = claimed + find_links(doorways.phrases, doorways.joinable, @reading.focus)
+  found = claimed + stairway.links
   for mention in mentions { @add(:room(mention.room)) }
   for link in found { @add(:joined(link)) }
+  if stairway.start is some(start) { @add(:stairs(start.from, start.name, start.slope)) }
   @read_owners(phrases, mentions)
   @read_sizes(phrases, mentions)
   @read_storey(phrases, mentions, found)
@@ -421,8 +425,8 @@ fn Reader.turn_to(edit self, room: Str, clause: Clause) {
   @reading.focus = Focus { ..Focus.on(room), last_link: @reading.focus.last_link }
 }
 
-fn Reader.read_clause(edit self, index: Size) {
-  clause = @clauses[index]
+// Returns the room that the clause goes on about without naming it, if it does.
+fn Reader.carry_on(edit self, clause: Clause) -> Text? {
   edit focus = @reading.focus
   if clause.is_relative {
     if focus.it_means is not :house {
@@ -431,15 +435,20 @@ fn Reader.read_clause(edit self, index: Size) {
 
     focus.topic = @last_noun_room else focus.topic
     focus.standpoint = @last_noun_room else focus.standpoint
-  } else if clause.phrases[0] is :word(first)
-      and vocabulary.is_verb(first)
-      and @subject is not none {
-    focus = Focus { ..Focus.on(@subject), last_link: focus.last_link }
+    return @last_noun_room
   }
 
-  var next_focus = copy focus
+  if not begins_with_verb(clause.phrases) or @subject is none { return none }
+  focus = Focus { ..Focus.on(@subject), last_link: focus.last_link }
+  @subject
+}
+
+fn Reader.read_clause(edit self, index: Size) {
+  clause = @clauses[index]
+  unsaid = @carry_on(clause)
+  var next_focus = copy @reading.focus
   all_phrases =
-    @with_stairhead(@with_whole_rooms(with_subject(clause, focus.door)), edit next_focus)
+    @with_stairhead(@with_whole_rooms(with_subject(clause, @reading.focus.door)), edit next_focus)
   @reading.focus = next_focus
 
   // Nothing after a "no" or a "not" is taken to be there.
@@ -468,7 +477,8 @@ fn Reader.read_clause(edit self, index: Size) {
   fact_count = @reading.facts.size
   if not (is_turning and is_only_a_subject(phrases, mentions)) {
     things = find_furnishings(phrases, mentions, nearby, furnished, @reading.focus.topic)
-    @read_statement(phrases, mentions, doorways, claimed, things)
+    stairway = find_stairway(doorways.phrases, doorways.joinable, @reading.focus, unsaid, so_far)
+    @read_statement(phrases, mentions, doorways, stairway, claimed, things)
   }
 
   @read_missing_doors(denied, mentions)

@@ -143,3 +143,6 @@ test "the stairs start where they were put, whether they go up or down, until th
   )
   expect reading_of("The stairs were in the hall. {kitchen} {story}", sentence) == reading
 }
+
+expect reading_of(kitchen, "To the north was the den, with a staircase.")
+  == "The den: north of the kitchen, with the stairs."

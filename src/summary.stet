@@ -48,7 +48,11 @@ pub fn summary(facts: [Fact]) -> Text {
 
   for room in rooms {
     var details = facts.filter_map(fact => detail(fact, room))
-    things = furnishings(facts).filter(each => each.room == room).map(each => each.thing.name)
+    var things = furnishings(facts).filter(each => each.room == room).map(each => each.thing.name)
+    for fact in facts {
+      if fact is :stairs(start, name, _) and start == room { things.push_unique("the {name}") }
+    }
+
     if not things.is_empty() { details.push("with {listed(things)}") }
     if not details.is_empty() { parts.push("{capitalized(room)}: {details.join(", ")}.") }
   }
