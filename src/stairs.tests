@@ -146,3 +146,38 @@ test "the stairs start where they were put, whether they go up or down, until th
 
 expect reading_of(kitchen, "To the north was the den, with a staircase.")
   == "The den: north of the kitchen, with the stairs."
+
+const two_floors = "Stairs led up from the hall to the landing. {kitchen}"
+
+test "coming down the stairs to a room builds no flight to it" {
+  sentence = "Every morning I came down the stairs to the kitchen."
+  session = after("{two_floors} My bedroom was north of the landing. {sentence}")
+  expect ways_from(session, "my bedroom") == "A door leads south to the landing."
+  expect ways_from(session, "the kitchen") == "A door leads south to the hall."
+  expect visit(session, "the kitchen").has("  {sentence}")
+}
+
+test "\"the stairs\" between two floors are the ones that are there, and others can be added" {
+  (sentence, rooms) = each(
+    ("The stairs led to the landing.", "the hall"),
+    ("The stairs went up to the landing.", "the hall"),
+    ("At the top of the stairs was the landing.", "the hall"),
+    ("The stairs went down to the hall.", "the hall"),
+    ("The back stairs led up to the landing.", "the hall and the kitchen"),
+    ("A staircase led up to the landing.", "the hall and the kitchen"),
+    ("Stairs led up to the landing.", "the hall and the kitchen"),
+    ("The stairs led up from the kitchen to the landing.", "the hall and the kitchen"),
+  )
+  var session = after("{two_floors} {sentence}")
+  expect not session.respond("recall").any(line => line.contains("set aside"))
+  expect ways_from(session, "the landing") == "Stairs lead down to {rooms}."
+  expect ways_from(session, "the kitchen").contains("Stairs") == rooms.contains("kitchen")
+}
+
+test "a new room that's reached by the stairs is next to the one at their end" {
+  sentence = each("I climbed the stairs to my bedroom.", "Up the stairs was my bedroom.")
+  var session = after(two_floors)
+  expect session.respond(sentence)[0] == "[3] Your bedroom: next to the landing."
+  expect ways_from(session, "my bedroom") == "A door leads west to the landing."
+  expect ways_from(session, "the kitchen") == "A door leads south to the hall."
+}
