@@ -861,6 +861,45 @@ test "speaking of a door or stairs that a room has changes no way, and moves no 
   expect count > 100
 }
 
+const trips_by_the_stairs: List<Text> = [
+  "The stairs led @ to #.",
+  "The old staircase went @ to #.",
+  "The stairs were steep and led @ to #.",
+  "Every morning I came @ the stairs to #.",
+  "Mum carried me @ the stairs into #.",
+  "We took the stairs @ to #.",
+  "# was @ the stairs.",
+]
+
+test "taking the stairs between floors that have some changes no way, and moves no room" {
+  set_time_limit(120s)
+  var count = 0
+  for seed in 0..25 {
+    var rng = random.new(seed), session = session_after(landing_then_kitchen)
+    _ = session.respond("The nursery was off the landing.")
+    for _ in 0..20 { _ = session.respond(random_line(edit rng)) }
+    house = copy session.house
+    rooms = house.plan.rooms
+    placed = rooms.keys().filter(room => not house.exits(room).is_empty())
+    for start in placed {
+      for flight in house.exits(start).filter(exit => not exit.side.is_level) {
+        for room in placed.filter(each => rooms[each].floor == rooms[flight.to].floor) {
+          _ = session.respond("go to {placed[rng.below(placed.size)]}")
+          pattern = trips_by_the_stairs[rng.below(trips_by_the_stairs.size)]
+          expect_only_a_mention(
+            session,
+            pattern.replace("@", flight.side.name).replace("#", room),
+            room,
+          )
+          count += 1
+        }
+      }
+    }
+  }
+
+  expect count > 150
+}
+
 test "a front or back door that's spoken of with one room joins it to no other" {
   set_time_limit(120s)
   pattern = each(

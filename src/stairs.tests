@@ -181,3 +181,81 @@ test "a new room that's reached by the stairs is next to the one at their end" {
   expect ways_from(session, "my bedroom") == "A door leads west to the landing."
   expect ways_from(session, "the kitchen") == "A door leads south to the hall."
 }
+
+test "a room with no place yet goes next to that end of the flight, wherever the talk had got to" {
+  set_time_limit(120s)
+  (sentence, end) = each(
+    ("I climbed the stairs to the study.", "the landing"),
+    ("Dad went up the steep staircase and into the study.", "the landing"),
+    ("The study was up the stairs.", "the landing"),
+    ("At the top of the staircase was the study.", "the landing"),
+    ("At the head of the stairs a door led to the study.", "the landing"),
+    ("I came down the stairs from the study to the kitchen.", "the landing"),
+    ("We ran down the stairs to the study.", "the hall"),
+    ("Down the stairs was the study.", "the hall"),
+    ("At the foot of the stairs was the study.", "the hall"),
+    ("At the bottom of the stairs a door led to the study.", "the hall"),
+    ("A door under the stairs led to the study.", "the hall"),
+  )
+  for flight in [
+    "Stairs led up from the hall to the landing.",
+    "Stairs led down from the landing to the hall.",
+    "The stairs were in the hall. They led up to the landing.",
+  ] {
+    for last in ["the hall", "the kitchen", "the landing", "my bedroom", "the study"] {
+      story = "{flight} {kitchen} My bedroom was north of the landing. We sat in {last}."
+      expect "{story} {reading_of(story, sentence)}" == "{story} The study: next to {end}."
+    }
+  }
+}
+
+test "stairs to a floor that has none, or that have a name or a room of their own, are new" {
+  (story, sentence, reading) = each(
+    ("", "The stairs led down to the den.", "The den: downstairs from the kitchen."),
+    ("", "I went down the stairs to the cellar.", "The cellar: downstairs from the kitchen."),
+    ("", "The kitchen stairs led to the landing.", "The landing: upstairs from the kitchen."),
+    (
+      "",
+      "The stairs joined the kitchen to the landing.",
+      "The landing: upstairs from the kitchen.",
+    ),
+    (
+      "",
+      "I climbed the stairs from the landing to the den.",
+      "The den: upstairs from the landing.",
+    ),
+    ("It had a staircase.", "The stairs led to the den.", "The den: upstairs from the kitchen."),
+    (
+      "My bedroom was north of the landing.",
+      "I climbed the stairs to the attic.",
+      "The attic: upstairs from your bedroom.",
+    ),
+    (
+      "My bedroom was north of the landing.",
+      "The stairs led up to the nursery.",
+      "The nursery: upstairs from your bedroom.",
+    ),
+  )
+  expect reading_of("{two_floors} {story}", sentence) == reading
+}
+
+test "of several flights, the newest that was called the same is meant" {
+  (sentence, reading) = each(
+    ("I climbed the stairs to the study.", "The study: next to the landing."),
+    ("I climbed the back stairs to the study.", "The study: next to the nursery."),
+    ("At the top of the stairs was the study.", "The study: next to the landing."),
+    ("The back stairs led up to the nursery.", "Kept with the nursery."),
+    ("The steps went down to the cellar.", "Kept with the cellar."),
+    ("The stairs went down to the cellar.", "Kept with the cellar."),
+  )
+  story = """
+    {two_floors} The back stairs led up to the nursery. Steps led down to the cellar.
+    The parlour was west of the hall.
+    """
+  expect reading_of(story, sentence) == reading
+}
+
+expect reading_of(
+  "{kitchen} Stairs led down to the cellar.",
+  "At the top of the stairs was the landing.",
+) == "The landing: upstairs from the kitchen."
