@@ -21,6 +21,7 @@
 11. Speaking of a door or stairs that a room already has never adds a way between two rooms, or takes
     one away.
 12. The stairs start in the room where I said they were.
+13. Speaking of stairs that the house already has never adds a flight, or takes one away.
 
 ## Other rules
 - The grid's squares are two feet across. A measurement is kept to within a foot, and may lie either
@@ -45,6 +46,15 @@
 - Stairs that were in a room, at its end or on one of its walls, or that went from it, are no way out
   until the writer says where they led. Stairs that are only next to a room aren't in it. If nobody
   has said where they were, they start from the room last spoken of.
+- "The stairs" or "the staircase" between two floors that have a flight means that flight, and so do
+  "the back stairs" or "the steps" once a flight has that name. A room that's been put against another
+  keeps its place and its doors. Any other that's reached this way, or is at their top or foot, goes
+  next to the room at that end. A door under or beside the stairs leads from the room at their foot.
+- A flight is added by "stairs", "a staircase", a new name such as "the back stairs", or by saying that
+  it led from one named room to another, but not that someone walked it from one to another.
+- "The stairs led up to" a new room go one floor up from the room last spoken of, by a new flight if
+  there's none. But someone who takes "the stairs" to a new room uses a flight that's there, if it can
+  be that one. An attic and a cellar are taken to have floors of their own.
 - The front or back door leads outside, so it joins two rooms only if its clause gives both. After
   "the front door opened into the hall", "it" is the hall, and directions are reckoned from there.
 - A room whose place isn't known waits at the edge of the house, and the writer is asked where it

@@ -56,19 +56,22 @@ fn only_direction(phrases: [Phrase]) -> Direction? {
   if stated is [only] { only } else { none }
 }
 
+// Stairs go up, unless there's reason to think otherwise.
+pub fn usual_slope(from: Text?, to: Str) -> Direction {
+  start = if from is some(room) { kind_of(room) } else { none }
+  if start == :loft or (kind_of(to) == :cellar and start != :cellar) { :down } else { :up }
+}
+
 fn link_to(phrases: [Phrase], from: Str, to: Mention, stated: Direction?) -> Link {
   is_only_target = to.role is :target and not phrases.any(phrase => phrase.is_word("and"))
   var direction = stated
     else direction_near(phrases, to.at)
     else (if is_only_target { only_direction(phrases) } else { none })
 
-  // Stairs go up, unless there's reason to think otherwise.
   if to.role is :target and direction is not some(:up | :down) {
     is_to_cellar = kind_of(to.room) == :cellar and kind_of(from) != :cellar
     if is_to_cellar and direction is none { direction = :down }
-    if has_stairs(phrases) {
-      direction = if is_to_cellar or kind_of(from) == :loft { :down } else { :up }
-    }
+    if has_stairs(phrases) { direction = usual_slope(from, to.room) }
   }
 
   sides = phrases.filter_map(phrase => if phrase is :house_side(side) { side } else { none })

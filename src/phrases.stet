@@ -19,7 +19,6 @@ pub type Phrase =
   | missing_door  // The door in "no door" or "never a door".
   | stairs(Which, name: Text)  // The name tells one flight from another, as "back stairs" does.
   | known_way  // A door or stairs that has turned out to be one that the house has already.
-  | stairhead  // "at the top of the stairs"
   | way(Direction)  // "north", "on the left"
   | end_of  // Comes before the `place` in "at the end of".
   | place(Direction?)  // "north of", "next to"
@@ -36,7 +35,6 @@ pub fn is_way(phrase: Phrase) -> Bool { phrase is :door(_) | :stairs(_, _) }
 
 // The first row that matches is used.
 table Idiom    | words: Str            | phrase: Phrase {
-  stairhead    | "top of the stairs"   | :stairhead
   next_to      | "next to"             | :place(none)
   next_door    | "next door to"        | :place(none)
   adjacent     | "adjacent to"         | :place(none)
@@ -198,9 +196,8 @@ fn setting_of(noun: Noun, words: Words, start: Size, end: Size) -> List<Phrase> 
 fn match_at(words: Words, at: Size) -> Match {
   for idiom in Idiom.all {
     wanted = idiom.words.words().list()
-    start = if idiom is :stairhead and words.at(at) == "the" { at + 1 } else { at }
-    if List.filled_by(wanted.size, i => words.at(start + i) == wanted[i]).all(is_same => is_same) {
-      var found = one(idiom.phrase, start + wanted.size)
+    if List.filled_by(wanted.size, i => words.at(at + i) == wanted[i]).all(is_same => is_same) {
+      var found = one(idiom.phrase, at + wanted.size)
       if wanted.has("end") { found.phrases.insert(0, :end_of) }
       return found
     }

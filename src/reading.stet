@@ -5,7 +5,6 @@ import ./doorways { Doorways, begins_with_verb, find_doorways, with_subject }
 import ./english { is_among }
 import ./extents { Extent }
 import ./facts { Fact, Furnishing, KnownRoom, Link, furnishings, known_rooms, links }
-import ./flights { start_of }
 import ./furnishing { find_furnishings }
 import ./house { House }
 import ./landmarks { find_landmarks, room_by }
@@ -13,9 +12,10 @@ import ./mentions { Focus, Mention, find_mentions, has_passage, is_compared, is_
 import ./naming { has_own_words_of, is_vague, known_room, room_named_in }
 import ./nouns { Noun }
 import ./owners { is_possessive, owner_in }
-import ./phrases { Clause, Phrase, clauses, has_setting, plain_stairs }
+import ./phrases { Clause, Phrase, clauses, has_setting }
 import ./room_kinds { kind_of }
 import ./secrets { Secret }
+import ./stair_ends { find_stair_end }
 import ./stairways { Stairway, find_stairway }
 import ./vocabulary { size_word }
 import ./walling { door_denials, walled_off }
@@ -173,21 +173,6 @@ fn Reader.read_unvisited_rooms(edit self, denied: [Phrase]) {
     @read_owners([phrase], mentions)
     if @rooms.size > count { @read_sizes([phrase], mentions) }
   }
-}
-
-// "The top of the stairs" is a room, if some stairs are known, and else it's the way to one.
-fn Reader.with_stairhead(self, phrases: [Phrase], edit focus: Focus) -> List<Phrase> {
-  at = phrases.find(:stairhead) else return copy phrases
-  stairs = links(@earlier).first_where(link => link.direction == :up and link.has_door)
-  var meaning: List<Phrase> = [:way(:up), :stairs(:the, plain_stairs)]
-  if stairs is some(link)
-      and start_of(plain_stairs, :up, @earlier) is none
-      and not phrases.any(phrase => phrase is :noun(noun) and link.to.ends_with(noun.head())) {
-    focus = Focus.on(link.to)
-    meaning = [:place(none), :word("here")]
-  }
-
-  phrases[..at] + meaning + phrases[at + 1..]
 }
 
 // "The hall cupboard" doesn't speak of the hall, if it's a room of its own.
@@ -377,11 +362,14 @@ fn Reader.read_statement(
   if phrases.any(phrase => phrase is :noun(_)) { @reading.focus.thing_room = things.first()?.room }
 
   // "It" means the room behind the door, but nobody has gone in unless it's the start of any links.
-  if doorways.room is some(mention) and (found.is_empty() or mentions.last() == mention) {
+  if (stairway.room else doorways.room) is some(mention)
+      and (found.is_empty() or mentions.last() == mention) {
     @reading.focus.topic = mention.room
     @reading.focus.it_means = :topic
     if found.is_empty() and mention.role is :target { @reading.focus.standpoint = standpoint }
   }
+
+  @reading.focus.standpoint = stairway.standpoint else @reading.focus.standpoint
 }
 
 // The last room that someone goes to, unless the clause goes on to speak of another.
@@ -446,16 +434,20 @@ fn Reader.carry_on(edit self, clause: Clause) -> Text? {
 fn Reader.read_clause(edit self, index: Size) {
   clause = @clauses[index]
   unsaid = @carry_on(clause)
-  var next_focus = copy @reading.focus
-  all_phrases =
-    @with_stairhead(@with_whole_rooms(with_subject(clause, @reading.focus.door)), edit next_focus)
-  @reading.focus = next_focus
+  so_far = @earlier + @reading.facts
+  stair_end = find_stair_end(
+    @with_whole_rooms(with_subject(clause, @reading.focus.door)),
+    @rooms,
+    @reading.focus,
+    so_far,
+  )
+  all_phrases = stair_end.phrases
+  if stair_end.room is not none { @reading.focus = Focus.on(stair_end.room) }
 
   // Nothing after a "no" or a "not" is taken to be there.
   denial =
     all_phrases.find_where(phrase => phrase.is_word(vocabulary.negations)) else all_phrases.size
   (phrases, claimed) = @without_claim(all_phrases[..denial], clause.is_pointing)
-  so_far = @earlier + @reading.facts
   furnished = furnishings(so_far)
   doorways =
     find_doorways(phrases, find_mentions(phrases, edit @rooms, @reading.focus, furnished), so_far)
@@ -477,7 +469,9 @@ fn Reader.read_clause(edit self, index: Size) {
   fact_count = @reading.facts.size
   if not (is_turning and is_only_a_subject(phrases, mentions)) {
     things = find_furnishings(phrases, mentions, nearby, furnished, @reading.focus.topic)
-    stairway = find_stairway(doorways.phrases, doorways.joinable, @reading.focus, unsaid, so_far)
+    var stairway =
+      find_stairway(doorways.phrases, doorways.joinable, @reading.focus, unsaid, so_far)
+    stairway.links.retain(link => not stair_end.is_needless(link))
     @read_statement(phrases, mentions, doorways, stairway, claimed, things)
   }
 

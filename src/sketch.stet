@@ -66,6 +66,8 @@ fn floors_of(wishes: Map<Text, Wish>) -> Map<Text, Int> {
   floors
 }
 
+pub fn floors_in(facts: [Fact]) -> Map<Text, Int> { floors_of(wishes_in(facts)) }
+
 // The width and depth to try first. A measurement counts for more than a word.
 fn likely_shape(name: Str, wish: Wish) -> (Int, Int) {
   if (wish.extents.last_where(e => e is :measured(_, _)) else wish.extents.last()) is some(extent) {

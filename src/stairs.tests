@@ -111,6 +111,7 @@ test "other ways up and down leave the stairs where they were put" {
     "A ladder led up to the loft.",
     "The back stairs were in the kitchen.",
     "The porch had stone steps.",
+    "Stairs led from the kitchen to the garden.",
     "The attic stairs were steep.",
     "The stairs weren't in the kitchen.",
     "From the kitchen you could see the stairs.",

@@ -1,11 +1,12 @@
 // Reads what a clause says of its stairs: which room had them, and which rooms they join.
 import ./english { is_among }
 import ./facts { Fact, Link }
-import ./flights { Flight, start_of }
+import ./flights { Flight, Flights, Trip }
 import ./grid { Direction }
-import ./linking { find_links }
-import ./mentions { Focus, Mention, cue_before, is_compared }
+import ./linking { direction_near, find_links, usual_slope }
+import ./mentions { Focus, Mention, cue_before, has_passage, is_compared }
 import ./phrases { Phrase }
+import ./stair_ends { end_before, is_landmark, room_by_stairs }
 import ./vocabulary
 
 // Whether it's a person, a door or a thing, and not just a part of a room or a verb of the stairs'.
@@ -26,6 +27,11 @@ fn has_the_stairs(phrases: [Phrase], way: Size, mention: Mention) -> Bool {
     if is_listed or is_having(phrases[cue]) { return true }
   }
 
+  // "The hall was at the foot of the stairs"
+  if role is :plain and phrases[at] is :noun(_) and end_before(phrases, way) == :down {
+    return true
+  }
+
   before = phrases[..at]
   if role is :container and at + 1 == way { return true }  // "The hall stairs"
   if is_compared(phrases, at) or phrases.get(at + 1) is some(:door(_) | :noun(_)) { return false }
@@ -36,7 +42,13 @@ fn has_the_stairs(phrases: [Phrase], way: Size, mention: Mention) -> Bool {
     and (side?.is_level == true
       or before.last_items(2)
         .any(each => each is :end_of or each.is_word("from {vocabulary.within}")))
-  others = if at < way { before + phrases[at + 1..way] } else { copy before }
+  is_subject = phrases.get(way + 1) is some(:word(verb)) and vocabulary.is_verb(verb)
+  others = if at < way {
+    before + phrases[at + 1..way]
+  } else {
+    copy before[(if is_subject { way } else { 0 })..]
+  }
+
   (is_within or is_on_its_wall) and not others.any(is_something_else)
 }
 
@@ -46,25 +58,158 @@ fn is_having(phrase: Phrase) -> Bool { phrase.is_word("had has held contained wi
 fn slope_in(phrases: [Phrase]) -> Direction? {
   for phrase in phrases {
     if phrase is :way(side) and not side.is_level { return side }
+    if phrase is :storey(floor) {
+      return if floor == 0 { :down } else { :up }
+    }
   }
 
   none
 }
 
-// The mention of the room that the clause puts the stairs in.
-fn stated_start(phrases: [Phrase], way: Size, mentions: [Mention]) -> Mention? {
+pub data Stairway {
+  links: List<Link>,         // All of the clause's, whether or not they're stairs.
+  start: Flight? = none,     // Stairs that it puts in a room, without saying where they led.
+  room: Mention? = none,     // The last room that's reached by a known flight.
+  standpoint: Text? = none,  // Where directions are reckoned from after that.
+}
+
+// A clause that has stairs at `way`.
+data StairClause { phrases: [Phrase], way: Size, name: Text, mentions: [Mention], focus: Focus }
+
+// The room that the clause puts the stairs in.
+fn StairClause.stated_start(self, unsaid: Text?) -> Text? {
+  if @mentions.is_empty() {
+    is_elsewhere =
+      is_landmark(@phrases, @way) or @phrases[..@way].any(each => each.is_word(vocabulary.people))
+    return if is_elsewhere { none } else { unsaid }
+  }
+
   // The landing is only a part of their name in "the stairs to the landing were in the hall".
-  var bare = copy phrases
-  for mention in mentions {
+  var bare = copy @phrases
+  for mention in @mentions {
     if mention.role is :target { bare[mention.at] = :word("there") }
   }
 
-  copy mentions.last_where(each => each.role is not :target and has_the_stairs(bare, way, each))
+  @mentions.last_where(each => each.role is not :target and has_the_stairs(bare, @way, each))?.room
 }
 
-pub data Stairway {
-  links: List<Link>,      // All of the clause's, whether or not they're stairs.
-  start: Flight? = none,  // Stairs that it puts in a room, without saying where they led.
+// For stairs that are new, or that the clause gives a room to start from.
+fn StairClause.as_told(self, stated: Text?) -> Stairway {
+  var links = find_links(@phrases, @mentions, @focus)
+  from = stated else return Stairway { links }
+  if links.all(link => link.to != from) {
+    links = find_links(@phrases, @mentions, Focus { ..@focus, standpoint: from })
+  }
+
+  leads_somewhere = links.any(link => link.direction is some(:up | :down))
+    or @mentions.any(each => each.role is :target)
+    or @phrases[@way..].any(
+      each => each is :noun(noun) and is_among(noun.head(), vocabulary.outdoors)
+    )
+  if leads_somewhere { return Stairway { links } }
+
+  Stairway { links, start: Flight { name: @name, from, slope: slope_in(@phrases) } }
+}
+
+// The links that the clause gives to these rooms by other means than its stairs.
+fn StairClause.other_links(self, mentions: [Mention], standpoint: Text?) -> List<Link> {
+  var rest = copy @phrases
+  rest[@way] = :known_way
+  joinable = mentions.filter(each => each.role is not :target or has_passage(rest))
+  find_links(rest, joinable, Focus { ..@focus, standpoint })
+}
+
+// Whether someone takes the stairs, as in "I climbed the stairs" or "up the stairs was a den".
+fn StairClause.is_walked(self) -> Bool {
+  match @phrases.get(@way - 1) {
+    some(:way(side)) => not side.is_level
+    some(:noun(verb)) => is_among(verb.head(), "climb climbing take taking")
+    some(word) => word.is_word("climbed took used {vocabulary.people}")
+    none => false
+  }
+}
+
+fn StairClause.origin(self) -> read Mention? {
+  @mentions.first_where(each => @phrases.get(each.at - 1) == :word("from"))
+}
+
+// Whether it gives both of a flight's rooms, as "the stairs joined the hall to the landing" does.
+fn StairClause.gives_both_ends(self) -> Bool {
+  anchors = @mentions.filter(each => each.role is :anchor(none))
+  has_verb = @phrases.any(phrase => phrase is :word(word) and vocabulary.is_verb(word))
+  not @is_walked() and (@origin() is not none or anchors.size > (if has_verb { 1 } else { 0 }))
+}
+
+// Returns none unless the clause goes by the stairs to this room.
+fn StairClause.trip_to(self, mention: Mention) -> Trip? {
+  near = direction_near(@phrases, mention.at)
+  is_sloping = near is some(:up | :down)
+  is_passed = @phrases.get(mention.at - 1) is some(cue) and cue.is_word("by near")
+  if not (mention.role is :target or (mention.role is :plain and is_sloping and not is_passed)) {
+    return none
+  }
+
+  Trip {
+    name: @name,
+    from: @origin()?.room else @focus.standpoint,
+    to: mention.room,
+    slope: if is_sloping { near } else { slope_in(@phrases) },
+    is_from_anywhere: @is_walked() and @origin() is none,
+  }
+}
+
+// What a trip adds to the house. Returns none if it isn't by a flight that's been told of.
+fn links_of(trip: Trip, facts: [Fact]) -> List<Link>? {
+  flights = Flights(facts)
+  var links = List<Link>()
+  match try flights.arrival(trip) {
+    :near(end) => if trip.to != end and not flights.is_placed_near(trip.to, end) {
+      links.push(Link { from: end, to: trip.to })
+    }
+    :finishing(from, slope) =>
+      links.push(Link { from, to: trip.to, direction: slope, has_door: true, stairs: trip.name })
+  }
+
+  links
+}
+
+fn with_links(facts: [Fact], links: [Link]) -> List<Fact> {
+  facts + links.map(link => Fact.joined(link))
+}
+
+// For "the stairs", where the clause doesn't say which room they start from.
+fn StairClause.by_known_flight(self, facts: [Fact]) -> Stairway {
+  guessed = find_links(@phrases, @mentions, @focus)
+  var links = List<Link>(), last: (Mention, Trip)? = none
+  for mention in @mentions {
+    trip = @trip_to(mention) else continue
+    known = links_of(trip, with_links(facts, links))
+    if known is not none { last = (mention, trip) }
+    links.append(known else guessed.filter(link => link.to == mention.room))
+  }
+
+  (room, trip) = last else return Stairway { links: guessed }
+  if @origin() is some(origin) {
+    slope = trip.slope else usual_slope(trip.from, trip.to)
+    back = Trip { ..trip, from: trip.to, to: origin.room, slope: slope.opposite }
+    if links_of(back, with_links(facts, links)) is some(more) { links.append(more) }
+  }
+
+  // "Up the stairs was the den, north of the study" still puts it against the study.
+  rest = @mentions.filter(each => each.role is :plain | :anchor(_) and each != @origin())
+  if room.role is :plain and rest.any(each => each.role is :anchor(_)) {
+    links.append(@other_links(rest, none))
+  }
+
+  standpoint: Text? = if links.any(link => link.stairs is not none) {
+    none
+  } else if @is_walked() {
+    room.room
+  } else {
+    @focus.standpoint
+  }
+
+  Stairway { links, room, standpoint }
 }
 
 // `unsaid` is the room that the clause is about without naming it, as in "…and had a staircase".
@@ -75,37 +220,30 @@ pub fn find_stairway(
   unsaid: Text?,
   facts: [Fact],
 ) -> Stairway {
-  guessed = find_links(phrases, mentions, focus)
-  way = phrases.find_where(phrase => phrase is :stairs(_, _))
-    else return Stairway { links: guessed }
-  :stairs(which, name) = phrases[way] else panic("the stairs were just found")
-  slope = slope_in(phrases)
-  stated = stated_start(phrases, way, mentions)?.room
-    else if mentions.is_empty()
-        and not phrases[..way].any(phrase => phrase.is_word("of {vocabulary.people}")) {
-          unsaid
-        } else {
-          none
-        }
-
-  is_free = which is :the and guessed.all(link => link.from == focus.standpoint)
-  from = stated
-    else if is_free {
-      start_of(name, slope else guessed.first()?.direction else :up, facts)
-    } else {
-      none
+  for way, phrase in phrases {
+    :stairs(which, name) = phrase else continue
+    clause = StairClause { phrases, way, name, mentions, focus }
+    stated = clause.stated_start(unsaid)
+    if which is not :the { return clause.as_told(stated) }
+    if room_by_stairs(phrases, way, focus.topic, facts) is some(room) {
+      return Stairway { links: clause.other_links(mentions, room) }
     }
 
-  is_moved = from is not none and guessed.all(link => link.to != from)
-  links = if is_moved {
-    find_links(phrases, mentions, Focus { ..focus, standpoint: from })
-  } else {
-    guessed
+    if stated is none and not clause.gives_both_ends() { return clause.by_known_flight(facts) }
+    var told = clause.as_told(stated)
+
+    // "The stairs led from the landing to the hall" go down, if they're known to.
+    if slope_in(phrases) is none {
+      known = Flights(facts).called(name)
+      for edit link in told.links {
+        if known.any(each => each.end(:up) == link.from and each.end(:down) == link.to) {
+          link.direction = :down
+        }
+      }
+    }
+
+    return told
   }
 
-  is_finished = links.any(link => link.direction is some(:up | :down))
-  Stairway {
-    links,
-    start: if is_finished { none } else { stated.map(room => Flight { name, from: room, slope }) },
-  }
+  Stairway { links: find_links(phrases, mentions, focus) }
 }

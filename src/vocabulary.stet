@@ -162,7 +162,7 @@ pub const fabric = """
   floorboard
   """
 
-const outdoors = """
+pub const outdoors = """
   garden yard backyard street road lane field river sea lawn orchard drive town village city
   church school sky hill wood
   """
