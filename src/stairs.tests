@@ -260,3 +260,39 @@ expect reading_of(
   "{kitchen} Stairs led down to the cellar.",
   "At the top of the stairs was the landing.",
 ) == "The landing: upstairs from the kitchen."
+
+// The rooms that have the thing, and then those where it's read back.
+fn rooms_with(session: Session, thing: Str) -> (List<Text>, List<Text>) {
+  var having = List<Text>(), recalling = List<Text>()
+  for room in ["the hall", "the landing", "the kitchen", "the study", "the cellar"] {
+    var visitor = copy session
+    lines = visitor.respond("go to {room}")
+    if lines[0].starts_with("You haven't told me") { continue }
+    if visitor.respond("examine the {thing}")[0].starts_with("  ") { having.push(room) }
+    if lines.any(line => line.contains(thing)) { recalling.push(room) }
+  }
+
+  (having, recalling)
+}
+
+fn expect_only_in(room: Text, thing: Str, story: Str) {
+  expect "{story} {rooms_with(after(story), thing)}" == "{story} {([room], [room])}"
+}
+
+test "a thing that's on or under the stairs, or at their foot, is in the room at their foot" {
+  (sentence, thing) = each(
+    ("There was a telephone at the foot of the stairs.", "telephone"),
+    ("There was a cupboard under the stairs.", "cupboard"),
+    ("A clock stood on the stairs.", "clock"),
+    ("The stairs had a red carpet.", "carpet"),
+  )
+  expect_only_in("the hall", thing, "{two_floors} {sentence}")
+  expect_only_in("the hall", thing, "The stairs were in the hall. {kitchen} {sentence}")
+}
+
+test "the foot of the stairs to the cellar is in the cellar" {
+  story =
+    "{two_floors} The stairs led down to the cellar. At the foot of the stairs stood a mangle."
+  expect ways_from(after(story), "the cellar") == "Stairs lead up to the kitchen."
+  expect_only_in("the cellar", "mangle", story)
+}
