@@ -296,3 +296,55 @@ test "the foot of the stairs to the cellar is in the cellar" {
   expect ways_from(after(story), "the cellar") == "Stairs lead up to the kitchen."
   expect_only_in("the cellar", "mangle", story)
 }
+
+test "however a thing is put by the stairs, it's at their foot, wherever the talk had got to" {
+  set_time_limit(120s)
+  sentence = each(
+    "At the bottom of the stairs stood a lamp.",
+    "At the very foot of the staircase, there was a lamp.",
+    "Beneath the stairs were a chest and a lamp.",
+    "Mum kept a lamp underneath the stairs.",
+    "The lamp on the stairs was never lit.",
+    "There was a lamp on the bottom stair.",
+    "There was a lamp that stood on the stairs.",
+    "A lamp hung halfway up the stairs.",
+    "Brass lamps lined the stairs.",
+    "The stairs were steep, with a lamp.",
+    "The stairs were steep and had a lamp.",
+    "The stairs were steep. They had a lamp at their foot.",
+    "There was a lamp in the cupboard under the stairs.",
+    "In the cupboard under the stairs was a lamp.",
+    "The cupboard under the stairs held a lamp.",
+    "There was a cupboard under the stairs, where Mum kept a lamp.",
+    "There was a table under the stairs. On it stood a lamp.",
+  )
+  for flight in [
+    "Stairs led up from the hall to the landing.",
+    "A staircase led down from the landing to the hall.",
+    "The hall had a staircase. The landing was upstairs.",
+  ] {
+    for last in ["the hall", "the kitchen", "the landing", "the study"] {
+      story = "{flight} {kitchen} The study was north of the landing. {last} had a cupboard."
+      expect_only_in("the hall", "lamp", "{story} {sentence}")
+    }
+  }
+}
+
+test "a thing by the stairs is in any room that's named, and a flight can be picked out" {
+  cellar = "The stairs led down to the cellar."
+  (sentence, room) = each(
+    ("In the kitchen there was a lamp under the stairs.", "the kitchen"),
+    ("There was a lamp under the stairs in the kitchen.", "the kitchen"),
+    ("There was a lamp at the top of the stairs.", "the landing"),
+    ("The landing was dark. A lamp stood by the stairs.", "the landing"),
+    ("The back stairs led up to the study. A lamp stood on the stairs.", "the hall"),
+    ("The back stairs led up to the study. A lamp stood on the back stairs.", "the kitchen"),
+    ("{cellar} The hall was cold. A lamp stood on the stairs.", "the cellar"),
+    ("{cellar} The stairs were in the hall. {kitchen} A lamp stood on the stairs.", "the hall"),
+  )
+  expect_only_in(room, "lamp", "{two_floors} {sentence}")
+  expect rooms_with(
+    after("{two_floors} {cellar} A lamp stood on the stairs to the landing."),
+    "lamp",
+  ).0 == ["the hall"]
+}
