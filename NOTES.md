@@ -100,6 +100,9 @@
 - A thing that's on, under, beside, behind or otherwise by a remembered one is in that one's room,
   unless the sentence names a room or says that "it" had the thing. If several rooms have such a
   thing, the one that's being talked about is meant, or else the newest. "It" stays the same room.
+- Likewise, a thing that's on, under or by the stairs, or at their foot, is in the room at their foot,
+  and is read back there. Until that's known, it's in the room that they start from. One that's only
+  beside them is in the room at their top, if that's being talked about.
 - A sentence with "no", "not" or "never" is kept with the room that it names, if the house has that
   room, and "it" then means that room. What it denies adds nothing, and keeps no room in the house.
   But "We never went into the attic" adds an attic, since "the attic" says that there was one.

@@ -211,7 +211,7 @@ fn with_stairs(clause: Clause, stairs: [Phrase]) -> List<Phrase> {
 
   rest = clause.phrases[1..]
   is_meant = rest.first() is some(verb)
-    and verb.is_word(leading_verbs)
+    and verb.is_word("{leading_verbs} had")
     and (clause.phrases[0].is_word("they") or rest.get(1) is some(:way(:up | :down)))
   if is_meant { stairs + rest } else { copy clause.phrases }
 }

@@ -101,6 +101,11 @@ pub fn Flights.new(facts: [Fact]) -> Flights {
   Flights { all, floors: floors_in(facts), placed: Set.of(neighbors.keys()), settled }
 }
 
+// Any that lead nowhere yet are kept too.
+pub fn Flights.keep_those_reaching(edit self, room: Str) {
+  @all.retain(each => each.from == room or each.to == room or each.to is none)
+}
+
 fn Flights.floor_of(self, room: Text?) -> Int? {
   name = try room
   if @settled.has(name) { @floors[name] } else { none }

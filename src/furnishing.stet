@@ -20,11 +20,10 @@ fn is_thing(phrases: [Phrase], at: Size, noun: Noun, mentions: [Mention]) -> Boo
     return false
   }
 
-  is_countable = noun.article is not :absent or noun.head() != noun.last_word()
   says_it_was_there = phrases.any(phrase => phrase.is_word("{placing_verbs} with there full"))
     or (mentions.any(mention => mention.role is :container)
       and phrases.any(phrase => phrase.is_word(copulas)))
-  is_countable
+  noun.is_countable()
     and says_it_was_there
     and cue.is_word("{placing_verbs} {copulas} , and with of also always")
 }

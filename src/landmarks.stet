@@ -1,9 +1,12 @@
-// Finds the remembered things that a clause places others by, as in "on the piano stood a vase".
+// Finds the remembered things and stairs that a clause places things by, as in "on the piano stood
+// a vase".
 import ./english { is_among }
-import ./facts { Furnishing }
+import ./facts { Fact, Furnishing }
 import ./furnishing { known_thing }
+import ./linking { has_stairs }
 import ./mentions { Focus }
 import ./phrases { Phrase }
+import ./stair_ends { room_by_stairs }
 import ./vocabulary
 
 // `cue` is the position of its "on" or "beside", and `at` is its own.
@@ -38,9 +41,36 @@ fn room_of_it(before: [Phrase], known: [Furnishing], focus: Focus) -> Text? {
     else if focus.it_means is :thing { focus.thing_room } else { none }
 }
 
-pub fn find_landmarks(phrases: [Phrase], known: [Furnishing], focus: Focus) -> List<Landmark> {
+// The stairs are their own cue in "the stairs had a red carpet".
+fn cue_of_stairs(phrases: [Phrase], at: Size) -> Size? {
+  if at == 0 or (phrases.get(at + 1) is some(verb) and verb.is_word("had has have were was")) {
+    return cue_of(phrases, at) else at
+  }
+
+  // "At the top of the stairs" has become "at up the stairs", if it isn't known where they led.
+  is_along = phrases[at - 1] is :way(:up | :down)
+    and not phrases[..at].any(each => each.is_word(vocabulary.people))
+    and not phrases[..at - 1].last_items(1).any(is_cue)
+  if is_along or phrases[at - 1].is_word("lined covered") { at - 1 } else { cue_of(phrases, at) }
+}
+
+pub fn find_landmarks(
+  phrases: [Phrase],
+  known: [Furnishing],
+  focus: Focus,
+  facts: [Fact],
+) -> List<Landmark> {
   var found = List<Landmark>()
   for at, phrase in phrases {
+    if room_by_stairs(phrases, at, focus.topic, facts) is some(room) {
+      cue = cue_of_stairs(phrases, at) else continue
+
+      // "The cupboard under the stairs" isn't a cupboard that was remembered somewhere else.
+      found.retain(each => each.at + 1 != cue)
+      found.push(Landmark { cue, at, room })
+      continue
+    }
+
     cue = cue_of(phrases, at) else continue
     room = (if phrase.is_word("it") {
       room_of_it(phrases[..at], known, focus)
@@ -81,4 +111,18 @@ pub fn room_by(landmarks: [Landmark], phrases: [Phrase], at: Size) -> Text? {
   is_apart = between is [:word(","), :word("and"), ..] and not phrases[..at].any(is_joint)
   is_listed = not is_apart and not between.any(phrase => is_cue(phrase) or phrase is :word("that"))
   if is_listed and not next.is_first(phrases) { next.room } else { none }
+}
+
+// The room in which a clause with stairs puts what might be a thing. `nearby` has each noun's room.
+pub fn room_of_stairs(phrases: [Phrase], nearby: Map<Int, Text>) -> Text? {
+  if not has_stairs(phrases) { return none }
+  for at, room in nearby {
+    if phrases[at] is :noun(noun)
+        and noun.is_countable()
+        and not vocabulary.is_scenery(noun.head()) {
+      return room
+    }
+  }
+
+  none
 }

@@ -22,7 +22,7 @@ fn stairs_in(phrases: [Phrase]) -> Text? {
   none
 }
 
-fn has_stairs(phrases: [Phrase]) -> Bool { stairs_in(phrases) is not none }
+pub fn has_stairs(phrases: [Phrase]) -> Bool { stairs_in(phrases) is not none }
 
 // The direction that goes with a room, before it or else after it.
 pub fn direction_near(phrases: [Phrase], at: Size) -> Direction? {

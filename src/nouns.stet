@@ -30,6 +30,9 @@ pub fn Noun.is_definite(self) -> Bool {
   @article is :definite or (@article is :absent and not @owner.is_empty())
 }
 
+// A bare word such as "steep" is read as a noun too, but isn't one of these.
+pub fn Noun.is_countable(self) -> Bool { @article is not :absent or @head() != @last_word() }
+
 // Whether the word is a name such as "Mr. Hall's", and so isn't a room.
 pub fn Noun.is_person_at(self, at: Size) -> Bool {
   word = @words[at]

@@ -7,7 +7,7 @@ import ./extents { Extent }
 import ./facts { Fact, Furnishing, KnownRoom, Link, furnishings, known_rooms, links }
 import ./furnishing { find_furnishings }
 import ./house { House }
-import ./landmarks { find_landmarks, room_by }
+import ./landmarks { find_landmarks, room_by, room_of_stairs }
 import ./mentions { Focus, Mention, find_mentions, has_passage, is_compared, is_house }
 import ./naming { has_own_words_of, is_vague, known_room, room_named_in }
 import ./nouns { Noun }
@@ -35,6 +35,7 @@ type Reader {
   reading: Reading,
   subject: Text? = none,         // The room that the last clause began with.
   last_noun_room: Text? = none,  // The room that the last clause ended with.
+  stairs_room: Text? = none,     // Where the last clause put things by the stairs.
 }
 
 fn mention_at(mentions: [Mention], at: Int) -> read Mention? {
@@ -301,14 +302,16 @@ fn is_only_a_subject(stated: [Phrase], mentions: [Mention]) -> Bool {
   stated[verb..].all(phrase => phrase is :word(_) and not phrase.is_word("there here ,"))
 }
 
-// Returns the room of any remembered thing that each noun is placed by, and drops the mention of
-// any "it" that's such a thing. A sentence that names a room has said where its things were.
+// Returns the room of any stairs or remembered thing that each noun is placed by, and drops the
+// mention of any "it" that's such a thing. A sentence that names a room has said where its things
+// were.
 fn Reader.rooms_nearby(
   self,
   index: Size,
   phrases: [Phrase],
   edit mentions: List<Mention>,
   furnished: [Furnishing],
+  facts: [Fact],
 ) -> Map<Int, Text> {
   // "A rug that lay under the piano" is placed by the next clause.
   var whole = copy phrases
@@ -321,10 +324,23 @@ fn Reader.rooms_nearby(
   }
 
   var nearby = Map<Int, Text>()
-  landmarks = find_landmarks(whole, furnished, @reading.focus)
-  first = landmarks.first() else return nearby
+  landmarks = find_landmarks(whole, furnished, @reading.focus, facts)
+  first = landmarks.first() else {
+    // "A cupboard under the stairs, where Mum kept a broom"
+    goes_on = @clauses[index].is_relative or begins_with_verb(phrases)
+    if goes_on and mentions.is_empty() and @stairs_room is some(room) {
+      for at, phrase in phrases {
+        if phrase is :noun(_) { nearby[at] = room }
+      }
+    }
+
+    return nearby
+  }
+
+  // The landing only says which stairs are meant, in "on the stairs to the landing".
+  is_by_stairs = whole[first.at] is :stairs(_, _)
   rooms = mentions.filter(each => each.at < first.at or not phrases[each.at].is_word("it"))
-  if rooms.any(each => each.role is not :bystander)
+  if rooms.any(each => each.role is not :bystander and not (is_by_stairs and each.role is :target))
       or (@reading.focus.topic is some(topic)
         and @clauses.any(clause => @named_rooms(clause, is_any_noun: true).has(topic))) {
     return nearby
@@ -452,7 +468,7 @@ fn Reader.read_clause(edit self, index: Size) {
   doorways =
     find_doorways(phrases, find_mentions(phrases, edit @rooms, @reading.focus, furnished), so_far)
   var mentions = copy doorways.mentions
-  nearby = @rooms_nearby(index, phrases, edit mentions, furnished)
+  nearby = @rooms_nearby(index, phrases, edit mentions, furnished, so_far)
   denied = all_phrases[denial..]
   has_named_a_room = mentions.any(
     mention => phrases[mention.at] is :noun(noun)
@@ -474,6 +490,10 @@ fn Reader.read_clause(edit self, index: Size) {
     stairway.links.retain(link => not stair_end.is_needless(link))
     @read_statement(phrases, mentions, doorways, stairway, claimed, things)
   }
+
+  // What's by the stairs is read back there, even if it isn't known to be a thing.
+  @stairs_room = if mentions.is_empty() { room_of_stairs(phrases, nearby) } else { none }
+  if @stairs_room is some(room) { @add(:kept_with(room)) }
 
   @read_missing_doors(denied, mentions)
   for room in named {

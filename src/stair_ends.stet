@@ -1,8 +1,9 @@
 // Finds the rooms that "at the top of the stairs", "under the stairs" and the like mean.
-import ./facts { Fact, KnownRoom, Link }
+import ./facts { Fact, KnownRoom, Link, known_rooms }
 import ./flights { Flights }
 import ./grid { Direction }
 import ./mentions { Focus, find_mentions }
+import ./naming { known_room }
 import ./phrases { Phrase }
 import ./room_kinds { kind_of }
 import ./vocabulary
@@ -26,14 +27,25 @@ pub fn is_landmark(phrases: [Phrase], way: Size) -> Bool {
     and (not is_leading or (cue is :place(_) and phrases[..way].any(each => each is :door(_))))
 }
 
-// The room that's under or by the stairs at `way`, if they're a landmark. It's the one at their
-// foot, but the one at their top is beside them too, while it's being talked about.
+// The flights that the stairs at `way` could be. "The stairs to the landing" have to reach it.
+fn flights_at(phrases: [Phrase], way: Size, topic: Text?, facts: [Fact]) -> Flights {
+  var flights = Flights(facts)
+  rest = phrases[way + 1..].filter(each => each is not :way(_) and not each.is_word("leading"))
+  if rest is [:word("to"), :noun(noun), ..]
+      and known_room(noun, known_rooms(facts), topic) is some(room) {
+    flights.keep_those_reaching(room)
+  }
+
+  flights
+}
+
+// The room that has whatever is on, under or by the stairs at `way`. It's the one at their foot,
+// but the one at their top is beside them too, while it's being talked about.
 pub fn room_by_stairs(phrases: [Phrase], way: Size, topic: Text?, facts: [Fact]) -> Text? {
   :stairs(:the, name) = phrases[way] else return none
-  if not is_landmark(phrases, way) { return none }
-  likely = Flights(facts).called(name)
+  likely = flights_at(phrases, way, topic, facts).called(name)
   flight = try likely.first()
-  is_beside = phrases[way - 1] is not :place(some(:down)) and not phrases[way - 1].is_word("of on")
+  is_beside = phrases.get(way - 1) is some(cue) and (cue is :place(none) or cue.is_word("by near"))
   if is_beside and topic is not none and flight.end(:up) == topic { return topic }
   flight.end(:down) else flight.from
 }
@@ -62,7 +74,8 @@ pub fn find_stair_end(
     :stairs(:the, name) = phrase else continue
     slope = end_before(phrases, way) else continue
     (before, after) = (phrases[..way - 2], phrases[way + 1..])
-    (flights, rooms) = (Flights(facts), rooms_put_in(before + after, known, focus))
+    flights = flights_at(phrases, way, focus.topic, facts)
+    rooms = rooms_put_in(before + after, known, focus)
     flight = flights.ending_at(name, slope, copy rooms.first())
     end = if flight is some(meant) { meant.end(slope) } else { none }
     has_new_room =

@@ -225,7 +225,8 @@ pub fn find_stairway(
     clause = StairClause { phrases, way, name, mentions, focus }
     stated = clause.stated_start(unsaid)
     if which is not :the { return clause.as_told(stated) }
-    if room_by_stairs(phrases, way, focus.topic, facts) is some(room) {
+    if is_landmark(phrases, way)
+        and room_by_stairs(phrases, way, focus.topic, facts) is some(room) {
       return Stairway { links: clause.other_links(mentions, room) }
     }
 
