@@ -1,8 +1,9 @@
 # Notes
 
 ## Open questions
-- Should every denial that speaks of "the attic" add one, as "We never went into the attic" does? For
-  now only going to or into it does, so "We were never allowed in the attic" adds none.
+- Is an attic always on a floor of its own? It's taken to be, so with stairs from the hall to the
+  landing, "The stairs led up to the attic" still adds a flight from the room last spoken of, even
+  if that's the kitchen.
 
 ## Rules that must always hold
 1. No two of my rooms are in the same place.
@@ -105,7 +106,8 @@
   beside them is in the room at their top, if that's being talked about.
 - A sentence with "no", "not" or "never" is kept with the room that it names, if the house has that
   room, and "it" then means that room. What it denies adds nothing, and keeps no room in the house.
-  But "We never went into the attic" adds an attic, since "the attic" says that there was one.
+  But denying that someone went into a room, or was in it, adds that room, as in "We never went into
+  the attic", "We were never allowed in the attic" and "We never played in the attic".
   "It" stays put if the sentence is about another room, as in "It wasn't as big as the parlour".
 - One word with no full stop is taken for a command, and so is a number or a "no" on its own line,
   even with one. A line that isn't UTF-8 is refused, and not kept.

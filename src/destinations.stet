@@ -92,3 +92,45 @@ fn Words.is_destination(self, start: Size) -> Bool {
   not @has_object_as_subject(verb)
     or @lower[verb..start].any(word => is_among(word, vocabulary.people))  // "The hall took you to"
 }
+
+// These can come between a negation and what someone did in a room.
+const allowing_words = """
+  allowed permitted supposed meant let wanted dared liked used to me us him her them anyone anybody
+  up down even really actually much alone one
+  """
+
+// Only someone who's in a room does these there, whatever follows them.
+const dwelling_verbs = """
+  play played playing sit sat sleep slept hide hid eat ate dine dined read live lived stay stayed
+  spend spent
+  """
+
+// Whether the words before a "never" or a "not" end with a person, as in "the children were".
+fn Words.has_person_as_subject(self, negation: Size) -> Bool {
+  at = @lower[..negation].find_last_where(word => not is_among(word, helping_words))
+    else return @at(negation + 1) == "one"
+  word = @at(at).trim_suffix("'d").trim_suffix("'ve")
+  is_among(word, vocabulary.people) or is_person(word) or (at > 0 and @has_capital(at))
+}
+
+// Whether the sentence denies that someone was in the noun, as "we never played in the attic" does,
+// but "we never kept coal in the attic" doesn't. `start` is the noun phrase's first word.
+fn Words.is_unvisited(self, start: Size) -> Bool {
+  if not is_among(@at(start - 1), "in inside on") { return false }
+  negation =
+    @lower[..start].find_last_where(word => is_among(word, vocabulary.negations)) else return false
+  if is_among(@at(negation), "no without") and @at(negation + 1) != "one" { return false }
+  between = @lower[negation + 1..start - 1]
+  if is_among(@at(start - 2), "them one") and not between.has("let") { return false }
+  match between.filter(word => not is_among(word, "{helping_words} {allowing_words}")) {
+    [] if between.has("allowed") and not @at(negation - 2).ends_with("ing") =>
+      not @has_object_as_subject(negation)
+    [verb, ..] if is_among(verb, dwelling_verbs) => not @has_object_as_subject(negation)
+    [] | ["set", "foot"] => @has_person_as_subject(negation)
+    [word] => {
+      is_owning = between.any(each => is_among(each, "had have"))
+      not is_owning and not is_among(word, staying_words) and @has_person_as_subject(negation)
+    }
+    else => false
+  }
+}

@@ -776,3 +776,39 @@ expect last_reply("We never went into the attic or the cellar.\nrooms")
 
 expect last_reply("We never went into an attic. Mum never locked the door to the pantry.\nrooms")
   == "You remember the hall."
+
+test "never being in a room adds it, and makes it \"it\"" {
+  sentence = each(
+    "We never played in the attic.",
+    "We never played hide and seek in the attic.",
+    "The children weren't allowed up in the attic.",
+    "Tom was not allowed in the attic.",
+    "We were never allowed to sleep in the attic.",
+    "Mum never let us in the attic.",
+    "No one ever sat in the attic.",
+    "I'd never been inside the attic.",
+    "I never set foot in the attic.",
+    "Dad didn't work in the attic.",
+  )
+  expect last_reply("{sentence}\nIt had a trunk.") == "[3] The attic: with the trunk."
+}
+
+test "other denials add no room" {
+  sentence = each(
+    "There was no piano in the attic.",
+    "There was never anyone in the attic.",
+    "It was never warm in the attic.",
+    "It wasn't in the attic.",
+    "The fire was never lit in the attic.",
+    "The clock never sat in the attic.",
+    "The trombone was not in the attic.",
+    "We had no heating in the attic.",
+    "We didn't have heating in the attic.",
+    "We never had one in the attic.",
+    "We never kept coal in the attic.",
+    "We never played in an attic.",
+    "We never played in the garden.",
+    "We never knocked on the attic door.",
+  )
+  expect last_reply("{sentence}\nrooms") == "You remember the hall."
+}

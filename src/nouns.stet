@@ -18,6 +18,7 @@ pub data Noun {
   words: List<Text>,  // In lowercase, after the article. The last is the head.
   written: Text,  // The same words as they were written, with any tail such as "of buttons".
   is_destination: Bool = false,  // Someone goes to it, or into it.
+  is_unvisited: Bool = false,  // Someone is said not to have been in it.
   is_name: Bool = false,  // The writer is giving it to a new room, whatever its words.
 }
 
@@ -275,6 +276,6 @@ pub fn Words.noun_at(self, start: Size) -> (Noun, Size)? {
   written = to_writer(joined(@written[at..tail_end]))
   first = @article_at(start)
   owner = owner_of(@at(start), @introduces_owner(first, at, count), @written[at..end - 1])
-  is_destination = @is_destination(first)
-  (Noun { article, owner, count, words, written, is_destination }, tail_end)
+  (is_destination, is_unvisited) = (@is_destination(first), @is_unvisited(first))
+  (Noun { article, owner, count, words, written, is_destination, is_unvisited }, tail_end)
 }

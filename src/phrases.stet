@@ -150,7 +150,10 @@ fn phrases_of_noun(noun: Noun, words: Words, start: Size, end: Size) -> List<Phr
   if noun.article is :definite
       and room_kinds.kind_of(noun.modifiers().join(" ")) is not none
       and room_kinds.kind_of(noun.head()) is none {
-    phrases.append([:word("in"), :noun(Noun { ..noun, words: noun.modifiers() })])
+    phrases.append([
+      :word("in"),
+      :noun(Noun { ..noun, words: noun.modifiers(), is_unvisited: false }),
+    ])
   }
 
   which = which_way(noun, words, start)

@@ -156,7 +156,7 @@ fn Reader.read_missing_doors(edit self, denied: [Phrase], stated: [Mention]) {
   }
 }
 
-// "We never went into the attic" still says that there was an attic.
+// "We never went into the attic", or "never played in" it, still says that there was an attic.
 fn Reader.read_unvisited_rooms(edit self, denied: [Phrase]) {
   var is_destination = false
   for at, phrase in denied {
@@ -166,7 +166,8 @@ fn Reader.read_unvisited_rooms(edit self, denied: [Phrase]) {
     }
 
     is_behind_door = denied[..at] is [.., :door(_) | :missing_door, :word("to")]
-    is_destination = is_destination or (noun.is_destination and not is_behind_door)
+    is_destination =
+      is_destination or noun.is_unvisited or (noun.is_destination and not is_behind_door)
     if not is_destination or not noun.is_definite() or is_vague(noun, @rooms) { continue }
     count = @rooms.size
     mentions = find_mentions([phrase], edit @rooms, @reading.focus)

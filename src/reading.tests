@@ -319,7 +319,7 @@ test "a denial moves \"it\" only to the room that it's about" {
     ("There was a rug, not like the one in the hall.", "den: rug"),
     ("A rug, not like the one in the hall.", "den: rug"),
     ("We never opened the attic door, and never saw the attic. It had a rug.", "den: rug"),
-    ("We were never allowed in the attic. There was a rug.", "den: rug"),
+    ("We were never allowed in the attic. There was a rug.", "attic: rug"),
     ("I never met Mr. Hall's wife. There was no room for her. It had a rug.", "den: rug"),
   )
   expect things_in("The den was east of the hall. {text}") == expected

@@ -632,6 +632,12 @@ test "a room that we never went into was there all the same" {
   expect session.things_in("the attic") == "the trunk"
 }
 
+test "a room that we were never allowed in was there too, but one that's denied wasn't" {
+  var session = hall_and("We were never allowed in the attic. It had a trunk. There was no cellar.")
+  expect session.reply("rooms") == "You remember the hall and the attic."
+  expect session.things_in("the attic") == "the trunk"
+}
+
 test "a room that we never went into stays when its other sentences are doubted" {
   var session = hall_and("The attic was dusty. We never went into the attic.\ndoubt 2")
   expect session.reply("rooms") == "You remember the hall and the attic."
