@@ -348,3 +348,16 @@ test "a thing by the stairs is in any room that's named, and a flight can be pic
     "lamp",
   ).0 == ["the hall"]
 }
+
+test "a door that comes up with the stairs is still a door" {
+  sentence = each(
+    "The hall had a staircase and a door to the den.",
+    "The hall had a door to the den and a staircase.",
+    "The stairs were in the hall, by the door to the den.",
+    "The stairs were in the hall. The hall led past the stairs to the den.",
+    "A door led from the den to the hall, with its staircase.",
+  )
+  session = after("{sentence} {kitchen} The stairs led up to the landing.")
+  expect ways_from(session, "the den").starts_with("A door leads")
+  expect ways_from(session, "the hall").ends_with(" Stairs lead up to the landing.")
+}

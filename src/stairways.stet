@@ -5,7 +5,7 @@ import ./flights { Flight, Flights, Trip }
 import ./grid { Direction }
 import ./linking { direction_near, find_links, usual_slope }
 import ./mentions { Focus, Mention, cue_before, has_passage, is_compared }
-import ./phrases { Phrase }
+import ./phrases { Phrase, plain_stairs }
 import ./stair_ends { end_before, is_landmark, room_by_stairs }
 import ./vocabulary
 
@@ -22,7 +22,9 @@ fn is_something_else(phrase: Phrase) -> Bool {
 // Whether the clause says that this room had the stairs at `way`, or that they went from it.
 fn has_the_stairs(phrases: [Phrase], way: Size, mention: Mention) -> Bool {
   (at, role) = (mention.at, mention.role)
-  if at < way and role is :plain | :destination and cue_before(phrases, way) is some(cue) {
+  if at < way
+      and role is :plain | :destination | :target
+      and cue_before(phrases, way) is some(cue) {
     is_listed = phrases[cue].is_word(", and") and phrases[at..cue].any(is_having)
     if is_listed or is_having(phrases[cue]) { return true }
   }
@@ -90,7 +92,7 @@ fn StairClause.stated_start(self, unsaid: Text?) -> Text? {
     if mention.role is :target { bare[mention.at] = :word("there") }
   }
 
-  @mentions.last_where(each => each.role is not :target and has_the_stairs(bare, @way, each))?.room
+  @mentions.last_where(each => has_the_stairs(bare, @way, each))?.room
 }
 
 // For stairs that are new, or that the clause gives a room to start from.
@@ -127,6 +129,24 @@ fn StairClause.is_walked(self) -> Bool {
     some(word) => word.is_word("climbed took used {vocabulary.people}")
     none => false
   }
+}
+
+// Whether the clause's rooms are joined by something else, as they are in "the hall had a staircase
+// and a door to the den" and "the hall led past the stairs to the den".
+fn StairClause.is_bypassed(self) -> Bool {
+  if @is_walked() or not @name.ends_with(plain_stairs) { return false }
+  (before, after) = (@phrases[..@way], @phrases[@way + 1..])
+  door = after.find_where(each => each is :door(_))
+  is_leading = after[..door else after.size].any(
+    each => each is :way(:up | :down) or each.is_word("to into {vocabulary.leading_verbs}")
+  )
+  if door is not none { return not is_leading }
+  cue = before.last() else return false
+  has_passage(before)
+    and (cue is :place(_)
+      or (not is_leading
+        and cue.is_word("with and")
+        and @mentions.any(each => each.role is :target)))
 }
 
 fn StairClause.origin(self) -> read Mention? {
@@ -224,12 +244,19 @@ pub fn find_stairway(
     :stairs(which, name) = phrase else continue
     clause = StairClause { phrases, way, name, mentions, focus }
     stated = clause.stated_start(unsaid)
-    if which is not :the { return clause.as_told(stated) }
     if is_landmark(phrases, way)
         and room_by_stairs(phrases, way, focus.topic, facts) is some(room) {
       return Stairway { links: clause.other_links(mentions, room) }
     }
 
+    if clause.is_bypassed() {
+      return Stairway {
+        links: clause.other_links(mentions, focus.standpoint),
+        start: stated.map(from => Flight { name, from, slope: none }),
+      }
+    }
+
+    if which is not :the { return clause.as_told(stated) }
     if stated is none and not clause.gives_both_ends() { return clause.by_known_flight(facts) }
     var told = clause.as_told(stated)
 
