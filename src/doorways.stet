@@ -189,8 +189,8 @@ fn Doorways.note_known(edit self, way: Size, facts: [Fact]) {
 pub fn find_doorways(phrases: [Phrase], mentions: [Mention], facts: [Fact]) -> Doorways {
   var found = Doorways { phrases, joinable: mentions, mentions }
   if phrases is [:stairs(_, _), ..]
-      and not phrases.any(phrase => phrase is :noun(noun) and noun.article is not :absent)
-      and mentions.is_empty() {
+      and not phrases.any(phrase => phrase is :door(_))
+      and mentions.all(each => each.role is not :target) {
     found.subject = [phrases[0]]
   }
 

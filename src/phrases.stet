@@ -91,6 +91,8 @@ fn preposition_at(words: Words, at: Size) -> Match? {
     "above" | "over" => :place(:up)
     "below" | "under" | "beneath" | "underneath" => :place(:down)
     "down" | "along" if words.at(at + 1) == "the" and not is_before_stairs => :place(none)
+    "descended" if is_before_stairs => :way(:down)
+    "ascended" | "mounted" if is_before_stairs => :way(:up)
     "up" => :way(:up)
     "down" => :way(:down)
     "upstairs" if ends_noun_phrase(words.at(at + 1)) => :storey(1)

@@ -440,6 +440,7 @@ fn Reader.carry_on(edit self, clause: Clause) -> Text? {
 
     focus.topic = @last_noun_room else focus.topic
     focus.standpoint = @last_noun_room else focus.standpoint
+    if @last_noun_room is not none and focus.door is [:stairs(_, _)] { focus.door = [] }
     return @last_noun_room
   }
 
@@ -488,7 +489,7 @@ fn Reader.read_clause(edit self, index: Size) {
     things = find_furnishings(phrases, mentions, nearby, furnished, @reading.focus.topic)
     var stairway =
       find_stairway(doorways.phrases, doorways.joinable, @reading.focus, unsaid, so_far)
-    stairway.links.retain(link => not stair_end.is_needless(link))
+    stairway.drop_needless(stair_end, mentions)
     @read_statement(phrases, mentions, doorways, stairway, claimed, things)
   }
 

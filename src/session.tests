@@ -875,6 +875,7 @@ const trips_by_the_stairs: List<Text> = [
   "Mum carried me @ the stairs into #.",
   "We took the stairs @ to #.",
   "# was @ the stairs.",
+  "@ the stairs was #.",
 ]
 
 test "taking the stairs between floors that have some changes no way, and moves no room" {

@@ -79,6 +79,11 @@ const ways_to_lead_up: List<Text> = [
   "The stairs to # were steep.",
   "I climbed the stairs to #.",
   "Up the stairs was #.",
+  "At the top of the stairs, on the left, was #.",
+  "The stairs came down from #.",
+  "The stairs ended on #.",
+  "The stairs had a red carpet and led to #.",
+  "The stairs were next to the kitchen and led up to #.",
   "The stairs were steep and led up to #.",
   "The stairs were steep. They led up to #.",
   "The stairs, which were steep, led up to #.",
@@ -193,6 +198,7 @@ test "a room with no place yet goes next to that end of the flight, wherever the
     ("At the head of the stairs a door led to the study.", "the landing"),
     ("I came down the stairs from the study to the kitchen.", "the landing"),
     ("We ran down the stairs to the study.", "the hall"),
+    ("Mum descended the stairs to the study.", "the hall"),
     ("Down the stairs was the study.", "the hall"),
     ("At the foot of the stairs was the study.", "the hall"),
     ("At the bottom of the stairs a door led to the study.", "the hall"),
@@ -361,3 +367,15 @@ test "a door that comes up with the stairs is still a door" {
   expect ways_from(session, "the den").starts_with("A door leads")
   expect ways_from(session, "the hall").ends_with(" Stairs lead up to the landing.")
 }
+
+test "a room at the top of the stairs that has a place gets no new door, and is \"it\"" {
+  story = """
+    {two_floors} My bedroom was north of the landing. The study was north of my bedroom.
+    At the top of the stairs was the study.
+    """
+  expect ways_from(after(story), "the study") == "A door leads south to your bedroom."
+  expect reading_of(story, "It had a desk.") == "The study: with the desk."
+}
+
+expect reading_of("The stairs were in the hall.", "Up the stairs were the landing and my bedroom.")
+  == "The landing: upstairs from the hall. Your bedroom: next to the landing."

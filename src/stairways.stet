@@ -6,7 +6,7 @@ import ./grid { Direction }
 import ./linking { direction_near, find_links, usual_slope }
 import ./mentions { Focus, Mention, cue_before, has_passage, is_compared }
 import ./phrases { Phrase, plain_stairs }
-import ./stair_ends { end_before, is_landmark, room_by_stairs }
+import ./stair_ends { StairEnd, end_before, is_landmark, room_by_stairs }
 import ./vocabulary
 
 // Whether it's a person, a door or a thing, and not just a part of a room or a verb of the stairs'.
@@ -73,6 +73,14 @@ pub data Stairway {
   start: Flight? = none,     // Stairs that it puts in a room, without saying where they led.
   room: Mention? = none,     // The last room that's reached by a known flight.
   standpoint: Text? = none,  // Where directions are reckoned from after that.
+}
+
+// "It" still means a room that's said to be at an end of the stairs, though it gets no new door.
+pub fn Stairway.drop_needless(edit self, end: StairEnd, mentions: [Mention]) {
+  last = copy @links.last_where(link => end.is_needless(link)) else return
+  @room = copy mentions.last_where(each => each.room == last.to)
+  @standpoint = last.to
+  @links.retain(link => not end.is_needless(link))
 }
 
 // A clause that has stairs at `way`.
@@ -165,10 +173,14 @@ fn StairClause.trip_to(self, mention: Mention) -> Trip? {
   near = direction_near(@phrases, mention.at)
   is_sloping = near is some(:up | :down)
   is_passed = @phrases.get(mention.at - 1) is some(cue) and cue.is_word("by near")
-  if not (mention.role is :target or (mention.role is :plain and is_sloping and not is_passed)) {
-    return none
-  }
 
+  // "Up the stairs, on the left, were the den and the study"
+  is_at_end = @is_walked()
+    and @phrases[..@way - 1].all(each => each.is_word("at just straight"))
+    and not @phrases[..mention.at].any(each => each.is_word(vocabulary.people))
+    and @phrases[mention.at] is :noun(_)
+  is_reached = mention.role is :plain and (is_sloping or is_at_end) and not is_passed
+  if mention.role is not :target and not is_reached { return none }
   Trip {
     name: @name,
     from: @origin()?.room else @focus.standpoint,
@@ -191,6 +203,17 @@ fn links_of(trip: Trip, facts: [Fact]) -> List<Link>? {
   }
 
   links
+}
+
+// "The stairs came down from the landing" and "the stairs ended on the landing" give the top of a
+// flight that's been told of, if they can.
+fn StairClause.links_to_top(self, room: Str, facts: [Fact]) -> List<Link>? {
+  is_top = slope_in(@phrases) == :down and @phrases.has(:word("came"))
+    or (room.ends_with("landing")
+      and slope_in(@phrases) != :up
+      and not @phrases.any(each => each.is_word(vocabulary.copulas) or is_having(each)))
+  if not is_top or @mentions.size != 1 { return none }
+  links_of(Trip { name: @name, from: none, to: room, slope: :up, is_from_anywhere: true }, facts)
 }
 
 fn with_links(facts: [Fact], links: [Link]) -> List<Fact> {
@@ -257,6 +280,10 @@ pub fn find_stairway(
     }
 
     if which is not :the { return clause.as_told(stated) }
+    if stated is some(room) and clause.links_to_top(room, facts) is some(links) {
+      return Stairway { links }
+    }
+
     if stated is none and not clause.gives_both_ends() { return clause.by_known_flight(facts) }
     var told = clause.as_told(stated)
 

@@ -1,7 +1,7 @@
 // Tells the writer how a sentence was understood, so that a misreading is noticed at once.
 import ./english { capitalized, listed }
 import ./extents { Extent }
-import ./facts { Fact, Link, furnishings, house_sizes, is_boxed }
+import ./facts { Fact, Link, furnishings, house_sizes, is_boxed, links }
 
 fn size_text(extent: Extent) -> Text {
   match extent {
@@ -50,7 +50,9 @@ pub fn summary(facts: [Fact]) -> Text {
     var details = facts.filter_map(fact => detail(fact, room))
     var things = furnishings(facts).filter(each => each.room == room).map(each => each.thing.name)
     for fact in facts {
-      if fact is :stairs(start, name, _) and start == room { things.push_unique("the {name}") }
+      :stairs(start, name, _) = fact else continue
+      is_told = links(facts).any(link => link.from == start and link.stairs == name)
+      if start == room and not is_told { things.push_unique("the {name}") }
     }
 
     if not things.is_empty() { details.push("with {listed(things)}") }
