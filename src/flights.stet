@@ -161,6 +161,11 @@ pub type Arrival =
   | near(Text)  // The trip comes out in this room, at one end of a flight.
   | finishing(from: Text, slope: Direction)  // It says where a flight led.
 
+// An attic that has no place yet is no reason to think that the stairs go down.
+fn Flights.slope_of(self, trip: Trip, from: Text?) -> Direction {
+  trip.slope else usual_slope(if @floor_of(from) is none { none } else { from }, trip.to)
+}
+
 // For a trip to a room on this floor.
 fn Flights.arrival_on(self, floor: Int, flight: Flight, trip: Trip) -> Arrival? {
   (base, here) = (@floors[flight.from], @floor_of(trip.from))
@@ -190,7 +195,7 @@ fn Flights.arrival_on(self, floor: Int, flight: Flight, trip: Trip) -> Arrival? 
 // For a trip to a room whose floor isn't known. It sets out from the floor `here`, or else from
 // any.
 fn Flights.arrival_from(self, here: Int?, flight: Flight, trip: Trip) -> Arrival? {
-  slope = trip.slope else usual_slope(trip.from, trip.to)
+  slope = @slope_of(trip, if flight.to is none { flight.from } else { trip.from })
   can_finish = flight.to is none and flight.slope != slope.opposite
   if flight.end(slope) is some(end) {
     is_from_here = here == @floors[end] - rise(slope)
@@ -219,17 +224,19 @@ pub fn Flights.arrival(self, trip: Trip) -> Arrival? {
     return copy likely.filter_map(each => @arrival_on(floor, each, trip)).first()
   }
 
-  (here, slope) = (@floor_of(trip.from), trip.slope else usual_slope(trip.from, trip.to))
+  (here, slope) = (@floor_of(trip.from), @slope_of(trip, trip.from))
 
   // Rooms that have been put together keep the floor that they were guessed to be on, if they can.
   for end in likely.filter(each => each.to is not none).filter_map(each => each.end(slope)) {
     if @is_placed_near(trip.to, end) and not is_beyond(trip.to, slope) { return :near(end) }
   }
 
+  // Stairs that lead nowhere yet start where they were put, whatever floor the talk has got to.
   if here is not none {
-    likely.sort_by(
-      each => (each.name != trip.name, @floor_of(each.end(slope.opposite) else each.from) != here)
-    )
+    likely.sort_by(each => {
+      is_elsewhere = each.to is not none and @floor_of(each.end(slope.opposite)) != here
+      (each.name != trip.name, is_elsewhere, is_beyond(each.to, slope.opposite))
+    })
   }
 
   copy likely.filter_map(each => @arrival_from(here, each, trip)).first()

@@ -379,3 +379,17 @@ test "a room at the top of the stairs that has a place gets no new door, and is 
 
 expect reading_of("The stairs were in the hall.", "Up the stairs were the landing and my bedroom.")
   == "The landing: upstairs from the hall. Your bedroom: next to the landing."
+
+test "talk of an attic or a cellar doesn't turn the stairs round, or move them" {
+  aside = each(
+    "We were never allowed in the attic.",
+    "A ladder led up to the attic. It had a trunk.",
+    "Stairs led down to the cellar. It had a mangle.",
+  )
+  for way in ["The stairs led to", "I climbed the stairs to", "At the top of the stairs was"] {
+    expect reading_of("The stairs were in the hall. {kitchen} {aside}", "{way} the landing.")
+      == "The landing: upstairs from the hall."
+    expect reading_of("{two_floors} The attic was dusty.", "{way} the study.")
+      == "The study: next to the landing."
+  }
+}

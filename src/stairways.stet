@@ -56,7 +56,7 @@ fn has_the_stairs(phrases: [Phrase], way: Size, mention: Mention) -> Bool {
 
 fn is_having(phrase: Phrase) -> Bool { phrase.is_word("had has held contained with") }
 
-// The first "up" or "down".
+// Whether the clause goes up or down, if it says.
 fn slope_in(phrases: [Phrase]) -> Direction? {
   for phrase in phrases {
     if phrase is :way(side) and not side.is_level { return side }
@@ -65,7 +65,7 @@ fn slope_in(phrases: [Phrase]) -> Direction? {
     }
   }
 
-  none
+  if phrases.any(phrase => phrase.is_word("climbed rose")) { :up } else { none }
 }
 
 pub data Stairway {
