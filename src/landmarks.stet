@@ -19,6 +19,11 @@ fn is_cue(phrase: Phrase) -> Bool {
 fn is_joint(phrase: Phrase) -> Bool { phrase.is_word(", and") }
 fn is_noun(phrase: Phrase) -> Bool { phrase is :noun(_) }
 
+fn is_someone(phrase: Phrase) -> Bool {
+  phrase.is_word(vocabulary.people)
+    or (phrase is :noun(noun) and is_among(noun.head(), "{vocabulary.folk} {vocabulary.titles}"))
+}
+
 fn cue_of(phrases: [Phrase], at: Size) -> Size? {
   is_part = phrases[..at] is [.., :noun(part), :word("of")]  // "On top of the piano"
     and is_among(part.head(), vocabulary.fabric)
@@ -49,7 +54,7 @@ fn cue_of_stairs(phrases: [Phrase], at: Size) -> Size? {
 
   // "At the top of the stairs" has become "at up the stairs", if it isn't known where they led.
   is_along = phrases[at - 1] is :way(:up | :down)
-    and not phrases[..at].any(each => each.is_word(vocabulary.people))
+    and not phrases[..at].any(is_someone)
     and not phrases[..at - 1].last_items(1).any(is_cue)
   if is_along or phrases[at - 1].is_word("lined covered") { at - 1 } else { cue_of(phrases, at) }
 }

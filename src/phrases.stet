@@ -244,7 +244,11 @@ fn stands_alone(before: [Phrase], after: [Phrase]) -> Bool {
   places_a_noun = part.filter(phrase => not phrase.is_word("to on at"))
       is [:noun(_), :place(some(side)) | :way(side), ..]
     and side.is_level
-  has_verb(before) and (has_verb(part) or places_a_noun)
+
+  // "A clock on the stairs and a chest at the top of the stairs" are in different rooms.
+  changes_floor = [before, part].all(each => each.any(phrase => phrase is :stairs(:the, _)))
+    and (before + part).any(phrase => phrase is :noun(noun) and noun.head() == "top")
+  has_verb(before) and (has_verb(part) or places_a_noun or changes_floor)
 }
 
 pub data Clause {

@@ -393,3 +393,10 @@ test "talk of an attic or a cellar doesn't turn the stairs round, or move them" 
       == "The study: next to the landing."
   }
 }
+
+expect reading_of(
+  two_floors,
+  "There was a lamp on the stairs and a clock at the top of the stairs.",
+) == "The hall: with the lamp. The landing: with the clock."
+
+expect not reading_of(two_floors, "Mum went up the stairs to bed.").contains("hall")
