@@ -193,6 +193,7 @@ fn Words.run_end(self, start: Size) -> Size {
       or (is_among(word, "very rather quite back upstairs downstairs")
         and (end == start or not is_known_noun(before))
         and not ends_noun_phrase(after))
+      or (word == "of" and before == "flight" and is_among(after, "stairs steps"))
       or (word == "still" and is_article(before) and after == "room")
     if not is_filler {
       if ends_noun_phrase(word) or measure_at(@lower[end..]) is not none { return end }

@@ -444,6 +444,7 @@ fn Reader.carry_on(edit self, clause: Clause) -> Text? {
     return @last_noun_room
   }
 
+  if clause.phrases[0].is_word("there") { return @subject }
   if not begins_with_verb(clause.phrases) or @subject is none { return none }
   focus = Focus { ..Focus.on(@subject), last_link: focus.last_link }
   @subject

@@ -62,7 +62,12 @@ const ways_to_put_stairs: List<Text> = [
   "From # the stairs went up.",
   "A flight of stairs led up from #.",
   "In # there was a spiral staircase.",
+  "In # were a mirror and a steep flight of stairs.",
   "We had a staircase in #.",
+  "In # we had a staircase.",
+  "The front door opened into #, with its staircase.",
+  "# had a cupboard under the stairs.",
+  "# was cold, and there was a staircase.",
   "I remember the stairs in #.",
   "# had a mirror and a steep staircase.",
   "# was cold, with a staircase.",

@@ -22,11 +22,12 @@ fn is_something_else(phrase: Phrase) -> Bool {
 // Whether the clause says that this room had the stairs at `way`, or that they went from it.
 fn has_the_stairs(phrases: [Phrase], way: Size, mention: Mention) -> Bool {
   (at, role) = (mention.at, mention.role)
-  if at < way
-      and role is :plain | :destination | :target
-      and cue_before(phrases, way) is some(cue) {
-    is_listed = phrases[cue].is_word(", and") and phrases[at..cue].any(is_having)
-    if is_listed or is_having(phrases[cue]) { return true }
+  if at < way and role is not :anchor(_) | :bystander and cue_before(phrases, way) is some(cue) {
+    is_listed = phrases[cue].is_word(", and") or phrases[cue] is :place(some(:down))
+    if is_having(phrases[cue]) or (is_listed and phrases[at..cue].any(is_having)) { return true }
+
+    // "In the hall were a clock and a staircase"
+    if is_listed and at == 1 and role is :container and phrases[2] is :word(_) { return true }
   }
 
   // "The hall was at the foot of the stairs"
