@@ -174,6 +174,8 @@ test "\"the stairs\" between two floors are the ones that are there, and others 
     ("The stairs went up to the landing.", "the hall"),
     ("At the top of the stairs was the landing.", "the hall"),
     ("The stairs went down to the hall.", "the hall"),
+    ("The stairs led from the landing to the hall.", "the hall"),
+    ("The stairs by the kitchen led up to the landing.", "the hall"),
     ("The back stairs led up to the landing.", "the hall and the kitchen"),
     ("A staircase led up to the landing.", "the hall and the kitchen"),
     ("Stairs led up to the landing.", "the hall and the kitchen"),
@@ -198,6 +200,8 @@ test "a room with no place yet goes next to that end of the flight, wherever the
   (sentence, end) = each(
     ("I climbed the stairs to the study.", "the landing"),
     ("Dad went up the steep staircase and into the study.", "the landing"),
+    ("I climbed the hall stairs to the study.", "the landing"),
+    ("The stairs in the hall led to the study.", "the landing"),
     ("The study was up the stairs.", "the landing"),
     ("At the top of the staircase was the study.", "the landing"),
     ("At the head of the stairs a door led to the study.", "the landing"),

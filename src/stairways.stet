@@ -221,7 +221,7 @@ fn with_links(facts: [Fact], links: [Link]) -> List<Fact> {
   facts + links.map(link => Fact.joined(link))
 }
 
-// For "the stairs", where the clause doesn't say which room they start from.
+// Reaches the clause's rooms by flights that have been told of, where there are any that will do.
 fn StairClause.by_known_flight(self, facts: [Fact]) -> Stairway {
   guessed = find_links(@phrases, @mentions, @focus)
   var links = List<Link>(), last: (Mention, Trip)? = none
@@ -256,6 +256,31 @@ fn StairClause.by_known_flight(self, facts: [Fact]) -> Stairway {
   Stairway { links, room, standpoint }
 }
 
+// For "the stairs", which may be some that the house has already.
+fn StairClause.as_known(self, stated: Text?, facts: [Fact]) -> Stairway {
+  if stated is some(room) and @links_to_top(room, facts) is some(links) {
+    return Stairway { links }
+  }
+
+  // "The stairs in the hall led to the den" aren't new, if the hall has some.
+  known = Flights(facts).called(@name).filter(each => each.to is not none)
+  is_from_known_end = @mentions.any(each => each.role is :target)
+    and known.any(each => each.from == stated or each.to == stated)
+  if (stated is none or is_from_known_end) and not @gives_both_ends() {
+    focus = Focus { ..@focus, standpoint: stated else @focus.standpoint }
+    return StairClause { ..self, focus }.by_known_flight(facts)
+  }
+
+  // "The stairs led from the landing to the hall" go down, if they're known to.
+  var told = @as_told(stated)
+  for edit link in told.links {
+    is_downward = known.any(each => each.end(:up) == link.from and each.end(:down) == link.to)
+    if is_downward and slope_in(@phrases) is none { link.direction = :down }
+  }
+
+  told
+}
+
 // `unsaid` is the room that the clause is about without naming it, as in "…and had a staircase".
 pub fn find_stairway(
   phrases: [Phrase],
@@ -280,25 +305,7 @@ pub fn find_stairway(
       }
     }
 
-    if which is not :the { return clause.as_told(stated) }
-    if stated is some(room) and clause.links_to_top(room, facts) is some(links) {
-      return Stairway { links }
-    }
-
-    if stated is none and not clause.gives_both_ends() { return clause.by_known_flight(facts) }
-    var told = clause.as_told(stated)
-
-    // "The stairs led from the landing to the hall" go down, if they're known to.
-    if slope_in(phrases) is none {
-      known = Flights(facts).called(name)
-      for edit link in told.links {
-        if known.any(each => each.end(:up) == link.from and each.end(:down) == link.to) {
-          link.direction = :down
-        }
-      }
-    }
-
-    return told
+    return if which is :the { clause.as_known(stated, facts) } else { clause.as_told(stated) }
   }
 
   Stairway { links: find_links(phrases, mentions, focus) }
