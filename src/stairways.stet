@@ -8,54 +8,7 @@ import ./mentions { Focus, Mention, cue_before, has_passage, is_compared }
 import ./phrases { Phrase, plain_stairs }
 import ./stair_ends { StairEnd, end_before, is_landmark, room_by_stairs }
 import ./vocabulary
-
-// Whether it's a person, a door or a thing, and not just a part of a room or a verb of the stairs'.
-fn is_something_else(phrase: Phrase) -> Bool {
-  match phrase {
-    :noun(noun) => not is_among(noun.head(), "{vocabulary.fabric} {vocabulary.stair_verbs}")
-      and not noun.last_word().ends_with("ly")
-    :door(_) => true
-    else => phrase.is_word(vocabulary.people)
-  }
-}
-
-// Whether the clause says that this room had the stairs at `way`, or that they went from it.
-fn has_the_stairs(phrases: [Phrase], way: Size, mention: Mention) -> Bool {
-  (at, role) = (mention.at, mention.role)
-  if at < way and role is not :anchor(_) | :bystander and cue_before(phrases, way) is some(cue) {
-    is_listed = phrases[cue].is_word(", and") or phrases[cue] is :place(some(:down))
-    if is_having(phrases[cue]) or (is_listed and phrases[at..cue].any(is_having)) { return true }
-
-    // "In the hall were a clock and a staircase"
-    if is_listed and at == 1 and role is :container and phrases[2] is :word(_) { return true }
-  }
-
-  // "The hall was at the foot of the stairs"
-  if role is :plain and phrases[at] is :noun(_) and end_before(phrases, way) == :down {
-    return true
-  }
-
-  before = phrases[..at]
-  if role is :container and at + 1 == way { return true }  // "The hall stairs"
-  if is_compared(phrases, at) or phrases.get(at + 1) is some(:door(_) | :noun(_)) { return false }
-  is_within = role is :container or before.last() == :word("on") or phrases[at].is_word("here")
-  if is_within and at == way + 2 { return true }  // "The stairs in the hall"
-
-  is_on_its_wall = role is :anchor(side)
-    and (side?.is_level == true
-      or before.last_items(2)
-        .any(each => each is :end_of or each.is_word("from {vocabulary.within}")))
-  is_subject = phrases.get(way + 1) is some(:word(verb)) and vocabulary.is_verb(verb)
-  others = if at < way {
-    before + phrases[at + 1..way]
-  } else {
-    copy before[(if is_subject { way } else { 0 })..]
-  }
-
-  (is_within or is_on_its_wall) and not others.any(is_something_else)
-}
-
-fn is_having(phrase: Phrase) -> Bool { phrase.is_word("had has held contained with") }
+import ./stair_starts
 
 // Whether the clause goes up or down, if it says.
 fn slope_in(phrases: [Phrase]) -> Direction? {
@@ -101,7 +54,7 @@ fn StairClause.stated_start(self, unsaid: Text?) -> Text? {
     if mention.role is :target { bare[mention.at] = :word("there") }
   }
 
-  @mentions.last_where(each => has_the_stairs(bare, @way, each))?.room
+  @mentions.last_where(each => stair_starts.has_the_stairs(bare, @way, each))?.room
 }
 
 // For stairs that are new, or that the clause gives a room to start from.
@@ -212,7 +165,9 @@ fn StairClause.links_to_top(self, room: Str, facts: [Fact]) -> List<Link>? {
   is_top = slope_in(@phrases) == :down and @phrases.has(:word("came"))
     or (room.ends_with("landing")
       and slope_in(@phrases) != :up
-      and not @phrases.any(each => each.is_word(vocabulary.copulas) or is_having(each)))
+      and not @phrases.any(
+        each => each.is_word(vocabulary.copulas) or stair_starts.is_having(each)
+      ))
   if not is_top or @mentions.size != 1 { return none }
   links_of(Trip { name: @name, from: none, to: room, slope: :up, is_from_anywhere: true }, facts)
 }
