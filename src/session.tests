@@ -987,6 +987,26 @@ test "a jumble of doors, landmarks and namings is kept, and breaks no rule" {
   }
 }
 
+test "a jumble of stairs is kept, takes no way away, and breaks no rule" {
+  set_time_limit(120s)
+  words = "the stairs|the stairs|a staircase|the back stairs|steps|the top of|the foot of|at|under|on|in|by|up|down|to|to|from|led|came|climbed|were|had|with|I|it|they|there|which|and|,|never|a door|the hall|the hall|the landing|the den|the attic|the cellar|two bedrooms|a lamp|upstairs|north of"
+  for seed in 0..100 {
+    var rng = random.new(seed)
+    var session =
+      session_after(pick(edit rng, "|The stairs were in the hall.|{landing_then_kitchen}"))
+    for _ in 0..20 {
+      line = "So {List.filled_by(1 + rng.below(9), _ => pick(edit rng, words)).join(" ")}."
+      doors = doors_of(session.house)
+      _ = session.respond(line)
+      expect session.house.sentences.last()?.text == line
+      expect (line.contains("never") and line.contains("a door"))
+        or doors_of(session.house).has_all(doors)
+    }
+
+    check_rules(session.house)
+  }
+}
+
 test "any text at all is survived" (lines: List<Text>) {
   var session = session_after(ring)
   for line in lines { _ = session.respond(line) }
