@@ -1,14 +1,14 @@
 // Tells whether a clause says that a room had the stairs, and not just that it was near them.
-import ./english
-import ./mentions
-import ./phrases
-import ./stair_ends
+import ./english { is_among }
+import ./mentions { Mention, cue_before, is_compared }
+import ./phrases { Phrase }
+import ./stair_ends { end_before }
 import ./vocabulary
 
 // Whether it's a person, a door or a thing, and not just a part of a room or a verb of the stairs'.
-fn is_something_else(phrase: phrases.Phrase) -> Bool {
+fn is_something_else(phrase: Phrase) -> Bool {
   match phrase {
-    :noun(noun) => not english.is_among(noun.head(), "{vocabulary.fabric} {vocabulary.stair_verbs}")
+    :noun(noun) => not is_among(noun.head(), "{vocabulary.fabric} {vocabulary.stair_verbs}")
       and not noun.last_word().ends_with("ly")
     :door(_) => true
     else => phrase.is_word(vocabulary.people)
@@ -16,11 +16,9 @@ fn is_something_else(phrase: phrases.Phrase) -> Bool {
 }
 
 // Whether the clause says that this room had the stairs at `way`, or that they went from it.
-pub fn has_the_stairs(phrases: [phrases.Phrase], way: Size, mention: mentions.Mention) -> Bool {
+pub fn has_the_stairs(phrases: [Phrase], way: Size, mention: Mention) -> Bool {
   (at, role) = (mention.at, mention.role)
-  if at < way
-      and role is not :anchor(_) | :bystander
-      and mentions.cue_before(phrases, way) is some(cue) {
+  if at < way and role is not :anchor(_) | :bystander and cue_before(phrases, way) is some(cue) {
     is_listed = phrases[cue].is_word(", and") or phrases[cue] is :place(some(:down))
     if is_having(phrases[cue]) or (is_listed and phrases[at..cue].any(is_having)) { return true }
 
@@ -29,15 +27,13 @@ pub fn has_the_stairs(phrases: [phrases.Phrase], way: Size, mention: mentions.Me
   }
 
   // "The hall was at the foot of the stairs"
-  if role is :plain and phrases[at] is :noun(_) and stair_ends.end_before(phrases, way) == :down {
+  if role is :plain and phrases[at] is :noun(_) and end_before(phrases, way) == :down {
     return true
   }
 
   before = phrases[..at]
   if role is :container and at + 1 == way { return true }  // "The hall stairs"
-  if mentions.is_compared(phrases, at) or phrases.get(at + 1) is some(:door(_) | :noun(_)) {
-    return false
-  }
+  if is_compared(phrases, at) or phrases.get(at + 1) is some(:door(_) | :noun(_)) { return false }
 
   is_within = role is :container or before.last() == :word("on") or phrases[at].is_word("here")
   if is_within and at == way + 2 { return true }  // "The stairs in the hall"
@@ -56,4 +52,4 @@ pub fn has_the_stairs(phrases: [phrases.Phrase], way: Size, mention: mentions.Me
   (is_within or is_on_its_wall) and not others.any(is_something_else)
 }
 
-pub fn is_having(phrase: phrases.Phrase) -> Bool { phrase.is_word("had has held contained with") }
+pub fn is_having(phrase: Phrase) -> Bool { phrase.is_word("had has held contained with") }
