@@ -4,6 +4,8 @@
 - Is an attic always on a floor of its own? It's taken to be, so with stairs from the hall to the
   landing, "The stairs led up to the attic" still adds a flight from the room last spoken of, even
   if that's the kitchen.
+- After talk of an upstairs room, does "I climbed the stairs to the nursery" reach a second floor? For
+  now it uses the flight that's there, and only "The stairs led up to the nursery" goes higher.
 
 ## Rules that must always hold
 1. No two of my rooms are in the same place.
@@ -55,7 +57,8 @@
   it led from one named room to another, but not that someone walked it from one to another.
 - "The stairs led up to" a new room go one floor up from the room last spoken of, by a new flight if
   there's none. But someone who takes "the stairs" to a new room uses a flight that's there, if it can
-  be that one. An attic and a cellar are taken to have floors of their own.
+  be that one. An attic and a cellar are taken to have floors of their own, and "the top of the
+  stairs" isn't that of stairs that led down to a cellar, unless the room there is on that floor.
 - The front or back door leads outside, so it joins two rooms only if its clause gives both. After
   "the front door opened into the hall", "it" is the hall, and directions are reckoned from there.
 - A room whose place isn't known waits at the edge of the house, and the writer is asked where it

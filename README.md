@@ -57,6 +57,16 @@ one that's only compared. A door goes only if you say that there was none, or do
 "The door to" a room that has one means that door, unless you give its side or the room that it leads
 from. To add another, say "a door to". A thing that's by one you've remembered goes in the same room.
 
+The stairs start in the room that you put them in, and are a way out once you say where they led.
+After that, "the stairs" between those floors are that flight, and a thing that's on or under them is
+in the room at their foot. To add a flight, say "stairs", "a staircase" or "the back stairs", or name
+the rooms that it led from and to.
+
+With several flights, "the stairs" means the newest that fits the sentence. One that you called
+something else, such as "the back stairs" or "steps", is meant only if no other fits. To mean an older
+flight, first say again where it was, as in "The stairs went up from the hall", which makes it the
+newest. Or name the room, as in "In the hall there was a cupboard under the stairs".
+
 Rooms and things keep their owners' names, as in "Aunt Mary's room", and different people have
 different rooms. You can shorten a name that you've given, as in `go to Mary's room`. If a shortened
 name fits several people's rooms, it means the newest: the one that was added to the house last.
@@ -114,6 +124,8 @@ claims, doors and outer walls rest on it.
 - How sentences are read, including which ones deny a door or claim a secret room, and which lines
   are commands.
 - That speaking of a door or stairs that a room has, or of the front door, adds no way and takes none.
+- That the stairs start where you put them, that taking them again adds no flight and moves no room,
+  which flight is meant, and that a thing on or under them is in the room at their foot.
 - That a secret room gives way to a name that's given from inside, and that the name finds it again.
 - That a thing goes in the room of the one that it stood by, and that "must have been" is "was".
 - That a line is only cut between words, and that replies reach the screen unchanged.

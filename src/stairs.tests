@@ -354,6 +354,10 @@ test "a thing by the stairs is in any room that's named, and a flight can be pic
     ("The landing was dark. A lamp stood by the stairs.", "the landing"),
     ("The back stairs led up to the study. A lamp stood on the stairs.", "the hall"),
     ("The back stairs led up to the study. A lamp stood on the back stairs.", "the kitchen"),
+    (
+      "The hall was cold. {cellar} The stairs went up from the hall. A lamp stood on the stairs.",
+      "the hall",
+    ),
     ("{cellar} The hall was cold. A lamp stood on the stairs.", "the cellar"),
     ("{cellar} The stairs were in the hall. {kitchen} A lamp stood on the stairs.", "the hall"),
   )
