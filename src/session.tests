@@ -201,6 +201,13 @@ test "not every sentence about a secret room claims it" {
   expect session.house.secrets.map(secret => secret.size()) == [12]
 }
 
+test "a room whose bed stood next to the wardrobe doesn't move into the secret room" {
+  var session = session_after(ring)
+  expect session.reply("My bedroom had a bed next to the wardrobe.")
+    .starts_with("[7] Your bedroom: with the bed and the wardrobe.\nWhere was your bedroom?")
+  expect session.house.secrets.map(secret => secret.size()) == [12]
+}
+
 test "asks once whether the house was a box, and finds what its walls shut in" {
   var session = session_after(
     "The hall had a wardrobe. East of it was a kitchen. The den was west of the hall."
