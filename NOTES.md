@@ -81,6 +81,9 @@
 - A secret room is claimed by putting a room there, as in "Behind the wardrobe was a pantry", or from
   inside, "This was the pantry". Any space that's left over stays secret. A room that's too large
   for the space pushes the others aside, and one that can't be there at all is asked about.
+- The room has to be behind, through, beyond or past the furniture, and not just beside it. "The
+  wardrobe" is the one in the room that's named with it, or else in the room last spoken of, if that
+  has one. "The space" and "the gap" mean a secret room, but "a gap" and "the gap in the hedge" don't.
 - From inside, "This was" or "That was" and any name with "the" or an owner is a claim. The room has
   the whole name, less words that only describe it, and that name finds it afterward. "The cupboard"
   alone is still furniture, but "the hole" can be the coal hole. A person, a time or a part of

@@ -1,11 +1,11 @@
 // Notices when a clause says what a secret room really was.
 import ./english { is_among }
-import ./facts { Link }
-import ./mentions { is_house }
+import ./facts { Furnishing, KnownRoom, Link }
+import ./mentions { Focus, find_mentions, is_house }
 import ./naming { could_be, distance }
 import ./nouns { Noun }
 import ./owners { is_possessive }
-import ./phrases { Phrase, has_setting }
+import ./phrases { Phrase, has_setting, is_having }
 import ./plan { Plan }
 import ./room_kinds { kind_of }
 import ./secrets { Secret, borders }
@@ -14,18 +14,63 @@ import ./vocabulary { copulas, is_adjective, is_scenery }
 // `rest` is the clause without the words that point to the secret room.
 pub data Claim { secret: Secret, rest: List<Phrase> }
 
-// "Behind the wardrobe was a pantry."
-fn claim_by_cover(phrases: [Phrase], secrets: [Secret], topic: Text?) -> Claim? {
-  for at in 1..phrases.size {
-    [:place(none), :noun(noun)] = phrases[at - 1..at + 1] else continue
-    matches = secrets.filter(secret => could_be(noun, secret.cover))
-    if matches.min_by(secret => (secret.entrance.room != topic, distance(noun, secret.cover)))
-        is some(secret) {
-      return Claim { secret, rest: phrases[..at - 1] + phrases[at + 1..] }
+// What a reader knows of the house, and so which wardrobe "the wardrobe" is.
+pub data Scene { secrets: [Secret], rooms: [KnownRoom], furnished: [Furnishing], focus: Focus }
+
+// The room that the clause puts the furniture at `cover` in, as in "behind the wardrobe in the den"
+// or "the den had a closet behind the wardrobe".
+fn Scene.stated_room(self, phrases: [Phrase], cover: Size) -> Text? {
+  var rooms = copy @rooms
+  mentions = find_mentions(phrases, edit rooms, @focus)
+  verb = phrases[..cover].find_last_where(
+    phrase => is_having(phrase) or (phrase is :word(word) and vocabulary.is_verb(word))
+  )
+  holder = if verb is some(at) and is_having(phrases[at]) {
+    mentions.last_where(each => each.at < at and each.role is :plain)
+  } else {
+    none
+  }
+
+  (mentions.first_where(
+    each => phrases[each.at] is :noun(_) and phrases.get(each.at - 1) is some(:word("in" | "on"))
+  ) else holder)?.room
+}
+
+// The secret room that this very piece of furniture hides. The room that's being talked about may
+// have one of its own that hides nothing.
+fn Scene.hidden_by(self, noun: Noun, stated: Text?) -> Secret? {
+  topic = @focus.topic
+  has_its_own = @furnished.any(each => each.room == topic and could_be(noun, each.thing))
+  room = stated else if has_its_own { topic } else { none }
+  matches = @secrets.filter(
+    secret => could_be(noun, secret.cover) and (room is none or secret.entrance.room == room)
+  )
+  copy matches.min_by(secret => (secret.entrance.room != topic, distance(noun, secret.cover)))
+}
+
+// "Behind the wardrobe was a pantry", or "behind the hall wardrobe".
+fn claim_by_cover(phrases: [Phrase], scene: Scene) -> Claim? {
+  for at, phrase in phrases {
+    :noun(noun) = phrase else continue
+    is_set_in_room = has_setting(phrases[..at + 1].last_items(3))
+    place = if is_set_in_room { at - 3 } else { at - 1 }
+    if not noun.has_something_behind or phrases.get(place) != :place(none) { continue }
+    cover = if is_set_in_room { Noun { ..noun, words: noun.words.last_items(1) } } else { noun }
+    if scene.hidden_by(cover, scene.stated_room(phrases, at)) is some(secret) {
+      return Claim { secret, rest: phrases[..place] + phrases[at + 1..] }
     }
   }
 
   none
+}
+
+// "The space" is the one that the program told of, but "a gap" and "the space under the stairs" are
+// the writer's own.
+fn is_secret_space(phrases: [Phrase], at: Size) -> Bool {
+  phrases[at] is :noun(noun)
+    and noun.words.join(" ") is "secret room" | "space" | "gap"
+    and (noun.article is :definite or (noun.article is :absent and at == 0))
+    and (noun.words.size > 1 or phrases.get(at + 1) is not some(:place(_) | :word("in" | "of")))
 }
 
 // "The secret room was a pantry", or from inside it, "This was a pantry" or "It was the pantry".
@@ -37,9 +82,8 @@ fn claim_by_name(phrases: [Phrase], secrets: [Secret], inside: Secret?) -> Claim
       and kind_of(noun.head()) is not none
   )
   for at, phrase in phrases {
-    is_named = phrase is :noun(noun) and noun.words.join(" ") is "secret room" | "space" | "gap"
     is_pointed_at = phrase.is_word("this here") or (phrase.is_word("it") and names_a_room)
-    if is_named or (is_pointed_at and inside is not none) {
+    if is_secret_space(phrases, at) or (is_pointed_at and inside is not none) {
       return Claim {
         secret: try (inside else secrets.last()),
         rest: phrases[..at] + phrases[at + 1..],
@@ -90,14 +134,14 @@ pub fn find_naming(phrases: [Phrase]) -> Naming? {
   Naming { before: phrases[..this] + [phrases[verb]], name, after: phrases[at + 1..] }
 }
 
-pub fn Naming.as_claim(self, inside: Secret, secrets: [Secret], topic: Text?) -> Claim {
+pub fn Naming.as_claim(self, inside: Secret, scene: Scene) -> Claim {
   rest = @before + [:noun(@name)] + @after
-  claim_by_cover(rest, secrets, topic) else Claim { secret: inside, rest }
+  claim_by_cover(rest, scene) else Claim { secret: inside, rest }
 }
 
 // `inside` is the secret room that the writer is standing in.
-pub fn find_claim(phrases: [Phrase], secrets: [Secret], inside: Secret?, topic: Text?) -> Claim? {
-  claim_by_cover(phrases, secrets, topic) else claim_by_name(phrases, secrets, inside)
+pub fn find_claim(phrases: [Phrase], scene: Scene, inside: Secret?) -> Claim? {
+  claim_by_cover(phrases, scene) else claim_by_name(phrases, scene.secrets, inside)
 }
 
 // The door behind the furniture becomes the new room's.

@@ -150,11 +150,13 @@ fn is_room(
 
 pub fn is_house(noun: Noun) -> Bool { english.is_among(noun.last_word(), vocabulary.house_words) }
 
-// In "the hall was a narrow passage", the passage is the hall.
+// In "the hall was a narrow passage", the passage is the hall. It isn't in "on the landing was a
+// closet".
 fn is_restating(phrases: [Phrase], at: Size, noun: Noun, previous: Mention) -> Bool {
   between = phrases[previous.at + 1..at]
   noun.article is :indefinite
     and previous.role is :plain | :destination
+    and phrases.get(previous.at - 1) != :word("on")
     and (between.any(phrase => phrase.is_word(vocabulary.copulas)) or noun.head() == "room")
     and between.all(
       phrase => phrase is :extent(_) or phrase.is_word("{vocabulary.copulas} , a really just only")

@@ -19,6 +19,7 @@ pub data Noun {
   written: Text,  // The same words as they were written, with any tail such as "of buttons".
   is_destination: Bool = false,  // Someone goes to it, or into it.
   is_unvisited: Bool = false,  // Someone is said not to have been in it.
+  has_something_behind: Bool = false,  // Something is behind it or through it, and not just by it.
   is_name: Bool = false,  // The writer is giving it to a new room, whatever its words.
 }
 
@@ -277,6 +278,16 @@ pub fn Words.noun_at(self, start: Size) -> (Noun, Size)? {
   written = to_writer(joined(@written[at..tail_end]))
   first = @article_at(start)
   owner = owner_of(@at(start), @introduces_owner(first, at, count), @written[at..end - 1])
-  (is_destination, is_unvisited) = (@is_destination(first), @is_unvisited(first))
-  (Noun { article, owner, count, words, written, is_destination, is_unvisited }, tail_end)
+  noun = Noun {
+    article,
+    owner,
+    count,
+    words,
+    written,
+    is_destination: @is_destination(first),
+    is_unvisited: @is_unvisited(first),
+    has_something_behind: is_among(@at(first - 1), "behind through beyond past"),
+  }
+
+  (noun, tail_end)
 }

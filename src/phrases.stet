@@ -33,6 +33,8 @@ pub fn Phrase.is_word(self, list: Str) -> Bool { self is :word(word) and is_amon
 
 pub fn is_way(phrase: Phrase) -> Bool { phrase is :door(_) | :stairs(_, _) }
 
+pub fn is_having(phrase: Phrase) -> Bool { phrase.is_word("had has held contained with") }
+
 // The first row that matches is used.
 table Idiom    | words: Str            | phrase: Phrase {
   next_to      | "next to"             | :place(none)

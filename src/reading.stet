@@ -1,6 +1,6 @@
 // Reads a sentence, and returns the facts that it gives about the house.
 import unicode
-import ./claiming { Claim, find_claim, find_naming }
+import ./claiming { Claim, Scene, find_claim, find_naming }
 import ./doorways { Doorways, begins_with_verb, find_doorways, with_subject }
 import ./english { is_among }
 import ./extents { Extent }
@@ -207,21 +207,26 @@ fn Reader.is_known_name(self, name: Noun, secret: Secret) -> Bool {
       ))
 }
 
-fn Reader.claim_in(self, phrases: [Phrase], is_pointing: Bool) -> Claim? {
-  topic = @reading.focus.topic
-  secret = @inside else return find_claim(phrases, @house.secrets, none, topic)
+fn Reader.claim_in(self, phrases: [Phrase], is_pointing: Bool, furnished: [Furnishing]) -> Claim? {
+  scene = Scene { secrets: @house.secrets, rooms: @rooms, furnished, focus: @reading.focus }
+  secret = @inside else return find_claim(phrases, scene, none)
 
   // "That was" is just "this was".
   is_that = is_pointing and phrases.first() is some(verb) and verb.is_word("was is")
   pointed: List<Phrase> = if is_that { [:word("this")] + phrases } else { copy phrases }
-  var naming = find_naming(pointed) else return find_claim(pointed, @house.secrets, secret, topic)
+  var naming = find_naming(pointed) else return find_claim(pointed, scene, secret)
   naming.name.is_name = not @is_known_name(naming.name, secret)
-  naming.as_claim(secret, @house.secrets, topic)
+  naming.as_claim(secret, scene)
 }
 
 // If the clause puts a room where a secret one is, returns the rest of the clause, and that link.
-fn Reader.without_claim(self, phrases: [Phrase], is_pointing: Bool) -> (List<Phrase>, List<Link>) {
-  if @claim_in(phrases, is_pointing) is some(found) {
+fn Reader.without_claim(
+  self,
+  phrases: [Phrase],
+  is_pointing: Bool,
+  furnished: [Furnishing],
+) -> (List<Phrase>, List<Link>) {
+  if @claim_in(phrases, is_pointing, furnished) is some(found) {
     var rooms = copy @rooms
     mentions = find_mentions(found.rest, edit rooms, @reading.focus)
     if mentions.first_where(each => each.role is :plain and each.room != found.secret.entrance.room)
@@ -466,8 +471,8 @@ fn Reader.read_clause(edit self, index: Size) {
   // Nothing after a "no" or a "not" is taken to be there.
   denial =
     all_phrases.find_where(phrase => phrase.is_word(vocabulary.negations)) else all_phrases.size
-  (phrases, claimed) = @without_claim(all_phrases[..denial], clause.is_pointing)
   furnished = furnishings(so_far)
+  (phrases, claimed) = @without_claim(all_phrases[..denial], clause.is_pointing, furnished)
   doorways =
     find_doorways(phrases, find_mentions(phrases, edit @rooms, @reading.focus, furnished), so_far)
   var mentions = copy doorways.mentions

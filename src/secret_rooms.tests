@@ -66,6 +66,7 @@ test "a room behind a wardrobe claims what that wardrobe hides, whatever was spo
   set_time_limit(120s)
   pattern = each(
     "Behind the wardrobe @ was a closet.",
+    "Behind # wardrobe was a closet.",
     "A closet lay behind the wardrobe @.",
     "@, behind the wardrobe, was a closet.",
     "Through the wardrobe @ was a closet.",

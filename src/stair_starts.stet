@@ -1,7 +1,7 @@
 // Tells whether a clause says that a room had the stairs, and not just that it was near them.
 import ./english { is_among }
 import ./mentions { Mention, cue_before, is_compared }
-import ./phrases { Phrase }
+import ./phrases { Phrase, is_having }
 import ./stair_ends { end_before }
 import ./vocabulary
 
@@ -51,5 +51,3 @@ pub fn has_the_stairs(phrases: [Phrase], way: Size, mention: Mention) -> Bool {
 
   (is_within or is_on_its_wall) and not others.any(is_something_else)
 }
-
-pub fn is_having(phrase: Phrase) -> Bool { phrase.is_word("had has held contained with") }

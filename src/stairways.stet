@@ -5,7 +5,7 @@ import ./flights { Flight, Flights, Trip }
 import ./grid { Direction }
 import ./linking { direction_near, find_links, usual_slope }
 import ./mentions { Focus, Mention, cue_before, has_passage, is_compared }
-import ./phrases { Phrase, plain_stairs }
+import ./phrases { Phrase, is_having, plain_stairs }
 import ./stair_ends { StairEnd, end_before, is_landmark, room_by_stairs }
 import ./vocabulary
 import ./stair_starts
@@ -165,9 +165,7 @@ fn StairClause.links_to_top(self, room: Str, facts: [Fact]) -> List<Link>? {
   is_top = slope_in(@phrases) == :down and @phrases.has(:word("came"))
     or (room.ends_with("landing")
       and slope_in(@phrases) != :up
-      and not @phrases.any(
-        each => each.is_word(vocabulary.copulas) or stair_starts.is_having(each)
-      ))
+      and not @phrases.any(each => each.is_word(vocabulary.copulas) or is_having(each)))
   if not is_top or @mentions.size != 1 { return none }
   links_of(Trip { name: @name, from: none, to: room, slope: :up, is_from_anywhere: true }, facts)
 }
