@@ -456,6 +456,13 @@ test "speaking of a door doesn't take it away, but denying that there was one do
   expect session.reply("north") == "You don't remember a door in the north wall."
 }
 
+test "a door that can't have been there goes, and a thing that can't have isn't added" {
+  var session = hall_and("The den was east of the hall.")
+  expect session.reply("There can't have been a door between the hall and the den.")
+    == "[3] The den: no door to the hall."
+  expect session.reply("The den hasn't got a mirror.") == "[4] Kept with the den."
+}
+
 test "my mother is Mum, my father is Dad, and my parents are both" {
   var session = hall_and("""
     My mother's kitchen was north of the hall. Mum's kitchen had a stove.
