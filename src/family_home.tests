@@ -158,6 +158,29 @@ test "a denial that names one room adds nothing, and makes that room \"it\"" {
   }
 }
 
+// Each verb that "not" can be run into, as it would come before a noun.
+const short_denials = """
+  isn't, aren't, ain't, wasn't, weren't, hasn't been, haven't been, hadn't been, don't seem to be,
+  doesn't seem to be, didn't use to be, can't be, can’t have been, cannot have been, won't have been,
+  couldn't have been, wouldn't have been, shouldn't have been, mustn't have been, mightn't have been
+  """
+
+test "a \"not\" denies just as much when it's run into its verb" {
+  set_time_limit(120s)
+  (pattern, reply) = each(
+    ("There # any doors between the hall and the kitchen.", "The kitchen: no door to the hall."),
+    ("Between the hall and the kitchen there # a door.", "The kitchen: no door to the hall."),
+    ("There # any chairs in the parlour.", "Kept with the parlour."),
+    ("The parlour # east of the hall.", "Kept with the parlour and the hall."),
+    ("The parlour had a rug, and there # a sofa.", "The parlour: with the rug."),
+  )
+  for verb in short_denials.split(',') {
+    sentence = pattern.replace("#", verb.trim())
+    expect "{sentence} {last_reply("{house_with("the parlour")}\n{sentence}").lines()[0]}"
+      == "{sentence} [4] {reply}"
+  }
+}
+
 const ways_to_write: List<Text> = [
   "F feet I inches",
   "F feet, I inches",
