@@ -157,7 +157,9 @@ fn place_in_denial(words: Words, start: Size) -> Size? {
     return min(end, next_word(words, door, word => is_among(word, ", and") or is_verb(word)))
   }
 
-  if words.lower[start..end].any(word => is_verb(word) or word.ends_with("n't")) {
+  if words.lower[start..end].any(
+    word => is_verb(word) or is_among(word, vocabulary.negated_verbs)
+  ) {
     end
   } else {
     none

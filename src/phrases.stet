@@ -236,7 +236,9 @@ fn match_at(words: Words, at: Size) -> Match {
 }
 
 fn has_verb(phrases: [Phrase]) -> Bool {
-  phrases.any(phrase => phrase is :word(word) and (is_verb(word) or word.ends_with("n't")))
+  phrases.any(
+    phrase => phrase is :word(word) and (is_verb(word) or is_among(word, vocabulary.negated_verbs))
+  )
 }
 
 // Whether the phrases after an "and" or a comma stand alone, and aren't just more of a list.

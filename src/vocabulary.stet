@@ -26,8 +26,11 @@ pub const going_verbs = "go walk run climb enter visit step"
 pub const looking_verbs = "look l examine x inspect touch"
 pub const shifting_verbs = "open move push pull shift search"
 
-pub const negations =
-  "no not never nor neither without wasn't weren't isn't didn't hadn't doesn't couldn't don't"
+pub const negated_verbs = """
+  isn't aren't ain't wasn't weren't hasn't haven't hadn't don't doesn't didn't can't cannot couldn't
+  won't wouldn't shan't shouldn't mustn't mightn't needn't daren't oughtn't
+  """
+pub const negations = "no not never nor neither without {negated_verbs}"
 
 // A door that's "off the hall" or "along the hall" is in one of the hall's own walls.
 pub const within = "off along down across"
