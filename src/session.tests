@@ -389,6 +389,16 @@ test "a size in feet and inches counts" {
   expect session.respond(sentence)[0] == "[2] {reply}"
 }
 
+test "a size is never read from just a part of what was written" {
+  (size, reading) = each(
+    ("one hundred and twenty by ten feet", "The hall: about 120 by 10 feet."),
+    ("3,5 by 4,2 metres", "The hall: about 11 by 14 feet."),
+    (`6' by 30"`, "Kept with the hall."),
+  )
+  var session = Session.new()
+  expect session.reply("The hall was {size}.") == "[1] {reading}"
+}
+
 test "a size that won't fit one in feet and inches is asked about" {
   var session = hall_and("The porch was 12 feet 6 inches by 10 feet.")
   expect session.reply("The porch was 30 by 30 feet.").contains("least sure of: 2 or 3?")
