@@ -220,6 +220,68 @@ test "feet and inches count just as the same length in feet does" {
   }
 }
 
+// As in "two thousand one hundred and twenty-five", with `joint` for the "and".
+fn spelled_out(n: Int, joint: Str) -> Text {
+  small = "zero one two three four five six seven eight nine ten eleven twelve thirteen fourteen fifteen sixteen seventeen eighteen nineteen"
+  tens = "zero ten twenty thirty forty fifty sixty seventy eighty ninety"
+  if n < 20 { return small.words().list()[n] }
+  if n < 100 {
+    return "{tens.words().list()[n / 10]}{if n % 10 == 0 { "" } else { "-{spelled_out(n % 10, joint)}" }}"
+  }
+
+  (scale, name) = if n < 1000 { (100, "hundred") } else { (1000, "thousand") }
+  (start, rest) = ("{spelled_out(n / scale, joint)} {name}", n % scale)
+  if rest == 0 { return start }
+  "{start} {if rest < 100 { joint } else { "" }}{spelled_out(rest, joint)}"
+}
+
+fn expect_same_size(written: Str, plain: Str) {
+  for sentence in ["The den was # by 10 @.", "The den was 10 by # @.", "The den was # @ square."] {
+    for unit in ["feet", "metres"] {
+      pattern = sentence.replace("@", unit)
+      line = pattern.replace("#", written)
+      expect "{line} {last_reply(line)}" == "{line} {last_reply(pattern.replace("#", plain))}"
+    }
+  }
+}
+
+type DrawnNumber = Int where 1 <= it <= 9999
+
+test "a number counts in full when it's spelled out" (n: DrawnNumber, has_and: Bool) {
+  set_time_limit(120s)
+  written = spelled_out(n, if has_and { "and " } else { "" })
+  expect_same_size(written, "{n}")
+  if written.strip_prefix("one ") is some(rest) { expect_same_size("a {rest}", "{n}") }
+}
+
+test "a number counts in full, however its fraction is written" {
+  set_time_limit(120s)
+  (way, plain) = each(
+    ("N,5", "N.5"),
+    ("N,75", "N.75"),
+    ("N½", "N.5"),
+    ("N ¾", "N.75"),
+    ("N 1/2", "N.5"),
+    ("N-1/4", "N.25"),
+    ("N and a half", "N.5"),
+    (".N", "0.N"),
+    ("N,000", "N000"),
+    ("N or 30", "N"),
+    ("N to 30", "N"),
+  )
+  for n in [2, 9, 24] {
+    expect_same_size(way.replace("N", "{n}"), plain.replace("N", "{n}"))
+  }
+}
+
+test "a side in inches alone is never taken for feet" {
+  inches =
+    each("30 inches", "30 in", "30 in.", "30 ins", "30in", `30"`, "30”", "30\u{2033}", "30''")
+  size = each("6 feet by #", "6' x #", "# by 6 feet", "# by #", "72 by #", "# long and 6 feet high")
+  line = "It was {size.replace("#", inches)}"
+  expect "{line} {last_reply(line)}" == "{line} [2] Kept with the hall."
+}
+
 test "\"east of\" is read just as \"to the east of\" is" {
   set_time_limit(120s)
   sentence = each(
