@@ -30,6 +30,7 @@
 - The grid's squares are two feet across. A measurement is kept to within a foot, and may lie either
   way round. One with no unit is in feet. Meters, yards and paces are understood too.
   Feet and inches count just as the same length in feet does: 6'6" and "six feet six" are 6.5 feet.
+  So are 6½, 6 1/2 and 6,5. "Five or six metres" is five.
 - A wall is 1 to 10,000 feet long. Any other measurement is asked about, and isn't used.
 - Words such as "small" and "long" allow a wide range. A room of no stated size may stretch or shrink.
 - "North of" means against the north wall. Left is west, and right is east. "At the end of" and "at

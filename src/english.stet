@@ -98,24 +98,30 @@ fn is_letter_or_digit(c: Char?) -> Bool {
 
 fn is_digit(c: Char?) -> Bool { c is some('0'..='9') }
 
-// Keeps "father's", "parents'", "well-worn", "3.5" and "1,000" in one piece.
+// Keeps "father's", "parents'", "well-worn", "3.5", ".5" and "1,000" in one piece.
 fn is_in_word(chars: [Char], at: Size) -> Bool {
   (before, after) = (chars.get(at - 1), chars.get(at + 1))
   match chars[at] {
     '\'' if is_digit(before) and after is some(' ' | '-') => is_digit(chars.get(at + 2))  // 6' 6"
     '\'' => is_letter_or_digit(before) and (is_letter_or_digit(after) or before == 's')
     '-' => is_letter_or_digit(before) and is_letter_or_digit(after)
-    '.' | ',' => is_digit(before) and is_digit(after)
+    '.' => (is_digit(before) or before == ' ') and is_digit(after)
+    ',' => is_digit(before) and is_digit(after)
     else => is_letter_or_digit(chars[at])
   }
 }
 
-// The words as they were written, with "," for each pause and ";" for each longer break.
+// The words as they were written, with "," for each pause and ";" for each longer break. A mark
+// for inches is spelled out.
 pub fn words(sentence: Str) -> List<Text> {
   chars = sentence.trim()
     .replace("’", "'")
     .replace("′", "'")
+    .replace("''", "\"")
     .replace("×", " x ")
+    .replace("½", " 1/2")
+    .replace("¼", " 1/4")
+    .replace("¾", " 3/4")
     .replace(" & ", " and ")
     .char_list()
   var found = List<Text>(), word = ""
@@ -135,6 +141,7 @@ pub fn words(sentence: Str) -> List<Text> {
     found.push(replace(edit word, ""))
     if c is ',' | ':' | '(' | ')' | '—' | '–' { found.push(",") }
     if c is ';' { found.push(";") }
+    if c is '"' | '”' | '\u{2033}' and is_digit(chars.get(at - 1)) { found.push("inches") }
   }
 
   found.push(word)

@@ -8,6 +8,7 @@ const ones = """
   sixteen seventeen eighteen nineteen
   """
 const tens = "twenty thirty forty fifty sixty seventy eighty ninety"
+const scales = "hundred thousand"
 const inch_words = "inch inches in ins"
 const dimensions = "wide long deep across broad"
 
@@ -22,8 +23,14 @@ table Unit | feet: F64 | words: Str {
 
 fn unit_of(word: Str) -> Unit? { Unit.all.filter(unit => is_among(word, unit.words)).first() }
 
+// The comma is a decimal point in "3,5", but not in "1,000".
+fn digits_of(word: Str) -> F64? {
+  has_decimal_comma = word.cut(',').1 is some(rest) and rest.size < 3
+  "0{word.replace(",", if has_decimal_comma { "." } else { "" })}".to_float()
+}
+
 pub fn number_of(word: Str) -> F64? {
-  if word.get(0) is some('0'..='9') { return word.replace(",", "").to_float() }
+  if word.trim_prefix(".").get(0) is some('0'..='9') { return digits_of(word) }
   if ones.words().list().find(word) is some(n) { return F64(n) }
   if tens.words().list().find(word) is some(n) { return F64(20 + 10 * n) }
   if word == "dozen" { 12.0 } else { none }
@@ -32,7 +39,7 @@ pub fn number_of(word: Str) -> F64? {
 pub fn is_measure_word(word: Str) -> Bool {
   number_of(word) is not none
     or unit_of(word) is not none
-    or is_among(word, "by x square {dimensions}")
+    or is_among(word, "by x square {dimensions} {scales}")
 }
 
 // Cuts up a word such as "12x10ft" or "twelve-by-ten", and leaves any other whole.
@@ -65,23 +72,53 @@ fn Cursor.skip(edit self, list: Str) -> Bool {
   is_there
 }
 
-fn Cursor.number(edit self) -> F64? {
-  _ = @skip("a")
+// The slash in "6 1/2" is gone by now.
+fn Cursor.fraction(edit self) -> F64? {
+  next = @words[@at..].first_items(3)
+  if next == ["and", "a", "half"] {
+    @at += 3
+    return 0.5
+  }
+
+  [top, bottom] = next.first_items(2).filter_map(word => word.to_int()) else return none
+  if not (0 < top < bottom <= 16) { return none }
+  @at += 2
+  F64(top) / F64(bottom)
+}
+
+// Reads "12.5", "twenty four" or "six and a half", or the "a" in "a hundred".
+fn Cursor.simple_number(edit self) -> F64? {
+  if @skip("a") and is_among(@peek(), scales) { return 1.0 }
   var value = try number_of(@peek())
   @at += 1
+  if @fraction() is some(part) { return value + part }
   if value >= 20.0 and number_of(@peek()) is some(more) and more < 10.0 {
     value += more
     @at += 1
   }
 
+  value
+}
+
+// Reads the "and twenty" in "a hundred and twenty", if there is one.
+fn Cursor.remainder(edit self) -> F64 {
+  var ahead = copy self
+  _ = ahead.skip("and")
+  value = ahead.simple_number() else return 0.0
+  @at = ahead.at
+  value
+}
+
+fn Cursor.number(edit self) -> F64? {
+  var value = try @simple_number(), thousands = 0.0
   if @skip("dozen") { value *= 12.0 }
-  if @skip("hundred") { value *= 100.0 }
-  if @words[@at..].first_items(3) == ["and", "a", "half"] {
-    value += 0.5
-    @at += 3
+  if @skip("thousand") {
+    thousands = value * 1000.0
+    value = @remainder()
   }
 
-  value
+  if @skip("hundred") { value = value * 100.0 + @remainder() }
+  thousands + value + (@fraction() else 0.0)
 }
 
 // Reads the inches that follow some feet, as in "6 feet 6 inches" or just "six feet six".
@@ -95,14 +132,7 @@ fn Cursor.inches(edit self) -> F64? {
 
   var ahead = copy self
   is_joined = ahead.skip(", and")
-  var amount = try ahead.number()
-
-  // The slash in "6 1/2" is gone by now.
-  if ahead.words[ahead.at..].first_items(2).filter_map(word => word.to_int()) is [top, bottom]
-      and 0 < top < bottom {
-    amount += F64(top) / F64(bottom)
-    ahead.at += 2
-  }
+  amount = try ahead.number()
 
   // The "in" isn't a unit in "ten feet six in the middle".
   is_preposition = ahead.peek() == "in"
@@ -126,11 +156,23 @@ fn Cursor.inches(edit self) -> F64? {
   amount
 }
 
+// "In" isn't one in "twelve by ten in the old days".
+fn Cursor.is_at_small_unit(self) -> Bool {
+  next = @words.get(@at + 1) else ","
+  is_among(@peek(), "inch inches ins cm")
+    or (@peek() == "in" and is_among(next, ", ; and with {dimensions}"))
+}
+
 data Length { amount: F64, unit: Unit?, has_dimension: Bool }
 
 fn Cursor.length(edit self) -> Length? {
   _ = @skip(hedges)
   var amount = try @number()
+
+  // The unit comes later in "five or six metres".
+  var ahead = copy self
+  if ahead.skip("or to") and ahead.number() is not none { @at = ahead.at }
+
   unit = unit_of(@peek())
   if unit is not none { @at += 1 }
   if unit == :foot and @inches() is some(inches) { amount += inches / 12.0 }
@@ -165,7 +207,7 @@ pub fn measure_at(words: [Text]) -> Measure? {
   cursor.at = first_end
   is_joined = cursor.skip("by x") or (first.has_dimension and cursor.skip("and ,"))
   if is_joined and cursor.length() is some(second) {
-    if cursor.skip("inch inches cm") { return none }
+    if cursor.is_at_small_unit() { return none }
     return Measure { extent: both_ways(first, second), word_count: cursor.at }
   }
 
@@ -174,4 +216,13 @@ pub fn measure_at(words: [Text]) -> Measure? {
     extent: first.feet(none).map(feet => Extent.measured_one_way(feet)),
     word_count: first_end,
   }
+}
+
+// How many of these words are a length that gives no room its size, as "30 in long" is.
+pub fn other_length_at(words: [Text]) -> Size? {
+  var cursor = Cursor { words }
+  _ = try cursor.number()
+  if not cursor.is_at_small_unit() { return none }
+  cursor.at += 1
+  if cursor.skip(dimensions) { cursor.at } else { none }
 }

@@ -4,7 +4,7 @@ part door_denials
 import ./english { is_among, singular }
 import ./extents { Extent }
 import ./grid { Direction }
-import ./measures { measure_at }
+import ./measures { measure_at, other_length_at }
 import ./nouns { Noun, Words }
 import ./room_kinds
 import ./vocabulary { direction_of, ends_noun_phrase, is_adjective, is_verb, size_word }
@@ -217,6 +217,8 @@ fn match_at(words: Words, at: Size) -> Match {
       at + measure.word_count,
     )
   }
+
+  if other_length_at(words.lower[at..]) is some(count) { return one(:word("length"), at + count) }
 
   // "You step into the den" speaks of no stairs.
   if words.at(at) == "step" and is_among(words.at(at - 1), "{vocabulary.people} would to") {
