@@ -205,6 +205,42 @@ test "ways to give a size" {
   expect facts_in(text) == expected
 }
 
+test "the size or shape of something else is never given to a room, or to the house" {
+  size = each("6 by 4 feet", "about six feet square")
+  for pattern in [
+    "The # was @.",
+    "We had a #, @.",
+    "We had a square #.",
+    "There was a #. It was @.",
+    "The house had a #, @.",
+    "The house had a # @.",
+    "The house had a # of @.",
+    "The hall had a #, @.",
+    "The hall had a clock and a #, @.",
+  ] {
+    for thing in ["tree house", "doll's house", "Wendy house", "wash house", "garden", "table"] {
+      text = pattern.replace("#", thing).replace("@", size)
+      expect "{text} {facts_in(text)}" == "{text} "
+    }
+  }
+
+  for house in ["Our neighbours' house", "The house next door", "The cottage opposite"] {
+    expect facts_in("{house} was {size}.") == ""
+  }
+}
+
+test "a room and the house keep their own sizes, whatever else comes up" {
+  (text, expected) = each(
+    ("The hall had a table, and measured 6 by 4.", "hall measured(6, 4)"),
+    ("The hall had a closet, 6 by 4.", "closet measured(6, 4)"),
+    ("The hall was a cold place, 6 by 4.", "hall measured(6, 4)"),
+    ("Gran's old brick house was 30 by 40 feet overall.", "house measured(30, 40)"),
+    ("The house by the river was a Victorian terrace, 30 by 40.", "house measured(30, 40)"),
+    ("The house was a box 30 by 40.", "house boxed; house measured(30, 40)"),
+  )
+  expect facts_in(text) == expected
+}
+
 test "prose that only seems to lay out rooms" {
   text = each(
     "I ran from the den to the kitchen.",
