@@ -70,6 +70,8 @@
 - A sentence that won't fit is set aside at once, so the question about it can be answered later, or
   never. A sentence that's set aside claims no space, and a room goes when no trusted one mentions it.
 - Outer walls are the same on every floor that has a room. Without a size, they just fit the rooms.
+  A tree house, a doll's house, a summer house and the house next door aren't the house.
+- A size that follows what a room or the house "had" is that thing's, even after a comma.
 - A gap is enclosed when rooms shut it in on every side, or when it lies inside outer walls that the
   writer has described. A recess that's open to the garden isn't one. Few houses have a ring of
   rooms, so the program asks, once, whether the house was a plain box.

@@ -4,6 +4,7 @@ import ./facts { Furnishing, KnownRoom, Link }
 import ./grid { Direction }
 import ./naming { could_be, is_other_than_a_room, is_vague, known_room, note_room }
 import ./nouns { Noun }
+import ./owners
 import ./phrases { Phrase }
 import ./room_kinds
 import ./things
@@ -149,6 +150,26 @@ fn is_room(
 }
 
 pub fn is_house(noun: Noun) -> Bool { english.is_among(noun.last_word(), vocabulary.house_words) }
+
+// Whether the phrase is the house that's being remembered, and not a tree house or the one next
+// door.
+pub fn is_the_house(phrases: [Phrase], at: Size) -> Bool {
+  phrases[at] is :noun(noun)
+    and is_house(noun)
+    and not noun.modifiers()
+      .join(" ")
+      .words()
+      .any(word => english.is_among(english.singular(owners.bare(word)), vocabulary.other_houses))
+    and not (phrases.get(at + 1) is some(next) and next.is_word("next opposite across"))
+}
+
+pub fn house_in(phrases: [Phrase]) -> Noun? {
+  for at, phrase in phrases {
+    if phrase is :noun(noun) and is_the_house(phrases, at) { return noun }
+  }
+
+  none
+}
 
 // In "the hall was a narrow passage", the passage is the hall. It isn't in "on the landing was a
 // closet".

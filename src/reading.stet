@@ -8,11 +8,13 @@ import ./facts { Fact, Furnishing, KnownRoom, Link, furnishings, known_rooms, li
 import ./furnishing { find_furnishings }
 import ./house { House }
 import ./landmarks { find_landmarks, room_by, room_of_stairs }
-import ./mentions { Focus, Mention, find_mentions, has_passage, is_compared, is_house }
+import ./mentions {
+  Focus, Mention, find_mentions, has_passage, house_in, is_compared, is_the_house,
+}
 import ./naming { has_own_words_of, is_vague, known_room, room_named_in }
 import ./nouns { Noun }
 import ./owners { is_possessive, owner_in }
-import ./phrases { Clause, Phrase, clauses, has_setting }
+import ./phrases { Clause, Phrase, clauses, has_setting, is_having }
 import ./room_kinds { kind_of }
 import ./secrets { Secret }
 import ./stair_ends { find_stair_end }
@@ -55,10 +57,22 @@ fn subject_of(phrases: [Phrase]) -> Size? {
   none
 }
 
+// The position of the noun that a size plainly goes with, as in "a 6 by 4 rug" or "it had a rug, 6
+// by 4".
+fn sized_noun(phrases: [Phrase], at: Size) -> Size? {
+  if phrases.get(at + 1) is some(:noun(_)) { return at + 1 }
+  if phrases.get(at - 1) is some(:noun(_)) { return at - 1 }
+  last = try phrases[..at].find_last_where(
+    phrase => phrase is not :extent(_) and not phrase.is_word(", of")
+  )
+  verb =
+    try phrases[..last].last_where(phrase => phrase is :word(word) and vocabulary.is_verb(word))
+  if phrases[last] is :noun(_) and is_having(verb) { last } else { none }
+}
+
 // The room that a size belongs to, or none if it's the size of something else.
 fn sized_room(phrases: [Phrase], at: Size, mentions: [Mention], focus: Focus) -> Text? {
-  if phrases.get(at + 1) is some(:noun(_)) { return mention_at(mentions, at + 1)?.room }
-  if phrases.get(at - 1) is some(:noun(_)) { return mention_at(mentions, at - 1)?.room }
+  if sized_noun(phrases, at) is some(noun) { return mention_at(mentions, noun)?.room }
   subject = subject_of(phrases)
     else return if focus.it_means is :topic { focus.topic } else { none }
   nearest = mentions.last_where(
@@ -114,31 +128,40 @@ fn Reader.read_storey(edit self, phrases: [Phrase], mentions: [Mention], found: 
 const boxy = "square rectangular oblong boxy box rectangle cube"
 
 // As in "a square house" and "was a plain box", but not "had a square table".
-fn is_boxy(noun: Noun, before: read Phrase?) -> Bool {
-  is_predicate = before is some(cue) and cue.is_word("{vocabulary.copulas} just like quite")
-  (is_house(noun) or is_predicate) and noun.words.any(word => is_among(word, boxy))
+fn is_boxy(phrases: [Phrase], at: Size) -> Bool {
+  is_predicate =
+    phrases.get(at - 1) is some(cue) and cue.is_word("{vocabulary.copulas} just like quite")
+  phrases[at] is :noun(noun)
+    and (is_the_house(phrases, at) or is_predicate)
+    and noun.words.any(word => is_among(word, boxy))
+}
+
+// Whether a size is that of something else than the house, as in "the house had a garden, 90 by
+// 50".
+fn is_size_of_another(phrases: [Phrase], size: Size) -> Bool {
+  sized_noun(phrases, size) is some(at)
+    and phrases[at] is :noun(noun)
+    and (noun.is_countable() or vocabulary.is_scenery(noun.head()))
+    and not (is_the_house(phrases, at) or is_boxy(phrases, at))
 }
 
 // Reads "The house was thirty by forty feet", or "We lived in a square house".
 fn Reader.read_outer_walls(edit self, phrases: [Phrase]) {
-  is_subject = match subject_of(phrases).map(at => phrases[at]) {
-    some(:noun(noun)) => is_house(noun)
-    some(pronoun) => pronoun.is_word("it") and @reading.focus.it_means is :house
+  is_subject = match subject_of(phrases) {
+    some(at) if phrases[at] is :noun(_) => is_the_house(phrases, at)
+    some(at) => phrases[at].is_word("it") and @reading.focus.it_means is :house
     none => @reading.focus.it_means is :house
   }
 
-  if not is_subject
-      and not phrases.any(
-        phrase => phrase is :noun(noun) and is_house(noun) and noun.article is :indefinite
-      ) {
-    return
-  }
+  is_introduced = house_in(phrases)?.article == :indefinite
+  if not (is_subject or is_introduced) { return }
 
   for at, phrase in phrases {
     match phrase {
+      :extent(_) | :impossible_size if is_size_of_another(phrases, at) => {}
       :extent(size) if size is :measured(_, _) => @add(:outer_walls(size))
       :impossible_size => @reading.has_impossible_size = true
-      :noun(noun) if is_boxy(noun, phrases.get(at - 1)) => @add(:outer_walls(none))
+      :noun(_) if is_boxy(phrases, at) => @add(:outer_walls(none))
       else => {}
     }
   }
@@ -268,9 +291,7 @@ fn Reader.move_focus(edit self, phrases: [Phrase], mentions: [Mention], found: [
     focus.it_means = if @subject is none { :thing } else { :topic }
   }
 
-  if mentions.is_empty() and phrases.any(phrase => phrase is :noun(noun) and is_house(noun)) {
-    focus.it_means = :house
-  }
+  if mentions.is_empty() and house_in(phrases) is not none { focus.it_means = :house }
 }
 
 // The known rooms that the clause names, whether or not it denies something of them.

@@ -159,6 +159,12 @@ pub const stair_verbs = """
 
 pub const house_words = "house home cottage flat apartment bungalow farmhouse building"
 
+// One of these before "house" makes it some other building, or a toy.
+pub const other_houses = """
+  tree doll wendy play toy model gingerbread summer wash coal hen bird dog boat coach green glass ice
+  pump neighbor neighbour other
+  """
+
 // Parts of a room, which aren't furnishings.
 pub const fabric = """
   wall floor ceiling corner window windowsill middle center centre side end top bottom foot roof
