@@ -405,6 +405,11 @@ test "the size of a tree house isn't the house's, and that of a table isn't the 
   expect session.reply("The hall had a table, 6 by 3 feet.") == "[3] The hall: with the table."
 }
 
+test "the height of a ceiling isn't furniture" {
+  var session = hall_and("")
+  expect session.reply("The hall ceiling was 12 feet high.") == "[2] Kept with the hall."
+}
+
 test "a size that won't fit one in feet and inches is asked about" {
   var session = hall_and("The porch was 12 feet 6 inches by 10 feet.")
   expect session.reply("The porch was 30 by 30 feet.").contains("least sure of: 2 or 3?")
