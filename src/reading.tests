@@ -302,6 +302,22 @@ test "ways to say what was in a room" {
   expect things_in(text) == expected
 }
 
+test "a height or a thickness adds no thing, and is no part of a thing's name" {
+  length =
+    each("twelve feet high", "2 feet thick", "3 m high", "6 ft 6 in tall", "nine inches thick")
+  for (pattern, expected) in [
+    ("In the hall the walls were #.", ""),
+    ("The hall had a ceiling #.", ""),
+    ("The hall had walls about #, and a rug.", "hall: rug"),
+    ("The hall had a hedgehog #.", "hall: hedgehog"),
+    ("In the hall the mirror was #.", "hall: mirror"),
+    ("The hall was #, with a rug.", "hall: rug"),
+  ] {
+    text = pattern.replace("#", length)
+    expect "{text} {things_in(text)}{facts_in(text)}" == "{text} {expected}"
+  }
+}
+
 test "each thing goes by its own landmark, unless the sentence names a room" {
   (text, expected) = each(
     ("On the piano stood a vase, a lamp, and a bowl.", "den: vase; den: lamp; den: bowl"),
