@@ -11,6 +11,7 @@ const tens = "twenty thirty forty fifty sixty seventy eighty ninety"
 const scales = "hundred thousand"
 const inch_words = "inch inches in ins"
 const dimensions = "wide long deep across broad"
+const other_dimensions = "high tall thick"
 
 pub const hedges = "about roughly around maybe perhaps nearly almost barely only approximately just"
 
@@ -218,11 +219,17 @@ pub fn measure_at(words: [Text]) -> Measure? {
   }
 }
 
-// How many of these words are a length that gives no room its size, as "30 in long" is.
+// How many of these words are a length that gives no room its size, as "12 feet high" and "30 in
+// long" are.
 pub fn other_length_at(words: [Text]) -> Size? {
   var cursor = Cursor { words }
-  _ = try cursor.number()
-  if not cursor.is_at_small_unit() { return none }
-  cursor.at += 1
-  if cursor.skip(dimensions) { cursor.at } else { none }
+  length = try cursor.length()
+  is_in_inches = length.unit is none and cursor.skip(inch_words)
+  is_other = if is_in_inches {
+    cursor.skip("{dimensions} {other_dimensions}")
+  } else {
+    length.unit is not none and cursor.skip(other_dimensions)
+  }
+
+  if is_other { cursor.at } else { none }
 }

@@ -3,7 +3,7 @@ part destinations, owner_names
 
 import unicode
 import ./english { capitalized, is_among, singular }
-import ./measures { measure_at, number_of }
+import ./measures { measure_at, number_of, other_length_at }
 import ./owners { bare, is_possessive }
 import ./room_kinds
 import ./things
@@ -198,6 +198,7 @@ fn Words.run_end(self, start: Size) -> Size {
       or (word == "still" and is_article(before) and after == "room")
     if not is_filler {
       if ends_noun_phrase(word) or measure_at(@lower[end..]) is not none { return end }
+      if end > start and other_length_at(@lower[end..]) is not none { return end }
       if end > start and @begins_bearing(end) { return end }
       if end > start and is_among(word, afterthoughts) and room_kinds.kind_of(before) is not none {
         return end
