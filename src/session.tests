@@ -328,6 +328,12 @@ test "a name in full is never taken for a shortened one" {
   expect session.reply("go to the little room").starts_with("You haven't told me")
 }
 
+test "the room that the program calls \"your bedroom\" is found by that name" {
+  var session =
+    hall_and("My bedroom was north of the hall. The spare bedroom was west of the hall.")
+  expect session.reply("go to your bedroom").starts_with("You are in your bedroom.")
+}
+
 test "the kitchen needs no owner's name unless there are two" {
   var session = hall_and("""
     My mother's kitchen was warm. Our kitchen was small. Gran's kitchen was cold.
