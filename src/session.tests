@@ -334,6 +334,30 @@ test "the room that the program calls \"your bedroom\" is found by that name" {
   expect session.reply("go to your bedroom").starts_with("You are in your bedroom.")
 }
 
+test "every name that the program gives a room means that room, in a command or a sentence" {
+  set_time_limit(120s)
+  names = """
+    the room|my room|my study|the study|the spare bedroom|the blue bedroom|a bedroom|a bedroom|
+    my sister's room|my big brother's bedroom|our lodger's room|Tom's room|the maid's room|
+    my parents' room|my mother's kitchen|Gran's kitchen|the secret room|the dining room|a closet
+    """
+  for seed in 0..12 {
+    var rng = random.new(seed), session = Session.new()
+    var told = names.split('|').map(name => name.trim())
+    rng.shuffle(edit told[seed % 2..])
+    for name in told { _ = session.respond("{capitalized(name)} was cold.") }
+    for room in session.house.plan.rooms.keys() {
+      expect session.respond("go to {room}").filter(line => line.starts_with("You are"))
+        == ["You are in {room}."]
+
+      // In a sentence, "the room" is whichever is being talked about.
+      if room != "the room" { _ = session.respond("go to the dining room") }
+      expect session.respond("{capitalized(room)} had a rug.")[0].cut(' ').1
+        == "{capitalized(room)}: with the rug."
+    }
+  }
+}
+
 test "the kitchen needs no owner's name unless there are two" {
   var session = hall_and("""
     My mother's kitchen was warm. Our kitchen was small. Gran's kitchen was cold.
