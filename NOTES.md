@@ -94,7 +94,8 @@
 - A room keeps the space that it claimed, unless a later sentence can't easily be fitted around it.
   A claim that's trusted again after its door has moved away is just a door on that side.
 - A title or a family word is part of a name. So are the describing words between "my" or "our" and
-  the person, which give no size. Words after the owner describe the room. "My" turns into "your".
+  the person, which give no size. Words after the owner describe the room. "My" turns into "your",
+  and the writer may use either.
 - An owner who's introduced with "the" or "a" isn't a personal name, so it's "the maid's room".
 - Two people joined by "and" share a room, and either one's name finds it. Capitals, stops, "my" and
   "the" don't tell people apart. A longer name than any given before is a new person.

@@ -30,7 +30,7 @@ const helping_words = """
 // "Tiled" isn't one in "the tiled hall".
 fn Words.is_verb_at(self, at: Int) -> Bool {
   (before, word) = (@at(at - 1), @at(at))
-  if is_among(before, "the a an my our") { return false }
+  if is_among(before, "the a an my our your") { return false }
   vocabulary.is_verb(word) or is_moving_verb(word) or (is_adjective(word) and word.ends_with("ed"))
 }
 
@@ -46,8 +46,8 @@ fn Words.moving_verb(self, cue: Int) -> Size? {
   }
 
   if not is_among(@at(cue), "to into onto") { return none }
-  is_journey = @at(cue - 1) == "way"
-    and (is_among(@at(cue - 2), "{determiners} your") or @at(cue - 3) == "all")
+  is_journey =
+    @at(cue - 1) == "way" and (is_among(@at(cue - 2), determiners) or @at(cue - 3) == "all")
   is_next_to = @at(cue - 1) == "next" and @at(cue) == "to"
   if is_next_to or (is_among(@at(cue - 1), staying_words) and not is_journey) { return none }
   for at in reverse 0..cue {

@@ -274,8 +274,10 @@ pub fn could_be(noun: Noun, thing: Thing) -> Bool {
   })
 }
 
-// Of the things that a noun could be, the least distant is the one that's meant. "The wardrobes"
-// is nearer to a plural, and "the wardrobe" is nearer to itself than to "the second wardrobe".
-pub fn distance(noun: Noun, thing: Thing) -> (Bool, Int) {
-  (not unicode.lower(thing.name).ends_with(noun.last_word()), thing.name.size)
+// Of the things that a noun could be, the least distant is the one that's meant. "My wardrobe" is
+// nearer to the writer's own, "the wardrobes" to a plural, and "the wardrobe" to itself than to
+// "the second wardrobe".
+pub fn distance(noun: Noun, thing: Thing) -> (Bool, Bool, Int) {
+  is_not_mine = noun.owner == "your" and owner_in(thing.name) != "your"
+  (is_not_mine, not unicode.lower(thing.name).ends_with(noun.last_word()), thing.name.size)
 }

@@ -1,7 +1,7 @@
 // Finds where an owner's name begins, so that "Aunt Mary's" or "Mum and Dad's" can be one word.
 part of nouns
 
-const determiners = "my our his her their"
+const determiners = "my our your his her their"
 
 fn is_title(word: Str) -> Bool {
   bare(word)

@@ -841,7 +841,7 @@ test "the rules hold all through a conversation" {
 
 test "every door that's told of can be walked, and every secret room entered as the hint says" {
   set_time_limit(120s)
-  furniture = "a wardrobe|an old wardrobe|a big oak wardrobe|Mum's wardrobe|Dad's wardrobe|two wardrobes|a press|a chest|a chest of drawers|bookshelves|a clock|a grandfather clock"
+  furniture = "a wardrobe|my wardrobe|an old wardrobe|a big oak wardrobe|Mum's wardrobe|Dad's wardrobe|two wardrobes|a press|a chest|a chest of drawers|bookshelves|a clock|a grandfather clock"
   var doors = 0, visits = 0
   for seed in 0..60 {
     var rng = random.new(seed), session = hall_and("The house was square.")

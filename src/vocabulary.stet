@@ -37,7 +37,7 @@ pub const within = "off along down across"
 
 pub const comparing_words = "than like unlike as"
 
-pub const definite_articles = "the this these those our its his her their my"
+pub const definite_articles = "the this these those our its his her their my your"
 pub const indefinite_articles = "a an another some one several many few"
 
 // These count things without being things, as in "a row of coats".

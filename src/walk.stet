@@ -177,8 +177,14 @@ pub fn Walker.go_to(edit self, house: House, noun: Noun) -> List<Text> {
   known = known_rooms(house.facts)
   rooms = possible_rooms(noun, known).sorted_by(room => nearby.has(room))
   is_thing = things.kind_of(noun.head()) is not none and rooms.is_empty()
-  if is_thing or noun.words == ["secret", "room"] { return @go_behind(house, noun) }
-  if not is_vague(noun, known) and rooms.last() is some(room) { return @travel(house, room) }
+  is_secret = noun.words == ["secret", "room"]
+    and (rooms.is_empty() or not secrets_off(house, @room).is_empty())
+  if is_thing or is_secret { return @go_behind(house, noun) }
+
+  // "The room" is none in particular, unless that's all that one was called.
+  if rooms.last() is some(room) and (room == "the room" or not is_vague(noun, known)) {
+    return @travel(house, room)
+  }
 
   ["You haven't told me of such a room. Type \"rooms\" to see those that you have."]
 }
