@@ -128,6 +128,13 @@ test "a gap becomes a secret room, which can be entered from behind the wardrobe
     .starts_with("You are in the hall.")
 }
 
+test "the hint can be typed just as it was given" {
+  var session = session_after(ring)
+  expect session.reply("look behind the walnut wardrobe in the hall")
+    .starts_with("You squeeze behind the walnut wardrobe")
+  expect session.house.sentences.size == 6
+}
+
 test "a walker is put back in the house when a secret room closes around them" {
   var session = session_after("{ring}\nopen the wardrobe")
   expect session.reply("doubt 6").ends_with(
