@@ -13,6 +13,9 @@ test "a description may begin like a command" {
     "Go north. Then a den.",
     "Open shelves lined the walls.",
     "Behind the stove, a pantry.",
+    "Open shelves in the kitchen.",
+    "Behind the stove in the kitchen.",
+    "I open the window in the morning.",
     "I walk into the kitchen, where a stove glows.",
     "I look back on it with love.",
   )

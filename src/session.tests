@@ -880,6 +880,29 @@ test "every door that's told of can be walked, and every secret room entered as 
   expect doors > 300 and visits > 100
 }
 
+test "naming a thing's room in a command does what going there first does, and keeps no sentence" {
+  set_time_limit(120s)
+  var visits = 0
+  for seed in 0..30 {
+    var rng = random.new(seed), start = hall_and("The house was square.")
+    for _ in 0..25 { _ = start.respond(random_line(edit rng)) }
+    for secret in start.house.secrets {
+      (cover, room) = (secret.cover.name, secret.entrance.room)
+      for verb in ["look behind", "go behind", "open", "examine", "look at"] {
+        var in_one = copy start, in_two = copy start
+        _ = in_two.respond("go to {room}")
+        expected = in_two.reply("{verb} {cover}")
+        expect in_one.reply("{verb} {cover} {english.in_room(room)}").ends_with(expected)
+        expect in_one.reply("look") == in_two.reply("look")
+        expect in_one.house.sentences == start.house.sentences
+        visits += 1
+      }
+    }
+  }
+
+  expect visits > 100
+}
+
 // Checks that a sentence is taken, belongs to this room alone, and leaves the house's shape alone.
 fn expect_only_a_mention(before: Session, sentence: Str, room: Str) {
   var session = copy before
