@@ -35,7 +35,7 @@ Here's a visit, with some of the replies left out. The lines after `>` are yours
 | any sentences | describe rooms, sizes, doors, stairs, furnishings and the outer walls |
 | `look`, `rooms` | see this room, or list them all |
 | `north` … `up`, `down`, `go to the kitchen`, `back` | walk |
-| `examine the stove`, `look behind the wardrobe` | look closer |
+| `examine the stove`, `look behind the wardrobe in the hall` | look closer, here or in the room that you name |
 | `recall` | read all your sentences back, with their numbers |
 | `doubt 3`, `trust 3` | set a sentence aside, or take it up again |
 | `help`, `quit` | |

@@ -8,9 +8,9 @@ pub type Move =
   | look
   | step(Direction)
   | go_to(Noun)
-  | go_behind(Noun)
+  | go_behind(Noun, room: Noun?)
   | go_back
-  | examine(Noun)
+  | examine(Noun, room: Noun?)
   | unclear
 
 pub type Command =
@@ -40,6 +40,15 @@ fn direction_of(word: Str) -> Direction? {
 
 const particles = "to into in at through back"
 
+// The room in "look behind the wardrobe in the hall", given the thing and the word after it. "Open
+// shelves in the kitchen" and "I open the window in the morning" are descriptions.
+fn room_after(words: Words, thing: Noun, at: Size) -> Noun? {
+  is_order = thing.is_definite() and not is_among(words.at(0), "i behind")
+  if not is_order or not is_among(words.at(at), "in on") { return none }
+  (room, end) = try words.noun_at(at + 1)
+  if end == words.lower.size { room } else { none }
+}
+
 fn move_in(words: Words) -> Move? {
   start = if words.at(0) == "i" { 1 } else { 0 }
   (verb, rest) = (words.at(start), words.lower[min(start + 1, words.lower.size)..])
@@ -50,7 +59,8 @@ fn move_in(words: Words) -> Move? {
   is_behind = words.at(start + 1) == "behind" and is_among(verb, "{going_verbs} {looking_verbs}")
   if is_behind or is_among(verb, "behind {shifting_verbs}") {
     (noun, end) = try words.noun_at(if is_behind { start + 2 } else { start + 1 })
-    return if end == words.lower.size { :go_behind(noun) } else { none }
+    if end == words.lower.size { return :go_behind(noun, none) }
+    return :go_behind(noun, try room_after(words, noun, end))
   }
 
   // "Walk-in closets were rare" and "Look, it was a small house" are descriptions.
@@ -66,9 +76,12 @@ fn move_in(words: Words) -> Move? {
   while is_among(words.at(at), particles) { at += 1 }
   (noun, end) = words.noun_at(at) else return if rest.size <= 2 { :unclear } else { none }
 
+  if end == words.lower.size {
+    return if is_going { :go_to(noun) } else { :examine(noun, none) }
+  }
+
   // "I walk into the kitchen, where a stove glows" is a memory, and has to be kept.
-  if end < words.lower.size { return none }
-  if is_going { :go_to(noun) } else { :examine(noun) }
+  if is_going { none } else { :examine(noun, try room_after(words, noun, end)) }
 }
 
 // Returns none for a line of description.

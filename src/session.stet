@@ -11,7 +11,7 @@ import ./reading { read_sentence }
 import ./secret_prose { news, where_to_look }
 import ./secrets { Secret }
 import ./summary { summary }
-import ./walk { Walker }
+import ./walk { Walker, no_such_room }
 
 pub const greeting = """
   Behind the Wardrobe
@@ -254,13 +254,17 @@ fn Session.list_rooms(edit self) {
 
 fn Session.walk(edit self, move: Move) {
   edit walker = @walker else return @say(no_rooms)
+  if move is :go_behind(_, some(room)) | :examine(_, some(room)) {
+    @output.append(walker.approach(@house, room) else return @say(no_such_room))
+  }
+
   lines: List<Text> = match move {
     :look => walker.look(@house)
     :step(side) => walker.step(@house, side)
     :go_to(noun) => walker.go_to(@house, noun)
-    :go_behind(noun) => walker.go_behind(@house, noun)
+    :go_behind(noun, _) => walker.go_behind(@house, noun)
     :go_back => walker.go_back(@house)
-    :examine(noun) => walker.examine(@house, noun)
+    :examine(noun, _) => walker.examine(@house, noun)
     :unclear => ["I didn't follow that. Type \"help\" to see how to get about."]
   }
 

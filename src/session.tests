@@ -132,6 +132,9 @@ test "the hint can be typed just as it was given" {
   var session = session_after(ring)
   expect session.reply("look behind the walnut wardrobe in the hall")
     .starts_with("You squeeze behind the walnut wardrobe")
+  expect session.reply("look behind the wardrobe in the attic").starts_with("You haven't told me")
+  _ = session.reply("back")
+  expect session.reply("look behind the wardrobe in the corner").starts_with("You squeeze behind")
   expect session.house.sentences.size == 6
 }
 

@@ -10,6 +10,7 @@ import ./plan { Exit }
 import ./secret_prose { claimant, draft_text, secret_text, successor }
 import ./secrets { Secret }
 import ./things
+import ./vocabulary
 
 pub type Walker {
   pub readonly room: Text,
@@ -169,24 +170,42 @@ pub fn Walker.go_behind(edit self, house: House, noun: Noun) -> List<Text> {
   lines
 }
 
-pub fn Walker.go_to(edit self, house: House, noun: Noun) -> List<Text> {
-  claim if (old self).is_in(house) { @is_in(house) }
+fn Walker.room_meant(self, house: House, noun: Noun) -> Text? {
+  claim if result is some(room) { house.plan.rooms.has(room) }
 
   // "The bedroom" is more likely to be one that's next door.
   nearby = house.exits(@room).map(exit => exit.to)
   known = known_rooms(house.facts)
   rooms = possible_rooms(noun, known).sorted_by(room => nearby.has(room))
-  is_thing = things.kind_of(noun.head()) is not none and rooms.is_empty()
-  is_secret = noun.words == ["secret", "room"]
-    and (rooms.is_empty() or not secrets_off(house, @room).is_empty())
-  if is_thing or is_secret { return @go_behind(house, noun) }
+  room = try rooms.last()
 
   // "The room" is none in particular, unless that's all that one was called.
-  if rooms.last() is some(room) and (room == "the room" or not is_vague(noun, known)) {
-    return @travel(house, room)
+  if room == "the room" or not is_vague(noun, known) { room } else { none }
+}
+
+pub const no_such_room =
+  "You haven't told me of such a room. Type \"rooms\" to see those that you have."
+
+pub fn Walker.go_to(edit self, house: House, noun: Noun) -> List<Text> {
+  claim if (old self).is_in(house) { @is_in(house) }
+
+  is_secret = noun.words == ["secret", "room"]
+  if is_secret and not secrets_off(house, @room).is_empty() { return @go_behind(house, noun) }
+  if @room_meant(house, noun) is some(room) { return @travel(house, room) }
+  if is_secret or things.kind_of(noun.head()) is not none { return @go_behind(house, noun) }
+  [no_such_room]
+}
+
+// Goes to the room that a thing is said to be in, unless it's there already. "In the corner" means
+// here. Returns none if there's no such room.
+pub fn Walker.approach(edit self, house: House, place: Noun) -> List<Text>? {
+  claim if (old self).is_in(house) { @is_in(house) }
+
+  room = @room_meant(house, place) else {
+    return if is_vague(place) or vocabulary.is_scenery(place.head()) { [] } else { none }
   }
 
-  ["You haven't told me of such a room. Type \"rooms\" to see those that you have."]
+  if room == @room and @secret is none { [] } else { @travel(house, room) }
 }
 
 pub fn Walker.go_back(edit self, house: House) -> List<Text> {
