@@ -137,6 +137,13 @@ test "other ways up and down leave the stairs where they were put" {
   expect ways_from(session, "the landing") == "Stairs lead down to the hall."
 }
 
+test "a room that the stairs were next to isn't at their top" {
+  expect reading_of(
+    "The hall had a clock.",
+    "The stairs went up from the hall, next to the kitchen.",
+  ) == "The hall: with the stairs."
+}
+
 test "the stairs start where they were put, whether they go up or down, until that's doubted" {
   (story, sentence, reading) = each(
     ("", "The stairs led down to the cellar.", "The cellar: downstairs from the hall."),
