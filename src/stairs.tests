@@ -144,6 +144,44 @@ test "a room that the stairs were next to isn't at their top" {
   ) == "The hall: with the stairs."
 }
 
+test "saying what a door or stairs were near adds no way to that room, and moves no way" {
+  set_time_limit(120s)
+  pattern = each(
+    "The stairs went up from the hall#. At the top of the stairs was the landing.",
+    "The stairs were at the end of the hall#. The stairs led up to the landing.",
+    "The stairs went up from the hall#, to the landing.",
+    "Stairs led from the hall#, to the landing.",
+    "The stairs in the hall#, led to the landing.",
+    "A staircase off the hall#, led up to the landing.",
+    "A door led from the hall#, to the landing.",
+    "A door in the hall#, led to the landing.",
+  )
+  story = "The den was east of the hall. {kitchen}"
+  plain = after("{story} {pattern.replace("#", "")}")
+  for near in [
+    "next to the kitchen",
+    "beside the kitchen and the den",
+    "behind the kitchen",
+    "just past the den",
+    "in front of the kitchen",
+    "between the kitchen and the den",
+    "south of the kitchen",
+  ] {
+    told = pattern.replace("#", ", {near}")
+    var session = after("{story} {told}")
+    expect not session.respond("recall").any(line => line.ends_with("(set aside)"))
+    for room in ["the hall", "the kitchen", "the den", "the landing"] {
+      expect "{told} {ways_from(session, room)}" == "{told} {ways_from(plain, room)}"
+    }
+  }
+}
+
+test "a room that's named after the one at the top of the stairs gets no stairs" {
+  place = each("next to the bathroom", "east of the bathroom", "above the kitchen")
+  expect reading_of(kitchen, "Stairs led up from the hall to the landing, {place}.")
+    == "The landing: upstairs from the hall, {place}."
+}
+
 test "the stairs start where they were put, whether they go up or down, until that's doubted" {
   (story, sentence, reading) = each(
     ("", "The stairs led down to the cellar.", "The cellar: downstairs from the hall."),
