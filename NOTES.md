@@ -50,6 +50,8 @@
 - Stairs that were in a room, at its end or on one of its walls, or that went from it, are no way out
   until the writer says where they led. Stairs that are only next to a room aren't in it. If nobody
   has said where they were, they start from the room last spoken of.
+- A door or stairs that's given a room to start from doesn't also lead from, or to, a room that it
+  was only near.
 - "The stairs" or "the staircase" between two floors that have a flight means that flight, and so do
   "the back stairs" or "the steps" once a flight has that name. A room that's been put against another
   keeps its place and its doors. Any other that's reached this way, or is at their top or foot, goes

@@ -54,7 +54,10 @@ fn claim_by_cover(phrases: [Phrase], scene: Scene) -> Claim? {
     :noun(noun) = phrase else continue
     is_set_in_room = has_setting(phrases[..at + 1].last_items(3))
     place = if is_set_in_room { at - 3 } else { at - 1 }
-    if not noun.has_something_behind or phrases.get(place) != :place(none) { continue }
+    if noun.relation is not some(:behind | :through) or phrases.get(place) != :place(none) {
+      continue
+    }
+
     cover = if is_set_in_room { Noun { ..noun, words: noun.words.last_items(1) } } else { noun }
     if scene.hidden_by(cover, scene.stated_room(phrases, at)) is some(secret) {
       return Claim { secret, rest: phrases[..place] + phrases[at + 1..] }

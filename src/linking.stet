@@ -159,11 +159,50 @@ fn outward_links(phrases: [Phrase], mentions: [Mention], focus: Focus) -> List<L
   links
 }
 
-pub fn find_links(phrases: [Phrase], mentions: [Mention], focus: Focus) -> List<Link> {
+// Whether the clause is about a door or stairs, and gives the room that they start from.
+fn gives_a_start(phrases: [Phrase], mentions: [Mention], near: [Mention]) -> Bool {
+  has_passage(phrases) and mentions.all(each => each.role is not :plain) and mentions.any(each => {
+    (each.role is :anchor(_) and not near.has(each))
+      or (each.role is :container
+        and mentions.any(later => later.at > each.at and later.role is :target))
+  })
+}
+
+// The rooms that something is only said to be near, or on one side of.
+fn rooms_near(phrases: [Phrase], mentions: [Mention]) -> List<Mention> {
+  var near = List<Mention>()
+  for mention in mentions {
+    :anchor(side) = mention.role else continue
+    is_listed = near.last()?.at == mention.at - 2 and phrases[mention.at - 1].is_word("and")
+    is_by = phrases[mention.at] is :noun(noun) and noun.relation is some(:beside | :behind)
+    if side is not none or is_by or is_listed { near.push(mention) }
+  }
+
+  near
+}
+
+fn links_among(phrases: [Phrase], mentions: [Mention], focus: Focus) -> List<Link> {
   anchors = mentions.filter(mention => mention.role is :anchor(_))
   if anchors.is_empty() {
     outward_links(phrases, mentions, focus)
   } else {
     anchored_links(phrases, mentions, anchors, focus)
   }
+}
+
+pub fn find_links(phrases: [Phrase], mentions: [Mention], focus: Focus) -> List<Link> {
+  near = rooms_near(phrases, mentions)
+  if not gives_a_start(phrases, mentions, near) { return links_among(phrases, mentions, focus) }
+
+  // In "stairs led from the hall, next to the den, to the landing, east of the study", the stairs
+  // reach neither the den nor the study, but the landing is against the study.
+  var links = links_among(phrases, mentions.filter(each => not near.has(each)), focus)
+  for anchor in near {
+    target = mentions.last_where(each => each.at < anchor.at and each.role is :target) else continue
+    if anchor.role is :anchor(direction) {
+      links.push(Link { from: anchor.room, to: target.room, direction })
+    }
+  }
+
+  links
 }

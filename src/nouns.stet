@@ -11,6 +11,9 @@ import ./vocabulary { ends_noun_phrase, is_adjective }
 
 pub type Article = definite | indefinite | absent
 
+// Where something is said to be from the noun. The phrases have just one `place` for all of these.
+pub type Relation = beside | behind | through
+
 pub data Noun {
   article: Article,
   owner: Text = "",  // As in "your", "your big brother's", "the maid's" or "Aunt Mary's".
@@ -19,7 +22,7 @@ pub data Noun {
   written: Text,  // The same words as they were written, with any tail such as "of buttons".
   is_destination: Bool = false,  // Someone goes to it, or into it.
   is_unvisited: Bool = false,  // Someone is said not to have been in it.
-  has_something_behind: Bool = false,  // Something is behind it or through it, and not just by it.
+  relation: Relation? = none,
   is_name: Bool = false,  // The writer is giving it to a new room, whatever its words.
 }
 
@@ -248,6 +251,15 @@ fn Words.introduces_owner(self, article: Size, at: Size, count: Int) -> Bool {
     and not is_leading_in
 }
 
+fn Words.relation_before(self, start: Size) -> Relation? {
+  match (@at(start - 2), @at(start - 1)) {
+    (_, "behind" | "beyond" | "past") => :behind
+    (_, "through") => :through
+    (_, "beside" | "between") | ("next" | "adjacent", "to") | ("front", "of") => :beside
+    else => none
+  }
+}
+
 // Returns the noun phrase that starts here, and the index of the word after it.
 pub fn Words.noun_at(self, start: Size) -> (Noun, Size)? {
   var at = start, article = Article.absent, count = 1
@@ -287,7 +299,7 @@ pub fn Words.noun_at(self, start: Size) -> (Noun, Size)? {
     written,
     is_destination: @is_destination(first),
     is_unvisited: @is_unvisited(first),
-    has_something_behind: is_among(@at(first - 1), "behind through beyond past"),
+    relation: @relation_before(first),
   }
 
   (noun, tail_end)
