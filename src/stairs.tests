@@ -137,6 +137,12 @@ test "other ways up and down leave the stairs where they were put" {
   expect ways_from(session, "the landing") == "Stairs lead down to the hall."
 }
 
+test "stairs that were not in the kitchen but in the hall start in the hall" {
+  story = "{kitchen} The stairs were not in the kitchen but in the hall. The kitchen had a stove."
+  expect reading_of(story, "The stairs led up to the landing.")
+    == "The landing: upstairs from the hall."
+}
+
 test "a room that the stairs were next to isn't at their top" {
   expect reading_of(
     "The hall had a clock.",
