@@ -359,6 +359,35 @@ test "ways to describe the outer walls" {
   expect facts_in(text) == expected
 }
 
+test "\"not here but there\" says just what \"there\" does" {
+  (subject, wrong, right) = each(
+    ("The stairs were", "in the den", "in the hall"),
+    ("The stairs were", "at the end of the den", "at the end of the hall"),
+    ("The piano was", "in the den", "in the hall"),
+    ("The piano was", "against the east wall", "against the north wall"),
+    ("There was a piano", "in the den", "in the hall"),
+    ("The study was", "north of the hall", "west of the hall"),
+    ("The study was", "off the den", "off the hall"),
+    ("The study was", "downstairs", "upstairs"),
+    ("A door led", "to the cellar", "to the porch"),
+  )
+  story = "The den was east of the hall. {subject}"
+  expected = "{facts_in("{story} {right}.")} / {things_in("{story} {right}.")}"
+  for way in [" not # but", " not #, but", ", not #, but", "n't # but", " never # but rather"] {
+    if way.starts_with("n't") and not (subject.ends_with("was") or subject.ends_with("were")) {
+      continue
+    }
+
+    text = "{story}{way.replace("#", wrong)} {right}."
+    expect "{text} {facts_in(text)} / {things_in(text)}" == "{text} {expected}"
+  }
+}
+
+expect facts_in("The study was not north of the hall but west of it.") == "hall wall west study"
+
+expect things_in("The den was cold. The piano was not in the den, but in the hall there was a rug.")
+  == "hall: rug"
+
 test "a denial moves \"it\" only to the room that it's about" {
   (text, expected) = each(
     ("We never sat in the hall, which had a rug.", "hall: rug"),
