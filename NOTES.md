@@ -118,7 +118,8 @@
   beside them is in the room at their top, if that's being talked about.
 - A sentence with "no", "not" or "never" is kept with the room that it names, if the house has that
   room, and "it" then means that room. What it denies adds nothing, and keeps no room in the house.
-  "Can't", "cannot", "hasn't" and the like count as "not".
+  "Can't", "cannot", "hasn't" and the like count as "not". "Not in the den but in the hall" is "in
+  the hall".
   But denying that someone went into a room, or was in it, adds that room, as in "We never went into
   the attic", "We were never allowed in the attic" and "We never played in the attic".
   "It" stays put if the sentence is about another room, as in "It wasn't as big as the parlour".

@@ -1,5 +1,5 @@
 // Cuts a sentence into clauses, and each clause into phrases.
-part door_denials
+part corrections, door_denials
 
 import ./english { is_among, singular }
 import ./extents { Extent }
@@ -259,7 +259,7 @@ fn stands_alone(before: [Phrase], after: [Phrase]) -> Bool {
 
 pub data Clause {
   phrases: List<Phrase>,
-  nouns: List<Noun> = [],  // Including those that became a door or stairs.
+  nouns: List<Noun> = [],  // Including those that became a door or stairs, or were taken back.
   is_relative: Bool,  // It began with a word such as "which", so it's about the noun before that.
   is_pointing: Bool = false,  // It began with a "that" that has no such noun.
 }
@@ -279,8 +279,11 @@ pub fn clauses(sentence: Str) -> List<Clause> {
     at = found.end
   }
 
+  taken_back = take_back_wrong_places(edit phrases)
   var done = List<Clause>(), clause = Clause { phrases: [], is_relative: false }
   for index, phrase in phrases {
+    if noun_at.get(index) is some(noun) { clause.nouns.push(noun) }
+    if taken_back.has(index) { continue }
     is_relative = phrase.is_word(vocabulary.relatives)
     if is_relative
         or phrase.is_word(vocabulary.conjunctions)
@@ -292,7 +295,6 @@ pub fn clauses(sentence: Str) -> List<Clause> {
       done.push(replace(edit clause, Clause { phrases: [], is_relative, is_pointing }))
     } else {
       clause.phrases.push(phrase)
-      if noun_at.get(index) is some(noun) { clause.nouns.push(noun) }
     }
   }
 
