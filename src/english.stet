@@ -111,17 +111,23 @@ fn is_in_word(chars: [Char], at: Size) -> Bool {
   }
 }
 
+fn fraction_words(c: Char) -> List<Text> {
+  match c {
+    '½' => ["1", "2"]
+    '¼' => ["1", "4"]
+    '¾' => ["3", "4"]
+    else => []
+  }
+}
+
 // The words as they were written, with "," for each pause and ";" for each longer break. A mark
-// for inches is spelled out.
+// for inches is spelled out, and "6½" is read as "6 1/2" is.
 pub fn words(sentence: Str) -> List<Text> {
   chars = sentence.trim()
     .replace("’", "'")
     .replace("′", "'")
     .replace("''", "\"")
     .replace("×", " x ")
-    .replace("½", " 1/2")
-    .replace("¼", " 1/4")
-    .replace("¾", " 3/4")
     .replace(" & ", " and ")
     .char_list()
   var found = List<Text>(), word = ""
@@ -142,6 +148,9 @@ pub fn words(sentence: Str) -> List<Text> {
     if c is ',' | ':' | '(' | ')' | '—' | '–' { found.push(",") }
     if c is ';' { found.push(";") }
     if c is '"' | '”' | '\u{2033}' and is_digit(chars.get(at - 1)) { found.push("inches") }
+    if is_digit(chars.get(at - 1)) or (chars.get(at - 1) == ' ' and is_digit(chars.get(at - 2))) {
+      found.extend(fraction_words(c))
+    }
   }
 
   found.push(word)

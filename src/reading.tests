@@ -407,3 +407,5 @@ test "a denial moves \"it\" only to the room that it's about" {
 }
 
 expect facts.room_names(read_all("The key to the attic was never found.")).has("the attic")
+
+expect things_in("It had a ¾ bed.") == "hall: bed"
