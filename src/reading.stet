@@ -139,9 +139,9 @@ fn is_boxy(phrases: [Phrase], at: Size) -> Bool {
 // Whether a size is that of something else than the house, as in "the house had a garden, 90 by
 // 50".
 fn is_size_of_another(phrases: [Phrase], size: Size) -> Bool {
-  sized_noun(phrases, size) is some(at)
-    and phrases[at] is :noun(noun)
-    and (noun.is_countable() or vocabulary.is_scenery(noun.head()))
+  is_predicate = phrases.get(size - 1) is some(verb) and verb.is_word(vocabulary.copulas)
+  not is_predicate
+    and sized_noun(phrases, size) is some(at)
     and not (is_the_house(phrases, at) or is_boxy(phrases, at))
 }
 

@@ -215,6 +215,7 @@ test "the size or shape of something else is never given to a room, or to the ho
     "The house had a #, @.",
     "The house had a # @.",
     "The house had a # of @.",
+    "The house had a 6 by 4 foot #.",
     "The hall had a #, @.",
     "The hall had a clock and a #, @.",
   ] {
@@ -236,6 +237,7 @@ test "a room and the house keep their own sizes, whatever else comes up" {
     ("The hall was a cold place, 6 by 4.", "hall measured(6, 4)"),
     ("Gran's old brick house was 30 by 40 feet overall.", "house measured(30, 40)"),
     ("The house by the river was a Victorian terrace, 30 by 40.", "house measured(30, 40)"),
+    ("The house was 30 by 40 feet wall to wall.", "house measured(30, 40)"),
     ("The house was a box 30 by 40.", "house boxed; house measured(30, 40)"),
   )
   expect facts_in(text) == expected
