@@ -2,7 +2,7 @@
 import ./facts { Link }
 import ./grid { Direction }
 import ./mentions { Focus, Mention, has_passage }
-import ./phrases { Phrase, is_way }
+import ./phrases { Phrase, has_verb, is_way }
 import ./room_kinds { kind_of }
 import ./vocabulary { copulas, leading_verbs }
 
@@ -199,7 +199,8 @@ pub fn find_links(phrases: [Phrase], mentions: [Mention], focus: Focus) -> List<
   var links = links_among(phrases, mentions.filter(each => not near.has(each)), focus)
   for anchor in near {
     target = mentions.last_where(each => each.at < anchor.at and each.role is :target) else continue
-    if anchor.role is :anchor(direction) {
+    is_about_the_way = has_verb(phrases[target.at..anchor.at])  // "…to the landing were next to"
+    if anchor.role is :anchor(direction) and not is_about_the_way {
       links.push(Link { from: anchor.room, to: target.room, direction })
     }
   }

@@ -237,7 +237,7 @@ fn match_at(words: Words, at: Size) -> Match {
   one(:word(words.at(at)), at + 1)
 }
 
-fn has_verb(phrases: [Phrase]) -> Bool {
+pub fn has_verb(phrases: [Phrase]) -> Bool {
   phrases.any(
     phrase => phrase is :word(word) and (is_verb(word) or is_among(word, vocabulary.negated_verbs))
   )

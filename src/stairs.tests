@@ -159,6 +159,7 @@ test "saying what a door or stairs were near adds no way to that room, and moves
     "Stairs led from the hall#, to the landing.",
     "The stairs in the hall#, led to the landing.",
     "A staircase off the hall#, led up to the landing.",
+    "The stairs from the hall to the landing were steep#.",
     "A door led from the hall#, to the landing.",
     "A door in the hall#, led to the landing.",
   )
