@@ -176,8 +176,8 @@ fn Walker.room_meant(self, house: House, noun: Noun) -> Text? {
   // "The bedroom" is more likely to be one that's next door.
   nearby = house.exits(@room).map(exit => exit.to)
   known = known_rooms(house.facts)
-  rooms = possible_rooms(noun, known).sorted_by(room => nearby.has(room))
-  room = try rooms.last()
+  rooms = possible_rooms(noun, known)
+  room = try (rooms.last_where(room => nearby.has(room)) else rooms.last())
 
   // "The room" is none in particular, unless that's all that one was called.
   if room == "the room" or not is_vague(noun, known) { room } else { none }
