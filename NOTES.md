@@ -6,6 +6,23 @@
   if that's the kitchen.
 - After talk of an upstairs room, does "I climbed the stairs to the nursery" reach a second floor? For
   now it uses the flight that's there, and only "The stairs led up to the nursery" goes higher.
+- Should a comma join owners? "Mum, Dad and Joe's room" is Dad and Joe's, and so the same room as
+  "Anne, Dad and Joe's room", against rule 8. Joining them would misread "Nearby, Dad and Joe's room".
+- Can the writer describe a secret room? For now "The secret room was dark" adds a room of their own
+  by that name. The alternative is to keep the sentence with the secret room.
+- Should "Behind the wardrobe was a darkroom" claim the space from outside? For now an unfamiliar
+  word doesn't, so that "a damp patch" can't. From inside any does, even "This was the best".
+- Should a short line with a full stop be kept when it looks like a command, but names nothing? "Open
+  fire." and "I visit often." are answered as commands and aren't kept, which bends rule 5.
+- Should "Yes, it was a plain box" answer the question about the box? For now only "yes" and "yes, it
+  was" do, and the longer line is kept with the last room.
+- Should doubting "The bedroom was upstairs" bring it down? For now doubting moves no room, so it stays
+  up, with any secret room beside it, until the rooms are next laid out.
+- Does "It had a cupboard under the stairs" mean "it", or the room at their foot? For now it's "it",
+  and "We hid under the stairs" is kept with the room last spoken of too.
+- Are these worth reading? "The third floor", "the top floor", "north-east of" and a side in inches
+  alone give no place or size. "Two doors down from the kitchen" is taken for downstairs, and "The
+  stairs were between the kitchen and the den" for a flight from one to the other.
 
 ## Rules that must always hold
 1. No two of my rooms are in the same place.

@@ -127,6 +127,9 @@ claims, doors and outer walls rest on it.
 - That the stairs start where you put them, that taking them again adds no flight and moves no room,
   which flight is meant, and that a thing on or under them is in the room at their foot.
 - That a secret room gives way to a name that's given from inside, and that the name finds it again.
+- That a room behind a piece of furniture claims what that very piece hides, and that a sentence which
+  puts no room there claims nothing.
+- That a size is read whole, and goes to the room or the house only if it's theirs.
 - That a thing goes in the room of the one that it stood by, and that "must have been" is "was".
 - That a line is only cut between words, and that replies reach the screen unchanged.
 - That owners' names stay whole, that different people's rooms stay apart, and that each of a
@@ -139,5 +142,6 @@ claims, doors and outer walls rest on it.
   where the hint says.
 - That a new room which fits in the space that it claims lies wholly inside it, and that a room
   stays in its claimed space when you measure it afterward.
+- That the names and hints that you're given can be typed back.
 - Which room `go to` and `back` choose, the way that they take, and all of the prose, including the
   questions and the words for a secret room's furnishings.
