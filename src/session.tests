@@ -154,6 +154,7 @@ test "a secret room gives way to the room that the writer puts there" {
     "This was a pantry.",
     "It was the pantry.",
     "The secret room was really the pantry.",
+    "The secret room behind the wardrobe was the pantry.",
     "The pantry was 4 by 12, east of the hall and west of the den.",
     "A pantry lay south of the kitchen, 12 by 4.",
   )
