@@ -89,3 +89,18 @@ test "a room behind a wardrobe claims what that wardrobe hides, whatever was spo
     }
   }
 }
+
+test "the space goes to the room that it's said to be, whatever it's called until then" {
+  set_time_limit(120s)
+  subject = each("The secret room", "The room", "This room", "The space", "The gap", "The place")
+  start = house_with_two_secrets()
+  for room in ["the pantry", "a pantry", "really the pantry"] {
+    for last in ["the hall", "the kitchen"] {
+      line = "We sat in {last}. {subject} behind the wardrobe in the hall was {room}."
+      expect "{line} {upsets(start, line)}"
+        == "{line} The secret room behind the wardrobe gives way to the pantry."
+    }
+  }
+
+  expect upsets(start, "{subject} behind the wardrobe in the hall was dark.") == ""
+}
