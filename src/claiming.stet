@@ -2,7 +2,7 @@
 import ./english { is_among }
 import ./facts { Furnishing, KnownRoom, Link }
 import ./mentions { Focus, find_mentions, is_house }
-import ./naming { could_be, distance }
+import ./naming { could_be, distance, is_vague }
 import ./nouns { Noun }
 import ./owners { is_possessive }
 import ./phrases { Phrase, has_setting, is_having }
@@ -60,7 +60,11 @@ fn claim_by_cover(phrases: [Phrase], scene: Scene) -> Claim? {
 
     cover = if is_set_in_room { Noun { ..noun, words: noun.words.last_items(1) } } else { noun }
     if scene.hidden_by(cover, scene.stated_room(phrases, at)) is some(secret) {
-      return Claim { secret, rest: phrases[..place] + phrases[at + 1..] }
+      // "The room behind the wardrobe" is the secret one, and not the room that claims it.
+      is_described = phrases.get(place - 1) is some(:noun(space))
+        and (is_vague(space, scene.rooms) or is_secret_space(phrases, place - 1))
+      start = if is_described { place - 1 } else { place }
+      return Claim { secret, rest: phrases[..start] + phrases[at + 1..] }
     }
   }
 
