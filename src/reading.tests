@@ -235,7 +235,7 @@ test "a room and the house keep their own sizes, whatever else comes up" {
     ("The hall had a table, and measured 6 by 4.", "hall measured(6, 4)"),
     ("The hall had a closet, 6 by 4.", "closet measured(6, 4)"),
     ("The hall was a cold place, 6 by 4.", "hall measured(6, 4)"),
-    ("Gran's old brick house was 30 by 40 feet overall.", "house measured(30, 40)"),
+    ("Gran's old green house was 30 by 40 feet overall.", "house measured(30, 40)"),
     ("The house by the river was a Victorian terrace, 30 by 40.", "house measured(30, 40)"),
     ("The house was 30 by 40 feet wall to wall.", "house measured(30, 40)"),
     ("The house was a box 30 by 40.", "house boxed; house measured(30, 40)"),

@@ -161,8 +161,8 @@ pub const house_words = "house home cottage flat apartment bungalow farmhouse bu
 
 // One of these before "house" makes it some other building, or a toy.
 pub const other_houses = """
-  tree doll wendy play toy model gingerbread summer wash coal hen bird dog boat coach green glass ice
-  pump neighbor neighbour other
+  tree doll wendy play toy model gingerbread summer wash coal hen bird dog boat coach ice pump
+  neighbor neighbour other
   """
 
 // Parts of a room, which aren't furnishings.
