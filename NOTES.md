@@ -9,7 +9,8 @@
 - Should a comma join owners? "Mum, Dad and Joe's room" is Dad and Joe's, and so the same room as
   "Anne, Dad and Joe's room", against rule 8. Joining them would misread "Nearby, Dad and Joe's room".
 - Can the writer describe a secret room? For now "The secret room was dark" adds a room of their own
-  by that name. The alternative is to keep the sentence with the secret room.
+  by that name, and "Behind the wardrobe was a secret room" gives the space to one. The alternative is
+  to keep such sentences with the secret room.
 - Should "Behind the wardrobe was a darkroom" claim the space from outside? For now an unfamiliar
   word doesn't, so that "a damp patch" can't. From inside any does, even "This was the best".
 - Should a short line with a full stop be kept when it looks like a command, but names nothing? "Open
@@ -105,7 +106,8 @@
   for the space pushes the others aside, and one that can't be there at all is asked about.
 - The room has to be behind, through, beyond or past the furniture, and not just beside it. "The
   wardrobe" is the one in the room that's named with it, or else in the room last spoken of, if that
-  has one. "The space" and "the gap" mean a secret room, but "a gap" and "the gap in the hedge" don't.
+  has one. "The space", "the gap" and "the room behind the wardrobe" mean a secret room, but "a gap"
+  and "the gap in the hedge" don't.
 - From inside, "This was" or "That was" and any name with "the" or an owner is a claim. The room has
   the whole name, less words that only describe it, and that name finds it afterward. "The cupboard"
   alone is still furniture, but "the hole" can be the coal hole. A person, a time or a part of
