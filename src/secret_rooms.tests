@@ -1,6 +1,7 @@
 // Tries what a writer might say of wardrobes and spaces, and sees which secret rooms give way.
 import ./english { capitalized }
 import ./session { Session }
+import ./visits { after, continued, readme_house, reply_to }
 
 // Each floor is a ring of rooms around a gap. The wardrobes in the hall and on the landing hide
 // secret rooms, and the one in the porch hides nothing.
@@ -103,4 +104,36 @@ test "the space goes to the room that it's said to be, whatever it's called unti
   }
 
   expect upsets(start, "{subject} behind the wardrobe in the hall was dark.") == ""
+}
+
+fn boxed_house() -> Session { after("{readme_house}\nyes") }
+fn behind_the_wardrobe() -> Session { continued(boxed_house(), "look behind the wardrobe") }
+
+const kept_behind_wardrobe = "Kept with the secret room behind the walnut wardrobe."
+
+test "a secret room that's described from inside keeps the sentence, and nothing changes" {
+  sentence = each(
+    "The secret room was dark.",
+    "It was tiny.",
+    "It was six by four feet.",
+    "It had a rocking horse.",
+    "There was a rocking horse.",
+    "This room was dark.",
+    "I hid in the secret room.",
+  )
+  start = behind_the_wardrobe()
+  expect reply_to(start, sentence) == "[8] {kept_behind_wardrobe}"
+  session = continued(start, sentence)
+  expect reply_to(session, "look") == reply_to(start, "look")
+    .replace("\nThe way out", "\nYou remember:\n  {sentence}\nThe way out")
+  for line in ["rooms", "back"] { expect reply_to(session, line) == reply_to(start, line) }
+}
+
+test "a secret room that's described from outside is the one behind that furniture" {
+  sentence =
+    each("Behind the wardrobe was a secret room.", "The secret room behind the wardrobe was dark.")
+  session = continued(boxed_house(), sentence)
+  expect reply_to(session, "rooms") == reply_to(boxed_house(), "rooms")
+  expect reply_to(session, "look behind the wardrobe").contains(sentence)
+  expect not reply_to(session, "look behind the stove in the kitchen").contains(sentence)
 }

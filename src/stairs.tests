@@ -1,11 +1,6 @@
 // Tries what a writer might say of the stairs, and judges it only by the replies.
 import ./session { Session }
-
-fn after(lines: Str) -> Session {
-  var session = Session.new()
-  for line in lines.lines() { _ = session.respond(line) }
-  session
-}
+import ./visits { after }
 
 // How the sentence was read, without its number.
 fn reading_of(story: Str, sentence: Str) -> Text {
