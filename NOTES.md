@@ -8,9 +8,6 @@
   now it uses the flight that's there, and only "The stairs led up to the nursery" goes higher.
 - Should a comma join owners? "Mum, Dad and Joe's room" is Dad and Joe's, and so the same room as
   "Anne, Dad and Joe's room", against rule 8. Joining them would misread "Nearby, Dad and Joe's room".
-- Can the writer describe a secret room? For now "The secret room was dark" adds a room of their own
-  by that name, and "Behind the wardrobe was a secret room" gives the space to one. The alternative is
-  to keep such sentences with the secret room.
 - Should "Behind the wardrobe was a darkroom" claim the space from outside? For now an unfamiliar
   word doesn't, so that "a damp patch" can't. From inside any does, even "This was the best".
 - Should a short line with a full stop be kept when it looks like a command, but names nothing? "Open
@@ -43,6 +40,7 @@
     one away.
 12. The stairs start in the room where I said they were.
 13. Speaking of stairs that the house already has never adds a flight, or takes one away.
+14. Speaking of a secret room, without claiming it, never changes the house.
 
 ## Other rules
 - The grid's squares are two feet across. A measurement is kept to within a foot, and may lie either
@@ -112,7 +110,13 @@
   the whole name, less words that only describe it, and that name finds it afterward. "The cupboard"
   alone is still furniture, but "the hole" can be the coal hole. A person, a time or a part of
   something isn't a name, so "That was the end" and "This was the heart of the house" claim nothing.
-- A room keeps the space that it claimed, unless a later sentence can't easily be fitted around it.
+- A room that's only near a secret one, or compared with it, doesn't claim it. Nor does "It was a tiny
+  room" or "It was my favourite room". "A hidden room" is "a secret room", but "Dad's secret room" is
+  a name like any other.
+- While the talk is of a secret room, whatever would have gone in the room last spoken of, or been
+  reckoned from it, is said of the secret one. "There was a closet" is too, unless it's given a room
+  or a floor. Looking or walking turns the talk to where the writer is.
+ unless a later sentence can't easily be fitted around it.
   A claim that's trusted again after its door has moved away is just a door on that side.
 - A title or a family word is part of a name. So are the describing words between "my" or "our" and
   the person, which give no size. Words after the owner describe the room. "My" turns into "your",

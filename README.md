@@ -57,6 +57,16 @@ one that's only compared. A door goes only if you say that there was none, or do
 "The door to" a room that has one means that door, unless you give its side or the room that it leads
 from. To add another, say "a door to". A thing that's by one you've remembered goes in the same room.
 
+You can describe a secret room without claiming it. The sentence is kept with it, and read back there
+while the same furniture hides a secret room. No part of such a sentence changes the house, so tell of
+other rooms in sentences of their own. Inside one, or once you've spoken of it, "it", "this room" and
+"there was" mean the secret room, until you speak of another.
+
+"The secret room" is the one behind the furniture that you name, or else the one that you're in.
+Otherwise it's the nearest to your talk: the one that you were just speaking of, or one that opens off
+the room last spoken of, or else the last that `rooms` lists. If the house has none, it's a room of
+your own by that name. Once you have such a room, it's meant ahead of those last two.
+
 The stairs start in the room that you put them in, and are a way out once you say where they led.
 After that, "the stairs" between those floors are that flight, and a thing that's on or under them is
 in the room at their foot. To add a flight, say "stairs", "a staircase" or "the back stairs", or name
@@ -129,6 +139,8 @@ claims, doors and outer walls rest on it.
 - That a secret room gives way to a name that's given from inside, and that the name finds it again.
 - That a room behind a piece of furniture claims what that very piece hides, and that a sentence which
   puts no room there claims nothing.
+- That speaking of a secret room without claiming it changes nothing, which one is meant, and that
+  the sentence is read back there.
 - That a size is read whole, and goes to the room or the house only if it's theirs.
 - That a thing goes in the room of the one that it stood by, and that "must have been" is "was".
 - That a line is only cut between words, and that replies reach the screen unchanged.

@@ -1,27 +1,56 @@
 // Notices when a clause says what a secret room really was.
+part secret_talk
+
 import ./english { is_among }
 import ./facts { Furnishing, KnownRoom, Link }
-import ./mentions { Focus, find_mentions, is_house }
-import ./naming { could_be, distance, is_vague }
+import ./furnishing { known_thing }
+import ./mentions { Focus, Mention, cue_before, find_mentions, is_compared, is_house }
+import ./naming { could_be, distance, is_vague, thing_of }
 import ./nouns { Noun }
 import ./owners { is_possessive }
-import ./phrases { Phrase, has_setting, is_having }
+import ./phrases { Phrase, has_setting, has_verb, is_having }
 import ./plan { Plan }
 import ./room_kinds { kind_of }
 import ./secrets { Secret, borders }
+import ./things
 import ./vocabulary { copulas, is_adjective, is_scenery }
 
-// `rest` is the clause without the words that point to the secret room.
-pub data Claim { secret: Secret, rest: List<Phrase> }
+// `rest` is the clause without the words that point to the secret room. If it was called anything,
+// such as "it" or "the space", that stood at `named_at`.
+pub data Claim { secret: Secret, rest: List<Phrase>, named_at: Size? = none }
+
+fn Claim.new(secret: Secret, phrases: [Phrase], named_at: Size?) -> Claim {
+  at = find_secret_room(phrases) else return Claim { secret, rest: phrases, named_at }
+  Claim { secret, rest: phrases[..at] + phrases[at + 1..], named_at: min(at, named_at else at) }
+}
 
 // What a reader knows of the house, and so which wardrobe "the wardrobe" is.
-pub data Scene { secrets: [Secret], rooms: [KnownRoom], furnished: [Furnishing], focus: Focus }
+pub data Scene {
+  secrets: [Secret],
+  rooms: [KnownRoom],
+  furnished: [Furnishing],
+  focus: Focus,
+  inside: Secret?,     // The secret room that the writer is standing in.
+  spoken_of: Secret?,  // The one that "it" means.
+}
+
+// The room of the writer's that the talk is in, or just outside of.
+fn Scene.topic(self) -> Text? { @spoken_of?.entrance.room else @focus.topic }
+
+fn Scene.mentions(self, phrases: [Phrase]) -> List<Mention> {
+  var rooms = copy @rooms
+  find_mentions(phrases, edit rooms, @focus)
+}
 
 // The room that the clause puts the furniture at `cover` in, as in "behind the wardrobe in the den"
 // or "the den had a closet behind the wardrobe".
 fn Scene.stated_room(self, phrases: [Phrase], cover: Size) -> Text? {
-  var rooms = copy @rooms
-  mentions = find_mentions(phrases, edit rooms, @focus)
+  // The wardrobe isn't in "the secret room" or "the room behind the wardrobe".
+  mentions = @mentions(phrases).filter(each => {
+    :noun(noun) = phrases[each.at] else return true
+    not (is_secret_room(noun) or (is_vague(noun, @rooms) and each.at + 2 == cover))
+  })
+
   verb = phrases[..cover].find_last_where(
     phrase => is_having(phrase) or (phrase is :word(word) and vocabulary.is_verb(word))
   )
@@ -39,7 +68,7 @@ fn Scene.stated_room(self, phrases: [Phrase], cover: Size) -> Text? {
 // The secret room that this very piece of furniture hides. The room that's being talked about may
 // have one of its own that hides nothing.
 fn Scene.hidden_by(self, noun: Noun, stated: Text?) -> Secret? {
-  topic = @focus.topic
+  topic = @topic()
   has_its_own = @furnished.any(each => each.room == topic and could_be(noun, each.thing))
   room = stated else if has_its_own { topic } else { none }
   matches = @secrets.filter(
@@ -48,54 +77,84 @@ fn Scene.hidden_by(self, noun: Noun, stated: Text?) -> Secret? {
   copy matches.min_by(secret => (secret.entrance.room != topic, distance(noun, secret.cover)))
 }
 
-// "Behind the wardrobe was a pantry", or "behind the hall wardrobe".
-fn claim_by_cover(phrases: [Phrase], scene: Scene) -> Claim? {
+// The words "behind the wardrobe" or "behind the hall wardrobe", which run from `start` to `end`.
+data Cover {
+  noun: Noun,
+  room: Text?,  // Where the clause says that it stood.
+  start: Size,
+  end: Size,
+  is_described: Bool,  // "The room" or "the space" comes just before.
+}
+
+fn Scene.covers(self, phrases: [Phrase]) -> List<Cover> {
+  var found = List<Cover>()
   for at, phrase in phrases {
     :noun(noun) = phrase else continue
     is_set_in_room = has_setting(phrases[..at + 1].last_items(3))
-    place = if is_set_in_room { at - 3 } else { at - 1 }
-    if noun.relation is not some(:behind | :through) or phrases.get(place) != :place(none) {
-      continue
-    }
+    start = Size.of(if is_set_in_room { at - 3 } else { at - 1 }) else continue
+    if noun.relation is not some(:behind | :through) or phrases[start] != :place(none) { continue }
+    found.push(Cover {
+      noun: if is_set_in_room { Noun { ..noun, words: noun.words.last_items(1) } } else { noun },
+      room: @stated_room(phrases, at),
+      start,
+      end: at + 1,
+      is_described: phrases.get(start - 1) is some(:noun(space))
+        and (is_vague(space, @rooms) or is_secret_space(phrases, start - 1)),
+    })
+  }
 
-    cover = if is_set_in_room { Noun { ..noun, words: noun.words.last_items(1) } } else { noun }
-    if scene.hidden_by(cover, scene.stated_room(phrases, at)) is some(secret) {
-      // "The room behind the wardrobe" is the secret one, and not the room that claims it.
-      is_described = phrases.get(place - 1) is some(:noun(space))
-        and (is_vague(space, scene.rooms) or is_secret_space(phrases, place - 1))
-      start = if is_described { place - 1 } else { place }
-      return Claim { secret, rest: phrases[..start] + phrases[at + 1..] }
-    }
+  found
+}
+
+// The piece that's meant, which may be a new one. A room or a wall isn't furniture.
+fn Scene.furniture(self, cover: Cover) -> Furnishing? {
+  (noun, room) = (cover.noun, cover.room else @focus.topic)
+  if kind_of(noun.head()) is not none or is_scenery(noun.head()) { return none }
+  if noun.is_definite()
+      and known_thing(noun, @furnished, cover.room else @topic()) is some(known)
+      and (cover.room is none or known.room == cover.room) {
+    return known
+  }
+
+  if things.kind_of(noun.head()) is none { return none }
+  Furnishing { room: try room, thing: thing_of(noun) }
+}
+
+// "Behind the wardrobe was a pantry"
+fn claim_by_cover(phrases: [Phrase], scene: Scene) -> Claim? {
+  for cover in scene.covers(phrases) {
+    secret = scene.hidden_by(cover.noun, cover.room) else continue
+
+    // "The room behind the wardrobe" is the secret one, and not the room that claims it.
+    named_at = if cover.is_described { Size.of(cover.start - 1) } else { none }
+    return Claim(secret, phrases[..named_at else cover.start] + phrases[cover.end..], named_at)
   }
 
   none
 }
 
-// "The space" is the one that the program told of, but "a gap" and "the space under the stairs" are
-// the writer's own.
-fn is_secret_space(phrases: [Phrase], at: Size) -> Bool {
-  phrases[at] is :noun(noun)
-    and noun.words.join(" ") is "secret room" | "space" | "gap"
-    and (noun.article is :definite or (noun.article is :absent and at == 0))
-    and (noun.words.size > 1 or phrases.get(at + 1) is not some(:place(_) | :word("in" | "of")))
-}
-
 // "The secret room was a pantry", or from inside it, "This was a pantry" or "It was the pantry".
-fn claim_by_name(phrases: [Phrase], secrets: [Secret], inside: Secret?) -> Claim? {
+fn claim_by_name(phrases: [Phrase], scene: Scene) -> Claim? {
   if not phrases.any(phrase => phrase.is_word(copulas)) { return none }
   names_a_room = phrases.any(
     phrase => phrase is :noun(noun)
-      and noun.article is :definite
+      and noun.is_definite()
       and kind_of(noun.head()) is not none
+      and not is_vague(noun, scene.rooms)
   )
   for at, phrase in phrases {
-    is_pointed_at = phrase.is_word("this here") or (phrase.is_word("it") and names_a_room)
-    if is_secret_space(phrases, at) or (is_pointed_at and inside is not none) {
-      return Claim {
-        secret: try (inside else secrets.last()),
-        rest: phrases[..at] + phrases[at + 1..],
-      }
+    is_it = phrase.is_word("it") or (phrase is :noun(noun) and is_vague(noun, scene.rooms))
+    meant: Secret? = if is_secret_space(phrases, at) {
+      scene.secret_meant(is_called_a_room: find_secret_room(phrases) == at)
+    } else if phrase.is_word("this here") {
+      scene.inside
+    } else if is_it and names_a_room {
+      scene.spoken_of
+    } else {
+      none
     }
+
+    if meant is some(secret) { return Claim(secret, phrases[..at] + phrases[at + 1..], at) }
   }
 
   none
@@ -105,6 +164,7 @@ fn claim_by_name(phrases: [Phrase], secrets: [Secret], inside: Secret?) -> Claim
 // place".
 fn could_name_a_room(noun: Noun) -> Bool {
   if not noun.is_definite() or noun.words == ["room"] and noun.owner.is_empty() { return false }
+  if is_secret_room(noun) { return false }
   if not is_among(noun.head(), "gap part") and not is_scenery(noun.head()) and not is_house(noun) {
     return true
   }
@@ -143,12 +203,51 @@ pub fn find_naming(phrases: [Phrase]) -> Naming? {
 
 pub fn Naming.as_claim(self, inside: Secret, scene: Scene) -> Claim {
   rest = @before + [:noun(@name)] + @after
-  claim_by_cover(rest, scene) else Claim { secret: inside, rest }
+  claim_by_cover(rest, scene) else Claim(inside, rest, none)
 }
 
-// `inside` is the secret room that the writer is standing in.
-pub fn find_claim(phrases: [Phrase], scene: Scene, inside: Secret?) -> Claim? {
-  claim_by_cover(phrases, scene) else claim_by_name(phrases, scene.secrets, inside)
+pub fn find_claim(phrases: [Phrase], scene: Scene) -> Claim? {
+  claim_by_cover(phrases, scene) else claim_by_name(phrases, scene)
+}
+
+// Whether what follows this is only being related to something else.
+fn is_relating(cue: Phrase) -> Bool {
+  cue is :place(_)
+    or cue.is_word("near by on against opposite with to into from {vocabulary.comparing_words}")
+}
+
+// "A tiny room", "my favourite room" and "the darkest room" don't say which room it was.
+fn only_describes(noun: Noun) -> Bool {
+  is_ranked = noun.modifiers().any(
+    word => is_among(word, "favourite favorite")
+      or (word.ends_with("est") and not is_among(word, "guest west"))
+  )
+  noun.head() == "room"
+    and (is_ranked or (noun.article is :indefinite and noun.modifiers().all(is_adjective)))
+}
+
+// Whether the clause says that the room at `at` was where the secret one is. It doesn't in "it was
+// near the den", "the den was bigger than the secret room" or "this was a tiny room".
+fn Claim.is_made_by(self, at: Size) -> Bool {
+  named_at = @named_at else return true
+  cues = [at, named_at].filter_map(each => cue_before(@rest, each))
+  if (@rest[at] is :noun(noun) and only_describes(noun))
+      or cues.any(cue => is_relating(@rest[cue]) or (cue > 0 and @rest[cue].is_word("and"))) {
+    return false
+  }
+
+  at < named_at or @rest[named_at..at].any(phrase => phrase.is_word("{copulas} be held contained"))
+}
+
+// Returns none if the clause only speaks of the secret room.
+pub fn Claim.claimant(self, scene: Scene) -> Text? {
+  scene.mentions(@rest)
+    .first_where(
+      each => each.role is :plain
+        and each.room != @secret.entrance.room
+        and each.room != stand_in
+        and @is_made_by(each.at)
+    )?.room
 }
 
 // The door behind the furniture becomes the new room's.

@@ -27,6 +27,7 @@ pub type Fact =
   | room(Text)
   | owned(room: Text, owner: Text)  // For a room whose name doesn't say whose it was.
   | kept_with(Text)  // The sentence is read back in this room, but doesn't say that it was there.
+  | kept_behind(room: Text, cover: Text)  // Likewise, in any secret room that this furniture hides.
   | sized(Text, Extent)
   | on_floor(Text, Int)
   | joined(Link)
@@ -42,7 +43,7 @@ pub spec fn Fact.is_about(self, room: Str) -> Bool {
     :joined(link) => room == link.from or room == link.to
     :no_door(a, b) => room == a or room == b
     :holds(furnishing) => room == furnishing.room
-    :kept_with(_) | :outer_walls(_) => false
+    :kept_with(_) | :kept_behind(_, _) | :outer_walls(_) => false
   }
 }
 
@@ -56,7 +57,7 @@ pub fn Fact.rooms(self) -> List<Text> {
     :joined(link) => [link.from, link.to]
     :no_door(a, b) => [a, b]
     :holds(furnishing) => [furnishing.room]
-    :kept_with(_) | :outer_walls(_) => []
+    :kept_with(_) | :kept_behind(_, _) | :outer_walls(_) => []
   }
 }
 

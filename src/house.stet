@@ -132,6 +132,16 @@ pub fn House.curios_in(self, secret: Secret) -> List<Curio> {
   curios.curios_in(secret, furnishings(@facts))
 }
 
+// The writer's own sentences, word for word, that have a fact of this sort.
+pub fn House.memories(self, is_wanted: fn(Fact) -> Bool) -> List<Text> {
+  var found = List<Text>()
+  for index, sentence in @sentences {
+    if @trusted.has(index) and sentence.facts.any(is_wanted) { found.push("  {sentence.text}") }
+  }
+
+  found
+}
+
 // Keeps the sentence, as yet untrusted, and returns its index.
 pub fn House.write(edit self, take sentence: Sentence) -> Size {
   claim @sentences == old @sentences + [old sentence]

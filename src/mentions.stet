@@ -7,6 +7,7 @@ import ./nouns { Noun }
 import ./owners
 import ./phrases { Phrase }
 import ./room_kinds
+import ./secrets { Secret }
 import ./things
 import ./vocabulary
 
@@ -20,6 +21,7 @@ pub data Focus {
   thing_room: Text? = none,  // Where the thing is, if "it" means one.
   last_link: Link? = none,   // The rooms that "between them" means.
   door: List<Phrase> = [],   // The door that the last clause was about.
+  secret: Secret? = none,    // If the talk is of a secret room, `topic` is the room outside it.
 }
 
 pub fn Focus.on(room: Text?) -> Focus { Focus { topic: room, standpoint: room } }

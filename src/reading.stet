@@ -1,6 +1,8 @@
 // Reads a sentence, and returns the facts that it gives about the house.
+part secret_reading
+
 import unicode
-import ./claiming { Claim, Scene, find_claim, find_naming }
+import ./claiming { Claim, Scene, find_claim, find_naming, stand_in }
 import ./doorways { Doorways, begins_with_verb, find_doorways, with_subject }
 import ./english { is_among }
 import ./extents { Extent }
@@ -38,6 +40,8 @@ type Reader {
   subject: Text? = none,         // The room that the last clause began with.
   last_noun_room: Text? = none,  // The room that the last clause ended with.
   stairs_room: Text? = none,     // Where the last clause put things by the stairs.
+  secret: Secret? = none,        // The secret room that `stand_in` stands for.
+  described: List<Secret> = [],  // Those that the sentence has spoken of, without claiming them.
 }
 
 fn mention_at(mentions: [Mention], at: Int) -> read Mention? {
@@ -230,14 +234,29 @@ fn Reader.is_known_name(self, name: Noun, secret: Secret) -> Bool {
       ))
 }
 
-fn Reader.claim_in(self, phrases: [Phrase], is_pointing: Bool, furnished: [Furnishing]) -> Claim? {
-  scene = Scene { secrets: @house.secrets, rooms: @rooms, furnished, focus: @reading.focus }
-  secret = @inside else return find_claim(phrases, scene, none)
+fn Reader.scene(self, furnished: [Furnishing]) -> Scene {
+  Scene {
+    secrets: @house.secrets,
+    rooms: @rooms,
+    furnished,
+    focus: @reading.focus,
+    inside: @inside,
+    spoken_of: @secret_spoken_of(),
+  }
+}
+
+fn Reader.claim_in(self, phrases: [Phrase], is_pointing: Bool, scene: Scene) -> Claim? {
+  // "…a secret room, which was the pantry"
+  if not @described.is_empty() and begins_with_verb(phrases) and not is_pointing {
+    return find_claim([:word("it")] + phrases, scene)
+  }
+
+  secret = @inside else return find_claim(phrases, scene)
 
   // "That was" is just "this was".
   is_that = is_pointing and phrases.first() is some(verb) and verb.is_word("was is")
   pointed: List<Phrase> = if is_that { [:word("this")] + phrases } else { copy phrases }
-  var naming = find_naming(pointed) else return find_claim(pointed, scene, secret)
+  var naming = find_naming(pointed) else return find_claim(pointed, scene)
   naming.name.is_name = not @is_known_name(naming.name, secret)
   naming.as_claim(secret, scene)
 }
@@ -249,13 +268,9 @@ fn Reader.without_claim(
   is_pointing: Bool,
   furnished: [Furnishing],
 ) -> (List<Phrase>, List<Link>) {
-  if @claim_in(phrases, is_pointing, furnished) is some(found) {
-    var rooms = copy @rooms
-    mentions = find_mentions(found.rest, edit rooms, @reading.focus)
-    if mentions.first_where(each => each.role is :plain and each.room != found.secret.entrance.room)
-        is some(mention) {
-      return (found.rest, [found.link_to(mention.room, @house.plan)])
-    }
+  scene = @scene(furnished)
+  if @claim_in(phrases, is_pointing, scene) is some(found) and found.claimant(scene) is some(room) {
+    return (found.rest, [found.link_to(room, @house.plan)])
   }
 
   (copy phrases, [])
@@ -494,6 +509,12 @@ fn Reader.read_clause(edit self, index: Size) {
     all_phrases.find_where(phrase => phrase.is_word(vocabulary.negations)) else all_phrases.size
   furnished = furnishings(so_far)
   (phrases, claimed) = @without_claim(all_phrases[..denial], clause.is_pointing, furnished)
+  if not claimed.is_empty() {
+    @leave_secret()
+  } else if @secret_in(clause, all_phrases, furnished) is some(secret) {
+    return @keep_with(secret, clause)
+  }
+
   doorways =
     find_doorways(phrases, find_mentions(phrases, edit @rooms, @reading.focus, furnished), so_far)
   var mentions = copy doorways.mentions
@@ -555,6 +576,13 @@ pub fn read_sentence(sentence: Str, house: House, focus: Focus, inside: Secret? 
     reading: Reading { focus },
   }
 
-  for index in 0..parts.size { reader.read_clause(index) }
-  reader.reading
+  reader.resume_secret()
+  for index, clause in parts {
+    reader.turn_from_secret(clause)
+    before = copy reader.reading
+    reader.read_clause(index)
+    reader.take_back_if_secret(clause, before)
+  }
+
+  reader.finished()
 }

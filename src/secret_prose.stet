@@ -45,6 +45,9 @@ pub fn secret_text(house: House, secret: Secret) -> List<Text> {
     for curio in curios { lines.push("  {curio.text()}") }
   }
 
+  memories = house.memories(fact => fact == secret.keeping())
+  if not memories.is_empty() { lines.push("You remember:") }
+  lines.append(memories)
   lines.push(
     "The way out is {secret.entrance.side.opposite.name}, past {secret.cover.name}, to {secret.entrance.room}."
   )

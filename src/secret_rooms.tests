@@ -164,6 +164,7 @@ const descriptions: List<Text> = [
   "# was upstairs.",
   "# was a dark little room.",
   "# was my secret room.",
+  "# was my favourite room.",
   "# had a trunk and a closet.",
   "# was cold, with an alcove.",
   "# was small and had a trunk.",
@@ -254,6 +255,7 @@ test "from inside a secret room, the rest of the house can still be described, o
     ("It was tiny, but it was the pantry.", "The pantry: west of the hall."),
     ("This room was the pantry.", "The pantry: west of the hall."),
     ("The secret room was the pantry.", "The pantry: west of the hall."),
+    ("It was Dad's study.", "Dad's study: west of the hall."),
     ("The pantry was here.", "The pantry: west of the hall."),
     (
       "Behind the wardrobe was a secret room, which was the pantry.",

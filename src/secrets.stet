@@ -145,5 +145,8 @@ pub spec fn Secret.is_beside(self, room: Str) -> Bool {
   any neighbor in @neighbors { neighbor.room == room }
 }
 
+// The fact that keeps a sentence with this room.
+pub fn Secret.keeping(self) -> Fact { :kept_behind(@entrance.room, @cover.name) }
+
 pub fn Secret.overlaps(self, area: Area) -> Bool { @pieces.any(piece => piece.overlaps(area)) }
 pub fn Secret.size(self) -> Int { @pieces.sum(piece => piece.size()) }

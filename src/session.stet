@@ -269,7 +269,7 @@ fn Session.walk(edit self, move: Move) {
   }
 
   // What the writer says next is about the room that they're standing in.
-  @focus = Focus.on(walker.room)
+  @focus = Focus { ..Focus.on(walker.room), secret: walker.secret }
   @output.append(lines)
 }
 

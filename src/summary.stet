@@ -38,6 +38,14 @@ fn detail(fact: Fact, room: Str) -> Text? {
 }
 
 pub fn summary(facts: [Fact]) -> Text {
+  secret_rooms = facts.filter_map(fact => if fact is :kept_behind(_, cover) {
+    "the secret room behind {cover}"
+  } else {
+    none
+  })
+
+  if not secret_rooms.is_empty() { return "Kept with {listed(secret_rooms)}." }
+
   rooms = Set.of(facts.flat_map(fact => fact.recalled_in())).keys()
   var parts = List<Text>()
   if is_boxed(facts) {

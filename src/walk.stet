@@ -30,18 +30,6 @@ pub spec fn Walker.is_in(self, house: House) -> Bool {
 
 pub fn Walker.new(room: Str) -> Walker { Walker { room } }
 
-// The writer's own sentences, word for word, that have a fact of this sort.
-fn memories(house: House, is_wanted: fn(Fact) -> Bool) -> List<Text> {
-  var found = List<Text>()
-  for index, sentence in house.sentences {
-    if house.trusted.has(index) and sentence.facts.any(is_wanted) {
-      found.push("  {sentence.text}")
-    }
-  }
-
-  found
-}
-
 // As in "north to the den, and west to the porch and the study".
 fn ways_text(exits: [Exit]) -> Text {
   var ways = List<Text>()
@@ -73,7 +61,7 @@ fn secrets_off(house: House, room: Str) -> List<Secret> {
 pub fn Walker.look(self, house: House) -> List<Text> {
   if @secret is some(secret) { return secret_text(house, secret) }
   var lines: List<Text> = ["You are {in_room(@room)}."]
-  lines.append(memories(house, fact => fact.recalled_in().has(@room)))
+  lines.append(house.memories(fact => fact.recalled_in().has(@room)))
   lines.push(exits_text(house.exits(@room)))
   lines + secrets_off(house, @room).map(draft_text)
 }
@@ -239,9 +227,8 @@ fn examine_curio(house: House, secret: Secret, noun: Noun) -> Text {
 pub fn Walker.examine(self, house: House, noun: Noun) -> List<Text> {
   if @secret is some(secret) { return [examine_curio(house, secret, noun)] }
   if noun.head() == "room" or @room.ends_with(" {noun.head()}") { return @look(house) }
-  lines = memories(
-    house,
-    fact => fact is :holds(each) and each.room == @room and could_be(noun, each.thing),
+  lines = house.memories(
+    fact => fact is :holds(each) and each.room == @room and could_be(noun, each.thing)
   ) + secrets_off(house, @room).filter(secret => could_be(noun, secret.cover)).map(draft_text)
   if lines.is_empty() and @absence(house, noun) is some(line) { [line] } else { lines }
 }
