@@ -283,3 +283,15 @@ test "the furniture says which secret room is meant, wherever it comes in the se
     ),
   )
 }
+
+test "a room behind furniture that hides nothing is the writer's own, next to the furniture's room" {
+  room = each("secret room", "pantry")
+  session =
+    after("The hall had a wardrobe. Behind the wardrobe was a {room}. The {room} had a trunk.")
+  inside = continued(session, "go to the {room}")
+  expect reply_to(session, "rooms") == "You remember the hall and the {room}."
+  expect reply_to(inside, "look").ends_with("\nA door leads west to the hall.")
+  expect reply_to(inside, "examine the trunk") == "  The {room} had a trunk."
+  expect reply_to(inside, "examine the wardrobe")
+    == "You remember the wardrobe in the hall, not here."
+}
