@@ -116,7 +116,9 @@
 - While the talk is of a secret room, whatever would have gone in the room last spoken of, or been
   reckoned from it, is said of the secret one. "There was a closet" is too, unless it's given a room
   or a floor. Looking or walking turns the talk to where the writer is.
- unless a later sentence can't easily be fitted around it.
+- Furniture that first comes up with a room behind it, as in "Behind a curtain was a closet", is in
+  the room that's named with it, or else in the room last spoken of.
+- A room keeps the space that it claimed, unless a later sentence can't easily be fitted around it.
   A claim that's trusted again after its door has moved away is just a door on that side.
 - A title or a family word is part of a name. So are the describing words between "my" or "our" and
   the person, which give no size. Words after the owner describe the room. "My" turns into "your",

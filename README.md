@@ -65,7 +65,8 @@ other rooms in sentences of their own. Inside one, or once you've spoken of it, 
 "The secret room" is the one behind the furniture that you name, or else the one that you're in.
 Otherwise it's the nearest to your talk: the one that you were just speaking of, or one that opens off
 the room last spoken of, or else the last that `rooms` lists. If the house has none, it's a room of
-your own by that name. Once you have such a room, it's meant ahead of those last two.
+your own by that name. Once you have such a room, it's meant ahead of those last two. Where the
+furniture hides nothing, any room that you put behind it is your own, next to the furniture's room.
 
 The stairs start in the room that you put them in, and are a way out once you say where they led.
 After that, "the stairs" between those floors are that flight, and a thing that's on or under them is
@@ -138,7 +139,7 @@ claims, doors and outer walls rest on it.
   which flight is meant, and that a thing on or under them is in the room at their foot.
 - That a secret room gives way to a name that's given from inside, and that the name finds it again.
 - That a room behind a piece of furniture claims what that very piece hides, and that a sentence which
-  puts no room there claims nothing.
+  puts no room there claims nothing. That a room behind other furniture is next to that one's room.
 - That speaking of a secret room without claiming it changes nothing, which one is meant, and that
   the sentence is read back there.
 - That a size is read whole, and goes to the room or the house only if it's theirs.

@@ -1,5 +1,5 @@
 // Notices when a clause says what a secret room really was.
-part secret_talk
+part annexes, secret_talk
 
 import ./english { is_among }
 import ./facts { Furnishing, KnownRoom, Link }

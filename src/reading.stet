@@ -508,11 +508,15 @@ fn Reader.read_clause(edit self, index: Size) {
   denial =
     all_phrases.find_where(phrase => phrase.is_word(vocabulary.negations)) else all_phrases.size
   furnished = furnishings(so_far)
-  (phrases, claimed) = @without_claim(all_phrases[..denial], clause.is_pointing, furnished)
+  var (phrases, claimed) = @without_claim(all_phrases[..denial], clause.is_pointing, furnished)
   if not claimed.is_empty() {
     @leave_secret()
   } else if @secret_in(clause, all_phrases, furnished) is some(secret) {
     return @keep_with(secret, clause)
+  } else if @scene(furnished).find_annex(phrases, links(so_far)) is some(annex) {
+    (phrases, claimed) = (annex.rest, annex.links())
+    @reading.focus.standpoint = annex.furniture.room
+    if not furnished.has(annex.furniture) { @add(:holds(annex.furniture)) }
   }
 
   doorways =

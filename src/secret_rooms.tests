@@ -326,7 +326,7 @@ test "furniture that hides nothing stays in its own room, and only a room behind
     ("I hid in a secret room behind the piano.", "The secret room: next to the den."),
     ("A door behind the piano led to a secret room.", "The secret room: next to the den."),
     ("We had a pantry.\nIt was behind the piano.", "The pantry: next to the den."),
-    ("Behind a curtain was a closet.", "The closet: next to the hall. The hall: with the curtain."),
+    ("Behind a curtain was a closet.", "The hall: with the curtain. The closet: next to the hall."),
   )
   start = after("The den had a piano. The hall was north of the den.")
   expect reply_to(start, lines).lines()[0].cut(' ').1 == reading
