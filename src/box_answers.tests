@@ -26,3 +26,60 @@ test "a \"no\" in a sentence lets the walls ramble, and is kept whole" {
   expect reply_to(asked, "{line}\nrecall").ends_with("\n[7] {line}")
   expect reply_to(asked, "{line}\nyes").starts_with("I haven't asked")
 }
+
+// How the line's last sentence was read, and what the house then has.
+fn outcome(start: Session, line: Str) -> Text {
+  reading =
+    reply_to(start, line).lines().filter(each => each.starts_with("[")).map(each => Text(each))
+  "{reading[reading.size - 1].cut(' ').1 else ""} {reply_to(start, "{line}\nrooms")}".replace(
+    "The house: a plain box. ",
+    "",
+  )
+}
+
+test "an answer that goes on does what the answer and the rest would do on lines of their own" {
+  (opening, answer) = each(
+    ("Yes. ", "yes"),
+    ("Yes! ", "yes"),
+    ("YES ", "yes"),
+    ("Yes, and ", "yes"),
+    ("Yes; ", "yes"),
+    ("Yes, it was a plain box, but ", "yes"),
+    ("It was a plain box. ", "yes"),
+    ("No. ", "no"),
+    ("no, ", "no"),
+    ("No, but ", "no"),
+  )
+  asked = after(readme_house)
+  for rest in [
+    "the pantry was east of the kitchen.",
+    "Mum's room was south of the parlour.",
+    "there was a door from the hall to the porch.",
+    "there was no door between the hall and the parlour.",
+    "it had a table.",
+  ] {
+    expect outcome(asked, "{opening}{rest}") == outcome(continued(asked, answer), rest)
+  }
+}
+
+test "a line that only begins like an answer, or comes too late, leaves the question open" {
+  lines = each(
+    "No door joined the hall and the parlour.",
+    "Nobody came.",
+    "Yesterday I dreamed of it.",
+    "It was a plain box room.",
+    "look\nYes, I think so.",
+    "It had a table.\nNo, it was L-shaped.",
+    "Yes, and the parlour was east of the hall.",  // This one is set aside.
+  )
+  expect reply_to(after(readme_house), "{lines}\nyes").contains("] The house: a plain box.")
+}
+
+test "the \"it\" of an answer is the house" {
+  line = each("Yes, it was 40 by 50 feet.", "It was a plain box, about 40 by 50 feet.")
+  expect reply_to(after(readme_house), line).lines()[0]
+    == "[7] The house: a plain box, about 40 by 50 feet."
+}
+
+expect reply_to(after(readme_house), "No door joined the hall and the parlour.")
+  == "[7] The parlour: no door to the hall."
