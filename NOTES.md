@@ -12,8 +12,6 @@
   word doesn't, so that "a damp patch" can't. From inside any does, even "This was the best".
 - Should a short line with a full stop be kept when it looks like a command, but names nothing? "Open
   fire." and "I visit often." are answered as commands and aren't kept, which bends rule 5.
-- Should "Yes, it was a plain box" answer the question about the box? For now only "yes" and "yes, it
-  was" do, and the longer line is kept with the last room.
 - Should doubting "The bedroom was upstairs" bring it down? For now doubting moves no room, so it stays
   up, with any secret room beside it, until the rooms are next laid out.
 - Does "It had a cupboard under the stairs" mean "it", or the room at their foot? For now it's "it",
@@ -93,6 +91,9 @@
 - A gap is enclosed when rooms shut it in on every side, or when it lies inside outer walls that the
   writer has described. A recess that's open to the garden isn't one. Few houses have a ring of
   rooms, so the program asks, once, whether the house was a plain box.
+- In an answer such as "Yes, it was 30 by 40", "it" is the house, but in the next sentence it's a room
+  again. A size in a "no" isn't used, since it would make a box. A "yes" whose sentence won't fit is
+  set aside with it, and the question stays open. A blank line doesn't use up the chance to answer.
 - If none of the writer's furniture can hide a secret room, a piece that they "don't remember" does,
   until they remember something that will do.
 - One connected gap is one secret room, whatever its shape. Each has its own piece of furniture, and

@@ -49,6 +49,10 @@ to meet:
   was a darkroom" can't be told from "a damp patch". So go in, by `look behind the wardrobe`, and say
   "This was the darkroom". From inside, any name with "the" or an owner will do.
 
+On the line straight after the question about the box, you can answer in a sentence: one that opens
+with "yes", with "no" and a comma or full stop, or with "It was a plain box". The line is kept, and the
+rest of it is read as usual. A plain `yes` or `no` will do later on, too.
+
 You needn't be sure. "Must have been", "may have been", "might have been", "would have been" and
 "used to be" are all read as "was", and read back as you typed them.
 
@@ -133,7 +137,7 @@ claims, doors and outer walls rest on it.
 
 ## What's only tested
 - How sentences are read, including which ones deny a door or claim a secret room, and which lines
-  are commands.
+  are commands or answer the question about the box.
 - That speaking of a door or stairs that a room has, or of the front door, adds no way and takes none.
 - That the stairs start where you put them, that taking them again adds no flight and moves no room,
   which flight is meant, and that a thing on or under them is in the room at their foot.

@@ -1,4 +1,3 @@
-// Answers the question about the box in all sorts of words.
 import ./session { Session }
 import ./visits { after, continued, readme_house, reply_to }
 

@@ -1,6 +1,10 @@
 fn found_in(sentence: Str) -> Text {
   var known = facts.known_rooms([:room("the hall")])
-  found = find_mentions(phrases.clauses(sentence)[0].phrases, edit known, Focus.on("the hall"))
+  found = find_mentions(
+    phrases.clauses(nouns.Words.of(sentence))[0].phrases,
+    edit known,
+    Focus.on("the hall"),
+  )
   found
     .map(mention => {
       role = if mention.role is :anchor(side) {

@@ -264,8 +264,8 @@ pub data Clause {
   is_pointing: Bool = false,  // It began with a "that" that has no such noun.
 }
 
-pub fn clauses(sentence: Str) -> List<Clause> {
-  words = with_between_last(Words.of(sentence))
+pub fn clauses(sentence: Words) -> List<Clause> {
+  words = with_between_last(sentence)
   var phrases = List<Phrase>(), noun_at = Map<Int, Noun>(), at = 0
   while at < words.lower.size {
     // "The door that led to the den" is just "the door leading to the den".

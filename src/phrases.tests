@@ -44,6 +44,8 @@ test "sentences are cut into clauses and phrases" {
       "down <near of> [hall] , <storey(1)> , was [den] / had [bed]",
     ),
   )
-  expect clauses(sentence).map(clause => clause.phrases.map(sketched).join(" ")).join(" / ")
+  expect clauses(nouns.Words.of(sentence))
+      .map(clause => clause.phrases.map(sketched).join(" "))
+      .join(" / ")
     == expected
 }

@@ -14,7 +14,7 @@ import ./mentions {
   Focus, Mention, find_mentions, has_passage, house_in, is_compared, is_the_house,
 }
 import ./naming { has_own_words_of, is_vague, known_room, room_named_in }
-import ./nouns { Noun }
+import ./nouns { Noun, Words }
 import ./owners { is_possessive, owner_in }
 import ./phrases { Clause, Phrase, clauses, has_setting, is_having }
 import ./room_kinds { kind_of }
@@ -570,6 +570,10 @@ fn Reader.read_clause(edit self, index: Size) {
 }
 
 pub fn read_sentence(sentence: Str, house: House, focus: Focus, inside: Secret? = none) -> Reading {
+  read_words(Words.of(sentence), house, focus, inside)
+}
+
+pub fn read_words(sentence: Words, house: House, focus: Focus, inside: Secret? = none) -> Reading {
   (earlier, parts) = (house.facts, clauses(sentence))
   var reader = Reader {
     house,

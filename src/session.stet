@@ -1,4 +1,5 @@
 // The conversation: takes each line that the writer types, and returns the lines to print.
+import ./box_answers { BoxAnswer, box_answer_in }
 import ./commands { Move, command_in }
 import ./english { capitalized, listed }
 import ./extents
@@ -42,7 +43,7 @@ const help = """
 data Question { sentence: Size, rivals: List<Int> }
 
 // The program asks just once whether the house was a box.
-type ShapeQuestion = unasked | open | closed
+type ShapeQuestion = unasked | just_asked | open | closed
 
 pub type Session {
   house: House = House.new(),
@@ -108,8 +109,10 @@ fn Session.ask_shape(edit self) {
   if @shape_question is not :unasked or is_boxed(known) or links(known).size < 3 { return }
   if not @house.secrets.is_empty() or find_gaps(rooms, grid.bounds(rooms)).is_empty() { return }
   @say("Seen from outside, was the house a plain box, with four straight walls? (yes or no)")
-  @shape_question = :open
+  @shape_question = :just_asked
 }
+
+const rambling_walls = "Then the walls can ramble. Some of them may yet close around something."
 
 fn Session.answer_shape(edit self, line: Str, is_box: Bool) {
   if @shape_question is not :open {
@@ -117,10 +120,7 @@ fn Session.answer_shape(edit self, line: Str, is_box: Bool) {
   }
 
   @shape_question = :closed
-  if not is_box {
-    return @say("Then the walls can ramble. Some of them may yet close around something.")
-  }
-
+  if not is_box { return @say(rambling_walls) }
   @take_up(@house.write(Sentence { text: line.trim(), facts: [:outer_walls(none)] }))
 }
 
@@ -158,18 +158,27 @@ fn Session.take_up(edit self, index: Size) {
   @output.append(changes)
 }
 
-fn Session.describe(edit self, text: Str) {
+fn Session.describe(edit self, text: Str, answer: BoxAnswer?) {
   claim @notebook() == (old self).notebook() + [text.bytes]
   claim @house.trusted.has_all(old @house.trusted)
 
-  reading = read_sentence(text, @house, @focus, @walker?.secret)
+  reading =
+    answer?.reading(@house, @focus) else read_sentence(text, @house, @focus, @walker?.secret)
   @focus = reading.focus
 
   // A sentence that names no room belongs to the one that's being talked about.
   var facts = reading.facts
   if facts.is_empty() and @focus.topic is some(room) { facts.push(:room(room)) }
 
-  @take_up(@house.write(Sentence { text, facts }))
+  if answer?.is_box == false { @say(rambling_walls) }
+  index = @house.write(Sentence { text, facts })
+  @take_up(index)
+
+  // A "yes" that's been set aside with the rest of its sentence can be given again.
+  if answer is some(given) and (@house.trusted.has(index) or not given.is_box) {
+    @shape_question = :closed
+  }
+
   if reading.has_impossible_size {
     @say(
       "I can only picture a wall from 1 to {extents.max_feet.with_commas()} feet long. How big was it?"
@@ -177,13 +186,15 @@ fn Session.describe(edit self, text: Str) {
   }
 }
 
-fn Session.describe_line(edit self, line: Str) {
+fn Session.describe_line(edit self, line: Str, may_answer: Bool) {
   claim @house.trusted.has_all(old @house.trusted)
   claim @notebook() == (old self).notebook() + english.sentences(line).map(text => text.bytes)
 
   known = Set.of(@house.plan.rooms.keys())
   texts = english.sentences(line)
-  for text in texts { @describe(text) }
+  for at, text in texts {
+    @describe(text, if may_answer and at == 0 { box_answer_in(text) } else { none })
+  }
 
   @ask_where(@house.plan.rooms.keys().filter(room => not known.has(room)))
   if not line.is_blank() { @ask_shape() }
@@ -275,14 +286,14 @@ fn Session.walk(edit self, move: Move) {
 
 pub fn Session.respond(edit self, line: Str) -> List<Text> {
   // A line that isn't a command goes into the notebook, a sentence at a time, whether or not it
-  // fits. The only command that adds anything is a "yes".
+  // fits. The only command that adds anything is an answer about the box.
   claim if command_in(line) is none {
     @notebook() == (old self).notebook() + english.sentences(line).map(text => text.bytes)
   }
 
   claim if command_in(line) is some(command) {
     @notebook() == (old self).notebook()
-      or (command is :yes and @notebook() == (old self).notebook() + [line.trim().bytes])
+      or (command is :yes | :no and @notebook() == (old self).notebook() + [line.trim().bytes])
   }
 
   // Saying more never sets an earlier sentence aside, so it can't take a door away like that.
@@ -293,8 +304,12 @@ pub fn Session.respond(edit self, line: Str) -> List<Text> {
   // Walking changes nothing in the house.
   claim if command_in(line) is some(:move(_)) { identical(@house, old @house) }
 
+  may_answer = @shape_question is :just_asked
+  if may_answer and not line.is_blank() { @shape_question = :open }
   match command_in(line) {
-    none => @describe_line(line)
+    none => @describe_line(line, may_answer)
+    some(:no) if may_answer and box_answer_in(line) is some(answer) =>
+      @describe(line.trim(), answer)
     some(:help) => for each in help.lines() { @say(each) }
     some(:quit) => @is_over = true
     some(:recall) => @recall()

@@ -65,7 +65,7 @@ const lead_ins = """
   after before during since later now today even yet eventually finally originally
   actually usually mostly apparently anyway however meanwhile otherwise sadly oddly naturally
   entering leaving passing facing adjoining christmas easter sunday sundays course fact childhood
-  youth mind surprise play use see
+  youth mind surprise play use see yes
   """
 
 pub fn is_never_a_name(word: Str) -> Bool {
