@@ -10,8 +10,6 @@
   "Anne, Dad and Joe's room", against rule 8. Joining them would misread "Nearby, Dad and Joe's room".
 - Should "Behind the wardrobe was a darkroom" claim the space from outside? For now an unfamiliar
   word doesn't, so that "a damp patch" can't. From inside any does, even "This was the best".
-- Should a short line with a full stop be kept when it looks like a command, but names nothing? "Open
-  fire." and "I visit often." are answered as commands and aren't kept, which bends rule 5.
 - Should doubting "The bedroom was upstairs" bring it down? For now doubting moves no room, so it stays
   up, with any secret room beside it, until the rooms are next laid out.
 - Does "It had a cupboard under the stairs" mean "it", or the room at their foot? For now it's "it",
@@ -39,6 +37,8 @@
 12. The stairs start in the room where I said they were.
 13. Speaking of stairs that the house already has never adds a flight, or takes one away.
 14. Speaking of a secret room, without claiming it, never changes the house.
+15. A line that ends in a full stop is a command that's understood, an answer to a question, or kept
+    word for word.
 
 ## Other rules
 - The grid's squares are two feet across. A measurement is kept to within a foot, and may lie either
@@ -149,5 +149,6 @@
   But denying that someone went into a room, or was in it, adds that room, as in "We never went into
   the attic", "We were never allowed in the attic" and "We never played in the attic".
   "It" stays put if the sentence is about another room, as in "It wasn't as big as the parlour".
-- One word with no full stop is taken for a command, and so is a number or a "no" on its own line,
-  even with one. A line that isn't UTF-8 is refused, and not kept.
+- One word with no full stop is taken for a command. A full stop counts before a closing quote or
+  bracket too. A line that isn't UTF-8 is refused, and not kept.
+- In a secret room, "Open fire." is kept unless there's such a thing there, or in the house.

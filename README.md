@@ -40,6 +40,10 @@ Here's a visit, with some of the replies left out. The lines after `>` are yours
 | `doubt 3`, `trust 3` | set a sentence aside, or take it up again |
 | `help`, `quit` | |
 
+A line that ends in a full stop, such as "Open fire." or "1974.", is kept with the room last spoken of
+if it's no use as a command: it isn't understood, names nothing that exists, or answers no question.
+It adds no room or thing. A command that works, or only meets a wall, stays a command.
+
 It knows common ways to describe a house, and not all of English, so it tells you how it read each
 sentence. If that's wrong, doubt the sentence and put it another way. It has three limits that are easy
 to meet:
@@ -122,6 +126,8 @@ None of them says that the program can't crash, or that it answers quickly.
 **Your words**
 - Every line that's read goes into the notebook, unless it's taken for a command or isn't UTF-8. Its
   sentences are slices of the line, in order, and nothing but white space is left out.
+- A command that ends in a full stop is either carried out, or goes into the notebook word for word,
+  as a sentence that gives no room or thing. Which commands can't be carried out is only tested.
 - Once a sentence is in the notebook, it's never changed or removed. The reply to `recall` has each
   one, word for word, after its number.
 - Trying a sentence that won't fit leaves all the rooms, secret or not, as they were.

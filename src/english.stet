@@ -38,8 +38,14 @@ fn is_within_size(before: Str, word: Str, rest: [Str]) -> Bool {
   (word.ends_with("ft.") or is_inches) and (next.get(0) is some('a'..='z') or next.starts_with("×"))
 }
 
+fn without_closers(text: Str) -> Str {
+  text.trim_end_chars(closers).trim_suffix("”").trim_suffix("’")
+}
+
+pub fn ends_in_full_stop(line: Str) -> Bool { without_closers(line.trim()).ends_with(".") }
+
 fn ends_sentence(word: Str) -> Bool {
-  bare = word.trim_end_chars(closers).trim_suffix("”").trim_suffix("’")
+  bare = without_closers(word)
   (bare.ends_with(".") or bare.ends_with("!") or bare.ends_with("?"))
     and not is_among(bare.lower_ascii(), "{short_titles} approx.")
 }

@@ -573,18 +573,23 @@ pub fn read_sentence(sentence: Str, house: House, focus: Focus, inside: Secret? 
   read_words(Words.of(sentence), house, focus, inside)
 }
 
-pub fn read_words(sentence: Words, house: House, focus: Focus, inside: Secret? = none) -> Reading {
-  (earlier, parts) = (house.facts, clauses(sentence))
+fn Reader.new(parts: [Clause], house: House, focus: Focus, inside: Secret?) -> Reader {
   var reader = Reader {
     house,
     inside,
-    earlier,
+    earlier: house.facts,
     clauses: parts,
-    rooms: known_rooms(earlier),
+    rooms: known_rooms(house.facts),
     reading: Reading { focus },
   }
 
   reader.resume_secret()
+  reader
+}
+
+pub fn read_words(sentence: Words, house: House, focus: Focus, inside: Secret? = none) -> Reading {
+  parts = clauses(sentence)
+  var reader = Reader(parts, house, focus, inside)
   for index, clause in parts {
     reader.turn_from_secret(clause)
     before = copy reader.reading
@@ -593,4 +598,21 @@ pub fn read_words(sentence: Words, house: House, focus: Focus, inside: Secret? =
   }
 
   reader.finished()
+}
+
+// A line such as "Open fire." says nothing of the house. It's read back in the room last spoken of,
+// and in any that it names.
+pub fn read_stray_line(line: Str, house: House, focus: Focus, inside: Secret?) -> List<Fact> {
+  claim every fact in result { fact is :kept_with(_) | :kept_behind(_, _) }
+
+  parts = clauses(Words.of(line))
+  reader = Reader(parts, house, focus, inside)
+  var rooms = parts.flat_map(clause => reader.named_rooms(clause, is_any_noun: false))
+  if reader.reading.focus.topic is some(room) and house.plan.rooms.has(room) {
+    rooms.insert(0, room)
+  }
+
+  var facts = rooms.map(room => Fact.kept_with(room))
+  if reader.secret_spoken_of() is some(secret) { facts.push(secret.keeping()) }
+  facts
 }

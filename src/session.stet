@@ -1,18 +1,19 @@
 // The conversation: takes each line that the writer types, and returns the lines to print.
 import ./box_answers { BoxAnswer, box_answer_in }
-import ./commands { Move, command_in }
-import ./english { capitalized, listed }
+import ./commands { Command, Move, command_in }
+import ./english { capitalized, ends_in_full_stop, listed }
 import ./extents
 import ./facts { is_boxed, links }
 import ./gaps { find_gaps }
 import ./grid
 import ./house { House, Sentence }
 import ./mentions { Focus }
-import ./reading { read_sentence }
+import ./misses { Miss, no_rooms }
+import ./reading { read_sentence, read_stray_line }
 import ./secret_prose { news, where_to_look }
 import ./secrets { Secret }
 import ./summary { summary }
-import ./walk { Walker, no_such_room }
+import ./walk { Walker }
 
 pub const greeting = """
   Behind the Wardrobe
@@ -115,10 +116,7 @@ fn Session.ask_shape(edit self) {
 const rambling_walls = "Then the walls can ramble. Some of them may yet close around something."
 
 fn Session.answer_shape(edit self, line: Str, is_box: Bool) {
-  if @shape_question is not :open {
-    return @say("I haven't asked anything that takes a yes or a no.")
-  }
-
+  if @shape_question is not :open { fail Miss.unasked_yes_or_no }
   @shape_question = :closed
   if not is_box { return @say(rambling_walls) }
   @take_up(@house.write(Sentence { text: line.trim(), facts: [:outer_walls(none)] }))
@@ -220,11 +218,10 @@ fn Session.set_aside(edit self, index: Size) {
   }
 }
 
-// Returns the index of the sentence with this number, or else says that there's none.
-fn Session.numbered(edit self, number: Int) -> Size? {
-  if 1 <= number <= @house.sentences.size { return number - 1 }
-  @say("There's no sentence {number}. Type \"recall\" to see them all.")
-  none
+// Returns the index of the sentence with this number.
+fn Session.numbered(self, number: Int) -> Size {
+  if not (1 <= number <= @house.sentences.size) { fail Miss.no_such_sentence(number) }
+  number - 1
 }
 
 fn Session.answer(edit self, index: Size) {
@@ -232,7 +229,7 @@ fn Session.answer(edit self, index: Size) {
     return @set_aside(index)
   }
 
-  @say("I haven't asked about that one. To set it aside, type \"doubt {index + 1}\".")
+  fail Miss.unasked_sentence(index + 1)
 }
 
 // Whether each sentence has a line, which gives its number and then its very words.
@@ -253,8 +250,6 @@ fn Session.recall(edit self) {
   }
 }
 
-const no_rooms = "There are no rooms yet. Tell me about one."
-
 fn Session.list_rooms(edit self) {
   rooms = @house.plan.rooms.keys()
   @say(if rooms.is_empty() { no_rooms } else { "You remember {listed(rooms)}." })
@@ -264,9 +259,13 @@ fn Session.list_rooms(edit self) {
 }
 
 fn Session.walk(edit self, move: Move) {
-  edit walker = @walker else return @say(no_rooms)
+  edit walker = @walker else {
+    if move is :look | :step(_) | :go_back { return @say(no_rooms) }
+    fail Miss.no_rooms
+  }
+
   if move is :go_behind(_, some(room)) | :examine(_, some(room)) {
-    @output.append(walker.approach(@house, room) else return @say(no_such_room))
+    @output.append(walker.approach(@house, room))
   }
 
   lines: List<Text> = match move {
@@ -276,24 +275,74 @@ fn Session.walk(edit self, move: Move) {
     :go_behind(noun, _) => walker.go_behind(@house, noun)
     :go_back => walker.go_back(@house)
     :examine(noun, _) => walker.examine(@house, noun)
-    :unclear => ["I didn't follow that. Type \"help\" to see how to get about."]
+    :unclear => fail Miss.unclear_move
+  }
+
+  @output.append(lines)
+}
+
+fn Session.obey(edit self, command: Command, line: Str) {
+  claim @notebook() == (old self).notebook()
+    or (command is :yes and @notebook() == (old self).notebook() + [line.trim().bytes])
+  claim if fails or command is :move(_) { identical(@house, old @house) }
+  claim if command is :recall { succeeds and reads_back(@output, @house.sentences) }
+
+  match command {
+    :help => for each in help.lines() { @say(each) }
+    :quit => @is_over = true
+    :recall => @recall()
+    :yes => @answer_shape(line, is_box: true)
+    :no => @answer_shape(line, is_box: false)
+    :unknown => fail Miss.unknown_command
+    :rooms => @list_rooms()
+    :move(move) => @walk(move)
+    :doubt(number) => @set_aside(@numbered(number))
+    :trust(number) => @take_up(@numbered(number))
+    :answer(number) => @answer(@numbered(number))
+  }
+}
+
+fn Session.obey_or_keep(edit self, command: Command, line: Str) {
+  // A line that ends in a full stop is either obeyed or kept word for word.
+  claim if ends_in_full_stop(line) {
+    Session.obey returned _ or @notebook() == (old self).notebook() + [line.trim().bytes]
+  }
+
+  // Walking changes nothing in the house.
+  claim if command is :move(_) and Session.obey returned _ { identical(@house, old @house) }
+
+  start = copy @walker
+  @obey(command, line) catch miss {
+    if ends_in_full_stop(line) {
+      @walker = start
+      @output.clear()
+      facts = read_stray_line(line, @house, @focus, @walker?.secret)
+      return @take_up(@house.write(Sentence { text: line.trim(), facts }))
+    }
+
+    @say(miss.reply())
+
+    // "Examine the stove in the ballroom" looks nowhere, so the talk stays where it was.
+    if command is :move(:go_behind(_, _) | :examine(_, _)) and miss is :no_such_room { return }
   }
 
   // What the writer says next is about the room that they're standing in.
-  @focus = Focus { ..Focus.on(walker.room), secret: walker.secret }
-  @output.append(lines)
+  if command is :move(_) and @walker is some(walker) {
+    @focus = Focus { ..Focus.on(walker.room), secret: walker.secret }
+  }
 }
 
 pub fn Session.respond(edit self, line: Str) -> List<Text> {
   // A line that isn't a command goes into the notebook, a sentence at a time, whether or not it
-  // fits. The only command that adds anything is an answer about the box.
+  // fits. The only command that adds anything is an answer about the box, or one with a full stop.
   claim if command_in(line) is none {
     @notebook() == (old self).notebook() + english.sentences(line).map(text => text.bytes)
   }
 
   claim if command_in(line) is some(command) {
     @notebook() == (old self).notebook()
-      or (command is :yes | :no and @notebook() == (old self).notebook() + [line.trim().bytes])
+      or ((command is :yes | :no or ends_in_full_stop(line))
+        and @notebook() == (old self).notebook() + [line.trim().bytes])
   }
 
   // Saying more never sets an earlier sentence aside, so it can't take a door away like that.
@@ -301,8 +350,10 @@ pub fn Session.respond(edit self, line: Str) -> List<Text> {
 
   claim if command_in(line) is some(:recall) { reads_back(result, @house.sentences) }
 
-  // Walking changes nothing in the house.
-  claim if command_in(line) is some(:move(_)) { identical(@house, old @house) }
+  // Trying to walk changes nothing in the house, unless the line may be kept.
+  claim if command_in(line) is some(:move(_)) and not ends_in_full_stop(line) {
+    identical(@house, old @house)
+  }
 
   may_answer = @shape_question is :just_asked
   if may_answer and not line.is_blank() { @shape_question = :open }
@@ -310,18 +361,7 @@ pub fn Session.respond(edit self, line: Str) -> List<Text> {
     none => @describe_line(line, may_answer)
     some(:no) if may_answer and box_answer_in(line) is some(answer) =>
       @describe(line.trim(), answer)
-    some(:help) => for each in help.lines() { @say(each) }
-    some(:quit) => @is_over = true
-    some(:recall) => @recall()
-    some(:yes) => @answer_shape(line, is_box: true)
-    some(:no) => @answer_shape(line, is_box: false)
-    some(:unknown) =>
-      @say("I don't know that command. Type \"help\", or tell me more in a sentence.")
-    some(:rooms) => @list_rooms()
-    some(:move(move)) => @walk(move)
-    some(:doubt(number)) => if @numbered(number) is some(index) { @set_aside(index) }
-    some(:trust(number)) => if @numbered(number) is some(index) { @take_up(index) }
-    some(:answer(number)) => if @numbered(number) is some(index) { @answer(index) }
+    some(command) => @obey_or_keep(command, line)
   }
 
   replace(edit @output, [])

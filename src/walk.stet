@@ -1,9 +1,12 @@
 // Walking through the house, in prose.
+import ./claiming { is_secret_room }
+import ./curios { Curio }
 import ./english { in_room, listed }
 import ./facts { Fact, furnishings, known_rooms }
 import ./furnishing { known_thing }
 import ./grid { Direction }
 import ./house { House }
+import ./misses { Miss, back_of_a_wall }
 import ./naming { could_be, distance, is_vague, possible_rooms }
 import ./nouns { Noun }
 import ./plan { Exit }
@@ -138,11 +141,14 @@ pub fn Walker.go_behind(edit self, house: House, noun: Noun) -> List<Text> {
   claim @room == old @room
 
   if @secret is some(secret) {
-    return if could_be(noun, secret.cover) {
-      @go_back(house)
-    } else {
-      ["Behind that there's only the back of a wall."]
+    if could_be(noun, secret.cover) { return @go_back(house) }
+    if not is_secret_room(noun)
+        and curio_called(house, secret, noun) is none
+        and known_thing(noun, furnishings(house.facts), @room) is none {
+      fail Miss.no_such_curio_to_move
     }
+
+    return [back_of_a_wall]
   }
 
   matches = secrets_off(house, @room)
@@ -171,9 +177,6 @@ fn Walker.room_meant(self, house: House, noun: Noun) -> Text? {
   if room == "the room" or not is_vague(noun, known) { room } else { none }
 }
 
-pub const no_such_room =
-  "You haven't told me of such a room. Type \"rooms\" to see those that you have."
-
 pub fn Walker.go_to(edit self, house: House, noun: Noun) -> List<Text> {
   claim if (old self).is_in(house) { @is_in(house) }
 
@@ -181,16 +184,17 @@ pub fn Walker.go_to(edit self, house: House, noun: Noun) -> List<Text> {
   if is_secret and not secrets_off(house, @room).is_empty() { return @go_behind(house, noun) }
   if @room_meant(house, noun) is some(room) { return @travel(house, room) }
   if is_secret or things.kind_of(noun.head()) is not none { return @go_behind(house, noun) }
-  [no_such_room]
+  fail Miss.no_such_room
 }
 
 // Goes to the room that a thing is said to be in, unless it's there already. "In the corner" means
-// here. Returns none if there's no such room.
-pub fn Walker.approach(edit self, house: House, place: Noun) -> List<Text>? {
+// here.
+pub fn Walker.approach(edit self, house: House, place: Noun) -> List<Text> {
   claim if (old self).is_in(house) { @is_in(house) }
 
   room = @room_meant(house, place) else {
-    return if is_vague(place) or vocabulary.is_scenery(place.head()) { [] } else { none }
+    if is_vague(place) or vocabulary.is_scenery(place.head()) { return [] }
+    fail Miss.no_such_room
   }
 
   if room == @room and @secret is none { [] } else { @travel(house, room) }
@@ -208,7 +212,7 @@ pub fn Walker.go_back(edit self, house: House) -> List<Text> {
 // Says why the walker can't reach a thing, unless it's in this room.
 fn Walker.absence(self, house: House, noun: Noun) -> Text? {
   all = furnishings(house.facts)
-  found = known_thing(noun, all, @room) else return "You don't remember anything like that here."
+  found = known_thing(noun, all, @room) else fail Miss.no_such_thing
   if found.room == @room {
     none
   } else {
@@ -216,16 +220,18 @@ fn Walker.absence(self, house: House, noun: Noun) -> Text? {
   }
 }
 
-fn examine_curio(house: House, secret: Secret, noun: Noun) -> Text {
+fn curio_called(house: House, secret: Secret, noun: Noun) -> Curio? {
   curios = house.curios_in(secret)
-  curio = curios.first_where(each => each.body.thing.noun.ends_with(noun.head()))
-    else curios.first_where(each => each.text().contains(noun.head()))
-    else return "There's nothing like that in here, or not yet."
-  curio.closer_look()
+  copy (curios.first_where(each => each.body.thing.noun.ends_with(noun.head()))
+    else curios.first_where(each => each.text().contains(noun.head())))
 }
 
 pub fn Walker.examine(self, house: House, noun: Noun) -> List<Text> {
-  if @secret is some(secret) { return [examine_curio(house, secret, noun)] }
+  if @secret is some(secret) {
+    curio = curio_called(house, secret, noun) else fail Miss.no_such_curio
+    return [curio.closer_look()]
+  }
+
   if noun.head() == "room" or @room.ends_with(" {noun.head()}") { return @look(house) }
   lines = house.memories(
     fact => fact is :holds(each) and each.room == @room and could_be(noun, each.thing)
