@@ -1,6 +1,6 @@
 // Tries what a writer might say of the stairs, and judges it only by the replies.
 import ./session { Session }
-import ./visits { after }
+import ./visits { after, continued, reply_to }
 
 // How the sentence was read, without its number.
 fn reading_of(story: Str, sentence: Str) -> Text {
@@ -460,3 +460,13 @@ expect reading_of(
 ) == "The hall: with the lamp. The landing: with the clock."
 
 expect not reading_of(two_floors, "Mum went up the stairs to bed.").contains("hall")
+
+test "a room that was some doors down has no place yet, and no stairs" {
+  distance = each("two doors down", "two doors up", "three doors along")
+  sentence = "My bedroom was {distance} from the kitchen."
+  expect reply_to(after(kitchen), sentence).contains("\nWhere was your bedroom?")
+  session = after("{kitchen} {sentence}")
+  expect ways_from(session, "the kitchen") == "A door leads south to the hall."
+  expect reply_to(session, "My bedroom was east of the hall.")
+    == "[3] Your bedroom: east of the hall."
+}
