@@ -470,3 +470,34 @@ test "a room that was some doors down has no place yet, and no stairs" {
   expect reply_to(session, "My bedroom was east of the hall.")
     == "[3] Your bedroom: east of the hall."
 }
+
+test "counting doors gives no place, floor or way, however it's put" {
+  set_time_limit(120s)
+  pattern = each(
+    "The den was # from the kitchen.",
+    "The den was just #.",
+    "The den lay # the hall from the kitchen.",
+    "# from the kitchen was the den.",
+    "#, on the left, was the den.",
+    "We had a den. It was # from the kitchen.",
+  )
+  for count in ["two", "4", "two or three", "a few", "several", "a couple of"] {
+    for way in ["down", "up", "along", "further down"] {
+      line = pattern.replace("#", "{count} doors {way}")
+      session = after("{kitchen} {line}")
+      expect "{line} {ways_from(session, "the den")}"
+        == "{line} You don't remember a way out of here yet."
+      expect ways_from(session, "the kitchen") == "A door leads south to the hall."
+      expect reply_to(session, "rooms") == "You remember the kitchen, the hall and the den."
+    }
+  }
+}
+
+test "doors that lead somewhere still do, when there are two" {
+  (sentence, reading) = each(
+    ("There were two doors down to the cellar.", "The cellar: downstairs from the kitchen."),
+    ("Two doors along the hall led to the den.", "The den: next to the hall."),
+    ("The hall had two doors along the east wall, to the den.", "The den: east of the hall."),
+  )
+  expect reading_of(kitchen, sentence) == reading
+}
