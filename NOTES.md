@@ -15,8 +15,8 @@
 - Does "It had a cupboard under the stairs" mean "it", or the room at their foot? For now it's "it",
   and "We hid under the stairs" is kept with the room last spoken of too.
 - Are these worth reading? "The third floor", "the top floor", "north-east of" and a side in inches
-  alone give no place or size. "Two doors down from the kitchen" is taken for downstairs, and "The
-  stairs were between the kitchen and the den" for a flight from one to the other.
+  alone give no place or size. "The
+  stairs were between the kitchen and the den" is taken for a flight from one to the other.
 
 ## Rules that must always hold
 1. No two of my rooms are in the same place.
@@ -49,6 +49,8 @@
 - Words such as "small" and "long" allow a wide range. A room of no stated size may stretch or shrink.
 - "North of" means against the north wall. Left is west, and right is east. "At the end of" and "at
   the back of the house" are only hints. "A pantry east of" is just "a pantry to the east of".
+- Two or more doors down, up or along gives no place, floor or way, so the writer is asked where a new
+  room was. So it is with "a few", "several" and "a couple of".
 - A direction is no part of the name of a room or a thing that it follows. An unfamiliar word is a
   room if it's placed like one, as in "an orangery east of the hall", but not beside a thing.
 - Rooms that are put side by side have a door, unless the writer says that there was none. Stairs

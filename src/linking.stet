@@ -136,7 +136,9 @@ fn anchored_links(
 fn outward_links(phrases: [Phrase], mentions: [Mention], focus: Focus) -> List<Link> {
   is_reached = mentions.map(mention => {
     mention.role is :target
-      or (mention.role is :plain and direction_near(phrases, mention.at) is not none)
+      or (mention.role is :plain
+        and direction_near(phrases, mention.at) is not none
+        and not phrases.has(:doors_away))
   })
 
   named_start = mentions.find_where(mention => mention.role is :plain | :container)

@@ -67,6 +67,7 @@ pub fn is_compared(phrases: [Phrase], at: Size) -> Bool {
 fn role_at(phrases: [Phrase], at: Size, previous: Mention?) -> Role {
   cue_at = cue_before(phrases, at) else return :plain
   if phrases[cue_at] is :place(direction) { return :anchor(direction) }
+  if phrases[cue_at] is :doors_away { return :bystander }
   :word(cue) = phrases[cue_at] else return :plain
 
   // A room in a list plays the same part as the one before it.

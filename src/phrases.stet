@@ -20,6 +20,7 @@ pub type Phrase =
   | stairs(Which, name: Text)  // The name tells one flight from another, as "back stairs" does.
   | known_way  // A door or stairs that has turned out to be one that the house has already.
   | way(Direction)  // "north", "on the left"
+  | doors_away  // "two doors down from", which gives no place
   | end_of  // Comes before the `place` in "at the end of".
   | place(Direction?)  // "north of", "next to"
   | wall(Direction)  // "the north wall"
@@ -109,6 +110,26 @@ fn preposition_at(words: Words, at: Size) -> Match? {
   }
 
   found
+}
+
+// Reads "two doors down from" and "a few doors further along", but not "two doors down to the
+// cellar", or doors that a room "had".
+fn doors_away_at(words: Words, start: Size) -> Match? {
+  var at = start
+  while measures.number_of(words.at(at)) is not none
+      or is_among(words.at(at), "a few couple several some many")
+      or (at > start and is_among(words.at(at), "of or more")) {
+    at += 1
+  }
+
+  if at == start or words.at(at) != "doors" { return none }
+  way = if is_among(words.at(at + 1), "further farther") { at + 2 } else { at + 1 }
+  are_doors = words.lower[..start].last_items(2) is [.., "had" | "has" | "with"]
+      | ["there", "were" | "are"]
+    or is_among(words.at(way + 1), "to into")
+    or (words.at(way + 1) == "the" and is_among(words.at(way + 3), vocabulary.leading_verbs))
+  if are_doors or not is_among(words.at(way), "down up along") { return none }
+  one(:doors_away, if words.at(way + 1) == "from" { way + 2 } else { way + 1 })
 }
 
 fn which_way(noun: Noun, words: Words, start: Size) -> Which {
@@ -209,6 +230,8 @@ fn match_at(words: Words, at: Size) -> Match {
       return found
     }
   }
+
+  if doors_away_at(words, at) is some(found) { return found }
 
   // The article in "a 12 by 10 kitchen" is skipped, since a measurement can begin with one.
   if measure_at(words.lower[at..]) is some(measure) {
