@@ -501,3 +501,12 @@ test "doors that lead somewhere still do, when there are two" {
   )
   expect reading_of(kitchen, sentence) == reading
 }
+
+const kitchen_and_den = "{kitchen} The den was east of the hall."
+
+test "stairs that were between two rooms of one floor are kept, and are no flight" {
+  session = after("{kitchen_and_den} The stairs were between the kitchen and the den.")
+  expect not reply_to(session, "recall").contains("set aside")
+  expect reply_to(session, "go to the {each("hall", "kitchen", "den")}\nup")
+    == "You don't remember any stairs going up from here."
+}
