@@ -510,3 +510,24 @@ test "stairs that were between two rooms of one floor are kept, and are no fligh
   expect reply_to(session, "go to the {each("hall", "kitchen", "den")}\nup")
     == "You don't remember any stairs going up from here."
 }
+
+test "stairs between two placed rooms are a flight just when the rooms are on different floors" {
+  pattern = each(
+    "The stairs were between #.",
+    "There was a staircase between #.",
+    "Between # were the back stairs.",
+    "The stairs went up between #.",
+    "A ladder stood between #.",
+  )
+  for upstairs in ["The landing was upstairs.", "Stairs led up from the hall to the landing."] {
+    start = after("{kitchen_and_den} {upstairs} The study was north of the landing.")
+    for (one, other) in [("kitchen", "den"), ("hall", "kitchen"), ("study", "landing")] {
+      sentence = pattern.replace("#", "the {one} and the {other}")
+      expect "{sentence} {reply_to(start, sentence)}"
+        == "{sentence} [5] Kept with the {one} and the {other}."
+    }
+
+    expect reply_to(start, pattern.replace("#", "the kitchen and the study"))
+      .starts_with("[5] The study: upstairs from the kitchen.")
+  }
+}
