@@ -15,8 +15,7 @@
 - Does "It had a cupboard under the stairs" mean "it", or the room at their foot? For now it's "it",
   and "We hid under the stairs" is kept with the room last spoken of too.
 - Are these worth reading? "The third floor", "the top floor", "north-east of" and a side in inches
-  alone give no place or size. "The
-  stairs were between the kitchen and the den" is taken for a flight from one to the other.
+  alone give no place or size.
 
 ## Rules that must always hold
 1. No two of my rooms are in the same place.
@@ -66,6 +65,7 @@
 - Stairs that were in a room, at its end or on one of its walls, or that went from it, are no way out
   until the writer says where they led. Stairs that are only next to a room aren't in it. If nobody
   has said where they were, they start from the room last spoken of.
+- Stairs between two rooms that are already placed on one floor are kept with them, and add no flight.
 - A door or stairs that's given a room to start from doesn't also lead from, or to, a room that it
   was only near.
 - "The stairs" or "the staircase" between two floors that have a flight means that flight, and so do

@@ -118,6 +118,12 @@ pub fn Flights.is_placed_near(self, room: Str, end: Str) -> Bool {
   @is_placed(room) and @floors[room] == @floors[end]
 }
 
+// Whether both rooms have been given a place or a floor, and it's the same floor.
+pub fn Flights.are_level(self, one: Str, other: Str) -> Bool {
+  [one, other].all(room => @is_placed(room) or @settled.has(room))
+    and @floors[one] == @floors[other]
+}
+
 // The flights that the name could mean, likeliest first. "The stairs" may be the back stairs or the
 // cellar steps, if no others will do.
 pub fn Flights.called(self, name: Str) -> List<Flight> {

@@ -9,6 +9,7 @@ import ./phrases { Phrase, is_having, plain_stairs }
 import ./stair_ends { StairEnd, end_before, is_landmark, room_by_stairs }
 import ./vocabulary
 import ./stair_starts
+import ./nouns
 
 // Whether the clause goes up or down, if it says.
 fn slope_in(phrases: [Phrase]) -> Direction? {
@@ -120,6 +121,16 @@ fn StairClause.gives_both_ends(self) -> Bool {
   anchors = @mentions.filter(each => each.role is :anchor(none))
   has_verb = @phrases.any(phrase => phrase is :word(word) and vocabulary.is_verb(word))
   not @is_walked() and (@origin() is not none or anchors.size > (if has_verb { 1 } else { 0 }))
+}
+
+// Whether it only says that the stairs stood between two rooms, which are known to be on one floor.
+fn StairClause.is_between_level_rooms(self, facts: [Fact]) -> Bool {
+  [one, other] = @mentions else return false
+  is_between = @phrases[one.at] is :word(_) | :noun(nouns.Noun { relation: some(:beside), .. })
+  is_between
+    and @mentions.all(each => each.role is :anchor(none))
+    and not @phrases.any(phrase => phrase is :door(_))
+    and Flights(facts).are_level(one.room, other.room)
 }
 
 // Returns none unless the clause goes by the stairs to this room.
@@ -245,6 +256,7 @@ pub fn find_stairway(
   for way, phrase in phrases {
     :stairs(which, name) = phrase else continue
     clause = StairClause { phrases, way, name, mentions, focus }
+    if clause.is_between_level_rooms(facts) { return Stairway { links: [] } }
     stated = clause.stated_start(unsaid)
     if is_landmark(phrases, way)
         and room_by_stairs(phrases, way, focus.topic, facts) is some(room) {
