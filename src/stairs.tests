@@ -538,3 +538,45 @@ test "the way to the attic rises from the landing, and not from the kitchen" {
   expect reply_to(start, sentence) == "[3] The attic: upstairs from the landing."
   expect ways_from(continued(start, sentence), "the kitchen") == "A door leads south to the hall."
 }
+
+test "unless its start is named, the way to an attic rises from the highest floor that stairs reach" {
+  set_time_limit(120s)
+  sentence = each(
+    "The stairs led up to the attic.",
+    "Stairs led to the attic.",
+    "There was a ladder to the attic.",
+    "I climbed the stairs to the attic.",
+    "The stairs to the attic were steep.",
+    "Up a ladder was the attic.",
+    "The back stairs were steep and led up to the attic.",
+  )
+  bedroom = "My bedroom was north of the landing."
+  for (story, start) in [
+    (kitchen, "the kitchen"),
+    ("{kitchen} Steps led down to the cellar. The cellar was damp.", "the kitchen"),
+    (two_floors, "the landing"),
+    ("Stairs led down from the landing to the hall. {kitchen}", "the landing"),
+    ("{two_floors} {bedroom}", "your bedroom"),
+    ("{two_floors} A door led from the landing to my bedroom.", "your bedroom"),
+    ("{two_floors} {bedroom} The hall was cold.", "the landing"),
+    ("{two_floors} {bedroom} The attic was dusty.", "the landing"),
+    ("{two_floors} Stairs led down to the cellar.", "the landing"),
+    ("{two_floors} Stairs led up from the landing to the nursery. {bedroom}", "the nursery"),
+  ] {
+    expect "{story} {reading_of(story, sentence)}" == "{story} The attic: upstairs from {start}."
+  }
+}
+
+test "the way to an attic starts in any room that's named for it, and isn't built twice" {
+  lines = each(
+    "Stairs led up from the kitchen to the attic.",
+    "It had a ladder to the attic.",
+    "In the kitchen a ladder led up to the attic.",
+    "The kitchen had a ladder. The hall was cold. The ladder led up to the attic.",
+    "Stairs led up from the kitchen to the attic. I climbed the stairs to the attic.",
+    "The attic was above the kitchen. The kitchen was warm. A ladder led up to the attic.",
+  )
+  session = after("{two_floors} {lines}")
+  expect ways_from(session, "the attic") == "Stairs lead down to the kitchen."
+  expect not reply_to(session, "recall").contains("set aside")
+}
