@@ -1,9 +1,6 @@
 # Notes
 
 ## Open questions
-- Is an attic always on a floor of its own? It's taken to be, so with stairs from the hall to the
-  landing, "The stairs led up to the attic" still adds a flight from the room last spoken of, even
-  if that's the kitchen.
 - After talk of an upstairs room, does "I climbed the stairs to the nursery" reach a second floor? For
   now it uses the flight that's there, and only "The stairs led up to the nursery" goes higher.
 - Should a comma join owners? "Mum, Dad and Joe's room" is Dad and Joe's, and so the same room as
@@ -78,6 +75,9 @@
   there's none. But someone who takes "the stairs" to a new room uses a flight that's there, if it can
   be that one. An attic and a cellar are taken to have floors of their own, and "the top of the
   stairs" isn't that of stairs that led down to a cellar, unless the room there is on that floor.
+- Unless their start is named, stairs or a ladder to an attic rise from the highest floor that stairs
+  reach: from the room last spoken of if it's there, or else from the room at their top. If the attic
+  has its floor already, only those below it count.
 - The front or back door leads outside, so it joins two rooms only if its clause gives both. After
   "the front door opened into the hall", "it" is the hall, and directions are reckoned from there.
 - A room whose place isn't known waits at the edge of the house, and the writer is asked where it

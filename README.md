@@ -147,6 +147,8 @@ claims, doors and outer walls rest on it.
 - That speaking of a door or stairs that a room has, or of the front door, adds no way and takes none.
 - That the stairs start where you put them, that taking them again adds no flight and moves no room,
   which flight is meant, and that a thing on or under them is in the room at their foot.
+  That the way to an attic rises from the top floor, and that "two doors down" and stairs between
+  rooms of one floor add none.
 - That a secret room gives way to a name that's given from inside, and that the name finds it again.
 - That a room behind a piece of furniture claims what that very piece hides, and that a sentence which
   puts no room there claims nothing. That a room behind other furniture is next to that one's room.

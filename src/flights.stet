@@ -154,6 +154,22 @@ pub fn Flights.ending_at(self, name: Str, slope: Direction, room: Text?) -> Flig
   ) else likely.first_where(each => slope is :down or not is_beyond(each.to, :down)))
 }
 
+// Where the way to an attic starts, if the writer doesn't say. It's on the highest floor that
+// stairs reach, short of the attic's own: in the room last spoken of, or else in the one at their
+// top.
+pub fn Flights.start_below(self, attic: Str, last_spoken_of: Text?) -> Text? {
+  tops = @called(plain_stairs)
+    .filter(each => each.to is not none)
+    .filter_map(each => each.end(:up))
+    .filter(top => not (@floor_of(attic) is some(floor) and @floors[top] >= floor))
+  top = try tops.min_by(each => -@floors[each])
+  if last_spoken_of is some(room) and room != attic and @floors.get(room) == @floors[top] {
+    room
+  } else {
+    top
+  }
+}
+
 // A way by "the stairs" to a room.
 pub data Trip {
   name: Text,

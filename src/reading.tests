@@ -138,7 +138,7 @@ test "the door to a room is a new one if it has a side, or a room that it leads 
       "The doors to two bedrooms were green.",
       "study door any bedroom; study door any second bedroom",
     ),
-    ("The stairs to the attic were steep.", "study door up attic"),
+    ("The stairs to the attic were steep.", "landing door up attic"),
     ("Beside the stairs to the landing was a door to a porch.", "study door any porch"),
   )
   expect added_by(text) == expected
@@ -176,7 +176,7 @@ test "a front or back door joins two rooms only if both are given" {
     ("The front door opened into the hall. On the right was a porch.", "hall wall east porch"),
     ("The front door opened into the hall, with a door to a porch.", "hall door any porch"),
     ("A mat lay by the back door. It led to a porch.", "study door any porch"),
-    ("By the front door, stairs led to an attic.", "study door up attic"),
+    ("By the front door, stairs led to an attic.", "landing door up attic"),
   )
   expect "{text} {added_by(text)}" == "{text} {expected}"
 }

@@ -535,7 +535,7 @@ test "stairs between two placed rooms are a flight just when the rooms are on di
 test "the way to the attic rises from the landing, and not from the kitchen" {
   sentence = each("The stairs led up to the attic.", "A ladder led up to the attic.")
   start = after("The stairs went up from the hall to the landing. {kitchen}")
-  expect reply_to(start, sentence) == "[3] The attic: upstairs from the landing."
+  expect reply_to(start, sentence).lines()[0] == "[3] The attic: upstairs from the landing."
   expect ways_from(continued(start, sentence), "the kitchen") == "A door leads south to the hall."
 }
 

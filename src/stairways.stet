@@ -6,10 +6,11 @@ import ./grid { Direction }
 import ./linking { direction_near, find_links, usual_slope }
 import ./mentions { Focus, Mention, cue_before, has_passage, is_compared }
 import ./phrases { Phrase, is_having, plain_stairs }
+import ./room_kinds { kind_of }
 import ./stair_ends { StairEnd, end_before, is_landmark, room_by_stairs }
 import ./vocabulary
 import ./stair_starts
-import ./nouns
+import ./nouns { Noun }
 
 // Whether the clause goes up or down, if it says.
 fn slope_in(phrases: [Phrase]) -> Direction? {
@@ -126,7 +127,7 @@ fn StairClause.gives_both_ends(self) -> Bool {
 // Whether it only says that the stairs stood between two rooms, which are known to be on one floor.
 fn StairClause.is_between_level_rooms(self, facts: [Fact]) -> Bool {
   [one, other] = @mentions else return false
-  is_between = @phrases[one.at] is :word(_) | :noun(nouns.Noun { relation: some(:beside), .. })
+  is_between = @phrases[one.at] is :word(_) | :noun(Noun { relation: some(:beside), .. })
   is_between
     and @mentions.all(each => each.role is :anchor(none))
     and not @phrases.any(phrase => phrase is :door(_))
@@ -245,6 +246,13 @@ fn StairClause.as_known(self, stated: Text?, facts: [Fact]) -> Stairway {
   told
 }
 
+// Returns none unless the clause goes up to an attic, and to no other room.
+fn StairClause.start_below_attic(self, facts: [Fact]) -> Text? {
+  [trip] = @mentions.filter_map(each => @trip_to(each)) else return none
+  if kind_of(trip.to) != :loft or trip.slope == :down { return none }
+  Flights(facts).start_below(trip.to, @focus.topic)
+}
+
 // `unsaid` is the room that the clause is about without naming it, as in "…and had a staircase".
 pub fn find_stairway(
   phrases: [Phrase],
@@ -255,7 +263,7 @@ pub fn find_stairway(
 ) -> Stairway {
   for way, phrase in phrases {
     :stairs(which, name) = phrase else continue
-    clause = StairClause { phrases, way, name, mentions, focus }
+    var clause = StairClause { phrases, way, name, mentions, focus }
     if clause.is_between_level_rooms(facts) { return Stairway { links: [] } }
     stated = clause.stated_start(unsaid)
     if is_landmark(phrases, way)
@@ -270,7 +278,10 @@ pub fn find_stairway(
       }
     }
 
-    return if which is :the { clause.as_known(stated, facts) } else { clause.as_told(stated) }
+    clause.focus.standpoint = clause.start_below_attic(facts) else focus.standpoint
+    var found = if which is :the { clause.as_known(stated, facts) } else { clause.as_told(stated) }
+    if found.standpoint == clause.focus.standpoint { found.standpoint = focus.standpoint }
+    return found
   }
 
   Stairway { links: find_links(phrases, mentions, focus) }
