@@ -580,3 +580,19 @@ test "the way to an attic starts in any room that's named for it, and isn't buil
   expect ways_from(session, "the attic") == "Stairs lead down to the kitchen."
   expect not reply_to(session, "recall").contains("set aside")
 }
+
+const guessed_stairs = "{kitchen} At the top of the stairs was the landing."
+
+test "putting the stairs in a room at neither end is asked about" {
+  (start, sentence) = (after(guessed_stairs), "The stairs were in the hall.")
+  expect reply_to(start, sentence)
+    .ends_with("least sure of: 2 or 3? Until you say, 3 is set aside.")
+  session = continued(start, sentence)
+  for room in ["the hall", "the kitchen", "the landing"] {
+    expect visit(session, room) == visit(start, room)
+  }
+
+  expect reply_to(session, "2").ends_with("[3] The hall: with the stairs.")
+  expect reply_to(session, "2\nThe stairs led up to the landing.")
+    == "[4] The landing: upstairs from the hall."
+}
