@@ -596,3 +596,58 @@ test "putting the stairs in a room at neither end is asked about" {
   expect reply_to(session, "2\nThe stairs led up to the landing.")
     == "[4] The landing: upstairs from the hall."
 }
+
+test "however the stairs are put in a room after a guess, they start there or the writer is asked" {
+  set_time_limit(120s)
+  pattern = each(ways_to_put_stairs + ["The stairs to the landing were in #."])
+  start = after("The parlour was west of the hall. {guessed_stairs}")
+  for room in ["the hall", "the parlour", "the kitchen"] {
+    line = pattern.replace("#", room)
+    is_asked = reply_to(start, line).contains("least sure of: 3 or ")
+    has_stairs = ways_from(continued(start, line), room).contains("Stairs lead up")
+    expect "{line} {is_asked} {has_stairs}"
+      == "{line} {room != "the kitchen"} {room == "the kitchen"}"
+  }
+}
+
+test "the same stairs can't be in two places, in whatever order the sentences are trusted" {
+  (story, numbers) = each(
+    ("{two_floors}\nThe stairs were in the kitchen.", "1 or 3"),
+    (
+      "{kitchen} The back stairs led up to the landing.\nThe back stairs were in the hall.",
+      "2 or 3",
+    ),
+    ("{guessed_stairs} The stairs were in the hall.\ntrust 3", "2 or 3"),
+    ("{guessed_stairs} The stairs were in the hall.\n2\ntrust 2", "2 or 3"),
+    ("{guessed_stairs}\ndoubt 2\nThe stairs were in the hall.\ntrust 2", "2 or 3"),
+    ("The stairs were in the hall.\ndoubt 1\n{guessed_stairs}\ntrust 1", "1 or 3"),
+  )
+  expect reply_to(Session.new(), story).contains("least sure of: {numbers}?")
+}
+
+test "other stairs don't clash, and nor do those that are put at their own ends" {
+  story = each(
+    "{kitchen} The stairs led down to the cellar. The stairs were in the hall.",
+    "{kitchen} The back stairs led up to the landing. The stairs were in the hall.",
+    "{guessed_stairs} The back stairs were in the hall.",
+    "{guessed_stairs} The stairs were on the landing.",
+    "{guessed_stairs} The hall had a staircase. The stairs were in the hall.",
+    "{guessed_stairs} The stairs to the cellar were in the hall.",
+    "{guessed_stairs} The stairs were in the hall and led down to the cellar.",
+    "{guessed_stairs} The stairs went down from the hall.",
+    "{guessed_stairs} My bedroom was north of the landing. The stairs went up from my bedroom.",
+    "{two_floors} The kitchen stairs were steep.",
+    "{two_floors} The kitchen had a cupboard under the stairs.",
+    "{two_floors} The kitchen was at the foot of the stairs.",
+    "The stairs were in the hall. {kitchen} Stairs led up from the kitchen to the landing.",
+  )
+  expect not reply_to(after(story), "recall").contains("set aside")
+}
+
+test "doubting the flight that the stairs were leaves a house that can still be described" {
+  story = """
+    {two_floors} Stairs led up from the kitchen to the landing. The stairs were in the kitchen.
+    doubt 3
+    """
+  expect reading_of(story, "The den was east of the hall.") == "The den: east of the hall."
+}
