@@ -30,7 +30,7 @@
 10. A door goes only when I say that there was none, or doubt what gave it.
 11. Speaking of a door or stairs that a room already has never adds a way between two rooms, or takes
     one away.
-12. The stairs start in the room where I said they were.
+12. The stairs start where I said they were, or I'm asked.
 13. Speaking of stairs that the house already has never adds a flight, or takes one away.
 14. Speaking of a secret room, without claiming it, never changes the house.
 15. A line that ends in a full stop is a command that's understood, an answer to a question, or kept
@@ -62,6 +62,9 @@
 - Stairs that were in a room, at its end or on one of its walls, or that went from it, are no way out
   until the writer says where they led. Stairs that are only next to a room aren't in it. If nobody
   has said where they were, they start from the room last spoken of.
+- Putting "the stairs" in a room at neither end of them is asked about. A cellar's stairs, those with
+  another name, and those said to go between other floors don't clash. Nor do "the hall stairs" or "the
+  hall was at the foot of the stairs", unless the flight's start was only a guess.
 - Stairs between two rooms that are already placed on one floor are kept with them, and add no flight.
 - A door or stairs that's given a room to start from doesn't also lead from, or to, a room that it
   was only near.

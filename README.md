@@ -79,7 +79,8 @@ furniture hides nothing, any room that you put behind it is your own, next to th
 The stairs start in the room that you put them in, and are a way out once you say where they led.
 After that, "the stairs" between those floors are that flight, and a thing that's on or under them is
 in the room at their foot. To add a flight, say "stairs", "a staircase" or "the back stairs", or name
-the rooms that it led from and to.
+the rooms that it led from and to. If you put "the stairs" in a room at neither end, you're asked which
+sentence you're least sure of.
 
 With several flights, "the stairs" means the newest that fits the sentence. One that you called
 something else, such as "the back stairs" or "steps", is meant only if no other fits. To mean an older
@@ -132,8 +133,9 @@ None of them says that the program can't crash, or that it answers quickly.
   one, word for word, after its number.
 - Trying a sentence that won't fit leaves all the rooms, secret or not, as they were.
 - A sentence that's already true of the rooms as they lie is accepted, and moves none of them. This
-  leaves out one that claims a secret room, that makes a door both spoken of and denied, or that gives
-  the house a size that disagrees with another. Doubting a sentence moves no room by itself.
+  leaves out one that claims a secret room, that makes a door both spoken of and denied, that gives
+  the house a size that disagrees with another, or that's found to put the stairs in a second place.
+  Finding that is only tested. Doubting a sentence moves no room by itself.
 
 ## What's checked as it runs
 Each time that the rooms are laid out, the layout is checked: none of your rooms overlap, their
@@ -145,9 +147,9 @@ claims, doors and outer walls rest on it.
 - How sentences are read, including which ones deny a door or claim a secret room, and which lines
   are commands or answer the question about the box.
 - That speaking of a door or stairs that a room has, or of the front door, adds no way and takes none.
-- That the stairs start where you put them, that taking them again adds no flight and moves no room,
-  which flight is meant, and that a thing on or under them is in the room at their foot.
-  That the way to an attic rises from the top floor, and that "two doors down" and stairs between
+- That the stairs start where you put them or you're asked, that taking them again adds no flight and
+  moves no room, which flight is meant, and that a thing on or under them is in the room at their foot.
+- That the way to an attic rises from the top floor, and that "two doors down" and stairs between
   rooms of one floor add none.
 - That a secret room gives way to a name that's given from inside, and that the name finds it again.
 - That a room behind a piece of furniture claims what that very piece hides, and that a sentence which

@@ -12,9 +12,10 @@ pub data Link {
   has_door: Bool = false,        // Whether the writer spoke of a door or stairs between them.
   // What they called the stairs, unless they only spoke of a door or a hatch.
   stairs: Text? = none,
+  is_guessed: Bool = false,  // Whether they start in `from` only because the talk had got there.
   likely_side: Direction? = none,  // Where to try `to` first, if `direction` is none.
-  is_at_end: Bool = false,         // Whether to try the short walls of `from` first.
-  space: Area? = none,             // The part of a secret room that `to` claims, if it claims one.
+  is_at_end: Bool = false,  // Whether to try the short walls of `from` first.
+  space: Area? = none,  // The part of a secret room that `to` claims, if it claims one.
 }
 
 pub fn Link.is_between(self, a: Str, b: Str) -> Bool {
@@ -22,6 +23,12 @@ pub fn Link.is_between(self, a: Str, b: Str) -> Bool {
 }
 
 pub data Furnishing { room: Text, thing: Thing }
+
+// How a sentence puts stairs in a room.
+pub type Placing =
+  | another     // "The hall had a staircase"
+  | in_passing  // "The hall was at the foot of the stairs", "the hall stairs were steep"
+  | outright    // "The stairs were in the hall"
 
 pub type Fact =
   | room(Text)
@@ -31,14 +38,15 @@ pub type Fact =
   | sized(Text, Extent)
   | on_floor(Text, Int)
   | joined(Link)
-  | stairs(room: Text, name: Text, slope: Direction?)  // They start here, but lead nowhere yet.
+  // They start here, but lead nowhere yet.
+  | stairs(room: Text, name: Text, slope: Direction?, placing: Placing)
   | no_door(Text, Text)
   | holds(Furnishing)
   | outer_walls(Extent?)  // The house was a plain box, perhaps of a known size.
 
 pub spec fn Fact.is_about(self, room: Str) -> Bool {
   match self {
-    :room(name) | :owned(name, _) | :sized(name, _) | :on_floor(name, _) | :stairs(name, _, _) =>
+    :room(name) | :owned(name, _) | :sized(name, _) | :on_floor(name, _) | :stairs(name, _, _, _) =>
       room == name
     :joined(link) => room == link.from or room == link.to
     :no_door(a, b) => room == a or room == b
@@ -51,9 +59,11 @@ pub fn Fact.rooms(self) -> List<Text> {
   claim every name: Text { result.has(name) == @is_about(name) }
 
   match self {
-    :room(name) | :owned(name, _) | :sized(name, _) | :on_floor(name, _) | :stairs(name, _, _) => [
-      name,
-    ]
+    :room(name)
+      | :owned(name, _)
+      | :sized(name, _)
+      | :on_floor(name, _)
+      | :stairs(name, _, _, _) => [name]
     :joined(link) => [link.from, link.to]
     :no_door(a, b) => [a, b]
     :holds(furnishing) => [furnishing.room]

@@ -62,7 +62,7 @@ fn flights_in(facts: [Fact]) -> List<Flight> {
   var all = List<Flight>()
   for fact in facts {
     if fact is :joined(link) and flight_of(link) is some(flight) { make_newest(edit all, flight) }
-    :stairs(from, name, slope) = fact else continue
+    :stairs(from, name, slope, _) = fact else continue
     start = Flight { name, from, slope }
     make_newest(edit all, start)
     for whole in all.filter(each => start.is_part_of(each)) { make_newest(edit all, whole) }

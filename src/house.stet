@@ -7,6 +7,8 @@ import ./facts {
 import ./layout { arrange }
 import ./plan { Exit, Plan }
 import ./secrets { Neighbor, Secret, are_secrets_of, borders, fill_the_gaps, find_secrets }
+import ./sketch { floors_in }
+import ./stair_clashes { count_misplaced_stairs }
 
 // `text` is exactly what the writer wrote.
 pub data Sentence { text: Text, facts: List<Fact> }
@@ -156,6 +158,25 @@ fn House.claims_in(self, index: Size) -> List<Link> {
   links(@sentences[index].facts).filter(link => @plan.faces_claim(link))
 }
 
+fn speaks_of_stairs(fact: Fact) -> Bool {
+  fact is :stairs(_, _, _, _) or (fact is :joined(link) and link.stairs is not none)
+}
+
+// Whether the sentence disagrees with these trusted ones about where the stairs were, either in its
+// place among them or as if it were said last. Doubting a flight may have left some misplaced
+// already.
+fn House.clashes_over_stairs(self, index: Size, others: Set<Int>) -> Bool {
+  claim if result { @sentences[index].facts.any(speaks_of_stairs) }
+
+  own = @sentences[index].facts
+  if not own.any(speaks_of_stairs) { return false }
+  without = facts_of(@sentences, others)
+  in_place = facts_of(@sentences, Set.of(others.keys() + [index]))
+  floors = floors_in(@facts + own)
+  max(count_misplaced_stairs(in_place, floors), count_misplaced_stairs(without + own, floors))
+    > count_misplaced_stairs(without, floors)
+}
+
 // Whether the facts are true of the rooms as they lie, and neither claim a secret room nor
 // contradict what's trusted.
 spec fn House.bears_out(self, facts: [Fact]) -> Bool {
@@ -173,8 +194,12 @@ pub fn House.trust(edit self, index: Size) -> Bool {
     identical(self, old self)
   }
 
-  // A sentence that's already true of the rooms is trusted, and moves none of them.
-  claim if (old self).bears_out(@sentences[index].facts) { result and @plan.is_part_of(old @plan) }
+  // A sentence that's already true of the rooms is trusted, and moves none of them, unless it
+  // puts the stairs in a second place.
+  claim if (old self).bears_out(@sentences[index].facts)
+      and not (old self).clashes_over_stairs(index, old @trusted) {
+    result and @plan.is_part_of(old @plan)
+  }
 
   // A room that claims a secret room's space gets some or all of it.
   claim if result and not (old @trusted).has(index) {
@@ -188,6 +213,7 @@ pub fn House.trust(edit self, index: Size) -> Bool {
   }
 
   if @trusted.has(index) { return true }
+  if @clashes_over_stairs(index, @trusted) { return false }
   var chosen = copy @trusted
   chosen.add(index)
   facts = facts_of(@sentences, chosen)
@@ -216,18 +242,21 @@ pub fn House.doubt(edit self, index: Size) {
 // left out, so the writer is asked about as few as possible.
 pub fn House.rivals(self, index: Size) -> List<Int> {
   claims = @claims_in(index)
+  is_over_stairs = @clashes_over_stairs(index, @trusted)
   var rivals = @trusted.keys().sorted()
   var step = rivals.size
   while step > 0 {
     var at = 0
     while at < rivals.size {
       end = min(at + step, rivals.size)
-      rest = Set.of(rivals[..at] + rivals[end..] + [index])
-      if arrange(facts_of(@sentences, rest), @plan, claims, :brief) is none {
-        rivals.remove_range(at, end)
+      others = rivals[..at] + rivals[end..]
+      still_clashes = if is_over_stairs {
+        @clashes_over_stairs(index, Set.of(others))
       } else {
-        at = end
+        arrange(facts_of(@sentences, Set.of(others + [index])), @plan, claims, :brief) is none
       }
+
+      if still_clashes { rivals.remove_range(at, end) } else { at = end }
     }
 
     step /= 2

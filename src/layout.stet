@@ -128,7 +128,7 @@ fn need_of(fact: Fact, walls: Map<Text, Walls>) -> Need? {
       | :kept_with(_)
       | :kept_behind(_, _)
       | :on_floor(_, _)
-      | :stairs(_, _, _)
+      | :stairs(_, _, _, _)
       | :no_door(_, _)
       | :holds(_)
       | :outer_walls(none) => none

@@ -409,7 +409,10 @@ fn Reader.read_statement(
   found = claimed + stairway.links
   for mention in mentions { @add(:room(mention.room)) }
   for link in found { @add(:joined(link)) }
-  if stairway.start is some(start) { @add(:stairs(start.from, start.name, start.slope)) }
+  if stairway.start is some(start) {
+    @add(:stairs(start.from, start.name, start.slope, stairway.placing))
+  }
+
   @read_owners(phrases, mentions)
   @read_sizes(phrases, mentions)
   @read_storey(phrases, mentions, found)

@@ -11,7 +11,7 @@ fn shown(fact: Fact) -> Text? {
     :sized(room, extent) => "{short(room)} {extent}"
     :on_floor(room, floor) => "{short(room)} on {floor}"
     :joined(link) => "{short(link.from)} {if link.has_door { "door" } else { "wall" }} {link.direction?.name else "any"} {short(link.to)}"
-    :stairs(room, name, _) => "{short(room)} has {name}"
+    :stairs(room, name, _, _) => "{short(room)} has {name}"
     :no_door(a, b) => "{short(a)} no door {short(b)}"
   }
 }

@@ -601,12 +601,17 @@ test "however the stairs are put in a room after a guess, they start there or th
   set_time_limit(120s)
   pattern = each(ways_to_put_stairs + ["The stairs to the landing were in #."])
   start = after("The parlour was west of the hall. {guessed_stairs}")
+
+  // "A staircase" is another flight, and a thing under the stairs is in any room that's named.
+  is_that_flight = not ["a staircase", "a spiral", "a steep", "A flight", "its", "under"].any(
+    each => pattern.contains(each)
+  )
   for room in ["the hall", "the parlour", "the kitchen"] {
     line = pattern.replace("#", room)
     is_asked = reply_to(start, line).contains("least sure of: 3 or ")
     has_stairs = ways_from(continued(start, line), room).contains("Stairs lead up")
     expect "{line} {is_asked} {has_stairs}"
-      == "{line} {room != "the kitchen"} {room == "the kitchen"}"
+      == "{line} {is_that_flight and room != "the kitchen"} {room == "the kitchen"}"
   }
 }
 

@@ -1,6 +1,6 @@
 // Reads what a clause says of its stairs: which room had them, and which rooms they join.
 import ./english { is_among }
-import ./facts { Fact, Link }
+import ./facts { Fact, Link, Placing }
 import ./flights { Flight, Flights, Trip }
 import ./grid { Direction }
 import ./linking { direction_near, find_links, usual_slope }
@@ -25,10 +25,11 @@ fn slope_in(phrases: [Phrase]) -> Direction? {
 }
 
 pub data Stairway {
-  links: List<Link>,         // All of the clause's, whether or not they're stairs.
-  start: Flight? = none,     // Stairs that it puts in a room, without saying where they led.
-  room: Mention? = none,     // The last room that's reached by a known flight.
-  standpoint: Text? = none,  // Where directions are reckoned from after that.
+  links: List<Link>,            // All of the clause's, whether or not they're stairs.
+  start: Flight? = none,        // Stairs that it puts in a room, without saying where they led.
+  placing: Placing = :another,  // How it puts them there.
+  room: Mention? = none,        // The last room that's reached by a known flight.
+  standpoint: Text? = none,     // Where directions are reckoned from after that.
 }
 
 // "It" still means a room that's said to be at an end of the stairs, though it gets no new door.
@@ -236,6 +237,16 @@ fn StairClause.as_known(self, stated: Text?, facts: [Fact]) -> Stairway {
     return StairClause { ..self, focus }.by_known_flight(facts)
   }
 
+  // "The stairs to the landing were in the hall" only says where that flight was.
+  if stated is some(from)
+      and @origin() is none
+      and @mentions.first_where(each => each.role is :target) is some(target)
+      and (@phrases.get(target.at + 1) is some(verb) and verb.is_word(vocabulary.copulas))
+      and kind_of(target.room) != :cellar
+      and known.any(each => each.name == @name and each.to == target.room) {
+    return Stairway { links: [], start: Flight { name: @name, from, slope: none } }
+  }
+
   // "The stairs led from the landing to the hall" go down, if they're known to.
   var told = @as_told(stated)
   for edit link in told.links {
@@ -251,6 +262,20 @@ fn StairClause.start_below_attic(self, facts: [Fact]) -> Text? {
   [trip] = @mentions.filter_map(each => @trip_to(each)) else return none
   if kind_of(trip.to) != :loft or trip.slope == :down { return none }
   Flights(facts).start_below(trip.to, @focus.topic)
+}
+
+fn StairClause.placing(self) -> Placing {
+  is_part_of_their_name =
+    @mentions.any(each => each.role is :container and (each.at + 1 == @way or each.at == @way + 2))
+  if is_part_of_their_name or is_landmark(@phrases, @way) { :in_passing } else { :outright }
+}
+
+// Whether the link is a flight whose start hasn't been named, here or earlier.
+fn StairClause.is_guess(self, link: Link, stated: Text?, facts: [Fact]) -> Bool {
+  link.stairs is not none
+    and stated != link.from
+    and not @mentions.any(each => each.room == link.from)
+    and not facts.any(fact => fact is :stairs(room, _, _, _) and room == link.from)
 }
 
 // `unsaid` is the room that the clause is about without naming it, as in "…and had a staircase".
@@ -281,6 +306,8 @@ pub fn find_stairway(
     clause.focus.standpoint = clause.start_below_attic(facts) else focus.standpoint
     var found = if which is :the { clause.as_known(stated, facts) } else { clause.as_told(stated) }
     if found.standpoint == clause.focus.standpoint { found.standpoint = focus.standpoint }
+    if which is :the { found.placing = clause.placing() }
+    for edit link in found.links { link.is_guessed = clause.is_guess(link, stated, facts) }
     return found
   }
 

@@ -58,7 +58,7 @@ pub fn summary(facts: [Fact]) -> Text {
     var details = facts.filter_map(fact => detail(fact, room))
     var things = furnishings(facts).filter(each => each.room == room).map(each => each.thing.name)
     for fact in facts {
-      :stairs(start, name, _) = fact else continue
+      :stairs(start, name, _, _) = fact else continue
       is_told = links(facts).any(link => link.from == start and link.stairs == name)
       if start == room and not is_told { things.push_unique("the {name}") }
     }
