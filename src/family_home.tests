@@ -897,3 +897,12 @@ test "other denials add no room" {
   )
   expect last_reply("{sentence}\nrooms") == "You remember the hall."
 }
+
+test "commas join owners, so two lists of people have a room each" {
+  house =
+    "Mum, Dad and Joe's room was north of the hall. Anne, Dad and Joe's room was south of the hall."
+  expect last_reply("{house}\nrooms")
+    == "You remember the hall, Mum, Dad and Joe's room and Anne, Dad and Joe's room."
+  expect last_reply("{house}\ngo to Anne's room")
+    .starts_with("You are in Anne, Dad and Joe's room.")
+}
