@@ -30,6 +30,9 @@ const owners: List<Text> = [
   "Dr. and Mrs. Patel's",
   "Aunt Rose and Uncle Ted's",
   "Pops and Nana's",
+  "Sally, Bob and Kit's",
+  "Uncle Al, Alfred, Bob and Kit's",
+  "my nephew, Bob, and Kit's",
   "my town granny's",
   "my really tall cousin's",
   "my much loved Aunt Jo's",
@@ -905,4 +908,57 @@ test "commas join owners, so two lists of people have a room each" {
     == "You remember the hall, Mum, Dad and Joe's room and Anne, Dad and Joe's room."
   expect last_reply("{house}\ngo to Anne's room")
     .starts_with("You are in Anne, Dad and Joe's room.")
+}
+
+test "everyone in a list of owners stays in its name, and finds the room" {
+  set_time_limit(120s)
+  pattern = each(
+    "# room was cold.",
+    "Nearby, # room was cold.",
+    "In London, # room was cold.",
+    "When we visited Gran, # room was cold.",
+    "In # room there was a desk.",
+    "In # room was a desk.",
+    "The bed in # room was huge.",
+    "I remember # room.",
+  )
+  for first in ["Mum", "Anne", "James", "Emily", "Mildred", "Rose", "Aunt Mary", "my big sister"] {
+    for (rest, second) in [
+      ("Dad and Joe's", "my father"),
+      ("Tom, and Joe's", "Tom"),
+      ("my brother and my cousin's", "my brother"),
+    ] {
+      house = capitalized(pattern.replace("#", "{first}, {rest}"))
+      for person in [first, second] {
+        expect "{house} {last_reply("{house}\ngo to {person}'s room\nlook").lines()[0]}"
+          == "{house} You are in {to_writer("{first}, {rest}")} room."
+      }
+    }
+  }
+}
+
+test "what only leads in to a list of owners isn't one of them" {
+  lead_in = each(
+    "Nearby",
+    "Upstairs",
+    "Later",
+    "Yes",
+    "Well",
+    "Unfortunately",
+    "Strangely",
+    "North",
+    "Small",
+    "Next door",
+    "Years ago",
+    "In 1974",
+    "At Christmas",
+    "On the left",
+    "According to Gran",
+    "The hall was Victorian",
+    "It had a Hoover",
+  )
+  for owner in ["Dad and Joe's", "my mum and dad's"] {
+    expect last_reply("{lead_in}, {owner} room had a desk.\nrooms")
+      == "You remember the hall and {to_writer(owner)} room."
+  }
 }
