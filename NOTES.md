@@ -3,8 +3,6 @@
 ## Open questions
 - After talk of an upstairs room, does "I climbed the stairs to the nursery" reach a second floor? For
   now it uses the flight that's there, and only "The stairs led up to the nursery" goes higher.
-- Should a comma join owners? "Mum, Dad and Joe's room" is Dad and Joe's, and so the same room as
-  "Anne, Dad and Joe's room", against rule 8. Joining them would misread "Nearby, Dad and Joe's room".
 - Should "Behind the wardrobe was a darkroom" claim the space from outside? For now an unfamiliar
   word doesn't, so that "a damp patch" can't. From inside any does, even "This was the best".
 - Should doubting "The bedroom was upstairs" bring it down? For now doubting moves no room, so it stays
@@ -130,8 +128,8 @@
   the person, which give no size. Words after the owner describe the room. "My" turns into "your",
   and the writer may use either.
 - An owner who's introduced with "the" or "a" isn't a personal name, so it's "the maid's room".
-- Two people joined by "and" share a room, and either one's name finds it. Capitals, stops, "my" and
-  "the" don't tell people apart. A longer name than any given before is a new person.
+- People joined by "and" or by commas share a room, and any one's name finds it. Capitals, stops, "my"
+  and "the" don't tell people apart. A longer name than any given before is a new person.
 - Any of a parent's names finds their things too, and finds "my parents' room" if they have none of
   their own. The names aren't swapped inside longer ones: "Mum's friend" isn't "my mother's friend".
 - A kitchen or a hall takes its owner's name only if it's a second one. A room that isn't anyone's

@@ -45,9 +45,8 @@ if it's no use as a command: it isn't understood, names nothing that exists, or 
 It adds no room or thing. A command that works, or only meets a wall, stays a command.
 
 It knows common ways to describe a house, and not all of English, so it tells you how it read each
-sentence. If that's wrong, doubt the sentence and put it another way. It has three limits that are easy
+sentence. If that's wrong, doubt the sentence and put it another way. It has two limits that are easy
 to meet:
-- Only "and" joins people's names, so "Mum, Dad and Joe's room" loses Mum.
 - A side in inches alone, as in "6 feet by 30 inches", gives no size.
 - From outside, only a word that it knows for a room claims a secret one, since "Behind the wardrobe
   was a darkroom" can't be told from "a damp patch". So go in, by `look behind the wardrobe`, and say
@@ -90,6 +89,10 @@ newest. Or name the room, as in "In the hall there was a cupboard under the stai
 Rooms and things keep their owners' names, as in "Aunt Mary's room", and different people have
 different rooms. You can shorten a name that you've given, as in `go to Mary's room`. If a shortened
 name fits several people's rooms, it means the newest: the one that was added to the house last.
+
+Commas join owners in a list that ends with "and", as in "Mum, Dad and Joe's room". A word that opens
+the sentence before such a comma is taken for a name, unless the program knows it as something else,
+as it does "Nearby", "Later" and "Luckily". If it guesses wrong, say the sentence without that word.
 
 Your parents are the exception. Standing alone, or after "my" or "our", mother, mum, mummy, mom,
 mommy, mama and ma are one person, and so are father, dad, daddy, papa and pa. "My parents" are those

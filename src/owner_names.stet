@@ -120,12 +120,12 @@ fn Words.has_had_verb(self, end: Size) -> Bool {
 
 // Where "Mum" begins in "Mum and Dad's room", given the first and last words of "Dad's".
 fn Words.partner_start(self, start: Size, last: Size) -> Size? {
-  joint = if is_among(@at(start - 1), determiners) { start - 2 } else { start - 1 }
+  joint = @joint_before(start)
   if @at(joint) != "and" or joint < 1 { return none }
   word = @at(joint - 1)
   if @is_break(joint - 1) or (is_object(word) and not is_title(@at(joint - 2))) { return none }
   first = @person_start(joint - 1)
-  cue_at = if is_among(@at(first - 1), determiners) { first - 2 } else { first - 1 }
+  cue_at = @joint_before(first)
 
   // Nothing is shared in "a portrait of Mum and Dad's clock", or in "I slept with Mum and Dad's
   // room was empty".
@@ -149,13 +149,65 @@ fn Words.partner_start(self, start: Size, last: Size) -> Size? {
   if is_common_noun { none } else { first }
 }
 
+// Whether the person at `first` ends a phrase or a clause that comes before the owners, as in
+// "According to Mum, Dad and Joe's room was cold" or "when we saw Mum, Dad and Joe's room was
+// cold".
+fn Words.ends_lead_in(self, first: Size, possessive: Size) -> Bool {
+  cue = @joint_before(first)
+  verb = @run_end(possessive)
+  if @at(cue) == "of" and things.kind_of(singular(@at(cue - 1))) is not none { return true }
+  if not vocabulary.is_verb(@at(verb)) { return false }
+
+  // The room isn't the subject in "In Mum, Dad and Joe's room was a desk".
+  is_subject = @at(verb) == "had" or not is_article(@at(verb + 1))
+  is_opening =
+    cue <= 1 and is_among(@at(cue), "in at on to for like unlike after before with without")
+  @has_had_verb(first) or (is_opening and is_subject)
+}
+
+// Where "Mum" begins in "Mum, Dad and Joe's room", given the comma.
+fn Words.listed_start(self, comma: Int, possessive: Size) -> Size? {
+  if @at(comma) != "," { return none }
+  last = try Size.of(comma - 1)
+  (word, first) = (@at(last), @person_start(last))
+  if @is_break(last) or (is_object(word) and not is_title(@at(last - 1))) { return none }
+  if @ends_lead_in(first, possessive) { return none }
+  if is_person(word) or @lower[first..last].any(is_title) { return first }
+
+  // Without capitals, a name can only be told by where it stands, as in "go to anne, dad and
+  // joe's".
+  could_be_name = @has_capital(last)
+    or (first == last
+      and not @has_capital(possessive)
+      and (@is_noun_next(first - 1) or @at(first - 1) == ",")
+      and measures.number_of(word) is none)
+  is_common_noun = is_article(@at(first - 1)) or is_possessive(@at(first - 1))
+  is_opening =
+    first == last and vocabulary.is_opener(word) and (first == 0 or not @has_capital(last))
+  if could_be_name and not is_common_noun and not is_opening { first } else { none }
+}
+
+// The position of the word before a person's, and before any "my".
+fn Words.joint_before(self, start: Size) -> Int {
+  if is_among(@at(start - 1), determiners) { start - 2 } else { start - 1 }
+}
+
 fn Words.name_start(self, possessive: Size) -> Size {
   var start = @person_start(possessive), last = possessive
   while @partner_start(start, last) is some(first) {
-    last = (@lower[..start].find_last_where(word => word == "and") else panic("they're joined")) - 1
+    last = @joint_before(start) - 1
     start = first
   }
 
+  // Commas only join a list that ends with "and". That may have a comma too, if there are others.
+  if last == possessive {
+    joint = @joint_before(start)
+    if @at(joint) != "and" { return start }
+    partner = @listed_start(joint - 1, possessive) else return start
+    start = @listed_start(@joint_before(partner), possessive) else return start
+  }
+
+  while @listed_start(@joint_before(start), possessive) is some(first) { start = first }
   start
 }
 

@@ -2,6 +2,7 @@
 // "the maid's", or just "your". An empty text is nobody.
 import unicode
 import ./english { is_among }
+import ./vocabulary { is_adjective }
 
 pub fn is_possessive(word: Str) -> Bool {
   (word.ends_with("'s") or word.ends_with("s'"))
@@ -52,10 +53,23 @@ table Parent | names: Str {
 
 data Person { name: Text, parent: Parent? = none }
 
+// Turns "Mum, Dad, and Joe's" into "Mum and Dad and Joe's", but leaves "my tall, bossy sister's".
+fn with_and_for_commas(owner: Str) -> Text {
+  if not owner.contains(" and ") { return owner }
+  owner.replace(", and ", " and ")
+    .words()
+    .map(word => {
+      before = word.strip_suffix(",") else return Text(word)
+      is_describing = is_adjective(before) and not before.ends_with("ed")  // Alfred isn't.
+      if is_describing { Text(word) } else { "{before} and" }
+    })
+    .join(" ")
+}
+
 // Those who share an owner's name. "My parents" are two.
 fn people_in(owner: Str) -> List<Person> {
   var people = List<Person>(), whose = ""
-  lower = owner.lower_ascii()
+  lower = with_and_for_commas(owner).lower_ascii()
   for name in lower.split_text(" and ") {
     word = bare(name.trim_prefix("your "))
     parents = Parent.all.filter(parent => is_among(word, parent.names))

@@ -72,6 +72,27 @@ pub fn is_never_a_name(word: Str) -> Bool {
   [lead_ins, going_verbs, looking_verbs, shifting_verbs].any(list => is_among(word, list))
 }
 
+// Words that open a sentence before a comma, as in "Nearby, Dad and Joe's room". An ending such as
+// "ly" can't be the test, because of Sally and Emily.
+const openers = """
+  nearby well oh ah okay ok sorry sure indeed first second third last lastly firstly secondly earlier
+  afterward afterwards soon meantime presently recently previously formerly initially latterly
+  yesterday tonight nowadays sometime occasionally normally generally typically mainly elsewhere
+  overhead ahead alongside adjacent further farther close indoors outdoors within besides instead
+  moreover furthermore nevertheless nonetheless therefore thus hence plus anyhow likewise similarly
+  together overall altogether luckily happily thankfully hopefully strangely weirdly funnily honestly
+  frankly truthfully truly clearly certainly surely definitely possibly
+  """
+const opener_endings = "ously ately ently antly ingly edly ably ibly ically tally"
+
+pub fn is_opener(word: Str) -> Bool {
+  is_among(word, "{openers} {colors} {qualities}")
+    or opener_endings.words().any(ending => word.ends_with(ending))
+    or is_never_a_name(word)
+    or direction_of(word) is not none
+    or size_word(word) is not none
+}
+
 // Words that begin a new clause.
 pub const conjunctions = "; but while when because although though whereas until if so then"
 pub const relatives = "which where that whose"
