@@ -280,6 +280,10 @@ test "the furniture says which secret room is meant, wherever it comes in the se
       "I hid in a tiny secret room behind the wardrobe.",
       "The wardrobe led to a secret room, 6 by 4 feet.",
       "Behind the wardrobe was a space with a trunk.",
+      "It was tiny behind the wardrobe.",
+      "It was dark behind the wardrobe.",
+      "It was spooky behind the wardrobe.",
+      "Behind the wardrobe it was six by four feet.",
     ),
   )
 }
@@ -337,3 +341,9 @@ test "a room that only comes up with furniture that hides nothing isn't put behi
   start = after("The den had a piano. The hall was north of the porch.")
   expect not reply_to(start, sentence).contains("next to")
 }
+
+expect reply_to(boxed_house(), "We had a pantry.\nIt was hidden behind the wardrobe.")
+  .starts_with("[9] The pantry: west of the hall.")
+
+expect reply_to(boxed_house(), "The kitchen had a kettle, and the space was warm.")
+  == "[8] The kitchen: with the kettle."
