@@ -4,13 +4,12 @@ part of claiming
 // A room of the writer's that's behind a piece of furniture. `rest` is the clause without that.
 pub data Annex { room: Mention, furniture: Furnishing, rest: List<Phrase> }
 
-// It isn't in "behind the piano I could hear the den", or "it was dusty behind the piano".
-fn Scene.is_put_there(self, rest: [Phrase], mention: Mention, placed: [Link]) -> Bool {
+// It isn't in "behind the piano I could hear the den".
+fn Scene.is_put_there(self, rest: [Phrase], mention: Mention) -> Bool {
   :noun(noun) = rest[mention.at]
     else return rest is [:word("it"), verb]
       and verb.is_word("{copulas} lay")
       and mention.room != stand_in
-      and not placed.any(link => link.from == mention.room or link.to == mention.room)
 
   cue = if cue_before(rest, mention.at) is some(at) { rest[at] } else { :word(",") }
   is_secret_room(noun)
@@ -19,16 +18,16 @@ fn Scene.is_put_there(self, rest: [Phrase], mention: Mention, placed: [Link]) ->
       and (is_aside(cue) or cue.is_word("{copulas} {vocabulary.placing_verbs} and with")))
 }
 
-pub fn Scene.find_annex(self, phrases: [Phrase], placed: [Link]) -> Annex? {
+pub fn Scene.find_annex(self, phrases: [Phrase]) -> Annex? {
   for cover in @covers(phrases) {
-    if @hidden_by(cover.noun, cover.room) is not none { continue }
+    if cover.is_setting or @hidden_by(cover.noun, cover.room) is not none { continue }
     furniture = @furniture(cover) else continue
 
     // It's the pantry in "the secret room behind the piano was the pantry".
     for start in [if cover.is_described { cover.start - 1 } else { cover.start }, cover.start] {
       rest = phrases[..start] + phrases[cover.end..]
       room = copy @mentions(rest)
-          .first_where(each => each.room != furniture.room and @is_put_there(rest, each, placed))
+          .first_where(each => each.room != furniture.room and @is_put_there(rest, each))
         else continue
       return Annex { room, furniture, rest }
     }

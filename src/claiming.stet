@@ -84,6 +84,19 @@ data Cover {
   start: Size,
   end: Size,
   is_described: Bool,  // "The room" or "the space" comes just before.
+  is_setting: Bool,    // The clause says what it was like there, as in "it was dark behind".
+}
+
+// An adjective that isn't listed is read as a bare noun.
+fn says_how_it_was(before: [Phrase], cover: Noun, after: [Phrase]) -> Bool {
+  is_described = cover.is_after_adjective
+    or before.last() is some(:extent(_) | :impossible_size)
+    or (before.last() is some(:noun(word))
+      and not word.is_countable()
+      and not is_among(word.last_word(), "hidden right"))
+  has_a_room = before.any(phrase => phrase is :noun(noun) and kind_of(noun.head()) is not none)
+  (before.has(:word("it")) and is_described and not has_a_room)
+    or after.first_where(phrase => not phrase.is_word(",")) == :word("it")
 }
 
 fn Scene.covers(self, phrases: [Phrase]) -> List<Cover> {
@@ -98,6 +111,7 @@ fn Scene.covers(self, phrases: [Phrase]) -> List<Cover> {
       room: @stated_room(phrases, at),
       start,
       end: at + 1,
+      is_setting: says_how_it_was(phrases[..start], noun, phrases[at + 1..]),
       is_described: phrases.get(start - 1) is some(:noun(space))
         and (is_vague(space, @rooms) or is_secret_space(phrases, start - 1)),
     })
@@ -124,6 +138,12 @@ fn Scene.furniture(self, cover: Cover) -> Furnishing? {
 fn claim_by_cover(phrases: [Phrase], scene: Scene) -> Claim? {
   for cover in scene.covers(phrases) {
     secret = scene.hidden_by(cover.noun, cover.room) else continue
+    if cover.is_setting {
+      var rest = phrases[..cover.start] + phrases[cover.end..]
+      it = rest.find(:word("it")) else panic("a setting comes with an \"it\"")
+      _ = rest.remove(it)
+      return Claim(secret, rest, it)
+    }
 
     // "The room behind the wardrobe" is the secret one, and not the room that claims it.
     named_at = if cover.is_described { Size.of(cover.start - 1) } else { none }

@@ -23,7 +23,8 @@ pub data Noun {
   is_destination: Bool = false,  // Someone goes to it, or into it.
   is_unvisited: Bool = false,  // Someone is said not to have been in it.
   relation: Relation? = none,
-  is_name: Bool = false,  // The writer is giving it to a new room, whatever its words.
+  is_after_adjective: Bool = false,  // One comes just before its relation, as in "dark behind".
+  is_name: Bool = false,             // The writer is giving it to a new room, whatever its words.
 }
 
 pub fn Noun.last_word(self) -> Str { @words.last() else panic("a noun phrase has a word") }
@@ -300,6 +301,7 @@ pub fn Words.noun_at(self, start: Size) -> (Noun, Size)? {
     is_destination: @is_destination(first),
     is_unvisited: @is_unvisited(first),
     relation: @relation_before(first),
+    is_after_adjective: vocabulary.is_listed_adjective(@at(first - 2)),
   }
 
   (noun, tail_end)

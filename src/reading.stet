@@ -516,7 +516,7 @@ fn Reader.read_clause(edit self, index: Size) {
     @leave_secret()
   } else if @secret_in(clause, all_phrases, furnished) is some(secret) {
     return @keep_with(secret, clause)
-  } else if @scene(furnished).find_annex(phrases, links(so_far)) is some(annex) {
+  } else if @scene(furnished).find_annex(phrases) is some(annex) {
     (phrases, claimed) = (annex.rest, annex.links())
     @reading.focus.standpoint = annex.furniture.room
     if not furnished.has(annex.furniture) { @add(:holds(annex.furniture)) }

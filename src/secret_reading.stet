@@ -39,7 +39,11 @@ fn Reader.turn_from_secret(edit self, clause: Clause) {
 // The secret room that the clause plainly speaks of, without its being read.
 fn Reader.secret_in(self, clause: Clause, phrases: [Phrase], furnished: [Furnishing]) -> Secret? {
   scene = @scene(furnished)
-  if scene.secret_named(phrases, clause.nouns) is some(secret) { return secret }
+  if scene.secret_named(phrases, clause.nouns, follows_a_room: not @reading.facts.is_empty())
+      is some(secret) {
+    return secret
+  }
+
   if scene.spoken_of is not none and scene.is_set_nowhere(phrases) { scene.spoken_of } else { none }
 }
 

@@ -343,7 +343,7 @@ test "a room that only comes up with furniture that hides nothing isn't put behi
 }
 
 expect reply_to(boxed_house(), "We had a pantry.\nIt was hidden behind the wardrobe.")
-  .starts_with("[9] The pantry: west of the hall.")
+  .ends_with("The secret room behind the wardrobe gives way to the pantry.")
 
 expect reply_to(boxed_house(), "The kitchen had a kettle, and the space was warm.")
   == "[8] The kitchen: with the kettle."

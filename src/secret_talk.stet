@@ -55,18 +55,19 @@ fn Scene.secret_meant(self, is_called_a_room: Bool) -> Secret? {
 }
 
 // The secret room that the clause speaks of in so many words. `nouns` are all of the clause's.
-pub fn Scene.secret_named(self, phrases: [Phrase], nouns: [Noun]) -> Secret? {
+// "The space" on its own is some other room's if the sentence has spoken of one.
+pub fn Scene.secret_named(self, phrases: [Phrase], nouns: [Noun], follows_a_room: Bool) -> Secret? {
   is_called_a_room = nouns.any(is_secret_room)
   has_a_space = nouns.any(noun => is_among(noun.head(), "space gap"))
   for cover in @covers(phrases) {
     if @hidden_by(cover.noun, cover.room) is some(secret) {
-      if is_called_a_room or has_a_space or cover.is_described { return secret }
+      if is_called_a_room or has_a_space or cover.is_described or cover.is_setting { return secret }
     } else if cover.is_said_to_hide(phrases) and @furniture(cover) is not none {
       return none
     }
   }
 
-  if not is_called_a_room and not is_set_in_the_space(phrases) { return none }
+  if not is_called_a_room and (follows_a_room or not is_set_in_the_space(phrases)) { return none }
   for at, phrase in phrases {
     if phrase is :noun(noun)
         and noun.is_definite()

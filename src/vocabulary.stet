@@ -143,10 +143,12 @@ pub fn size_word(word: Str) -> SizeWord? {
   }
 }
 
+pub fn is_listed_adjective(word: Str) -> Bool {
+  size_word(word) is not none or is_among(word, colors) or is_among(word, qualities)
+}
+
 pub fn is_adjective(word: Str) -> Bool {
-  size_word(word) is not none
-    or is_among(word, colors)
-    or is_among(word, qualities)
+  is_listed_adjective(word)
     or (word.size > 4 and word.ends_with("ed") and not word.ends_with("bed"))
 }
 
