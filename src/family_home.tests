@@ -921,8 +921,13 @@ test "everyone in a list of owners stays in its name, and finds the room" {
     "In # room was a desk.",
     "The bed in # room was huge.",
     "I remember # room.",
+    "I knew # room was cold.",
+    "Next to # room was Kit's room.",
+    "In # room hung curtains.",
   )
-  for first in ["Mum", "Anne", "James", "Emily", "Mildred", "Rose", "Aunt Mary", "my big sister"] {
+  for first in [
+    "Mum", "Anne", "James", "Emily", "Kimberly", "Mildred", "Rose", "Aunt Mary", "my big sister",
+  ] {
     for (rest, second) in [
       ("Dad and Joe's", "my father"),
       ("Tom, and Joe's", "Tom"),
@@ -946,6 +951,7 @@ test "what only leads in to a list of owners isn't one of them" {
     "Well",
     "Unfortunately",
     "Strangely",
+    "Suddenly",
     "North",
     "Small",
     "Next door",

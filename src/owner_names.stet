@@ -159,10 +159,14 @@ fn Words.ends_lead_in(self, first: Size, possessive: Size) -> Bool {
   if not vocabulary.is_verb(@at(verb)) { return false }
 
   // The room isn't the subject in "In Mum, Dad and Joe's room was a desk".
-  is_subject = @at(verb) == "had" or not is_article(@at(verb + 1))
-  is_opening =
-    cue <= 1 and is_among(@at(cue), "in at on to for like unlike after before with without")
-  @has_had_verb(first) or (is_opening and is_subject)
+  is_subject = @at(verb) == "had"
+    or (is_among(@at(verb), "was is")
+      and not is_article(@at(verb + 1))
+      and not is_possessive(@at(verb + 1)))
+  is_opening = (cue <= 1
+      and is_among(@at(cue), "in at on for like unlike after before with without"))
+    or @at(cue - 1) == "according"
+  (@has_had_verb(first) and not is_among(@at(cue), "knew thought")) or (is_opening and is_subject)
 }
 
 // Where "Mum" begins in "Mum, Dad and Joe's room", given the comma.

@@ -2,7 +2,7 @@
 // "the maid's", or just "your". An empty text is nobody.
 import unicode
 import ./english { is_among }
-import ./vocabulary { is_adjective }
+import ./vocabulary { is_listed_adjective }
 
 pub fn is_possessive(word: Str) -> Bool {
   (word.ends_with("'s") or word.ends_with("s'"))
@@ -60,8 +60,7 @@ fn with_and_for_commas(owner: Str) -> Text {
     .words()
     .map(word => {
       before = word.strip_suffix(",") else return Text(word)
-      is_describing = is_adjective(before) and not before.ends_with("ed")  // Alfred isn't.
-      if is_describing { Text(word) } else { "{before} and" }
+      if is_listed_adjective(before) { Text(word) } else { "{before} and" }
     })
     .join(" ")
 }

@@ -72,25 +72,22 @@ pub fn is_never_a_name(word: Str) -> Bool {
   [lead_ins, going_verbs, looking_verbs, shifting_verbs].any(list => is_among(word, list))
 }
 
-// Words that open a sentence before a comma, as in "Nearby, Dad and Joe's room". An ending such as
-// "ly" can't be the test, because of Sally and Emily.
+// Words that open a sentence before a comma, as in "Nearby, Dad and Joe's room". Only long words
+// can be told by their "ly", because of Sally and Emily.
 const openers = """
-  nearby well oh ah okay ok sorry sure indeed first second third last lastly firstly secondly earlier
-  afterward afterwards soon meantime presently recently previously formerly initially latterly
-  yesterday tonight nowadays sometime occasionally normally generally typically mainly elsewhere
-  overhead ahead alongside adjacent further farther close indoors outdoors within besides instead
-  moreover furthermore nevertheless nonetheless therefore thus hence plus anyhow likewise similarly
-  together overall altogether luckily happily thankfully hopefully strangely weirdly funnily honestly
-  frankly truthfully truly clearly certainly surely definitely possibly
+  nearby well oh ah okay ok sorry sure indeed first second third last lastly firstly earlier soon
+  afterward afterwards meantime yesterday tonight nowadays sometime mainly elsewhere overhead ahead
+  alongside adjacent further farther close indoors outdoors within besides instead moreover
+  furthermore nevertheless nonetheless therefore thus hence plus anyhow likewise together overall
+  altogether luckily happily weirdly funnily frankly truly clearly surely notably lately briefly
   """
-const opener_endings = "ously ately ently antly ingly edly ably ibly ically tally"
 
 pub fn is_opener(word: Str) -> Bool {
-  is_among(word, "{openers} {colors} {qualities}")
-    or opener_endings.words().any(ending => word.ends_with(ending))
+  is_among(word, openers)
+    or (word.size >= 8 and word.ends_with("ly") and word != "kimberly")
     or is_never_a_name(word)
     or direction_of(word) is not none
-    or size_word(word) is not none
+    or is_listed_adjective(word)
 }
 
 // Words that begin a new clause.
