@@ -1,16 +1,15 @@
 # Notes
 
 ## Open questions
-- After talk of an upstairs room, does "I climbed the stairs to the nursery" reach a second floor? For
-  now it uses the flight that's there, and only "The stairs led up to the nursery" goes higher.
-- Should "Behind the wardrobe was a darkroom" claim the space from outside? For now an unfamiliar
-  word doesn't, so that "a damp patch" can't. From inside any does, even "This was the best".
-- Should doubting "The bedroom was upstairs" bring it down? For now doubting moves no room, so it stays
-  up, with any secret room beside it, until the rooms are next laid out.
-- Does "It had a cupboard under the stairs" mean "it", or the room at their foot? For now it's "it",
-  and "We hid under the stairs" is kept with the room last spoken of too.
-- Are these worth reading? "The third floor", "the top floor", "north-east of" and a side in inches
-  alone give no place or size.
+- Should "The secret room was dark, and the hall had a mirror" give the hall its mirror? For now no
+  part of a sentence about a secret room changes the house.
+- Should "one door down from the kitchen" mean next to it? It's still taken for downstairs, since only
+  two or more doors were ruled on.
+- Where do "The stairs between the kitchen and the den led up to the landing" start? For now there's
+  a flight from each. Likewise "The stairs next to the kitchen led up to the attic" rise from the
+  kitchen, and a hatch to an attic is in the room last spoken of, on any floor.
+- Can the writer have two rooms of their own called "the secret room"? For now a second one, behind
+  other furniture that hides nothing, is the same room.
 
 ## Rules that must always hold
 1. No two of my rooms are in the same place.
@@ -59,7 +58,7 @@
   door" are new ones. Stairs don't count as a room's door, except for a cellar's.
 - Stairs that were in a room, at its end or on one of its walls, or that went from it, are no way out
   until the writer says where they led. Stairs that are only next to a room aren't in it. If nobody
-  has said where they were, they start from the room last spoken of.
+  has said where they were, they start from the room last spoken of, unless they lead to an attic.
 - Putting "the stairs" in a room at neither end of them is asked about. A cellar's stairs, those with
   another name, and those said to go between other floors don't clash. Nor do "the hall stairs" or "the
   hall was at the foot of the stairs", unless the flight's start was only a guess.
@@ -76,6 +75,8 @@
   there's none. But someone who takes "the stairs" to a new room uses a flight that's there, if it can
   be that one. An attic and a cellar are taken to have floors of their own, and "the top of the
   stairs" isn't that of stairs that led down to a cellar, unless the room there is on that floor.
+- So after talk of an upstairs room, "I climbed the stairs to the nursery" stays on that floor, and
+  only "The stairs led up to the nursery" goes higher.
 - Unless their start is named, stairs or a ladder to an attic rise from the highest floor that stairs
   reach: from the room last spoken of if it's there, or else from the room at their top. If the attic
   has its floor already, only those below it count.
@@ -84,6 +85,8 @@
 - A room whose place isn't known waits at the edge of the house, and the writer is asked where it
   was. `go to` reaches it all the same. Gardens and streets aren't rooms.
 - Rooms may move to make a new sentence fit. Given a choice, a room goes where it shuts in a gap.
+- Doubting moves no room. After doubting "The bedroom was upstairs" it stays up, with any secret room
+  beside it, until the rooms are next laid out.
 - A room is on the ground floor unless the writer's sentences put it on another. One that can't fit
   there is asked about, and is never guessed to be upstairs.
 - A sentence that won't fit is set aside at once, so the question about it can be answered later, or
@@ -145,6 +148,8 @@
 - Likewise, a thing that's on, under or by the stairs, or at their foot, is in the room at their foot,
   and is read back there. Until that's known, it's in the room that they start from. One that's only
   beside them is in the room at their top, if that's being talked about.
+- But "It had a cupboard under the stairs" means "it", and "We hid under the stairs" is kept with the
+  room last spoken of. A thing at the top of stairs that lead nowhere yet is in that room too.
 - A sentence with "no", "not" or "never" is kept with the room that it names, if the house has that
   room, and "it" then means that room. What it denies adds nothing, and keeps no room in the house.
   "Can't", "cannot", "hasn't" and the like count as "not". "Not in the den but in the hall" is "in

@@ -45,12 +45,13 @@ if it's no use as a command: it isn't understood, names nothing that exists, or 
 It adds no room or thing. A command that works, or only meets a wall, stays a command.
 
 It knows common ways to describe a house, and not all of English, so it tells you how it read each
-sentence. If that's wrong, doubt the sentence and put it another way. It has two limits that are easy
+sentence. If that's wrong, doubt the sentence and put it another way. It has three limits that are easy
 to meet:
+- "The third floor", "the top floor" and "north-east of" give no place.
 - A side in inches alone, as in "6 feet by 30 inches", gives no size.
 - From outside, only a word that it knows for a room claims a secret one, since "Behind the wardrobe
   was a darkroom" can't be told from "a damp patch". So go in, by `look behind the wardrobe`, and say
-  "This was the darkroom". From inside, any name with "the" or an owner will do.
+  "This was the darkroom". From inside, any name with "the" or an owner will do, even "the best".
 
 On the line straight after the question about the box, you can answer in a sentence: one that opens
 with "yes", with "no" and a comma or full stop, or with "It was a plain box". The line is kept, and the
