@@ -1,5 +1,5 @@
 // Notices when "the stairs" are put in a room that's at neither end of them.
-import ./facts { Fact, Link, Placing, links }
+import ./facts { Fact, Link, Placing }
 import ./grid { Direction }
 import ./room_kinds { kind_of }
 
@@ -26,13 +26,21 @@ fn must_be(
 fn is_misplaced(facts: [Fact], at: Size, floors: Map<Text, Int>) -> Bool {
   :stairs(room, name, slope, placing) = facts[at] else return false
   has_its_own = kind_of(room) == :cellar
-    or links(facts).any(link => link.stairs == name and (link.from == room or link.to == room))
+    or facts.any(
+      fact => fact is :joined(link)
+        and link.stairs == name
+        and (link.from == room or link.to == room)
+    )
     or facts[..at].any(
       fact => fact is :stairs(start, called, _, _) and start == room and called == name
     )
-  earlier =
-    links(facts[..at]).filter(link => link.stairs == name and link.direction is some(:up | :down))
-  not has_its_own and earlier.any(flight => must_be(flight, placing, slope, floors[room], floors))
+  not has_its_own
+    and facts[..at].any(
+      fact => fact is :joined(flight)
+        and flight.stairs == name
+        and flight.direction is some(:up | :down)
+        and must_be(flight, placing, slope, floors[room], floors)
+    )
 }
 
 pub fn count_misplaced_stairs(facts: [Fact], floors: Map<Text, Int>) -> Int {
