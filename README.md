@@ -131,8 +131,8 @@ None of them says that the program can't crash, or that it answers quickly.
 **Your words**
 - Every line that's read goes into the notebook, unless it's taken for a command or isn't UTF-8. Its
   sentences are slices of the line, in order, and nothing but white space is left out.
-- A command that ends in a full stop is either carried out, or goes into the notebook word for word,
-  as a sentence that gives no room or thing. Which commands can't be carried out is only tested.
+- A command that ends in a full stop is either carried out, or goes into the notebook word for word.
+  Which commands can't be carried out, and that those add no room or thing, is only tested.
 - Once a sentence is in the notebook, it's never changed or removed. The reply to `recall` has each
   one, word for word, after its number.
 - Trying a sentence that won't fit leaves all the rooms, secret or not, as they were.
