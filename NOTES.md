@@ -1,15 +1,14 @@
 # Notes
 
 ## Open questions
-- Should "The secret room was dark, and the hall had a mirror" give the hall its mirror? For now no
-  part of a sentence about a secret room changes the house.
-- Should "one door down from the kitchen" mean next to it? It's still taken for downstairs, since only
-  two or more doors were ruled on.
-- Where do "The stairs between the kitchen and the den led up to the landing" start? For now there's
-  a flight from each. Likewise "The stairs next to the kitchen led up to the attic" rise from the
-  kitchen, and a hatch to an attic is in the room last spoken of, on any floor.
-- Can the writer have two rooms of their own called "the secret room"? For now a second one, behind
-  other furniture that hides nothing, is the same room.
+- Should a kept house stay as it was when a later version reads English differently? For now its
+  lines are read afresh each time, so a change to how a sentence is read also changes old houses.
+- Is "Where was the study?" a question that's still open on coming back? For now it is, until the room
+  has a place. "How big was it?" and "How else could you put it?" aren't repeated.
+- Should repeating the box question give a new chance to answer it in a sentence? For now it doesn't,
+  since rule 16 forbids it: if that chance was used up, only a plain `yes` or `no` answers it.
+- Are "Yes, it was" and "No, it wasn't" bare answers? For now they are, so the tour leaves them out.
+- Should `keep as` or `write to` with no name ask for one? For now each is still a sentence.
 
 ## Rules that must always hold
 1. No two of my rooms are in the same place.
@@ -32,6 +31,14 @@
 14. Speaking of a secret room, without claiming it, never changes the house.
 15. A line that ends in a full stop is a command that's understood, an answer to a question, or kept
     word for word.
+16. The house that I come back to is the one that I left: stopping between any two lines changes no
+    later reply.
+17. Nothing that was answered in a kept house is lost unless I'm told, and no other file of mine is
+    ever overwritten. No file is written unless I name it.
+18. The tour has every room once, and every sentence once, word for word, but for a bare yes or no
+    that answered the question about the box.
+19. `tour`, `write to`, `keep as` and `quit` change nothing in the house, don't move me or the talk,
+    and don't use up my chance to answer a question.
 
 ## Other rules
 - The grid's squares are two feet across. A measurement is kept to within a foot, and may lie either
@@ -42,7 +49,7 @@
 - Words such as "small" and "long" allow a wide range. A room of no stated size may stretch or shrink.
 - "North of" means against the north wall. Left is west, and right is east. "At the end of" and "at
   the back of the house" are only hints. "A pantry east of" is just "a pantry to the east of".
-- Two or more doors down, up or along gives no place, floor or way, so the writer is asked where a new
+- One or more doors down, up or along gives no place, floor or way, so the writer is asked where a new
   room was. So it is with "a few", "several" and "a couple of".
 - A direction is no part of the name of a room or a thing that it follows. An unfamiliar word is a
   room if it's placed like one, as in "an orangery east of the hall", but not beside a thing.
@@ -63,6 +70,9 @@
   another name, and those said to go between other floors don't clash. Nor do "the hall stairs" or "the
   hall was at the foot of the stairs", unless the flight's start was only a guess.
 - Stairs between two rooms that are already placed on one floor are kept with them, and add no flight.
+- "The stairs between the kitchen and the den led up to the landing" gives a flight from each. Stairs
+  "next to the kitchen" that led up to the attic rise from the kitchen, and a hatch to an attic is in
+  the room last spoken of, on any floor.
 - A door or stairs that's given a room to start from doesn't also lead from, or to, a room that it
   was only near.
 - "The stairs" or "the staircase" between two floors that have a flight means that flight, and so do
@@ -120,6 +130,8 @@
 - A room that's only near a secret one, or compared with it, doesn't claim it. Nor does "It was a tiny
   room" or "It was my favourite room". "A hidden room" is "a secret room", but "Dad's secret room" is
   a name like any other.
+- The writer has at most one room of their own called "the secret room". A second one, behind other
+  furniture that hides nothing, is the same room.
 - While the talk is of a secret room, whatever would have gone in the room last spoken of, or been
   reckoned from it, is said of the secret one. "There was a closet" is too, unless it's given a room
   or a floor. Looking or walking turns the talk to where the writer is.
@@ -160,3 +172,11 @@
 - One word with no full stop is taken for a command. A full stop counts before a closing quote or
   bracket too. A line that isn't UTF-8 is refused, and not kept.
 - In a secret room, "Open fire." is kept unless there's such a thing there, or in the house.
+- A kept file's last line is cut short if it has no line end. That part stays in the file until the
+  writer has been told, and goes on or quits. A file with a whole line that isn't UTF-8 is refused.
+- Keeping has failed if the file can't be written, or if something else moves, removes, cuts or adds
+  to it. The sitting then lets go of that file for good, and `quit` treats the house as not kept.
+- A blank line between two `quit`s doesn't count. "Tour." and "Quit." are commands, as "Rooms." is.
+- The box question isn't repeated on coming back if another sentence has since given the outer walls.
+- In the tour, a room with doors to several toured ones is reached from the latest of them, and
+  likewise for stairs. A house with sentences but no rooms has a tour of just those sentences.
