@@ -112,7 +112,7 @@ fn preposition_at(words: Words, at: Size) -> Match? {
   found
 }
 
-// Reads "two doors down from" and "a few doors further along", but not "two doors down to the
+// Reads "one door down from" and "a few doors further along", but not "two doors down to the
 // cellar", or doors that a room "had".
 fn doors_away_at(words: Words, start: Size) -> Match? {
   var at = start
@@ -122,10 +122,12 @@ fn doors_away_at(words: Words, start: Size) -> Match? {
     at += 1
   }
 
-  if at == start or words.at(at) != "doors" { return none }
+  is_one = words.at(at) == "door" and is_among(words.at(start), "one 1")
+  if at == start or not (is_one or words.at(at) == "doors") { return none }
   way = if is_among(words.at(at + 1), "further farther") { at + 2 } else { at + 1 }
-  are_doors = words.lower[..start].last_items(2) is [.., "had" | "has" | "with"]
-      | ["there", "were" | "are"]
+  before = words.lower[..start].last_items(2)
+  are_doors = before is [.., "had" | "has" | "with"] | ["there", "were" | "are"]
+    or (is_one and before is ["there", "was" | "is"])
     or is_among(words.at(way + 1), "to into")
     or (words.at(way + 1) == "the" and is_among(words.at(way + 3), vocabulary.leading_verbs))
   if are_doors or not is_among(words.at(way), "down up along") { return none }

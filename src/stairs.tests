@@ -462,7 +462,7 @@ expect reading_of(
 expect not reading_of(two_floors, "Mum went up the stairs to bed.").contains("hall")
 
 test "a room that was some doors down has no place yet, and no stairs" {
-  distance = each("two doors down", "two doors up", "three doors along")
+  distance = each("one door down", "two doors down", "two doors up", "three doors along")
   sentence = "My bedroom was {distance} from the kitchen."
   expect reply_to(after(kitchen), sentence).contains("\nWhere was your bedroom?")
   session = after("{kitchen} {sentence}")
@@ -501,6 +501,33 @@ test "doors that lead somewhere still do, when there are two" {
   )
   expect reading_of(kitchen, sentence) == reading
 }
+
+test "one door down, up or along is read as two doors are" {
+  pattern = each(
+    "The den was # from the kitchen.",
+    "The den was just #.",
+    "The den lay # the hall from the kitchen.",
+    "# from the kitchen was the den.",
+    "#, on the left, was the den.",
+    "There was # to the cellar.",
+    "There was # the east wall, to the den.",
+    "# the hall led to the den.",
+    "The hall had # the east wall, to the den.",
+  )
+  for way in ["down", "up", "along", "further down"] {
+    two = pattern.replace("There was", "There were").replace("#", "two doors {way}")
+
+    // The reply may repeat the sentence's own word.
+    expected = reply_to(after(kitchen), two).replace("doors", "door")
+    for count in ["one", "1"] {
+      one = pattern.replace("#", "{count} door {way}")
+      expect "{one} {reply_to(after(kitchen), one)}" == "{one} {expected}"
+    }
+  }
+}
+
+expect reading_of(kitchen, "A door up from the kitchen led to the attic.")
+  == "The attic: upstairs from the kitchen."
 
 const kitchen_and_den = "{kitchen} The den was east of the hall."
 
