@@ -57,7 +57,7 @@ fn exits_text(exits: [Exit]) -> Text {
   parts.join(" ")
 }
 
-fn secrets_off(house: House, room: Str) -> List<Secret> {
+pub fn secrets_off(house: House, room: Str) -> List<Secret> {
   house.secrets.filter(secret => secret.entrance.room == room)
 }
 
