@@ -10,8 +10,11 @@ import ./secrets { Neighbor, Secret, are_secrets_of, borders, fill_the_gaps, fin
 import ./sketch { floors_in }
 import ./stair_clashes { count_misplaced_stairs }
 
-// `text` is exactly what the writer wrote.
-pub data Sentence { text: Text, facts: List<Fact> }
+pub data Sentence {
+  text: Text,  // Exactly what the writer wrote.
+  facts: List<Fact>,
+  is_bare_answer: Bool = false,  // It's only a yes or a no to the question about the box.
+}
 
 // A sentence that won't fit, or that the writer doubts, is kept but isn't trusted.
 pub type House {

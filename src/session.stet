@@ -13,6 +13,7 @@ import ./reading { read_sentence, read_stray_line }
 import ./secret_prose { news, where_to_look }
 import ./secrets { Secret }
 import ./summary { summary }
+import ./tour { tour_of }
 import ./walk { Walker }
 
 pub const greeting = """
@@ -119,7 +120,8 @@ fn Session.answer_shape(edit self, line: Str, is_box: Bool) {
   if @shape_question is not :open { fail Miss.unasked_yes_or_no }
   @shape_question = :closed
   if not is_box { return @say(rambling_walls) }
-  @take_up(@house.write(Sentence { text: line.trim(), facts: [:outer_walls(none)] }))
+  yes = Sentence { text: line.trim(), facts: [:outer_walls(none)], is_bare_answer: true }
+  @take_up(@house.write(yes))
 }
 
 // Follows a change to the house, whose secret rooms were `before` until then, and returns what to
@@ -169,7 +171,8 @@ fn Session.describe(edit self, text: Str, answer: BoxAnswer?) {
   if facts.is_empty() and @focus.topic is some(room) { facts.push(:room(room)) }
 
   if answer?.is_box == false { @say(rambling_walls) }
-  index = @house.write(Sentence { text, facts })
+  is_bare_answer = answer is not none and command_in(text) is some(:yes | :no)
+  index = @house.write(Sentence { text, facts, is_bare_answer })
   @take_up(index)
 
   // A "yes" that's been set aside with the rest of its sentence can be given again.
@@ -366,3 +369,5 @@ pub fn Session.respond(edit self, line: Str) -> List<Text> {
 
   replace(edit @output, [])
 }
+
+pub fn Session.tour(self) -> List<Text> { tour_of(@house) }
