@@ -15,7 +15,6 @@ pub type Move =
 
 pub type Command =
   | help
-  | quit
   | recall
   | rooms
   | doubt(Int)
@@ -90,7 +89,6 @@ pub fn command_in(line: Str) -> Command? {
   words = Words.of(line)
   match words.lower.map(word => word[..]) {
     ["help"] => :help
-    ["quit" | "exit" | "q"] => :quit
     ["recall"] => :recall
     ["rooms" | "map"] => :rooms
     ["where", "am", "i"] => :move(:look)

@@ -1,7 +1,8 @@
 // Behind the Wardrobe: reads lines from standard input, and answers each in whole lines.
 import cli
 import io
-import ./session { Session, greeting }
+import ./session { greeting }
+import ./sitting { Sitting }
 
 // Describe a house that you remember, walk through it, and find its secret rooms. Once it's
 // running, type "help".
@@ -10,24 +11,24 @@ data Options {}
 Options is cli.Cli
 
 fn converse() {
-  // The session is given each line that's read, just as it was read, if it's UTF-8.
-  claim before Session.respond(_, line) {
+  // The sitting is given each line that's read, just as it was read, if it's UTF-8.
+  claim before Sitting.respond(_, line) {
     last io.Reader.read_line returned some(bytes) and bytes == line.bytes
   }
 
   claim after io.Reader.read_line(_, _) returned some(bytes) {
-    not is_utf8(bytes) or any Session.respond(_, line) returned _ { line.bytes == bytes }
+    not is_utf8(bytes) or any Sitting.respond(_, line) returned _ { line.bytes == bytes }
   }
 
-  var session = Session.new(), input = io.stdin()
+  var sitting = Sitting.new(), input = io.stdin()
   Console.print("{greeting}\n")
-  while not session.is_over and input.read_line() is some(bytes) {
+  while not sitting.is_over and input.read_line() is some(bytes) {
     line = bytes.utf8() else {
       Console.print("That line isn't UTF-8, so I couldn't read it or keep it.\n")
       continue
     }
 
-    reply = session.respond(line)
+    reply = sitting.respond(line)
     if not reply.is_empty() { Console.print("{reply.join("\n")}\n") }
   }
 }

@@ -38,6 +38,9 @@ const help = """
   Your sentences are numbered, and never changed:
     recall              read them all back
     doubt 3, trust 3    set one aside, or take it up again
+  Take the house away:
+    tour                read it all as prose
+    write to tour.txt   put the tour in a new file
     quit
   """
 
@@ -54,7 +57,6 @@ pub type Session {
   shape_question: ShapeQuestion = :unasked,
   walker: Walker? = none,
   output: List<Text> = [],
-  pub readonly is_over: Bool = false,
 }
   // The walker is always somewhere in the house as it now stands, unless that has no rooms.
   claim is_settled(@walker, @house)
@@ -292,7 +294,6 @@ fn Session.obey(edit self, command: Command, line: Str) {
 
   match command {
     :help => for each in help.lines() { @say(each) }
-    :quit => @is_over = true
     :recall => @recall()
     :yes => @answer_shape(line, is_box: true)
     :no => @answer_shape(line, is_box: false)

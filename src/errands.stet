@@ -1,0 +1,18 @@
+// The commands that are no part of the conversation, so the session never sees them.
+import ./english { ends_in_full_stop }
+
+pub type Errand = quit | tour | write_to(name: Text)
+
+pub fn errand_in(line: Str) -> Errand? {
+  if line.words().list() is [verb, particle, name] and not ends_in_full_stop(line) {
+    order = "{verb} {particle}".lower_ascii()
+    if order == "write to" { return :write_to(name) }
+  }
+
+  [word] = english.words(line) else return none
+  match word.lower_ascii() {
+    "quit" | "exit" | "q" => :quit
+    "tour" => :tour
+    else => none
+  }
+}
