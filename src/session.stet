@@ -55,6 +55,7 @@ pub type Session {
   focus: Focus = Focus {},
   questions: List<Question> = [],
   shape_question: ShapeQuestion = :unasked,
+  asked_where: Set<Text> = Set(),  // The rooms whose place has ever been asked for.
   walker: Walker? = none,
   output: List<Text> = [],
 }
@@ -76,6 +77,15 @@ fn Session.say(edit self, line: Str) { @output.push(line) }
 // The writer counts sentences from 1.
 fn Session.quoted(self, index: Int) -> Text { "[{index + 1}] {@house.sentences[index].text}" }
 
+fn Session.question_text(self, question: Question) -> List<Text> {
+  (number, all) = (question.sentence + 1, (question.rivals + [question.sentence]).sorted())
+  var lines: List<Text> = ["[{number}] I can't make all of these fit together:"]
+  for each in all { lines.push("  {@quoted(each)}") }
+  numbers = listed(all.map(each => "{each + 1}"), "or")
+  lines.push("Which are you least sure of: {numbers}? Until you say, {number} is set aside.")
+  lines
+}
+
 fn Session.ask_about(edit self, index: Size) {
   rivals = @house.rivals(index)
   if rivals.is_empty() {
@@ -85,34 +95,42 @@ fn Session.ask_about(edit self, index: Size) {
     return
   }
 
-  @say("[{index + 1}] I can't make all of these fit together:")
-  all = (rivals + [index]).sorted()
-  for each in all { @say("  {@quoted(each)}") }
-  numbers = listed(all.map(each => "{each + 1}"), "or")
-  @say("Which are you least sure of: {numbers}? Until you say, {index + 1} is set aside.")
-  @questions.push(Question { sentence: index, rivals })
+  question = Question { sentence: index, rivals }
+  @output.append(@question_text(question))
+  @questions.push(question)
+}
+
+// Those of the rooms that nothing gives a place.
+fn Session.adrift(self, rooms: [Text]) -> List<Text> {
+  tied = links(@house.facts)
+  first = @house.plan.rooms.keys().first() else return []
+  rooms.filter(room => room != first and not tied.any(link => link.from == room or link.to == room))
+}
+
+fn where_question(rooms: [Text]) -> Text? {
+  match rooms {
+    [] => none
+    [room] => "Where was {room}? Tell me which room it was next to, or how you got there."
+    else => "Where were {listed(rooms)}? Tell me which rooms they were next to."
+  }
 }
 
 // Asks where any new room was, if nothing says.
 fn Session.ask_where(edit self, new_rooms: [Text]) {
-  tied = links(@house.facts)
-  first = @house.plan.rooms.keys().first() else return
-  adrift = new_rooms.filter(
-    room => room != first and not tied.any(link => link.from == room or link.to == room)
-  )
-  match adrift {
-    [] => {}
-    [room] => @say("Where was {room}? Tell me which room it was next to, or how you got there.")
-    else => @say("Where were {listed(adrift)}? Tell me which rooms they were next to.")
-  }
+  adrift = @adrift(new_rooms)
+  if where_question(adrift) is some(question) { @say(question) }
+  @asked_where.extend(adrift)
 }
+
+const box_question =
+  "Seen from outside, was the house a plain box, with four straight walls? (yes or no)"
 
 // Rooms seldom make a ring, so most houses only have gaps once their outer walls are known.
 fn Session.ask_shape(edit self) {
   (known, rooms) = (@house.facts, @house.plan.rooms.values())
   if @shape_question is not :unasked or is_boxed(known) or links(known).size < 3 { return }
   if not @house.secrets.is_empty() or find_gaps(rooms, grid.bounds(rooms)).is_empty() { return }
-  @say("Seen from outside, was the house a plain box, with four straight walls? (yes or no)")
+  @say(box_question)
   @shape_question = :just_asked
 }
 
@@ -372,3 +390,17 @@ pub fn Session.respond(edit self, line: Str) -> List<Text> {
 }
 
 pub fn Session.tour(self) -> List<Text> { tour_of(@house) }
+
+// Unlike `look`, this doesn't turn the talk to where the writer is standing.
+pub fn Session.welcome_back(self) -> List<Text> {
+  var lines: List<Text> = ["Welcome back."]
+  if @walker is some(walker) { lines.append(walker.look(@house)) } else { lines.push(no_rooms) }
+  for question in @questions { lines.append(@question_text(question)) }
+  adrift = @adrift(@house.plan.rooms.keys().filter(room => @asked_where.has(room)))
+  if where_question(adrift) is some(question) { lines.push(question) }
+  if @shape_question is :just_asked | :open and not is_boxed(@house.facts) {
+    lines.push(box_question)
+  }
+
+  lines
+}
