@@ -1,13 +1,63 @@
-// One run of the program: a conversation, and the errands that the writer sends it on meanwhile.
+// One run of the program: a conversation, the file that it's kept in, and the writer's errands.
 import io
 import ./errands { errand_in }
 import ./misses { no_rooms }
-import ./session { Session }
-import ./storage
+import ./session { Session, greeting }
+import ./storage { KeptFile }
+import ./transcript { Transcript }
 
-pub type Sitting { session: Session = Session.new(), pub readonly is_over: Bool = false }
+pub unique type Sitting {
+  session: Session = Session.new(),
+  transcript: Transcript = Transcript.new(),  // Every line that the session has been given.
+  file: KeptFile? = none,
+  pub readonly is_over: Bool = false,
+}
 
 pub fn Sitting.new() -> Sitting { Sitting {} }
+
+fn session_after(lines: [Str]) -> Session uses nothing {
+  var session = Session.new()
+  for line in lines { _ = session.respond(line) }
+  session
+}
+
+pub fn Sitting.kept_in(path: Path) -> Sitting {
+  (file, transcript) = storage.open_house(path)
+  Sitting { session: session_after(transcript.lines()), transcript, file }
+}
+
+pub fn Sitting.opening(self) -> List<Text> {
+  var lines: List<Text> = if @transcript.text.is_empty() {
+    [greeting]
+  } else {
+    @session.welcome_back()
+  }
+
+  if @file is some(file) and file.is_cut_short() {
+    lines.insert(0, "The end of the file was cut short, so I'm going on from its last whole line.")
+  }
+
+  lines
+}
+
+// Brings any file up to date, and returns what to tell the writer if that fails.
+fn Sitting.keep(edit self) -> Text? {
+  edit file = @file else return none
+  file.catch_up(@transcript) catch e {
+    @file = none
+    return "I can't keep your house any longer ({e.unquoted()})."
+  }
+
+  none
+}
+
+fn Sitting.converse(edit self, line: Str) -> List<Text> {
+  // The line is kept only once it has an answer, so one that panics can't spoil the file.
+  var reply = @session.respond(line)
+  @transcript.add(line)
+  if @keep() is some(warning) { reply.push(warning) }
+  reply
+}
 
 fn refusal_text(name: Str, failure: io.Error) -> Text {
   if failure.reason is :exists {
@@ -42,7 +92,7 @@ pub fn Sitting.respond(edit self, line: Str) -> List<Text> {
   claim if errand_in(line) is not none { identical(@session, old @session) }
 
   match errand_in(line) {
-    none => @session.respond(line)
+    none => @converse(line)
     some(:quit) => @quit()
     some(:tour) => [@tour_text() else no_rooms]
     some(:write_to(name)) => [@write_to(name)]

@@ -1,9 +1,41 @@
 // The only module that touches files.
 import io
 import system
+import ./transcript { Transcript, may_begin_a_house }
 
 // The writer typed the name, and may mean a file in any folder.
 fn path_named(name: Str) -> Path { system.any_path(name) }
 
 // Fails if anything has that name. The file appears whole, or not at all.
 pub fn write_new(name: Str, text: Str) { io.save_new(path_named(name), text, wait: 1s) }
+
+// No other sitting can open the file for as long as this is held.
+pub unique type KeptFile {
+  log: io.Appender,
+  kept_size: Size,  // How many of the transcript's bytes it has.
+}
+
+pub data NotAHouse {}
+
+// Makes an empty file if there's none, and otherwise changes nothing.
+pub fn open_house(path: Path) -> (KeptFile, Transcript) {
+  log = io.open_appender(path, wait: 0s)
+
+  // A file that's named by mistake may be too large to read.
+  start = log.file.read_exact(0, min(log.size, 4096)) else fail log.file.error(:changed)
+  if not may_begin_a_house(start) { fail NotAHouse {} }
+
+  transcript = Transcript.in_file(log.file.read_all()) else fail NotAHouse {}
+  (KeptFile { log, kept_size: transcript.text.size }, transcript)
+}
+
+pub fn KeptFile.is_cut_short(self) -> Bool { @log.size > @kept_size }
+
+// Adds what the file lacks, and waits until that's on the disk. Even with nothing to add, it fails
+// if the file has been taken away.
+pub fn KeptFile.catch_up(edit self, transcript: Transcript) {
+  if @is_cut_short() { @log.cut_to(@kept_size) }
+  @log.add(transcript.text.bytes[@kept_size..])
+  @log.sync()
+  @kept_size = transcript.text.size
+}
