@@ -26,7 +26,7 @@ fn converse(edit sitting: Sitting) {
   Console.print("{sitting.opening().join("\n")}\n")
   while not sitting.is_over and input.read_line() is some(bytes) {
     line = bytes.utf8() else {
-      Console.print("That line isn't UTF-8, so I couldn't read it or keep it.\n")
+      Console.print("{sitting.respond_to_garble()}\n")
       continue
     }
 

@@ -10,10 +10,16 @@ const clash = "The kitchen was north of the hall. The kitchen was south of the h
 const clock = "The hall had a clock."
 const tiny_room = "{readme_house}\nyes\nlook behind the wardrobe\nIt was tiny."
 
+const not_kept = """
+  Your house isn't kept in a file.
+  To keep all of it, type "keep as" and the name of a new file.
+  Or type "quit" again to leave without it.
+  """
+
 test "answers each line, and stops at quit" with scenarios {
   scenarios.run(main, autostart: false, () => {
-    expect run_command("", input: "The hall was long.\r\n\nquit\nThe den was small.\n")
-      == CommandResult { stdout: "{greeting}\n\n[1] The hall: long.\n\n" }
+    expect run_command("", input: "The hall was long.\r\n\nquit\nquit\nThe den was small.\n")
+      == CommandResult { stdout: "{greeting}\n\n[1] The hall: long.\n\n{not_kept}\n\n" }
     expect run_command("--help").stdout.contains("usage")
     expect run_command("home.txt extra").exit_code == 2
   })
@@ -49,10 +55,11 @@ test "with no sentences there's no tour, and no file" with scenarios {
 }
 
 test "a file that exists, or can't be made, is refused, and the sitting goes on" with scenarios {
+  order = each("write to", "keep as")
   scenarios.run(main, autostart: false, () => {
     write_file("old/letter.txt", "Dear Joan,")
     for name in ["old/letter.txt", "old", "nowhere/tour.txt", "old/letter.txt/a", "a\u{0}b"] {
-      output = sit("", "{clock}\nwrite to {name}\nrecall")
+      output = sit("", "{clock}\n{order} {name}\nrecall")
       expect output.contains("\n\nI can't ") and output.ends_with("\n[1] {clock}\n\n")
     }
 
@@ -143,5 +150,60 @@ test "a last line that was cut short is told of once, and left out" with scenari
     third = sit("home.txt", "recall")
     expect third.starts_with("Welcome back.") and not third.contains("cut short")
     expect third.ends_with("\n\n[1] {clock}\n[2] The den was east of the hall.\n\n")
+  })
+}
+
+test "keeping starts in mid-sitting, and goes on in the newest file" with scenarios {
+  scenarios.run(main, autostart: false, () => {
+    process = start_command("")
+    process.type_text("{readme_house}\nquit\n")
+    expect becomes_true(1s, () => process.stdout().contains(not_kept)) and file_names().is_empty()
+    process.type_text("keep as Home.txt\nYes, it was a plain box.\nkeep as copy.txt\n")
+    expect becomes_true(1s, () => process.stdout().contains("kept in copy.txt"))
+
+    // The first file is free for another sitting at once.
+    expect sit("Home.txt", "rooms").count("behind the") == 3
+    process.type_text("The hall had a mirror.\nquit\n")
+    expect process.wait_for_exit(1s) == 0
+    seventh = "\n[7] Yes, it was a plain box."
+    expect sit("Home.txt", "recall").ends_with("{seventh}\n\n")
+    expect sit("copy.txt", "recall").ends_with("{seventh}\n[8] The hall had a mirror.\n\n")
+  })
+}
+
+test "sentences that aren't kept take two quits in a row to leave" with scenarios {
+  scenarios.run(main, autostart: false, () => {
+    expect sit("", "quit\n{clock}") == "{greeting}\n\n"
+    expect sit("", "look\nquit\n{clock}").ends_with("Tell me about one.\n\n")
+    for ending in ["", "quit\nlook", "\nq\nlook"] {
+      expect sit("", "{clock}\nquit\n{ending}").ends_with("the clock.\n\n{not_kept}\n\n")
+    }
+
+    for between in ["look".bytes, "tour".bytes, "keep as nowhere/home.txt".bytes, [u8(0xff)][..]] {
+      input = concat(["{clock}\nquit\n", between, "\nquit"])
+      expect run_command("", input: input).stdout.count(not_kept) == 2
+    }
+
+    expect file_names().is_empty()
+  })
+}
+
+test "a refusal leaves the house kept where it was, and look-alikes are sentences" with scenarios {
+  scenarios.run(main, autostart: false, () => {
+    write_file("letter.txt", "Dear Joan,")
+    lines = """
+      {clock}
+      keep as letter.txt
+      keep as home.txt
+      write to letter.txt
+      write to home.txt
+      write to nowhere/tour.txt
+      Write to Granny.
+      keep as quiet as a mouse
+      """
+    expect sit("home.txt", lines).count("I can't ") == 5
+    expect sit("home.txt", "recall")
+      .ends_with("[1] {clock}\n[2] Write to Granny.\n[3] keep as quiet as a mouse\n\n")
+    expect read_file("letter.txt") == "Dear Joan," and file_names() == ["home.txt", "letter.txt"]
   })
 }

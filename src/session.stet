@@ -38,7 +38,8 @@ const help = """
   Your sentences are numbered, and never changed:
     recall              read them all back
     doubt 3, trust 3    set one aside, or take it up again
-  Take the house away:
+  Keep the house, and take it away:
+    keep as home.txt    keep it in a new file; to come back, start me with that name
     tour                read it all as prose
     write to tour.txt   put the tour in a new file
     quit
@@ -388,6 +389,8 @@ pub fn Session.respond(edit self, line: Str) -> List<Text> {
 
   replace(edit @output, [])
 }
+
+pub fn Session.has_sentences(self) -> Bool { not @house.sentences.is_empty() }
 
 pub fn Session.tour(self) -> List<Text> { tour_of(@house) }
 

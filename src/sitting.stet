@@ -6,10 +6,13 @@ import ./session { Session, greeting }
 import ./storage { KeptFile }
 import ./transcript { Transcript }
 
+const how_to_keep = "To keep all of it, type \"keep as\" and the name of a new file."
+
 pub unique type Sitting {
   session: Session = Session.new(),
   transcript: Transcript = Transcript.new(),  // Every line that the session has been given.
   file: KeptFile? = none,
+  has_just_quit: Bool = false,
   pub readonly is_over: Bool = false,
 }
 
@@ -45,7 +48,7 @@ fn Sitting.keep(edit self) -> Text? {
   edit file = @file else return none
   file.catch_up(@transcript) catch e {
     @file = none
-    return "I can't keep your house any longer ({e.unquoted()})."
+    return "I can't keep your house any longer ({e.unquoted()}).\n{how_to_keep}"
   }
 
   none
@@ -78,9 +81,20 @@ fn Sitting.write_to(self, name: Str) -> Text {
   "The tour is in {name}."
 }
 
-fn Sitting.quit(edit self) -> List<Text> {
-  @is_over = true
-  []
+fn Sitting.keep_as(edit self, name: Str) -> Text {
+  @file = storage.create_house(name, @transcript) catch e { return refusal_text(name, e) }
+  "Your house is kept in {name} from now on. To come back to it, start me with that name."
+}
+
+fn Sitting.quit(edit self, is_second: Bool) -> List<Text> {
+  // The file may have been taken away since the last line.
+  failure = @keep()
+  @is_over = is_second or @file is not none or not @session.has_sentences()
+  if @is_over { return [] }
+  [
+    failure else "Your house isn't kept in a file.\n{how_to_keep}",
+    "Or type \"quit\" again to leave without it.",
+  ]
 }
 
 pub fn Sitting.respond(edit self, line: Str) -> List<Text> {
@@ -91,10 +105,18 @@ pub fn Sitting.respond(edit self, line: Str) -> List<Text> {
   // An errand leaves the house, the walker, the talk and the questions as they were.
   claim if errand_in(line) is not none { identical(@session, old @session) }
 
-  match errand_in(line) {
+  (errand, had_just_quit) = (errand_in(line), @has_just_quit)
+  if not line.is_blank() { @has_just_quit = errand is some(:quit) }
+  match errand {
     none => @converse(line)
-    some(:quit) => @quit()
+    some(:quit) => @quit(is_second: had_just_quit)
     some(:tour) => [@tour_text() else no_rooms]
+    some(:keep_as(name)) => [@keep_as(name)]
     some(:write_to(name)) => [@write_to(name)]
   }
+}
+
+pub fn Sitting.respond_to_garble(edit self) -> Text {
+  @has_just_quit = false
+  "That line isn't UTF-8, so I couldn't read it or keep it."
 }

@@ -29,6 +29,15 @@ pub fn open_house(path: Path) -> (KeptFile, Transcript) {
   (KeptFile { log, kept_size: transcript.text.size }, transcript)
 }
 
+pub fn create_house(name: Str, transcript: Transcript) -> KeptFile {
+  write_new(name, transcript.text)
+  log = io.open_appender(path_named(name), wait: 0s)
+
+  // Another sitting may have had the file in between.
+  if log.size != transcript.text.size { fail log.file.error(:changed) }
+  KeptFile { log, kept_size: transcript.text.size }
+}
+
 pub fn KeptFile.is_cut_short(self) -> Bool { @log.size > @kept_size }
 
 // Adds what the file lacks, and waits until that's on the disk. Even with nothing to add, it fails
