@@ -1,10 +1,13 @@
 // These tests run the real main on a simulated machine.
+import random
+import tasks
 import server/scenarios {
-  CommandResult, becomes_true, read_file, remove_file, run_command, start_command, write_file,
+  CommandResult, becomes_true, power_loss, set_disk_fault, read_file, remove_file, run_command,
+  start_command, write_file,
 }
 import ./session { greeting }
 import ./sittings { file_names, sit }
-import ./visits { after, readme_house, reply_to }
+import ./visits { after, pick, random_line, readme_house, reply_to }
 
 const clash = "The kitchen was north of the hall. The kitchen was south of the hall."
 const clock = "The hall had a clock."
@@ -205,5 +208,114 @@ test "a refusal leaves the house kept where it was, and look-alikes are sentence
     expect sit("home.txt", "recall")
       .ends_with("[1] {clock}\n[2] Write to Granny.\n[3] keep as quiet as a mouse\n\n")
     expect read_file("letter.txt") == "Dear Joan," and file_names() == ["home.txt", "letter.txt"]
+  })
+}
+
+// All that a sitting prints after its opening.
+fn replies(arguments: Str, lines: Str) -> Text {
+  sit(arguments, lines).cut_text("\n\n").1 else panic("a sitting has an opening")
+}
+
+test "neither stopping after every line, nor an errand, changes a later reply" with scenarios {
+  set_time_limit(120s)
+  var rng = random.new(each(0..8))
+  others = "Yes, it was a plain box.|No.|no|It had a rug.|There was a lamp.|back|help|xyzzy||1974."
+  var lines = readme_house.lines().map(line => Text(line))
+  for _ in 0..10 {
+    lines.append([pick(edit rng, others), random_line(edit rng)])
+  }
+
+  lines.append(["back", "recall", "tour"])
+  scenarios.run(main, autostart: false, () => {
+    var with_stops = "", name = "home"
+    for turn, line in lines {
+      with_stops.add(replies(name, line))
+      if turn % 3 == 0 {
+        _ = sit(name, "tour\nwrite to tour{turn}\nkeep as home{turn}\nquit")
+        name = "home{turn}"
+      }
+    }
+
+    expect with_stops == replies("", lines.join("\n"))
+  })
+}
+
+test "the writer is told at once if keeping fails, and can keep it all elsewhere" with scenarios {
+  (mishap, next) = (each("full", "error", "removed", "rewritten"), each("It had a rug.", "look"))
+  scenarios.run(main, autostart: false, () => {
+    process = start_command("home.txt")
+    process.type_text("{clock}\n")
+    expect becomes_true(1s, () => process.stdout().contains("[1]"))
+    match mishap {
+      "full" => set_disk_fault(:full)
+      "error" => set_disk_fault(:error)
+      "removed" => remove_file("home.txt")
+      else => write_file("home.txt", "Dear Joan,")
+    }
+
+    left = read_file("home.txt")
+    process.type_text("{next}\n")
+    expect becomes_true(1s, () => process.stdout().contains("I can't keep your house any longer"))
+    set_disk_fault(:ok)
+    process.type_text("It had a lamp.\nquit\nkeep as copy.txt\nquit\n")
+    expect process.wait_for_exit(1s) == 0 and process.stdout().count(not_kept) == 1
+    expect read_file("home.txt") == left
+    expect replies("copy.txt", "recall").trim()
+      == reply_to(after("{clock}\n{next}\nIt had a lamp."), "recall")
+  })
+}
+
+test "quitting notices that the file has gone" with scenarios {
+  scenarios.run(main, autostart: false, () => {
+    process = start_command("home.txt")
+    process.type_text("{clock}\n")
+    expect becomes_true(1s, () => process.stdout().contains("[1]"))
+    remove_file("home.txt")
+    process.type_text("quit\nkeep as home.txt\nquit\n")
+    expect process.wait_for_exit(1s) == 0 and process.stdout().contains("I can't keep your house")
+    expect replies("home.txt", "recall") == "[1] {clock}\n\n"
+  })
+}
+
+test "whatever fails, what was answered is there or was warned of, and is never garbled"
+    with scenarios {
+  set_time_limit(120s)
+  (arguments, first) = each(("home.txt", ""), ("", "keep as home.txt"))
+
+  // The second line is long enough to lie in two of the disk's blocks.
+  lines: List<Text> = [clock, "It was {"o".repeat(4200)}ld.", "It had a rug."]
+  scenarios.run(main, autostart: false, () => {
+    input = "{lines[0]}\n{first}\n{lines[1]}\n{lines[2]}"
+    output = simulate(() => run_command(arguments, input: input)).stdout
+    power_loss()
+    is_kept = first.is_empty() or output.contains("is kept in home.txt")
+    answers = output.split_text("\n\n").list()
+    safe = answers[..answers.find_where(each => each.contains("I can't")) else answers.size]
+    found = replies("home.txt", "recall")
+      .lines()
+      .filter_map(line => line.cut_text("] ").1.map(text => Text(text)))
+    expect found == lines.first_items(found.size)
+    expect not is_kept or found.size >= safe.count(each => each.starts_with("["))
+  })
+}
+
+test "of two sittings that want one new file at once, neither spoils the other's" with scenarios {
+  scenarios.run(main, autostart: false, () => {
+    outputs = simulate(only: [], () => tasks.map_index(3, n => {
+      order = if n == 0 { "" } else { "keep as home.txt" }
+      run_command(
+        if n == 0 { "home.txt" } else { "" },
+        input: "We were {n}.\n{order}\nWe left {n}.",
+      ).stdout
+    }))
+
+    recalled = replies("home.txt", "recall")
+    for n, output in outputs {
+      if output.contains("[2]") and not output.contains("I can't") {
+        expect recalled.contains("We were {n}.") and recalled.contains("We left {n}.")
+      }
+    }
+
+    expect recalled.contains("We left")
   })
 }

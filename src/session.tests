@@ -2,6 +2,7 @@ import random
 import ./curios
 import ./facts
 import ./grid { Area, Direction }
+import ./visits { pick, random_line }
 
 fn Session.reply(edit self, line: Str) -> Text { @respond(line).join("\n") }
 
@@ -721,35 +722,6 @@ test "a room that we never went into stays when its other sentences are doubted"
 
 // The rest of this file tries the rules in NOTES.md on random conversations. It judges the house a
 // square at a time, and uses none of the program's geometry.
-
-fn pick(edit rng: random.Rng, choices: Str) -> Text {
-  all = choices.split('|').list()
-  all[rng.below(all.size)]
-}
-
-fn random_line(edit rng: random.Rng) -> Text {
-  rooms = "hall|kitchen|den|study|pantry|porch|dining room|bedroom|attic"
-  (a, b) = (pick(edit rng, rooms), pick(edit rng, rooms))
-  side = pick(edit rng, "north|east|south|west")
-  thing = pick(edit rng, "wardrobe|piano|clock|kettle|heron")
-  match rng.below(24) {
-    0..=4 => "The {a} was {side} of the {b}."
-    5..=6 => "A door led from the {a} to the {b}."
-    7..=9 => "The {a} was {2 + rng.below(18)} by {2 + rng.below(18)} feet."
-    10..=11 => "The {a} had a {thing}{pick(edit rng, "|| against the {side} wall")}."
-    12 => pick(
-      edit rng,
-      "Stairs led from the {a} to the {b}.|The {a} was above the {b}.|The {a} was upstairs.",
-    )
-    13 => pick(edit rng, "There was no door between the {a} and the {b}.|It was tiny.|It was huge.")
-    14 => pick(edit rng, "The house was square.|The house was {20 + rng.below(30)} by 40.|yes")
-    15 => pick(edit rng, "Behind the {thing} was the {a}.|This was a closet.")
-    16 => "{pick(edit rng, "doubt |trust |")}{1 + rng.below(20)}"
-    17..=19 => "look behind the {thing}"
-    20..=21 => "go to the {a}"
-    else => pick(edit rng, "{side}|up|back|look|rooms|examine the {thing}")
-  }
-}
 
 type Cell = (Int, Int, Int)
 

@@ -30,7 +30,7 @@ pub fn Sitting.kept_in(path: Path) -> Sitting {
 }
 
 pub fn Sitting.opening(self) -> List<Text> {
-  var lines: List<Text> = if @transcript.text.is_empty() {
+  var lines: List<Text> = if @transcript.lines().is_empty() {
     [greeting]
   } else {
     @session.welcome_back()

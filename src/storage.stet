@@ -17,8 +17,13 @@ pub unique type KeptFile {
 
 pub data NotAHouse {}
 
-// Makes an empty file if there's none, and otherwise changes nothing.
+// Makes an empty house if there's none, and otherwise changes nothing.
 pub fn open_house(path: Path) -> (KeptFile, Transcript) {
+  // Saved like this, the heading can't be garbled by a power cut.
+  if not io.exists(path) {
+    io.save_new(path, Transcript.new().text, wait: 1s) catch io.Error { reason: :exists, .. } {}
+  }
+
   log = io.open_appender(path, wait: 0s)
 
   // A file that's named by mistake may be too large to read.
@@ -26,7 +31,8 @@ pub fn open_house(path: Path) -> (KeptFile, Transcript) {
   if not may_begin_a_house(start) { fail NotAHouse {} }
 
   transcript = Transcript.in_file(log.file.read_all()) else fail NotAHouse {}
-  (KeptFile { log, kept_size: transcript.text.size }, transcript)
+  has_heading = log.size >= transcript.text.size
+  (KeptFile { log, kept_size: if has_heading { transcript.text.size } else { 0 } }, transcript)
 }
 
 pub fn create_house(name: Str, transcript: Transcript) -> KeptFile {
@@ -44,7 +50,14 @@ pub fn KeptFile.is_cut_short(self) -> Bool { @log.size > @kept_size }
 // if the file has been taken away.
 pub fn KeptFile.catch_up(edit self, transcript: Transcript) {
   if @is_cut_short() { @log.cut_to(@kept_size) }
-  @log.add(transcript.text.bytes[@kept_size..])
+
+  // A power cut may garble what isn't on the disk yet, so the line is only ended once it is.
+  if transcript.text.bytes[@kept_size..].strip_suffix("\n") is some(line) {
+    @log.add(line)
+    @log.sync()
+    @log.add("\n")
+  }
+
   @log.sync()
   @kept_size = transcript.text.size
 }

@@ -5,12 +5,11 @@ const heading = "[Behind the Wardrobe: a kept house, version 1]\n"
 
 pub type Transcript { pub readonly text: Text }
 
-pub fn Transcript.new() -> Transcript { Transcript { text: "" } }
+pub fn Transcript.new() -> Transcript { Transcript { text: heading } }
 
 pub fn Transcript.add(edit self, line: Str) {
   require not line.has('\n')
 
-  if @text.is_empty() { @text.add(heading) }
   @text.add("{line}\n")
 }
 

@@ -10,7 +10,7 @@ test "a file that's cut anywhere gives just the lines that are whole" (typed: Li
   for size in 0..=transcript.text.size {
     found = Transcript.in_file(transcript.text.bytes[..size]) else panic("it's a kept house")
     expect found.lines().map(line => Text(line)) == lines[..ends.count(end => end <= size)]
-    expect (found.text.size == size) == (ends.has(size) or size == 0 or size == heading.size)
+    expect (found.text.size == size) == (ends.has(size) or size == heading.size)
   }
 }
 
