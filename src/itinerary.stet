@@ -7,9 +7,13 @@ import ./walk { secrets_off }
 pub type Stop = room(Text) | secret(Secret)
 
 fn rooms_in_order(house: House) -> List<Text> {
+  claim is_permutation(result, house.plan.rooms.keys())
+
   var left = house.plan.rooms.keys(), toured = List<Text>()
   var by_door = Set<Text>(), by_stairs = Set<Text>()
   while not left.is_empty() {
+    invariant is_permutation(toured + left, house.plan.rooms.keys())
+
     next = left.find_where(room => by_door.has(room))
       else left.find_where(room => by_stairs.has(room))
       else 0
@@ -24,11 +28,57 @@ fn rooms_in_order(house: House) -> List<Text> {
   toured
 }
 
+fn stops_at(house: House, room: Str) -> List<Stop> {
+  claim every name: Text {
+    result.count_of(:room(name)) == if name == room { 1 } else { 0 }
+  }
+
+  claim every secret: Secret {
+    result.count_of(:secret(secret))
+      == if secret.entrance.room == room { house.secrets.count_of(secret) } else { 0 }
+  }
+
+  var stops: List<Stop> = [:room(room)]
+  secrets = secrets_off(house, room)
+  for done, secret in secrets {
+    invariant every name: Text {
+      stops.count_of(:room(name)) == if name == room { 1 } else { 0 }
+    }
+
+    invariant every each: Secret {
+      stops.count_of(:secret(each)) == secrets[..done].count_of(each)
+    }
+
+    stops.push(:secret(secret))
+  }
+
+  stops
+}
+
 pub fn stops_in(house: House) -> List<Stop> {
+  // Each of the writer's rooms comes once, and there are no others.
+  claim every room: Text {
+    result.count_of(:room(room)) == if house.plan.rooms.has(room) { 1 } else { 0 }
+  }
+
+  claim every secret: Secret {
+    result.count_of(:secret(secret)) == house.secrets.count_of(secret)
+  }
+
   var stops = List<Stop>()
-  for room in rooms_in_order(house) {
-    stops.push(:room(room))
-    for secret in secrets_off(house, room) { stops.push(:secret(secret)) }
+  rooms = rooms_in_order(house)
+  prove every name: Text {
+    rooms.count_of(name) == if house.plan.rooms.has(name) { 1 } else { 0 }
+  }
+
+  for done, room in rooms {
+    invariant every name: Text { stops.count_of(:room(name)) == rooms[..done].count_of(name) }
+    invariant every secret: Secret {
+      stops.count_of(:secret(secret))
+        == rooms[..done].count_of(secret.entrance.room) * house.secrets.count_of(secret)
+    }
+
+    stops.append(stops_at(house, room))
   }
 
   stops

@@ -4,6 +4,9 @@ import io
 import ./sitting { Sitting }
 import ./storage { NotAHouse }
 
+// A file is only ever written if it's new, or by adding to a kept house.
+claim never uses files except [files.read, io.save_new, io.open_appender, storage.KeptFile.catch_up]
+
 // Describe a house that you remember, walk through it, and find its secret rooms. Once it's
 // running, type "help".
 data Options {

@@ -102,8 +102,24 @@ pub fn Sitting.respond(edit self, line: Str) -> List<Text> {
   claim before Session.respond(_, given) { given == line }
   claim if errand_in(line) is none { Session.respond returned _ }
 
+  // Before there's a reply, the line is in the transcript, word for word. If the house was being
+  // kept, the file has caught up with that, or else the reply ends by saying that it hasn't.
+  claim if errand_in(line) is none {
+    @transcript.text.bytes == (old @transcript).text.bytes + line.bytes + ['\n']
+  }
+
+  claim if errand_in(line) is none and old @file is not none {
+    (@file is not none
+        and any KeptFile.catch_up(_, kept) returned _ { kept.text == @transcript.text })
+      or (@file is none and result.last() is some(warning) and warning.starts_with("I can't keep"))
+  }
+
+  claim never uses Console
+
   // An errand leaves the house, the walker, the talk and the questions as they were.
-  claim if errand_in(line) is not none { identical(@session, old @session) }
+  claim if errand_in(line) is not none {
+    identical(@session, old @session) and @transcript == old @transcript
+  }
 
   (errand, had_just_quit) = (errand_in(line), @has_just_quit)
   if not line.is_blank() { @has_just_quit = errand is some(:quit) }

@@ -19,6 +19,8 @@ pub data NotAHouse {}
 
 // Makes an empty house if there's none, and otherwise changes nothing.
 pub fn open_house(path: Path) -> (KeptFile, Transcript) {
+  claim io.Appender.add never called and io.Appender.cut_to never called
+
   // Saved like this, the heading can't be garbled by a power cut.
   if not io.exists(path) {
     io.save_new(path, Transcript.new().text, wait: 1s) catch io.Error { reason: :exists, .. } {}
@@ -49,6 +51,15 @@ pub fn KeptFile.is_cut_short(self) -> Bool { @log.size > @kept_size }
 // Adds what the file lacks, and waits until that's on the disk. Even with nothing to add, it fails
 // if the file has been taken away.
 pub fn KeptFile.catch_up(edit self, transcript: Transcript) {
+  // Nothing that was kept is cut off, and all that's new is on the disk.
+  claim before io.Appender.cut_to(_, size) { size == old @kept_size }
+  claim if succeeds and transcript.text.bytes.last() == '\n' {
+    new = transcript.text.bytes[old @kept_size..]
+    @log.added.ends_with(new)
+      and @log.synced_size == min(old @log.size, old @kept_size) + new.size
+      and @kept_size == transcript.text.size
+  }
+
   if @is_cut_short() { @log.cut_to(@kept_size) }
 
   // A power cut may garble what isn't on the disk yet, so the line is only ended once it is.

@@ -6,7 +6,7 @@ import ./itinerary { Stop, stops_in, way_back }
 import ./secrets { Secret }
 
 // Words of the program's own, and then the writer's sentences with these indexes.
-data Paragraph { lead: Text?, sentences: List<Int> = [] }
+data Paragraph { lead: Text = "", sentences: List<Int> = [] }
 
 fn way_text(from: Str, side: Direction) -> Text {
   if side.is_level { "{side.name} from {from}" } else { "{side.name} the stairs from {from}" }
@@ -47,34 +47,61 @@ fn is_read_back(sentence: Sentence, stop: Stop) -> Bool {
   }
 }
 
-// The first is for sentences that belong to no room, and the last for those that are set aside.
-// Between them is one for each stop.
+// The first paragraph is for sentences that belong to no room, and the last for those that are set
+// aside. Between them is one for each stop.
+fn paragraph_for(house: House, stops: [Stop], index: Size) -> Int? {
+  claim (result is none) == house.sentences[index].is_bare_answer
+  claim if result is some(at) { 0 <= at < stops.size + 2 }
+
+  sentence = house.sentences[index]
+  if sentence.is_bare_answer { return none }
+  if not house.trusted.has(index) { return stops.size + 1 }
+  if stops.find_last_where(stop => is_read_back(sentence, stop)) is some(at) { at + 1 } else { 0 }
+}
+
 fn paragraphs_for(house: House, stops: [Stop]) -> List<Paragraph> {
-  var paragraphs: List<Paragraph> = [Paragraph { lead: none }]
-  for at, stop in stops {
-    paragraphs.push(Paragraph { lead: lead(house, stop, stops[..at]) })
+  // No sentence is left out, unless it's a bare answer.
+  claim every index, sentence in house.sentences {
+    sentence.is_bare_answer or any paragraph in result { paragraph.sentences.has(index) }
   }
 
-  paragraphs.push(Paragraph { lead: "You are less sure of the rest." })
+  claim tell_nothing_twice(result)
 
-  for index, sentence in house.sentences {
-    if sentence.is_bare_answer { continue }
-    place = if not house.trusted.has(index) {
-      stops.size + 1
-    } else if stops.find_last_where(stop => is_read_back(sentence, stop)) is some(at) {
-      at + 1
-    } else {
-      0
+  var paragraphs = List.filled(stops.size + 2, Paragraph {})
+  for at, stop in stops { paragraphs[at + 1].lead = lead(house, stop, stops[..at]) }
+  paragraphs[stops.size + 1].lead = "You are less sure of the rest."
+
+  for index in 0..house.sentences.size {
+    invariant paragraphs.size == stops.size + 2 and tell_nothing_twice(paragraphs)
+    invariant every paragraph in paragraphs {
+      every told in paragraph.sentences { 0 <= told < index }
     }
 
-    paragraphs[place].sentences.push(index)
+    invariant every told in 0..index {
+      house.sentences[told].is_bare_answer
+        or any paragraph in paragraphs { paragraph.sentences.has(told) }
+    }
+
+    if paragraph_for(house, stops, index) is some(at) { paragraphs[at].sentences.push(index) }
   }
 
   paragraphs
 }
 
+// Whether each paragraph's sentences are in order, and no two paragraphs share one.
+spec fn tell_nothing_twice(paragraphs: [Paragraph]) -> Bool {
+  every at, one in paragraphs {
+    (every i in 1..one.sentences.size { one.sentences[i - 1] < one.sentences[i] })
+      and every other_at, other in paragraphs {
+        other_at == at or every index in one.sentences { not other.sentences.has(index) }
+      }
+  }
+}
+
 fn Paragraph.text(self, house: House) -> Text {
-  var text = copy @lead else ""
+  claim every index in @sentences { result.contains(house.sentences[index].text) }
+
+  var text = copy @lead
   for index in @sentences {
     if not text.is_empty() { text.add(" ") }
     text.add(house.sentences[index].text)
@@ -85,9 +112,19 @@ fn Paragraph.text(self, house: House) -> Text {
 
 // The tour's paragraphs. There are none if the writer has said nothing yet.
 pub fn tour_of(house: House) -> List<Text> {
+  claim every sentence in house.sentences {
+    sentence.is_bare_answer or any text in result { text.contains(sentence.text) }
+  }
+
   paragraphs = paragraphs_for(house, stops_in(house))
   var texts = List<Text>()
   for at, paragraph in paragraphs {
+    invariant every done in paragraphs[..at] {
+      every index in done.sentences {
+        any text in texts { text.contains(house.sentences[index].text) }
+      }
+    }
+
     is_for_a_room = 0 < at < paragraphs.size - 1
     if is_for_a_room or not paragraph.sentences.is_empty() { texts.push(paragraph.text(house)) }
   }
