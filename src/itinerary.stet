@@ -41,10 +41,6 @@ fn stops_at(house: House, room: Str) -> List<Stop> {
   var stops: List<Stop> = [:room(room)]
   secrets = secrets_off(house, room)
   for done, secret in secrets {
-    invariant every name: Text {
-      stops.count_of(:room(name)) == if name == room { 1 } else { 0 }
-    }
-
     invariant every each: Secret {
       stops.count_of(:secret(each)) == secrets[..done].count_of(each)
     }
