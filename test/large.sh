@@ -1,5 +1,6 @@
 #!/bin/sh
 # Describes a palace of 200 rooms, with 50 gaps among them, and walks its length.
+# Then it keeps the palace, and comes back for a tour.
 set -eu
 
 describe() {
@@ -20,3 +21,9 @@ if grep -F "can't make" out; then exit 1; fi
 test "$(grep -c "doesn't add up" out)" = 50
 grep -q '^You pass through' out
 grep -q '^You are in a room that was never there' out
+
+describe | "$PROGRAM" palace.txt | cmp - out
+echo "write to tour.txt" | "$PROGRAM" palace.txt > out
+grep -q '^You are in a room that was never there' out
+test "$(grep -c . tour.txt)" = 251
+test "$(grep -o 'It had a piano' tour.txt | wc -l)" -eq 50
