@@ -180,3 +180,5 @@
 - The box question isn't repeated on coming back if another sentence has since given the outer walls.
 - In the tour, a room with doors to several toured ones is reached from the latest of them, and
   likewise for stairs. A house with sentences but no rooms has a tour of just those sentences.
+- A kept file in which nothing has been typed yet opens with the greeting, as an empty one does.
+- The tour calls rooms what `rooms` does, so it speaks to the writer, as in "Your bedroom".

@@ -6,7 +6,7 @@ haven't accounted for, it opens a secret room behind a piece of furniture, and f
 strange combinations of the things next door.
 
     stet build
-    tmp/main
+    tmp/main            # or, to keep the house: tmp/main home.txt
 
 Here's a visit, with some of the replies left out. The lines after `>` are yours.
 
@@ -38,6 +38,8 @@ Here's a visit, with some of the replies left out. The lines after `>` are yours
 | `examine the stove`, `look behind the wardrobe in the hall` | look closer, here or in the room that you name |
 | `recall` | read all your sentences back, with their numbers |
 | `doubt 3`, `trust 3` | set a sentence aside, or take it up again |
+| `keep as home.txt` | start keeping the house in a new file |
+| `tour`, `write to tour.txt` | read the whole house as prose, or put that in a new file |
 | `help`, `quit` | |
 
 A line that ends in a full stop, such as "Open fire." or "1974.", is kept with the room last spoken of
@@ -100,8 +102,35 @@ mommy, mama and ma are one person, and so are father, dad, daddy, papa and pa. "
 two together, in either order. A room keeps the name that you first gave it, and any of these finds
 it. A stepmother and someone else's mother stay apart, and so do Granny and Nana.
 
-Nothing is saved, but the same lines always make the same house. To keep yours, type it through
-`tee house.txt | tmp/main` and end with Ctrl-D. To come back, run `cat house.txt - | tmp/main`.
+## Keeping your house
+Start with a file's name, and each line that you type is on the disk before its reply appears. A missing
+or empty file is a new house. `keep as home.txt` starts keeping in mid-sitting, with all that came
+before, and leaves any earlier file alone. If keeping fails, you're told with that reply, and nothing
+more is kept until you `keep as` another file. While you have sentences that aren't kept, it takes two
+`quit`s in a row to leave. The end of input always leaves.
+
+Start with the same name to come back. You're shown where you stand, and asked any open question about
+sentences that clash, a room with no place, or the box. From there it's as if you had never left. If
+the file's last line was cut short, you're told, and go on without it. A file that isn't a kept house,
+can't be opened or is in use by another sitting is left untouched, and the program exits with 1.
+
+The file is plain text: a heading, and then your lines as you typed them, except for `keep as`, `tour`,
+`write to` and `quit`. Those four change nothing in the house, and don't use up a chance to answer.
+Coming back reads all the lines again, which takes half a second for a house of 200 rooms and 300
+sentences, and ten seconds if it has 3,000 more.
+
+A file's name is one word, taken as typed, so `../home.txt` works and `~` isn't your home folder.
+`keep as` and `write to` refuse a name that's taken. With several words after them, or a closing full
+stop, they're sentences like any other.
+
+## The tour
+The tour has a paragraph for each room. It starts with the first that `rooms` lists. Next comes the
+first with a door to one that's been toured, or else with stairs to one, or else the first that's left.
+A secret room comes straight after the room that it opens off.
+
+Each sentence goes with the last room of the tour that reads it back. Those that belong to no room come
+first, and those that are set aside come last. A bare yes or no to the question about the box is left
+out, and "Yes, it was" and "No, it wasn't" count as bare.
 
 ## What's proved
 These rules are about the house as the program holds it, and about your sentences as they were read.
@@ -141,6 +170,19 @@ None of them says that the program can't crash, or that it answers quickly.
   the house a size that disagrees with another, or that's found to put the stairs in a second place.
   Finding that is only tested. Doubting a sentence moves no room by itself.
 
+**Keeping and the tour**
+- While a house is being kept, a line is added to the file word for word, and the disk has confirmed
+  it, before there's a reply. Otherwise the reply ends by saying that it can't be kept. This leaves out
+  a line that isn't UTF-8, and the four commands below.
+- `keep as`, `tour`, `write to` and `quit` leave the house, where you stand, the talk and the questions
+  just as they were. Which lines are taken for those is only tested.
+- The program writes a file only by making a new one, or by adding to the one that it's keeping, from
+  which it cuts nothing that it has kept. Telling a kept house from other files is only tested.
+- Reading a kept file drops nothing but what follows its last line end.
+- The tour's route has each room once, secret or not. Each sentence is given to just one paragraph, in
+  its order, and is in the tour's text word for word, unless it's taken for a bare yes or no. Which
+  sentences those are, and that each room's paragraph is then printed once, is only tested.
+
 ## What's checked as it runs
 Each time that the rooms are laid out, the layout is checked: none of your rooms overlap, their
 sizes, floors and neighbors agree with how each trusted sentence was read, and a new claim has its
@@ -150,11 +192,14 @@ claims, doors and outer walls rest on it.
 ## What's only tested
 - How sentences are read, including which ones deny a door or claim a secret room, and which lines
   are commands or answer the question about the box.
+- That coming back changes no later reply, what you're asked then, and that what was answered outlasts
+  a kill, a power cut or a failing disk. That two sittings can't have one file.
+- The order of the tour, the ways that it gives, and which paragraph a sentence goes in.
 - That speaking of a door or stairs that a room has, or of the front door, adds no way and takes none.
 - That the stairs start where you put them or you're asked, that taking them again adds no flight and
   moves no room, which flight is meant, and that a thing on or under them is in the room at their foot.
-- That the way to an attic rises from the top floor, and that "two doors down" and stairs between
-  rooms of one floor add none.
+- That the way to an attic rises from the top floor, and that one or more "doors down" and stairs
+  between rooms of one floor add none.
 - That a secret room gives way to a name that's given from inside, and that the name finds it again.
 - That a room behind a piece of furniture claims what that very piece hides, and that a sentence which
   puts no room there claims nothing. That a room behind other furniture is next to that one's room.
