@@ -113,6 +113,8 @@ Start with the same name to come back. You're shown where you stand, and asked a
 sentences that clash, a room with no place, or the box. From there it's as if you had never left. If
 the file's last line was cut short, you're told, and go on without it. A file that isn't a kept house,
 can't be opened or is in use by another sitting is left untouched, and the program exits with 1.
+If you start with an empty file, and the power fails before the first reply, that file may be refused
+afterward. It holds nothing that was answered, so remove it.
 
 The file is plain text: a heading, and then your lines as you typed them, except for `keep as`, `tour`,
 `write to` and `quit`. Those four change nothing in the house, and don't use up a chance to answer.

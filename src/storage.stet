@@ -20,6 +20,10 @@ pub data NotAHouse {}
 // Makes an empty house if there's none, and otherwise changes nothing.
 pub fn open_house(path: Path) -> (KeptFile, Transcript) {
   claim io.Appender.add never called and io.Appender.cut_to never called
+  claim if succeeds {
+    (file, found) = result
+    file.kept_size == found.text.size or file.log.size < found.text.size
+  }
 
   // Saved like this, the heading can't be garbled by a power cut.
   if not io.exists(path) {
@@ -38,6 +42,10 @@ pub fn open_house(path: Path) -> (KeptFile, Transcript) {
 }
 
 pub fn create_house(name: Str, transcript: Transcript) -> KeptFile {
+  claim if succeeds {
+    result.kept_size == transcript.text.size and not result.is_cut_short()
+  }
+
   write_new(name, transcript.text)
   log = io.open_appender(path_named(name), wait: 0s)
 
