@@ -1,14 +1,11 @@
 # Notes
 
 ## Open questions
-- Should a kept house stay as it was when a later version reads English differently? For now its
-  lines are read afresh each time, so a change to how a sentence is read also changes old houses.
-- Is "Where was the study?" a question that's still open on coming back? For now it is, until the room
-  has a place. "How big was it?" and "How else could you put it?" aren't repeated.
-- Should repeating the box question give a new chance to answer it in a sentence? For now it doesn't,
-  since rule 16 forbids it: if that chance was used up, only a plain `yes` or `no` answers it.
-- Are "Yes, it was" and "No, it wasn't" bare answers? For now they are, so the tour leaves them out.
-- Should `keep as` or `write to` with no name ask for one? For now each is still a sentence.
+- Should a settled furnishing stay when a thing that it's made from is doubted, or that thing's room
+  no longer shares a wall with the secret one? Rules 7 and 20 clash there, as after "This was the
+  closet" in README.md's visit. For now rule 7 wins: it's away until its things are next door again.
+- Should coming back settle what it shows? For now it doesn't, since rule 16 forbids it. So a
+  furnishing that's first seen in the welcome may still change before the next `look`.
 
 ## Rules that must always hold
 1. No two of my rooms are in the same place.
@@ -39,6 +36,9 @@
     that answered the question about the box.
 19. `tour`, `write to`, `keep as` and `quit` change nothing in the house, don't move me or the talk,
     and don't use up my chance to answer a question.
+20. A furnishing that I found in a secret room is still there when I go back, unless that would break
+    rule 7.
+21. Settling a room's furnishings moves no room, and changes no door or hiding place.
 
 ## Other rules
 - The grid's squares are two feet across. A measurement is kept to within a foot, and may lie either
@@ -115,7 +115,13 @@
 - One connected gap is one secret room, whatever its shape. Each has its own piece of furniture, and
   one that stood against a named wall can only hide a door in that wall.
 - A secret room is bare until something is remembered next door. If only one neighbor is furnished,
-  that room's things are combined with each other.
+  that room's things are combined with each other, and once settled they stay so.
+- A furnishing is one that the room already has if its words are the same. One that's away under rule
+  7 doesn't count toward the three, so the room may have more when it returns.
+- A secret room is the same one while it has some of its space, or else the same entrance. If it's cut
+  in two, its furnishings stay in the part that isn't announced as new.
+- Secret rooms that run together show the furnishings of both, in the order that they were found, and
+  each gets its own back if they part. One that closes, or gives way, has its own if it opens again.
 - A secret room is claimed by putting a room there, as in "Behind the wardrobe was a pantry", or from
   inside, "This was the pantry". Any space that's left over stays secret. A room that's too large
   for the space pushes the others aside, and one that can't be there at all is asked about.
@@ -177,6 +183,11 @@
 - Keeping has failed if the file can't be written, or if something else moves, removes, cuts or adds
   to it. The sitting then lets go of that file for good, and `quit` treats the house as not kept.
 - A blank line between two `quit`s doesn't count. "Tour." and "Quit." are commands, as "Rooms." is.
+- `keep as` or `write to` with no name and no full stop says that it needs a file's name, even with a
+  "?" or "!". Where an earlier version kept such a line as a sentence, it's still one.
+- "Where was the study?" is repeated on coming back, until the room has a place. "How big was it?" and
+  "How else could you put it?" aren't.
+- Repeating the box question gives no new chance to answer it in a sentence.
 - The box question isn't repeated on coming back if another sentence has since given the outer walls.
 - In the tour, a room with doors to several toured ones is reached from the latest of them, and
   likewise for stairs. A house with sentences but no rooms has a tour of just those sentences.
