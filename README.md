@@ -119,11 +119,12 @@ afterward. It holds nothing that was answered, so remove it.
 The file is plain text: a heading, and then your lines as you typed them, except for `keep as`, `tour`,
 `write to` and `quit`. Those four change nothing in the house, and don't use up a chance to answer.
 Coming back reads all the lines again, which takes half a second for a house of 200 rooms and 300
-sentences, and ten seconds if it has 3,000 more.
+sentences, and ten seconds if it has 3,000 more. It also means that a later version may read a kept
+house differently.
 
 A file's name is one word, taken as typed, so `../home.txt` works and `~` isn't your home folder.
 `keep as` and `write to` refuse a name that's taken. With several words after them, or a closing full
-stop, they're sentences like any other.
+stop, they're sentences like any other. With no name and no full stop, they only say that they need one.
 
 ## The tour
 The tour has a paragraph for each room. It starts with the first that `rooms` lists. Next comes the

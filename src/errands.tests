@@ -7,8 +7,15 @@ test "a file's name is one word, taken as typed" {
   expect errand_in(" Write  TO\t{name} ") == :write_to(name)
 }
 
-test "with several words, none, or a full stop, it's a sentence" {
-  rest = each("", " Granny.", " home.txt. ", " \"Granny.\"", " quiet as a mouse", " my home.txt")
+test "with no name and no full stop, it lacks a name" {
+  ending = each("", " ", "?", "!")
+  expect errand_in("keep as{ending}") == :nameless("keep as")
+  expect errand_in(" Write\t TO{ending}") == :nameless("write to")
+}
+
+test "with several words, or a full stop, it's a sentence" {
+  rest =
+    each(".", " .", " Granny.", " home.txt. ", " \"Granny.\"", " quiet as a mouse", " my home.txt")
   expect errand_in("{each("keep as", "write to")}{rest}") is none
 }
 

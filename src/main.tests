@@ -211,6 +211,32 @@ test "a refusal leaves the house kept where it was, and look-alikes are sentence
   })
 }
 
+test "an errand with no file's name says that it needs one, and does nothing else" with scenarios {
+  scenarios.run(main, autostart: false, () => {
+    expect replies("", "{clock}\nkeep as\nwrite to\nrecall\nWrite to.").split_text("\n\n").list()
+      == [
+        "[1] The hall: with the clock.",
+        "That needs a file's name. Type \"keep as\" and the name of a new file.",
+        "That needs a file's name. Type \"write to\" and the name of a new file.",
+        "[1] {clock}",
+        "[2] Kept with the hall.",
+        "",
+      ]
+    expect file_names().is_empty()
+
+    output = sit("home.txt", "{readme_house}\nkeep as\nwrite to\nYes, it was a plain box.")
+    expect output.contains("[7] The house: a plain box.")
+    expect replies("home.txt", "recall").ends_with("\n[7] Yes, it was a plain box.\n\n")
+  })
+}
+
+test "a nameless errand that an earlier version kept as a sentence is still one" with scenarios {
+  scenarios.run(main, autostart: false, () => {
+    write_file("home.txt", "[Behind the Wardrobe: a kept house, version 1]\nkeep as\n{clock}\n")
+    expect replies("home.txt", "recall") == "[1] keep as\n[2] {clock}\n\n"
+  })
+}
+
 // All that a sitting prints after its opening.
 fn replies(arguments: Str, lines: Str) -> Text {
   sit(arguments, lines).cut_text("\n\n").1 else panic("a sitting has an opening")

@@ -129,6 +129,9 @@ pub fn Sitting.respond(edit self, line: Str) -> List<Text> {
     some(:tour) => [@tour_text() else no_rooms]
     some(:keep_as(name)) => [@keep_as(name)]
     some(:write_to(name)) => [@write_to(name)]
+    some(:nameless(order)) => [
+      "That needs a file's name. Type \"{order}\" and the name of a new file.",
+    ]
   }
 }
 
