@@ -4,11 +4,13 @@ import ./facts {
   Fact, Furnishing, Link, contradict_each_other, deny_a_door, furnishings, give_a_door,
   is_remembered, leave_a_door, links,
 }
+import ./finds { Find, followed, topped_up }
 import ./layout { arrange }
 import ./plan { Exit, Plan }
 import ./secrets { Neighbor, Secret, are_secrets_of, borders, fill_the_gaps, find_secrets }
 import ./sketch { floors_in }
 import ./stair_clashes { count_misplaced_stairs }
+import ./things { Thing }
 
 pub data Sentence {
   text: Text,  // Exactly what the writer wrote.
@@ -23,6 +25,8 @@ pub type House {
   pub readonly facts: List<Fact> = [],  // What the trusted sentences say, in order.
   pub readonly plan: Plan = Plan.empty(),
   pub readonly secrets: List<Secret> = [],
+  // The settled furnishings, in the order that they were found.
+  pub readonly finds: List<Find> = [],
 }
   // No secret room overlaps another room of either sort, and each touches the room it's entered
   // from.
@@ -117,6 +121,29 @@ spec fn House.lends(self, thing: Furnishing, secret: Secret) -> Bool {
   is_remembered(thing, @facts) and @is_next_door(thing.room, secret)
 }
 
+fn House.still_lends(self, thing: Furnishing, secret: Secret) -> Bool {
+  secret.neighbors.any(neighbor => neighbor.room == thing.room)
+    and @facts.any(
+      fact => fact is :holds(each)
+        and each.room == thing.room
+        and Thing { ..each.thing, wall: thing.thing.wall } == thing.thing
+    )
+}
+
+// A furnishing is away while one of its things is doubted, or is no longer next door.
+fn House.settled_in(self, secret: Secret) -> List<Curio> {
+  var settled = List<Curio>()
+  for find in @finds {
+    if find.room == secret
+        and @still_lends(find.curio.body, secret)
+        and @still_lends(find.curio.guest, secret) {
+      settled.push_unique(find.curio)
+    }
+  }
+
+  settled
+}
+
 pub fn House.curios_in(self, secret: Secret) -> List<Curio> {
   // Each is made of things that the writer put in rooms that share a wall with the secret one.
   claim if @secrets.has(secret) {
@@ -134,7 +161,14 @@ pub fn House.curios_in(self, secret: Secret) -> List<Curio> {
     every neighbor in secret.neighbors { @is_next_door(neighbor.room, secret) }
   }
 
-  curios.curios_in(secret, furnishings(@facts))
+  topped_up(@settled_in(secret), curios.curios_in(secret, furnishings(@facts)))
+}
+
+pub fn House.settle_curios(edit self, secret: Secret) {
+  settled = @settled_in(secret)
+  for curio in @curios_in(secret) {
+    if not settled.has(curio) { @finds.push(Find { curio, room: secret }) }
+  }
 }
 
 // The writer's own sentences, word for word, that have a fact of this sort.
@@ -222,6 +256,7 @@ pub fn House.trust(edit self, index: Size) -> Bool {
   facts = facts_of(@sentences, chosen)
   @plan = arrange(facts, @plan, @claims_in(index)) else return false
   @secrets = find_secrets(@plan, facts)
+  @finds = followed(@finds, @secrets)
   @trusted = chosen
   @facts = facts
   true
@@ -238,6 +273,7 @@ pub fn House.doubt(edit self, index: Size) {
   facts = facts_of(@sentences, @trusted)
   @plan = arrange(facts, @plan) else panic("fewer facts still fit the same plan")
   @secrets = find_secrets(@plan, facts)
+  @finds = followed(@finds, @secrets)
   @facts = facts
 }
 

@@ -86,6 +86,24 @@ test "the writer comes back to the secret room, after quitting or being killed" 
   })
 }
 
+test "a kept house comes back with the furnishings that were found" with scenarios {
+  first_three: List<Text> = [
+    "An upright grandfather clock with a row of yellowed keys.",
+    "A walnut piano that breathes out mothballs and snow.",
+    "A piano that casts the shadow of a grandfather clock.",
+  ]
+  lines = "{readme_house}\nyes\nlook behind the wardrobe\nThe dining room had a sideboard.\n"
+  scenarios.run(main, autostart: false, () => {
+    _ = sit("home.txt", "{lines}quit")
+
+    // An earlier version kept just the same file.
+    expect read_file("home.txt") == "[Behind the Wardrobe: a kept house, version 1]\n{lines}"
+    expect sit("home.txt", "The parlour had a sofa.\nwrite to tour.txt")
+      .contains(":\n  {first_three.join("\n  ")}\nThe way out")
+    expect (read_file("tour.txt") else "").contains("overheard. {first_three.join(" ")}\n")
+  })
+}
+
 test "the question about the box waits for the writer, and for their errands" with scenarios {
   scenarios.run(main, autostart: false, () => {
     _ = sit("home.txt", "{readme_house}\ntour\nwrite to tour.txt\nquit")

@@ -2,7 +2,7 @@
 import ./english { capitalized, in_room, listed }
 import ./grid { feet_per_square }
 import ./house { House }
-import ./secrets { Secret }
+import ./secrets { Secret, successor }
 
 // The sign of a secret room, for someone in the room that it opens from.
 pub fn draft_text(secret: Secret) -> Text {
@@ -58,20 +58,6 @@ fn has_same_entrance(a: Secret, b: Secret) -> Bool {
   a.entrance.room == b.entrance.room and a.cover.name == b.cover.name
 }
 
-// What has become of a secret room. Walls may have shifted, so its entrance counts as well as its
-// space.
-pub fn successor(old_secret: Secret, house: House) -> Size? {
-  likeness = house.secrets.map(secret => {
-    (
-      old_secret.pieces.any(piece => secret.overlaps(piece)),
-      has_same_entrance(secret, old_secret) and secret.entrance == old_secret.entrance,
-    )
-  })
-
-  best = try likeness.find_max_by(each => each)
-  if likeness[best] == (false, false) { none } else { best }
-}
-
 // The room of the writer's that now has some of a secret room's space.
 pub fn claimant(old_secret: Secret, house: House) -> Text? {
   takers = house.plan.rooms.filter_map((name, area) => if old_secret.overlaps(area) {
@@ -105,7 +91,7 @@ pub fn news(before: [Secret], house: House) -> List<Text> {
   for secret in before {
     title = "the secret room behind {secret.cover.name}"
     taker = claimant(secret, house)
-    index = successor(secret, house) else {
+    index = successor(secret, house.secrets) else {
       lines.push(
         if taker is some(room) {
           "{capitalized(title)} gives way to {room}."

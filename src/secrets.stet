@@ -150,3 +150,17 @@ pub fn Secret.keeping(self) -> Fact { :kept_behind(@entrance.room, @cover.name) 
 
 pub fn Secret.overlaps(self, area: Area) -> Bool { @pieces.any(piece => piece.overlaps(area)) }
 pub fn Secret.size(self) -> Int { @pieces.sum(piece => piece.size()) }
+
+// What has become of a secret room, among these. Walls may have shifted, so its entrance counts as
+// well as its space.
+pub fn successor(old_secret: Secret, secrets: [Secret]) -> Size? {
+  likeness = secrets.map(secret => {
+    (
+      old_secret.pieces.any(piece => secret.overlaps(piece)),
+      secret.entrance == old_secret.entrance and secret.cover.name == old_secret.cover.name,
+    )
+  })
+
+  best = try likeness.find_max_by(each => each)
+  if likeness[best] == (false, false) { none } else { best }
+}

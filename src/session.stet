@@ -292,6 +292,7 @@ fn Session.walk(edit self, move: Move) {
     @output.append(walker.approach(@house, room))
   }
 
+  was_outside = walker.secret is none
   lines: List<Text> = match move {
     :look => walker.look(@house)
     :step(side) => walker.step(@house, side)
@@ -300,6 +301,11 @@ fn Session.walk(edit self, move: Move) {
     :go_back => walker.go_back(@house)
     :examine(noun, _) => walker.examine(@house, noun)
     :unclear => fail Miss.unclear_move
+  }
+
+  // Going into a secret room, or looking from inside, settles what it shows.
+  if walker.secret is some(secret) and (was_outside or move is :look) {
+    @house.settle_curios(secret)
   }
 
   @output.append(lines)
@@ -394,7 +400,7 @@ pub fn Session.has_sentences(self) -> Bool { not @house.sentences.is_empty() }
 
 pub fn Session.tour(self) -> List<Text> { tour_of(@house) }
 
-// Unlike `look`, this doesn't turn the talk to where the writer is standing.
+// Unlike `look`, this settles nothing, and doesn't turn the talk to where the writer is standing.
 pub fn Session.welcome_back(self) -> List<Text> {
   var lines: List<Text> = ["Welcome back."]
   if @walker is some(walker) { lines.append(walker.look(@house)) } else { lines.push(no_rooms) }

@@ -10,8 +10,8 @@ import ./misses { Miss, back_of_a_wall }
 import ./naming { could_be, distance, is_vague, possible_rooms }
 import ./nouns { Noun }
 import ./plan { Exit }
-import ./secret_prose { claimant, draft_text, secret_text, successor }
-import ./secrets { Secret }
+import ./secret_prose { claimant, draft_text, secret_text }
+import ./secrets { Secret, successor }
 import ./things
 import ./vocabulary
 
@@ -252,7 +252,7 @@ pub fn Walker.resettled(self, house: House) -> (Walker, Text?)? {
   taker = if @secret is some(secret) { claimant(secret, house) } else { none }
   if @secret is some(secret) {
     // If the writer has claimed the part by the door, that's where the walker was standing.
-    if successor(secret, house) is some(index)
+    if successor(secret, house.secrets) is some(index)
         and (taker is none or house.secrets[index].entrance == secret.entrance) {
       heir = house.secrets[index]
       return (Walker { ..self, room: heir.entrance.room, secret: heir }, none)

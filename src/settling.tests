@@ -1,0 +1,130 @@
+// Goes into secret rooms, goes on with the house, and sees what's there afterward.
+import ./session { Session }
+import ./visits { after, continued, readme_house, reply_to }
+
+const wardrobe = "look behind the wardrobe in the hall"
+const stove = "look behind the stove in the kitchen"
+const sideboard = "The dining room had a sideboard."
+const sofa = "The parlour had a sofa."
+
+const keyed_clock = "An upright grandfather clock with a row of yellowed keys."
+const walnut_piano = "A walnut piano that breathes out mothballs and snow."
+
+const first_three: List<Text> = [
+  keyed_clock,
+  walnut_piano,
+  "A piano that casts the shadow of a grandfather clock.",
+]
+
+// What the room behind the wardrobe makes once there's a sideboard.
+const later_three: List<Text> = [
+  keyed_clock,
+  "A piano that rattles its china as you pass.",
+  "Something that is a walnut sideboard when you face it, and a wardrobe out of the corner of your eye.",
+]
+
+const first_two: List<Text> = [
+  "A stuffed stove no bigger than a thimble, asleep on a heron that reaches the ceiling.",
+  "An iron heron with a small blue flame at its heart.",
+]
+
+fn boxed_house(lines: Str) -> Session { after("{readme_house}\nyes\n{lines}") }
+
+// The furnishings in the reply to the last of the lines.
+fn shown(session: Session, lines: Str) -> List<Text> {
+  reply = reply_to(session, lines)
+  inside =
+    reply.cut_text("a room that was never there").1 else panic("not in a secret room: {reply}")
+  inside.cut_text("You remember:").0
+    .lines()
+    .filter_map(line => line.strip_prefix("  ").map(each => Text(each)))
+}
+
+fn is_toured(session: Session, curios: [Text]) -> Bool {
+  session.tour().any(text => text.ends_with("what it overheard. {curios.join(" ")}"))
+}
+
+test "what was found stays, and look, examine and the tour agree about it" {
+  way_in = each("look behind the wardrobe", "go to the secret room", "Open the wardrobe.")
+  session = boxed_house("{way_in}\nback\n{sideboard}\n{sofa}")
+  expect shown(session, wardrobe) == first_three and is_toured(session, first_three)
+  expect reply_to(session, "{wardrobe}\nexamine the piano")
+    == "It takes after the upright piano in the parlour, but it has been listening through the wall to the walnut wardrobe in the hall."
+}
+
+test "nothing is settled from outside" {
+  start = boxed_house(each("", "look", "examine the wardrobe", "look behind the clock", stove))
+  expect is_toured(start, first_three)
+  expect shown(start, "{sideboard}\n{wardrobe}") == later_three
+  expect shown(start, "{sideboard}\n{wardrobe}\n{sofa}\nlook") == later_three
+}
+
+test "a room keeps its own behind other furniture, even those made from one room's things" {
+  start = boxed_house(stove)
+  expect shown(start, "look") == first_two
+  expect reply_to(start, sideboard).contains("coming from behind the sideboard")
+  expect shown(start, "{sideboard}\nlook")
+    == first_two + ["A stove with dozens of little doors, all ajar."]
+  expect shown(start, "{sideboard}\nlook\n{wardrobe}") == later_three
+}
+
+const bare_room = """
+  The hall was long and narrow.
+  On the left was the parlour, about fifteen by twelve feet.
+  The kitchen was at the end of the hall.
+  The dining room was between the kitchen and the parlour.
+  yes
+  look behind the wardrobe in the hall
+  """
+
+const clock_of_clocks = "A grandfather clock built entirely of very small grandfather clocks."
+
+const one_and_a_piano =
+  "{bare_room}\nThe hall had a grandfather clock.\nlook\nThe parlour had an upright piano."
+
+test "a room gains furnishings until it has three" {
+  expect reply_to(after(bare_room), "look").contains("It's bare.")
+  expect shown(after(bare_room), "The hall had a grandfather clock.\nlook") == [clock_of_clocks]
+  three: List<Text> = [clock_of_clocks, keyed_clock, "A piano that strikes thirteen, very softly."]
+  start = after(one_and_a_piano)
+  expect shown(start, "look") == three and is_toured(start, three)
+  settling = each("look", "back\nlook behind the clock")
+  expect shown(start, "{settling}\nThe hall had a walnut wardrobe.\nlook") == three
+}
+
+test "what a room gains isn't settled until the writer goes in or looks" {
+  between = each("", "examine the piano", "north", "look behind the piano", "rooms")
+  expect shown(after(one_and_a_piano), "{between}\nThe hall had a walnut wardrobe.\nlook")
+    == [clock_of_clocks, keyed_clock, walnut_piano]
+}
+
+test "a room doesn't gain what it has, even if one of its things has been given a wall" {
+  session = boxed_house("{stove}\nThe heron stood against the north wall of the kitchen.")
+  expect shown(session, "look") == first_two
+}
+
+test "a room with four furnished sides settles all four of its furnishings" {
+  start = after("""
+    The hall was 4 by 20 feet, with a wardrobe. The kitchen was east of the hall, 4 by 8 feet.
+    It had a stove. The den was east of the kitchen, 10 by 20 feet. It had a piano.
+    The study was 18 by 6 feet, and lay south of the hall and south of the den. It had a globe.
+    """)
+  found = shown(start, wardrobe)
+  expect found.size == 4 and shown(start, "{wardrobe}\nThe hall had a clock.\nlook") == found
+}
+
+test "a furnishing is away while one of its things is doubted, and then returns" {
+  start = boxed_house("{wardrobe}\ndoubt 3")
+  meanwhile = shown(start, "look")
+  expect meanwhile == shown(boxed_house("doubt 3"), wardrobe) and is_toured(start, meanwhile)
+  expect reply_to(start, "examine the piano") == "There's nothing like that in here, or not yet."
+  expect shown(start, "{sideboard}\ntrust 3\nlook") == first_three
+  expect shown(start, "look\ntrust 3\nlook") == first_three + meanwhile
+}
+
+test "a furnishing is away while one of its things isn't next door, and then returns" {
+  start = boxed_house("{wardrobe}\nThis was the closet.")
+  expect shown(start, "look behind the piano in the parlour")
+    == ["An upright piano built entirely of very small pianos."]
+  expect shown(start, "{sideboard}\ndoubt 8\n{wardrobe}") == first_three
+}
