@@ -5,14 +5,43 @@ import ./secrets { Secret, successor }
 // A room stops gaining furnishings once it has this many.
 const enough = 3
 
-pub data Find { curio: Curio, room: Secret }
+pub data Find {
+  curio: Curio,
+  room: Secret,  // Where it is, or last was if that room has closed.
+  home: Secret,  // The same room, as it was before it ran together with any other.
+}
 
-// The finds, each in what has become of its room, now that the secret rooms are `after`.
-pub fn followed(finds: [Find], after: [Secret]) -> List<Find> {
-  finds.map(find => {
-    at = successor(find.room, after) else return find
-    Find { ..find, room: after[at] }
-  })
+// A change to the house, as it concerns the secret rooms.
+data Change {
+  before: [Secret],
+  after: [Secret],
+  heirs: List<Secret>,   // What has become of each of those before, unless it closed.
+  opened: List<Secret>,  // Those after that are new.
+}
+
+fn heir_among(secret: Secret, secrets: [Secret]) -> Secret? {
+  secrets[try successor(secret, secrets)]
+}
+
+// A find stays with its room, unless its own part of that has become a room again. One whose room
+// has closed waits for a new one to open there.
+fn Find.after(self, change: Change) -> Find {
+  is_open = change.before.has(@room)
+  heir = heir_among(@room, if is_open { change.after } else { change.opened[..] })
+  var choices = copy change.opened
+  if heir is some(first) { choices.insert(0, first) }
+  room = heir_among(@home, choices) else heir else return self
+  is_apart =
+    is_open and @home.pieces == @room.pieces and change.heirs.count(each => each == room) == 1
+  Find { curio: @curio, room, home: if is_apart { room } else { @home } }
+}
+
+// The finds, each in what has become of its room.
+pub fn followed(finds: [Find], before: [Secret], after: [Secret]) -> List<Find> {
+  if finds.is_empty() or before == after { return finds }
+  heirs = before.filter_map(secret => heir_among(secret, after))
+  change = Change { before, after, heirs, opened: after.filter(secret => not heirs.has(secret)) }
+  finds.map(find => find.after(change))
 }
 
 // `fresh` is what the room would have if nothing had been settled.

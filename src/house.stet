@@ -167,7 +167,7 @@ pub fn House.curios_in(self, secret: Secret) -> List<Curio> {
 pub fn House.settle_curios(edit self, secret: Secret) {
   settled = @settled_in(secret)
   for curio in @curios_in(secret) {
-    if not settled.has(curio) { @finds.push(Find { curio, room: secret }) }
+    if not settled.has(curio) { @finds.push(Find { curio, room: secret, home: secret }) }
   }
 }
 
@@ -255,8 +255,8 @@ pub fn House.trust(edit self, index: Size) -> Bool {
   chosen.add(index)
   facts = facts_of(@sentences, chosen)
   @plan = arrange(facts, @plan, @claims_in(index)) else return false
-  @secrets = find_secrets(@plan, facts)
-  @finds = followed(@finds, @secrets)
+  before = replace(edit @secrets, find_secrets(@plan, facts))
+  @finds = followed(@finds, before, @secrets)
   @trusted = chosen
   @facts = facts
   true
@@ -272,8 +272,8 @@ pub fn House.doubt(edit self, index: Size) {
   _ = @trusted.swap_remove(index)
   facts = facts_of(@sentences, @trusted)
   @plan = arrange(facts, @plan) else panic("fewer facts still fit the same plan")
-  @secrets = find_secrets(@plan, facts)
-  @finds = followed(@finds, @secrets)
+  before = replace(edit @secrets, find_secrets(@plan, facts))
+  @finds = followed(@finds, before, @secrets)
   @facts = facts
 }
 

@@ -128,3 +128,39 @@ test "a furnishing is away while one of its things isn't next door, and then ret
     == ["An upright piano built entirely of very small pianos."]
   expect shown(start, "{sideboard}\ndoubt 8\n{wardrobe}") == first_three
 }
+
+test "a room that closes has its own when it opens again" {
+  session = boxed_house("{wardrobe}\n{stove}\ndoubt 7")
+  expect not reply_to(session, "rooms").contains("Cold air")
+  reopened = continued(session, "{sofa}\nThe kitchen had a table.\ntrust 7")
+  expect shown(reopened, wardrobe) == first_three
+  expect shown(reopened, stove).first_items(2) == first_two
+}
+
+// The study makes two more secret rooms, and wider walls run those into the one behind the
+// wardrobe.
+const study = "The study was east of the hall. It had a globe."
+const wider_walls = "The house was 70 by 70 feet."
+const clock = "look behind the clock in the hall"
+
+test "rooms that run together show the furnishings of both, and each gets its own back" {
+  start = boxed_house("{study}\n{clock}\n{wardrobe}")
+  (first, second) = (shown(start, clock), shown(start, wardrobe))
+  joined = continued(start, "{wider_walls}\n{each("", wardrobe, "doubt 7")}")
+  expect shown(joined, wardrobe) == first + second and first != second
+  parted = continued(joined, "{sofa}\nThe study had a lamp.\ntrust 7\ndoubt 10")
+  expect shown(parted, clock) == first and shown(parted, wardrobe) == second
+}
+
+test "a room gets its own back from one that the writer had never been in" {
+  away = each("{wider_walls}\ndoubt 10", "doubt 7\n{wider_walls}\ntrust 7\ndoubt 10")
+  expect shown(boxed_house("{study}\n{wardrobe}\n{away}\n{sofa}"), wardrobe) == first_three
+}
+
+test "a room that spreads over the space of one that has gone doesn't take its furnishings" {
+  start = boxed_house("{study}\n{wardrobe}\n{clock}")
+  expect reply_to(start, "This was the pantry.").contains("grandfather clock gives way")
+  spread = continued(start, "This was the pantry.\n{wider_walls}\ndoubt 10")
+  expect shown(spread, wardrobe) == first_three
+  expect shown(spread, "The study had a lamp.\ndoubt 11\n{clock}") == shown(start, "look")
+}
