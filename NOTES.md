@@ -119,7 +119,8 @@
 - A furnishing is one that the room already has if its words are the same. One that's away under rule
   7 doesn't count toward the three, so the room may have more when it returns.
 - A secret room is the same one while it has some of its space, or else the same entrance. If it's cut
-  in two, its furnishings stay in the part that isn't announced as new.
+  in two, its furnishings stay in the part that isn't announced as new. But they go first to a
+  space that lies between the very same rooms, or else with their entrance if that changes floors.
 - Secret rooms that run together show the furnishings of both, in the order that they were found, and
   each gets its own back if they part. One that closes, or gives way, has its own if it opens again.
 - A secret room is claimed by putting a room there, as in "Behind the wardrobe was a pantry", or from

@@ -19,8 +19,13 @@ data Change {
   opened: List<Secret>,  // Those after that are new.
 }
 
-fn heir_among(secret: Secret, secrets: [Secret]) -> Secret? {
-  secrets[try successor(secret, secrets)]
+// A room that has moved with the rooms around it, or gone to another floor with its entrance, may
+// have left its old space to another. So those come first.
+fn heir_among(was: Secret, secrets: [Secret]) -> Secret? {
+  at = secrets.find_where(each => each.has_same_neighbors(was))
+    else secrets.find_where(each => each.has_same_way_in(was) and each.floor() != was.floor())
+    else successor(was, secrets)
+  secrets[try at]
 }
 
 // A find stays with its room, unless its own part of that has become a room again. One whose room

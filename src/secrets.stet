@@ -150,15 +150,21 @@ pub fn Secret.keeping(self) -> Fact { :kept_behind(@entrance.room, @cover.name) 
 
 pub fn Secret.overlaps(self, area: Area) -> Bool { @pieces.any(piece => piece.overlaps(area)) }
 pub fn Secret.size(self) -> Int { @pieces.sum(piece => piece.size()) }
+pub fn Secret.floor(self) -> Int { @pieces[0].floor }
+
+pub fn Secret.has_same_neighbors(self, other: Secret) -> Bool {
+  @neighbors.size == other.neighbors.size and @neighbors.all(each => other.neighbors.has(each))
+}
+
+pub fn Secret.has_same_way_in(self, other: Secret) -> Bool {
+  @entrance == other.entrance and @cover.name == other.cover.name
+}
 
 // What has become of a secret room, among these. Walls may have shifted, so its entrance counts as
 // well as its space.
 pub fn successor(old_secret: Secret, secrets: [Secret]) -> Size? {
   likeness = secrets.map(secret => {
-    (
-      old_secret.pieces.any(piece => secret.overlaps(piece)),
-      secret.entrance == old_secret.entrance and secret.cover.name == old_secret.cover.name,
-    )
+    (old_secret.pieces.any(piece => secret.overlaps(piece)), secret.has_same_way_in(old_secret))
   })
 
   best = try likeness.find_max_by(each => each)

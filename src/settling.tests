@@ -164,3 +164,13 @@ test "a room that spreads over the space of one that has gone doesn't take its f
   expect shown(spread, wardrobe) == first_three
   expect shown(spread, "The study had a lamp.\ndoubt 11\n{clock}") == shown(start, "look")
 }
+
+test "a room keeps its own when it's carried upstairs, and another takes its old space" {
+  start = boxed_house("The study was 4 by 4 feet.\n{stove}\n{wardrobe}")
+  moved = continued(start, "The hall was upstairs.\n{sofa}\nThe kitchen had a table.")
+  expect shown(moved, stove).first_items(2) == first_two
+
+  // The rooms are laid out afresh, and the wardrobe now hides a gap on the hall's other side.
+  expect shown(moved, clock) == first_three
+  expect reply_to(moved, wardrobe).contains("The way out is west")
+}
