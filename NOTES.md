@@ -122,7 +122,8 @@
   in two, its furnishings stay in the part that isn't announced as new. But they go first to a
   space that lies between the very same rooms, or else with their entrance if that changes floors.
 - Secret rooms that run together show the furnishings of both, in the order that they were found, and
-  each gets its own back if they part. One that closes, or gives way, has its own if it opens again.
+  each gets its own back if they part. What was seen in the joined room also stays in that one.
+  A secret room that closes, or gives way, has its own furnishings if it opens again.
 - A secret room is claimed by putting a room there, as in "Behind the wardrobe was a pantry", or from
   inside, "This was the pantry". Any space that's left over stays secret. A room that's too large
   for the space pushes the others aside, and one that can't be there at all is asked about.

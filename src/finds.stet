@@ -11,6 +11,15 @@ pub data Find {
   home: Secret,  // The same room, as it was before it ran together with any other.
 }
 
+// One that came with a room that has run into this one now belongs to both, and keeps its place in
+// the order.
+pub fn add_find(edit finds: List<Find>, curio: Curio, room: Secret) {
+  find = Find { curio, room, home: room }
+  if finds.has(find) { return }
+  at = finds.find_where(each => each.curio == curio and each.room == room) else finds.size
+  finds.insert(at, find)
+}
+
 // A change to the house, as it concerns the secret rooms.
 data Change {
   before: [Secret],

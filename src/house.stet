@@ -4,7 +4,7 @@ import ./facts {
   Fact, Furnishing, Link, contradict_each_other, deny_a_door, furnishings, give_a_door,
   is_remembered, leave_a_door, links,
 }
-import ./finds { Find, followed, topped_up }
+import ./finds { Find, add_find, followed, topped_up }
 import ./layout { arrange }
 import ./plan { Exit, Plan }
 import ./secrets { Neighbor, Secret, are_secrets_of, borders, fill_the_gaps, find_secrets }
@@ -165,10 +165,7 @@ pub fn House.curios_in(self, secret: Secret) -> List<Curio> {
 }
 
 pub fn House.settle_curios(edit self, secret: Secret) {
-  settled = @settled_in(secret)
-  for curio in @curios_in(secret) {
-    if not settled.has(curio) { @finds.push(Find { curio, room: secret, home: secret }) }
-  }
+  for curio in @curios_in(secret) { add_find(edit @finds, curio, secret) }
 }
 
 // The writer's own sentences, word for word, that have a fact of this sort.

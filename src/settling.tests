@@ -174,3 +174,15 @@ test "a room keeps its own when it's carried upstairs, and another takes its old
   expect shown(moved, clock) == first_three
   expect reply_to(moved, wardrobe).contains("The way out is west")
 }
+
+test "what was seen while rooms ran together is in both when they part" {
+  press = "look behind the linen press in the hall"
+  globe_of_globes = "A globe built entirely of very small globes."
+  joined = after("{bare_room}\n{study}\n{press}\nThe study had a kettle.\n{wider_walls}")
+  seen = shown(joined, "look")
+  expect seen.size == 3 and seen[0] == globe_of_globes
+  expect shown(joined, "look\ndoubt 9\nlook") == seen
+  expect reply_to(joined, "look\ndoubt 9\nlook").ends_with("to the kitchen.")
+  expect shown(joined, "look\ndoubt 9\n{press}")[0] == globe_of_globes
+  expect not shown(joined, "doubt 9\nlook").has(globe_of_globes)
+}
