@@ -2,7 +2,7 @@ import random
 import ./curios
 import ./facts
 import ./grid { Area, Direction }
-import ./visits { pick, random_line }
+import ./visits { pick, random_line, readme_house }
 
 fn Session.reply(edit self, line: Str) -> Text { @respond(line).join("\n") }
 
@@ -753,6 +753,14 @@ fn meets(from: [Area], side: Direction, to: [Area]) -> Bool {
   cells_of(from).any(cell => targets.has(beyond(cell, side)))
 }
 
+fn is_from_next_door(house: House, secret: Secret, curio: curios.Curio) -> Bool {
+  things = facts.furnishings(house.facts)
+  [curio.body, curio.guest].all(source => {
+    things.any(each => each.room == source.room and each.thing.name == source.thing.name)
+      and grid.compass.any(side => meets([house.plan.rooms[source.room]], side, secret.pieces))
+  })
+}
+
 fn check_rules(house: House) {
   rooms = house.plan.rooms
   taken = cells_of(rooms.values() + house.secrets.flat_map(secret => secret.pieces))
@@ -766,10 +774,8 @@ fn check_rules(house: House) {
     expect meets([rooms[secret.entrance.room]], secret.entrance.side, secret.pieces)
     expect secret.is_cover_remembered
       == things.any(each => each.room == secret.entrance.room and each.thing == secret.cover)
-    for curio in curios.curios_in(secret, things) {
-      for source in [curio.body.room, curio.guest.room] {
-        expect grid.compass.any(side => meets([rooms[source]], side, secret.pieces))
-      }
+    for curio in curios.curios_in(secret, things) + house.curios_in(secret) {
+      expect is_from_next_door(house, secret, curio)
     }
   }
 
@@ -820,6 +826,63 @@ test "the rules hold all through a conversation" {
   }
 
   expect secrets_seen > 1000 and visits > 50 and questions > 100
+}
+
+test "whatever is said next, the writer in a secret room loses nothing that's from next door" {
+  set_time_limit(120s)
+  var kept = 0, away = 0
+  for seed in 0..40 {
+    var rng = random.new(seed), session = session_after("{readme_house}\nyes")
+    for _ in 0..25 {
+      _ = session.respond(random_line(edit rng))
+      secret = copy rng.choice(session.house.secrets) else continue
+      found = session.house.curios_in(secret)
+      expect session.reply("look {where_to_look(secret).cut('(').0}").contains("never there")
+      expect session.house.curios_in(secret) == found
+
+      reply = session.reply(random_line(edit rng))
+      room = session.walker?.secret else continue
+      if reply.contains("You squeeze") { continue }
+      staying = found.filter(curio => is_from_next_door(session.house, room, curio))
+      now = session.house.curios_in(room)
+      expect now.all(curio => is_from_next_door(session.house, room, curio))
+      expect now.filter(curio => found.has(curio)) == staying
+      kept += staying.size
+      away += found.size - staying.size
+    }
+  }
+
+  expect kept > 1000 and away > 10
+}
+
+test "doubting a sentence and trusting it again leaves each secret room's furnishings in it" {
+  set_time_limit(120s)
+  var upsets = 0
+  for seed in 0..30 {
+    var rng = random.new(seed), start = session_after("{readme_house}\nyes")
+    for _ in 0..15 { _ = start.respond(random_line(edit rng)) }
+    for secret in copy start.house.secrets {
+      _ = start.respond("look {where_to_look(secret).cut('(').0}")
+    }
+
+    for index in start.house.trusted {
+      var session = copy start
+      _ = session.respond("doubt {index + 1}")
+      is_upset = session.house.secrets.size != start.house.secrets.size
+      _ = session.respond("trust {index + 1}")
+      if session.house.secrets != start.house.secrets or session.house.facts != start.house.facts {
+        continue
+      }
+
+      for secret in start.house.secrets {
+        expect session.house.curios_in(secret) == start.house.curios_in(secret)
+      }
+
+      if is_upset { upsets += 1 }
+    }
+  }
+
+  expect upsets > 30
 }
 
 test "every door that's told of can be walked, and every secret room entered as the hint says" {
