@@ -39,23 +39,25 @@ fn heir_among(was: Secret, secrets: [Secret]) -> Secret? {
 
 // A find stays with its room, unless its own part of that has become a room again. One whose room
 // has closed waits for a new one to open there.
-fn Find.after(self, change: Change) -> Find {
+fn Find.follow(edit self, change: Change) {
   is_open = change.before.has(@room)
   heir = heir_among(@room, if is_open { change.after } else { change.opened[..] })
   var choices = copy change.opened
   if heir is some(first) { choices.insert(0, first) }
-  room = heir_among(@home, choices) else heir else return self
-  is_apart =
-    is_open and @home.pieces == @room.pieces and change.heirs.count(each => each == room) == 1
-  Find { curio: @curio, room, home: if is_apart { room } else { @home } }
+  room = heir_among(@home, choices) else heir else return
+  if is_open and @home.pieces == @room.pieces and change.heirs.count(each => each == room) == 1 {
+    @home = room
+  }
+
+  @room = room
 }
 
-// The finds, each in what has become of its room.
-pub fn followed(finds: [Find], before: [Secret], after: [Secret]) -> List<Find> {
-  if finds.is_empty() or before == after { return finds }
+// Puts each find in what has become of its room.
+pub fn follow_rooms(edit finds: List<Find>, before: [Secret], after: [Secret]) {
+  if finds.is_empty() or before == after { return }
   heirs = before.filter_map(secret => heir_among(secret, after))
   change = Change { before, after, heirs, opened: after.filter(secret => not heirs.has(secret)) }
-  finds.map(find => find.after(change))
+  for edit find in finds { find.follow(change) }
 }
 
 // `fresh` is what the room would have if nothing had been settled.

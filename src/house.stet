@@ -4,7 +4,7 @@ import ./facts {
   Fact, Furnishing, Link, contradict_each_other, deny_a_door, furnishings, give_a_door,
   is_remembered, leave_a_door, links,
 }
-import ./finds { Find, add_find, followed, topped_up }
+import ./finds { Find, add_find, follow_rooms, topped_up }
 import ./layout { arrange }
 import ./plan { Exit, Plan }
 import ./secrets { Neighbor, Secret, are_secrets_of, borders, fill_the_gaps, find_secrets }
@@ -253,7 +253,7 @@ pub fn House.trust(edit self, index: Size) -> Bool {
   facts = facts_of(@sentences, chosen)
   @plan = arrange(facts, @plan, @claims_in(index)) else return false
   before = replace(edit @secrets, find_secrets(@plan, facts))
-  @finds = followed(@finds, before, @secrets)
+  follow_rooms(edit @finds, before, @secrets)
   @trusted = chosen
   @facts = facts
   true
@@ -270,7 +270,7 @@ pub fn House.doubt(edit self, index: Size) {
   facts = facts_of(@sentences, @trusted)
   @plan = arrange(facts, @plan) else panic("fewer facts still fit the same plan")
   before = replace(edit @secrets, find_secrets(@plan, facts))
-  @finds = followed(@finds, before, @secrets)
+  follow_rooms(edit @finds, before, @secrets)
   @facts = facts
 }
 
