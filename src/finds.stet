@@ -14,6 +14,10 @@ pub data Find {
 // One that came with a room that has run into this one now belongs to both, and keeps its place in
 // the order.
 pub fn add_find(edit finds: List<Find>, curio: Curio, room: Secret) {
+  claim every each: Find {
+    finds.has(each) == ((old finds).has(each) or each == Find { curio, room, home: room })
+  }
+
   find = Find { curio, room, home: room }
   if finds.has(find) { return }
   at = finds.find_where(each => each.curio == curio and each.room == room) else finds.size
@@ -28,9 +32,31 @@ data Change {
   opened: List<Secret>,  // Those after that are new.
 }
 
+// Whether some of the room's space is still secret, or its way in still leads to a secret room.
+spec fn lives_on(room: Secret, secrets: [Secret]) -> Bool {
+  any other in secrets {
+    (other.entrance == room.entrance and other.cover.name == room.cover.name)
+      or any piece in room.pieces { other.overlaps(piece) }
+  }
+}
+
+// Whether each find is as it was, and is still in a secret room if its own lives on.
+pub spec fn are_kept(was: [Find], now: [Find], before: [Secret], after: [Secret]) -> Bool {
+  now.size == was.size and every at, find in was {
+    now[at].curio == find.curio
+      and if before.has(find.room) and lives_on(find.room, after) {
+        after.has(now[at].room)
+      } else {
+        true
+      }
+  }
+}
+
 // A room that has moved with the rooms around it, or gone to another floor with its entrance, may
 // have left its old space to another. So those come first.
 fn heir_among(was: Secret, secrets: [Secret]) -> Secret? {
+  claim if result is some(heir) { secrets.has(heir) } else { not lives_on(was, secrets) }
+
   at = secrets.find_where(each => each.has_same_neighbors(was))
     else secrets.find_where(each => each.has_same_way_in(was) and each.floor() != was.floor())
     else successor(was, secrets)
@@ -40,6 +66,12 @@ fn heir_among(was: Secret, secrets: [Secret]) -> Secret? {
 // A find stays with its room, unless its own part of that has become a room again. One whose room
 // has closed waits for a new one to open there.
 fn Find.follow(edit self, change: Change) {
+  proved require every room in change.opened { change.after.has(room) }
+  claim @curio == old @curio
+  claim if change.before.has(old @room) and lives_on(old @room, change.after) {
+    change.after.has(@room)
+  }
+
   is_open = change.before.has(@room)
   heir = heir_among(@room, if is_open { change.after } else { change.opened[..] })
   var choices = copy change.opened
@@ -54,6 +86,8 @@ fn Find.follow(edit self, change: Change) {
 
 // Puts each find in what has become of its room.
 pub fn follow_rooms(edit finds: List<Find>, before: [Secret], after: [Secret]) {
+  claim are_kept(old finds, finds, before, after)
+
   if finds.is_empty() or before == after { return }
   heirs = before.filter_map(secret => heir_among(secret, after))
   change = Change { before, after, heirs, opened: after.filter(secret => not heirs.has(secret)) }
@@ -62,6 +96,14 @@ pub fn follow_rooms(edit finds: List<Find>, before: [Secret], after: [Secret]) {
 
 // `fresh` is what the room would have if nothing had been settled.
 pub fn topped_up(settled: [Curio], fresh: [Curio]) -> List<Curio> {
+  claim if settled.is_empty() {
+    result == fresh
+  } else {
+    settled.is_prefix_of(result) and result.size <= max(settled.size, 3)
+  }
+
+  claim every curio in result { settled.has(curio) or fresh.has(curio) }
+
   if settled.is_empty() { return fresh }
   var curios = copy settled
   for curio in fresh {

@@ -4,7 +4,7 @@ import ./facts {
   Fact, Furnishing, Link, contradict_each_other, deny_a_door, furnishings, give_a_door,
   is_remembered, leave_a_door, links,
 }
-import ./finds { Find, add_find, follow_rooms, topped_up }
+import ./finds { Find, add_find, are_kept, follow_rooms, topped_up }
 import ./layout { arrange }
 import ./plan { Exit, Plan }
 import ./secrets { Neighbor, Secret, are_secrets_of, borders, fill_the_gaps, find_secrets }
@@ -122,6 +122,8 @@ spec fn House.lends(self, thing: Furnishing, secret: Secret) -> Bool {
 }
 
 fn House.still_lends(self, thing: Furnishing, secret: Secret) -> Bool {
+  claim if @secrets.has(secret) { result == @lends(thing, secret) }
+
   secret.neighbors.any(neighbor => neighbor.room == thing.room)
     and @facts.any(
       fact => fact is :holds(each)
@@ -130,8 +132,21 @@ fn House.still_lends(self, thing: Furnishing, secret: Secret) -> Bool {
     )
 }
 
+pub spec fn House.was_found(self, curio: Curio, secret: Secret) -> Bool {
+  any find in @finds { find.curio == curio and find.room == secret }
+}
+
 // A furnishing is away while one of its things is doubted, or is no longer next door.
 fn House.settled_in(self, secret: Secret) -> List<Curio> {
+  claim if @secrets.has(secret) {
+    every curio: Curio {
+      result.has(curio)
+        == (@was_found(curio, secret)
+          and @lends(curio.body, secret)
+          and @lends(curio.guest, secret))
+    }
+  }
+
   var settled = List<Curio>()
   for find in @finds {
     if find.room == secret
@@ -157,6 +172,17 @@ pub fn House.curios_in(self, secret: Secret) -> List<Curio> {
     }
   }
 
+  // What was found here is still here, for as long as it's made of such things.
+  claim if @secrets.has(secret) {
+    every find in @finds {
+      if find.room == secret
+          and @lends(find.curio.body, secret)
+          and @lends(find.curio.guest, secret) {
+        result.has(find.curio)
+      }
+    }
+  }
+
   prove if @secrets.has(secret) {
     every neighbor in secret.neighbors { @is_next_door(neighbor.room, secret) }
   }
@@ -164,7 +190,16 @@ pub fn House.curios_in(self, secret: Secret) -> List<Curio> {
   topped_up(@settled_in(secret), curios.curios_in(secret, furnishings(@facts)))
 }
 
+// Whether nothing has changed, except that more furnishings may be settled.
+pub spec fn House.has_only_settled_since(self, earlier: House) -> Bool {
+  identical(self, House { ..earlier, finds: @finds })
+    and every find in earlier.finds { @finds.has(find) }
+}
+
 pub fn House.settle_curios(edit self, secret: Secret) {
+  claim @has_only_settled_since(old self)
+  claim every curio in (old self).curios_in(secret) { @was_found(curio, secret) }
+
   for curio in @curios_in(secret) { add_find(edit @finds, curio, secret) }
 }
 
@@ -246,6 +281,8 @@ pub fn House.trust(edit self, index: Size) -> Bool {
     }
   }
 
+  claim are_kept(old @finds, @finds, old @secrets, @secrets)
+
   if @trusted.has(index) { return true }
   if @clashes_over_stairs(index, @trusted) { return false }
   var chosen = copy @trusted
@@ -265,6 +302,7 @@ pub fn House.doubt(edit self, index: Size) {
   }
 
   claim @plan.is_part_of(old @plan)
+  claim are_kept(old @finds, @finds, old @secrets, @secrets)
 
   _ = @trusted.swap_remove(index)
   facts = facts_of(@sentences, @trusted)

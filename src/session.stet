@@ -283,6 +283,16 @@ fn Session.list_rooms(edit self) {
 }
 
 fn Session.walk(edit self, move: Move) {
+  claim @house.has_only_settled_since(old @house)
+  claim if fails or @walker?.secret is none { identical(@house, old @house) }
+
+  // Going into a secret room, or looking from inside, settles all that's in it.
+  claim if succeeds
+      and @walker?.secret is some(secret)
+      and (move is :look or (old @walker)?.secret is none) {
+    every curio in (old @house).curios_in(secret) { @house.was_found(curio, secret) }
+  }
+
   edit walker = @walker else {
     if move is :look | :step(_) | :go_back { return @say(no_rooms) }
     fail Miss.no_rooms
@@ -303,7 +313,6 @@ fn Session.walk(edit self, move: Move) {
     :unclear => fail Miss.unclear_move
   }
 
-  // Going into a secret room, or looking from inside, settles what it shows.
   if walker.secret is some(secret) and (was_outside or move is :look) {
     @house.settle_curios(secret)
   }
@@ -314,7 +323,8 @@ fn Session.walk(edit self, move: Move) {
 fn Session.obey(edit self, command: Command, line: Str) {
   claim @notebook() == (old self).notebook()
     or (command is :yes and @notebook() == (old self).notebook() + [line.trim().bytes])
-  claim if fails or command is :move(_) { identical(@house, old @house) }
+  claim if fails { identical(@house, old @house) }
+  claim if command is :move(_) { @house.has_only_settled_since(old @house) }
   claim if command is :recall { succeeds and reads_back(@output, @house.sentences) }
 
   match command {
@@ -337,8 +347,10 @@ fn Session.obey_or_keep(edit self, command: Command, line: Str) {
     Session.obey returned _ or @notebook() == (old self).notebook() + [line.trim().bytes]
   }
 
-  // Walking changes nothing in the house.
-  claim if command is :move(_) and Session.obey returned _ { identical(@house, old @house) }
+  // Walking changes nothing in the house, but for settling furnishings.
+  claim if command is :move(_) and Session.obey returned _ {
+    @house.has_only_settled_since(old @house)
+  }
 
   start = copy @walker
   @obey(command, line) catch miss {
@@ -379,9 +391,9 @@ pub fn Session.respond(edit self, line: Str) -> List<Text> {
 
   claim if command_in(line) is some(:recall) { reads_back(result, @house.sentences) }
 
-  // Trying to walk changes nothing in the house, unless the line may be kept.
+  // Trying to walk can only settle furnishings, unless the line may be kept.
   claim if command_in(line) is some(:move(_)) and not ends_in_full_stop(line) {
-    identical(@house, old @house)
+    @house.has_only_settled_since(old @house)
   }
 
   may_answer = @shape_question is :just_asked
