@@ -67,6 +67,16 @@ one that's only compared. A door goes only if you say that there was none, or do
 "The door to" a room that has one means that door, unless you give its side or the room that it leads
 from. To add another, say "a door to". A thing that's by one you've remembered goes in the same room.
 
+Going into a secret room, or `look` from inside, settles the furnishings that it shows. From then on
+they stay, word for word and in their order, even if other furniture comes to hide the room. `look`,
+`examine` and the tour agree about them. Each secret room has its own. One with fewer than three can
+gain more, up to three, which settle when you next go in or look. Until something is settled, a room's
+furnishings change with the things next door. Houses that were kept earlier follow this rule too.
+
+A secret room only ever holds what's made of things next door. So a settled furnishing is away while
+you doubt one of its things, or while that thing's room no longer shares a wall with the secret one, as
+the hall doesn't once the closet above is there. It returns when they're next door again.
+
 You can describe a secret room without claiming it. The sentence is kept with it, and read back there
 while the same furniture hides a secret room. No part of such a sentence changes the house, so tell of
 other rooms in sentences of their own. Inside one, or once you've spoken of it, "it", "this room" and
@@ -149,7 +159,12 @@ None of them says that the program can't crash, or that it answers quickly.
 - When a sentence that claims a secret room is accepted, the claiming room has some or all of that
   room's space. This leaves out a claim that's trusted later, once its door no longer faces the space.
 - A secret room's furnishings are made from things that you put in rooms that share a wall with it.
-  It's only bare if they all are, and each furnishing mixes two rooms' things if two have any.
+  It's only bare if they all are, and each new furnishing mixes two rooms' things if two have any.
+- Going into a secret room from one of yours, or looking from inside, settles all that's in it. What's
+  settled in a room is among its furnishings whenever its things are next door.
+- Trusting or doubting a sentence never changes, drops or reorders a settled furnishing. It stays in a
+  secret room if any of its own room's space is still secret, or the same way in still leads to one.
+  That it's the right room is only tested.
 
 **Doors and walking**
 - Two rooms have a door or stairs just when a trusted sentence gives them one, and none denies it.
@@ -158,7 +173,8 @@ None of them says that the program can't crash, or that it answers quickly.
   Describing more of the house never sets an earlier sentence aside.
 - Once the house has a room, you're always in one that exists, or in a secret room that opens off it.
 - From one of your rooms, a step only leads to another by a door or stairs on that side. If that side
-  has just one, you do go through. Walking changes nothing in the house.
+  has just one, you do go through. Walking changes nothing in the house but for settling furnishings,
+  so settling moves no room, and changes no door or hiding place.
 
 **Your words**
 - Every line that's read goes into the notebook, unless it's taken for a command or isn't UTF-8. Its
@@ -208,6 +224,8 @@ claims, doors and outer walls rest on it.
   puts no room there claims nothing. That a room behind other furniture is next to that one's room.
 - That speaking of a secret room without claiming it changes nothing, which one is meant, and that
   the sentence is read back there.
+- That settled furnishings go with their own room as it moves, joins another, parts or opens again,
+  the order that they're shown in, which ones a room gains, and that nothing else settles them.
 - That a size is read whole, and goes to the room or the house only if it's theirs.
 - That a thing goes in the room of the one that it stood by, and that "must have been" is "was".
 - That a line is only cut between words, and that replies reach the screen unchanged.
