@@ -179,7 +179,8 @@
   "It" stays put if the sentence is about another room, as in "It wasn't as big as the parlour".
 - One word with no full stop is taken for a command. A full stop counts before a closing quote or
   bracket too. A line that isn't UTF-8 is refused, and not kept.
-- In a secret room, "Open fire." is kept unless there's such a thing there, or in the house.
+- In a secret room, "Open fire." is kept unless there's such a thing there, or in the house. A
+  kept house is read by today's furnishings, so such a line may newly count as a sentence, or cease to.
 - A kept file's last line is cut short if it has no line end. That part stays in the file until the
   writer has been told, and goes on or quits. A file with a whole line that isn't UTF-8 is refused.
 - Keeping has failed if the file can't be written, or if something else moves, removes, cuts or adds
