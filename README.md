@@ -147,7 +147,8 @@ out, and "Yes, it was" and "No, it wasn't" count as bare.
 
 ## What's proved
 These rules are about the house as the program holds it, and about your sentences as they were read.
-None of them says that the program can't crash, or that it answers quickly.
+None of them says that the program can't crash, or that it answers quickly. A sentence is trusted
+unless it's set aside, and the notebook is the numbered list of all your sentences.
 
 **Gaps and secret rooms**
 - Every bit of space that your rooms or outer walls shut in is part of a secret room, and nothing
@@ -159,12 +160,14 @@ None of them says that the program can't crash, or that it answers quickly.
 - When a sentence that claims a secret room is accepted, the claiming room has some or all of that
   room's space. This leaves out a claim that's trusted later, once its door no longer faces the space.
 - A secret room's furnishings are made from things that you put in rooms that share a wall with it.
-  It's only bare if they all are, and each new furnishing mixes two rooms' things if two have any.
-- Going into a secret room from one of yours, or looking from inside, settles all that's in it. What's
-  settled in a room is among its furnishings whenever its things are next door.
-- Trusting or doubting a sentence never changes, drops or reorders a settled furnishing. It stays in a
-  secret room if any of its own room's space is still secret, or the same way in still leads to one.
-  That it's the right room is only tested.
+  It's bare only if those rooms are all empty. Each new furnishing mixes the things of two rooms,
+  unless just one of them has any.
+- Going into a secret room from one of yours, or looking from inside, settles all that's in it. A
+  furnishing that's settled in a room is there whenever the things that it's made from are next door.
+- Adding, trusting or doubting a sentence never alters a settled furnishing. It still belongs to some
+  secret room if any of its room's space is still secret, or if the same furniture hides one in the
+  same wall. That it goes with the right room is only tested. If the rooms move further than that, as
+  they can when you give one a size, it may be lost, even though the same furniture hides a secret room.
 
 **Doors and walking**
 - Two rooms have a door or stairs just when a trusted sentence gives them one, and none denies it.
@@ -177,17 +180,17 @@ None of them says that the program can't crash, or that it answers quickly.
   so settling moves no room, and changes no door or hiding place.
 
 **Your words**
-- Every line that's read goes into the notebook, unless it's taken for a command or isn't UTF-8. Its
-  sentences are slices of the line, in order, and nothing but white space is left out.
+- Every line that you type goes into the notebook, unless it's taken for a command or isn't UTF-8. It's
+  cut into sentences, which keep their order, and nothing but white space is left out.
 - A command that ends in a full stop is either carried out, or goes into the notebook word for word.
   Which commands can't be carried out, and that those add no room or thing, is only tested.
 - Once a sentence is in the notebook, it's never changed or removed. The reply to `recall` has each
   one, word for word, after its number.
 - Trying a sentence that won't fit leaves all the rooms, secret or not, as they were.
 - A sentence that's already true of the rooms as they lie is accepted, and moves none of them. This
-  leaves out one that claims a secret room, that makes a door both spoken of and denied, that gives
-  the house a size that disagrees with another, or that's found to put the stairs in a second place.
-  Finding that is only tested. Doubting a sentence moves no room by itself.
+  leaves out one that claims a secret room, or that clashes with another over a door, the size of the
+  house or where the stairs were. Spotting a clash over the stairs is only tested.
+- Doubting a sentence moves no room by itself.
 
 **Keeping and the tour**
 - While a house is being kept, a line is added to the file word for word, and the disk has confirmed
@@ -197,7 +200,8 @@ None of them says that the program can't crash, or that it answers quickly.
   just as they were. Which lines are taken for those is only tested.
 - The program writes a file only by making a new one, or by adding to the one that it's keeping, from
   which it cuts nothing that it has kept. Telling a kept house from other files is only tested.
-- Reading a kept file drops nothing but what follows its last line end.
+- Opening a kept file drops nothing but a last line that has no line end. Making the same house again
+  from its lines is only tested.
 - The tour's route has each room once, secret or not. Each sentence is given to just one paragraph, in
   its order, and is in the tour's text word for word, unless it's taken for a bare yes or no. Which
   sentences those are, and that each room's paragraph is then printed once, is only tested.
