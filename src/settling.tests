@@ -186,3 +186,31 @@ test "what was seen while rooms ran together is in both when they part" {
   expect shown(joined, "look\ndoubt 9\n{press}")[0] == globe_of_globes
   expect not shown(joined, "doubt 9\nlook").has(globe_of_globes)
 }
+
+// Whether the reply says that a secret room has gone or is new, or puts the writer out of one.
+fn tells_of_a_loss(reply: Str) -> Bool {
+  ["is gone", "gives way", "doesn't add up", "You find yourself"].any(each => reply.contains(each))
+}
+
+test "measuring the kitchen leaves the writer behind the stove, with what they found there" {
+  start = boxed_house("{stove}\nThe dining room had a table.")
+  size = "The kitchen was 12 by 10 feet."
+  expect not tells_of_a_loss(reply_to(start, size))
+  three = shown(start, "{size}\nlook")
+  expect three.size == 3 and three.first_items(2) == first_two
+  expect shown(start, "{size}\nlook\ndoubt 9\nlook") == three
+}
+
+test "placing the hall leaves the writer behind the dresser, with what they found there" {
+  start = after("""
+    The house was 34 feet by 38.
+    The lounge was 18 by 12 feet. The lounge had a table. The scullery was south of the lounge.
+    The laundry was 18 by 14 feet. The laundry had a dresser. The laundry was north of the lounge.
+    The hall was 16 by 12 feet.
+    go to the laundry
+    look behind the dresser
+    """)
+  place = "The hall was west of the scullery."
+  expect not tells_of_a_loss(reply_to(start, place))
+  expect shown(start, "{place}\nlook")[0] == "A dresser built entirely of very small dressers."
+}
