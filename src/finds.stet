@@ -32,10 +32,10 @@ data Change {
   opened: List<Secret>,  // Those after that are new.
 }
 
-// Whether some of the room's space is still secret, or its way in still leads to a secret room.
+// Whether some of the room's space is still secret, or its furniture still hides a secret room.
 spec fn lives_on(room: Secret, secrets: [Secret]) -> Bool {
   any other in secrets {
-    (other.entrance == room.entrance and other.cover.name == room.cover.name)
+    (other.entrance.room == room.entrance.room and other.cover.name == room.cover.name)
       or any piece in room.pieces { other.overlaps(piece) }
   }
 }

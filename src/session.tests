@@ -855,6 +855,67 @@ test "whatever is said next, the writer in a secret room loses nothing that's fr
   expect kept > 1000 and away > 10
 }
 
+// A sentence that may move the rooms about, but claims none of the secret ones.
+fn random_upheaval(house: House, edit rng: random.Rng) -> Text {
+  rooms = house.plan.rooms.keys()
+  (a, b) = (rooms[rng.below(rooms.size)], rooms[rng.below(rooms.size)])
+  capitalized(match rng.below(4) {
+    0 => "{a} was {pick(edit rng, "north|east|south|west")} of {b}."
+    1 => "{a} had a {pick(edit rng, "table|sideboard|kettle")}."
+    else => "{a} was {4 + rng.below(24)} by {4 + rng.below(16)} feet."
+  })
+}
+
+// Has the writer go into a secret room of a drawn house, and then say something that may move it.
+// `check` gets the session from before that sentence and after it, and the reply.
+fn for_drawn_upheavals(check: fn(Session, Session, Text)) {
+  for seed in 0..60 {
+    var rng = random.new(seed), start = session_after("{readme_house}\nyes")
+    for _ in 0..seed % 10 { _ = start.respond(random_line(edit rng)) }
+    for secret in copy start.house.secrets {
+      _ = start.respond("look {where_to_look(secret).cut('(').0}")
+      var session = copy start
+      for _ in 0..6 {
+        if session.walker?.secret is none { break }
+        before = copy session
+        reply = session.reply(random_upheaval(session.house, edit rng))
+        check(before, session, reply)
+      }
+    }
+  }
+}
+
+fn Session.secret_behind(self, was: Secret) -> Secret? {
+  copy @house.secrets.first_where(
+    each => each.entrance.room == was.entrance.room and each.cover.name == was.cover.name
+  )
+}
+
+test "a secret room that has lost all its space is the one that its furniture hides now" {
+  set_time_limit(120s)
+  var moves = 0
+  for_drawn_upheavals((before, session, reply) => {
+    was = before.walker?.secret else panic("the writer was in a secret room")
+    room = session.secret_behind(was) else return
+    still_secret = Set.of(cells_of(session.house.secrets.flat_map(each => each.pieces)))
+    if cells_of(was.pieces).any(cell => still_secret.has(cell)) { return }
+    expect session.walker?.secret == room
+    for news in ["is gone", "gives way"] {
+      expect not reply.contains("behind {was.cover.name} {news}")
+    }
+
+    expect not (reply.cut_text("You might look").1 else "").contains(where_to_look(room))
+    for find in before.house.finds.filter(each => each.room == was) {
+      expect session.house.curios_in(room).has(find.curio)
+        == is_from_next_door(session.house, room, find.curio)
+    }
+
+    if room.entrance.side != was.entrance.side { moves += 1 }
+  })
+
+  expect moves > 20
+}
+
 test "doubting a sentence and trusting it again leaves each secret room's furnishings in it" {
   set_time_limit(120s)
   var upsets = 0
