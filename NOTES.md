@@ -1,11 +1,9 @@
 # Notes
 
 ## Open questions
-- Should a settled furnishing stay when a thing that it's made from is doubted, or that thing's room
-  no longer shares a wall with the secret one? Rules 7 and 20 clash there, as after "This was the
-  closet" in README.md's visit. For now rule 7 wins: it's away until its things are next door again.
-- Should coming back settle what it shows? For now it doesn't, since rule 16 forbids it. So a
-  furnishing that's first seen in the welcome may still change before the next `look`.
+- Is a secret room that I claim whole "the same room" as one that its furniture then hides in another
+  wall? Rule 3 says that it gives way, so for now it does, and I find myself in the room that I named.
+  What I found there still goes to the room that the furniture hides, by rule 22.
 
 ## Rules that must always hold
 1. No two of my rooms are in the same place.
@@ -39,6 +37,8 @@
 20. A furnishing that I found in a secret room is still there when I go back, unless that would break
     rule 7.
 21. Settling a room's furnishings moves no room, and changes no door or hiding place.
+22. What I found behind a piece of furniture is never lost for good while that furniture hides a secret
+    room.
 
 ## Other rules
 - The grid's squares are two feet across. A measurement is kept to within a foot, and may lie either
@@ -118,9 +118,13 @@
   that room's things are combined with each other, and once settled they stay so.
 - A furnishing is one that the room already has if its words are the same. One that's away under rule
   7 doesn't count toward the three, so the room may have more when it returns.
-- A secret room is the same one while it has some of its space, or else the same entrance. If it's cut
-  in two, its furnishings stay in the part that isn't announced as new. But they go first to a
-  space that lies between the very same rooms, or else with their entrance if that changes floors.
+- A secret room is the same one while some of its space is secret. Otherwise it's the one that the same
+  furniture hides, in any wall: I stay in it, and no reply calls it gone or new. If it's cut in two, its
+  furnishings stay in the part that isn't announced as new. Unless the room has gone with its furniture
+  like that, they go first to a space that lies between the very same rooms, or else with their entrance
+  if that changes floors.
+- Coming back settles nothing, so a furnishing that's first seen in the welcome may change before the
+  next `look`.
 - Secret rooms that run together show the furnishings of both, in the order that they were found, and
   each gets its own back if they part. What was seen in the joined room also stays in that one.
   A secret room that closes, or gives way, has its own furnishings if it opens again.

@@ -1,6 +1,6 @@
 // The furnishings that the writer has found in secret rooms, which stay as they were found.
 import ./curios { Curio }
-import ./secrets { Secret, successor }
+import ./secrets { Secret, moved_with_cover, successor }
 
 // A room stops gaining furnishings once it has this many.
 const enough = 3
@@ -29,7 +29,7 @@ data Change {
   before: [Secret],
   after: [Secret],
   heirs: List<Secret>,   // What has become of each of those before, unless it closed.
-  opened: List<Secret>,  // Those after that are new.
+  opened: List<Secret>,  // Those after that are new, or in a new place.
 }
 
 // Whether some of the room's space is still secret, or its furniture still hides a secret room.
@@ -54,13 +54,26 @@ pub spec fn are_kept(was: [Find], now: [Find], before: [Secret], after: [Secret]
 
 // A room that has moved with the rooms around it, or gone to another floor with its entrance, may
 // have left its old space to another. So those come first.
-fn heir_among(was: Secret, secrets: [Secret]) -> Secret? {
-  claim if result is some(heir) { secrets.has(heir) } else { not lives_on(was, secrets) }
+fn heir_in_place(was: Secret, secrets: [Secret]) -> Secret? {
+  claim if result is some(heir) {
+    secrets.has(heir)
+  } else {
+    every other in secrets {
+      every piece in was.pieces { not other.overlaps(piece) }
+    }
+  }
 
   at = secrets.find_where(each => each.has_same_neighbors(was))
     else secrets.find_where(each => each.has_same_way_in(was) and each.floor() != was.floor())
     else successor(was, secrets)
   secrets[try at]
+}
+
+fn heir_among(was: Secret, secrets: [Secret]) -> Secret? {
+  claim if result is some(heir) { secrets.has(heir) } else { not lives_on(was, secrets) }
+
+  if moved_with_cover(was, secrets) is some(at) { return secrets[at] }
+  heir_in_place(was, secrets)
 }
 
 // A find stays with its room, unless its own part of that has become a room again. One whose room
@@ -76,7 +89,7 @@ fn Find.follow(edit self, change: Change) {
   heir = heir_among(@room, if is_open { change.after } else { change.opened[..] })
   var choices = copy change.opened
   if heir is some(first) { choices.insert(0, first) }
-  room = heir_among(@home, choices) else heir else return
+  room = heir_in_place(@home, choices) else heir else return
   if is_open and @home.pieces == @room.pieces and change.heirs.count(each => each == room) == 1 {
     @home = room
   }
@@ -90,7 +103,8 @@ pub fn follow_rooms(edit finds: List<Find>, before: [Secret], after: [Secret]) {
 
   if finds.is_empty() or before == after { return }
   heirs = before.filter_map(secret => heir_among(secret, after))
-  change = Change { before, after, heirs, opened: after.filter(secret => not heirs.has(secret)) }
+  in_place = before.filter_map(secret => heir_in_place(secret, after))
+  change = Change { before, after, heirs, opened: after.filter(secret => not in_place.has(secret)) }
   for edit find in finds { find.follow(change) }
 }
 

@@ -223,7 +223,7 @@ pub fn House.write(edit self, take sentence: Sentence) -> Size {
 }
 
 // The links by which a sentence claims secret rooms.
-fn House.claims_in(self, index: Size) -> List<Link> {
+pub fn House.claims_in(self, index: Size) -> List<Link> {
   links(@sentences[index].facts).filter(link => @plan.faces_claim(link))
 }
 

@@ -1,8 +1,9 @@
 // Describes secret rooms, and how they come and go as the writer remembers more.
 import ./english { capitalized, in_room, listed }
+import ./facts { Link }
 import ./grid { feet_per_square }
 import ./house { House }
-import ./secrets { Secret, successor }
+import ./secrets { Secret, moved_with_cover, successor }
 
 // The sign of a secret room, for someone in the room that it opens from.
 pub fn draft_text(secret: Secret) -> Text {
@@ -54,10 +55,6 @@ pub fn secret_text(house: House, secret: Secret) -> List<Text> {
   lines
 }
 
-fn has_same_entrance(a: Secret, b: Secret) -> Bool {
-  a.entrance.room == b.entrance.room and a.cover.name == b.cover.name
-}
-
 // The room of the writer's that now has some of a secret room's space.
 pub fn claimant(old_secret: Secret, house: House) -> Text? {
   takers = house.plan.rooms.filter_map((name, area) => if old_secret.overlaps(area) {
@@ -86,12 +83,13 @@ fn discovery_text(found: [Secret]) -> List<Text> {
 }
 
 // What to tell the writer about the secret rooms, after the house has changed.
-pub fn news(before: [Secret], house: House) -> List<Text> {
+pub fn news(before: [Secret], house: House, claims: [Link]) -> List<Text> {
   var lines = List<Text>(), heirs = Map<Int, Secret>()
   for secret in before {
     title = "the secret room behind {secret.cover.name}"
     taker = claimant(secret, house)
-    index = successor(secret, house.secrets) else {
+    heir = moved_with_cover(secret, house.secrets, claims) else successor(secret, house.secrets)
+    index = heir else {
       lines.push(
         if taker is some(room) {
           "{capitalized(title)} gives way to {room}."
@@ -115,7 +113,7 @@ pub fn news(before: [Secret], house: House) -> List<Text> {
       continue
     }
 
-    if not has_same_entrance(was, secret) {
+    if not was.has_same_cover(secret) {
       lines.push("The cold air is coming from {where_to_look(secret)} now.")
     }
   }

@@ -3,7 +3,7 @@ import ./box_answers { BoxAnswer, box_answer_in }
 import ./commands { Command, Move, command_in }
 import ./english { capitalized, ends_in_full_stop, listed }
 import ./extents
-import ./facts { is_boxed, links }
+import ./facts { Link, is_boxed, links }
 import ./gaps { find_gaps }
 import ./grid
 import ./house { House, Sentence }
@@ -146,17 +146,17 @@ fn Session.answer_shape(edit self, line: Str, is_box: Bool) {
 }
 
 // Follows a change to the house, whose secret rooms were `before` until then, and returns what to
-// say of it.
-fn settle(edit walker: Walker?, house: House, before: [Secret]) -> List<Text> {
+// say of it. `claims` are the links by which the change claims any of those.
+fn settle(edit walker: Walker?, house: House, before: [Secret], claims: [Link] = []) -> List<Text> {
   claim is_settled(walker, house)
 
-  var lines = news(before, house)
+  var lines = news(before, house, claims)
   current = walker.take() else {
     walker = house.plan.rooms.keys().first().map(room => Walker.new(room))
     return lines
   }
 
-  (moved, notice) = current.resettled(house) else return lines
+  (moved, notice) = current.resettled(house, claims) else return lines
   walker = moved
   if notice is some(line) { lines.push(line) }
   lines
@@ -173,8 +173,9 @@ fn Session.take_up(edit self, index: Size) {
 
   @questions.retain(question => question.sentence != index)
   before = copy @house.secrets
+  claims = @house.claims_in(index)
   if not @house.trust(index) { return @ask_about(index) }
-  changes = settle(edit @walker, @house, before)
+  changes = settle(edit @walker, @house, before, claims)
   @say("[{index + 1}] {summary(@house.sentences[index].facts)}")
   @output.append(changes)
 }

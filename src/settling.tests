@@ -214,3 +214,17 @@ test "placing the hall leaves the writer behind the dresser, with what they foun
   expect not tells_of_a_loss(reply_to(start, place))
   expect shown(start, "{place}\nlook")[0] == "A dresser built entirely of very small dressers."
 }
+
+test "a room that's claimed whole gives way, even if its furniture goes on to hide another" {
+  start = boxed_house("We had a pantry.\n{stove}")
+  expect reply_to(start, each("This was the closet.", "Behind the stove was the closet.")) == """
+    [9] The closet: west of the kitchen.
+    The secret room behind the iron stove gives way to the closet.
+    The cold air is coming from behind the iron stove in the kitchen now.
+    You find yourself in the closet.
+    """
+  expect shown(start, "This was the closet.\n{stove}").first_items(2) == first_two
+  expect shown(start, "This was the closet.\nThe kitchen had a kettle.\ndoubt 9\n{stove}")
+      .first_items(2)
+    == first_two
+}

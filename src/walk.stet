@@ -2,7 +2,7 @@
 import ./claiming { is_secret_room }
 import ./curios { Curio }
 import ./english { in_room, listed }
-import ./facts { Fact, furnishings, known_rooms }
+import ./facts { Fact, Link, furnishings, known_rooms }
 import ./furnishing { known_thing }
 import ./grid { Direction }
 import ./house { House }
@@ -11,7 +11,7 @@ import ./naming { could_be, distance, is_vague, possible_rooms }
 import ./nouns { Noun }
 import ./plan { Exit }
 import ./secret_prose { claimant, draft_text, secret_text }
-import ./secrets { Secret, successor }
+import ./secrets { Secret, moved_with_cover, successor }
 import ./things
 import ./vocabulary
 
@@ -241,7 +241,7 @@ pub fn Walker.examine(self, house: House, noun: Noun) -> List<Text> {
 
 // Finds the walker's place in a house that has changed, and says so if it had to move. Returns
 // none if the house has no rooms left.
-pub fn Walker.resettled(self, house: House) -> (Walker, Text?)? {
+pub fn Walker.resettled(self, house: House, claims: [Link]) -> (Walker, Text?)? {
   claim if result is some((moved, _)) { moved.is_in(house) } else { house.plan.rooms.is_empty() }
 
   // A walker in one of the writer's rooms stays there for as long as the room does.
@@ -252,8 +252,11 @@ pub fn Walker.resettled(self, house: House) -> (Walker, Text?)? {
   taker = if @secret is some(secret) { claimant(secret, house) } else { none }
   if @secret is some(secret) {
     // If the writer has claimed the part by the door, that's where the walker was standing.
-    if successor(secret, house.secrets) is some(index)
-        and (taker is none or house.secrets[index].entrance == secret.entrance) {
+    with_cover = moved_with_cover(secret, house.secrets, claims)
+    if (with_cover else successor(secret, house.secrets)) is some(index)
+        and (with_cover is not none
+          or taker is none
+          or house.secrets[index].entrance == secret.entrance) {
       heir = house.secrets[index]
       return (Walker { ..self, room: heir.entrance.room, secret: heir }, none)
     }
