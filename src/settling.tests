@@ -228,3 +228,8 @@ test "a room that's claimed whole gives way, even if its furniture goes on to hi
       .first_items(2)
     == first_two
 }
+
+test "what was found behind the stove is there again when its old space has left the kitchen" {
+  start = boxed_house("{stove}\nThe dining room was 6 by 15 feet.\nThe kitchen had a table.")
+  expect shown(start, stove).first_items(2) == first_two
+}
