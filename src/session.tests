@@ -916,6 +916,35 @@ test "a secret room that has lost all its space is the one that its furniture hi
   expect moves > 20
 }
 
+test "what was found behind some furniture is in a secret room, if it could be in the one there" {
+  set_time_limit(120s)
+  var checks = 0
+  for seed in 0..80 {
+    var rng = random.new(seed), session = session_after("{readme_house}\nyes")
+    var found = List<(Secret, curios.Curio)>()
+    for turn in 0..20 {
+      if turn % 4 == 0 and copy rng.choice(session.house.secrets) is some(secret) {
+        _ = session.respond("look {where_to_look(secret).cut('(').0}")
+        found.append(session.house.curios_in(secret).map(curio => (secret, curio)))
+      }
+
+      is_upheaval = rng.below(3) > 0 and not session.house.plan.rooms.is_empty()
+      _ = session.respond(
+        if is_upheaval { random_upheaval(session.house, edit rng) } else { random_line(edit rng) }
+      )
+      house = session.house
+      shown = house.secrets.flat_map(secret => house.curios_in(secret))
+      for (was, curio) in found {
+        room = session.secret_behind(was) else continue
+        expect shown.has(curio) or not is_from_next_door(house, room, curio)
+        checks += 1
+      }
+    }
+  }
+
+  expect checks > 1000
+}
+
 test "doubting a sentence and trusting it again leaves each secret room's furnishings in it" {
   set_time_limit(120s)
   var upsets = 0
