@@ -123,6 +123,8 @@
   furnishings stay in the part that isn't announced as new. Unless the room has gone with its furniture
   like that, they go first to a space that lies between the very same rooms, or else with their entrance
   if that changes floors.
+- While a furnishing's own room is closed, or doesn't have its things next door, it's in the secret
+  room behind the furniture where it was found, if that one does. Seeing it there settles it in both.
 - Coming back settles nothing, so a furnishing that's first seen in the welcome may change before the
   next `look`.
 - Secret rooms that run together show the furnishings of both, in the order that they were found, and

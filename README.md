@@ -77,6 +77,11 @@ A secret room only ever holds what's made of things next door. So a settled furn
 you doubt one of its things, or while that thing's room no longer shares a wall with the secret one, as
 the hall doesn't once the closet above is there. It returns when they're next door again.
 
+If the rooms move so far that none of a secret room's space is still secret, it's the room that the same
+furniture hides now, in any wall, and you stay in it. One that you've just claimed gives way instead.
+And whenever a furnishing's own room can't show it, look behind the furniture where you found it: if a
+secret room is there, with the furnishing's things next door, so is the furnishing.
+
 You can describe a secret room without claiming it. The sentence is kept with it, and read back there
 while the same furniture hides a secret room. No part of such a sentence changes the house, so tell of
 other rooms in sentences of their own. Inside one, or once you've spoken of it, "it", "this room" and
@@ -165,9 +170,10 @@ unless it's set aside, and the notebook is the numbered list of all your sentenc
 - Going into a secret room from one of yours, or looking from inside, settles all that's in it. A
   furnishing that's settled in a room is there whenever the things that it's made from are next door.
 - Adding, trusting or doubting a sentence never alters a settled furnishing. It still belongs to some
-  secret room if any of its room's space is still secret, or if the same furniture hides one in the
-  same wall. That it goes with the right room is only tested. If the rooms move further than that, as
-  they can when you give one a size, it may be lost, even though the same furniture hides a secret room.
+  secret room if any of its room's space is still secret, or if the same furniture hides one in any
+  wall. That it goes with the right room is only tested.
+- While the furniture that you found a furnishing behind hides a secret room, and that room has the
+  furnishing's things next door, the furnishing is in that secret room or in its own.
 
 **Doors and walking**
 - Two rooms have a door or stairs just when a trusted sentence gives them one, and none denies it.
@@ -230,6 +236,7 @@ claims, doors and outer walls rest on it.
   the sentence is read back there.
 - That settled furnishings go with their own room as it moves, joins another, parts or opens again,
   the order that they're shown in, which ones a room gains, and that nothing else settles them.
+- That you stay in a secret room that has moved with its furniture, and aren't told that it's gone or new.
 - That a size is read whole, and goes to the room or the house only if it's theirs.
 - That a thing goes in the room of the one that it stood by, and that "must have been" is "was".
 - That a line is only cut between words, and that replies reach the screen unchanged.

@@ -1,6 +1,6 @@
 // The furnishings that the writer has found in secret rooms, which stay as they were found.
 import ./curios { Curio }
-import ./secrets { Secret, moved_with_cover, successor }
+import ./secrets { HidingPlace, Secret, moved_with_cover, successor }
 
 // A room stops gaining furnishings once it has this many.
 const enough = 3
@@ -9,19 +9,11 @@ pub data Find {
   curio: Curio,
   room: Secret,  // Where it is, or last was if that room has closed.
   home: Secret,  // The same room, as it was before it ran together with any other.
+  found_behind: HidingPlace,
 }
 
-// One that came with a room that has run into this one now belongs to both, and keeps its place in
-// the order.
-pub fn add_find(edit finds: List<Find>, curio: Curio, room: Secret) {
-  claim every each: Find {
-    finds.has(each) == ((old finds).has(each) or each == Find { curio, room, home: room })
-  }
-
-  find = Find { curio, room, home: room }
-  if finds.has(find) { return }
-  at = finds.find_where(each => each.curio == curio and each.room == room) else finds.size
-  finds.insert(at, find)
+pub fn Find.new(curio: Curio, room: Secret) -> Find {
+  Find { curio, room, home: room, found_behind: room.hiding_place() }
 }
 
 // A change to the house, as it concerns the secret rooms.
@@ -44,6 +36,7 @@ spec fn lives_on(room: Secret, secrets: [Secret]) -> Bool {
 pub spec fn are_kept(was: [Find], now: [Find], before: [Secret], after: [Secret]) -> Bool {
   now.size == was.size and every at, find in was {
     now[at].curio == find.curio
+      and now[at].found_behind == find.found_behind
       and if before.has(find.room) and lives_on(find.room, after) {
         after.has(now[at].room)
       } else {
@@ -80,7 +73,7 @@ fn heir_among(was: Secret, secrets: [Secret]) -> Secret? {
 // has closed waits for a new one to open there.
 fn Find.follow(edit self, change: Change) {
   proved require every room in change.opened { change.after.has(room) }
-  claim @curio == old @curio
+  claim @curio == old @curio and @found_behind == old @found_behind
   claim if change.before.has(old @room) and lives_on(old @room, change.after) {
     change.after.has(@room)
   }

@@ -4,7 +4,7 @@ import ./facts {
   Fact, Furnishing, Link, contradict_each_other, deny_a_door, furnishings, give_a_door,
   is_remembered, leave_a_door, links,
 }
-import ./finds { Find, add_find, are_kept, follow_rooms, topped_up }
+import ./finds { Find, are_kept, follow_rooms, topped_up }
 import ./layout { arrange }
 import ./plan { Exit, Plan }
 import ./secrets { Neighbor, Secret, are_secrets_of, borders, fill_the_gaps, find_secrets }
@@ -132,28 +132,40 @@ fn House.still_lends(self, thing: Furnishing, secret: Secret) -> Bool {
     )
 }
 
+// Whether the secret room is open, and has both of the furnishing's things next door.
+spec fn House.could_hold(self, curio: Curio, secret: Secret) -> Bool {
+  @secrets.has(secret) and @lends(curio.body, secret) and @lends(curio.guest, secret)
+}
+
+fn House.can_show(self, curio: Curio, secret: Secret) -> Bool {
+  claim result == @could_hold(curio, secret)
+
+  @secrets.has(secret) and @still_lends(curio.body, secret) and @still_lends(curio.guest, secret)
+}
+
 pub spec fn House.was_found(self, curio: Curio, secret: Secret) -> Bool {
-  any find in @finds { find.curio == curio and find.room == secret }
+  @finds.has(Find(curio, secret))
+}
+
+// While its own room can't show a find, it's in the one behind the furniture where it was found.
+fn House.is_in(self, find: Find, secret: Secret) -> Bool {
+  find.room == secret
+    or (find.found_behind == secret.hiding_place() and not @can_show(find.curio, find.room))
 }
 
 // A furnishing is away while one of its things is doubted, or is no longer next door.
 fn House.settled_in(self, secret: Secret) -> List<Curio> {
-  claim if @secrets.has(secret) {
-    every curio: Curio {
-      result.has(curio)
-        == (@was_found(curio, secret)
-          and @lends(curio.body, secret)
-          and @lends(curio.guest, secret))
+  claim every curio in result { @could_hold(curio, secret) }
+  claim every find in @finds {
+    if @could_hold(find.curio, secret) and not result.has(find.curio) {
+      find.room != secret
+        and (find.found_behind != secret.hiding_place() or @could_hold(find.curio, find.room))
     }
   }
 
   var settled = List<Curio>()
   for find in @finds {
-    if find.room == secret
-        and @still_lends(find.curio.body, secret)
-        and @still_lends(find.curio.guest, secret) {
-      settled.push_unique(find.curio)
-    }
+    if @is_in(find, secret) and @can_show(find.curio, secret) { settled.push_unique(find.curio) }
   }
 
   settled
@@ -183,6 +195,13 @@ pub fn House.curios_in(self, secret: Secret) -> List<Curio> {
     }
   }
 
+  // What was found behind this furniture is never lost: it's here, unless it's in its own room.
+  claim every find in @finds {
+    if find.found_behind == secret.hiding_place() and @could_hold(find.curio, secret) {
+      result.has(find.curio) or @could_hold(find.curio, find.room)
+    }
+  }
+
   prove if @secrets.has(secret) {
     every neighbor in secret.neighbors { @is_next_door(neighbor.room, secret) }
   }
@@ -196,11 +215,21 @@ pub spec fn House.has_only_settled_since(self, earlier: House) -> Bool {
     and every find in earlier.finds { @finds.has(find) }
 }
 
+// One that came from another room now belongs to both, and keeps its place in the order.
+fn House.add_find(edit self, find: Find) {
+  claim @has_only_settled_since(old self)
+  claim every each: Find { @finds.has(each) == ((old @finds).has(each) or each == find) }
+
+  if @finds.has(find) { return }
+  at = @finds.find_where(each => each.curio == find.curio and @is_in(each, find.room))
+  @finds.insert(at else @finds.size, find)
+}
+
 pub fn House.settle_curios(edit self, secret: Secret) {
   claim @has_only_settled_since(old self)
   claim every curio in (old self).curios_in(secret) { @was_found(curio, secret) }
 
-  for curio in @curios_in(secret) { add_find(edit @finds, curio, secret) }
+  for curio in @curios_in(secret) { @add_find(Find(curio, secret)) }
 }
 
 // The writer's own sentences, word for word, that have a fact of this sort.

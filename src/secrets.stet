@@ -156,9 +156,15 @@ pub fn Secret.has_same_neighbors(self, other: Secret) -> Bool {
   @neighbors.size == other.neighbors.size and @neighbors.all(each => other.neighbors.has(each))
 }
 
-// Whether the same piece of furniture hides both, in whatever wall.
+// A piece of furniture that hides a secret room, in whatever wall.
+pub data HidingPlace { room: Text, cover: Text }
+
+pub fn Secret.hiding_place(self) -> HidingPlace {
+  HidingPlace { room: @entrance.room, cover: @cover.name }
+}
+
 pub fn Secret.has_same_cover(self, other: Secret) -> Bool {
-  @entrance.room == other.entrance.room and @cover.name == other.cover.name
+  @hiding_place() == other.hiding_place()
 }
 
 pub fn Secret.has_same_way_in(self, other: Secret) -> Bool {
