@@ -39,6 +39,7 @@
 21. Settling a room's furnishings moves no room, and changes no door or hiding place.
 22. What I found behind a piece of furniture is never lost for good while that furniture hides a secret
     room.
+23. A remark that says nothing of the house never changes which rooms I have, whatever I doubt or trust.
 
 ## Other rules
 - The grid's squares are two feet across. A measurement is kept to within a foot, and may lie either
@@ -101,6 +102,9 @@
   there is asked about, and is never guessed to be upstairs.
 - A sentence that won't fit is set aside at once, so the question about it can be answered later, or
   never. A sentence that's set aside claims no space, and a room goes when no trusted one mentions it.
+- A sentence that names no room, and gives no thing, size, place or door, is only a remark. "It", "here",
+  "this room" and "it was my favourite room" name none. A remark is read back in its room while that
+  exists. Otherwise it belongs to no room, and the reply is just "Kept."
 - Outer walls are the same on every floor that has a room. Without a size, they just fit the rooms.
   A tree house, a doll's house, a summer house and the house next door aren't the house.
 - A size that follows what a room or the house "had" is that thing's, even after a comma.

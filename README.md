@@ -66,6 +66,8 @@ You needn't be sure. "Must have been", "may have been", "might have been", "woul
 one that's only compared. A door goes only if you say that there was none, or doubt what gave it.
 "The door to" a room that has one means that door, unless you give its side or the room that it leads
 from. To add another, say "a door to". A thing that's by one you've remembered goes in the same room.
+A remark such as "It was cold" or "We were happy then" is read back in the room last spoken of, but
+doesn't keep that room in the house if you doubt the rest of what you said of it.
 
 Going into a secret room, or `look` from inside, settles the furnishings that it shows. From then on
 they stay, word for word and in their order, even if other furniture comes to hide the room. `look`,
@@ -242,7 +244,7 @@ claims, doors and outer walls rest on it.
 - That a line is only cut between words, and that replies reach the screen unchanged.
 - That owners' names stay whole, that different people's rooms stay apart, and that each of a
   parent's names finds their room.
-- That a sentence that names one room is read back in that room.
+- That a sentence that names one room is read back in that room, and that a remark adds or keeps none.
 - That a true sentence is accepted when rooms have to be added or moved for it. The search can give
   up on a tightly packed house, and then it asks you, as it does when sentences contradict each other.
   It gave up on 4 of 5,000 drawn houses whose rooms nearly or wholly filled their outer walls.

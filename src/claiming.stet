@@ -5,7 +5,7 @@ import ./english { is_among }
 import ./facts { Furnishing, KnownRoom, Link }
 import ./furnishing { known_thing }
 import ./mentions { Focus, Mention, cue_before, find_mentions, is_compared, is_house }
-import ./naming { could_be, distance, is_vague, thing_of }
+import ./naming { could_be, distance, is_ranked_room, is_vague, thing_of }
 import ./nouns { Noun }
 import ./owners { is_possessive }
 import ./phrases { Phrase, has_setting, has_verb, is_having }
@@ -238,12 +238,10 @@ fn is_relating(cue: Phrase) -> Bool {
 
 // "A tiny room", "my favourite room" and "the darkest room" don't say which room it was.
 fn only_describes(noun: Noun) -> Bool {
-  is_ranked = noun.modifiers().any(
-    word => is_among(word, "favourite favorite")
-      or (word.ends_with("est") and not is_among(word, "guest west"))
-  )
-  noun.head() == "room"
-    and (is_ranked or (noun.article is :indefinite and noun.modifiers().all(is_adjective)))
+  is_ranked_room(noun)
+    or (noun.head() == "room"
+      and noun.article is :indefinite
+      and noun.modifiers().all(is_adjective))
 }
 
 // Whether the clause says that the room at `at` was where the secret one is. It doesn't in "it was

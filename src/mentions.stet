@@ -2,7 +2,7 @@
 import ./english
 import ./facts { Furnishing, KnownRoom, Link }
 import ./grid { Direction }
-import ./naming { could_be, is_other_than_a_room, is_vague, known_room, note_room }
+import ./naming { could_be, is_other_than_a_room, is_ranked_room, is_vague, known_room, note_room }
 import ./nouns { Noun }
 import ./owners
 import ./phrases { Phrase }
@@ -34,8 +34,8 @@ pub type Role =
   | destination         // "I ran to the kitchen"
   | bystander           // "bigger than the kitchen"
 
-// `at` is the position of its phrase in the clause.
-pub data Mention { at: Size, room: Text, role: Role }
+// `at` is the position of its phrase in the clause. "It", "here" and "this room" name no room.
+pub data Mention { at: Size, room: Text, role: Role, is_named: Bool = true }
 
 // Whether the clause speaks of a way from one room to another.
 pub fn has_passage(phrases: [Phrase]) -> Bool {
@@ -174,11 +174,11 @@ pub fn house_in(phrases: [Phrase]) -> Noun? {
   none
 }
 
-// In "the hall was a narrow passage", the passage is the hall. It isn't in "on the landing was a
-// closet".
+// In "the hall was a narrow passage", the passage is the hall, and "it was my favourite room"
+// speaks of just one room too. "On the landing was a closet" doesn't.
 fn is_restating(phrases: [Phrase], at: Size, noun: Noun, previous: Mention) -> Bool {
   between = phrases[previous.at + 1..at]
-  noun.article is :indefinite
+  (noun.article is :indefinite or (is_ranked_room(noun) and not previous.is_named))
     and previous.role is :plain | :destination
     and phrases.get(previous.at - 1) != :word("on")
     and (between.any(phrase => phrase.is_word(vocabulary.copulas)) or noun.head() == "room")
@@ -217,10 +217,10 @@ pub fn find_mentions(
     is_pronoun = phrase.is_word("here") or (phrase.is_word("it this") and is_about_rooms)
     if focus.topic is some(room)
         and (is_pronoun or (phrase is :noun(noun) and is_vague(noun, known))) {
-      found.push(Mention { at, room, role })
+      found.push(Mention { at, room, role, is_named: false })
     } else if phrase is :noun(noun) and is_room(phrases, at, role, noun, known, furnished) {
       if previous is some(subject) and is_restating(phrases, at, noun, subject) {
-        found.push(Mention { at, room: subject.room, role: :bystander })
+        found.push(Mention { at, room: subject.room, role: :bystander, is_named: false })
         continue
       }
 

@@ -114,6 +114,15 @@ pub fn is_vague(noun: Noun, known: [KnownRoom] = []) -> Bool {
     and not (noun.words.size > 1 and known.any(room => room.name == "the {noun.words.join(" ")}"))
 }
 
+// As in "my favourite room" and "the darkest room".
+pub fn is_ranked_room(noun: Noun) -> Bool {
+  noun.head() == "room"
+    and noun.modifiers().any(
+      word => is_among(word, "favourite favorite")
+        or (word.ends_with("est") and not is_among(word, "guest west"))
+    )
+}
+
 // The rooms of the sort that the noun speaks of, whoever they belonged to.
 fn rooms_like(noun: Noun, known: [KnownRoom]) -> List<KnownRoom> {
   claim every room in result { known.has(room) }

@@ -42,6 +42,7 @@ type Reader {
   stairs_room: Text? = none,     // Where the last clause put things by the stairs.
   secret: Secret? = none,        // The secret room that `stand_in` stands for.
   described: List<Secret> = [],  // Those that the sentence has spoken of, without claiming them.
+  has_named_a_room: Bool = false,
 }
 
 fn mention_at(mentions: [Mention], at: Int) -> read Mention? {
@@ -89,10 +90,28 @@ fn sized_room(phrases: [Phrase], at: Size, mentions: [Mention], focus: Focus) ->
 
 fn Reader.add(edit self, take fact: Fact) { @reading.facts.push_unique(fact) }
 
+fn Reader.add_rooms(edit self, mentions: [Mention]) {
+  for mention in mentions {
+    @add(:room(mention.room))
+    if mention.is_named { @has_named_a_room = true }
+  }
+}
+
+// A remark such as "It was cold" names no room, and gives none a thing, a size, a place or a door.
+// It's read back in its room, but is no reason for the house to have that room.
+fn Reader.loosen_remark(edit self) {
+  is_remark = @reading.facts.all(fact => fact is :room(_) or fact.rooms().is_empty())
+  if @has_named_a_room or not is_remark { return }
+  for edit fact in @reading.facts {
+    if fact is :room(room) { fact = :kept_with(room) }
+  }
+}
+
 // "My mother's kitchen" is just called the kitchen, so its owner has to be a fact of its own.
 fn Reader.read_owners(edit self, phrases: [Phrase], mentions: [Mention]) {
   for mention in mentions {
     if phrases[mention.at] is :noun(noun)
+        and mention.is_named
         and not noun.owner.is_empty()
         and @rooms.first_where(room => room.name == mention.room) is some(room)
         and room.owner != owner_in(room.name) {
@@ -198,7 +217,7 @@ fn Reader.read_unvisited_rooms(edit self, denied: [Phrase]) {
     if not is_destination or not noun.is_definite() or is_vague(noun, @rooms) { continue }
     count = @rooms.size
     mentions = find_mentions([phrase], edit @rooms, @reading.focus)
-    for mention in mentions { @add(:room(mention.room)) }
+    @add_rooms(mentions)
     @read_owners([phrase], mentions)
     if @rooms.size > count { @read_sizes([phrase], mentions) }
   }
@@ -407,7 +426,7 @@ fn Reader.read_statement(
 ) {
   standpoint = copy @reading.focus.standpoint
   found = claimed + stairway.links
-  for mention in mentions { @add(:room(mention.room)) }
+  @add_rooms(mentions)
   for link in found { @add(:joined(link)) }
   if stairway.start is some(start) {
     @add(:stairs(start.from, start.name, start.slope, stairway.placing))
@@ -600,6 +619,7 @@ pub fn read_words(sentence: Words, house: House, focus: Focus, inside: Secret? =
     reader.take_back_if_secret(clause, before)
   }
 
+  reader.loosen_remark()
   reader.finished()
 }
 

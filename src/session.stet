@@ -176,7 +176,7 @@ fn Session.take_up(edit self, index: Size) {
   claims = @house.claims_in(index)
   if not @house.trust(index) { return @ask_about(index) }
   changes = settle(edit @walker, @house, before, claims)
-  @say("[{index + 1}] {summary(@house.sentences[index].facts)}")
+  @say("[{index + 1}] {summary(@house.sentences[index].facts, @house.plan)}")
   @output.append(changes)
 }
 
@@ -190,7 +190,7 @@ fn Session.describe(edit self, text: Str, answer: BoxAnswer?) {
 
   // A sentence that names no room belongs to the one that's being talked about.
   var facts = reading.facts
-  if facts.is_empty() and @focus.topic is some(room) { facts.push(:room(room)) }
+  if facts.is_empty() and @focus.topic is some(room) { facts.push(:kept_with(room)) }
 
   if answer?.is_box == false { @say(rambling_walls) }
   is_bare_answer = answer is not none and command_in(text) is some(:yes | :no)

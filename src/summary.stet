@@ -2,6 +2,7 @@
 import ./english { capitalized, listed }
 import ./extents { Extent }
 import ./facts { Fact, Link, furnishings, house_sizes, is_boxed, links }
+import ./plan { Plan }
 
 fn size_text(extent: Extent) -> Text {
   match extent {
@@ -37,7 +38,7 @@ fn detail(fact: Fact, room: Str) -> Text? {
   }
 }
 
-pub fn summary(facts: [Fact]) -> Text {
+pub fn summary(facts: [Fact], plan: Plan) -> Text {
   secret_rooms = facts.filter_map(fact => if fact is :kept_behind(_, cover) {
     "the secret room behind {cover}"
   } else {
@@ -46,7 +47,8 @@ pub fn summary(facts: [Fact]) -> Text {
 
   if not secret_rooms.is_empty() { return "Kept with {listed(secret_rooms)}." }
 
-  rooms = Set.of(facts.flat_map(fact => fact.recalled_in())).keys()
+  rooms =
+    Set.of(facts.flat_map(fact => fact.recalled_in())).keys().filter(room => plan.rooms.has(room))
   var parts = List<Text>()
   if is_boxed(facts) {
     parts.push(
