@@ -1,4 +1,5 @@
 // Tries doors and stairs that are behind furniture.
+import ./english { capitalized }
 import ./session { Session }
 import ./visits { after, continued, readme_house, reply_to }
 
@@ -24,4 +25,108 @@ test "stairs behind the wardrobe start in the hall, and claim nothing" {
   session = continued(boxed_house(), "Behind the wardrobe, stairs led up to the attic.")
   expect reply_to(session, "go to the attic").contains("\nStairs lead down to the hall.")
   expect reply_to(session, "rooms").contains("behind the walnut wardrobe in the hall")
+}
+
+// Where the talk may have got to.
+const lead_ins: List<Text> = ["", "go to the kitchen", "look behind the wardrobe"]
+
+// Two that hide secret rooms, one that hides nothing, and one that's new.
+const furniture: List<Text> = [
+  "the wardrobe",
+  "the stove in the kitchen",
+  "the upright piano",
+  "a curtain in the parlour",
+]
+
+// The house as its tour tells it, less the sentences that were tried.
+fn tour_without(start: Session, lines: Str) -> Text {
+  var tour = continued(start, "{lines}\nTo the north was a porch. It had a mat.").tour().join("\n")
+  for line in lines.lines() { tour = tour.replace(" {line}", "") }
+  tour
+}
+
+test "a door behind furniture does what putting its room behind that furniture does" {
+  set_time_limit(120s)
+  pattern = each(
+    "Behind @ was a door to #.",
+    "Behind @, a narrow door opened into #.",
+    "Behind @ I found a door leading to #.",
+    "Behind @ was a door that led to #.",
+    "Behind @ was a door, and it led to #.",
+    "Behind @ was a door.\nIt led to #.",
+    "A door behind @ led to #.",
+    "The door behind @ was green and led to #.",
+    "A door led from behind @ to #.",
+    "A door to # was hidden behind @.",
+    "I remember a doorway into # behind @.",
+  )
+  for lead_in in lead_ins {
+    if pattern.has('\n') and lead_in.contains("behind") { continue }  // "It" is the secret room.
+    start = continued(boxed_house(), lead_in)
+    for cover in furniture {
+      for room in ["the pantry", "a tiny closet", "Dad's study"] {
+        told = pattern.replace("@", cover).replace("#", room)
+        expect "{told}\n{tour_without(start, told)}"
+          == "{told}\n{tour_without(start, "Behind {cover} was {room}.")}"
+      }
+    }
+  }
+}
+
+test "stairs behind furniture do what putting them in that furniture's room does" {
+  set_time_limit(120s)
+  pattern = each(
+    "@, stairs led up to the attic.",
+    "@ was a staircase that led up to the landing.",
+    "@ was a ladder to the loft.",
+    "@, steps went down to the cellar.",
+    "@, a door led down to the cellar.",
+    "@ was a staircase.\nThe stairs led up to the landing.",
+    "The stairs were @.\nThey led up to the landing.",
+    "Stairs @ led up to the attic.",
+    "There were stairs to the attic @.",
+  )
+  for lead_in in lead_ins {
+    start = continued(boxed_house(), lead_in)
+    for (cover, room) in [("the wardrobe", "the hall"), ("the stove", "the kitchen")] {
+      told = capitalized(pattern.replace("@", "behind {cover}"))
+      session = continued(start, told)
+      plain = continued(start, capitalized(pattern.replace("@", "in {room}")))
+      for line in ["rooms", "go to {room}\nlook"] {
+        ways = [session, plain].map(
+          visit => reply_to(visit, line)
+            .lines()
+            .filter(each => not each.starts_with("  "))
+            .join("\n")
+        )
+        expect "{told}\n{ways[0]}" == "{told}\n{ways[1]}"
+      }
+
+      expect reply_to(session, "go to {room}").contains("Stairs lead")
+    }
+  }
+}
+
+test "the door to a room that has one is that door, whatever it was behind" {
+  sentence = each(
+    "Behind the wardrobe was the door to the parlour.",
+    "The door to the parlour was behind the wardrobe.",
+    "The door to the kitchen was behind the piano.",
+  )
+  expect tour_without(boxed_house(), sentence).cut_text("porch").0
+    == tour_without(boxed_house(), "").cut_text("porch").0
+  expect not reply_to(boxed_house(), sentence).contains("with the wardrobe")
+  expect not reply_to(boxed_house(), sentence).contains("with the piano")
+}
+
+test "a door that only shares a sentence with what's behind furniture claims nothing" {
+  sentence = each(
+    "The hall had a mirror behind the wardrobe and a door to the pantry.",
+    "The hall had a mirror behind the wardrobe, a door to the pantry and a rug.",
+    "The hall had a door to the pantry and a mirror behind the wardrobe.",
+    "The hall had a door to the pantry and, behind the wardrobe, a mirror.",
+    "In the hall I hid behind the wardrobe by a door to the pantry.",
+    "In the hall a door to the pantry was beside the wardrobe.",
+  )
+  expect reply_to(boxed_house(), sentence).contains("The pantry: next to the hall")
 }
