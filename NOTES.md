@@ -141,6 +141,11 @@
   wardrobe" is the one in the room that's named with it, or else in the room last spoken of, if that
   has one. "The space", "the gap" and "the room behind the wardrobe" mean a secret room, but "a gap"
   and "the gap in the hedge" don't.
+- A door behind furniture that leads to a room puts that room behind it, even a cellar, unless it leads
+  up or down. Where it led may come in the next clause, or after "It" in the next sentence. If it's
+  given another side than the secret room's, I'm asked. "The door to" a room that has one is still
+  that door. Stairs behind furniture, and a door that leads up or down, start in the furniture's room
+  and claim nothing. Nothing is behind furniture that someone only runs past, or watches from.
 - From inside, "This was" or "That was" and any name with "the" or an owner is a claim. The room has
   the whole name, less words that only describe it, and that name finds it afterward. "The cupboard"
   alone is still furniture, but "the hole" can be the coal hole. A person, a time or a part of

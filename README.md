@@ -95,6 +95,9 @@ the room last spoken of, or else the last that `rooms` lists. If the house has n
 your own by that name. Once you have such a room, it's meant ahead of those last two. Where the
 furniture hides nothing, any room that you put behind it is your own, next to the furniture's room.
 
+"Behind the wardrobe was a door to the pantry" does what "Behind the wardrobe was the pantry" does.
+Stairs behind a piece of furniture start in its room, and claim no secret room.
+
 The stairs start in the room that you put them in, and are a way out once you say where they led.
 After that, "the stairs" between those floors are that flight, and a thing that's on or under them is
 in the room at their foot. To add a flight, say "stairs", "a staircase" or "the back stairs", or name
@@ -234,6 +237,7 @@ claims, doors and outer walls rest on it.
 - That a secret room gives way to a name that's given from inside, and that the name finds it again.
 - That a room behind a piece of furniture claims what that very piece hides, and that a sentence which
   puts no room there claims nothing. That a room behind other furniture is next to that one's room.
+  That a door behind furniture does the same, and that stairs there start in its room.
 - That speaking of a secret room without claiming it changes nothing, which one is meant, and that
   the sentence is read back there.
 - That settled furnishings go with their own room as it moves, joins another, parts or opens again,

@@ -1,14 +1,17 @@
 // Notices when a clause says what a secret room really was.
-part annexes, secret_talk
+part annexes, hidden_ways, secret_talk
 
+import ./doorways { rooms_that_have }
 import ./english { is_among }
-import ./facts { Furnishing, KnownRoom, Link }
+import ./facts { Fact, Furnishing, KnownRoom, Link }
 import ./furnishing { known_thing }
+import ./grid { Direction }
+import ./linking { direction_near }
 import ./mentions { Focus, Mention, cue_before, find_mentions, is_compared, is_house }
 import ./naming { could_be, distance, is_ranked_room, is_vague, thing_of }
 import ./nouns { Noun }
 import ./owners { is_possessive }
-import ./phrases { Phrase, has_setting, has_verb, is_having }
+import ./phrases { Phrase, has_setting, has_verb, is_having, is_way }
 import ./plan { Plan }
 import ./room_kinds { kind_of }
 import ./secrets { Secret, borders }
@@ -105,7 +108,10 @@ fn Scene.covers(self, phrases: [Phrase]) -> List<Cover> {
     :noun(noun) = phrase else continue
     is_set_in_room = has_setting(phrases[..at + 1].last_items(3))
     start = Size.of(if is_set_in_room { at - 3 } else { at - 1 }) else continue
-    if noun.relation is not some(:behind | :through) or phrases[start] != :place(none) { continue }
+    if noun.relation is not some(:behind | :past | :through) or phrases[start] != :place(none) {
+      continue
+    }
+
     found.push(Cover {
       noun: if is_set_in_room { Noun { ..noun, words: noun.words.last_items(1) } } else { noun },
       room: @stated_room(phrases, at),

@@ -89,7 +89,7 @@ fn gives_a_side(phrases: [Phrase], room: Mention, mentions: [Mention]) -> Bool {
 }
 
 // The rooms that the phrase at `way` leads to, and that have such a door or stairs already.
-fn rooms_that_have(
+pub fn rooms_that_have(
   phrases: [Phrase],
   way: Size,
   mentions: [Mention],
@@ -217,11 +217,14 @@ fn with_stairs(clause: Clause, stairs: [Phrase]) -> List<Phrase> {
 }
 
 // Puts the door back in "…and was next to the hall", or in "it opened into the hall" after "the
-// front door was green".
+// front door was green" or "behind the wardrobe was a door".
 pub fn with_subject(clause: Clause, door: [Phrase]) -> List<Phrase> {
   if door is [:stairs(_, _)] { return with_stairs(clause, door) }
   rest = clause.phrases[(if clause.phrases[0].is_word("it") { 1 } else { 0 })..]
-  if door == [:door(:outer)] and rest.first() is some(verb) and verb.is_word(leading_verbs) {
+  is_hidden = door is [:door(:another), :place(_), ..]
+  if (is_hidden or door == [:door(:outer)])
+      and rest.first() is some(verb)
+      and verb.is_word(leading_verbs) {
     return door + rest
   }
 

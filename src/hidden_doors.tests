@@ -85,6 +85,7 @@ test "stairs behind furniture do what putting them in that furniture's room does
     "The stairs were @.\nThey led up to the landing.",
     "Stairs @ led up to the attic.",
     "There were stairs to the attic @.",
+    "A door @ led to stairs up to the attic.",
   )
   for lead_in in lead_ins {
     start = continued(boxed_house(), lead_in)
@@ -129,4 +130,17 @@ test "a door that only shares a sentence with what's behind furniture claims not
     "In the hall a door to the pantry was beside the wardrobe.",
   )
   expect reply_to(boxed_house(), sentence).contains("The pantry: next to the hall")
+}
+
+test "stairs aren't behind furniture that someone only passes or watches them from" {
+  sentence = each(
+    "I ran past the piano to the stairs.",
+    "I ran down the stairs past the piano.",
+    "The stairs went up past the piano.",
+    "Behind the piano I could see the stairs.",
+    "I watched the stairs from behind the piano.",
+    "I hid behind the piano and watched the stairs.",
+  )
+  start = continued(boxed_house(), "Stairs led up from the hall to the landing.")
+  expect reply_to(start, sentence) == "[9] The parlour: with the upright piano."
 }

@@ -176,7 +176,7 @@ fn rooms_near(phrases: [Phrase], mentions: [Mention]) -> List<Mention> {
   for mention in mentions {
     :anchor(side) = mention.role else continue
     is_listed = near.last()?.at == mention.at - 2 and phrases[mention.at - 1].is_word("and")
-    is_by = phrases[mention.at] is :noun(noun) and noun.relation is some(:beside | :behind)
+    is_by = phrases[mention.at] is :noun(noun) and noun.relation is some(:beside | :behind | :past)
     if side is not none or is_by or is_listed { near.push(mention) }
   }
 

@@ -12,7 +12,7 @@ import ./vocabulary { ends_noun_phrase, is_adjective }
 pub type Article = definite | indefinite | absent
 
 // Where something is said to be from the noun. The phrases have just one `place` for all of these.
-pub type Relation = beside | behind | through
+pub type Relation = beside | behind | past | through
 
 pub data Noun {
   article: Article,
@@ -254,7 +254,8 @@ fn Words.introduces_owner(self, article: Size, at: Size, count: Int) -> Bool {
 
 fn Words.relation_before(self, start: Size) -> Relation? {
   match (@at(start - 2), @at(start - 1)) {
-    (_, "behind" | "beyond" | "past") => :behind
+    (_, "behind" | "beyond") => :behind
+    (_, "past") => :past
     (_, "through") => :through
     (_, "beside" | "between") | ("next" | "adjacent", "to") | ("front", "of") => :beside
     else => none

@@ -2,7 +2,7 @@
 part secret_reading
 
 import unicode
-import ./claiming { Claim, Scene, find_claim, find_naming, stand_in }
+import ./claiming { Claim, HiddenWay, Scene, find_claim, find_naming, stand_in }
 import ./doorways { Doorways, begins_with_verb, find_doorways, with_subject }
 import ./english { is_among }
 import ./extents { Extent }
@@ -295,6 +295,19 @@ fn Reader.without_claim(
   (copy phrases, [])
 }
 
+// Sets the clause in the room of the furniture that its door or stairs is behind.
+fn Reader.turn_to_furniture(edit self, hidden: HiddenWay, furnished: [Furnishing]) {
+  is_new = hidden.secret is none and not furnished.has(hidden.furniture)
+  if is_new or hidden.way is :known_door { @add(:holds(hidden.furniture)) }
+  if hidden.way is :known_door { return }
+
+  // "It" keeps its meaning in "the door to it was behind the wardrobe".
+  @reading.focus.standpoint = hidden.furniture.room
+  if not hidden.rest.any(phrase => phrase.is_word("it")) {
+    @reading.focus.topic = hidden.furniture.room
+  }
+}
+
 fn Reader.move_focus(edit self, phrases: [Phrase], mentions: [Mention], found: [Link]) {
   edit focus = @reading.focus
   subject = subject_of(phrases)
@@ -531,14 +544,23 @@ fn Reader.read_clause(edit self, index: Size) {
     all_phrases.find_where(phrase => phrase.is_word(vocabulary.negations)) else all_phrases.size
   furnished = furnishings(so_far)
   var (phrases, claimed) = @without_claim(all_phrases[..denial], clause.is_pointing, furnished)
+  var hidden = if claimed.is_empty() {
+    @scene(furnished).find_hidden_way(phrases, so_far)
+  } else {
+    none
+  }
+
   if not claimed.is_empty() {
     @leave_secret()
-  } else if @secret_in(clause, all_phrases, furnished) is some(secret) {
+  } else if @secret_in(clause, all_phrases, furnished, hidden) is some(secret) {
     return @keep_with(secret, clause)
   } else if @scene(furnished).find_annex(phrases) is some(annex) {
-    (phrases, claimed) = (annex.rest, annex.links())
+    (phrases, claimed, hidden) = (annex.rest, annex.links(), none)
     @reading.focus.standpoint = annex.furniture.room
     if not furnished.has(annex.furniture) { @add(:holds(annex.furniture)) }
+  } else if hidden is some(found) {
+    (phrases, claimed) = (found.rest, found.links(@house.plan))
+    @turn_to_furniture(found, furnished)
   }
 
   doorways =
@@ -561,8 +583,10 @@ fn Reader.read_clause(edit self, index: Size) {
   fact_count = @reading.facts.size
   if not (is_turning and is_only_a_subject(phrases, mentions)) {
     things = find_furnishings(phrases, mentions, nearby, furnished, @reading.focus.topic)
+    hidden_in = if hidden?.way == :climb { hidden?.furniture.room } else { none }
     var stairway =
-      find_stairway(doorways.phrases, doorways.joinable, @reading.focus, unsaid, so_far)
+      find_stairway(doorways.phrases, doorways.joinable, @reading.focus, unsaid, hidden_in, so_far)
+    if hidden is some(found) { stairway.links.retain(link => not found.accounts_for(link)) }
     stairway.drop_needless(stair_end, mentions)
     @read_statement(phrases, mentions, doorways, stairway, claimed, things)
   }
@@ -588,7 +612,7 @@ fn Reader.read_clause(edit self, index: Size) {
   }
 
   if next_topic is some(room) { @turn_to(room, clause) }
-  @reading.focus.door = doorways.subject
+  @reading.focus.door = @scene(furnished).unfinished_door(phrases) else doorways.subject
 }
 
 pub fn read_sentence(sentence: Str, house: House, focus: Focus, inside: Secret? = none) -> Reading {

@@ -36,15 +36,23 @@ fn Reader.turn_from_secret(edit self, clause: Clause) {
   }
 }
 
-// The secret room that the clause plainly speaks of, without its being read.
-fn Reader.secret_in(self, clause: Clause, phrases: [Phrase], furnished: [Furnishing]) -> Secret? {
+// The secret room that the clause plainly speaks of, without its being read. "There was" doesn't
+// speak of one if it goes on to a door or stairs behind the furniture that hides one.
+fn Reader.secret_in(
+  self,
+  clause: Clause,
+  phrases: [Phrase],
+  furnished: [Furnishing],
+  hidden: HiddenWay?,
+) -> Secret? {
   scene = @scene(furnished)
   if scene.secret_named(phrases, clause.nouns, follows_a_room: not @reading.facts.is_empty())
       is some(secret) {
     return secret
   }
 
-  if scene.spoken_of is not none and scene.is_set_nowhere(phrases) { scene.spoken_of } else { none }
+  if scene.spoken_of is none or hidden?.secret is not none { return none }
+  if scene.is_set_nowhere(phrases) { scene.spoken_of } else { none }
 }
 
 fn Reader.keep_with(edit self, secret: Secret, clause: Clause) {

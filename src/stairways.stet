@@ -279,18 +279,20 @@ fn StairClause.is_guess(self, link: Link, stated: Text?, facts: [Fact]) -> Bool 
 }
 
 // `unsaid` is the room that the clause is about without naming it, as in "…and had a staircase".
+// `hidden_in` is the room of any furniture that the stairs were behind.
 pub fn find_stairway(
   phrases: [Phrase],
   mentions: [Mention],
   focus: Focus,
   unsaid: Text?,
+  hidden_in: Text?,
   facts: [Fact],
 ) -> Stairway {
   for way, phrase in phrases {
     :stairs(which, name) = phrase else continue
     var clause = StairClause { phrases, way, name, mentions, focus }
     if clause.is_between_level_rooms(facts) { return Stairway { links: [] } }
-    stated = clause.stated_start(unsaid)
+    stated = hidden_in else clause.stated_start(unsaid)
     if is_landmark(phrases, way)
         and room_by_stairs(phrases, way, focus.topic, facts) is some(room) {
       return Stairway { links: clause.other_links(mentions, room) }

@@ -1,0 +1,149 @@
+// Reads "behind the wardrobe was a door to the pantry", and stairs that are behind furniture.
+part of claiming
+
+pub type WayBehind =
+  | door(to: Text, side: Direction?)
+  | known_door  // "The door to" a room that has one.
+  | climb       // Stairs, or a door that leads up or down.
+
+pub data HiddenWay {
+  way: WayBehind,
+  furniture: Furnishing,
+  secret: Secret?,     // The one that the furniture hides.
+  rest: List<Phrase>,  // The clause without the furniture.
+}
+
+fn is_joint(phrase: Phrase) -> Bool { phrase.is_word("and with") }
+
+// Whether the furniture or the way at `way` only comes up as something is placed, or someone goes
+// by, as in "I ran past the piano to the stairs" and "I watched the door from behind the sofa".
+fn Cover.is_in_passing(self, phrases: [Phrase], way: Size) -> Bool {
+  cue = phrases.get(way - 1) else :word(",")
+  if cue is :place(_) or cue.is_word("of on at by near against opposite") { return true }
+  if @noun.relation == :past and @start > 0 { return true }
+  is_found = cue is :noun(verb) and is_among(verb.last_word(), "found discovered")
+  is_familiar = way > @start and phrases[way] is :door(:the) | :stairs(:the, _) and not is_found
+  phrases.any(phrase => phrase.is_word(vocabulary.people))
+    and (is_familiar or phrases.get(@start - 1) == :word("from"))
+}
+
+// Whether it's the door or stairs at `way` that was behind this, and not something else in the
+// clause, as the mirror is in "the hall had a mirror behind the wardrobe and a door to the den".
+fn Cover.has_behind_it(self, phrases: [Phrase], way: Size, mentions: [Mention]) -> Bool {
+  cue = phrases.get(way - 1) else :word(",")
+  first = if way < @start { way + 1 } else { phrases[..@start].find_last_where(is_joint) else 0 }
+  for at in first..@start {
+    is_a_thing = phrases[at] is :noun(noun)
+      and (noun.is_countable() or noun.is_definite())
+      and not is_scenery(noun.head())
+      and not mentions.any(each => each.at == at)
+
+    // But "a door behind the wardrobe led to stairs" puts both behind it.
+    if is_a_thing or (is_way(phrases[at]) and not cue.is_word("to into onto")) { return false }
+  }
+
+  // "Up the stairs, behind a curtain" only says where the curtain was.
+  if way < @start {
+    return not phrases[first..@start].any(is_joint) and (cue is not :way(_) or first == @start)
+  }
+
+  // "Behind the wardrobe were a mirror and a door"
+  between = phrases[@end..way]
+  joint = between.find(:word("and")) else return true
+  has_verb(between[..joint])
+}
+
+// Each piece of furniture that has a door or stairs behind it, and the position of those.
+fn Scene.ways_behind(self, phrases: [Phrase]) -> List<(Cover, Size)> {
+  var found = List<(Cover, Size)>()
+  if not phrases.any(is_way) { return found }
+  mentions = @mentions(phrases)
+  for cover in @covers(phrases).filter(cover => not cover.is_setting and not cover.is_described) {
+    for way, phrase in phrases {
+      if is_way(phrase)
+          and cover.has_behind_it(phrases, way, mentions)
+          and not cover.is_in_passing(phrases, way) {
+        found.push((cover, way))
+      }
+    }
+  }
+
+  found
+}
+
+// What the door at `way` comes to, if it's behind furniture in this room. Returns none unless it
+// leads from there to another of the writer's rooms.
+fn Scene.door_from(self, room: Str, rest: [Phrase], way: Size, facts: [Fact]) -> WayBehind? {
+  mentions = @mentions(rest)
+  if not rooms_that_have(rest, way, mentions, facts).is_empty() { return :known_door }
+  target = try mentions.first_where(each => each.at > way and each.role is :target)
+  starts_elsewhere = rest[..way].any(phrase => phrase is :stairs(_, _))
+    or mentions.any(each => each.room != room and rest.get(each.at - 1) == :word("from"))
+  if rest[way] is :door(:outer)
+      or rest[way + 1..target.at].any(is_way)
+      or starts_elsewhere
+      or target.room == room
+      or target.room == stand_in {
+    return none
+  }
+
+  side = direction_near(rest, target.at)
+  if side is some(:up | :down) { :climb } else { :door(target.room, side) }
+}
+
+pub fn Scene.find_hidden_way(self, phrases: [Phrase], facts: [Fact]) -> HiddenWay? {
+  for (cover, at) in @ways_behind(phrases) {
+    secret = @hidden_by(cover.noun, cover.room)
+    furniture = secret.map(each => Furnishing { room: each.entrance.room, thing: each.cover })
+      else @furniture(cover)
+      else continue
+    rest = phrases[..cover.start] + phrases[cover.end..]
+    way: WayBehind = if phrases[at] is :stairs(_, _) {
+      :climb
+    } else {
+      door = if at < cover.start { at } else { at - (cover.end - cover.start) }
+      @door_from(furniture.room, rest, door, facts) else continue
+    }
+
+    // Nothing says which side of such a door new furniture was on.
+    if way is :known_door and not @furnished.has(furniture) { continue }
+    return HiddenWay { way, furniture, secret, rest }
+  }
+
+  none
+}
+
+// The door in "behind the wardrobe was a door", with its furniture. The next clause may say where
+// it led.
+pub fn Scene.unfinished_door(self, phrases: [Phrase]) -> List<Phrase>? {
+  (cover, at) = copy (try @ways_behind(phrases).last())
+  if phrases[at] is not :door(:the | :another)
+      or phrases.any(each => each.is_word("to into onto")) {
+    return none
+  }
+
+  [:door(:another)] + phrases[cover.start..cover.end]
+}
+
+// The link that putting the door's room behind the furniture would give.
+pub fn HiddenWay.links(self, plan: Plan) -> List<Link> {
+  :door(to, direction) = @way else return []
+  if @secret is some(secret) { return [Claim(secret, @rest, none).link_to(to, plan)] }
+  [
+    Link {
+      from: @furniture.room,
+      to,
+      direction,
+      has_door: true,
+      likely_side: @furniture.thing.wall,
+    },
+  ]
+}
+
+// Whether the link is only the rest of the clause's account of the same door. One that gives it
+// another side than the secret room's is kept, so that the writer is asked.
+pub fn HiddenWay.accounts_for(self, link: Link) -> Bool {
+  @way is :door(to, side)
+    and link.is_between(@furniture.room, to)
+    and (link.direction?.is_level != true or link.direction == (@secret?.entrance.side else side))
+}
