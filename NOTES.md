@@ -107,6 +107,10 @@
   exists. Otherwise it belongs to no room, and the reply is just "Kept."
 - Outer walls are the same on every floor that has a room. Without a size, they just fit the rooms.
   A tree house, a doll's house, a summer house and the house next door aren't the house.
+- In a list of what a room had, after "had", "there was" or "with", another room takes none of the other
+  things, and nor does one that a listed door led to. It has what's "in" it, what it's "full of", and
+  all that follows "a closet with". If no room had the list, as in "We had a hall and a clock", a thing
+  goes in the room before it.
 - A size that follows what a room or the house "had" is that thing's, even after a comma.
 - A gap is enclosed when rooms shut it in on every side, or when it lies inside outer walls that the
   writer has described. A recess that's open to the garden isn't one. Few houses have a ring of

@@ -66,6 +66,8 @@ You needn't be sure. "Must have been", "may have been", "might have been", "woul
 one that's only compared. A door goes only if you say that there was none, or doubt what gave it.
 "The door to" a room that has one means that door, unless you give its side or the room that it leads
 from. To add another, say "a door to". A thing that's by one you've remembered goes in the same room.
+In "My bedroom had a closet, a bed and a desk", the bed and the desk are the bedroom's. But all that
+follows "a closet with", "that" or "where" is the closet's, so put such a room last in the list.
 A remark such as "It was cold" or "We were happy then" is read back in the room last spoken of, but
 doesn't keep that room in the house if you doubt the rest of what you said of it.
 
@@ -245,6 +247,7 @@ claims, doors and outer walls rest on it.
 - That you stay in a secret room that has moved with its furniture, and aren't told that it's gone or new.
 - That a size is read whole, and goes to the room or the house only if it's theirs.
 - That a thing goes in the room of the one that it stood by, and that "must have been" is "was".
+- That the things in a list stay with the room that had them, though another room is listed too.
 - That a line is only cut between words, and that replies reach the screen unchanged.
 - That owners' names stay whole, that different people's rooms stay apart, and that each of a
   parent's names finds their room.

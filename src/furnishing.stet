@@ -1,5 +1,6 @@
 // Finds the things that a clause speaks of, and the room that each one was in.
 import ./facts { Furnishing }
+import ./lists { Listing }
 import ./mentions { Mention, cue_before, is_house }
 import ./naming { could_be, thing_of }
 import ./nouns { Noun }
@@ -44,19 +45,22 @@ pub fn known_thing(noun: Noun, known: [Furnishing], topic: Text?) -> read Furnis
     else known.last_where(each => could_be(noun, each.thing))
 }
 
-// `nearby` has the room of any remembered thing that each phrase is placed by.
+// `nearby` has the room of any remembered thing that each phrase is placed by. `is_about_topic`
+// says that the clause tells what the room last spoken of had.
 pub fn find_furnishings(
   phrases: [Phrase],
   mentions: [Mention],
   nearby: Map<Int, Text>,
   known: [Furnishing],
   topic: Text?,
+  is_about_topic: Bool,
 ) -> List<Furnishing> {
+  listing = Listing(phrases, mentions, is_about_topic)
   var found = List<(Size, Furnishing)>()
   for at, phrase in phrases {
     :noun(noun) = phrase else continue
     if mentions.any(mention => mention.at == at) { continue }
-    stated = stated_room(at, mentions) else copy nearby.get(at)
+    stated = stated_room(at, listing.rooms_for(at)) else copy nearby.get(at)
     if noun.is_definite()
         and known_thing(noun, known, stated else topic) is some(same)
         and (stated is none or same.room == stated) {

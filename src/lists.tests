@@ -18,7 +18,7 @@ test "the things in a list are the room's, though a closet comes before them" {
     ("The bathroom had a toilet and a bath.", "The bathroom: with the bath."),
     (
       "The study had a lamp and a closet with a mirror.",
-      "The study: with the lamp. The closet: with the mirror.",
+      "The study: with the lamp. The second closet: with the mirror.",
     ),
   )
   expect reply_to(after("{bedroom}\n{list}"), sentence).lines()[0] == "[4] {reading}"
@@ -48,7 +48,7 @@ test "a room keeps its things, wherever another room comes in the list" {
     "My bedroom was cold, with",
     "My bedroom was cold and had",
     "I loved my bedroom, which had",
-    "A door led from the hall to my bedroom, with",
+    "A door led to my bedroom, with",
   )
   start = after(bedroom)
   for (room, own) in [
@@ -56,15 +56,17 @@ test "a room keeps its things, wherever another room comes in the list" {
     ("a small, dark closet", ""),
     ("a 3 by 4 closet", ""),
     ("a closet in the corner", ""),
+    ("a closet on the left", ""),
+    ("only one closet", ""),
     ("an alcove and a toilet", ""),
     ("a door to the closet", ""),
     ("a closet full of coats", "The closet: the coats"),
   ] {
     for at in 0..=3 {
-      var items: List<Text> = ["a bed", "a desk with a lamp", "a churn"]
+      var items: List<Text> = ["a bed", "a desk with a lamp", "a trunk"]
       items.insert(at, room)
       sentence = "{opening} {listed(items)}."
-      expected: List<Text> = [own, "Your bedroom: the bed, the desk, the lamp and the churn"]
+      expected: List<Text> = [own, "Your bedroom: the bed, the desk, the lamp and the trunk"]
       expect (sentence, holdings(reply_to(start, sentence)))
         == (sentence, expected.filter(each => not each.is_empty()))
     }
@@ -76,6 +78,7 @@ test "what a listed room is said to have is that room's" {
     ("a bed and a closet with a mirror", "the mirror"),
     ("a bed and a closet, with a mirror", "the mirror"),
     ("a bed and a closet with a mirror, a trunk and a hat", "the mirror, the trunk and the hat"),
+    ("a bed and a closet with a mirror in it", "the mirror"),
     ("a bed and a closet that had a mirror", "the mirror"),
     ("a bed and a closet containing a mirror and a hat", "the mirror and the hat"),
     ("a closet full of coats and hats, and a bed", "the coats and the hats"),
@@ -90,3 +93,6 @@ test "what a listed room is said to have is that room's" {
 expect holdings(
   reply_to(after(""), each("There was a hall and a clock.", "We had a hall and a clock."))
 ) == ["The hall: the clock"]
+
+expect holdings(reply_to(after(bedroom), "The kitchen had a pantry and a churn."))
+  == ["The kitchen: the churn"]

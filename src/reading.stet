@@ -16,7 +16,7 @@ import ./mentions {
 import ./naming { has_own_words_of, is_vague, known_room, room_named_in }
 import ./nouns { Noun, Words }
 import ./owners { is_possessive, owner_in }
-import ./phrases { Clause, Phrase, clauses, has_setting, is_having }
+import ./phrases { Clause, Phrase, clauses, has_setting, has_verb, is_having }
 import ./room_kinds { kind_of }
 import ./secrets { Secret }
 import ./stair_ends { find_stair_end }
@@ -526,6 +526,15 @@ fn Reader.carry_on(edit self, clause: Clause) -> Text? {
   @subject
 }
 
+// Whether the clause could list what the room last spoken of had, without a word for that room. It
+// could in "there was a bed" and "…and had a bed", or if it's more of the last clause's list.
+fn Reader.tells_of_topic(self, index: Size, unsaid: Text?) -> Bool {
+  phrases = @clauses[index].phrases
+  if @reading.focus.topic is none or phrases.any(phrase => phrase is :storey(_)) { return false }
+  is_more = index > 0 and phrases[0] is :noun(_) and not has_verb(phrases)
+  unsaid is not none or phrases.has(:word("there")) or is_more
+}
+
 fn Reader.read_clause(edit self, index: Size) {
   clause = @clauses[index]
   unsaid = @carry_on(clause)
@@ -582,7 +591,9 @@ fn Reader.read_clause(edit self, index: Size) {
   is_turning = needs_a_room and named.size == 1 and not is_about_another
   fact_count = @reading.facts.size
   if not (is_turning and is_only_a_subject(phrases, mentions)) {
-    things = find_furnishings(phrases, mentions, nearby, furnished, @reading.focus.topic)
+    is_about_topic = claimed.is_empty() and @tells_of_topic(index, unsaid)
+    things =
+      find_furnishings(phrases, mentions, nearby, furnished, @reading.focus.topic, is_about_topic)
     hidden_in = if hidden?.way == :climb { hidden?.furniture.room } else { none }
     var stairway =
       find_stairway(doorways.phrases, doorways.joinable, @reading.focus, unsaid, hidden_in, so_far)
