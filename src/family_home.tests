@@ -968,3 +968,29 @@ test "what only leads in to a list of owners isn't one of them" {
       == "You remember the hall and {to_writer(owner)} room."
   }
 }
+
+const dens = """
+  Mum's dressing room was east of the hall. My dressing room had a mirror.
+  My den was west of the hall. Tom's den was north of the hall.
+  """
+
+test "my dressing room isn't Mum's, and my den isn't Tom's" {
+  expect last_reply("{dens}\nrooms")
+    == "You remember the hall, Mum's dressing room, your dressing room, your den and Tom's den."
+  expect not last_reply("{dens}\nrecall").contains("set aside")
+  expect last_reply("{dens}\ngo to my den").starts_with("You are in your den.")
+  expect last_reply("{dens}\nexamine the mirror")
+    == "You remember the mirror in your dressing room, not here."
+}
+
+test "my kitchen, my hall and our rooms are everyone's" {
+  (room, whose) = each(
+    ("kitchen", "My"),
+    ("hall", "My"),
+    ("kitchen", "Our"),
+    ("den", "Our"),
+    ("dining room", "Our"),
+  )
+  expect last_reply("Mum's {room} was cold. {whose} {room} had a table.\nrooms")
+    == last_reply("Mum's {room} was cold.\nrooms")
+}
