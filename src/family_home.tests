@@ -994,3 +994,39 @@ test "my kitchen, my hall and our rooms are everyone's" {
   expect last_reply("Mum's {room} was cold. {whose} {room} had a table.\nrooms")
     == last_reply("Mum's {room} was cold.\nrooms")
 }
+
+const kinds_of_room = """
+  room|bedroom|study|nursery|den|bathroom|closet|porch|attic|cellar|landing|workshop|dressing room|
+  back bedroom|spare room|upstairs bathroom|secret room
+  """
+
+test "my room is never someone else's, whatever its kind and whichever comes first" {
+  set_time_limit(120s)
+  other = each("Mum's", "Tom's", "my sister's", "the maid's", "my parents'")
+  for kind in kinds_of_room.split('|').map(each => each.trim()) {
+    for earlier in ["", "The {kind} was cold."] {
+      mine = "{each("My", "Your")} {kind} had a mirror."
+      theirs = "{capitalized(other)} {kind} had a rug."
+      for house in ["{earlier} {mine} {theirs}", "{earlier} {theirs} {mine}"] {
+        for (owner, memory) in [("my", mine), (other, theirs)] {
+          told = last_reply("{house}\ngo to {owner} {kind}")
+            .lines()
+            .filter(line => line.contains(" had a "))
+          expect "{house} {told.join("")}" == "{house}   {memory}"
+        }
+      }
+    }
+  }
+}
+
+test "my room doesn't become someone else's while my sentence is set aside" {
+  kind = each("den", "bathroom", "attic")
+  house = "The {kind} was cold. My {kind} had a mirror.\ndoubt 3\nTom's {kind} had a rug.\ntrust 3"
+  expect last_reply(house).ends_with("least sure of: 3 or 4? Until you say, 3 is set aside.")
+}
+
+test "my own room isn't one of my others" {
+  (other, own) = (each("dressing room", "spare room", "back bedroom"), each("room", "bedroom"))
+  expect last_reply("My {other} was cold. My {own} was warm.\nrooms")
+    == "You remember the hall, your {other} and your {own}."
+}
