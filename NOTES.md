@@ -40,6 +40,7 @@
 22. What I found behind a piece of furniture is never lost for good while that furniture hides a secret
     room.
 23. A remark that says nothing of the house never changes which rooms I have, whatever I doubt or trust.
+24. My room is never merged with someone else's, kitchens and halls aside.
 
 ## Other rules
 - The grid's squares are two feet across. A measurement is kept to within a foot, and may lie either
@@ -177,6 +178,10 @@
 - A kitchen or a hall takes its owner's name only if it's a second one. A room that isn't anyone's
   yet goes to the first owner it's given, and keeps its name. But with a "room", bedroom, nursery,
   study or office, a new owner always means a new room.
+- "My" is an owner like any other, so "my dining room" isn't "the dining room". But "my kitchen" and "my
+  hall" are everyone's, "my room" and "my bedroom" are never short for another room of mine, and "my
+  secret room" is "the secret room". "Our" only makes a plain room, bedroom, nursery, study or office mine.
+- If someone else is given the den while "My den…" is set aside, trusting that sentence is asked about.
 - A sentence ends with its line. "It" is the room last spoken of, or walked into.
 - A room that someone goes to or into is spoken of, whether it's known or new, and so is the parlour
   in "the parlour's walls". One that's only compared isn't. A later clause about another room comes

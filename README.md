@@ -114,6 +114,8 @@ newest. Or name the room, as in "In the hall there was a cupboard under the stai
 Rooms and things keep their owners' names, as in "Aunt Mary's room", and different people have
 different rooms. You can shorten a name that you've given, as in `go to Mary's room`. If a shortened
 name fits several people's rooms, it means the newest: the one that was added to the house last.
+"My" is an owner too, and is read back as "your", so "my den" is never Tom's den. But "my kitchen", "my
+hall" and "our den" are everyone's.
 
 Commas join owners in a list that ends with "and", as in "Mum, Dad and Joe's room". A word that opens
 the sentence before such a comma is taken for a name, unless the program knows it as something else,
@@ -202,7 +204,7 @@ unless it's set aside, and the notebook is the numbered list of all your sentenc
 - Trying a sentence that won't fit leaves all the rooms, secret or not, as they were.
 - A sentence that's already true of the rooms as they lie is accepted, and moves none of them. This
   leaves out one that claims a secret room, or that clashes with another over a door, the size of the
-  house or where the stairs were. Spotting a clash over the stairs is only tested.
+  house, whose a room was or where the stairs were. Spotting a clash over the stairs is only tested.
 - Doubting a sentence moves no room by itself.
 
 **Keeping and the tour**
@@ -249,8 +251,8 @@ claims, doors and outer walls rest on it.
 - That a thing goes in the room of the one that it stood by, and that "must have been" is "was".
 - That the things in a list stay with the room that had them, though another room is listed too.
 - That a line is only cut between words, and that replies reach the screen unchanged.
-- That owners' names stay whole, that different people's rooms stay apart, and that each of a
-  parent's names finds their room.
+- That owners' names stay whole, that different people's rooms stay apart, yours included, and that
+  each of a parent's names finds their room.
 - That a sentence that names one room is read back in that room, and that a remark adds or keeps none.
 - That a true sentence is accepted when rooms have to be added or moved for it. The search can give
   up on a tightly packed house, and then it asks you, as it does when sentences contradict each other.

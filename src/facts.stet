@@ -146,9 +146,19 @@ pub spec fn leave_a_door(facts: [Fact], a: Str, b: Str) -> Bool {
   give_a_door(facts, a, b) and not deny_a_door(facts, a, b)
 }
 
-// Whether a door is both spoken of and denied, or the house is given two sizes that disagree.
-pub spec fn contradict_each_other(facts: [Fact]) -> Bool {
+// Whether one room is said to be both the writer's and someone else's.
+pub spec fn merge_my_room(facts: [Fact]) -> Bool {
   any fact in facts {
+    fact is :owned(room, "your") and any other in facts {
+      other is :owned(same, owner) and same == room and owner != "your"
+    }
+  }
+}
+
+// Whether a door is both spoken of and denied, the house is given two sizes that disagree, or the
+// writer's room is given to someone else.
+pub spec fn contradict_each_other(facts: [Fact]) -> Bool {
+  merge_my_room(facts) or any fact in facts {
     (fact is :joined(link) and link.has_door and deny_a_door(facts, link.from, link.to))
       or (fact is :outer_walls(some(size)) and any other in facts {
         other is :outer_walls(some(other_size)) and not size.agrees_with(other_size)

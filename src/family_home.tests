@@ -1003,9 +1003,10 @@ const kinds_of_room = """
 test "my room is never someone else's, whatever its kind and whichever comes first" {
   set_time_limit(120s)
   other = each("Mum's", "Tom's", "my sister's", "the maid's", "my parents'")
+  my = each("My", "Your")
   for kind in kinds_of_room.split('|').map(each => each.trim()) {
     for earlier in ["", "The {kind} was cold."] {
-      mine = "{each("My", "Your")} {kind} had a mirror."
+      mine = "{my} {kind} had a mirror."
       theirs = "{capitalized(other)} {kind} had a rug."
       for house in ["{earlier} {mine} {theirs}", "{earlier} {theirs} {mine}"] {
         for (owner, memory) in [("my", mine), (other, theirs)] {

@@ -227,6 +227,10 @@ fn has_plain_contradiction(facts: [Fact]) -> Bool {
   sizes = house_sizes(facts)
   links(facts).any(link => link.has_door and is_walled_off(facts, link))
     or sizes.any(size => not sizes.all(other => size.agrees_with(other)))
+    or facts.any(
+      fact => fact is :owned(room, "your")
+        and facts.any(other => other is :owned(same, owner) and same == room and owner != "your")
+    )
 }
 
 // Whether the rooms on some floor need more squares than the outer walls hold. The solver would

@@ -96,10 +96,18 @@ fn could_be_called(room: KnownRoom, noun: Noun) -> Bool {
       and (kind_of(noun.head()) is not none or noun.article is not :indefinite))
 }
 
-// "My room" is the writer's own, but "our kitchen" and "our dining room" are everyone's.
+// A house has one of each of these, whoever's it was.
+const shared_rooms = "kitchen hall hallway"
+
+// "My den" and "our room" are the writer's own, but "my kitchen" and "our den" are everyone's.
 fn room_owner(noun: Noun) -> Str {
-  is_private = kind_of(noun.head()) == :private and qualifiers(noun).is_empty()
-  if noun.owner == "your" and not is_private { "" } else { noun.owner }
+  is_everyones = if noun.is_ours {
+    kind_of(noun.head()) != :private or not qualifiers(noun).is_empty()
+  } else {
+    is_among(noun.head(), shared_rooms)
+  }
+
+  if noun.owner == "your" and is_everyones { "" } else { noun.owner }
 }
 
 fn spelled(owner: Str, noun: Noun) -> Text {
@@ -134,7 +142,10 @@ fn rooms_like(noun: Noun, known: [KnownRoom]) -> List<KnownRoom> {
     else => head[..]
   }
 
+  // "My room" isn't short for my dressing room.
+  is_own_room = room_owner(noun) == "your" and wanted.is_empty() and is_among(head, "room bedroom")
   known.filter(room => {
+    if is_own_room and room.name is not "your room" | "your bedroom" { return false }
     last = room.name.cut_last(' ').1 else ""
     (is_among(last, heads) or last == noun.last_word())
       and wanted.all(word => is_among(word, room.name.trim_prefix(room.owner)))
@@ -152,8 +163,12 @@ fn owned_by(owner: Str, rooms: [KnownRoom]) -> List<KnownRoom> {
     return rooms.filter(room => is_same_owner(found.owner, room.owner))
   }
 
-  // The kitchen can turn out to be "my mother's kitchen", if it's nobody else's.
-  rooms.filter(room => room.owner.is_empty() and kind_of(room.name) != :private)
+  // The kitchen can turn out to be "my mother's kitchen", if it's nobody else's. The writer has
+  // just one secret room of their own.
+  rooms.filter(room => {
+    is_own_secret = owner == "your" and room.name is "the secret room" | "the hidden room"
+    room.owner.is_empty() and (kind_of(room.name) != :private or is_own_secret)
+  })
 }
 
 // The position of the room with the longest name that was given whole, and that the noun repeats.
@@ -218,9 +233,8 @@ pub fn room_named_in(noun: Noun, known: [KnownRoom], topic: Text?, is_any_noun: 
 fn room_name(noun: Noun, known: [KnownRoom], topic: Text?) -> Text {
   (head, plain_name) = (noun.head(), spelled("", noun))
 
-  // A house has one kitchen, whoever's it was, but "a bedroom" or "a closet" is one more.
-  is_the_only_one =
-    is_among(head, "kitchen hall hallway") and not known.any(room => room.name == plain_name)
+  // "A kitchen" is the kitchen, but "a bedroom" or "a closet" is one more.
+  is_the_only_one = is_among(head, shared_rooms) and not known.any(room => room.name == plain_name)
   first_name = if is_the_only_one { plain_name } else { spelled(room_owner(noun), noun) }
   if noun.is_name { return first_name }
   is_another = noun.article is :indefinite

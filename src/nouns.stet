@@ -17,6 +17,7 @@ pub type Relation = beside | behind | past | through
 pub data Noun {
   article: Article,
   owner: Text = "",  // As in "your", "your big brother's", "the maid's" or "Aunt Mary's".
+  is_ours: Bool = false,  // It came after "our", which makes "your" as "my" does.
   count: Int = 1,  // A small count that was spelled out, as in "two bedrooms".
   words: List<Text>,  // In lowercase, after the article. The last is the head.
   written: Text,  // The same words as they were written, with any tail such as "of buttons".
@@ -296,6 +297,7 @@ pub fn Words.noun_at(self, start: Size) -> (Noun, Size)? {
   noun = Noun {
     article,
     owner,
+    is_ours: @at(start) == "our",
     count,
     words,
     written,

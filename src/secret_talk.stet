@@ -47,7 +47,11 @@ fn Cover.is_said_to_hide(self, phrases: [Phrase]) -> Bool {
 // The one that "the secret room" means, when no furniture is named.
 fn Scene.secret_meant(self, is_called_a_room: Bool) -> Secret? {
   if (@inside else @spoken_of) is some(secret) { return secret }
-  if is_called_a_room and @rooms.any(room => room.name is "the secret room" | "the hidden room") {
+  if is_called_a_room
+      and @rooms.any(
+        room => room.name is "the secret room" | "the hidden room" | "your secret room"
+          | "your hidden room"
+      ) {
     return none
   }
 
