@@ -1031,3 +1031,17 @@ test "my own room isn't one of my others" {
   expect last_reply("My {other} was cold. My {own} was warm.\nrooms")
     == "You remember the hall, your {other} and your {own}."
 }
+
+test "my mother in law has one room, and the cook and maid share another" {
+  house = """
+    My mother in law's room was east of the hall. The cook and maid's room was south of the hall.
+    My mother-in-law's room had a desk.
+    """
+  expect last_reply("{house}\nrooms")
+    == "You remember the hall, your mother in law's room and the cook and maid's room."
+  expect last_reply("{house}\nlook").ends_with(
+    "Doors lead east to your mother in law's room and south to the cook and maid's room."
+  )
+  expect last_reply("{house}\nMum's room was west of the hall.\nrooms")
+    .contains("the cook and maid's room and Mum's room.")
+}
