@@ -1045,3 +1045,67 @@ test "my mother in law has one room, and the cook and maid share another" {
   expect last_reply("{house}\nMum's room was west of the hall.\nrooms")
     .contains("the cook and maid's room and Mum's room.")
 }
+
+test "an \"in law\" is one owner, with or without hyphens, and is nobody else" {
+  set_time_limit(120s)
+  owner = each(
+    "my mother # law's",
+    "our father # law's",
+    "my big sister # law's",
+    "my stepson # law's",
+    "my brothers # law's",
+    "my mother and father # law's",
+    "my sister # law Mary's",
+    "Tom's mother # law's",
+    "my # laws'",
+    "the # laws'",
+  )
+  forms = [" in ", "-in-", " in-"].map(
+    joint => owner.replace(" # ", joint).replace("my-", "my ").replace("the-", "the ")
+  )
+  for first in forms {
+    house = "{capitalized(first)} room was east of the hall, with {first} piano."
+    expect last_reply(house).lines()[0]
+      == "[2] {capitalized(to_writer(first))} room: east of the hall, with {to_writer(first)} piano."
+    for name in forms {
+      expect last_reply("{house}\ngo to {name} room")
+        .starts_with("You are in {to_writer(first)} room.")
+      expect last_reply("{house}\n{capitalized(name)} piano was black.")
+        == "[3] {capitalized(to_writer(first))} room: with {to_writer(first)} piano."
+    }
+
+    for other in ["Dad's", "my", "Law's"] {
+      expect last_reply("{house}\n{capitalized(other)} room was cold.\nrooms")
+        == "You remember the hall, {to_writer(first)} room and {to_writer(other)} room."
+    }
+  }
+}
+
+test "two owners after one \"the\" share a room, and either one's name finds it" {
+  set_time_limit(120s)
+  (one, other) = each(("cook", "maid"), ("maid", "nanny"), ("gardener", "chauffeur"))
+  for kind in ["room", "bedroom", "little bathroom", "sitting room"] {
+    for pattern in ["The # was cold.", "A door led to the #.", "In the # was a bed."] {
+      house = pattern.replace("#", "{one} and {other}'s {kind}")
+      room = "the {one} and {other}'s {kind.trim_prefix("little ")}"
+      expect last_reply("{house}\nrooms") == "You remember the hall and {room}."
+      for owner in [one, other] {
+        expect last_reply("{house}\ngo to the {owner}'s {kind}").contains("You are in {room}.")
+      }
+    }
+  }
+}
+
+test "what only comes before an owner doesn't share their room" {
+  (sentence, added) = each(
+    ("The kitchen and maid's room lay off the hall.", ", the kitchen and Maid's room"),
+    (
+      "The orangery and the maid's room lay east of the hall.",
+      ", the orangery and the maid's room",
+    ),
+    ("The orangery and maid's room were east of the hall.", ", the orangery and Maid's room"),
+    ("we fed the dog and tom's room was cold.", " and Tom's room"),
+    ("A bed stood in Law's room.", " and Law's room"),
+  )
+  expect last_reply("{sentence}\nrooms") == "You remember the hall{added}."
+}
