@@ -173,6 +173,7 @@
 - An owner who's introduced with "the" or "a" isn't a personal name, so it's "the maid's room".
 - People joined by "and" or by commas share a room, and any one's name finds it. Capitals, stops, "my"
   and "the" don't tell people apart. A longer name than any given before is a new person.
+- An "in law" is the same owner with or without hyphens, and keeps the spelling that came first.
 - Any of a parent's names finds their things too, and finds "my parents' room" if they have none of
   their own. The names aren't swapped inside longer ones: "Mum's friend" isn't "my mother's friend".
 - A kitchen or a hall takes its owner's name only if it's a second one. A room that isn't anyone's

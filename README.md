@@ -121,6 +121,11 @@ Commas join owners in a list that ends with "and", as in "Mum, Dad and Joe's roo
 the sentence before such a comma is taken for a name, unless the program knows it as something else,
 as it does "Nearby", "Later" and "Luckily". If it guesses wrong, say the sentence without that word.
 
+"The cook and maid's room" is one room, which they share. The rule is that "the A and B's room" is shared
+unless A is a word that it knows for a room or a thing, or "were" comes next. So for two rooms, say "the
+orangery and the maid's room". It only joins two such words, and only for a room, so "the cook and the
+maid's room" and "the cook, maid and butler's room" still make a room of the cook.
+
 Your parents are the exception. Standing alone, or after "my" or "our", mother, mum, mummy, mom,
 mommy, mama and ma are one person, and so are father, dad, daddy, papa and pa. "My parents" are those
 two together, in either order. A room keeps the name that you first gave it, and any of these finds

@@ -1083,7 +1083,8 @@ test "an \"in law\" is one owner, with or without hyphens, and is nobody else" {
 
 test "two owners after one \"the\" share a room, and either one's name finds it" {
   set_time_limit(120s)
-  (one, other) = each(("cook", "maid"), ("maid", "nanny"), ("gardener", "chauffeur"))
+  (one, other) =
+    each(("cook", "maid"), ("maid", "nanny"), ("gardener", "chauffeur"), ("Cook", "Butler"))
   for kind in ["room", "bedroom", "little bathroom", "sitting room"] {
     for pattern in ["The # was cold.", "A door led to the #.", "In the # was a bed."] {
       house = pattern.replace("#", "{one} and {other}'s {kind}")

@@ -100,7 +100,7 @@ fn with_plain_was(words: [Text]) -> List<Text> {
 pub fn Words.of(sentence: Str) -> Words {
   written = with_plain_was(english.words(sentence)).flat_map(measures.pieces)
   lower = written.map(word => unicode.lower(word))
-  var words = Words { written, lower }.with_whole_names()
+  var words = Words { written, lower }.with_whole_in_laws().with_whole_names()
   if words.lower.size > 0 and not is_possessive(words.lower[0]) {
     words.written[0] = words.lower[0]
   }

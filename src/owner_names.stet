@@ -118,6 +118,23 @@ fn Words.has_had_verb(self, end: Size) -> Bool {
   false
 }
 
+// For "the cook and maid's room", given "cook" and "maid's". Nobody shares one in "the orangery and
+// maid's room were cold", or in "we fed the dog and tom's room was cold".
+fn Words.shares_a_room(self, first: Size, possessive: Size) -> Bool {
+  (cue, end) = (first - 2, @run_end(possessive))
+  follows_a_verb = if ends_noun_phrase(@at(cue)) {
+    @has_had_verb(first) and not @is_noun_next(cue)
+  } else {
+    is_among(@at(cue - 1), vocabulary.people)
+  }
+
+  is_article(@at(first - 1))
+    and (@at(first - 1) == "the" or not @has_capital(possessive))
+    and room_kinds.kind_of(@at(end - 1)) is not none
+    and not is_among(@at(end), "were are")
+    and not (follows_a_verb and vocabulary.is_verb(@at(end)))
+}
+
 // Where "Mum" begins in "Mum and Dad's room", given the first and last words of "Dad's".
 fn Words.partner_start(self, start: Size, last: Size) -> Size? {
   joint = @joint_before(start)
@@ -140,6 +157,8 @@ fn Words.partner_start(self, start: Size, last: Size) -> Size? {
   if @has_capital(joint - 1) != @has_capital(last) { return none }
   if not @has_capital(joint - 1) and (is_object(word) or is_adjective(word)) { return none }
   if @lower[first..joint].any(is_title) { return first }
+
+  if joint == start - 1 and @shares_a_room(first, last) { return first }
 
   // A bare word is a name in "Tom and Anne's", but not in "a Hoover and Anne's" or in "Newspapers
   // and Dad's".
@@ -213,6 +232,44 @@ fn Words.name_start(self, possessive: Size) -> Size {
 
   while @listed_start(@joint_before(start), possessive) is some(first) { start = first }
   start
+}
+
+// How many words make up an "in law" that ends just before `end`, with whoever comes before it.
+fn Words.in_law_size(self, end: Size) -> Size? {
+  last = bare(@at(end - 1))
+  size = if is_among(last, "in-law in-laws") {
+    1
+  } else if is_among(last, "law laws") and @at(end - 2).ends_with("-in") {
+    return 2
+  } else if is_among(last, "law laws") and @at(end - 2) == "in" {
+    2
+  } else {
+    return none
+  }
+
+  before = @at(end - size - 1)
+  if ends_noun_phrase(before) or is_possessive(before) or is_adjective(before) {
+    return if last.ends_with("s") or size == 1 { size } else { none }  // "My in laws"
+  }
+
+  // There's none in "a degree in law" or "a bed in Law's room".
+  is_owner = is_possessive(@at(end - 1)) and not @has_capital(end - 1)
+  if is_person(before) or (is_owner and not is_object(before)) { size + 1 } else { none }
+}
+
+// Makes "mother in law" one word, which is "mother-in-law" in all but how it was written.
+fn Words.with_whole_in_laws(self) -> Words {
+  var whole = Words { written: [], lower: [] }, end = @lower.size
+  while end > 0 {
+    start = end - (@in_law_size(end) else 1)
+    whole.written.push(@written[start..end].join(" "))
+    whole.lower.push(@lower[start..end].join("-"))
+    end = start
+  }
+
+  whole.written.reverse()
+  whole.lower.reverse()
+  whole
 }
 
 // Makes each owner's name one word, so that nothing later can reorder it, drop a part of it, or

@@ -20,10 +20,17 @@ pub fn owner_in(name: Str) -> Text {
   words[..last + 1].join(" ")
 }
 
-// The words that tell one owner from another. "Mum" and "my mum" are the same person.
+// The words that tell one owner from another. "Mum" and "my mum" are the same person, and an "in
+// law" always has its hyphens.
 pub fn key_words(owner: Str) -> List<Text> {
   if owner == "your" { return [owner] }
-  unicode.lower(owner).replace(",", "").words().filter(word => word is not "your" | "the").map(bare)
+  words = unicode.lower(owner).replace(",", "").words().filter(word => word is not "your" | "the")
+  var key = " {words.map(bare).join(" ")} "
+  for ending in ["law ", "laws "] {
+    for joint in [" in ", "-in ", " in-"] { key = key.replace("{joint}{ending}", "-in-{ending}") }
+  }
+
+  key.words().map(word => Text(word))
 }
 
 // Whether the words are all in `whole`, in the same order.
@@ -115,6 +122,8 @@ pub fn could_be_owner(short: Str, full: Str) -> Bool {
 test could_be_owner {
   "Mr Smith's", "Mr. John Smith's"                            => true
   "Grandpa's", "Grandpa Joe's"                                => true
+  "Martin's", "Martin Lawson's"                               => true
+  "Mum's", "your mum in law's"                                => false
   "your mum's", "Mum and Dad's"                               => true
   "Aunt Mary's", "Mary's"                                     => false
   "Ann Mary's", "Mary Ann's"                                  => false
