@@ -55,6 +55,28 @@ to meet:
   was a darkroom" can't be told from "a damp patch". So go in, by `look behind the wardrobe`, and say
   "This was the darkroom". From inside, any name with "the" or an owner will do, even "the best".
 
+These are easy to meet too, and each has a wording that works:
+
+| If you say | It goes wrong, since | So say |
+|-|-|-|
+| "On the right was the dining room", after talk of another room | it's put to the right of that room | "The dining room was to the right of the hall" |
+| "The room above the kitchen was my bedroom" | "the room" is the one last spoken of | "My bedroom was above the kitchen" |
+| `keep as my house.txt` or `keep as home.txt.` | a space or a closing full stop makes it a sentence, and no file is made | `keep as my-house.txt` |
+| "The study was across the hall from the parlour" | both may land on one side | "The study was east of the hall" |
+| "The kitchen was warm, but upstairs it was cold" | the kitchen moves upstairs | "The kitchen was warm, but the bedrooms were cold" |
+| "The kitchen was at the back" | it's put north of the room last spoken of | "The kitchen was at the back of the house" |
+| "Mum led the guests into the hall" | "led" adds a door | "Mum took the guests into the hall" |
+| "We went into the kitchen one by one" | that's read as its size | "We went into the kitchen in turn" |
+| "The kitchen was snug" | a snug is a room, as are a study and a laundry | "The kitchen was cosy" |
+| "The den was four by three and a quarter metres" | it's read in feet | "The den was 4 by 3.25 metres" |
+| "Upstairs.", when you're asked where a room was | that's a command | "It was upstairs" |
+| "There was no door between the hall and the kitchen, just an archway" | it leaves no way through | "An archway led from the hall to the kitchen" |
+| "The wine cellar" and "the coal cellar" | they're taken for one room | "the front cellar" and "the back cellar" |
+| "That was the walnut piano", in a secret room | it names the room | "I loved the walnut piano" |
+
+Doubting moves no room, so after a misreading, say where any room that it moved should be. If you paste
+text, make sure that a plain space follows each full stop.
+
 On the line straight after the question about the box, you can answer in a sentence: one that opens
 with "yes", with "no" and a comma or full stop, or with "It was a plain box". The line is kept, and the
 rest of it is read as usual. A plain `yes` or `no` will do later on, too.

@@ -1,0 +1,24 @@
+// Tries the wordings that README.md offers for sentences that are misread.
+import ./visits { after, readme_house, reply_to }
+
+test "each wording is read as README.md says" {
+  (lines, reading) = each(
+    ("The den was to the right of the hall.", "The den: east of the hall."),
+    ("My bedroom was above the kitchen.", "Your bedroom: above the kitchen."),
+    ("The study was east of the hall.", "The study: east of the hall."),
+    ("The kitchen was warm, but the bedrooms were cold.", "Kept with the kitchen."),
+    ("The kitchen was at the back of the house.", "Kept with the kitchen."),
+    ("Mum took the guests into the hall.", "Kept with the hall."),
+    ("We went into the kitchen in turn.", "Kept with the kitchen."),
+    ("The kitchen was cosy.", "Kept with the kitchen."),
+    ("The den was 4 by 3.25 metres.", "The den: about 13 by 11 feet."),
+    ("The den was cold.\nIt was upstairs.", "The den: one floor up."),
+    ("An archway led from the hall to the kitchen.", "The kitchen: next to the hall."),
+    ("The front cellar was cold.\nThe back cellar was damp.", "Kept with the back cellar."),
+    (
+      "look behind the wardrobe\nI loved the walnut piano.",
+      "Kept with the secret room behind the walnut wardrobe.",
+    ),
+  )
+  expect reply_to(after("{readme_house}\nyes"), lines).lines()[0].cut(' ').1 == reading
+}
