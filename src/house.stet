@@ -155,7 +155,14 @@ fn House.is_in(self, find: Find, secret: Secret) -> Bool {
 
 // A furnishing is away while one of its things is doubted, or is no longer next door.
 fn House.settled_in(self, secret: Secret) -> List<Curio> {
-  claim every curio in result { @could_hold(curio, secret) }
+  claim every curio in result {
+    @could_hold(curio, secret) and any find in @finds {
+      find.curio == curio
+        and (find.room == secret
+          or (find.found_behind == secret.hiding_place() and not @could_hold(curio, find.room)))
+    }
+  }
+
   claim every find in @finds {
     if @could_hold(find.curio, secret) and not result.has(find.curio) {
       find.room != secret
