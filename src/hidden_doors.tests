@@ -144,3 +144,32 @@ test "stairs aren't behind furniture that someone only passes or watches them fr
   start = continued(boxed_house(), "Stairs led up from the hall to the landing.")
   expect reply_to(start, sentence) == "[9] The parlour: with the upright piano."
 }
+
+test "a door behind the wardrobe is asked about if it's given another side than the secret room's" {
+  east = "Behind the wardrobe, a door led east to the pantry."
+  expect reply_to(boxed_house(), east)
+    == "[8] I can't make that fit even by itself, so it's set aside. How else could you put it?"
+  expect not reply_to(boxed_house(), "{east}\nrooms").contains("pantry")
+  expect reply_to(boxed_house(), east.replace("east", "west")).lines().first_items(2) == [
+    "[8] The pantry: west of the hall.",
+    "The secret room behind the walnut wardrobe draws back to make space for the pantry.",
+  ]
+}
+
+test "a door behind the wardrobe puts even a cellar there, unless it leads down" {
+  level = reply_to(boxed_house(), "Behind the wardrobe was a door to the cellar.")
+  expect level.lines().first_items(2) == [
+    "[8] The cellar: west of the hall.",
+    "The secret room behind the walnut wardrobe draws back to make space for the cellar.",
+  ]
+  down = reply_to(boxed_house(), "Behind the wardrobe, a door led down to the cellar.")
+  expect down.lines()[0] == "[8] The cellar: downstairs from the hall."
+  expect not down.contains("draws back") and not down.contains("gives way")
+}
+
+test "a room or a door behind furniture that hides nothing is in the wall that it stood against" {
+  sentence = each("Behind the piano was a pantry.", "Behind the piano was a door to the pantry.")
+  start = after("The den had a piano against the north wall.")
+  expect reply_to(start, sentence) == "[2] The pantry: next to the den."
+  expect reply_to(start, "{sentence}\ngo to the pantry").ends_with("A door leads south to the den.")
+}

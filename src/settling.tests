@@ -233,3 +233,20 @@ test "what was found behind the stove is there again when its old space has left
   start = boxed_house("{stove}\nThe dining room was 6 by 15 feet.\nThe kitchen had a table.")
   expect shown(start, stove).first_items(2) == first_two
 }
+
+const diary = "I hid my diary here."
+
+test "what was written in a secret room is read back when its furniture hides it in another wall" {
+  start = boxed_house("{stove}\n{diary}\nThe dining room had a table.")
+  reply = reply_to(start, "The kitchen was 12 by 10 feet.\nlook")
+  expect reply.ends_with("\n  {diary}\nThe way out is south, past the iron stove, to the kitchen.")
+}
+
+test "what was written in a secret room stays with its furniture, though the furnishings move on" {
+  session = boxed_house("{stove}\n{diary}\n{sideboard}")
+  reply = reply_to(session, "look")
+  expect reply.contains("An iron heron") and reply.contains("past the sideboard")
+  expect not reply.contains(diary) and session.tour()[0] == diary
+  expect reply_to(session, "look\ndoubt 9\nlook")
+    .ends_with("\n  {diary}\nThe way out is east, past the iron stove, to the kitchen.")
+}
