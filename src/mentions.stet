@@ -37,6 +37,10 @@ pub type Role =
 // `at` is the position of its phrase in the clause. "It", "here" and "this room" name no room.
 pub data Mention { at: Size, room: Text, role: Role, is_named: Bool = true }
 
+pub fn mention_at(mentions: [Mention], at: Int) -> read Mention? {
+  mentions.first_where(mention => mention.at == at)
+}
+
 // Whether the clause speaks of a way from one room to another.
 pub fn has_passage(phrases: [Phrase]) -> Bool {
   phrases.any(

@@ -268,6 +268,19 @@ pub fn has_verb(phrases: [Phrase]) -> Bool {
   )
 }
 
+// The position of the noun or pronoun that the clause is about.
+pub fn subject_of(phrases: [Phrase]) -> Size? {
+  for at, phrase in phrases {
+    is_candidate =
+      phrase is :noun(_) | :door(_) | :stairs(_, _) or phrase.is_word("it this {vocabulary.people}")
+    is_object = phrases.get(at - 1) is some(cue)
+      and (cue is :place(_) or cue.is_word("in on at of from to by against"))
+    if is_candidate and not is_object { return at }
+  }
+
+  none
+}
+
 // Whether the phrases after an "and" or a comma stand alone, and aren't just more of a list.
 fn stands_alone(before: [Phrase], after: [Phrase]) -> Bool {
   part = after[..after.find_where(phrase => phrase.is_word(", and")) else after.size]

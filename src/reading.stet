@@ -4,24 +4,21 @@ part secret_reading
 import unicode
 import ./claiming { Claim, HiddenWay, Scene, find_claim, find_naming, stand_in }
 import ./doorways { Doorways, begins_with_verb, find_doorways, with_subject }
-import ./english { is_among }
-import ./extents { Extent }
 import ./facts { Fact, Furnishing, KnownRoom, Link, furnishings, known_rooms, links }
 import ./furnishing { find_furnishings }
 import ./house { House }
 import ./landmarks { find_landmarks, room_by, room_of_stairs }
-import ./mentions {
-  Focus, Mention, find_mentions, has_passage, house_in, is_compared, is_the_house,
-}
+import ./mentions { Focus, Mention, find_mentions, has_passage, house_in, is_compared, mention_at }
 import ./naming { has_own_words_of, is_vague, known_room, room_named_in }
 import ./nouns { Noun, Words }
 import ./owners { is_possessive, owner_in }
-import ./phrases { Clause, Phrase, clauses, has_setting, has_verb, is_having }
+import ./phrases { Clause, Phrase, clauses, has_setting, has_verb, subject_of }
 import ./room_kinds { kind_of }
 import ./secrets { Secret }
+import ./sizes { Sizes, find_outer_walls, find_room_sizes }
 import ./stair_ends { find_stair_end }
 import ./stairways { Stairway, find_stairway }
-import ./vocabulary { size_word }
+import ./vocabulary
 import ./walling { door_denials, walled_off }
 
 pub data Reading {
@@ -45,50 +42,12 @@ type Reader {
   has_named_a_room: Bool = false,
 }
 
-fn mention_at(mentions: [Mention], at: Int) -> read Mention? {
-  mentions.first_where(mention => mention.at == at)
-}
-
-// The position of the noun or pronoun that the clause is about.
-fn subject_of(phrases: [Phrase]) -> Size? {
-  for at, phrase in phrases {
-    is_candidate =
-      phrase is :noun(_) | :door(_) | :stairs(_, _) or phrase.is_word("it this {vocabulary.people}")
-    is_object = phrases.get(at - 1) is some(cue)
-      and (cue is :place(_) or cue.is_word("in on at of from to by against"))
-    if is_candidate and not is_object { return at }
-  }
-
-  none
-}
-
-// The position of the noun that a size plainly goes with, as in "a 6 by 4 rug" or "it had a rug, 6
-// by 4".
-fn sized_noun(phrases: [Phrase], at: Size) -> Size? {
-  if phrases.get(at + 1) is some(:noun(_)) { return at + 1 }
-  if phrases.get(at - 1) is some(:noun(_)) { return at - 1 }
-  last = try phrases[..at].find_last_where(
-    phrase => phrase is not :extent(_) and not phrase.is_word(", of")
-  )
-  verb =
-    try phrases[..last].last_where(phrase => phrase is :word(word) and vocabulary.is_verb(word))
-  if phrases[last] is :noun(_) and is_having(verb) { last } else { none }
-}
-
-// The room that a size belongs to, or none if it's the size of something else.
-fn sized_room(phrases: [Phrase], at: Size, mentions: [Mention], focus: Focus) -> Text? {
-  if sized_noun(phrases, at) is some(noun) { return mention_at(mentions, noun)?.room }
-  subject = subject_of(phrases)
-    else return if focus.it_means is :topic { focus.topic } else { none }
-  nearest = mentions.last_where(
-    mention => mention.at < at and mention.role is :plain | :target | :destination
-  )
-  is_predicate = nearest is some(mention)
-    and phrases[mention.at..at].any(phrase => phrase.is_word(vocabulary.copulas))
-  if nearest is none or is_predicate { mention_at(mentions, subject)?.room } else { nearest?.room }
-}
-
 fn Reader.add(edit self, take fact: Fact) { @reading.facts.push_unique(fact) }
+
+fn Reader.add_sizes(edit self, sizes: Sizes) {
+  for fact in sizes.facts { @add(fact) }
+  if sizes.has_impossible_size { @reading.has_impossible_size = true }
+}
 
 fn Reader.add_rooms(edit self, mentions: [Mention]) {
   for mention in mentions {
@@ -120,73 +79,12 @@ fn Reader.read_owners(edit self, phrases: [Phrase], mentions: [Mention]) {
   }
 }
 
-fn Reader.read_sizes(edit self, phrases: [Phrase], mentions: [Mention]) {
-  for mention in mentions {
-    :noun(noun) = phrases[mention.at] else continue
-    for size in noun.modifiers().filter_map(size_word) {
-      @add(:sized(mention.room, :described(size)))
-    }
-  }
-
-  for at, phrase in phrases {
-    if phrase is not :extent(_) | :impossible_size { continue }
-    room = sized_room(phrases, at, mentions, @reading.focus) else continue
-    if phrase is :extent(extent) {
-      @add(:sized(room, extent))
-    } else {
-      @reading.has_impossible_size = true
-    }
-  }
-}
-
 fn Reader.read_storey(edit self, phrases: [Phrase], mentions: [Mention], found: [Link]) {
   some(:storey(floor)) = phrases.first_where(phrase => phrase is :storey(_)) else return
   if found.any(link => link.direction is some(:up | :down)) { return }
   for mention in mentions {
     if mention.role is not :plain or kind_of(mention.room) == :loft { continue }
     @add(:on_floor(mention.room, if kind_of(mention.room) == :cellar { -1 } else { floor }))
-  }
-}
-
-const boxy = "square rectangular oblong boxy box rectangle cube"
-
-// As in "a square house" and "was a plain box", but not "had a square table".
-fn is_boxy(phrases: [Phrase], at: Size) -> Bool {
-  is_predicate =
-    phrases.get(at - 1) is some(cue) and cue.is_word("{vocabulary.copulas} just like quite")
-  phrases[at] is :noun(noun)
-    and (is_the_house(phrases, at) or is_predicate)
-    and noun.words.any(word => is_among(word, boxy))
-}
-
-// Whether a size is that of something else than the house, as in "the house had a garden, 90 by
-// 50".
-fn is_size_of_another(phrases: [Phrase], size: Size) -> Bool {
-  is_predicate = phrases.get(size - 1) is some(verb) and verb.is_word(vocabulary.copulas)
-  not is_predicate
-    and sized_noun(phrases, size) is some(at)
-    and not (is_the_house(phrases, at) or is_boxy(phrases, at))
-}
-
-// Reads "The house was thirty by forty feet", or "We lived in a square house".
-fn Reader.read_outer_walls(edit self, phrases: [Phrase]) {
-  is_subject = match subject_of(phrases) {
-    some(at) if phrases[at] is :noun(_) => is_the_house(phrases, at)
-    some(at) => phrases[at].is_word("it") and @reading.focus.it_means is :house
-    none => @reading.focus.it_means is :house
-  }
-
-  is_introduced = house_in(phrases)?.article == :indefinite
-  if not (is_subject or is_introduced) { return }
-
-  for at, phrase in phrases {
-    match phrase {
-      :extent(_) | :impossible_size if is_size_of_another(phrases, at) => {}
-      :extent(size) if size is :measured(_, _) => @add(:outer_walls(size))
-      :impossible_size => @reading.has_impossible_size = true
-      :noun(_) if is_boxy(phrases, at) => @add(:outer_walls(none))
-      else => {}
-    }
   }
 }
 
@@ -219,7 +117,9 @@ fn Reader.read_unvisited_rooms(edit self, denied: [Phrase]) {
     mentions = find_mentions([phrase], edit @rooms, @reading.focus)
     @add_rooms(mentions)
     @read_owners([phrase], mentions)
-    if @rooms.size > count { @read_sizes([phrase], mentions) }
+    if @rooms.size > count {
+      @add_sizes(find_room_sizes([phrase], mentions, @reading.focus))
+    }
   }
 }
 
@@ -446,9 +346,9 @@ fn Reader.read_statement(
   }
 
   @read_owners(phrases, mentions)
-  @read_sizes(phrases, mentions)
+  @add_sizes(find_room_sizes(phrases, mentions, @reading.focus))
   @read_storey(phrases, mentions, found)
-  if mentions.is_empty() { @read_outer_walls(phrases) }
+  if mentions.is_empty() { @add_sizes(find_outer_walls(phrases, @reading.focus)) }
   for each in things { @add(:holds(each)) }
 
   @move_focus(phrases, mentions, found)
