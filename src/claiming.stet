@@ -7,7 +7,7 @@ import ./facts { Fact, Furnishing, KnownRoom, Link }
 import ./furnishing { known_thing }
 import ./grid { Direction }
 import ./linking { direction_near }
-import ./mentions { Focus, Mention, cue_before, find_mentions, is_compared, is_house }
+import ./mentions { Focus, LastWay, Mention, cue_before, find_mentions, is_compared, is_house }
 import ./naming { could_be, distance, is_ranked_room, is_vague, thing_of }
 import ./nouns { Noun }
 import ./owners { is_possessive }

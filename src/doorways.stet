@@ -3,7 +3,7 @@ import ./english { is_among }
 import ./facts { Fact, Link, is_walled_off, links }
 import ./grid { Direction }
 import ./linking { direction_near }
-import ./mentions { Mention, cue_before, has_passage, is_compared }
+import ./mentions { LastWay, Mention, cue_before, has_passage, is_compared }
 import ./phrases { Clause, Phrase, is_way }
 import ./room_kinds { kind_of }
 import ./vocabulary { copulas, leading_verbs }
@@ -106,12 +106,11 @@ pub fn rooms_that_have(
 
 // A clause, once its known doors and stairs can't be taken for new ones.
 pub data Doorways {
-  phrases: List<Phrase>,    // For finding links.
-  joinable: List<Mention>,  // Likewise.
-  mentions: List<Mention>,  // All of them, but for any "it" that's a door.
-  room: Mention? = none,    // The last room whose door or stairs is spoken of.
-  // The door or stairs that the clause is about, which the next may leave unsaid.
-  subject: List<Phrase> = [],
+  phrases: List<Phrase>,     // For finding links.
+  joinable: List<Mention>,   // Likewise.
+  mentions: List<Mention>,   // All of them, but for any "it" that's a door.
+  room: Mention? = none,     // The last room whose door or stairs is spoken of.
+  subject: LastWay? = none,  // The door or stairs that the clause is about.
 }
 
 // "It" isn't a room in "it was the door to the den" or "the door to the den had a bolt on it".
@@ -136,7 +135,7 @@ fn Doorways.note_outer(edit self) {
   way = @phrases.find(:door(:outer)) else return
   if begins_with_verb(@phrases) { return }  // "…and had a back door to the porch"
   is_subject = not @phrases[..way].any(phrase => phrase is :noun(_) or is_way(phrase))
-  if is_subject and @mentions.is_empty() { @subject = [:door(:outer)] }
+  if is_subject and @mentions.is_empty() { @subject = :outer_door }
   room = copy @joinable.first_where(each => each.role is :target) else return
   is_reached = rooms_after(@phrases, way, @joinable).has(room)
     or (way < room.at and @phrases[..room.at].filter(is_way).all(each => each is :door(:outer)))
@@ -172,7 +171,7 @@ fn Doorways.note_known(edit self, way: Size, facts: [Fact]) {
   if gives_a_side(@phrases, last, @joinable) { return }
   listed = rooms_after(@phrases, way, @joinable)
   @room = last
-  if way == 0 { @subject = copy @phrases[..last.at + 1] }
+  if way == 0 { @subject = :known(copy @phrases[..last.at + 1]) }
   @drop_pronouns(way)
 
   // "The door to the den opened into the hall" gives the room on its other side.
@@ -191,7 +190,7 @@ pub fn find_doorways(phrases: [Phrase], mentions: [Mention], facts: [Fact]) -> D
   if phrases is [:stairs(_, _), ..]
       and not phrases.any(phrase => phrase is :door(_))
       and mentions.all(each => each.role is not :target) {
-    found.subject = [phrases[0]]
+    found.subject = :stairs(phrases[0])
   }
 
   for at in 0..phrases.size { found.note_known(at, facts) }
@@ -199,35 +198,34 @@ pub fn find_doorways(phrases: [Phrase], mentions: [Mention], facts: [Fact]) -> D
   found
 }
 
-// Puts the stairs back in "…and led up to the landing" or "they led up to the landing".
-fn with_stairs(clause: Clause, stairs: [Phrase]) -> List<Phrase> {
-  if not clause.phrases[0].is_word("it they") {
-    return if begins_with_verb(clause.phrases) {
-      stairs + clause.phrases
-    } else {
-      copy clause.phrases
-    }
+// Whether the clause's first word stands for the door or stairs. It does in "they led up to the
+// landing" after "the stairs were steep", and in "it opened into the hall" after "the front door
+// was green" or "behind the wardrobe was a door".
+fn begins_with_pronoun_for(way: LastWay, phrases: [Phrase]) -> Bool {
+  [pronoun, verb, ..] = phrases else return false
+  match way {
+    :stairs(_) => verb.is_word("{leading_verbs} had")
+      and (pronoun.is_word("they")
+        or (pronoun.is_word("it") and phrases.get(2) is some(:way(:up | :down))))
+    :outer_door | :hidden_door(_) => pronoun.is_word("it") and verb.is_word(leading_verbs)
+    :known(_) => false
   }
-
-  rest = clause.phrases[1..]
-  is_meant = rest.first() is some(verb)
-    and verb.is_word("{leading_verbs} had")
-    and (clause.phrases[0].is_word("they") or rest.get(1) is some(:way(:up | :down)))
-  if is_meant { stairs + rest } else { copy clause.phrases }
 }
 
-// Puts the door back in "…and was next to the hall", or in "it opened into the hall" after "the
-// front door was green" or "behind the wardrobe was a door".
-pub fn with_subject(clause: Clause, door: [Phrase]) -> List<Phrase> {
-  if door is [:stairs(_, _)] { return with_stairs(clause, door) }
-  rest = clause.phrases[(if clause.phrases[0].is_word("it") { 1 } else { 0 })..]
-  is_hidden = door is [:door(:another), :place(_), ..]
-  if (is_hidden or door == [:door(:outer)])
-      and rest.first() is some(verb)
-      and verb.is_word(leading_verbs) {
-    return door + rest
+// Whether the clause goes on about the door or stairs with no word for them, as "…and was next to
+// the hall" and "…which opened into the hall" may.
+fn leaves_unsaid(way: LastWay, clause: Clause) -> Bool {
+  begins_with_verb(clause.phrases) and match way {
+    :stairs(_) => true
+    :outer_door | :hidden_door(_) =>
+      not clause.is_relative or clause.phrases[0].is_word(leading_verbs)
+    :known(_) => not clause.is_relative
   }
+}
 
-  is_unsaid = begins_with_verb(clause.phrases) and not clause.is_relative
-  if is_unsaid { door + clause.phrases } else { copy clause.phrases }
+// The clause's phrases, with the last one's door or stairs put back if this goes on about them.
+pub fn with_subject(clause: Clause, last_way: LastWay?) -> List<Phrase> {
+  way = last_way else return clause.phrases
+  if begins_with_pronoun_for(way, clause.phrases) { return way.phrases() + clause.phrases[1..] }
+  if leaves_unsaid(way, clause) { way.phrases() + clause.phrases } else { copy clause.phrases }
 }

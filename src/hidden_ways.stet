@@ -115,14 +115,14 @@ pub fn Scene.find_hidden_way(self, phrases: [Phrase], facts: [Fact]) -> HiddenWa
 
 // The door in "behind the wardrobe was a door", with its furniture. The next clause may say where
 // it led.
-pub fn Scene.unfinished_door(self, phrases: [Phrase]) -> List<Phrase>? {
+pub fn Scene.unfinished_door(self, phrases: [Phrase]) -> LastWay? {
   (cover, at) = copy (try @ways_behind(phrases).last())
   if phrases[at] is not :door(:the | :another)
       or phrases.any(each => each.is_word("to into onto")) {
     return none
   }
 
-  [:door(:another)] + phrases[cover.start..cover.end]
+  :hidden_door(copy phrases[cover.start..cover.end])
 }
 
 // The link that putting the door's room behind the furniture would give.

@@ -13,6 +13,23 @@ import ./vocabulary
 
 pub type Referent = topic | thing | house
 
+// A door or stairs that one clause is about, and that the next may leave unsaid.
+pub type LastWay =
+  | stairs(Phrase)                    // "The stairs were steep"
+  | known(way_to_room: List<Phrase>)  // "The door to the den was green"
+  | outer_door                        // "The front door was green"
+  | hidden_door(place: List<Phrase>)  // "Behind the wardrobe was a door"
+
+// The phrases that the next clause leaves out.
+pub fn LastWay.phrases(self) -> List<Phrase> {
+  match self {
+    :stairs(stairs) => [stairs]
+    :known(way_to_room) => way_to_room
+    :outer_door => [:door(:outer)]
+    :hidden_door(place) => [:door(:another)] + place
+  }
+}
+
 // What a reader has in mind from the sentences before.
 pub data Focus {
   topic: Text? = none,       // The room that's being talked about.
@@ -20,8 +37,8 @@ pub data Focus {
   it_means: Referent = :topic,
   thing_room: Text? = none,  // Where the thing is, if "it" means one.
   last_link: Link? = none,   // The rooms that "between them" means.
-  door: List<Phrase> = [],   // The door that the last clause was about.
-  secret: Secret? = none,    // If the talk is of a secret room, `topic` is the room outside it.
+  last_way: LastWay? = none,
+  secret: Secret? = none,  // If the talk is of a secret room, `topic` is the room outside it.
 }
 
 pub fn Focus.on(room: Text?) -> Focus { Focus { topic: room, standpoint: room } }

@@ -416,7 +416,7 @@ fn Reader.carry_on(edit self, clause: Clause) -> Text? {
 
     focus.topic = @last_noun_room else focus.topic
     focus.standpoint = @last_noun_room else focus.standpoint
-    if @last_noun_room is not none and focus.door is [:stairs(_, _)] { focus.door = [] }
+    if @last_noun_room is not none and focus.last_way is some(:stairs(_)) { focus.last_way = none }
     return @last_noun_room
   }
 
@@ -440,7 +440,7 @@ fn Reader.read_clause(edit self, index: Size) {
   unsaid = @carry_on(clause)
   so_far = @earlier + @reading.facts
   stair_end = find_stair_end(
-    @with_whole_rooms(with_subject(clause, @reading.focus.door)),
+    @with_whole_rooms(with_subject(clause, @reading.focus.last_way)),
     @rooms,
     @reading.focus,
     so_far,
@@ -523,7 +523,7 @@ fn Reader.read_clause(edit self, index: Size) {
   }
 
   if next_topic is some(room) { @turn_to(room, clause) }
-  @reading.focus.door = @scene(furnished).unfinished_door(phrases) else doorways.subject
+  @reading.focus.last_way = @scene(furnished).unfinished_door(phrases) else doorways.subject
 }
 
 pub fn read_sentence(sentence: Str, house: House, focus: Focus, inside: Secret? = none) -> Reading {
