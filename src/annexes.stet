@@ -19,13 +19,13 @@ fn Scene.is_put_there(self, rest: [Phrase], mention: Mention) -> Bool {
 }
 
 pub fn Scene.find_annex(self, phrases: [Phrase]) -> Annex? {
-  for cover in @covers(phrases) {
-    if cover.is_setting or @hidden_by(cover.noun, cover.room) is not none { continue }
-    furniture = @furniture(cover) else continue
+  for behind in @behind_words(phrases) {
+    if behind.is_setting or @hidden_by(behind.noun, behind.room) is not none { continue }
+    furniture = @furniture(behind) else continue
 
     // It's the pantry in "the secret room behind the piano was the pantry".
-    for start in [if cover.is_described { cover.start - 1 } else { cover.start }, cover.start] {
-      rest = phrases[..start] + phrases[cover.end..]
+    for start in [if behind.is_described { behind.start - 1 } else { behind.start }, behind.start] {
+      rest = phrases[..start] + phrases[behind.end..]
       room = copy @mentions(rest)
           .first_where(each => each.room != furniture.room and @is_put_there(rest, each))
         else continue

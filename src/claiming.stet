@@ -45,16 +45,16 @@ fn Scene.mentions(self, phrases: [Phrase]) -> List<Mention> {
   find_mentions(phrases, edit rooms, @focus)
 }
 
-// The room that the clause puts the furniture at `cover` in, as in "behind the wardrobe in the den"
+// The room that the clause puts the noun at `furniture` in, as in "behind the wardrobe in the den"
 // or "the den had a closet behind the wardrobe".
-fn Scene.stated_room(self, phrases: [Phrase], cover: Size) -> Text? {
+fn Scene.stated_room(self, phrases: [Phrase], furniture: Size) -> Text? {
   // The wardrobe isn't in "the secret room" or "the room behind the wardrobe".
   mentions = @mentions(phrases).filter(each => {
     :noun(noun) = phrases[each.at] else return true
-    not (is_secret_room(noun) or (is_vague(noun, @rooms) and each.at + 2 == cover))
+    not (is_secret_room(noun) or (is_vague(noun, @rooms) and each.at + 2 == furniture))
   })
 
-  verb = phrases[..cover].find_last_where(
+  verb = phrases[..furniture].find_last_where(
     phrase => is_having(phrase) or (phrase is :word(word) and vocabulary.is_verb(word))
   )
   holder = if verb is some(at) and is_having(phrases[at]) {
@@ -81,7 +81,7 @@ fn Scene.hidden_by(self, noun: Noun, stated: Text?) -> Secret? {
 }
 
 // The words "behind the wardrobe" or "behind the hall wardrobe", which run from `start` to `end`.
-data Cover {
+data BehindWords {
   noun: Noun,
   room: Text?,  // Where the clause says that it stood.
   start: Size,
@@ -91,8 +91,8 @@ data Cover {
 }
 
 // An adjective that isn't listed is read as a bare noun.
-fn says_how_it_was(before: [Phrase], cover: Noun, after: [Phrase]) -> Bool {
-  is_described = cover.is_after_adjective
+fn says_how_it_was(before: [Phrase], furniture: Noun, after: [Phrase]) -> Bool {
+  is_described = furniture.is_after_adjective
     or before.last() is some(:extent(_) | :impossible_size)
     or (before.last() is some(:noun(word))
       and not word.is_countable()
@@ -102,8 +102,8 @@ fn says_how_it_was(before: [Phrase], cover: Noun, after: [Phrase]) -> Bool {
     or after.first_where(phrase => not phrase.is_word(",")) == :word("it")
 }
 
-fn Scene.covers(self, phrases: [Phrase]) -> List<Cover> {
-  var found = List<Cover>()
+fn Scene.behind_words(self, phrases: [Phrase]) -> List<BehindWords> {
+  var found = List<BehindWords>()
   for at, phrase in phrases {
     :noun(noun) = phrase else continue
     is_set_in_room = has_setting(phrases[..at + 1].last_items(3))
@@ -112,7 +112,7 @@ fn Scene.covers(self, phrases: [Phrase]) -> List<Cover> {
       continue
     }
 
-    found.push(Cover {
+    found.push(BehindWords {
       noun: if is_set_in_room { Noun { ..noun, words: noun.words.last_items(1) } } else { noun },
       room: @stated_room(phrases, at),
       start,
@@ -127,12 +127,12 @@ fn Scene.covers(self, phrases: [Phrase]) -> List<Cover> {
 }
 
 // The piece that's meant, which may be a new one. A room or a wall isn't furniture.
-fn Scene.furniture(self, cover: Cover) -> Furnishing? {
-  (noun, room) = (cover.noun, cover.room else @focus.topic)
+fn Scene.furniture(self, behind: BehindWords) -> Furnishing? {
+  (noun, room) = (behind.noun, behind.room else @focus.topic)
   if kind_of(noun.head()) is not none or is_scenery(noun.head()) { return none }
   if noun.is_definite()
-      and known_thing(noun, @furnished, cover.room else @topic()) is some(known)
-      and (cover.room is none or known.room == cover.room) {
+      and known_thing(noun, @furnished, behind.room else @topic()) is some(known)
+      and (behind.room is none or known.room == behind.room) {
     return known
   }
 
@@ -141,19 +141,19 @@ fn Scene.furniture(self, cover: Cover) -> Furnishing? {
 }
 
 // "Behind the wardrobe was a pantry"
-fn claim_by_cover(phrases: [Phrase], scene: Scene) -> Claim? {
-  for cover in scene.covers(phrases) {
-    secret = scene.hidden_by(cover.noun, cover.room) else continue
-    if cover.is_setting {
-      var rest = phrases[..cover.start] + phrases[cover.end..]
+fn claim_by_furniture(phrases: [Phrase], scene: Scene) -> Claim? {
+  for behind in scene.behind_words(phrases) {
+    secret = scene.hidden_by(behind.noun, behind.room) else continue
+    if behind.is_setting {
+      var rest = phrases[..behind.start] + phrases[behind.end..]
       it = rest.find(:word("it")) else panic("a setting comes with an \"it\"")
       _ = rest.remove(it)
       return Claim(secret, rest, it)
     }
 
     // "The room behind the wardrobe" is the secret one, and not the room that claims it.
-    named_at = if cover.is_described { Size.of(cover.start - 1) } else { none }
-    return Claim(secret, phrases[..named_at else cover.start] + phrases[cover.end..], named_at)
+    named_at = if behind.is_described { Size.of(behind.start - 1) } else { none }
+    return Claim(secret, phrases[..named_at else behind.start] + phrases[behind.end..], named_at)
   }
 
   none
@@ -229,11 +229,11 @@ pub fn find_naming(phrases: [Phrase]) -> Naming? {
 
 pub fn Naming.as_claim(self, inside: Secret, scene: Scene) -> Claim {
   rest = @before + [:noun(@name)] + @after
-  claim_by_cover(rest, scene) else Claim(inside, rest, none)
+  claim_by_furniture(rest, scene) else Claim(inside, rest, none)
 }
 
 pub fn find_claim(phrases: [Phrase], scene: Scene) -> Claim? {
-  claim_by_cover(phrases, scene) else claim_by_name(phrases, scene)
+  claim_by_furniture(phrases, scene) else claim_by_name(phrases, scene)
 }
 
 // Whether what follows this is only being related to something else.

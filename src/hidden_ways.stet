@@ -17,7 +17,7 @@ fn is_joint(phrase: Phrase) -> Bool { phrase.is_word("and with") }
 
 // Whether the furniture or the way at `way` only comes up as something is placed, or someone goes
 // by, as in "I ran past the piano to the stairs" and "I watched the door from behind the sofa".
-fn Cover.is_in_passing(self, phrases: [Phrase], way: Size) -> Bool {
+fn BehindWords.is_in_passing(self, phrases: [Phrase], way: Size) -> Bool {
   cue = phrases.get(way - 1) else :word(",")
   if cue is :place(_) or cue.is_word("of on at by near against opposite") { return true }
   if @noun.relation == :past and @start > 0 { return true }
@@ -29,7 +29,7 @@ fn Cover.is_in_passing(self, phrases: [Phrase], way: Size) -> Bool {
 
 // Whether it's the door or stairs at `way` that was behind this, and not something else in the
 // clause, as the mirror is in "the hall had a mirror behind the wardrobe and a door to the den".
-fn Cover.has_behind_it(self, phrases: [Phrase], way: Size, mentions: [Mention]) -> Bool {
+fn BehindWords.has_behind_it(self, phrases: [Phrase], way: Size, mentions: [Mention]) -> Bool {
   cue = phrases.get(way - 1) else :word(",")
   first = if way < @start { way + 1 } else { phrases[..@start].find_last_where(is_joint) else 0 }
   for at in first..@start {
@@ -54,16 +54,17 @@ fn Cover.has_behind_it(self, phrases: [Phrase], way: Size, mentions: [Mention]) 
 }
 
 // Each piece of furniture that has a door or stairs behind it, and the position of those.
-fn Scene.ways_behind(self, phrases: [Phrase]) -> List<(Cover, Size)> {
-  var found = List<(Cover, Size)>()
+fn Scene.ways_behind(self, phrases: [Phrase]) -> List<(BehindWords, Size)> {
+  var found = List<(BehindWords, Size)>()
   if not phrases.any(is_way) { return found }
   mentions = @mentions(phrases)
-  for cover in @covers(phrases).filter(cover => not cover.is_setting and not cover.is_described) {
+  for behind in @behind_words(phrases) {
+    if behind.is_setting or behind.is_described { continue }
     for way, phrase in phrases {
       if is_way(phrase)
-          and cover.has_behind_it(phrases, way, mentions)
-          and not cover.is_in_passing(phrases, way) {
-        found.push((cover, way))
+          and behind.has_behind_it(phrases, way, mentions)
+          and not behind.is_in_passing(phrases, way) {
+        found.push((behind, way))
       }
     }
   }
@@ -92,16 +93,16 @@ fn Scene.door_from(self, room: Str, rest: [Phrase], way: Size, facts: [Fact]) ->
 }
 
 pub fn Scene.find_hidden_way(self, phrases: [Phrase], facts: [Fact]) -> HiddenWay? {
-  for (cover, at) in @ways_behind(phrases) {
-    secret = @hidden_by(cover.noun, cover.room)
+  for (behind, at) in @ways_behind(phrases) {
+    secret = @hidden_by(behind.noun, behind.room)
     furniture = secret.map(each => Furnishing { room: each.entrance.room, thing: each.cover })
-      else @furniture(cover)
+      else @furniture(behind)
       else continue
-    rest = phrases[..cover.start] + phrases[cover.end..]
+    rest = phrases[..behind.start] + phrases[behind.end..]
     way: WayBehind = if phrases[at] is :stairs(_, _) {
       :climb
     } else {
-      door = if at < cover.start { at } else { at - (cover.end - cover.start) }
+      door = if at < behind.start { at } else { at - (behind.end - behind.start) }
       @door_from(furniture.room, rest, door, facts) else continue
     }
 
@@ -116,13 +117,13 @@ pub fn Scene.find_hidden_way(self, phrases: [Phrase], facts: [Fact]) -> HiddenWa
 // The door in "behind the wardrobe was a door", with its furniture. The next clause may say where
 // it led.
 pub fn Scene.unfinished_door(self, phrases: [Phrase]) -> LastWay? {
-  (cover, at) = copy (try @ways_behind(phrases).last())
+  (behind, at) = copy (try @ways_behind(phrases).last())
   if phrases[at] is not :door(:the | :another)
       or phrases.any(each => each.is_word("to into onto")) {
     return none
   }
 
-  :hidden_door(copy phrases[cover.start..cover.end])
+  :hidden_door(copy phrases[behind.start..behind.end])
 }
 
 // The link that putting the door's room behind the furniture would give.

@@ -56,7 +56,7 @@ pub fn secret_text(house: House, secret: Secret) -> List<Text> {
 }
 
 // The room of the writer's that now has some of a secret room's space.
-pub fn claimant(old_secret: Secret, house: House) -> Text? {
+pub fn taker_of(old_secret: Secret, house: House) -> Text? {
   takers = house.plan.rooms.filter_map((name, area) => if old_secret.overlaps(area) {
     copy name
   } else {
@@ -87,7 +87,7 @@ pub fn news(before: [Secret], house: House, claims: [Link]) -> List<Text> {
   var lines = List<Text>(), heirs = Map<Int, Secret>()
   for secret in before {
     title = "the secret room behind {secret.cover.name}"
-    taker = claimant(secret, house)
+    taker = taker_of(secret, house)
     heir = moved_with_cover(secret, house.secrets, claims) else successor(secret, house.secrets)
     index = heir else {
       lines.push(

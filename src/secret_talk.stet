@@ -35,7 +35,7 @@ fn is_set_in_the_space(phrases: [Phrase]) -> Bool {
 }
 
 // Whether the clause says that a secret room was behind this, and not that this was in one.
-fn Cover.is_said_to_hide(self, phrases: [Phrase]) -> Bool {
+fn BehindWords.is_said_to_hide(self, phrases: [Phrase]) -> Bool {
   at = find_secret_room(phrases) else return false
   if at < @start {
     return not phrases[at + 1..@start].any(phrase => phrase is :noun(_))
@@ -63,10 +63,12 @@ fn Scene.secret_meant(self, is_called_a_room: Bool) -> Secret? {
 pub fn Scene.secret_named(self, phrases: [Phrase], nouns: [Noun], follows_a_room: Bool) -> Secret? {
   is_called_a_room = nouns.any(is_secret_room)
   has_a_space = nouns.any(noun => is_among(noun.head(), "space gap"))
-  for cover in @covers(phrases) {
-    if @hidden_by(cover.noun, cover.room) is some(secret) {
-      if is_called_a_room or has_a_space or cover.is_described or cover.is_setting { return secret }
-    } else if cover.is_said_to_hide(phrases) and @furniture(cover) is not none {
+  for behind in @behind_words(phrases) {
+    if @hidden_by(behind.noun, behind.room) is some(secret) {
+      if is_called_a_room or has_a_space or behind.is_described or behind.is_setting {
+        return secret
+      }
+    } else if behind.is_said_to_hide(phrases) and @furniture(behind) is not none {
       return none
     }
   }

@@ -74,7 +74,7 @@ fn neighbors_of(gap: Gap, plan: Plan) -> List<Neighbor> {
 // Furniture that stood against one wall can't hide a door in another.
 fn could_hide(furnishing: Furnishing, neighbor: Neighbor) -> Bool {
   furnishing.room == neighbor.room
-    and furnishing.thing.cover() is not :useless
+    and furnishing.thing.concealment() is not :useless
     and (furnishing.thing.wall is none or furnishing.thing.wall == neighbor.side)
 }
 
@@ -96,7 +96,7 @@ fn secret_in(gap: Gap, plan: Plan, all: [Furnishing], earlier: [Secret]) -> Secr
 
   neighbors = neighbors_of(gap, plan)
   used = earlier.map(secret => Furnishing { room: secret.entrance.room, thing: secret.cover })
-  for each in all.sorted_by(each => Int(each.thing.cover())) {
+  for each in all.sorted_by(each => Int(each.thing.concealment())) {
     if not used.has(each)
         and neighbors.first_where(neighbor => could_hide(each, neighbor)) is some(entrance) {
       return Secret {

@@ -3,51 +3,51 @@ import ./english { is_among }
 import ./grid { Direction }
 
 // How well a thing could hide a door, from best to worst.
-pub type Cover = roomy | solid | useless
+pub type Concealment = roomy | solid | useless
 
-pub table Kind | cover: Cover | words: Str {
-  wardrobe     | :roomy       | "wardrobe armoire tallboy press"
-  cupboard     | :roomy       | "cupboard cabinet dresser sideboard hutch"
-  bookcase     | :roomy       | "bookcase bookshelf shelf"
-  drawers      | :solid       | "chest drawer bureau trunk toybox"
-  mirror       | :solid       | "mirror looking-glass"
-  curtain      | :solid       | "curtain tapestry screen drape"
-  piano        | :solid       | "piano organ harmonium pianola"
-  clock        | :solid       | "clock"
-  stove        | :solid       | "stove oven range cooker aga boiler furnace"
-  fireplace    | :solid       | "fireplace fire hearth mantelpiece heater radiator"
-  fridge       | :solid       | "fridge refrigerator icebox freezer"
-  bed          | :solid       | "bed cot crib cradle bunk"
-  sofa         | :solid       | "sofa couch settee armchair divan"
-  chair        | :solid       | "chair stool bench rocker"
-  table        | :solid       | "table counter workbench"
-  desk         | :solid       | "desk"
-  bath         | :solid       | "bath bathtub tub sink basin washstand"
-  machine      | :solid       | "machine mangle loom"
-  television   | :solid       | "television tv telly"
-  picture      | :solid       | "painting portrait picture"
-  stand        | :solid       | "stand rack hatstand"
-  photograph   | :useless     | "photograph photo poster calendar"
-  radio        | :useless     | "radio wireless gramophone player record"
-  telephone    | :useless     | "telephone phone"
-  typewriter   | :useless     | "typewriter"
-  lamp         | :useless     | "lamp chandelier lantern candle bulb nightlight"
-  rug          | :useless     | "rug carpet mat"
-  quilt        | :useless     | "quilt blanket cushion pillow eiderdown towel"
-  coat         | :useless     | "coat hat scarf dress"
-  boot         | :useless     | "boot shoe slipper"
-  umbrella     | :useless     | "umbrella"
-  book         | :useless     | "book encyclopedia atlas"
-  map          | :useless     | "map globe"
-  kettle       | :useless     | "kettle teapot pan pot saucepan"
-  jar          | :useless     | "jar bottle vase bowl cup plate tin"
-  plant        | :useless     | "plant fern geranium flower aspidistra"
-  cage         | :useless     | "cage birdcage canary parrot budgie"
-  aquarium     | :useless     | "aquarium tank goldfish"
-  horse        | :useless     | "horse"
-  doll         | :useless     | "doll bear teddy toy soldier dollhouse"
-  train        | :useless     | "train bicycle bike pram"
-  barometer    | :useless     | "barometer thermometer"
+pub table Kind | concealment: Concealment | words: Str {
+  wardrobe     | :roomy                   | "wardrobe armoire tallboy press"
+  cupboard     | :roomy                   | "cupboard cabinet dresser sideboard hutch"
+  bookcase     | :roomy                   | "bookcase bookshelf shelf"
+  drawers      | :solid                   | "chest drawer bureau trunk toybox"
+  mirror       | :solid                   | "mirror looking-glass"
+  curtain      | :solid                   | "curtain tapestry screen drape"
+  piano        | :solid                   | "piano organ harmonium pianola"
+  clock        | :solid                   | "clock"
+  stove        | :solid                   | "stove oven range cooker aga boiler furnace"
+  fireplace    | :solid                   | "fireplace fire hearth mantelpiece heater radiator"
+  fridge       | :solid                   | "fridge refrigerator icebox freezer"
+  bed          | :solid                   | "bed cot crib cradle bunk"
+  sofa         | :solid                   | "sofa couch settee armchair divan"
+  chair        | :solid                   | "chair stool bench rocker"
+  table        | :solid                   | "table counter workbench"
+  desk         | :solid                   | "desk"
+  bath         | :solid                   | "bath bathtub tub sink basin washstand"
+  machine      | :solid                   | "machine mangle loom"
+  television   | :solid                   | "television tv telly"
+  picture      | :solid                   | "painting portrait picture"
+  stand        | :solid                   | "stand rack hatstand"
+  photograph   | :useless                 | "photograph photo poster calendar"
+  radio        | :useless                 | "radio wireless gramophone player record"
+  telephone    | :useless                 | "telephone phone"
+  typewriter   | :useless                 | "typewriter"
+  lamp         | :useless                 | "lamp chandelier lantern candle bulb nightlight"
+  rug          | :useless                 | "rug carpet mat"
+  quilt        | :useless                 | "quilt blanket cushion pillow eiderdown towel"
+  coat         | :useless                 | "coat hat scarf dress"
+  boot         | :useless                 | "boot shoe slipper"
+  umbrella     | :useless                 | "umbrella"
+  book         | :useless                 | "book encyclopedia atlas"
+  map          | :useless                 | "map globe"
+  kettle       | :useless                 | "kettle teapot pan pot saucepan"
+  jar          | :useless                 | "jar bottle vase bowl cup plate tin"
+  plant        | :useless                 | "plant fern geranium flower aspidistra"
+  cage         | :useless                 | "cage birdcage canary parrot budgie"
+  aquarium     | :useless                 | "aquarium tank goldfish"
+  horse        | :useless                 | "horse"
+  doll         | :useless                 | "doll bear teddy toy soldier dollhouse"
+  train        | :useless                 | "train bicycle bike pram"
+  barometer    | :useless                 | "barometer thermometer"
 }
 
 // Takes a singular noun, or a phrase that ends with one.
@@ -67,7 +67,9 @@ pub data Thing {
   wall: Direction? = none,  // The wall that it stood against, if the writer said.
 }
 
-pub fn Thing.cover(self) -> Cover { kind_of(@noun)?.cover else :useless }
+pub fn Thing.concealment(self) -> Concealment { kind_of(@noun)?.concealment else :useless }
 
-expect Thing { name: "the tall grandfather clock", noun: "grandfather clock" }.cover() == :solid
-expect Thing { name: "the stuffed heron", noun: "heron" }.cover() == :useless
+expect Thing { name: "the tall grandfather clock", noun: "grandfather clock" }.concealment()
+  == :solid
+
+expect Thing { name: "the stuffed heron", noun: "heron" }.concealment() == :useless

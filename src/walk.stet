@@ -10,7 +10,7 @@ import ./misses { Miss, back_of_a_wall }
 import ./naming { could_be, distance, is_vague, possible_rooms }
 import ./nouns { Noun }
 import ./plan { Exit }
-import ./secret_prose { claimant, draft_text, secret_text }
+import ./secret_prose { taker_of, draft_text, secret_text }
 import ./secrets { Secret, moved_with_cover, successor }
 import ./things
 import ./vocabulary
@@ -249,7 +249,7 @@ pub fn Walker.resettled(self, house: House, claims: [Link]) -> (Walker, Text?)? 
     result is some((moved, _)) and moved == self
   }
 
-  taker = if @secret is some(secret) { claimant(secret, house) } else { none }
+  taker = if @secret is some(secret) { taker_of(secret, house) } else { none }
   if @secret is some(secret) {
     // If the writer has claimed the part by the door, that's where the walker was standing.
     with_cover = moved_with_cover(secret, house.secrets, claims)
