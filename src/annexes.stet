@@ -1,11 +1,16 @@
 // Reads "behind the piano was a pantry", where the piano hides no secret room.
-part of claiming
+import ./facts { Furnishing, Link }
+import ./mentions { Mention, cue_before }
+import ./naming { is_vague }
+import ./phrases { Phrase, is_aside }
+import ./scene { Scene, is_secret_room, stand_in }
+import ./vocabulary { copulas }
 
 // A room of the writer's that's behind a piece of furniture. `rest` is the clause without that.
 pub data Annex { room: Mention, furniture: Furnishing, rest: List<Phrase> }
 
 // It isn't in "behind the piano I could hear the den".
-fn Scene.is_put_there(self, rest: [Phrase], mention: Mention) -> Bool {
+fn is_put_there(rest: [Phrase], mention: Mention, scene: Scene) -> Bool {
   :noun(noun) = rest[mention.at]
     else return rest is [:word("it"), verb]
       and verb.is_word("{copulas} lay")
@@ -14,20 +19,20 @@ fn Scene.is_put_there(self, rest: [Phrase], mention: Mention) -> Bool {
   cue = if cue_before(rest, mention.at) is some(at) { rest[at] } else { :word(",") }
   is_secret_room(noun)
     or (mention.role is :plain
-      and not is_vague(noun, @rooms)
+      and not is_vague(noun, scene.rooms)
       and (is_aside(cue) or cue.is_word("{copulas} {vocabulary.placing_verbs} and with")))
 }
 
-pub fn Scene.find_annex(self, phrases: [Phrase]) -> Annex? {
-  for behind in @behind_words(phrases) {
-    if behind.is_setting or @hidden_by(behind.noun, behind.room) is not none { continue }
-    furniture = @furniture(behind) else continue
+pub fn find_annex(phrases: [Phrase], scene: Scene) -> Annex? {
+  for behind in scene.behind_words(phrases) {
+    if behind.is_setting or scene.hidden_by(behind.noun, behind.room) is not none { continue }
+    furniture = scene.furniture(behind) else continue
 
     // It's the pantry in "the secret room behind the piano was the pantry".
     for start in [if behind.is_described { behind.start - 1 } else { behind.start }, behind.start] {
       rest = phrases[..start] + phrases[behind.end..]
-      room = copy @mentions(rest)
-          .first_where(each => each.room != furniture.room and @is_put_there(rest, each))
+      room = copy scene.mentions(rest)
+          .first_where(each => each.room != furniture.room and is_put_there(rest, each, scene))
         else continue
       return Annex { room, furniture, rest }
     }

@@ -1,5 +1,16 @@
 // Reads "behind the wardrobe was a door to the pantry", and stairs that are behind furniture.
-part of claiming
+import ./claiming { Claim }
+import ./doorways { rooms_that_have }
+import ./english { is_among }
+import ./facts { Fact, Furnishing, Link }
+import ./grid { Direction }
+import ./linking { direction_near }
+import ./mentions { LastWay, Mention }
+import ./phrases { Phrase, has_verb, is_way }
+import ./plan { Plan }
+import ./scene { BehindWords, Scene, stand_in }
+import ./secrets { Secret }
+import ./vocabulary { is_scenery }
 
 pub type WayBehind =
   | door(to: Text, side: Direction?)
@@ -17,22 +28,29 @@ fn is_joint(phrase: Phrase) -> Bool { phrase.is_word("and with") }
 
 // Whether the furniture or the way at `way` only comes up as something is placed, or someone goes
 // by, as in "I ran past the piano to the stairs" and "I watched the door from behind the sofa".
-fn BehindWords.is_in_passing(self, phrases: [Phrase], way: Size) -> Bool {
+fn is_in_passing(behind: BehindWords, phrases: [Phrase], way: Size) -> Bool {
   cue = phrases.get(way - 1) else :word(",")
   if cue is :place(_) or cue.is_word("of on at by near against opposite") { return true }
-  if @noun.relation == :past and @start > 0 { return true }
+  if behind.noun.relation == :past and behind.start > 0 { return true }
   is_found = cue is :noun(verb) and is_among(verb.last_word(), "found discovered")
-  is_familiar = way > @start and phrases[way] is :door(:the) | :stairs(:the, _) and not is_found
+  is_familiar =
+    way > behind.start and phrases[way] is :door(:the) | :stairs(:the, _) and not is_found
   phrases.any(phrase => phrase.is_word(vocabulary.people))
-    and (is_familiar or phrases.get(@start - 1) == :word("from"))
+    and (is_familiar or phrases.get(behind.start - 1) == :word("from"))
 }
 
-// Whether it's the door or stairs at `way` that was behind this, and not something else in the
-// clause, as the mirror is in "the hall had a mirror behind the wardrobe and a door to the den".
-fn BehindWords.has_behind_it(self, phrases: [Phrase], way: Size, mentions: [Mention]) -> Bool {
+// Whether it's the door or stairs at `way` that was behind the furniture, and not something else in
+// the clause, as the mirror is in "the hall had a mirror behind the wardrobe and a door to the
+// den".
+fn is_way_behind(behind: BehindWords, phrases: [Phrase], way: Size, mentions: [Mention]) -> Bool {
   cue = phrases.get(way - 1) else :word(",")
-  first = if way < @start { way + 1 } else { phrases[..@start].find_last_where(is_joint) else 0 }
-  for at in first..@start {
+  first = if way < behind.start {
+    way + 1
+  } else {
+    phrases[..behind.start].find_last_where(is_joint) else 0
+  }
+
+  for at in first..behind.start {
     is_a_thing = phrases[at] is :noun(noun)
       and (noun.is_countable() or noun.is_definite())
       and not is_scenery(noun.head())
@@ -43,27 +61,28 @@ fn BehindWords.has_behind_it(self, phrases: [Phrase], way: Size, mentions: [Ment
   }
 
   // "Up the stairs, behind a curtain" only says where the curtain was.
-  if way < @start {
-    return not phrases[first..@start].any(is_joint) and (cue is not :way(_) or first == @start)
+  if way < behind.start {
+    return not phrases[first..behind.start].any(is_joint)
+      and (cue is not :way(_) or first == behind.start)
   }
 
   // "Behind the wardrobe were a mirror and a door"
-  between = phrases[@end..way]
+  between = phrases[behind.end..way]
   joint = between.find(:word("and")) else return true
   has_verb(between[..joint])
 }
 
 // Each piece of furniture that has a door or stairs behind it, and the position of those.
-fn Scene.ways_behind(self, phrases: [Phrase]) -> List<(BehindWords, Size)> {
+fn ways_behind(phrases: [Phrase], scene: Scene) -> List<(BehindWords, Size)> {
   var found = List<(BehindWords, Size)>()
   if not phrases.any(is_way) { return found }
-  mentions = @mentions(phrases)
-  for behind in @behind_words(phrases) {
+  mentions = scene.mentions(phrases)
+  for behind in scene.behind_words(phrases) {
     if behind.is_setting or behind.is_described { continue }
     for way, phrase in phrases {
       if is_way(phrase)
-          and behind.has_behind_it(phrases, way, mentions)
-          and not behind.is_in_passing(phrases, way) {
+          and is_way_behind(behind, phrases, way, mentions)
+          and not is_in_passing(behind, phrases, way) {
         found.push((behind, way))
       }
     }
@@ -74,8 +93,8 @@ fn Scene.ways_behind(self, phrases: [Phrase]) -> List<(BehindWords, Size)> {
 
 // What the door at `way` comes to, if it's behind furniture in this room. Returns none unless it
 // leads from there to another of the writer's rooms.
-fn Scene.door_from(self, room: Str, rest: [Phrase], way: Size, facts: [Fact]) -> WayBehind? {
-  mentions = @mentions(rest)
+fn door_from(room: Str, rest: [Phrase], way: Size, facts: [Fact], scene: Scene) -> WayBehind? {
+  mentions = scene.mentions(rest)
   if not rooms_that_have(rest, way, mentions, facts).is_empty() { return :known_door }
   target = try mentions.first_where(each => each.at > way and each.role is :target)
   starts_elsewhere = rest[..way].any(phrase => phrase is :stairs(_, _))
@@ -92,22 +111,22 @@ fn Scene.door_from(self, room: Str, rest: [Phrase], way: Size, facts: [Fact]) ->
   if side is some(:up | :down) { :climb } else { :door(target.room, side) }
 }
 
-pub fn Scene.find_hidden_way(self, phrases: [Phrase], facts: [Fact]) -> HiddenWay? {
-  for (behind, at) in @ways_behind(phrases) {
-    secret = @hidden_by(behind.noun, behind.room)
+pub fn find_hidden_way(phrases: [Phrase], facts: [Fact], scene: Scene) -> HiddenWay? {
+  for (behind, at) in ways_behind(phrases, scene) {
+    secret = scene.hidden_by(behind.noun, behind.room)
     furniture = secret.map(each => Furnishing { room: each.entrance.room, thing: each.cover })
-      else @furniture(behind)
+      else scene.furniture(behind)
       else continue
     rest = phrases[..behind.start] + phrases[behind.end..]
     way: WayBehind = if phrases[at] is :stairs(_, _) {
       :climb
     } else {
       door = if at < behind.start { at } else { at - (behind.end - behind.start) }
-      @door_from(furniture.room, rest, door, facts) else continue
+      door_from(furniture.room, rest, door, facts, scene) else continue
     }
 
     // Nothing says which side of such a door new furniture was on.
-    if way is :known_door and not @furnished.has(furniture) { continue }
+    if way is :known_door and not scene.furnished.has(furniture) { continue }
     return HiddenWay { way, furniture, secret, rest }
   }
 
@@ -116,8 +135,8 @@ pub fn Scene.find_hidden_way(self, phrases: [Phrase], facts: [Fact]) -> HiddenWa
 
 // The door in "behind the wardrobe was a door", with its furniture. The next clause may say where
 // it led.
-pub fn Scene.unfinished_door(self, phrases: [Phrase]) -> LastWay? {
-  (behind, at) = copy (try @ways_behind(phrases).last())
+pub fn unfinished_door(phrases: [Phrase], scene: Scene) -> LastWay? {
+  (behind, at) = copy (try ways_behind(phrases, scene).last())
   if phrases[at] is not :door(:the | :another)
       or phrases.any(each => each.is_word("to into onto")) {
     return none

@@ -36,6 +36,15 @@ pub fn is_way(phrase: Phrase) -> Bool { phrase is :door(_) | :stairs(_, _) }
 
 pub fn is_having(phrase: Phrase) -> Bool { phrase.is_word("had has held contained with") }
 
+// Whether the phrase could be left out, as "really" and "of course" could.
+pub fn is_aside(phrase: Phrase) -> Bool {
+  phrase.is_word(", really once just also always perhaps maybe i think of")
+    or (phrase is :noun(noun)
+      and noun.article is :absent
+      and noun.words is [word]
+      and (word.ends_with("ly") or word == "course"))
+}
+
 // The first row that matches is used.
 table Idiom    | words: Str            | phrase: Phrase {
   next_to      | "next to"             | :place(none)

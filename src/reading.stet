@@ -2,10 +2,12 @@
 part secret_reading
 
 import unicode
-import ./claiming { Claim, HiddenWay, Scene, find_claim, find_naming, stand_in }
+import ./annexes { find_annex }
+import ./claiming { Claim, find_claim, find_naming }
 import ./doorways { Doorways, begins_with_verb, find_doorways, with_subject }
 import ./facts { Fact, Furnishing, KnownRoom, Link, furnishings, known_rooms, links }
 import ./furnishing { find_furnishings }
+import ./hidden_ways { HiddenWay, find_hidden_way, unfinished_door }
 import ./house { House }
 import ./landmarks { find_landmarks, room_by, room_of_stairs }
 import ./mentions { Focus, Mention, find_mentions, has_passage, house_in, is_compared, mention_at }
@@ -14,6 +16,7 @@ import ./nouns { Noun, Words }
 import ./owners { is_possessive, owner_in }
 import ./phrases { Clause, Phrase, clauses, has_setting, has_verb, subject_of }
 import ./room_kinds { kind_of }
+import ./scene { Scene, stand_in }
 import ./secrets { Secret }
 import ./sizes { Sizes, find_outer_walls, find_room_sizes }
 import ./stair_ends { find_stair_end }
@@ -454,7 +457,7 @@ fn Reader.read_clause(edit self, index: Size) {
   furnished = furnishings(so_far)
   var (phrases, claimed) = @without_claim(all_phrases[..denial], clause.is_pointing, furnished)
   var hidden = if claimed.is_empty() {
-    @scene(furnished).find_hidden_way(phrases, so_far)
+    find_hidden_way(phrases, so_far, @scene(furnished))
   } else {
     none
   }
@@ -463,7 +466,7 @@ fn Reader.read_clause(edit self, index: Size) {
     @leave_secret()
   } else if @secret_in(clause, all_phrases, furnished, hidden) is some(secret) {
     return @keep_with(secret, clause)
-  } else if @scene(furnished).find_annex(phrases) is some(annex) {
+  } else if find_annex(phrases, @scene(furnished)) is some(annex) {
     (phrases, claimed, hidden) = (annex.rest, annex.links(), none)
     @reading.focus.standpoint = annex.furniture.room
     if not furnished.has(annex.furniture) { @add(:holds(annex.furniture)) }
@@ -523,7 +526,7 @@ fn Reader.read_clause(edit self, index: Size) {
   }
 
   if next_topic is some(room) { @turn_to(room, clause) }
-  @reading.focus.last_way = @scene(furnished).unfinished_door(phrases) else doorways.subject
+  @reading.focus.last_way = unfinished_door(phrases, @scene(furnished)) else doorways.subject
 }
 
 pub fn read_sentence(sentence: Str, house: House, focus: Focus, inside: Secret? = none) -> Reading {

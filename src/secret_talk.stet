@@ -1,5 +1,5 @@
 // Notices when a clause speaks of a secret room, and works out which one.
-part of claiming
+part of scene
 
 // A sentence is read with this for its topic while the talk is of a secret room. None of the
 // writer's rooms can be called this, since their names begin with "the" or an owner.
@@ -14,13 +14,13 @@ pub fn is_secret_room(noun: Noun) -> Bool {
     and not words[..room].any(is_possessive)
 }
 
-fn find_secret_room(phrases: [Phrase]) -> Size? {
+pub fn find_secret_room(phrases: [Phrase]) -> Size? {
   phrases.find_where(phrase => phrase is :noun(noun) and is_secret_room(noun))
 }
 
 // "The space" is the one that the program told of, but "a gap" and "the space under the stairs" are
 // the writer's own.
-fn is_secret_space(phrases: [Phrase], at: Size) -> Bool {
+pub fn is_secret_space(phrases: [Phrase], at: Size) -> Bool {
   phrases[at] is :noun(noun)
     and (noun.article is :definite or (noun.article is :absent and at == 0))
     and (is_secret_room(noun)
@@ -45,7 +45,7 @@ fn BehindWords.is_said_to_hide(self, phrases: [Phrase]) -> Bool {
 }
 
 // The one that "the secret room" means, when no furniture is named.
-fn Scene.secret_meant(self, is_called_a_room: Bool) -> Secret? {
+pub fn Scene.secret_meant(self, is_called_a_room: Bool) -> Secret? {
   if (@inside else @spoken_of) is some(secret) { return secret }
   if is_called_a_room
       and @rooms.any(

@@ -1,5 +1,4 @@
 // Walking through the house, in prose.
-import ./claiming { is_secret_room }
 import ./curios { Curio }
 import ./english { in_room, listed }
 import ./facts { Fact, Link, furnishings, known_rooms }
@@ -10,6 +9,7 @@ import ./misses { Miss, back_of_a_wall }
 import ./naming { could_be, distance, is_vague, possible_rooms }
 import ./nouns { Noun }
 import ./plan { Exit }
+import ./scene { is_secret_room }
 import ./secret_prose { taker_of, draft_text, secret_text }
 import ./secrets { Secret, moved_with_cover, successor }
 import ./things
