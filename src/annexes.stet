@@ -1,13 +1,10 @@
 // Reads "behind the piano was a pantry", where the piano hides no secret room.
-import ./facts { Furnishing, Link }
+import ./hidden { Hidden, RoomOrWay }
 import ./mentions { Mention, cue_before }
 import ./naming { is_vague }
 import ./phrases { Phrase, is_aside }
 import ./scene { Scene, is_secret_room, stand_in }
 import ./vocabulary { copulas }
-
-// A room of the writer's that's behind a piece of furniture. `rest` is the clause without that.
-pub data Annex { room: Mention, furniture: Furnishing, rest: List<Phrase> }
 
 // It isn't in "behind the piano I could hear the den".
 fn is_put_there(rest: [Phrase], mention: Mention, scene: Scene) -> Bool {
@@ -23,26 +20,22 @@ fn is_put_there(rest: [Phrase], mention: Mention, scene: Scene) -> Bool {
       and (is_aside(cue) or cue.is_word("{copulas} {vocabulary.placing_verbs} and with")))
 }
 
-pub fn find_annex(phrases: [Phrase], scene: Scene) -> Annex? {
+pub fn find_annex(phrases: [Phrase], scene: Scene) -> Hidden? {
   for behind in scene.behind_words(phrases) {
     if behind.is_setting or scene.hidden_by(behind.noun, behind.room) is not none { continue }
     furniture = scene.furniture(behind) else continue
 
     // It's the pantry in "the secret room behind the piano was the pantry".
-    for start in [if behind.is_described { behind.start - 1 } else { behind.start }, behind.start] {
-      rest = phrases[..start] + phrases[behind.end..]
-      room = copy scene.mentions(rest)
-          .first_where(each => each.room != furniture.room and is_put_there(rest, each, scene))
-        else continue
-      return Annex { room, furniture, rest }
+    for words in [behind.with_space(), behind] {
+      rest = words.cut_from(phrases)
+      mentions = scene.mentions(rest)
+      annex = mentions.first_where(
+        each => each.room != furniture.room and is_put_there(rest, each, scene)
+      ) else continue
+      what: RoomOrWay = if annex.role is :target { :reached_room } else { :room(annex.room) }
+      return Hidden { what, furniture, secret: none, rest }
     }
   }
 
   none
-}
-
-// There's none if the rest of the clause has a door that leads there.
-pub fn Annex.links(self) -> List<Link> {
-  if @room.role is :target { return [] }
-  [Link { from: @furniture.room, to: @room.room, likely_side: @furniture.thing.wall }]
 }

@@ -1,22 +1,22 @@
 // Notices when a clause says what a secret room really was.
 import ./english { is_among }
-import ./facts { Link }
+import ./hidden { Hidden }
 import ./mentions { cue_before, is_house }
 import ./naming { is_ranked_room, is_vague }
 import ./nouns { Noun }
 import ./owners { is_possessive }
 import ./phrases { Phrase, has_setting, is_aside }
-import ./plan { Plan }
 import ./room_kinds { kind_of }
 import ./scene { Scene, find_secret_room, is_secret_room, is_secret_space, stand_in }
-import ./secrets { Secret, borders }
+import ./secrets { Secret }
 import ./vocabulary { copulas, is_adjective, is_scenery }
 
-// `rest` is the clause without the words that point to the secret room. If it was called anything,
-// such as "it" or "the space", that stood at `named_at`.
-pub data Claim { secret: Secret, rest: List<Phrase>, named_at: Size? = none }
+// A clause that points to a secret room, and may put a room there. `rest` is the clause without the
+// words that point. If the secret room was called anything, such as "it" or "the space", that stood
+// at `named_at`.
+data Claim { secret: Secret, rest: List<Phrase>, named_at: Size? = none }
 
-pub fn Claim.new(secret: Secret, phrases: [Phrase], named_at: Size?) -> Claim {
+fn Claim.new(secret: Secret, phrases: [Phrase], named_at: Size?) -> Claim {
   at = find_secret_room(phrases) else return Claim { secret, rest: phrases, named_at }
   Claim { secret, rest: phrases[..at] + phrases[at + 1..], named_at: min(at, named_at else at) }
 }
@@ -26,15 +26,19 @@ fn claim_by_furniture(phrases: [Phrase], scene: Scene) -> Claim? {
   for behind in scene.behind_words(phrases) {
     secret = scene.hidden_by(behind.noun, behind.room) else continue
     if behind.is_setting {
-      var rest = phrases[..behind.start] + phrases[behind.end..]
+      var rest = behind.cut_from(phrases)
       it = rest.find(:word("it")) else panic("a setting comes with an \"it\"")
       _ = rest.remove(it)
       return Claim(secret, rest, it)
     }
 
     // "The room behind the wardrobe" is the secret one, and not the room that claims it.
-    named_at = if behind.is_described { Size.of(behind.start - 1) } else { none }
-    return Claim(secret, phrases[..named_at else behind.start] + phrases[behind.end..], named_at)
+    whole = behind.with_space()
+    return Claim(
+      secret,
+      whole.cut_from(phrases),
+      if behind.is_described { whole.start } else { none },
+    )
   }
 
   none
@@ -100,15 +104,6 @@ pub fn find_naming(phrases: [Phrase]) -> Naming? {
   Naming { before: phrases[..this] + [phrases[verb]], name, after: phrases[at + 1..] }
 }
 
-pub fn Naming.as_claim(self, inside: Secret, scene: Scene) -> Claim {
-  rest = @before + [:noun(@name)] + @after
-  claim_by_furniture(rest, scene) else Claim(inside, rest, none)
-}
-
-pub fn find_claim(phrases: [Phrase], scene: Scene) -> Claim? {
-  claim_by_furniture(phrases, scene) else claim_by_name(phrases, scene)
-}
-
 // Whether what follows this is only being related to something else.
 fn is_relating(cue: Phrase) -> Bool {
   cue is :place(_)
@@ -137,30 +132,29 @@ fn Claim.is_made_by(self, at: Size) -> Bool {
 }
 
 // Returns none if the clause only speaks of the secret room.
-pub fn Claim.claimant(self, scene: Scene) -> Text? {
-  scene.mentions(@rest)
-    .first_where(
-      each => each.role is :plain
-        and each.room != @secret.entrance.room
-        and each.room != stand_in
-        and @is_made_by(each.at)
-    )?.room
+fn Claim.as_hidden(self, scene: Scene) -> Hidden? {
+  mentions = scene.mentions(@rest)
+  claimant = try mentions.first_where(
+    each => each.role is :plain
+      and each.room != @secret.entrance.room
+      and each.room != stand_in
+      and @is_made_by(each.at)
+  )
+  Hidden {
+    what: :room(claimant.room),
+    furniture: @secret.furniture(),
+    secret: @secret,
+    rest: @rest,
+  }
 }
 
-// The door behind the furniture becomes the new room's.
-pub fn Claim.link_to(self, room: Str, plan: Plan) -> Link {
-  claim result.to == room and result.from == @secret.entrance.room and result.has_door
-  claim if borders(plan, @secret.entrance, @secret.pieces) {
-    plan.faces_claim(result) and result.space is some(space) and @secret.pieces.has(space)
-  }
+pub fn Naming.as_claim(self, inside: Secret, scene: Scene) -> Hidden? {
+  rest = @before + [:noun(@name)] + @after
+  (claim_by_furniture(rest, scene) else Claim(inside, rest, none)).as_hidden(scene)
+}
 
-  (from, side) = (@secret.entrance.room, @secret.entrance.side)
-  at_the_door = @secret.pieces.filter(piece => plan.rooms[from].touches(side, piece))
-  Link {
-    from,
-    to: room,
-    direction: side,
-    has_door: true,
-    space: copy at_the_door.max_by(piece => piece.size()),
-  }
+// The room that the clause puts where a secret one is, if it puts one there.
+pub fn find_claim(phrases: [Phrase], scene: Scene) -> Hidden? {
+  found = try (claim_by_furniture(phrases, scene) else claim_by_name(phrases, scene))
+  found.as_hidden(scene)
 }

@@ -1,28 +1,13 @@
 // Reads "behind the wardrobe was a door to the pantry", and stairs that are behind furniture.
-import ./claiming { Claim }
 import ./doorways { rooms_that_have }
 import ./english { is_among }
-import ./facts { Fact, Furnishing, Link }
-import ./grid { Direction }
+import ./facts { Fact }
+import ./hidden { Hidden, RoomOrWay }
 import ./linking { direction_near }
 import ./mentions { LastWay, Mention }
 import ./phrases { Phrase, has_verb, is_way }
-import ./plan { Plan }
 import ./scene { BehindWords, Scene, stand_in }
-import ./secrets { Secret }
 import ./vocabulary { is_scenery }
-
-pub type WayBehind =
-  | door(to: Text, side: Direction?)
-  | known_door  // "The door to" a room that has one.
-  | climb       // Stairs, or a door that leads up or down.
-
-pub data HiddenWay {
-  way: WayBehind,
-  furniture: Furnishing,
-  secret: Secret?,     // The one that the furniture hides.
-  rest: List<Phrase>,  // The clause without the furniture.
-}
 
 fn is_joint(phrase: Phrase) -> Bool { phrase.is_word("and with") }
 
@@ -93,7 +78,7 @@ fn ways_behind(phrases: [Phrase], scene: Scene) -> List<(BehindWords, Size)> {
 
 // What the door at `way` comes to, if it's behind furniture in this room. Returns none unless it
 // leads from there to another of the writer's rooms.
-fn door_from(room: Str, rest: [Phrase], way: Size, facts: [Fact], scene: Scene) -> WayBehind? {
+fn door_from(room: Str, rest: [Phrase], way: Size, facts: [Fact], scene: Scene) -> RoomOrWay? {
   mentions = scene.mentions(rest)
   if not rooms_that_have(rest, way, mentions, facts).is_empty() { return :known_door }
   target = try mentions.first_where(each => each.at > way and each.role is :target)
@@ -111,14 +96,12 @@ fn door_from(room: Str, rest: [Phrase], way: Size, facts: [Fact], scene: Scene) 
   if side is some(:up | :down) { :climb } else { :door(target.room, side) }
 }
 
-pub fn find_hidden_way(phrases: [Phrase], facts: [Fact], scene: Scene) -> HiddenWay? {
+pub fn find_hidden_way(phrases: [Phrase], facts: [Fact], scene: Scene) -> Hidden? {
   for (behind, at) in ways_behind(phrases, scene) {
     secret = scene.hidden_by(behind.noun, behind.room)
-    furniture = secret.map(each => Furnishing { room: each.entrance.room, thing: each.cover })
-      else scene.furniture(behind)
-      else continue
-    rest = phrases[..behind.start] + phrases[behind.end..]
-    way: WayBehind = if phrases[at] is :stairs(_, _) {
+    furniture = secret?.furniture() else scene.furniture(behind) else continue
+    rest = behind.cut_from(phrases)
+    what: RoomOrWay = if phrases[at] is :stairs(_, _) {
       :climb
     } else {
       door = if at < behind.start { at } else { at - (behind.end - behind.start) }
@@ -126,8 +109,8 @@ pub fn find_hidden_way(phrases: [Phrase], facts: [Fact], scene: Scene) -> Hidden
     }
 
     // Nothing says which side of such a door new furniture was on.
-    if way is :known_door and not scene.furnished.has(furniture) { continue }
-    return HiddenWay { way, furniture, secret, rest }
+    if what is :known_door and not scene.furnished.has(furniture) { continue }
+    return Hidden { what, furniture, secret, rest }
   }
 
   none
@@ -143,27 +126,4 @@ pub fn unfinished_door(phrases: [Phrase], scene: Scene) -> LastWay? {
   }
 
   :hidden_door(copy phrases[behind.start..behind.end])
-}
-
-// The link that putting the door's room behind the furniture would give.
-pub fn HiddenWay.links(self, plan: Plan) -> List<Link> {
-  :door(to, direction) = @way else return []
-  if @secret is some(secret) { return [Claim(secret, @rest, none).link_to(to, plan)] }
-  [
-    Link {
-      from: @furniture.room,
-      to,
-      direction,
-      has_door: true,
-      likely_side: @furniture.thing.wall,
-    },
-  ]
-}
-
-// Whether the link is only the rest of the clause's account of the same door. One that gives it
-// another side than the secret room's is kept, so that the writer is asked.
-pub fn HiddenWay.accounts_for(self, link: Link) -> Bool {
-  @way is :door(to, side)
-    and link.is_between(@furniture.room, to)
-    and (link.direction?.is_level != true or link.direction == (@secret?.entrance.side else side))
 }

@@ -3,11 +3,12 @@ part secret_reading
 
 import unicode
 import ./annexes { find_annex }
-import ./claiming { Claim, find_claim, find_naming }
+import ./claiming { find_claim, find_naming }
 import ./doorways { Doorways, begins_with_verb, find_doorways, with_subject }
 import ./facts { Fact, Furnishing, KnownRoom, Link, furnishings, known_rooms, links }
 import ./furnishing { find_furnishings }
-import ./hidden_ways { HiddenWay, find_hidden_way, unfinished_door }
+import ./hidden { Hidden }
+import ./hidden_ways { find_hidden_way, unfinished_door }
 import ./house { House }
 import ./landmarks { find_landmarks, room_by, room_of_stairs }
 import ./mentions { Focus, Mention, find_mentions, has_passage, house_in, is_compared, mention_at }
@@ -141,21 +142,6 @@ fn Reader.with_whole_rooms(self, phrases: [Phrase]) -> List<Phrase> {
   whole
 }
 
-// Whether a name for a secret room means a room that the house has already. "The broom closet" is
-// only the closet if the writer has called it that before.
-fn Reader.is_known_name(self, name: Noun, secret: Secret) -> Bool {
-  room = known_room(name, @rooms, @reading.focus.topic) else return false
-  is_in_full = known_room(Noun { ..name, is_name: true }, @rooms, room) == room
-    and not (name.owner.starts_with("the ") and owner_in(room).is_empty())
-  room != secret.entrance.room
-    and has_own_words_of(room, name)
-    and (is_in_full
-      or @house.sentences.any(
-        each => each.facts.has(:room(room))
-          and unicode.lower(each.text).contains(name.words.join(" "))
-      ))
-}
-
 fn Reader.scene(self, furnished: [Furnishing]) -> Scene {
   Scene {
     secrets: @house.secrets,
@@ -167,47 +153,19 @@ fn Reader.scene(self, furnished: [Furnishing]) -> Scene {
   }
 }
 
-fn Reader.claim_in(self, phrases: [Phrase], is_pointing: Bool, scene: Scene) -> Claim? {
-  // "…a secret room, which was the pantry"
-  if not @described.is_empty() and begins_with_verb(phrases) and not is_pointing {
-    return find_claim([:word("it")] + phrases, scene)
-  }
-
-  secret = @inside else return find_claim(phrases, scene)
-
-  // "That was" is just "this was".
-  is_that = is_pointing and phrases.first() is some(verb) and verb.is_word("was is")
-  pointed: List<Phrase> = if is_that { [:word("this")] + phrases } else { copy phrases }
-  var naming = find_naming(pointed) else return find_claim(pointed, scene)
-  naming.name.is_name = not @is_known_name(naming.name, secret)
-  naming.as_claim(secret, scene)
-}
-
-// If the clause puts a room where a secret one is, returns the rest of the clause, and that link.
-fn Reader.without_claim(
-  self,
-  phrases: [Phrase],
-  is_pointing: Bool,
-  furnished: [Furnishing],
-) -> (List<Phrase>, List<Link>) {
-  scene = @scene(furnished)
-  if @claim_in(phrases, is_pointing, scene) is some(found) and found.claimant(scene) is some(room) {
-    return (found.rest, [found.link_to(room, @house.plan)])
-  }
-
-  (copy phrases, [])
-}
-
-// Sets the clause in the room of the furniture that its door or stairs is behind.
-fn Reader.turn_to_furniture(edit self, hidden: HiddenWay, furnished: [Furnishing]) {
+// Sets the clause in the room of the furniture that it puts something behind.
+fn Reader.turn_to_furniture(edit self, hidden: Hidden, furnished: [Furnishing]) {
   is_new = hidden.secret is none and not furnished.has(hidden.furniture)
-  if is_new or hidden.way is :known_door { @add(:holds(hidden.furniture)) }
-  if hidden.way is :known_door { return }
-
-  // "It" keeps its meaning in "the door to it was behind the wardrobe".
-  @reading.focus.standpoint = hidden.furniture.room
-  if not hidden.rest.any(phrase => phrase.is_word("it")) {
-    @reading.focus.topic = hidden.furniture.room
+  if is_new or hidden.what is :known_door { @add(:holds(hidden.furniture)) }
+  match hidden.what {
+    :room(_) if hidden.secret is not none => @leave_secret()
+    :room(_) | :reached_room => @reading.focus.standpoint = hidden.furniture.room
+    :door(_, _) | :climb => {
+      // "It" keeps its meaning in "the door to it was behind the wardrobe".
+      @reading.focus.standpoint = hidden.furniture.room
+      if not hidden.rest.has(:word("it")) { @reading.focus.topic = hidden.furniture.room }
+    }
+    :known_door => {}
   }
 }
 
@@ -337,11 +295,12 @@ fn Reader.read_statement(
   mentions: [Mention],
   doorways: Doorways,
   stairway: Stairway,
-  claimed: [Link],
+  hidden_link: Link?,
   things: [Furnishing],
 ) {
   standpoint = copy @reading.focus.standpoint
-  found = claimed + stairway.links
+  var found = copy stairway.links
+  if hidden_link is some(link) { found.insert(0, link) }
   @add_rooms(mentions)
   for link in found { @add(:joined(link)) }
   if stairway.start is some(start) {
@@ -455,26 +414,14 @@ fn Reader.read_clause(edit self, index: Size) {
   denial =
     all_phrases.find_where(phrase => phrase.is_word(vocabulary.negations)) else all_phrases.size
   furnished = furnishings(so_far)
-  var (phrases, claimed) = @without_claim(all_phrases[..denial], clause.is_pointing, furnished)
-  var hidden = if claimed.is_empty() {
-    find_hidden_way(phrases, so_far, @scene(furnished))
-  } else {
-    none
+  hidden = match @matter_of(clause, all_phrases, all_phrases[..denial], so_far, furnished) {
+    :secret_room(secret) => return @keep_with(secret, clause)
+    :house(found) => found
   }
 
-  if not claimed.is_empty() {
-    @leave_secret()
-  } else if @secret_in(clause, all_phrases, furnished, hidden) is some(secret) {
-    return @keep_with(secret, clause)
-  } else if find_annex(phrases, @scene(furnished)) is some(annex) {
-    (phrases, claimed, hidden) = (annex.rest, annex.links(), none)
-    @reading.focus.standpoint = annex.furniture.room
-    if not furnished.has(annex.furniture) { @add(:holds(annex.furniture)) }
-  } else if hidden is some(found) {
-    (phrases, claimed) = (found.rest, found.links(@house.plan))
-    @turn_to_furniture(found, furnished)
-  }
-
+  if hidden is some(found) { @turn_to_furniture(found, furnished) }
+  phrases = hidden?.rest else copy all_phrases[..denial]
+  hidden_link = hidden?.link(@house.plan)
   doorways =
     find_doorways(phrases, find_mentions(phrases, edit @rooms, @reading.focus, furnished), so_far)
   var mentions = copy doorways.mentions
@@ -494,15 +441,15 @@ fn Reader.read_clause(edit self, index: Size) {
   is_turning = needs_a_room and named.size == 1 and not is_about_another
   fact_count = @reading.facts.size
   if not (is_turning and is_only_a_subject(phrases, mentions)) {
-    is_about_topic = claimed.is_empty() and @tells_of_topic(index, unsaid)
+    is_about_topic = hidden_link is none and @tells_of_topic(index, unsaid)
     things =
       find_furnishings(phrases, mentions, nearby, furnished, @reading.focus.topic, is_about_topic)
-    hidden_in = if hidden?.way == :climb { hidden?.furniture.room } else { none }
+    hidden_in = if hidden?.what == :climb { hidden?.furniture.room } else { none }
     var stairway =
       find_stairway(doorways.phrases, doorways.joinable, @reading.focus, unsaid, hidden_in, so_far)
     if hidden is some(found) { stairway.links.retain(link => not found.accounts_for(link)) }
     stairway.drop_needless(stair_end, mentions)
-    @read_statement(phrases, mentions, doorways, stairway, claimed, things)
+    @read_statement(phrases, mentions, doorways, stairway, hidden_link, things)
   }
 
   // What's by the stairs is read back there, even if it isn't known to be a thing.

@@ -78,6 +78,16 @@ pub data BehindWords {
   is_setting: Bool,    // The clause says what it was like there, as in "it was dark behind".
 }
 
+// The clause without these words.
+pub fn BehindWords.cut_from(self, phrases: [Phrase]) -> List<Phrase> {
+  phrases[..@start] + phrases[@end..]
+}
+
+// The same words, taking in any "the room" or "the space" that comes just before.
+pub fn BehindWords.with_space(self) -> BehindWords {
+  BehindWords { ..self, start: if @is_described { @start - 1 } else { @start } }
+}
+
 // An adjective that isn't listed is read as a bare noun.
 fn says_how_it_was(before: [Phrase], furniture: Noun, after: [Phrase]) -> Bool {
   is_described = furniture.is_after_adjective

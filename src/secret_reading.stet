@@ -36,23 +36,74 @@ fn Reader.turn_from_secret(edit self, clause: Clause) {
   }
 }
 
+// Whether a name for a secret room means a room that the house has already. "The broom closet" is
+// only the closet if the writer has called it that before.
+fn Reader.is_known_name(self, name: Noun, secret: Secret) -> Bool {
+  room = known_room(name, @rooms, @reading.focus.topic) else return false
+  is_in_full = known_room(Noun { ..name, is_name: true }, @rooms, room) == room
+    and not (name.owner.starts_with("the ") and owner_in(room).is_empty())
+  room != secret.entrance.room
+    and has_own_words_of(room, name)
+    and (is_in_full
+      or @house.sentences.any(
+        each => each.facts.has(:room(room))
+          and unicode.lower(each.text).contains(name.words.join(" "))
+      ))
+}
+
+fn Reader.claim_in(self, phrases: [Phrase], is_pointing: Bool, scene: Scene) -> Hidden? {
+  // "…a secret room, which was the pantry"
+  if not @described.is_empty() and begins_with_verb(phrases) and not is_pointing {
+    return find_claim([:word("it")] + phrases, scene)
+  }
+
+  secret = @inside else return find_claim(phrases, scene)
+
+  // "That was" is just "this was".
+  is_that = is_pointing and phrases.first() is some(verb) and verb.is_word("was is")
+  pointed: List<Phrase> = if is_that { [:word("this")] + phrases } else { copy phrases }
+  var naming = find_naming(pointed) else return find_claim(pointed, scene)
+  naming.name.is_name = not @is_known_name(naming.name, secret)
+  naming.as_claim(secret, scene)
+}
+
 // The secret room that the clause plainly speaks of, without its being read. "There was" doesn't
 // speak of one if it goes on to a door or stairs behind the furniture that hides one.
 fn Reader.secret_in(
   self,
   clause: Clause,
   phrases: [Phrase],
-  furnished: [Furnishing],
-  hidden: HiddenWay?,
+  way: Hidden?,
+  scene: Scene,
 ) -> Secret? {
-  scene = @scene(furnished)
   if scene.secret_named(phrases, clause.nouns, follows_a_room: not @reading.facts.is_empty())
       is some(secret) {
     return secret
   }
 
-  if scene.spoken_of is none or hidden?.secret is not none { return none }
+  if scene.spoken_of is none or way?.secret is not none { return none }
   if scene.is_set_nowhere(phrases) { scene.spoken_of } else { none }
+}
+
+// A clause only describes a secret room, or else it tells of the house, where it may put something
+// behind furniture.
+type Matter = secret_room(Secret) | house(Hidden?)
+
+// If there's more than one way to read the clause, a claim wins, then talk of a secret room, then
+// an annex, and last a hidden door or stairs.
+fn Reader.matter_of(
+  self,
+  clause: Clause,
+  phrases: [Phrase],
+  stated: [Phrase],
+  facts: [Fact],
+  furnished: [Furnishing],
+) -> Matter {
+  scene = @scene(furnished)
+  if @claim_in(stated, clause.is_pointing, scene) is some(claimant) { return :house(claimant) }
+  way = find_hidden_way(stated, facts, scene)
+  if @secret_in(clause, phrases, way, scene) is some(secret) { return :secret_room(secret) }
+  :house(find_annex(stated, scene) else way)
 }
 
 fn Reader.keep_with(edit self, secret: Secret, clause: Clause) {

@@ -95,7 +95,7 @@ fn secret_in(gap: Gap, plan: Plan, all: [Furnishing], earlier: [Secret]) -> Secr
   claim are_neighbors_of(plan, result.neighbors, result.pieces)
 
   neighbors = neighbors_of(gap, plan)
-  used = earlier.map(secret => Furnishing { room: secret.entrance.room, thing: secret.cover })
+  used = earlier.map(secret => secret.furniture())
   for each in all.sorted_by(each => Int(each.thing.concealment())) {
     if not used.has(each)
         and neighbors.first_where(neighbor => could_hide(each, neighbor)) is some(entrance) {
@@ -147,6 +147,8 @@ pub spec fn Secret.is_beside(self, room: Str) -> Bool {
 
 // The fact that keeps a sentence with this room.
 pub fn Secret.keeping(self) -> Fact { :kept_behind(@entrance.room, @cover.name) }
+
+pub fn Secret.furniture(self) -> Furnishing { Furnishing { room: @entrance.room, thing: @cover } }
 
 pub fn Secret.overlaps(self, area: Area) -> Bool { @pieces.any(piece => piece.overlaps(area)) }
 pub fn Secret.size(self) -> Int { @pieces.sum(piece => piece.size()) }
