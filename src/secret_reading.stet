@@ -2,44 +2,10 @@
 // read as if `stand_in` were a room of the writer's, and taken back if it says anything of that.
 part of reading
 
-fn Reader.secret_spoken_of(self) -> Secret? {
-  if @reading.focus.topic == stand_in { @secret } else { none }
-}
-
-fn Reader.turn_to_secret(edit self, secret: Secret) {
-  @secret = secret
-  @reading.focus = Focus.on(stand_in)
-}
-
-// Goes on with any secret room that the last sentence left off in. The house may have changed
-// since.
-fn Reader.resume_secret(edit self) {
-  last = @reading.focus.secret.take() else return
-  secret = copy @house.secrets.first_where(each => each.keeping() == last.keeping())
-  if (secret else @inside) is some(current) {
-    it_means = @reading.focus.it_means
-    @turn_to_secret(current)
-    @reading.focus.it_means = if it_means is :house { :house } else { :topic }
-  }
-}
-
-// Puts the room outside the secret one wherever the focus has `stand_in`.
-fn Reader.leave_secret(edit self) {
-  edit focus = @reading.focus
-  if focus.topic == stand_in { focus.topic = @secret?.entrance.room }
-  if focus.standpoint == stand_in { focus.standpoint = @secret?.entrance.room }
-}
-
-fn Reader.turn_from_secret(edit self, clause: Clause) {
-  if @secret_spoken_of() is not none and @scene([]).room_before_it(clause.phrases) is some(room) {
-    @reading.focus = Focus.on(room)
-  }
-}
-
 // Whether a name for a secret room means a room that the house has already. "The broom closet" is
 // only the closet if the writer has called it that before.
 fn Reader.is_known_name(self, name: Noun, secret: Secret) -> Bool {
-  room = known_room(name, @rooms, @reading.focus.topic) else return false
+  room = known_room(name, @rooms, @talk.focus.topic) else return false
   is_in_full = known_room(Noun { ..name, is_name: true }, @rooms, room) == room
     and not (name.owner.starts_with("the ") and owner_in(room).is_empty())
   room != secret.entrance.room
@@ -76,7 +42,7 @@ fn Reader.secret_in(
   way: Hidden?,
   scene: Scene,
 ) -> Secret? {
-  if scene.secret_named(phrases, clause.nouns, follows_a_room: not @reading.facts.is_empty())
+  if scene.secret_named(phrases, clause.nouns, follows_a_room: not @facts.is_empty())
       is some(secret) {
     return secret
   }
@@ -109,42 +75,48 @@ fn Reader.matter_of(
 fn Reader.keep_with(edit self, secret: Secret, clause: Clause) {
   @described.push_unique(secret)
   for room in @named_rooms(clause, is_any_noun: false) { @add(:kept_with(room)) }
-  @turn_to_secret(secret)
-  @subject = stand_in
-  @last_noun_room = stand_in
-  if @room_gone_to(clause, [], []) is some(room) { @turn_to(room, clause) }
+  @talk.dwell_in(secret, clause, @rooms)
 }
 
-// `before` is the reading without this clause.
-fn Reader.take_back_if_secret(edit self, clause: Clause, take before: Reading) {
-  secret = copy @secret else return
-  if not @reading.facts.any(fact => fact.recalled_in().has(stand_in)) { return }
-  @reading = before
-  @rooms = known_rooms(@earlier + @reading.facts)
+// Reads a clause, and takes it back if it turns out to say anything of `stand_in`.
+fn Reader.try_clause(edit self, index: Size) {
+  clause = @clauses[index]
+  if @talk.secret_spoken_of() is not none
+      and @scene([]).room_before_it(clause.phrases) is some(room) {
+    @talk.start_in(room)
+  }
+
+  (fact_count, had_impossible_size, talk) = (@facts.size, @has_impossible_size, copy @talk)
+  @read_clause(index)
+  secret = copy @talk.secret else return
+  if not @facts.any(fact => fact.recalled_in().has(stand_in)) { return }
+  @facts.truncate(fact_count)
+  @has_impossible_size = had_impossible_size
+  @talk = talk
+  @rooms = known_rooms(@earlier + @facts)
   @keep_with(secret, clause)
 }
 
+// A sentence that describes a secret room, and claims none, says nothing else of the house.
 fn Reader.finished(edit self) -> Reading {
-  (facts, spoken_of) = (copy @reading.facts, @secret_spoken_of())
-  if spoken_of is some(secret) and facts.all(fact => fact is :room(_) | :kept_with(_)) {
+  if @talk.secret_spoken_of() is some(secret)
+      and @facts.all(fact => fact is :room(_) | :kept_with(_)) {
     @described.push_unique(secret)
   }
 
-  @leave_secret()
-  var focus = Focus { ..@reading.focus, secret: spoken_of }
-  if @described.is_empty() or links(facts).any(link => link.space is not none) {
-    return Reading { ..@reading, focus }
+  if @described.is_empty() or links(@facts).any(link => link.space is not none) {
+    return Reading {
+      facts: @facts,
+      focus: @talk.next_focus(),
+      has_impossible_size: @has_impossible_size,
+    }
   }
 
-  // The sentence adds no room, so the talk can't have moved to a new one.
-  if focus.topic is some(room) and not @house.plan.rooms.has(room) { focus.secret = @secret }
-  if focus.secret is some(secret) { focus = Focus { ..Focus.on(secret.entrance.room), secret } }
-
   // It's still read back in any of the writer's rooms that it names.
-  named = Set.of(facts.flat_map(fact => fact.recalled_in())).keys()
+  named = Set.of(@facts.flat_map(fact => fact.recalled_in())).keys()
   Reading {
     facts: @described.map(secret => secret.keeping())
       + named.filter(room => @house.plan.rooms.has(room)).map(room => Fact.kept_with(room)),
-    focus,
+    focus: @talk.next_focus_within(@house.plan),
   }
 }
