@@ -35,14 +35,9 @@ fn Reader.claim_in(self, phrases: [Phrase], is_pointing: Bool, scene: Scene) -> 
 
 // The secret room that the clause plainly speaks of, without its being read. "There was" doesn't
 // speak of one if it goes on to a door or stairs behind the furniture that hides one.
-fn Reader.secret_in(
-  self,
-  clause: Clause,
-  phrases: [Phrase],
-  way: Hidden?,
-  scene: Scene,
-) -> Secret? {
-  if scene.secret_named(phrases, clause.nouns, follows_a_room: not @facts.is_empty())
+fn Reader.secret_in(self, draft: Draft, way: Hidden?, scene: Scene) -> Secret? {
+  phrases = draft.stair_end.phrases
+  if scene.secret_named(phrases, draft.clause.nouns, follows_a_room: not @facts.is_empty())
       is some(secret) {
     return secret
   }
@@ -57,19 +52,15 @@ type Matter = secret_room(Secret) | house(Hidden?)
 
 // If there's more than one way to read the clause, a claim wins, then talk of a secret room, then
 // an annex, and last a hidden door or stairs.
-fn Reader.matter_of(
-  self,
-  clause: Clause,
-  phrases: [Phrase],
-  stated: [Phrase],
-  facts: [Fact],
-  furnished: [Furnishing],
-) -> Matter {
-  scene = @scene(furnished)
-  if @claim_in(stated, clause.is_pointing, scene) is some(claimant) { return :house(claimant) }
-  way = find_hidden_way(stated, facts, scene)
-  if @secret_in(clause, phrases, way, scene) is some(secret) { return :secret_room(secret) }
-  :house(find_annex(stated, scene) else way)
+fn Reader.matter_of(self, draft: Draft) -> Matter {
+  scene = @scene(draft.furnished)
+  if @claim_in(draft.stated, draft.clause.is_pointing, scene) is some(claimant) {
+    return :house(claimant)
+  }
+
+  way = find_hidden_way(draft.stated, draft.facts, scene)
+  if @secret_in(draft, way, scene) is some(secret) { return :secret_room(secret) }
+  :house(find_annex(draft.stated, scene) else way)
 }
 
 fn Reader.keep_with(edit self, secret: Secret, clause: Clause) {

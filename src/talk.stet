@@ -4,7 +4,8 @@
 // 2. `start_in` and `turn_to_furniture`, as it's set by the stairs or behind some furniture.
 // 3. `follow`, by what it states.
 // 4. `end_clause`, by a room that it turns to without stating anything of it.
-// A clause that only describes a secret room has `dwell_in` in place of the last two.
+// A clause that only describes a secret room has `dwell_in` in place of the last two. One that
+// leaves a secret room for another room before it says "it" has `start_in` ahead of them all.
 import ./doorways { begins_with_verb }
 import ./facts { Fact, Furnishing, KnownRoom, Link, furnishings, links }
 import ./hidden { Hidden }
@@ -74,7 +75,7 @@ pub fn Talk.begin_clause(edit self, clause: Clause) -> Text? {
 // Starts afresh in this room, with nothing else in mind.
 pub fn Talk.start_in(edit self, room: Str) { @focus = Focus.on(room) }
 
-// Sets the clause in the room of the furniture that it puts something behind.
+// A room that's behind furniture is reckoned from that furniture's room.
 pub fn Talk.turn_to_furniture(edit self, hidden: Hidden) {
   match hidden.what {
     :room(_) if hidden.secret is not none => @leave_secret()
