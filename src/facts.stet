@@ -24,6 +24,9 @@ pub fn Link.is_between(self, a: Str, b: Str) -> Bool {
 
 pub data Furnishing { room: Text, thing: Thing }
 
+// A piece of furniture that hides a secret room, in whatever wall.
+pub data HidingPlace { room: Text, cover: Text }
+
 // How a sentence puts stairs in a room.
 pub type Placing =
   | another     // "The hall had a staircase"
@@ -34,7 +37,7 @@ pub type Fact =
   | room(Text)
   | owned(room: Text, owner: Text)  // For a room whose name doesn't say whose it was.
   | kept_with(Text)  // The sentence is read back in this room, but doesn't say that it was there.
-  | kept_behind(room: Text, cover: Text)  // Likewise, in any secret room that this furniture hides.
+  | kept_behind(HidingPlace)  // Likewise, in any secret room that this furniture hides.
   | sized(Text, Extent)
   | on_floor(Text, Int)
   | joined(Link)
@@ -51,7 +54,7 @@ pub spec fn Fact.is_about(self, room: Str) -> Bool {
     :joined(link) => room == link.from or room == link.to
     :no_door(a, b) => room == a or room == b
     :holds(furnishing) => room == furnishing.room
-    :kept_with(_) | :kept_behind(_, _) | :outer_walls(_) => false
+    :kept_with(_) | :kept_behind(_) | :outer_walls(_) => false
   }
 }
 
@@ -67,7 +70,7 @@ pub fn Fact.rooms(self) -> List<Text> {
     :joined(link) => [link.from, link.to]
     :no_door(a, b) => [a, b]
     :holds(furnishing) => [furnishing.room]
-    :kept_with(_) | :kept_behind(_, _) | :outer_walls(_) => []
+    :kept_with(_) | :kept_behind(_) | :outer_walls(_) => []
   }
 }
 

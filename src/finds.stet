@@ -1,6 +1,7 @@
 // The furnishings that the writer has found in secret rooms, which stay as they were found.
 import ./curios { Curio }
-import ./secrets { HidingPlace, Secret, moved_with_cover, successor }
+import ./facts { HidingPlace }
+import ./secrets { Secret, moved_with_cover, successor }
 
 // A room stops gaining furnishings once it has this many.
 const enough = 3

@@ -126,7 +126,7 @@ fn need_of(fact: Fact, walls: Map<Text, Walls>) -> Need? {
     :room(_)
       | :owned(_, _)
       | :kept_with(_)
-      | :kept_behind(_, _)
+      | :kept_behind(_)
       | :on_floor(_, _)
       | :stairs(_, _, _, _)
       | :no_door(_, _)

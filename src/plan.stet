@@ -40,7 +40,7 @@ pub fn are_linked(from: Area, direction: Direction?, to: Area) -> Bool {
 pub fn Plan.agrees_with(self, fact: Fact) -> Bool {
   match fact {
     :room(name) | :owned(name, _) | :stairs(name, _, _, _) => @rooms.has(name)
-    :kept_with(_) | :kept_behind(_, _) => true
+    :kept_with(_) | :kept_behind(_) => true
     :sized(name, extent) => @rooms.get(name) is some(area) and extent.allows(area)
     :on_floor(name, floor) => @rooms.get(name) is some(area) and area.floor == floor
     :joined(link) => {

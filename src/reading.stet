@@ -209,7 +209,7 @@ pub fn read_words(sentence: Words, house: House, focus: Focus, inside: Secret? =
 // A line such as "Open fire." says nothing of the house. It's read back in the room last spoken of,
 // and in any that it names.
 pub fn read_stray_line(line: Str, house: House, focus: Focus, inside: Secret?) -> List<Fact> {
-  claim every fact in result { fact is :kept_with(_) | :kept_behind(_, _) }
+  claim every fact in result { fact is :kept_with(_) | :kept_behind(_) }
 
   parts = clauses(Words.of(line))
   reader = Reader(parts, house, focus, inside)

@@ -5,7 +5,7 @@ fn short(name: Str) -> Str { name.trim_prefix("the ") }
 
 fn shown(fact: Fact) -> Text? {
   match fact {
-    :room(_) | :owned(_, _) | :kept_with(_) | :kept_behind(_, _) | :holds(_) => none
+    :room(_) | :owned(_, _) | :kept_with(_) | :kept_behind(_) | :holds(_) => none
     :outer_walls(size) => if size is some(extent) { "house {extent}" } else { "house boxed" }
     :sized(room, :described(word)) => "{short(room)} {word.name}"
     :sized(room, extent) => "{short(room)} {extent}"

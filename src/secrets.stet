@@ -1,6 +1,6 @@
 // Opens a secret room in each gap, behind a piece of furniture.
 import ./english { ordinal }
-import ./facts { Fact, Furnishing, Link, furnishings }
+import ./facts { Fact, Furnishing, HidingPlace, Link, furnishings }
 import ./gaps { Gap, find_gaps, is_clear_of, is_enclosed, is_shut_in }
 import ./grid { Area, Direction, Square, any_covers, compass }
 import ./plan { Plan }
@@ -145,9 +145,6 @@ pub spec fn Secret.is_beside(self, room: Str) -> Bool {
   any neighbor in @neighbors { neighbor.room == room }
 }
 
-// The fact that keeps a sentence with this room.
-pub fn Secret.keeping(self) -> Fact { :kept_behind(@entrance.room, @cover.name) }
-
 pub fn Secret.furniture(self) -> Furnishing { Furnishing { room: @entrance.room, thing: @cover } }
 
 pub fn Secret.overlaps(self, area: Area) -> Bool { @pieces.any(piece => piece.overlaps(area)) }
@@ -158,12 +155,12 @@ pub fn Secret.has_same_neighbors(self, other: Secret) -> Bool {
   @neighbors.size == other.neighbors.size and @neighbors.all(each => other.neighbors.has(each))
 }
 
-// A piece of furniture that hides a secret room, in whatever wall.
-pub data HidingPlace { room: Text, cover: Text }
-
 pub fn Secret.hiding_place(self) -> HidingPlace {
   HidingPlace { room: @entrance.room, cover: @cover.name }
 }
+
+// The fact that keeps a sentence with this room.
+pub fn Secret.keeping(self) -> Fact { :kept_behind(@hiding_place()) }
 
 pub fn Secret.has_same_cover(self, other: Secret) -> Bool {
   @hiding_place() == other.hiding_place()

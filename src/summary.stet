@@ -39,8 +39,8 @@ fn detail(fact: Fact, room: Str) -> Text? {
 }
 
 pub fn summary(facts: [Fact], plan: Plan) -> Text {
-  secret_rooms = facts.filter_map(fact => if fact is :kept_behind(_, cover) {
-    "the secret room behind {cover}"
+  secret_rooms = facts.filter_map(fact => if fact is :kept_behind(place) {
+    "the secret room behind {place.cover}"
   } else {
     none
   })
