@@ -1,7 +1,8 @@
 // The furnishings that the writer has found in secret rooms, which stay as they were found.
 import ./curios { Curio }
 import ./facts { HidingPlace }
-import ./secrets { Secret, moved_with_cover, successor }
+import ./heirs { heir_for_finds, heir_in_place, lives_on }
+import ./secrets { Secret }
 
 // A room stops gaining furnishings once it has this many.
 const enough = 3
@@ -25,14 +26,6 @@ data Change {
   opened: List<Secret>,  // Those after that are new, or in a new place.
 }
 
-// Whether some of the room's space is still secret, or its furniture still hides a secret room.
-spec fn lives_on(room: Secret, secrets: [Secret]) -> Bool {
-  any other in secrets {
-    (other.entrance.room == room.entrance.room and other.cover.name == room.cover.name)
-      or any piece in room.pieces { other.overlaps(piece) }
-  }
-}
-
 // Whether each find is as it was, and is still in a secret room if its own lives on.
 pub spec fn are_kept(was: [Find], now: [Find], before: [Secret], after: [Secret]) -> Bool {
   now.size == was.size and every at, find in was {
@@ -46,30 +39,6 @@ pub spec fn are_kept(was: [Find], now: [Find], before: [Secret], after: [Secret]
   }
 }
 
-// A room that has moved with the rooms around it, or gone to another floor with its entrance, may
-// have left its old space to another. So those come first.
-fn heir_in_place(was: Secret, secrets: [Secret]) -> Secret? {
-  claim if result is some(heir) {
-    secrets.has(heir)
-  } else {
-    every other in secrets {
-      every piece in was.pieces { not other.overlaps(piece) }
-    }
-  }
-
-  at = secrets.find_where(each => each.has_same_neighbors(was))
-    else secrets.find_where(each => each.has_same_way_in(was) and each.floor() != was.floor())
-    else successor(was, secrets)
-  secrets[try at]
-}
-
-fn heir_among(was: Secret, secrets: [Secret]) -> Secret? {
-  claim if result is some(heir) { secrets.has(heir) } else { not lives_on(was, secrets) }
-
-  if moved_with_cover(was, secrets) is some(at) { return secrets[at] }
-  heir_in_place(was, secrets)
-}
-
 // A find stays with its room, unless its own part of that has become a room again. One whose room
 // has closed waits for a new one to open there.
 fn Find.follow(edit self, change: Change) {
@@ -80,7 +49,7 @@ fn Find.follow(edit self, change: Change) {
   }
 
   is_open = change.before.has(@room)
-  heir = heir_among(@room, if is_open { change.after } else { change.opened[..] })
+  heir = heir_for_finds(@room, if is_open { change.after } else { change.opened[..] })
   var choices = copy change.opened
   if heir is some(first) { choices.insert(0, first) }
   room = heir_in_place(@home, choices) else heir else return
@@ -96,7 +65,7 @@ pub fn follow_rooms(edit finds: List<Find>, before: [Secret], after: [Secret]) {
   claim are_kept(old finds, finds, before, after)
 
   if finds.is_empty() or before == after { return }
-  heirs = before.filter_map(secret => heir_among(secret, after))
+  heirs = before.filter_map(secret => heir_for_finds(secret, after))
   in_place = before.filter_map(secret => heir_in_place(secret, after))
   change = Change { before, after, heirs, opened: after.filter(secret => not in_place.has(secret)) }
   for edit find in finds { find.follow(change) }

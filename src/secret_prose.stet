@@ -2,8 +2,9 @@
 import ./english { capitalized, in_room, listed }
 import ./facts { Link }
 import ./grid { feet_per_square }
+import ./heirs { heir_of, taker_of }
 import ./house { House }
-import ./secrets { Secret, moved_with_cover, successor }
+import ./secrets { Secret }
 
 // The sign of a secret room, for someone in the room that it opens from.
 pub fn draft_text(secret: Secret) -> Text {
@@ -55,17 +56,6 @@ pub fn secret_text(house: House, secret: Secret) -> List<Text> {
   lines
 }
 
-// The room of the writer's that now has some of a secret room's space.
-pub fn taker_of(old_secret: Secret, house: House) -> Text? {
-  takers = house.plan.rooms.filter_map((name, area) => if old_secret.overlaps(area) {
-    copy name
-  } else {
-    none
-  })
-
-  copy takers.last()
-}
-
 pub fn where_to_look(secret: Secret) -> Text {
   remark = if secret.is_cover_remembered { "" } else { " (was that always there?)" }
   "behind {secret.cover.name} {in_room(secret.entrance.room)}{remark}"
@@ -87,9 +77,8 @@ pub fn news(before: [Secret], house: House, claims: [Link]) -> List<Text> {
   var lines = List<Text>(), heirs = Map<Int, Secret>()
   for secret in before {
     title = "the secret room behind {secret.cover.name}"
-    taker = taker_of(secret, house)
-    heir = moved_with_cover(secret, house.secrets, claims) else successor(secret, house.secrets)
-    index = heir else {
+    taker = taker_of(secret, house.plan)
+    index = heir_of(secret, house.secrets, claims)?.at else {
       lines.push(
         if taker is some(room) {
           "{capitalized(title)} gives way to {room}."

@@ -1,6 +1,6 @@
 // Opens a secret room in each gap, behind a piece of furniture.
 import ./english { ordinal }
-import ./facts { Fact, Furnishing, HidingPlace, Link, furnishings }
+import ./facts { Fact, Furnishing, HidingPlace, furnishings }
 import ./gaps { Gap, find_gaps, is_clear_of, is_enclosed, is_shut_in }
 import ./grid { Area, Direction, Square, any_covers, compass }
 import ./plan { Plan }
@@ -168,24 +168,4 @@ pub fn Secret.has_same_cover(self, other: Secret) -> Bool {
 
 pub fn Secret.has_same_way_in(self, other: Secret) -> Bool {
   @has_same_cover(other) and @entrance.side == other.entrance.side
-}
-
-// A room that has none of its space left is the one that its furniture hides now. But it gives way
-// if the writer has just claimed it, so `claims` has the links that did any claiming.
-pub fn moved_with_cover(old_secret: Secret, secrets: [Secret], claims: [Link] = []) -> Size? {
-  is_claimed = claims.any(link => link.space is some(space) and old_secret.overlaps(space))
-  has_space = secrets.any(secret => old_secret.pieces.any(piece => secret.overlaps(piece)))
-  if is_claimed or has_space { return none }
-  secrets.find_where(secret => secret.has_same_cover(old_secret))
-}
-
-// What has become of any other secret room, among these. Walls may have shifted, so its entrance
-// counts as well as its space.
-pub fn successor(old_secret: Secret, secrets: [Secret]) -> Size? {
-  likeness = secrets.map(secret => {
-    (old_secret.pieces.any(piece => secret.overlaps(piece)), secret.has_same_way_in(old_secret))
-  })
-
-  best = try likeness.find_max_by(each => each)
-  if likeness[best] == (false, false) { none } else { best }
 }

@@ -4,14 +4,15 @@ import ./english { in_room, listed }
 import ./facts { Fact, Link, furnishings, known_rooms }
 import ./furnishing { known_thing }
 import ./grid { Direction }
+import ./heirs { heir_for_walker, taker_of }
 import ./house { House }
 import ./misses { Miss, back_of_a_wall }
 import ./naming { could_be, distance, is_vague, possible_rooms }
 import ./nouns { Noun }
 import ./plan { Exit }
 import ./scene { is_secret_room }
-import ./secret_prose { taker_of, draft_text, secret_text }
-import ./secrets { Secret, moved_with_cover, successor }
+import ./secret_prose { draft_text, secret_text }
+import ./secrets { Secret }
 import ./things
 import ./vocabulary
 
@@ -249,15 +250,9 @@ pub fn Walker.resettled(self, house: House, claims: [Link]) -> (Walker, Text?)? 
     result is some((moved, _)) and moved == self
   }
 
-  taker = if @secret is some(secret) { taker_of(secret, house) } else { none }
+  taker = if @secret is some(secret) { taker_of(secret, house.plan) } else { none }
   if @secret is some(secret) {
-    // If the writer has claimed the part by the door, that's where the walker was standing.
-    with_cover = moved_with_cover(secret, house.secrets, claims)
-    if (with_cover else successor(secret, house.secrets)) is some(index)
-        and (with_cover is not none
-          or taker is none
-          or house.secrets[index].entrance == secret.entrance) {
-      heir = house.secrets[index]
+    if heir_for_walker(secret, house.secrets, claims, is_taken: taker is not none) is some(heir) {
       return (Walker { ..self, room: heir.entrance.room, secret: heir }, none)
     }
   } else if house.plan.rooms.has(@room) {
