@@ -68,15 +68,14 @@ fn Reader.read_named_rooms(edit self, draft: Draft, mentions: [Mention]) -> Name
 // Whether the words before a "never" say nothing yet, as in "the fire was never lit".
 fn is_only_a_subject(stated: [Phrase], mentions: [Mention]) -> Bool {
   if mentions.any(mention => mention.role is :destination | :bystander) { return false }
-  verb = stated.find_where(phrase => phrase is :word(word) and vocabulary.is_verb(word))
-    else min(1, stated.size)
+  verb = stated.find_where(phrase => phrase.is_verb()) else min(1, stated.size)
   stated[verb..].all(phrase => phrase is :word(_) and not phrase.is_word("there here ,"))
 }
 
 fn Reader.read_missing_doors(edit self, denied: [Phrase], stated: [Mention]) {
   if not denied.has(:missing_door) { return }
   joined = links(@earlier) + links(@facts)
-  for denial in door_denials(denied) {
+  for denial in phrases_of_missing_doors(denied) {
     var rooms = copy @rooms
     mentions = find_mentions(denial, edit rooms, @talk.focus)
     pairs = walled_off(denial, stated, mentions, @talk.focus, joined)

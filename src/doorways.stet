@@ -3,7 +3,7 @@ import ./english { is_among }
 import ./facts { Fact, Link, is_walled_off, links }
 import ./grid { Direction }
 import ./linking { direction_near }
-import ./mentions { LastWay, Mention, cue_before, has_passage, is_compared }
+import ./mentions { LastWay, Mention, has_passage, is_compared }
 import ./phrases { Clause, Phrase, is_way }
 import ./room_kinds { kind_of }
 import ./vocabulary { copulas, leading_verbs }
@@ -126,7 +126,7 @@ fn Doorways.drop_pronouns(edit self, way: Size) {
 }
 
 pub fn begins_with_verb(phrases: [Phrase]) -> Bool {
-  phrases.first() is some(:word(first)) and vocabulary.is_verb(first)
+  phrases.first() is some(first) and first.is_verb()
 }
 
 // The front door leads in from outside, so the room that it reaches is where any links set out

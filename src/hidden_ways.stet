@@ -5,17 +5,18 @@ import ./facts { Fact }
 import ./hidden { Hidden, RoomOrWay }
 import ./linking { direction_near }
 import ./mentions { LastWay, Mention }
-import ./phrases { Phrase, has_verb, is_way }
+import ./phrases { Phrase, has_verb, is_locating, is_way }
 import ./scene { BehindWords, Scene, stand_in }
 import ./vocabulary { is_scenery }
 
-fn is_joint(phrase: Phrase) -> Bool { phrase.is_word("and with") }
+// Whether what follows it is another thing that the room had, with a place of its own.
+fn brings_in_more(phrase: Phrase) -> Bool { phrase.is_word("and with") }
 
 // Whether the furniture or the way at `way` only comes up as something is placed, or someone goes
 // by, as in "I ran past the piano to the stairs" and "I watched the door from behind the sofa".
 fn is_in_passing(behind: BehindWords, phrases: [Phrase], way: Size) -> Bool {
   cue = phrases.get(way - 1) else :word(",")
-  if cue is :place(_) or cue.is_word("of on at by near against opposite") { return true }
+  if is_locating(cue) { return true }
   if behind.noun.relation == :past and behind.start > 0 { return true }
   is_found = cue is :noun(verb) and is_among(verb.last_word(), "found discovered")
   is_familiar =
@@ -32,7 +33,7 @@ fn is_way_behind(behind: BehindWords, phrases: [Phrase], way: Size, mentions: [M
   first = if way < behind.start {
     way + 1
   } else {
-    phrases[..behind.start].find_last_where(is_joint) else 0
+    phrases[..behind.start].find_last_where(brings_in_more) else 0
   }
 
   for at in first..behind.start {
@@ -47,7 +48,7 @@ fn is_way_behind(behind: BehindWords, phrases: [Phrase], way: Size, mentions: [M
 
   // "Up the stairs, behind a curtain" only says where the curtain was.
   if way < behind.start {
-    return not phrases[first..behind.start].any(is_joint)
+    return not phrases[first..behind.start].any(brings_in_more)
       and (cue is not :way(_) or first == behind.start)
   }
 

@@ -5,7 +5,7 @@ import ./facts { Fact, Furnishing }
 import ./furnishing { known_thing }
 import ./linking { has_stairs }
 import ./mentions { Focus }
-import ./phrases { Phrase }
+import ./phrases { Phrase, is_joint }
 import ./stair_ends { room_by_stairs }
 import ./vocabulary
 
@@ -16,7 +16,6 @@ fn is_cue(phrase: Phrase) -> Bool {
   phrase is :place(_) or phrase.is_word("on by near against in inside at")
 }
 
-fn is_joint(phrase: Phrase) -> Bool { phrase.is_word(", and") }
 fn is_noun(phrase: Phrase) -> Bool { phrase is :noun(_) }
 
 fn is_someone(phrase: Phrase) -> Bool {

@@ -2,10 +2,8 @@
 // "my bedroom had a closet, a bed and a desk".
 import ./english { is_among }
 import ./mentions { Mention, cue_before }
-import ./phrases { Phrase, has_verb, is_having, is_way }
+import ./phrases { Phrase, has_verb, is_having, is_joint, is_way }
 import ./vocabulary { copulas }
-
-fn is_joint(phrase: Phrase) -> Bool { phrase.is_word(", and") }
 
 // The position of the list's first item, if it's a list of what some room had.
 fn list_start(phrases: [Phrase], mentions: [Mention], is_about_topic: Bool) -> Size? {

@@ -80,8 +80,7 @@ pub fn is_compared(phrases: [Phrase], at: Size) -> Bool {
   is_leading_in = start == 0 and phrases[0].is_word("as")  // "As a child in the parlour"
   not is_leading_in
     and not phrases[start..at].any(
-      phrase => phrase.is_word(", {vocabulary.people}")
-        or (phrase is :word(word) and vocabulary.is_verb(word))
+      phrase => phrase.is_word(", {vocabulary.people}") or phrase.is_verb()
     )
 }
 

@@ -257,13 +257,18 @@ fn Words.in_law_size(self, end: Size) -> Size? {
   if is_person(before) or (is_owner and not is_object(before)) { size + 1 } else { none }
 }
 
-// Makes "mother in law" one word, which is "mother-in-law" in all but how it was written.
-fn Words.with_whole_in_laws(self) -> Words {
+// Makes runs of words into one each, from the last to the first. `start_of` gives the start of the
+// run that ends just before a position, and `join_lower` the run's form in lowercase.
+fn Words.with_runs_joined(
+  self,
+  start_of: fn(Size) -> Size,
+  join_lower: fn([Text]) -> Text,
+) -> Words {
   var whole = Words { written: [], lower: [] }, end = @lower.size
   while end > 0 {
-    start = end - (@in_law_size(end) else 1)
-    whole.written.push(@written[start..end].join(" "))
-    whole.lower.push(@lower[start..end].join("-"))
+    start = start_of(end)
+    whole.written.push(joined(@written[start..end]))
+    whole.lower.push(join_lower(@lower[start..end]))
     end = start
   }
 
@@ -272,18 +277,16 @@ fn Words.with_whole_in_laws(self) -> Words {
   whole
 }
 
+// Makes "mother in law" one word, which is "mother-in-law" in all but how it was written.
+fn Words.with_whole_in_laws(self) -> Words {
+  @with_runs_joined(end => end - (@in_law_size(end) else 1), run => run.join("-"))
+}
+
 // Makes each owner's name one word, so that nothing later can reorder it, drop a part of it, or
 // take a part for a description.
 fn Words.with_whole_names(self) -> Words {
-  var whole = Words { written: [], lower: [] }, end = @lower.size
-  while end > 0 {
-    start = if is_possessive(@lower[end - 1]) { @name_start(end - 1) } else { end - 1 }
-    whole.written.push(joined(@written[start..end]))
-    whole.lower.push(joined(@lower[start..end]))
-    end = start
-  }
-
-  whole.written.reverse()
-  whole.lower.reverse()
-  whole
+  @with_runs_joined(
+    end => if is_possessive(@lower[end - 1]) { @name_start(end - 1) } else { end - 1 },
+    joined,
+  )
 }

@@ -32,6 +32,16 @@ pub type Phrase =
 
 pub fn Phrase.is_word(self, list: Str) -> Bool { self is :word(word) and is_among(word, list) }
 
+pub fn Phrase.is_verb(self) -> Bool { self is :word(word) and is_verb(word) }
+
+// Whether it comes between the items of a list.
+pub fn is_joint(phrase: Phrase) -> Bool { phrase.is_word(", and") }
+
+// Whether what follows it only says where something else was, as in "by the stairs".
+pub fn is_locating(phrase: Phrase) -> Bool {
+  phrase is :place(_) or phrase.is_word("of on at by near against opposite")
+}
+
 pub fn is_way(phrase: Phrase) -> Bool { phrase is :door(_) | :stairs(_, _) }
 
 pub fn is_having(phrase: Phrase) -> Bool { phrase.is_word("had has held contained with") }
@@ -272,9 +282,7 @@ fn match_at(words: Words, at: Size) -> Match {
 }
 
 pub fn has_verb(phrases: [Phrase]) -> Bool {
-  phrases.any(
-    phrase => phrase is :word(word) and (is_verb(word) or is_among(word, vocabulary.negated_verbs))
-  )
+  phrases.any(phrase => phrase.is_verb() or phrase.is_word(vocabulary.negated_verbs))
 }
 
 // The position of the noun or pronoun that the clause is about.
@@ -292,7 +300,7 @@ pub fn subject_of(phrases: [Phrase]) -> Size? {
 
 // Whether the phrases after an "and" or a comma stand alone, and aren't just more of a list.
 fn stands_alone(before: [Phrase], after: [Phrase]) -> Bool {
-  part = after[..after.find_where(phrase => phrase.is_word(", and")) else after.size]
+  part = after[..after.find_where(is_joint) else after.size]
   if part is [:word(first), ..] and first.ends_with("ing") { return false }
   places_a_noun = part.filter(phrase => not phrase.is_word("to on at"))
       is [:noun(_), :place(some(side)) | :way(side), ..]
@@ -334,7 +342,7 @@ pub fn clauses(sentence: Words) -> List<Clause> {
     is_relative = phrase.is_word(vocabulary.relatives)
     if is_relative
         or phrase.is_word(vocabulary.conjunctions)
-        or (phrase.is_word(", and") and stands_alone(clause.phrases, phrases[index + 1..])) {
+        or (is_joint(phrase) and stands_alone(clause.phrases, phrases[index + 1..])) {
       has_noun = clause.phrases.last() is some(last)
         and (is_way(last)
           or (last is :noun(noun) and (noun.article is not :absent or noun.is_definite())))

@@ -24,7 +24,7 @@ import ./stair_ends { StairEnd, find_stair_end }
 import ./stairways { Stairway, find_stairway }
 import ./talk { Statement, Talk }
 import ./vocabulary
-import ./walling { door_denials, walled_off }
+import ./walling { phrases_of_missing_doors, walled_off }
 
 pub data Reading {
   facts: List<Fact> = [],

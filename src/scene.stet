@@ -42,9 +42,7 @@ fn Scene.stated_room(self, phrases: [Phrase], furniture: Size) -> Text? {
     not (is_secret_room(noun) or (is_vague(noun, @rooms) and each.at + 2 == furniture))
   })
 
-  verb = phrases[..furniture].find_last_where(
-    phrase => is_having(phrase) or (phrase is :word(word) and vocabulary.is_verb(word))
-  )
+  verb = phrases[..furniture].find_last_where(phrase => is_having(phrase) or phrase.is_verb())
   holder = if verb is some(at) and is_having(phrases[at]) {
     mentions.last_where(each => each.at < at and each.role is :plain)
   } else {

@@ -30,7 +30,7 @@ pub fn is_secret_space(phrases: [Phrase], at: Size) -> Bool {
 
 // As in "the space had a trunk" and "I hid in the gap", but not "a piano filled the space".
 fn is_set_in_the_space(phrases: [Phrase]) -> Bool {
-  (phrases is [_, :word(verb), ..] and vocabulary.is_verb(verb) and is_secret_space(phrases, 0))
+  (phrases is [_, next, ..] and next.is_verb() and is_secret_space(phrases, 0))
     or (phrases is [.., :word("in"), _] and is_secret_space(phrases, phrases.size - 1))
 }
 

@@ -15,8 +15,7 @@ fn sized_noun(phrases: [Phrase], at: Size) -> Size? {
   last = try phrases[..at].find_last_where(
     phrase => phrase is not :extent(_) and not phrase.is_word(", of")
   )
-  verb =
-    try phrases[..last].last_where(phrase => phrase is :word(word) and vocabulary.is_verb(word))
+  verb = try phrases[..last].last_where(phrase => phrase.is_verb())
   if phrases[last] is :noun(_) and is_having(verb) { last } else { none }
 }
 

@@ -4,7 +4,7 @@ import ./flights { Flights }
 import ./grid { Direction }
 import ./mentions { Focus, find_mentions }
 import ./naming { known_room }
-import ./phrases { Phrase }
+import ./phrases { Phrase, is_locating }
 import ./room_kinds { kind_of }
 import ./vocabulary
 
@@ -23,7 +23,7 @@ pub fn is_landmark(phrases: [Phrase], way: Size) -> Bool {
   cue = phrases.get(way - 1) else return false
   is_leading = phrases.get(way + 1) is some(next)
     and (next is :way(:up | :down) or next.is_word("to into leading from"))
-  (cue is :place(_) or cue.is_word("of on at by near against opposite"))
+  is_locating(cue)
     and (not is_leading or (cue is :place(_) and phrases[..way].any(each => each is :door(_))))
 }
 

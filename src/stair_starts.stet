@@ -1,7 +1,7 @@
 // Tells whether a clause says that a room had the stairs, and not just that it was near them.
 import ./english { is_among }
 import ./mentions { Mention, cue_before, is_compared }
-import ./phrases { Phrase, is_having }
+import ./phrases { Phrase, is_having, is_joint }
 import ./stair_ends { end_before }
 import ./vocabulary
 
@@ -19,7 +19,7 @@ fn is_something_else(phrase: Phrase) -> Bool {
 pub fn has_the_stairs(phrases: [Phrase], way: Size, mention: Mention) -> Bool {
   (at, role) = (mention.at, mention.role)
   if at < way and role is not :anchor(_) | :bystander and cue_before(phrases, way) is some(cue) {
-    is_listed = phrases[cue].is_word(", and") or phrases[cue] is :place(some(:down))
+    is_listed = is_joint(phrases[cue]) or phrases[cue] is :place(some(:down))
     if is_having(phrases[cue]) or (is_listed and phrases[at..cue].any(is_having)) { return true }
 
     // "In the hall were a clock and a staircase"
@@ -42,7 +42,7 @@ pub fn has_the_stairs(phrases: [Phrase], way: Size, mention: Mention) -> Bool {
     and (side?.is_level == true
       or before.last_items(2)
         .any(each => each is :end_of or each.is_word("from {vocabulary.within}")))
-  is_subject = phrases.get(way + 1) is some(:word(verb)) and vocabulary.is_verb(verb)
+  is_subject = phrases.get(way + 1) is some(next) and next.is_verb()
   others = if at < way {
     before + phrases[at + 1..way]
   } else {

@@ -4,13 +4,13 @@ import ./facts { Fact, Link, Placing }
 import ./flights { Flight, Flights, Trip }
 import ./grid { Direction }
 import ./linking { direction_near, find_links, usual_slope }
-import ./mentions { Focus, Mention, cue_before, has_passage, is_compared }
+import ./mentions { Focus, Mention, has_passage }
+import ./nouns { Noun }
 import ./phrases { Phrase, is_having, plain_stairs }
 import ./room_kinds { kind_of }
-import ./stair_ends { StairEnd, end_before, is_landmark, room_by_stairs }
-import ./vocabulary
+import ./stair_ends { StairEnd, is_landmark, room_by_stairs }
 import ./stair_starts
-import ./nouns { Noun }
+import ./vocabulary
 
 // Whether the clause goes up or down, if it says.
 fn slope_in(phrases: [Phrase]) -> Direction? {
@@ -121,7 +121,7 @@ fn StairClause.origin(self) -> read Mention? {
 // Whether it gives both of a flight's rooms, as "the stairs joined the hall to the landing" does.
 fn StairClause.gives_both_ends(self) -> Bool {
   anchors = @mentions.filter(each => each.role is :anchor(none))
-  has_verb = @phrases.any(phrase => phrase is :word(word) and vocabulary.is_verb(word))
+  has_verb = @phrases.any(phrase => phrase.is_verb())
   not @is_walked() and (@origin() is not none or anchors.size > (if has_verb { 1 } else { 0 }))
 }
 

@@ -1,7 +1,7 @@
 // Walking through the house, in prose.
 import ./curios { Curio }
 import ./english { in_room, listed }
-import ./facts { Fact, Link, furnishings, known_rooms }
+import ./facts { Link, furnishings, known_rooms }
 import ./furnishing { known_thing }
 import ./grid { Direction }
 import ./heirs { heir_for_walker, taker_of }

@@ -6,7 +6,7 @@ import ./phrases { Phrase }
 import ./vocabulary
 
 // The phrases that go with each missing door, from its "no" until another door comes up.
-pub fn door_denials(phrases: [Phrase]) -> List<List<Phrase>> {
+pub fn phrases_of_missing_doors(phrases: [Phrase]) -> List<List<Phrase>> {
   var found = List<List<Phrase>>()
   for at, phrase in phrases {
     if phrase is not :missing_door { continue }
