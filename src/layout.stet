@@ -2,6 +2,7 @@
 import ./extents { Extent, Span }
 import ./facts { Fact, Link, contradict_each_other, house_sizes, is_walled_off, links, room_names }
 import ./grid { Area, Direction, compass }
+import ./owners { writer }
 import ./plan { Plan, part_still_agrees }
 import ./sketch { sketch }
 import ./solver { Bound, Need, at_least, at_most, exactly }
@@ -228,8 +229,9 @@ fn has_plain_contradiction(facts: [Fact]) -> Bool {
   links(facts).any(link => link.has_door and is_walled_off(facts, link))
     or sizes.any(size => not sizes.all(other => size.agrees_with(other)))
     or facts.any(
-      fact => fact is :owned(room, "your")
-        and facts.any(other => other is :owned(same, owner) and same == room and owner != "your")
+      fact => fact is :owned(room, owner)
+        and owner == writer
+        and facts.any(other => other is :owned(same, rival) and same == room and rival != writer)
     )
 }
 

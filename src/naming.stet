@@ -1,10 +1,14 @@
 // Gives rooms and things the names that the program calls them by, and works out which room a
 // noun phrase means.
+part my_rooms
+
 import unicode
 import ./english { capitalized, is_among, ordinal, singular }
 import ./facts { KnownRoom }
 import ./nouns { Noun }
-import ./owners { could_be_owner, is_parent, is_possessive, is_same_owner, key_words, owner_in }
+import ./owners {
+  could_be_owner, is_parent, is_possessive, is_same_owner, key_words, owner_in, writer,
+}
 import ./room_kinds { kind_of }
 import ./things { Thing }
 import ./vocabulary { is_adjective, size_word }
@@ -99,17 +103,6 @@ fn could_be_called(room: KnownRoom, noun: Noun) -> Bool {
 // A house has one of each of these, whoever's it was.
 const shared_rooms = "kitchen hall hallway"
 
-// "My den" and "our room" are the writer's own, but "my kitchen" and "our den" are everyone's.
-fn room_owner(noun: Noun) -> Str {
-  is_everyones = if noun.is_ours {
-    kind_of(noun.head()) != :private or not qualifiers(noun).is_empty()
-  } else {
-    is_among(noun.head(), shared_rooms)
-  }
-
-  if noun.owner == "your" and is_everyones { "" } else { noun.owner }
-}
-
 fn spelled(owner: Str, noun: Noun) -> Text {
   last = if noun.is_name { Text(noun.last_word()) } else { noun.head() }
   "{if owner.is_empty() { "the" } else { owner }} {(qualifiers(noun) + [last]).join(" ")}"
@@ -142,10 +135,9 @@ fn rooms_like(noun: Noun, known: [KnownRoom]) -> List<KnownRoom> {
     else => head[..]
   }
 
-  // "My room" isn't short for my dressing room.
-  is_own_room = room_owner(noun) == "your" and wanted.is_empty() and is_among(head, "room bedroom")
+  is_my_bedroom = means_my_bedroom(noun)
   known.filter(room => {
-    if is_own_room and room.name is not "your room" | "your bedroom" { return false }
+    if is_my_bedroom and not names_my_bedroom(room.name) { return false }
     last = room.name.cut_last(' ').1 else ""
     (is_among(last, heads) or last == noun.last_word())
       and wanted.all(word => is_among(word, room.name.trim_prefix(room.owner)))
@@ -163,12 +155,8 @@ fn owned_by(owner: Str, rooms: [KnownRoom]) -> List<KnownRoom> {
     return rooms.filter(room => is_same_owner(found.owner, room.owner))
   }
 
-  // The kitchen can turn out to be "my mother's kitchen", if it's nobody else's. The writer has
-  // just one secret room of their own.
-  rooms.filter(room => {
-    is_own_secret = owner == "your" and room.name is "the secret room" | "the hidden room"
-    room.owner.is_empty() and (kind_of(room.name) != :private or is_own_secret)
-  })
+  // The kitchen can turn out to be "my mother's kitchen", if it's nobody else's.
+  rooms.filter(room => room.owner.is_empty() and could_pass_to(owner, room.name))
 }
 
 // The position of the room with the longest name that was given whole, and that the noun repeats.
@@ -301,6 +289,6 @@ pub fn could_be(noun: Noun, thing: Thing) -> Bool {
 // nearer to the writer's own, "the wardrobes" to a plural, and "the wardrobe" to itself than to
 // "the second wardrobe".
 pub fn distance(noun: Noun, thing: Thing) -> (Bool, Bool, Int) {
-  is_not_mine = noun.owner == "your" and owner_in(thing.name) != "your"
+  is_not_mine = noun.owner == writer and owner_in(thing.name) != writer
   (is_not_mine, not unicode.lower(thing.name).ends_with(noun.last_word()), thing.name.size)
 }

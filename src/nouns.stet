@@ -227,7 +227,7 @@ fn to_writer(phrase: Str) -> Text {
 fn owner_of(article: Str, has_the: Bool, modifiers: [Text]) -> Text {
   names = modifiers.filter(word => is_possessive(word.lower_ascii())).join(" ")
   if names.is_empty() {
-    return if article is "my" | "our" | "your" { "your" } else { "" }
+    return if article is "my" | "our" | "your" { owners.writer } else { "" }
   }
 
   if has_the { return to_writer("the {names}") }

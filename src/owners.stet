@@ -4,6 +4,9 @@ import unicode
 import ./english { is_among }
 import ./vocabulary { is_listed_adjective }
 
+// The writer as an owner, who is the "my" in "my den".
+pub const writer = "your"
+
 pub fn is_possessive(word: Str) -> Bool {
   (word.ends_with("'s") or word.ends_with("s'"))
     and not is_among(word, "it's that's there's here's he's she's what's where's let's")
@@ -15,7 +18,7 @@ pub fn bare(word: Str) -> Text { word.trim_suffix("'s").trim_suffix("'").replace
 // The owner that the name of a room or a thing begins with.
 pub fn owner_in(name: Str) -> Text {
   words = name.words().list()
-  last = words.find_last_where(word => word == "your" or is_possessive(word.lower_ascii()))
+  last = words.find_last_where(word => word == writer or is_possessive(word.lower_ascii()))
     else return ""
   words[..last + 1].join(" ")
 }
@@ -23,7 +26,7 @@ pub fn owner_in(name: Str) -> Text {
 // The words that tell one owner from another. "Mum" and "my mum" are the same person, and an "in
 // law" always has its hyphens.
 pub fn key_words(owner: Str) -> List<Text> {
-  if owner == "your" { return [owner] }
+  if owner == writer { return [owner] }
   words = unicode.lower(owner).replace(",", "").words().filter(word => word is not "your" | "the")
   var key = " {words.map(bare).join(" ")} "
   for ending in ["law ", "laws "] {

@@ -6,7 +6,7 @@ import ./english { is_among }
 import ./facts { Furnishing, KnownRoom }
 import ./furnishing { known_thing }
 import ./mentions { Focus, Mention, find_mentions, is_compared }
-import ./naming { could_be, distance, is_vague, thing_of }
+import ./naming { could_be, distance, is_vague, names_my_secret_room, thing_of }
 import ./nouns { Noun }
 import ./owners { is_possessive }
 import ./phrases { Phrase, has_setting, has_verb, is_having }

@@ -47,14 +47,7 @@ fn BehindWords.is_said_to_hide(self, phrases: [Phrase]) -> Bool {
 // The one that "the secret room" means, when no furniture is named.
 pub fn Scene.secret_meant(self, is_called_a_room: Bool) -> Secret? {
   if (@inside else @spoken_of) is some(secret) { return secret }
-  if is_called_a_room
-      and @rooms.any(
-        room => room.name is "the secret room" | "the hidden room" | "your secret room"
-          | "your hidden room"
-      ) {
-    return none
-  }
-
+  if is_called_a_room and @rooms.any(room => names_my_secret_room(room.name)) { return none }
   copy (@secrets.last_where(secret => secret.entrance.room == @topic()) else @secrets.last())
 }
 
