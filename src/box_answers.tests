@@ -1,5 +1,5 @@
 import ./session { Session }
-import ./visits { after, continued, readme_house, reply_to }
+import ./visit_helpers { after, continued, readme_house, reply_to }
 
 const rambling = "Then the walls can ramble. Some of them may yet close around something."
 

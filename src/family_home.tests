@@ -1,13 +1,7 @@
 // Tries whole kinds of sentence about a family home, and judges them only by the replies.
 import ./english { capitalized }
 import ./session { Session }
-
-// The reply to the last line, in a house that begins with a hall.
-fn last_reply(lines: Str) -> Text {
-  var session = Session.new(), reply = session.respond("The hall had a clock.")
-  for line in lines.lines() { reply = session.respond(line) }
-  reply.join("\n")
-}
+import ./visit_helpers { reply_in_hall }
 
 // None of these is another one shortened, except that "my mother's" is for "Mum and Dad's".
 const owners: List<Text> = [
@@ -67,7 +61,7 @@ test "an owner's name comes back whole, wherever it stands in a sentence" {
     ("I used to play # piano.", "the hall: with # piano."),
   )
   for owner in owners {
-    expect last_reply(capitalized(sentence.replace("#", owner))).lines()[0]
+    expect reply_in_hall(capitalized(sentence.replace("#", owner))).lines()[0]
       == "[2] {capitalized(reply.replace("#", to_writer(owner)))}"
   }
 }
@@ -92,8 +86,8 @@ test "two owners have different rooms, of whatever kind" {
   earlier = each("", "The {kind} was cold.")
   house =
     "{earlier} Aunt Mary's {kind} was north of the hall. My mother's {kind} was south of the hall."
-  expect last_reply("{house}\ngo to Mary's {kind}").ends_with("A door leads south to the hall.")
-  expect last_reply("{house}\ngo to my mother's {kind}")
+  expect reply_in_hall("{house}\ngo to Mary's {kind}").ends_with("A door leads south to the hall.")
+  expect reply_in_hall("{house}\ngo to my mother's {kind}")
     .ends_with("A door leads north to the hall.")
 }
 
@@ -140,7 +134,7 @@ test "a sentence that names one room is read back there, and nowhere else" {
   for pattern in denials + other_memories {
     sentence = capitalized(pattern.replace("#", room))
     places = [room[..], "the hall", "the kitchen"].filter(
-      place => last_reply("{house_with(room)} {sentence}\ngo to {place}").contains(sentence)
+      place => reply_in_hall("{house_with(room)} {sentence}\ngo to {place}").contains(sentence)
     )
     expect "{sentence} {places.join(", ")}" == "{sentence} {room}"
   }
@@ -151,12 +145,12 @@ test "a denial that names one room adds nothing, and makes that room \"it\"" {
   room = each(rooms)
   for pattern in denials {
     told = "{house_with(room)} {capitalized(pattern.replace("#", room))}"
-    expect last_reply("{told}\nIt was small, with a rug.")
+    expect reply_in_hall("{told}\nIt was small, with a rug.")
       == "[5] {capitalized(to_writer(room))}: small, with the rug."
-    expect last_reply("{told}\nrooms")
+    expect reply_in_hall("{told}\nrooms")
       == "You remember the hall, {to_writer(room)} and the kitchen."
     for thing in ["piano", "bed", "fire", "shoes"] {
-      expect last_reply("{told}\nexamine the {thing}").starts_with("You don't remember")
+      expect reply_in_hall("{told}\nexamine the {thing}").starts_with("You don't remember")
     }
   }
 }
@@ -179,7 +173,7 @@ test "a \"not\" denies just as much when it's run into its verb" {
   )
   for verb in short_denials.split(',') {
     sentence = pattern.replace("#", verb.trim())
-    expect "{sentence} {last_reply("{house_with("the parlour")}\n{sentence}").lines()[0]}"
+    expect "{sentence} {reply_in_hall("{house_with("the parlour")}\n{sentence}").lines()[0]}"
       == "{sentence} [4] {reply}"
   }
 }
@@ -215,10 +209,10 @@ test "feet and inches count just as the same length in feet does" {
     "A door led to a # by # den.",
   )
   for (feet, inches) in [(12, 6), (6, 5), (20, 9), (1, 0), (0, 3), (10_000, 11)] {
-    in_feet = last_reply(sentence.replace("#", "{F64(feet) + F64(inches) / 12.0} feet"))
+    in_feet = reply_in_hall(sentence.replace("#", "{F64(feet) + F64(inches) / 12.0} feet"))
     for way in ways_to_write {
       line = sentence.replace("#", way.replace("F", "{feet}").replace("I", "{inches}"))
-      expect "{line} {last_reply(line)}" == "{line} {in_feet}"
+      expect "{line} {reply_in_hall(line)}" == "{line} {in_feet}"
     }
   }
 }
@@ -243,7 +237,7 @@ fn expect_same_size(written: Str, plain: Str) {
     for unit in ["feet", "metres"] {
       pattern = sentence.replace("@", unit)
       line = pattern.replace("#", written)
-      expect "{line} {last_reply(line)}" == "{line} {last_reply(pattern.replace("#", plain))}"
+      expect "{line} {reply_in_hall(line)}" == "{line} {reply_in_hall(pattern.replace("#", plain))}"
     }
   }
 }
@@ -282,7 +276,7 @@ test "a side in inches alone is never taken for feet" {
     each("30 inches", "30 in", "30 in.", "30 ins", "30in", `30"`, "30”", "30\u{2033}", "30''")
   size = each("6 feet by #", "6' x #", "# by 6 feet", "# by #", "72 by #", "# long and 6 feet high")
   line = "It was {size.replace("#", inches)}"
-  expect "{line} {last_reply(line)}" == "{line} [2] Kept with the hall."
+  expect "{line} {reply_in_hall(line)}" == "{line} [2] Kept with the hall."
 }
 
 test "\"east of\" is read just as \"to the east of\" is" {
@@ -300,8 +294,8 @@ test "\"east of\" is read just as \"to the east of\" is" {
   for noun in ["pantry", "small dining room", "orangery", "sofa", "heron", "jar of buttons"] {
     for side in "north east south west left right".words() {
       line = sentence.replace("#", noun)
-      expect "{line} {last_reply(line.replace("@", side))}"
-        == "{line} {last_reply(line.replace("@", "to the {side}"))}"
+      expect "{line} {reply_in_hall(line.replace("@", side))}"
+        == "{line} {reply_in_hall(line.replace("@", "to the {side}"))}"
     }
   }
 }
@@ -321,7 +315,7 @@ test "a thing that's placed by another has just its own name, and neither is a r
     for other in ["clock", "churn", "window", "door"] {
       told = "It had a churn. There was a {thing} {place} the {other}."
       also = if other is "clock" | "churn" { " and the {other}" } else { "" }
-      expect last_reply(told).lines()[1..] == ["[3] The hall: with the {thing}{also}."]
+      expect reply_in_hall(told).lines()[1..] == ["[3] The hall: with the {thing}{also}."]
     }
   }
 }
@@ -362,7 +356,7 @@ test "a room that someone goes to is the one last spoken of, whether it's known 
   house = house_with(each(room, "the porch"))
   for pattern in ways_in {
     sentence = capitalized(pattern.replace("#", room))
-    expect "{sentence} {last_reply("{house} {sentence}\nIt was small, with a rug.")}"
+    expect "{sentence} {reply_in_hall("{house} {sentence}\nIt was small, with a rug.")}"
       == "{sentence} [5] {capitalized(to_writer(room))}: small, with the rug."
   }
 }
@@ -394,14 +388,14 @@ test "a room that's only compared, or that nobody goes to, leaves \"it\" where i
   room = each(rooms)
   for pattern in passing_mentions {
     sentence = capitalized(pattern.replace("#", room))
-    expect "{sentence} {last_reply("{house_with(room)} {sentence}\nIt had a rug.")}"
+    expect "{sentence} {reply_in_hall("{house_with(room)} {sentence}\nIt had a rug.")}"
       == "{sentence} [5] The kitchen: with the rug."
   }
 }
 
 // The hall's doors, in a house where the kitchen is being talked about.
 fn hall_doors_after(sentence: Str) -> Text {
-  "{sentence} {last_reply("{house_with("the parlour")} {sentence}\nlook").cut_last('\n').1 else ""}"
+  "{sentence} {reply_in_hall("{house_with("the parlour")} {sentence}\nlook").cut_last('\n').1 else ""}"
 }
 
 test "a door stays unless the writer says that there was none" {
@@ -535,7 +529,7 @@ test "any name for a parent finds their room and their things, which keep the fi
 
 test "either parent's name finds a room that they shared" {
   (couple, one) = (each(couples), each("Mummy's", "my father's"))
-  expect last_reply("{capitalized(couple)} room was off the hall.\ngo to {one} room")
+  expect reply_in_hall("{capitalized(couple)} room was off the hall.\ngo to {one} room")
     .starts_with("You are in {to_writer(couple)} room.")
 }
 
@@ -560,19 +554,19 @@ test "nobody else's room is merged with a parent's, whichever comes first" {
   )
   for parent in ["Mum's", "my mother's", "Dad's", "my father's", "my parents'", "Mum and Dad's"] {
     for (a, b) in [(parent, other), (other, parent)] {
-      expect last_reply("{capitalized(a)} room was cold. {capitalized(b)} room was warm.\nrooms")
+      expect reply_in_hall("{capitalized(a)} room was cold. {capitalized(b)} room was warm.\nrooms")
         == "You remember the hall, {to_writer(a)} room and {to_writer(b)} room."
     }
   }
 }
 
-expect last_reply("It had Mum's piano.\nHis mum's piano was black.")
+expect reply_in_hall("It had Mum's piano.\nHis mum's piano was black.")
   == "[3] The hall: with his mum's piano."
 
-expect last_reply("My parents' room was off the hall.\nGO TO MUM AND DAD'S ROOM")
+expect reply_in_hall("My parents' room was off the hall.\nGO TO MUM AND DAD'S ROOM")
   .starts_with("You are in your parents' room.")
 
-expect last_reply("Ma's room was cold. Pa's room was warm.\nrooms")
+expect reply_in_hall("Ma's room was cold. Pa's room was warm.\nrooms")
   == "You remember the hall, Ma's room and Pa's room."
 
 test "an owner who's introduced with \"the\" or \"a\" has \"the\" wherever they're mentioned" {
@@ -586,22 +580,22 @@ test "an owner who's introduced with \"the\" or \"a\" has \"the\" wherever they'
   )
   for owner in ["maid's", "children's", "twins'", "au pair's", "Colonel's", "cook's daughter's"] {
     (told, room) = (sentence.replace("#", owner), "the {owner} room")
-    expect last_reply("{told}\nrooms") == "You remember the hall and {room}."
-    expect last_reply("{told}\nlook").ends_with("A door leads east to {room}.")
+    expect reply_in_hall("{told}\nrooms") == "You remember the hall and {room}."
+    expect reply_in_hall("{told}\nlook").ends_with("A door leads east to {room}.")
     for name in [room, "{owner} room", "our {owner} bedroom"] {
-      expect last_reply("{told}\ngo to {name}").starts_with("You are in {room}.")
-      expect last_reply("{told}\nlook\nThere was no bed in {name}.") == "[3] Kept with {room}."
+      expect reply_in_hall("{told}\ngo to {name}").starts_with("You are in {room}.")
+      expect reply_in_hall("{told}\nlook\nThere was no bed in {name}.") == "[3] Kept with {room}."
     }
 
-    expect last_reply("It had a {owner} bed and a 6 by 4 {owner} table.")
+    expect reply_in_hall("It had a {owner} bed and a 6 by 4 {owner} table.")
       == "[2] The hall: with the {owner} bed and the {owner} table."
   }
 }
 
-expect last_reply("Two maids' rooms were off the hall.\ngo to the second maids' room")
+expect reply_in_hall("Two maids' rooms were off the hall.\ngo to the second maids' room")
   .starts_with("You are in the second maids' room.")
 
-expect last_reply("In the dark Mum's room was cold.").starts_with("[2] Kept with Mum's room.")
+expect reply_in_hall("In the dark Mum's room was cold.").starts_with("[2] Kept with Mum's room.")
 
 test "an unsure \"was\" is read just as \"was\" is, wherever it comes" {
   set_time_limit(120s)
@@ -625,12 +619,12 @@ test "an unsure \"was\" is read just as \"was\" is, wherever it comes" {
   )
   told = "{house_with("the parlour")} {pattern}"
   for after in ["", "\nIt had a rug."] {
-    sure = last_reply(told.replace("#", "was") + after)
+    sure = reply_in_hall(told.replace("#", "was") + after)
     for verb in "must have been|may have been|might have been|would have been|used to be|Must've been".split(
       '|'
     ) {
       line = told.replace("#", verb)
-      expect "{line} {last_reply(line + after)}" == "{line} {sure}"
+      expect "{line} {reply_in_hall(line + after)}" == "{line} {sure}"
     }
   }
 }
@@ -850,19 +844,19 @@ test "\"we never went into\" adds just what \"nobody ever went into\" does" {
   for room in rooms
       + ["the huge attic", "Mum's kitchen", "the garden", "the room", "the bedrooms"] {
     for after in ["", "\nIt had a trunk.", "\nrooms", "\nGran's kitchen was cold."] {
-      expected = last_reply("Nobody would ever {way} {room}.{after}")
+      expected = reply_in_hall("Nobody would ever {way} {room}.{after}")
       for denial in ["We would never", "I didn't", "No one would"] {
         line = "{denial} {way} {room}."
-        expect "{line} {last_reply(line + after)}" == "{line} {expected}"
+        expect "{line} {reply_in_hall(line + after)}" == "{line} {expected}"
       }
     }
   }
 }
 
-expect last_reply("We never went into the attic or the cellar.\nrooms")
+expect reply_in_hall("We never went into the attic or the cellar.\nrooms")
   == "You remember the hall, the attic and the cellar."
 
-expect last_reply("We never went into an attic. Mum never locked the door to the pantry.\nrooms")
+expect reply_in_hall("We never went into an attic. Mum never locked the door to the pantry.\nrooms")
   == "You remember the hall."
 
 test "never being in a room adds it, and makes it \"it\"" {
@@ -878,7 +872,7 @@ test "never being in a room adds it, and makes it \"it\"" {
     "I never set foot in the attic.",
     "Dad didn't work in the attic.",
   )
-  expect last_reply("{sentence}\nIt had a trunk.") == "[3] The attic: with the trunk."
+  expect reply_in_hall("{sentence}\nIt had a trunk.") == "[3] The attic: with the trunk."
 }
 
 test "other denials add no room" {
@@ -898,15 +892,15 @@ test "other denials add no room" {
     "We never played in the garden.",
     "We never knocked on the attic door.",
   )
-  expect last_reply("{sentence}\nrooms") == "You remember the hall."
+  expect reply_in_hall("{sentence}\nrooms") == "You remember the hall."
 }
 
 test "commas join owners, so two lists of people have a room each" {
   house =
     "Mum, Dad and Joe's room was north of the hall. Anne, Dad and Joe's room was south of the hall."
-  expect last_reply("{house}\nrooms")
+  expect reply_in_hall("{house}\nrooms")
     == "You remember the hall, Mum, Dad and Joe's room and Anne, Dad and Joe's room."
-  expect last_reply("{house}\ngo to Anne's room")
+  expect reply_in_hall("{house}\ngo to Anne's room")
     .starts_with("You are in Anne, Dad and Joe's room.")
 }
 
@@ -935,7 +929,7 @@ test "everyone in a list of owners stays in its name, and finds the room" {
     ] {
       house = capitalized(pattern.replace("#", "{first}, {rest}"))
       for person in [first, second] {
-        expect "{house} {last_reply("{house}\ngo to {person}'s room\nlook").lines()[0]}"
+        expect "{house} {reply_in_hall("{house}\ngo to {person}'s room\nlook").lines()[0]}"
           == "{house} You are in {to_writer("{first}, {rest}")} room."
       }
     }
@@ -964,7 +958,7 @@ test "what only leads in to a list of owners isn't one of them" {
     "It had a Hoover",
   )
   for owner in ["Dad and Joe's", "my mum and dad's"] {
-    expect last_reply("{lead_in}, {owner} room had a desk.\nrooms")
+    expect reply_in_hall("{lead_in}, {owner} room had a desk.\nrooms")
       == "You remember the hall and {to_writer(owner)} room."
   }
 }
@@ -975,11 +969,11 @@ const dens = """
   """
 
 test "my dressing room isn't Mum's, and my den isn't Tom's" {
-  expect last_reply("{dens}\nrooms")
+  expect reply_in_hall("{dens}\nrooms")
     == "You remember the hall, Mum's dressing room, your dressing room, your den and Tom's den."
-  expect not last_reply("{dens}\nrecall").contains("set aside")
-  expect last_reply("{dens}\ngo to my den").starts_with("You are in your den.")
-  expect last_reply("{dens}\nexamine the mirror")
+  expect not reply_in_hall("{dens}\nrecall").contains("set aside")
+  expect reply_in_hall("{dens}\ngo to my den").starts_with("You are in your den.")
+  expect reply_in_hall("{dens}\nexamine the mirror")
     == "You remember the mirror in your dressing room, not here."
 }
 
@@ -991,8 +985,8 @@ test "my kitchen, my hall and our rooms are everyone's" {
     ("den", "Our"),
     ("dining room", "Our"),
   )
-  expect last_reply("Mum's {room} was cold. {whose} {room} had a table.\nrooms")
-    == last_reply("Mum's {room} was cold.\nrooms")
+  expect reply_in_hall("Mum's {room} was cold. {whose} {room} had a table.\nrooms")
+    == reply_in_hall("Mum's {room} was cold.\nrooms")
 }
 
 const kinds_of_room = """
@@ -1010,7 +1004,7 @@ test "my room is never someone else's, whatever its kind and whichever comes fir
       theirs = "{capitalized(other)} {kind} had a rug."
       for house in ["{earlier} {mine} {theirs}", "{earlier} {theirs} {mine}"] {
         for (owner, memory) in [("my", mine), (other, theirs)] {
-          told = last_reply("{house}\ngo to {owner} {kind}")
+          told = reply_in_hall("{house}\ngo to {owner} {kind}")
             .lines()
             .filter(line => line.contains(" had a "))
           expect "{house} {told.join("")}" == "{house}   {memory}"
@@ -1023,12 +1017,12 @@ test "my room is never someone else's, whatever its kind and whichever comes fir
 test "my room doesn't become someone else's while my sentence is set aside" {
   kind = each("den", "bathroom", "attic")
   house = "The {kind} was cold. My {kind} had a mirror.\ndoubt 3\nTom's {kind} had a rug.\ntrust 3"
-  expect last_reply(house).ends_with("least sure of: 3 or 4? Until you say, 3 is set aside.")
+  expect reply_in_hall(house).ends_with("least sure of: 3 or 4? Until you say, 3 is set aside.")
 }
 
 test "my own room isn't one of my others" {
   (other, own) = (each("dressing room", "spare room", "back bedroom"), each("room", "bedroom"))
-  expect last_reply("My {other} was cold. My {own} was warm.\nrooms")
+  expect reply_in_hall("My {other} was cold. My {own} was warm.\nrooms")
     == "You remember the hall, your {other} and your {own}."
 }
 
@@ -1037,12 +1031,12 @@ test "my mother in law has one room, and the cook and maid share another" {
     My mother in law's room was east of the hall. The cook and maid's room was south of the hall.
     My mother-in-law's room had a desk.
     """
-  expect last_reply("{house}\nrooms")
+  expect reply_in_hall("{house}\nrooms")
     == "You remember the hall, your mother in law's room and the cook and maid's room."
-  expect last_reply("{house}\nlook").ends_with(
+  expect reply_in_hall("{house}\nlook").ends_with(
     "Doors lead east to your mother in law's room and south to the cook and maid's room."
   )
-  expect last_reply("{house}\nMum's room was west of the hall.\nrooms")
+  expect reply_in_hall("{house}\nMum's room was west of the hall.\nrooms")
     .contains("the cook and maid's room and Mum's room.")
 }
 
@@ -1065,17 +1059,17 @@ test "an \"in law\" is one owner, with or without hyphens, and is nobody else" {
   )
   for first in forms {
     house = "{capitalized(first)} room was east of the hall, with {first} piano."
-    expect last_reply(house).lines()[0]
+    expect reply_in_hall(house).lines()[0]
       == "[2] {capitalized(to_writer(first))} room: east of the hall, with {to_writer(first)} piano."
     for name in forms {
-      expect last_reply("{house}\ngo to {name} room")
+      expect reply_in_hall("{house}\ngo to {name} room")
         .starts_with("You are in {to_writer(first)} room.")
-      expect last_reply("{house}\n{capitalized(name)} piano was black.")
+      expect reply_in_hall("{house}\n{capitalized(name)} piano was black.")
         == "[3] {capitalized(to_writer(first))} room: with {to_writer(first)} piano."
     }
 
     for other in ["Dad's", "my", "Law's"] {
-      expect last_reply("{house}\n{capitalized(other)} room was cold.\nrooms")
+      expect reply_in_hall("{house}\n{capitalized(other)} room was cold.\nrooms")
         == "You remember the hall, {to_writer(first)} room and {to_writer(other)} room."
     }
   }
@@ -1089,9 +1083,9 @@ test "two owners after one \"the\" share a room, and either one's name finds it"
     for pattern in ["The # was cold.", "A door led to the #.", "In the # was a bed."] {
       house = pattern.replace("#", "{one} and {other}'s {kind}")
       room = "the {one} and {other}'s {kind.trim_prefix("little ")}"
-      expect last_reply("{house}\nrooms") == "You remember the hall and {room}."
+      expect reply_in_hall("{house}\nrooms") == "You remember the hall and {room}."
       for owner in [one, other] {
-        expect last_reply("{house}\ngo to the {owner}'s {kind}").contains("You are in {room}.")
+        expect reply_in_hall("{house}\ngo to the {owner}'s {kind}").contains("You are in {room}.")
       }
     }
   }
@@ -1108,5 +1102,5 @@ test "what only comes before an owner doesn't share their room" {
     ("we fed the dog and tom's room was cold.", " and Tom's room"),
     ("A bed stood in Law's room.", " and Law's room"),
   )
-  expect last_reply("{sentence}\nrooms") == "You remember the hall{added}."
+  expect reply_in_hall("{sentence}\nrooms") == "You remember the hall{added}."
 }

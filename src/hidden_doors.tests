@@ -1,9 +1,7 @@
 // Tries doors and stairs that are behind furniture.
 import ./english { capitalized }
 import ./session { Session }
-import ./visits { after, continued, readme_house, reply_to }
-
-fn boxed_house() -> Session { after("{readme_house}\nyes") }
+import ./visit_helpers { after, boxed_house, continued, reply_to }
 
 test "a door behind the wardrobe leads from the hall, and claims the secret room" {
   sentence = each(
@@ -15,14 +13,14 @@ test "a door behind the wardrobe leads from the hall, and claims the secret room
     "[8] The pantry: west of the hall.",
     "The secret room behind the walnut wardrobe draws back to make space for the pantry.",
   ]
-  inside = continued(boxed_house(), "{sentence}\ngo to the pantry")
+  inside = boxed_house("{sentence}\ngo to the pantry")
   expect reply_to(inside, "look").ends_with("\nA door leads east to the hall.")
   expect reply_to(inside, "examine the wardrobe")
     == "You remember the walnut wardrobe in the hall, not here."
 }
 
 test "stairs behind the wardrobe start in the hall, and claim nothing" {
-  session = continued(boxed_house(), "Behind the wardrobe, stairs led up to the attic.")
+  session = boxed_house("Behind the wardrobe, stairs led up to the attic.")
   expect reply_to(session, "go to the attic").contains("\nStairs lead down to the hall.")
   expect reply_to(session, "rooms").contains("behind the walnut wardrobe in the hall")
 }
@@ -62,7 +60,7 @@ test "a door behind furniture does what putting its room behind that furniture d
   )
   for lead_in in lead_ins {
     if pattern.has('\n') and lead_in.contains("behind") { continue }  // "It" is the secret room.
-    start = continued(boxed_house(), lead_in)
+    start = boxed_house(lead_in)
     for cover in furniture {
       for room in ["the pantry", "a tiny closet", "Dad's study"] {
         told = pattern.replace("@", cover).replace("#", room)
@@ -88,7 +86,7 @@ test "stairs behind furniture do what putting them in that furniture's room does
     "A door @ led to stairs up to the attic.",
   )
   for lead_in in lead_ins {
-    start = continued(boxed_house(), lead_in)
+    start = boxed_house(lead_in)
     for (cover, room) in [("the wardrobe", "the hall"), ("the stove", "the kitchen")] {
       told = capitalized(pattern.replace("@", "behind {cover}"))
       session = continued(start, told)
@@ -141,7 +139,7 @@ test "stairs aren't behind furniture that someone only passes or watches them fr
     "I watched the stairs from behind the piano.",
     "I hid behind the piano and watched the stairs.",
   )
-  start = continued(boxed_house(), "Stairs led up from the hall to the landing.")
+  start = boxed_house("Stairs led up from the hall to the landing.")
   expect reply_to(start, sentence) == "[9] The parlour: with the upright piano."
 }
 

@@ -1,6 +1,6 @@
 // Tries lists of what a room had, with another room among the things.
 import ./english { listed }
-import ./visits { after, continued, reply_to }
+import ./visit_helpers { after, continued, reply_to }
 
 const bedroom = "The hall had a clock.\nMy bedroom was east of the hall."
 

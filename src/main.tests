@@ -6,8 +6,8 @@ import server/scenarios {
   start_command, write_file,
 }
 import ./session { greeting }
-import ./sittings { file_names, sit }
-import ./visits { after, pick, random_line, readme_house, reply_to }
+import ./sitting_helpers { file_names, sit }
+import ./visit_helpers { after, pick, random_line, readme_house, reply_to }
 
 const clash = "The kitchen was north of the hall. The kitchen was south of the hall."
 const clock = "The hall had a clock."

@@ -1,5 +1,5 @@
 // Tries the writer's own rooms, beside everyone's and other people's.
-import ./visits { after, reply_to }
+import ./visit_helpers { after, reply_to }
 
 test "my dining room is a new room, but the bathroom becomes mine" {
   session = after("""

@@ -1,14 +1,14 @@
 // Tries remarks that say nothing of the house, around rooms that are doubted or refused.
 import random
 import ./session { Session }
-import ./visits { after, continued, pick, random_line, readme_house, reply_to }
+import ./visit_helpers { after, boxed_house, continued, pick, random_line, readme_house, reply_to }
 
 const happy = "We were happy then."
 const pantry = "{readme_house}\nyes\nBehind the wardrobe was a pantry."
 
 test "a remark doesn't keep a doubted room, and is read back there while it exists" {
   start = after("{pantry}\n{happy}\ndoubt 8")
-  expect reply_to(start, "rooms") == reply_to(after("{readme_house}\nyes"), "rooms")
+  expect reply_to(start, "rooms") == reply_to(boxed_house(), "rooms")
   expect start.tour()[0] == happy
   expect reply_to(start, "trust 8\ngo to the pantry").contains("\n  {happy}\n")
 }

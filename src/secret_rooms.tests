@@ -1,7 +1,7 @@
 // Tries what a writer might say of wardrobes and spaces, and sees which secret rooms give way.
 import ./english { capitalized }
 import ./session { Session }
-import ./visits { after, continued, readme_house, reply_to }
+import ./visit_helpers { after, boxed_house, continued, readme_house, reply_to }
 
 // Each floor is a ring of rooms around a gap. The wardrobes in the hall and on the landing hide
 // secret rooms, and the one in the porch hides nothing.
@@ -106,8 +106,7 @@ test "the space goes to the room that it's said to be, whatever it's called unti
   expect upsets(start, "{subject} behind the wardrobe in the hall was dark.") == ""
 }
 
-fn boxed_house() -> Session { after("{readme_house}\nyes") }
-fn behind_the_wardrobe() -> Session { continued(boxed_house(), "look behind the wardrobe") }
+fn behind_the_wardrobe() -> Session { boxed_house("look behind the wardrobe") }
 
 const kept_behind_wardrobe = "Kept with the secret room behind the walnut wardrobe."
 
@@ -132,7 +131,7 @@ test "a secret room that's described from inside keeps the sentence, and nothing
 test "a secret room that's described from outside is the one behind that furniture" {
   sentence =
     each("Behind the wardrobe was a secret room.", "The secret room behind the wardrobe was dark.")
-  session = continued(boxed_house(), sentence)
+  session = boxed_house(sentence)
   expect reply_to(session, "rooms") == reply_to(boxed_house(), "rooms")
   expect reply_to(session, "look behind the wardrobe").contains(sentence)
   expect not reply_to(session, "look behind the stove in the kitchen").contains(sentence)
@@ -210,7 +209,7 @@ test "whatever is said of a secret room short of a claim, and by whatever name, 
     ("go to the hall", "our little secret room"),
     ("Behind the wardrobe was a secret room.", "it"),
   )
-  start = continued(boxed_house(), lead_in)
+  start = boxed_house(lead_in)
   for pattern in descriptions {
     expect_kept_behind_the_wardrobe(start, capitalized(pattern.replace("#", name)))
   }

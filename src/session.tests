@@ -2,58 +2,51 @@ import random
 import ./curios
 import ./facts
 import ./grid { Area, Direction }
-import ./visits { pick, random_line, readme_house }
-
-fn Session.reply(edit self, line: Str) -> Text { @respond(line).join("\n") }
-
-fn session_after(lines: Str) -> Session {
-  var session = Session.new()
-  for line in lines.lines() { _ = session.respond(line) }
-  session
-}
+import ./visit_helpers { after, boxed_house, hall_and, pick, random_line, tell, ways_from }
 
 test "says how each sentence was understood, and asks where a new room was" {
   var session = Session.new()
-  expect session.reply(
-    "We moved there in 1974. The hall was long, with a clock and a rug. I loved it."
+  expect tell(
+    edit session,
+    "We moved there in 1974. The hall was long, with a clock and a rug. I loved it.",
   ) == """
     [1] Kept.
     [2] The hall: long, with the clock and the rug.
     [3] Kept with the hall.
     """
-  expect session.reply("The den was 4m by 3m.") == """
+  expect tell(edit session, "The den was 4m by 3m.") == """
     [4] The den: about 13 by 10 feet.
     Where was the den? Tell me which room it was next to, or how you got there.
     """
-  expect session.reply("It was 90,000 feet long.").contains("How big was it?")
+  expect tell(edit session, "It was 90,000 feet long.").contains("How big was it?")
 }
 
 test "asks about a sentence that won't fit, and goes by the answer" {
-  var session = session_after("The den was north of the hall. It had a piano.")
-  expect session.reply("The hall was north of the den.") == """
+  var session = after("The den was north of the hall. It had a piano.")
+  expect tell(edit session, "The hall was north of the den.") == """
     [3] I can't make all of these fit together:
       [1] The den was north of the hall.
       [3] The hall was north of the den.
     Which are you least sure of: 1 or 3? Until you say, 3 is set aside.
     """
-  expect session.reply("2").starts_with("I haven't asked about that one.")
-  expect session.reply("1") == """
+  expect tell(edit session, "2").starts_with("I haven't asked about that one.")
+  expect tell(edit session, "1") == """
     Set aside, but kept: [1] The den was north of the hall.
     [3] The hall: north of the den.
     """
-  expect session.reply("trust 1").contains("least sure of: 1 or 3?")
-  expect session.reply("1") == "Set aside, but kept: [1] The den was north of the hall."
-  expect session.reply("recall") == """
+  expect tell(edit session, "trust 1").contains("least sure of: 1 or 3?")
+  expect tell(edit session, "1") == "Set aside, but kept: [1] The den was north of the hall."
+  expect tell(edit session, "recall") == """
     [1] The den was north of the hall.  (set aside)
     [2] It had a piano.
     [3] The hall was north of the den.
     """
-  expect session.reply(each("doubt 0", "trust 4", "4")).starts_with("There's no sentence")
+  expect tell(edit session, each("doubt 0", "trust 4", "4")).starts_with("There's no sentence")
 }
 
 test "asks again about a sentence that contradicts itself" {
   var session = Session.new()
-  expect session.reply("The den was north of the hall and south of the hall.")
+  expect tell(edit session, "The den was north of the hall and south of the hall.")
     .contains("even by itself")
   expect session.house.plan.rooms.is_empty()
 }
@@ -65,35 +58,35 @@ const cottage = """
   """
 
 test "walks through doors, and gives back the writer's words as they were written" {
-  var session = session_after(cottage)
-  expect session.reply("north") == """
+  var session = after(cottage)
+  expect tell(edit session, "north") == """
     You are in the kitchen.
       A door led north to the kitchen.
       It had a stove.
     A door leads south to the hall.
     """
-  expect session.reply("north") == "You don't remember a door in the north wall."
-  expect session.reply("examine the stove") == "  It had a stove."
-  expect session.reply("examine clock") == "You remember the clock in the hall, not here."
-  expect session.reply("go to my room")
+  expect tell(edit session, "north") == "You don't remember a door in the north wall."
+  expect tell(edit session, "examine the stove") == "  It had a stove."
+  expect tell(edit session, "examine clock") == "You remember the clock in the hall, not here."
+  expect tell(edit session, "go to my room")
     .starts_with("You pass through the hall.\nYou are in your bedroom.")
-  expect session.reply("down").contains("\n  The hall was  LONG, with a clock.\n")
-  expect session.reply("east").starts_with("That way lie the den and the study.")
-  expect session.reply("back").starts_with("You are in your bedroom.")
-  expect session.reply("go to the attic").starts_with("You can't remember the way")
+  expect tell(edit session, "down").contains("\n  The hall was  LONG, with a clock.\n")
+  expect tell(edit session, "east").starts_with("That way lie the den and the study.")
+  expect tell(edit session, "back").starts_with("You are in your bedroom.")
+  expect tell(edit session, "go to the attic").starts_with("You can't remember the way")
 }
 
 test "a description is about the room that the walker has come to" {
-  var session = session_after("{cottage}\nnorth")
-  expect session.reply("To the west was a pantry.") == "[8] The pantry: west of the kitchen."
-  _ = session.reply("west")
-  _ = session.reply("doubt 8")
-  expect session.reply("look").starts_with("You are in the hall.")
+  var session = after("{cottage}\nnorth")
+  expect tell(edit session, "To the west was a pantry.") == "[8] The pantry: west of the kitchen."
+  _ = tell(edit session, "west")
+  _ = tell(edit session, "doubt 8")
+  expect tell(edit session, "look").starts_with("You are in the hall.")
 }
 
 test "there's nowhere to walk until there's a room" {
   var session = Session.new()
-  expect session.reply(each("look", "north", "rooms")) == no_rooms
+  expect tell(edit session, each("look", "north", "rooms")) == no_rooms
 }
 
 // Four rooms in a ring, with a gap of 4 by 12 feet in the middle.
@@ -105,15 +98,16 @@ const ring = """
   """
 
 test "a gap becomes a secret room, which can be entered from behind the wardrobe" {
-  var session = session_after(ring.lines()[..3].join("\n"))
+  var session = after(ring.lines()[..3].join("\n"))
   expect session.house.secrets.is_empty()
-  expect session.reply(ring.lines()[3])
+  expect tell(edit session, ring.lines()[3])
     .ends_with("You might look behind the walnut wardrobe in the hall.")
-  expect session.reply("look")
+  expect tell(edit session, "look")
     .ends_with("\nA thread of cold air comes from behind the walnut wardrobe.")
-  expect session.reply("move the clock") == "You find the wall, some dust, and nothing else."
-  expect session.reply(
-    each("open wardrobe", "look behind the wardrobe", "climb into the walnut wardrobe")
+  expect tell(edit session, "move the clock") == "You find the wall, some dust, and nothing else."
+  expect tell(
+    edit session,
+    each("open wardrobe", "look behind the wardrobe", "climb into the walnut wardrobe"),
   ) == """
     You squeeze behind the walnut wardrobe, and the wall isn't there.
     You are in a room that was never there. It's about 12 feet by 4, and has no windows.
@@ -123,31 +117,33 @@ test "a gap becomes a secret room, which can be entered from behind the wardrobe
       A walnut piano no bigger than a thimble, asleep on a wardrobe that reaches the ceiling.
     The way out is west, past the walnut wardrobe, to the hall.
     """
-  expect session.reply("examine the stove").contains("the iron stove in the kitchen")
-  expect session.reply("north") == "There's only one way out of here, and that's back."
-  expect session.reply(each("west", "back", "out", "go to the hall"))
+  expect tell(edit session, "examine the stove").contains("the iron stove in the kitchen")
+  expect tell(edit session, "north") == "There's only one way out of here, and that's back."
+  expect tell(edit session, each("west", "back", "out", "go to the hall"))
     .starts_with("You are in the hall.")
 }
 
 test "the hint can be typed just as it was given" {
-  var session = session_after(ring)
-  expect session.reply("look behind the walnut wardrobe in the hall")
+  var session = after(ring)
+  expect tell(edit session, "look behind the walnut wardrobe in the hall")
     .starts_with("You squeeze behind the walnut wardrobe")
-  expect session.reply("look behind the wardrobe in the attic").starts_with("You haven't told me")
-  _ = session.reply("back")
-  expect session.reply("look behind the wardrobe in the corner").starts_with("You squeeze behind")
+  expect tell(edit session, "look behind the wardrobe in the attic")
+    .starts_with("You haven't told me")
+  _ = tell(edit session, "back")
+  expect tell(edit session, "look behind the wardrobe in the corner")
+    .starts_with("You squeeze behind")
   expect session.house.sentences.size == 6
 }
 
 test "a walker is put back in the house when a secret room closes around them" {
-  var session = session_after("{ring}\nopen the wardrobe")
-  expect session.reply("doubt 6").ends_with(
+  var session = after("{ring}\nopen the wardrobe")
+  expect tell(edit session, "doubt 6").ends_with(
     "The secret room behind the walnut wardrobe is gone, as if it had never been.\nYou find yourself in the hall."
   )
 }
 
 test "a secret room gives way to the room that the writer puts there" {
-  var session = session_after("{ring}\nopen the wardrobe")
+  var session = after("{ring}\nopen the wardrobe")
   walls = copy session.house.plan.rooms
   line = each(
     "Behind the wardrobe was a pantry.",
@@ -159,7 +155,7 @@ test "a secret room gives way to the room that the writer puts there" {
     "The pantry was 4 by 12, east of the hall and west of the den.",
     "A pantry lay south of the kitchen, 12 by 4.",
   )
-  expect session.reply(line).ends_with(
+  expect tell(edit session, line).ends_with(
     "The secret room behind the walnut wardrobe gives way to the pantry.\nYou find yourself in the pantry."
   )
   expect session.house.secrets.is_empty()
@@ -167,147 +163,149 @@ test "a secret room gives way to the room that the writer puts there" {
 }
 
 test "a room that's already on that side of the hall moves into the space that it claims" {
-  var session = session_after("{ring}\nopen the wardrobe")
-  expect session.reply(each("This was the kitchen.", "Behind the wardrobe was the kitchen."))
+  var session = after("{ring}\nopen the wardrobe")
+  expect tell(edit session, each("This was the kitchen.", "Behind the wardrobe was the kitchen."))
     .contains("gives way to the kitchen.\nYou find yourself in the kitchen.")
 }
 
 test "a room that can't be in the space that it claims is asked about" {
-  var session = session_after("{ring}\nThe bedroom was upstairs.")
-  expect session.reply("Behind the wardrobe was the bedroom.").contains("least sure of: 7 or 8?")
-  expect session.reply("7").contains("gives way to the bedroom.")
+  var session = after("{ring}\nThe bedroom was upstairs.")
+  expect tell(edit session, "Behind the wardrobe was the bedroom.")
+    .contains("least sure of: 7 or 8?")
+  expect tell(edit session, "7").contains("gives way to the bedroom.")
 }
 
 test "a claim can be doubted and trusted again, even after the rooms have moved" {
-  var session = session_after("{ring}\nBehind the wardrobe was a pantry.")
-  expect session.reply("doubt 7").contains("Something doesn't add up.")
-  expect session.reply("trust 7").ends_with("gives way to the pantry.")
-  _ = session.reply("doubt 7")
-  _ = session.reply("The hall was upstairs.")
-  expect session.reply("trust 7").starts_with("[7] The pantry: east of the hall.")
+  var session = after("{ring}\nBehind the wardrobe was a pantry.")
+  expect tell(edit session, "doubt 7").contains("Something doesn't add up.")
+  expect tell(edit session, "trust 7").ends_with("gives way to the pantry.")
+  _ = tell(edit session, "doubt 7")
+  _ = tell(edit session, "The hall was upstairs.")
+  expect tell(edit session, "trust 7").starts_with("[7] The pantry: east of the hall.")
 }
 
 test "a secret room keeps what the writer doesn't claim" {
-  var session = session_after(ring)
-  expect session.reply("Behind the wardrobe was a closet, 4 by 4.")
+  var session = after(ring)
+  expect tell(edit session, "Behind the wardrobe was a closet, 4 by 4.")
     .ends_with("draws back to make space for the closet.")
   expect session.house.secrets.map(secret => secret.size()) == [8]
 }
 
 test "a room of no stated size takes the shape of the gap that it has to go in" {
-  var session = session_after(ring)
-  expect session.reply("The library was south of the kitchen.")
+  var session = after(ring)
+  expect tell(edit session, "The library was south of the kitchen.")
     .ends_with("gives way to the library.")
 }
 
 test "not every sentence about a secret room claims it" {
-  var session = session_after("{ring}\nopen the wardrobe")
-  _ = session.reply(
+  var session = after("{ring}\nopen the wardrobe")
+  _ = tell(
+    edit session,
     each(
       "It was cold.",
       "Behind the wardrobe was a penny.",
       "The bathroom was green.",
       "It was a long passage.",
-    )
+    ),
   )
   expect session.house.secrets.map(secret => secret.size()) == [12]
 }
 
 test "a room whose bed stood next to the wardrobe doesn't move into the secret room" {
-  var session = session_after(ring)
-  expect session.reply("My bedroom had a bed next to the wardrobe.")
+  var session = after(ring)
+  expect tell(edit session, "My bedroom had a bed next to the wardrobe.")
     .starts_with("[7] Your bedroom: with the bed and the wardrobe.\nWhere was your bedroom?")
   expect session.house.secrets.map(secret => secret.size()) == [12]
 }
 
 test "asks once whether the house was a box, and finds what its walls shut in" {
-  var session = session_after(
-    "The hall had a wardrobe. East of it was a kitchen. The den was west of the hall."
-  )
-  expect session.reply("yes") == "I haven't asked anything that takes a yes or a no."
-  expect session.reply("A porch was south of the hall.").ends_with("(yes or no)")
-  expect not session.reply("It was cold.").contains("?")
+  var session =
+    after("The hall had a wardrobe. East of it was a kitchen. The den was west of the hall.")
+  expect tell(edit session, "yes") == "I haven't asked anything that takes a yes or a no."
+  expect tell(edit session, "A porch was south of the hall.").ends_with("(yes or no)")
+  expect not tell(edit session, "It was cold.").contains("?")
   is_box = each(true, false)
-  expect session.reply(if is_box { "Yes, it was." } else { "no" }).contains("behind the wardrobe")
+  expect tell(edit session, if is_box { "Yes, it was." } else { "no" })
+      .contains("behind the wardrobe")
     == is_box
   expect session.house.secrets.is_empty() != is_box
 }
 
 test "the end of a hall and the back of a house are where one would expect" {
-  var session = session_after(
+  var session = after(
     "The hall was long. The den was at the end of the hall. The study was off the hall, at the front of the house."
   )
-  expect session.reply("look").ends_with("Doors lead north to the den and south to the study.")
+  expect tell(edit session, "look").ends_with("Doors lead north to the den and south to the study.")
 }
 
 test "doors in one wall are listed together, and so are rooms that are adrift" {
-  var session = session_after(cottage)
-  expect session.reply("look").ends_with(
+  var session = after(cottage)
+  expect tell(edit session, "look").ends_with(
     "Doors lead north to the kitchen; east to the den and the study. Stairs lead up to your bedroom."
   )
-  expect session.reply("We had a porch and a cellar.")
+  expect tell(edit session, "We had a porch and a cellar.")
     .contains("Where were the porch and the cellar?")
 }
 
 test "several new secret rooms are told of together, and can be listed again" {
-  var session = session_after(
+  var session = after(
     "The hall was 4 by 20, with a clock and a chest. East of it was a den, 4 by 4. The porch was north of the hall, 4 by 4."
   )
-  expect session.reply("The house was square.") == """
+  expect tell(edit session, "The house was square.") == """
     [4] The house: a plain box.
     Something doesn't add up. There are 2 spaces in the house that you haven't accounted for.
     You might look behind the wardrobe in the den (was that always there?) or behind the clock in the hall.
     """
-  expect session.reply("rooms").ends_with(" and behind the clock in the hall.")
+  expect tell(edit session, "rooms").ends_with(" and behind the clock in the hall.")
 }
 
 test "the wardrobe and the wardrobes hide different secret rooms" {
-  var session = session_after(
+  var session = after(
     "The hall was 4 by 20, with a wardrobe. It had two wardrobes. The den was east of the hall, 4 by 4. The study was west of the hall, 4 by 4. The house was square."
   )
   cover = each("the wardrobe", "the wardrobes")
-  expect session.reply("look behind {cover}").starts_with("You squeeze behind {cover}, ")
-  expect session.reply("Behind {cover} was a pantry.").contains("behind {cover} gives way")
+  expect tell(edit session, "look behind {cover}").starts_with("You squeeze behind {cover}, ")
+  expect tell(edit session, "Behind {cover} was a pantry.").contains("behind {cover} gives way")
 }
 
 test "a room at the end of the hall stays there while others can move instead" {
-  var session = session_after("""
+  var session = after("""
     The hall was long. On the left was the den, 15 by 12. The kitchen was at the end of the hall.
     A tiny pantry was off the kitchen. The dining room was between the kitchen and the den.
     """)
-  expect session.reply("north").starts_with("You are in the kitchen.")
+  expect tell(edit session, "north").starts_with("You are in the kitchen.")
 }
-
-fn hall_and(lines: Str) -> Session { session_after("The hall had a clock.\n{lines}") }
 
 test "an owner's name stays whole, and a shortened one finds the room" {
   var session = hall_and(
     "Aunt Mary's room was north of the hall. Mr. Jones's room was east of the hall. Mum and Dad's room was west of the hall."
   )
-  expect session.reply("rooms")
+  expect tell(edit session, "rooms")
     == "You remember the hall, Aunt Mary's room, Mr. Jones's room and Mum and Dad's room."
-  expect session.reply(each("go to Aunt Mary's room", "go to Mary's room"))
+  expect tell(edit session, each("go to Aunt Mary's room", "go to Mary's room"))
     .starts_with("You are in Aunt Mary's room.")
 }
 
 test "words that describe an owner say nothing of the room's size" {
-  var session = hall_and("")
-  expect session.reply(
-    "My big brother's room was east of the hall. My little brother's room was west of the hall."
+  var session = hall_and()
+  expect tell(
+    edit session,
+    "My big brother's room was east of the hall. My little brother's room was west of the hall.",
   ) == """
     [2] Your big brother's room: east of the hall.
     [3] Your little brother's room: west of the hall.
     """
-  expect session.reply("look")
+  expect tell(edit session, "look")
     .ends_with("Doors lead east to your big brother's room and west to your little brother's room.")
-  expect session.reply("My little brother's room was 30 by 30 feet.")
+  expect tell(edit session, "My little brother's room was 30 by 30 feet.")
     == "[4] Your little brother's room: about 30 by 30 feet."
 }
 
 test "words after the owner still describe the room" {
-  var session = hall_and("")
-  expect session.reply(
-    "My older sister's room was east of the hall. My younger sister's little room was west of the hall."
+  var session = hall_and()
+  expect tell(
+    edit session,
+    "My older sister's room was east of the hall. My younger sister's little room was west of the hall.",
   ) == """
     [2] Your older sister's room: east of the hall.
     [3] Your younger sister's room: west of the hall, small.
@@ -315,9 +313,10 @@ test "words after the owner still describe the room" {
 }
 
 test "a thing keeps its owner's name, and two Joes have a study each" {
-  var session = hall_and("")
-  expect session.reply(
-    "Aunt Mary's piano stood in the hall. Grandpa Joe's study was north of the hall. Uncle Joe's study was south of the hall."
+  var session = hall_and()
+  expect tell(
+    edit session,
+    "Aunt Mary's piano stood in the hall. Grandpa Joe's study was north of the hall. Uncle Joe's study was south of the hall.",
   ) == """
     [2] The hall: with Aunt Mary's piano.
     [3] Grandpa Joe's study: north of the hall.
@@ -330,20 +329,21 @@ test "a shortened name that fits several owners means the newest room" {
     Grandpa Joe's study was north of the hall. Uncle Joe's study was upstairs.
     Grandpa's study was cold.
     """)
-  expect session.reply(each("Joe's study had a desk.", "go to Joe's study"))
+  expect tell(edit session, each("Joe's study had a desk.", "go to Joe's study"))
     .contains("Uncle Joe's study")
 }
 
 test "a name in full is never taken for a shortened one" {
   var session = hall_and("My brother's room was cold. My little brother's room was warm.")
-  expect session.reply("go to my brother's bedroom").contains("You are in your brother's room.")
-  expect session.reply("go to the little room").starts_with("You haven't told me")
+  expect tell(edit session, "go to my brother's bedroom")
+    .contains("You are in your brother's room.")
+  expect tell(edit session, "go to the little room").starts_with("You haven't told me")
 }
 
 test "the room that the program calls \"your bedroom\" is found by that name" {
   var session =
     hall_and("My bedroom was north of the hall. The spare bedroom was west of the hall.")
-  expect session.reply("go to your bedroom").starts_with("You are in your bedroom.")
+  expect tell(edit session, "go to your bedroom").starts_with("You are in your bedroom.")
 }
 
 test "every name that the program gives a room means that room, in a command or a sentence" {
@@ -375,30 +375,30 @@ test "the kitchen needs no owner's name unless there are two" {
     My mother's kitchen was warm. Our kitchen was small. Gran's kitchen was cold.
     Dad's workshop was dark. The workshop was damp.
     """)
-  expect session.reply("rooms")
+  expect tell(edit session, "rooms")
     == "You remember the hall, the kitchen, Gran's kitchen and Dad's workshop."
 }
 
 test "a room is its owner's as long as any trusted sentence says so" {
   var session = hall_and("Mum's kitchen was warm. Mum's kitchen was small.\ndoubt 2")
-  expect session.reply("Gran's kitchen was huge.").starts_with("[4] Gran's kitchen: huge.")
+  expect tell(edit session, "Gran's kitchen was huge.").starts_with("[4] Gran's kitchen: huge.")
 }
 
 test "a shortened name finds a thing, but another person's name doesn't" {
   var session = hall_and("It had Aunt Mary's piano.")
-  expect session.reply("Mary's piano was black.") == "[3] The hall: with Aunt Mary's piano."
-  expect session.reply("Examine aunt mary's piano").ends_with("Mary's piano was black.")
-  expect session.reply("examine Cousin Mary's piano").starts_with("You don't remember")
+  expect tell(edit session, "Mary's piano was black.") == "[3] The hall: with Aunt Mary's piano."
+  expect tell(edit session, "Examine aunt mary's piano").ends_with("Mary's piano was black.")
+  expect tell(edit session, "examine Cousin Mary's piano").starts_with("You don't remember")
 }
 
 test "a sentence with \"never\" is kept with the room that it names" {
   var session = hall_and(
     "The parlour was west of the hall. The kitchen was north of the hall. We were never allowed in the parlour. It had a piano."
   )
-  expect session.reply("go to the parlour")
+  expect tell(edit session, "go to the parlour")
     .contains("  We were never allowed in the parlour.\n  It had a piano.")
-  expect session.reply("examine the piano") == "  It had a piano."
-  kitchen = session.reply("go to the kitchen")
+  expect tell(edit session, "examine the piano") == "  It had a piano."
+  kitchen = tell(edit session, "go to the kitchen")
   expect not kitchen.contains("allowed") and not kitchen.contains("piano")
 }
 
@@ -406,17 +406,17 @@ test "a sentence with \"no\" is kept with the room that it names, and adds nothi
   var session = hall_and(
     "The kitchen was north of the hall. There was no piano in the hall. There was no attic."
   )
-  expect session.reply("look").contains("  There was no piano in the hall.")
-  expect session.reply("examine the piano") == "You don't remember anything like that here."
-  expect not session.reply("north").contains("piano")
-  expect session.reply("rooms") == "You remember the hall and the kitchen."
+  expect tell(edit session, "look").contains("  There was no piano in the hall.")
+  expect tell(edit session, "examine the piano") == "You don't remember anything like that here."
+  expect not tell(edit session, "north").contains("piano")
+  expect tell(edit session, "rooms") == "You remember the hall and the kitchen."
 }
 
 test "a denial doesn't keep a room in the house" {
   var session = hall_and("The attic was dusty. The den was cold.")
-  expect session.reply("There was no attic.") == "[4] Kept with the attic."
-  _ = session.reply("doubt 2")
-  expect session.reply("rooms") == "You remember the hall and the den."
+  expect tell(edit session, "There was no attic.") == "[4] Kept with the attic."
+  _ = tell(edit session, "doubt 2")
+  expect tell(edit session, "rooms") == "You remember the hall and the den."
 }
 
 test "a size in feet and inches counts" {
@@ -427,7 +427,7 @@ test "a size in feet and inches counts" {
     ("The study was six feet six by eight feet.", "The study: about 7 by 8 feet."),
     ("The den was 10 feet by 12 feet 3 inches.", "The den: about 10 by 12 feet."),
   )
-  var session = hall_and("")
+  var session = hall_and()
   expect session.respond(sentence)[0] == "[2] {reply}"
 }
 
@@ -438,23 +438,23 @@ test "a size is never read from just a part of what was written" {
     (`6' by 30"`, "Kept with the hall."),
   )
   var session = Session.new()
-  expect session.reply("The hall was {size}.") == "[1] {reading}"
+  expect tell(edit session, "The hall was {size}.") == "[1] {reading}"
 }
 
 test "the size of a tree house isn't the house's, and that of a table isn't the room's" {
-  var session = hall_and("")
-  expect session.reply("The tree house was 6 by 6 feet.") == "[2] Kept with the hall."
-  expect session.reply("The hall had a table, 6 by 3 feet.") == "[3] The hall: with the table."
+  var session = hall_and()
+  expect tell(edit session, "The tree house was 6 by 6 feet.") == "[2] Kept with the hall."
+  expect tell(edit session, "The hall had a table, 6 by 3 feet.") == "[3] The hall: with the table."
 }
 
 test "the height of a ceiling isn't furniture" {
-  var session = hall_and("")
-  expect session.reply("The hall ceiling was 12 feet high.") == "[2] Kept with the hall."
+  var session = hall_and()
+  expect tell(edit session, "The hall ceiling was 12 feet high.") == "[2] Kept with the hall."
 }
 
 test "a size that won't fit one in feet and inches is asked about" {
   var session = hall_and("The porch was 12 feet 6 inches by 10 feet.")
-  expect session.reply("The porch was 30 by 30 feet.").contains("least sure of: 2 or 3?")
+  expect tell(edit session, "The porch was 30 by 30 feet.").contains("least sure of: 2 or 3?")
 }
 
 fn Session.things_in(self, room: Str) -> Text {
@@ -478,7 +478,7 @@ test "a room that comes straight before its direction is still a room" {
 test "a direction is no part of a thing's name" {
   var session = hall_and("There was a sofa left of the clock. There was a rug north of the sofa.")
   expect session.things_in("the hall") == "the clock, the sofa and the rug"
-  expect session.reply("rooms") == "You remember the hall."
+  expect tell(edit session, "rooms") == "You remember the hall."
 }
 
 const parlour_then_kitchen = "The parlour was west of the hall. The kitchen was north of the hall."
@@ -495,7 +495,7 @@ test "\"it\" follows the writer into a room, but not into a comparison" {
   var session = hall_and("{parlour_then_kitchen} {sentence} {piano}")
   for place in ["the parlour", "the kitchen"] {
     expect session.things_in(place) == (if place == room { "the piano" } else { "" })
-    expect session.reply("go to {place}").contains(piano) == (place == room)
+    expect tell(edit session, "go to {place}").contains(piano) == (place == room)
   }
 }
 
@@ -509,21 +509,22 @@ test "\"it\" follows the writer into a new room" {
 }
 
 test "speaking of a door doesn't take it away, but denying that there was one does" {
-  var session = hall_and("")
-  expect not session.reply(
-    "The kitchen was north of the hall. Mum never locked the door between the hall and the kitchen. I never shut the door to the kitchen. There was no lock on the door to the kitchen."
+  var session = hall_and()
+  expect not tell(
+    edit session,
+    "The kitchen was north of the hall. Mum never locked the door between the hall and the kitchen. I never shut the door to the kitchen. There was no lock on the door to the kitchen.",
   ).contains("no door")
-  expect session.reply("north").starts_with("You are in the kitchen.")
-  _ = session.reply("south")
-  _ = session.reply("There was never a door between the hall and the kitchen.")
-  expect session.reply("north") == "You don't remember a door in the north wall."
+  expect tell(edit session, "north").starts_with("You are in the kitchen.")
+  _ = tell(edit session, "south")
+  _ = tell(edit session, "There was never a door between the hall and the kitchen.")
+  expect tell(edit session, "north") == "You don't remember a door in the north wall."
 }
 
 test "a door that can't have been there goes, and a thing that can't have isn't added" {
   var session = hall_and("The den was east of the hall.")
-  expect session.reply("There can't have been a door between the hall and the den.")
+  expect tell(edit session, "There can't have been a door between the hall and the den.")
     == "[3] The den: no door to the hall."
-  expect session.reply("The den hasn't got a mirror.") == "[4] Kept with the den."
+  expect tell(edit session, "The den hasn't got a mirror.") == "[4] Kept with the den."
 }
 
 test "my mother is Mum, my father is Dad, and my parents are both" {
@@ -532,11 +533,12 @@ test "my mother is Mum, my father is Dad, and my parents are both" {
     My father's study was east of the hall. Dad's study had a desk.
     My parents' room was west of the hall. Mum and Dad's room had a bed.
     """)
-  expect session.reply("rooms")
+  expect tell(edit session, "rooms")
     == "You remember the hall, the kitchen, your father's study and your parents' room."
   expect session.house.plan.rooms.keys().map(room => session.things_in(room))
     == ["the clock", "the stove", "the desk", "the bed"]
-  expect session.reply("go to Dad and Mum's room").starts_with("You are in your parents' room.")
+  expect tell(edit session, "go to Dad and Mum's room")
+    .starts_with("You are in your parents' room.")
 }
 
 test "a stepmother, another's mother and two grandmothers stay apart" {
@@ -546,26 +548,21 @@ test "a stepmother, another's mother and two grandmothers stay apart" {
     Nana's room was upstairs.
     """)
   expect session.house.plan.rooms.size == 6 and session.house.trusted.size == 6
-  expect session.reply("go to my mother's room").starts_with("You are in Mum's room.")
+  expect tell(edit session, "go to my mother's room").starts_with("You are in Mum's room.")
 }
 
 test "an owner who comes after \"the\" or \"a\" isn't a personal name" {
-  var session = hall_and("")
+  var session = hall_and()
   expect session.respond(
     "The maid's room was north of the hall. The children's playroom was west of the hall. There was a butler's pantry east of the hall."
   )[0] == "[2] The maid's room: north of the hall."
   expect session.respond("look").has(
     "Doors lead north to the maid's room, east to the butler's pantry and west to the children's playroom."
   )
-  expect session.reply("go to the playroom").starts_with("You are in the children's playroom.")
+  expect tell(edit session, "go to the playroom").starts_with("You are in the children's playroom.")
 }
 
 fn parlour_and(lines: Str) -> Session { hall_and("The parlour was west of the hall. {lines}") }
-
-// The last line of what's said on coming into the room.
-fn Session.ways_from(edit self, room: Str) -> Text {
-  @respond("go to {room}").last() else panic("there's always a reply")
-}
 
 fn Session.rooms_recalling(edit self, sentence: Str) -> Text {
   rooms = @house.plan.rooms.keys()
@@ -585,8 +582,8 @@ test "the door to a room that has one is that door" {
   expect session.things_in("the parlour").ends_with("the piano")
   expect session.rooms_recalling(sentence) == "the parlour"
   expect session.rooms_recalling("It had a piano.") == "the parlour"
-  expect session.ways_from("the kitchen") == "A door leads {side.opposite.name} to the hall."
-  expect session.ways_from("the parlour") == "A door leads east to the hall."
+  expect ways_from(session, "the kitchen") == "A door leads {side.opposite.name} to the hall."
+  expect ways_from(session, "the parlour") == "A door leads east to the hall."
 }
 
 test "a door to a room, and the door to one that has none, are new doors" {
@@ -596,7 +593,7 @@ test "a door to a room, and the door to one that has none, are new doors" {
   )
   var session = parlour_and("The kitchen was north of the hall.")
   expect session.respond(sentence)[0] == "[4] The {room}: next to the kitchen."
-  expect session.ways_from("the kitchen").contains("the {room}")
+  expect ways_from(session, "the kitchen").contains("the {room}")
 }
 
 const landing_then_kitchen =
@@ -605,7 +602,7 @@ const landing_then_kitchen =
 test "the stairs to a room that has some are those stairs" {
   var session = parlour_and("{landing_then_kitchen} The stairs to the landing were steep.")
   expect session.house.trusted.size == 5
-  expect session.ways_from("the kitchen") == "A door leads south to the hall."
+  expect ways_from(session, "the kitchen") == "A door leads south to the hall."
 }
 
 test "the front door joins no rooms" {
@@ -614,42 +611,43 @@ test "the front door joins no rooms" {
     "{landing_then_kitchen} The stairs to the landing were steep. The scullery was north of the kitchen. {sentence}"
   )
   expect session.house.trusted.size == 7
-  expect session.ways_from("the kitchen")
+  expect ways_from(session, "the kitchen")
     == "Doors lead north to the scullery and south to the hall."
   expect session.rooms_recalling(sentence) == "the hall"
 }
 
 test "being unsure loses nothing, and the words come back as they were typed" {
-  var session = hall_and("")
+  var session = hall_and()
   line = "The kitchen must have been north of the hall. It must have been 12 by 10 feet. The parlour may have been west of the hall."
-  expect session.reply(line) == """
+  expect tell(edit session, line) == """
     [2] The kitchen: north of the hall.
     [3] The kitchen: about 12 by 10 feet.
     [4] The parlour: west of the hall.
     """
-  expect session.ways_from("the hall") == "Doors lead north to the kitchen and west to the parlour."
+  expect ways_from(session, "the hall")
+    == "Doors lead north to the kitchen and west to the parlour."
   expect session.respond("recall")[1..].map(each => each[4..]).join(" ") == line
 }
 
 test "a few unsure words on their own aren't taken for a command" {
-  var session = hall_and("")
-  expect session.reply(each("Must have been", "used to be")) == "[2] Kept with the hall."
+  var session = hall_and()
+  expect tell(edit session, each("Must have been", "used to be")) == "[2] Kept with the hall."
 }
 
 test "a denial that begins with \"between\" takes away that door, and adds none" {
   denial = each("there was no door", "there wasn't a door", "there was never a door")
   var session =
     parlour_and("The kitchen was north of the hall. Between the hall and the parlour {denial}.")
-  expect session.ways_from("the hall") == "A door leads north to the kitchen."
-  expect session.ways_from("the kitchen") == "A door leads south to the hall."
-  expect session.ways_from("the parlour") == "You don't remember a way out of here yet."
+  expect ways_from(session, "the hall") == "A door leads north to the kitchen."
+  expect ways_from(session, "the kitchen") == "A door leads south to the hall."
+  expect ways_from(session, "the parlour") == "You don't remember a way out of here yet."
 }
 
 test "a door that's told of after \"between\" stays" {
   var session = parlour_and(
     "The kitchen was north of the hall. Between the hall and the parlour there was a glass door."
   )
-  expect session.ways_from("the parlour") == "A door leads east to the hall."
+  expect ways_from(session, "the parlour") == "A door leads east to the hall."
 }
 
 test "a thing is in the room of the one that it stood by" {
@@ -680,13 +678,13 @@ test "a secret room gives way to any name that it's given from inside" {
     ("This must have been", "the pantry"),
     ("This used to be", "the pantry"),
   )
-  var session = session_after(behind_the_wardrobe)
-  expect session.reply("{words} {room}.") == """
+  var session = after(behind_the_wardrobe)
+  expect tell(edit session, "{words} {room}.") == """
     [3] {capitalized(room)}: east of the hall.
     The secret room behind the wardrobe gives way to {room}.
     You find yourself in {room}.
     """
-  expect session.reply("rooms") == "You remember the hall and {room}."
+  expect tell(edit session, "rooms") == "You remember the hall and {room}."
 }
 
 test "a remark from inside a secret room claims nothing" {
@@ -698,26 +696,26 @@ test "a remark from inside a secret room claims nothing" {
     "This was the hall. This was the hall wall. This was my favourite place.",
     "I had a box that was the darkroom. The darkroom was cold.",
   )
-  var session = session_after("{behind_the_wardrobe}\n{remark}")
-  expect session.reply("rooms").starts_with("You remember the hall.\n")
-  expect session.reply("look").starts_with("You are in a room that was never there.")
+  var session = after("{behind_the_wardrobe}\n{remark}")
+  expect tell(edit session, "rooms").starts_with("You remember the hall.\n")
+  expect tell(edit session, "look").starts_with("You are in a room that was never there.")
 }
 
 test "a room that we never went into was there all the same" {
   var session = parlour_and("We never went into the attic. It had a trunk.")
-  expect session.reply("rooms") == "You remember the hall, the parlour and the attic."
+  expect tell(edit session, "rooms") == "You remember the hall, the parlour and the attic."
   expect session.things_in("the attic") == "the trunk"
 }
 
 test "a room that we were never allowed in was there too, but one that's denied wasn't" {
   var session = hall_and("We were never allowed in the attic. It had a trunk. There was no cellar.")
-  expect session.reply("rooms") == "You remember the hall and the attic."
+  expect tell(edit session, "rooms") == "You remember the hall and the attic."
   expect session.things_in("the attic") == "the trunk"
 }
 
 test "a room that we never went into stays when its other sentences are doubted" {
   var session = hall_and("The attic was dusty. We never went into the attic.\ndoubt 2")
-  expect session.reply("rooms") == "You remember the hall and the attic."
+  expect tell(edit session, "rooms") == "You remember the hall and the attic."
 }
 
 // The rest of this file tries the rules in NOTES.md on random conversations. It judges the house a
@@ -798,7 +796,7 @@ test "the rules hold all through a conversation" {
     for _ in 0..50 {
       line = random_line(edit rng)
       before = copy session.house
-      reply = session.reply(line)
+      reply = tell(edit session, line)
       is_kept = line.ends_with(".") or session.house.sentences.size > before.sentences.size
       if is_kept { written.push(line) }
       if is_kept and not session.house.trusted.has(written.size - 1) {
@@ -832,15 +830,15 @@ test "whatever is said next, the writer in a secret room loses nothing that's fr
   set_time_limit(120s)
   var kept = 0, away = 0
   for seed in 0..40 {
-    var rng = random.new(seed), session = session_after("{readme_house}\nyes")
+    var rng = random.new(seed), session = boxed_house()
     for _ in 0..25 {
       _ = session.respond(random_line(edit rng))
       secret = copy rng.choice(session.house.secrets) else continue
       found = session.house.curios_in(secret)
-      expect session.reply("look {where_to_look(secret).cut('(').0}").contains("never there")
+      expect tell(edit session, "look {where_to_look(secret).cut('(').0}").contains("never there")
       expect session.house.curios_in(secret) == found
 
-      reply = session.reply(random_line(edit rng))
+      reply = tell(edit session, random_line(edit rng))
       room = session.walker?.secret else continue
       if reply.contains("You squeeze") { continue }
       staying = found.filter(curio => is_from_next_door(session.house, room, curio))
@@ -870,7 +868,7 @@ fn random_upheaval(house: House, edit rng: random.Rng) -> Text {
 // `check` gets the session from before that sentence and after it, and the reply.
 fn for_drawn_upheavals(check: fn(Session, Session, Text)) {
   for seed in 0..60 {
-    var rng = random.new(seed), start = session_after("{readme_house}\nyes")
+    var rng = random.new(seed), start = boxed_house()
     for _ in 0..seed % 10 { _ = start.respond(random_line(edit rng)) }
     for secret in copy start.house.secrets {
       _ = start.respond("look {where_to_look(secret).cut('(').0}")
@@ -878,7 +876,7 @@ fn for_drawn_upheavals(check: fn(Session, Session, Text)) {
       for _ in 0..6 {
         if session.walker?.secret is none { break }
         before = copy session
-        reply = session.reply(random_upheaval(session.house, edit rng))
+        reply = tell(edit session, random_upheaval(session.house, edit rng))
         check(before, session, reply)
       }
     }
@@ -920,7 +918,7 @@ test "what was found behind some furniture is in a secret room, if it could be i
   set_time_limit(120s)
   var checks = 0
   for seed in 0..80 {
-    var rng = random.new(seed), session = session_after("{readme_house}\nyes")
+    var rng = random.new(seed), session = boxed_house()
     var found = List<(Secret, curios.Curio)>()
     for turn in 0..20 {
       if turn % 4 == 0 and copy rng.choice(session.house.secrets) is some(secret) {
@@ -949,7 +947,7 @@ test "doubting a sentence and trusting it again leaves each secret room's furnis
   set_time_limit(120s)
   var upsets = 0
   for seed in 0..30 {
-    var rng = random.new(seed), start = session_after("{readme_house}\nyes")
+    var rng = random.new(seed), start = boxed_house()
     for _ in 0..15 { _ = start.respond(random_line(edit rng)) }
     for secret in copy start.house.secrets {
       _ = start.respond("look {where_to_look(secret).cut('(').0}")
@@ -997,7 +995,7 @@ test "every door that's told of can be walked, and every secret room entered as 
     }
 
     for secret in house.secrets {
-      expect session.reply("rooms").contains(where_to_look(secret))
+      expect tell(edit session, "rooms").contains(where_to_look(secret))
       _ = session.respond("go to {secret.entrance.room}")
       expect session.respond("look behind {secret.cover.name}")[0]
         == "You squeeze behind {secret.cover.name}, and the wall isn't there."
@@ -1020,9 +1018,9 @@ test "naming a thing's room in a command does what going there first does, and k
       for verb in ["look behind", "go behind", "open", "examine", "look at"] {
         var in_one = copy start, in_two = copy start
         _ = in_two.respond("go to {room}")
-        expected = in_two.reply("{verb} {cover}")
-        expect in_one.reply("{verb} {cover} {english.in_room(room)}").ends_with(expected)
-        expect in_one.reply("look") == in_two.reply("look")
+        expected = tell(edit in_two, "{verb} {cover}")
+        expect tell(edit in_one, "{verb} {cover} {english.in_room(room)}").ends_with(expected)
+        expect tell(edit in_one, "look") == tell(edit in_two, "look")
         expect in_one.house.sentences == start.house.sentences
         visits += 1
       }
@@ -1035,7 +1033,7 @@ test "naming a thing's room in a command does what going there first does, and k
 // Checks that a sentence is taken, belongs to this room alone, and leaves the house's shape alone.
 fn expect_only_a_mention(before: Session, sentence: Str, room: Str) {
   var session = copy before
-  reply = session.reply(sentence)
+  reply = tell(edit session, sentence)
   is_same = session.house.plan.rooms == before.house.plan.rooms
     and doors_of(session.house) == doors_of(before.house)
     and session.house.trusted.has(before.house.sentences.size)
@@ -1106,7 +1104,7 @@ test "taking the stairs between floors that have some changes no way, and moves 
   set_time_limit(120s)
   var count = 0
   for seed in 0..25 {
-    var rng = random.new(seed), session = session_after(landing_then_kitchen)
+    var rng = random.new(seed), session = after(landing_then_kitchen)
     _ = session.respond("The nursery was off the landing.")
     for _ in 0..20 { _ = session.respond(random_line(edit rng)) }
     house = copy session.house
@@ -1153,10 +1151,11 @@ test "a jumble of the words that it knows is answered, and breaks no rule" {
   set_time_limit(120s)
   words = "the|the|a|my|two|hall|room|bedrooms|kitchen|house|wardrobe|father's|door|stairs|top of the stairs|was|was|had|led|it|this|north|left|of|of|to|from|in|off|behind|between|above|upstairs|at the end of|wall|no|and|,|which|small|12|by|feet|square|back|go|look|open|secret room|.|é|'|-"
   for seed in 0..100 {
-    var rng = random.new(seed), session = session_after("{ring}\nopen the wardrobe")
+    var rng = random.new(seed), session = after("{ring}\nopen the wardrobe")
     for _ in 0..30 {
-      expect not session.reply(
-        "{List.filled_by(2 + rng.below(9), _ => pick(edit rng, words)).join(" ")} hall"
+      expect not tell(
+        edit session,
+        "{List.filled_by(2 + rng.below(9), _ => pick(edit rng, words)).join(" ")} hall",
       ).is_empty()
     }
 
@@ -1168,7 +1167,7 @@ test "a jumble of names, denials and inches is kept word for word" {
   set_time_limit(120s)
   words = `the|a|my|her|Aunt|Mr.|J.|Mary's|MUM'S|sisters'|hall's|it's|big|Rose|and|and|&|,|of|in|in.|to|room|kitchen|bedroom|door|piano|was|had|it|no|never|wasn't|6|6'|6"|1/2|ft.|feet|inches|by|é`
   for seed in 0..100 {
-    var rng = random.new(seed), session = hall_and("")
+    var rng = random.new(seed), session = hall_and()
     for _ in 0..30 {
       line = "{List.filled_by(2 + rng.below(9), _ => pick(edit rng, words)).join(" ")} room."
       count = session.house.sentences.size
@@ -1187,7 +1186,7 @@ test "a jumble of journeys, parents and \"the door\" is kept, and walls nothing 
     var rng = random.new(seed), session = hall_and(parlour_then_kitchen)
     for _ in 0..30 {
       line = "So {List.filled_by(2 + rng.below(9), _ => pick(edit rng, words)).join(" ")}."
-      expect not "{line} {session.reply(line)}".contains("no door")
+      expect not "{line} {tell(edit session, line)}".contains("no door")
       expect session.house.sentences.last()?.text == line
     }
 
@@ -1198,7 +1197,7 @@ test "a jumble of journeys, parents and \"the door\" is kept, and walls nothing 
 test "a jumble of doors, landmarks and namings is kept, and breaks no rule" {
   set_time_limit(120s)
   words = "this was|that was|that|the|the|a|the door to|the stairs to|the front door|door|led|opened into|between|and|,|but|there was|no|never|went into|must have been|used to|it|them|on|under|in|of|top|from|off|left|hall|den|two bedrooms|room|dark|airing cupboard|hole|Dad's|piano|wardrobe|vase"
-  start = session_after("{ring}\nopen the wardrobe")
+  start = after("{ring}\nopen the wardrobe")
   for seed in 0..100 {
     var rng = random.new(seed), session = copy start
     for _ in 0..20 {
@@ -1216,8 +1215,7 @@ test "a jumble of stairs is kept, takes no way away, and breaks no rule" {
   words = "the stairs|the stairs|a staircase|the back stairs|steps|the top of|the foot of|at|under|on|in|by|up|down|to|to|from|led|came|climbed|were|had|with|I|it|they|there|which|and|,|never|a door|the hall|the hall|the landing|the den|the attic|the cellar|two bedrooms|a lamp|upstairs|north of"
   for seed in 0..100 {
     var rng = random.new(seed)
-    var session =
-      session_after(pick(edit rng, "|The stairs were in the hall.|{landing_then_kitchen}"))
+    var session = after(pick(edit rng, "|The stairs were in the hall.|{landing_then_kitchen}"))
     for _ in 0..20 {
       line = "So {List.filled_by(1 + rng.below(9), _ => pick(edit rng, words)).join(" ")}."
       doors = doors_of(session.house)
@@ -1232,7 +1230,7 @@ test "a jumble of stairs is kept, takes no way away, and breaks no rule" {
 }
 
 test "any text at all is survived" (lines: List<Text>) {
-  var session = session_after(ring)
+  var session = after(ring)
   for line in lines { _ = session.respond(line) }
   check_rules(session.house)
 }

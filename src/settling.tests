@@ -1,6 +1,6 @@
 // Goes into secret rooms, goes on with the house, and sees what's there afterward.
 import ./session { Session }
-import ./visits { after, continued, readme_house, reply_to }
+import ./visit_helpers { after, boxed_house, continued, readme_house, reply_to }
 
 const wardrobe = "look behind the wardrobe in the hall"
 const stove = "look behind the stove in the kitchen"
@@ -27,8 +27,6 @@ const first_two: List<Text> = [
   "A stuffed stove no bigger than a thimble, asleep on a heron that reaches the ceiling.",
   "An iron heron with a small blue flame at its heart.",
 ]
-
-fn boxed_house(lines: Str) -> Session { after("{readme_house}\nyes\n{lines}") }
 
 // The furnishings in the reply to the last of the lines.
 fn shown(session: Session, lines: Str) -> List<Text> {

@@ -1,6 +1,6 @@
 // Tries what a writer might say of the stairs, and judges it only by the replies.
 import ./session { Session }
-import ./visits { after, continued, reply_to }
+import ./visit_helpers { after, continued, reply_to, ways_from }
 
 // How the sentence was read, without its number.
 fn reading_of(story: Str, sentence: Str) -> Text {
@@ -12,11 +12,6 @@ fn reading_of(story: Str, sentence: Str) -> Text {
 fn visit(session: Session, room: Str) -> List<Text> {
   var visitor = copy session
   visitor.respond("go to {room}")
-}
-
-fn ways_from(session: Session, room: Str) -> Text {
-  visit(session, room).first_where(line => line.contains(" lead") or line.contains("a way out"))
-    else panic("a room's ways are always told")
 }
 
 const kitchen = "The kitchen was north of the hall."

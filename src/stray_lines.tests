@@ -1,5 +1,5 @@
 // Tries memories that look like commands.
-import ./visits { after, continued, readme_house, reply_to }
+import ./visit_helpers { after, continued, readme_house, reply_to }
 
 const parlour = "The parlour had a piano."
 

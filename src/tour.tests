@@ -1,7 +1,7 @@
-import ./visits { after, readme_house, reply_to }
+import ./visit_helpers { after, boxed_house, readme_house, reply_to }
 
 test "each room has a paragraph, and each secret room follows the one that it opens off" {
-  session = after("{readme_house}\nyes\nlook behind the wardrobe\nIt was tiny.")
+  session = boxed_house("look behind the wardrobe\nIt was tiny.")
   behind_stove = reply_to(session, "look behind the stove in the kitchen").cut_text("overheard").1
     else panic("the room is furnished")
   curios = behind_stove.lines().filter_map(line => line.strip_prefix("  "))
@@ -75,8 +75,7 @@ test "a yes or no stays if it says more, or answered nothing" {
 }
 
 test "what was said of a secret room that has gone opens the tour" {
-  expect after("{readme_house}\nyes\nlook behind the wardrobe\nIt was tiny.\ndoubt 7").tour()[0]
-    == "It was tiny."
+  expect boxed_house("look behind the wardrobe\nIt was tiny.\ndoubt 7").tour()[0] == "It was tiny."
 }
 
 test "a secret room with nothing next door is bare" {

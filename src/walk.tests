@@ -1,5 +1,5 @@
 // Tries walking through the writer's own rooms.
-import ./visits { after, reply_to }
+import ./visit_helpers { after, reply_to }
 
 test "a name that fits two rooms leads to the one that's next door" {
   session = after("""

@@ -1,5 +1,5 @@
 // Tries what's said to a writer who comes back.
-import ./visits { after, readme_house, reply_to }
+import ./visit_helpers { after, readme_house, reply_to }
 
 const clash = "The kitchen was north of the hall. The kitchen was south of the hall."
 

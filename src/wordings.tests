@@ -1,5 +1,5 @@
 // Tries the wordings that README.md offers for sentences that are misread.
-import ./visits { after, readme_house, reply_to }
+import ./visit_helpers { boxed_house, reply_to }
 
 test "each wording is read as README.md says" {
   (lines, reading) = each(
@@ -20,5 +20,5 @@ test "each wording is read as README.md says" {
       "Kept with the secret room behind the walnut wardrobe.",
     ),
   )
-  expect reply_to(after("{readme_house}\nyes"), lines).lines()[0].cut(' ').1 == reading
+  expect reply_to(boxed_house(), lines).lines()[0].cut(' ').1 == reading
 }

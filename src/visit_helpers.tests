@@ -10,19 +10,38 @@ pub const readme_house = """
   The dining room was between the kitchen and the parlour.
   """
 
+// Gives the session each of the lines, and returns its reply to the last.
+pub fn tell(edit session: Session, lines: Str) -> Text {
+  var reply = List<Text>()
+  for line in lines.lines() { reply = session.respond(line) }
+  reply.join("\n")
+}
+
 pub fn continued(start: Session, lines: Str) -> Session {
   var session = copy start
-  for line in lines.lines() { _ = session.respond(line) }
+  _ = tell(edit session, lines)
   session
+}
+
+// The reply that the last of the lines would get.
+pub fn reply_to(start: Session, lines: Str) -> Text {
+  var session = copy start
+  tell(edit session, lines)
 }
 
 pub fn after(lines: Str) -> Session { continued(Session.new(), lines) }
 
-// The reply that the last of the lines would get.
-pub fn reply_to(start: Session, lines: Str) -> Text {
-  var session = copy start, reply = List<Text>()
-  for line in lines.lines() { reply = session.respond(line) }
-  reply.join("\n")
+// There are secret rooms behind the wardrobe in the hall and the stove in the kitchen.
+pub fn boxed_house(lines: Str = "") -> Session { after("{readme_house}\nyes\n{lines}") }
+
+pub fn hall_and(lines: Str = "") -> Session { after("The hall had a clock.\n{lines}") }
+pub fn reply_in_hall(lines: Str) -> Text { reply_to(hall_and(), lines) }
+
+// The last line of what's said on coming into the room, which has to be the one about its ways.
+pub fn ways_from(session: Session, room: Str) -> Text {
+  ways = reply_to(session, "go to {room}").cut_last('\n').1 else ""
+  expect ways.contains(" lead") or ways.contains("a way out")
+  ways
 }
 
 pub fn pick(edit rng: random.Rng, choices: Str) -> Text {
