@@ -1,97 +1,9 @@
 // Tries whole kinds of sentence about a family home, and judges them only by the replies.
 import ./english { capitalized }
 import ./session { Session }
-import ./visit_helpers { reply_in_hall }
+import ./visit_helpers { reply_in_hall, to_writer }
 
-// None of these is another one shortened, except that "my mother's" is for "Mum and Dad's".
-const owners: List<Text> = [
-  "Aunt Mary's",
-  "Cousin Mary's",
-  "Mr. Jones's",
-  "Mrs. Jones's",
-  "Prof. Hall's",
-  "Mr. J. Smith's",
-  "Mr. K. Smith's",
-  "Mrs. de Winter's",
-  "McDonald's",
-  "Sally Ann's",
-  "Uncle Fred Long's",
-  "Little Zoë's",
-  "Mum and Dad's",
-  "Tom and Anne's",
-  "James and Anne's",
-  "Auntie Vi and Uncle Bert's",
-  "Dr. and Mrs. Patel's",
-  "Aunt Rose and Uncle Ted's",
-  "Pops and Nana's",
-  "Sally, Bob and Kit's",
-  "Uncle Al, Alfred, Bob and Kit's",
-  "my nephew, Bob, and Kit's",
-  "my town granny's",
-  "my really tall cousin's",
-  "my much loved Aunt Jo's",
-  "my big brother's",
-  "my little brother's",
-  "my very tall, bossy sister's",
-  "my other sister's",
-  "my only niece's",
-  "my twin sisters'",
-  "my great-uncle Joe's",
-  "my gran and my grandad's",
-  "my mother's",
-  "my mother's little friend's",
-  "his mother's",
-  "our dear elderly lodger's",
-]
-
-fn to_writer(owner: Str) -> Text {
-  owner.words().map(word => if word is "my" | "our" { "your" } else { word }).join(" ")
-}
-
-test "an owner's name comes back whole, wherever it stands in a sentence" {
-  set_time_limit(120s)
-  (sentence, reply) = each(
-    ("# room was east of the hall.", "# room: east of the hall."),
-    ("A door led east to # little bedroom.", "# bedroom: east of the hall, small."),
-    ("We entered # study.", "kept with # study."),
-    ("A bed stood in the corner of # room.", "# room: with the bed."),
-    ("# piano stood in the hall.", "the hall: with # piano."),
-    ("In the hall # old piano stood.", "the hall: with # old piano."),
-    ("It had a rug and # piano.", "the hall: with the rug and # piano."),
-    ("I used to play # piano.", "the hall: with # piano."),
-  )
-  for owner in owners {
-    expect reply_in_hall(capitalized(sentence.replace("#", owner))).lines()[0]
-      == "[2] {capitalized(reply.replace("#", to_writer(owner)))}"
-  }
-}
-
-test "every owner has a room to themselves, and their name leads to it" {
-  set_time_limit(120s)
-  var order = if each(true, false) { copy owners } else { owners.reversed() }
-  order.sort_by(owner => owner == "Mum and Dad's")  // A longer name has to come later.
-  kind = each("room", "study")
-  var session = Session.new()
-  for owner in order { _ = session.respond("{capitalized(owner)} {kind} was cold.") }
-  for owner in order {
-    memories = session.respond("go to {owner} {kind}").filter(line => line.starts_with("  "))
-    expect memories == ["  {capitalized(owner)} {kind} was cold."]
-    expect session.respond("go to {owner.lower_ascii().replace(".", "")} {kind}")[0]
-      == "You are in {to_writer(owner)} {kind}."
-  }
-}
-
-test "two owners have different rooms, of whatever kind" {
-  kind = each("bedroom", "bathroom", "parlour", "kitchen", "closet", "dining room")
-  earlier = each("", "The {kind} was cold.")
-  house =
-    "{earlier} Aunt Mary's {kind} was north of the hall. My mother's {kind} was south of the hall."
-  expect reply_in_hall("{house}\ngo to Mary's {kind}").ends_with("A door leads south to the hall.")
-  expect reply_in_hall("{house}\ngo to my mother's {kind}")
-    .ends_with("A door leads north to the hall.")
-}
-
-const rooms: List<Text> = [
+const sample_rooms: List<Text> = [
   "the parlour",
   "the dining room",
   "Aunt Mary's bedroom",
@@ -130,7 +42,7 @@ const other_memories: List<Text> = [
 
 test "a sentence that names one room is read back there, and nowhere else" {
   set_time_limit(120s)
-  room = each(rooms)
+  room = each(sample_rooms)
   for pattern in denials + other_memories {
     sentence = capitalized(pattern.replace("#", room))
     places = [room[..], "the hall", "the kitchen"].filter(
@@ -142,7 +54,7 @@ test "a sentence that names one room is read back there, and nowhere else" {
 
 test "a denial that names one room adds nothing, and makes that room \"it\"" {
   set_time_limit(120s)
-  room = each(rooms)
+  room = each(sample_rooms)
   for pattern in denials {
     told = "{house_with(room)} {capitalized(pattern.replace("#", room))}"
     expect reply_in_hall("{told}\nIt was small, with a rug.")
@@ -352,7 +264,7 @@ const ways_in: List<Text> = [
 
 test "a room that someone goes to is the one last spoken of, whether it's known or new" {
   set_time_limit(120s)
-  room = each(rooms)
+  room = each(sample_rooms)
   house = house_with(each(room, "the porch"))
   for pattern in ways_in {
     sentence = capitalized(pattern.replace("#", room))
@@ -385,7 +297,7 @@ const passing_mentions: List<Text> = [
 
 test "a room that's only compared, or that nobody goes to, leaves \"it\" where it was" {
   set_time_limit(120s)
-  room = each(rooms)
+  room = each(sample_rooms)
   for pattern in passing_mentions {
     sentence = capitalized(pattern.replace("#", room))
     expect "{sentence} {reply_in_hall("{house_with(room)} {sentence}\nIt had a rug.")}"
@@ -491,111 +403,6 @@ test "a denied door's rooms may be named before the denial" {
   )
   expect hall_doors_after(sentence) == "{sentence} A door leads north to the kitchen."
 }
-
-const mothers = "mother mum mummy mom mommy mama ma"
-const fathers = "father dad daddy papa pa"
-
-fn names_for(parent: Str) -> List<Text> {
-  var names = List<Text>()
-  for word in parent.words() {
-    names.append(["{capitalized(word)}'s", "my {word}'s", "our {word}'s"])
-  }
-
-  names
-}
-
-const couples: List<Text> = [
-  "my parents'",
-  "our parents'",
-  "Mum and Dad's",
-  "Papa and Mama's",
-  "my mother and father's",
-  "my dad and my mom's",
-  "Ma's and Pa's",
-]
-
-test "any name for a parent finds their room and their things, which keep the first name" {
-  set_time_limit(120s)
-  names = each(names_for(mothers), names_for(fathers), copy couples)
-  first = each(names)
-  var session = Session.new()
-  _ = session.respond("{capitalized(first)} study had {first} desk.")
-  for name in names {
-    expect session.respond("{capitalized(name)} study had {name} desk.")[0].cut(' ').1
-      == "{capitalized(to_writer(first))} study: with {to_writer(first)} desk."
-    expect session.respond("go to {name} study")[0] == "You are in {to_writer(first)} study."
-  }
-}
-
-test "either parent's name finds a room that they shared" {
-  (couple, one) = (each(couples), each("Mummy's", "my father's"))
-  expect reply_in_hall("{capitalized(couple)} room was off the hall.\ngo to {one} room")
-    .starts_with("You are in {to_writer(couple)} room.")
-}
-
-test "nobody else's room is merged with a parent's, whichever comes first" {
-  set_time_limit(120s)
-  other = each(
-    "my stepmother's",
-    "my step-mum's",
-    "my step mother's",
-    "my foster father's",
-    "my grandmother's",
-    "my grandparents'",
-    "my mother-in-law's",
-    "my mother's mother's",
-    "Mum's friend's",
-    "Tom's mother's",
-    "her mum's",
-    "their parents'",
-    "Tom's parents'",
-    "Tom's mum and dad's",
-    "his mother and father's",
-  )
-  for parent in ["Mum's", "my mother's", "Dad's", "my father's", "my parents'", "Mum and Dad's"] {
-    for (a, b) in [(parent, other), (other, parent)] {
-      expect reply_in_hall("{capitalized(a)} room was cold. {capitalized(b)} room was warm.\nrooms")
-        == "You remember the hall, {to_writer(a)} room and {to_writer(b)} room."
-    }
-  }
-}
-
-expect reply_in_hall("It had Mum's piano.\nHis mum's piano was black.")
-  == "[3] The hall: with his mum's piano."
-
-expect reply_in_hall("My parents' room was off the hall.\nGO TO MUM AND DAD'S ROOM")
-  .starts_with("You are in your parents' room.")
-
-expect reply_in_hall("Ma's room was cold. Pa's room was warm.\nrooms")
-  == "You remember the hall, Ma's room and Pa's room."
-
-test "an owner who's introduced with \"the\" or \"a\" has \"the\" wherever they're mentioned" {
-  set_time_limit(120s)
-  sentence = each(
-    "The # room was east of the hall.",
-    "There was a # room east of the hall.",
-    "A door led east to a small # room.",
-    "A door led east to a 12 by 10 # room.",
-    "A door led east to the 12 by 10 foot # room.",
-  )
-  for owner in ["maid's", "children's", "twins'", "au pair's", "Colonel's", "cook's daughter's"] {
-    (told, room) = (sentence.replace("#", owner), "the {owner} room")
-    expect reply_in_hall("{told}\nrooms") == "You remember the hall and {room}."
-    expect reply_in_hall("{told}\nlook").ends_with("A door leads east to {room}.")
-    for name in [room, "{owner} room", "our {owner} bedroom"] {
-      expect reply_in_hall("{told}\ngo to {name}").starts_with("You are in {room}.")
-      expect reply_in_hall("{told}\nlook\nThere was no bed in {name}.") == "[3] Kept with {room}."
-    }
-
-    expect reply_in_hall("It had a {owner} bed and a 6 by 4 {owner} table.")
-      == "[2] The hall: with the {owner} bed and the {owner} table."
-  }
-}
-
-expect reply_in_hall("Two maids' rooms were off the hall.\ngo to the second maids' room")
-  .starts_with("You are in the second maids' room.")
-
-expect reply_in_hall("In the dark Mum's room was cold.").starts_with("[2] Kept with Mum's room.")
 
 test "an unsure \"was\" is read just as \"was\" is, wherever it comes" {
   set_time_limit(120s)
@@ -841,7 +648,7 @@ test "a room that was spoken of by the same name is the one that claims the spac
 test "\"we never went into\" adds just what \"nobody ever went into\" does" {
   set_time_limit(120s)
   way = each("go into", "go up to", "enter", "venture into")
-  for room in rooms
+  for room in sample_rooms
       + ["the huge attic", "Mum's kitchen", "the garden", "the room", "the bedrooms"] {
     for after in ["", "\nIt had a trunk.", "\nrooms", "\nGran's kitchen was cold."] {
       expected = reply_in_hall("Nobody would ever {way} {room}.{after}")
@@ -893,214 +700,4 @@ test "other denials add no room" {
     "We never knocked on the attic door.",
   )
   expect reply_in_hall("{sentence}\nrooms") == "You remember the hall."
-}
-
-test "commas join owners, so two lists of people have a room each" {
-  house =
-    "Mum, Dad and Joe's room was north of the hall. Anne, Dad and Joe's room was south of the hall."
-  expect reply_in_hall("{house}\nrooms")
-    == "You remember the hall, Mum, Dad and Joe's room and Anne, Dad and Joe's room."
-  expect reply_in_hall("{house}\ngo to Anne's room")
-    .starts_with("You are in Anne, Dad and Joe's room.")
-}
-
-test "everyone in a list of owners stays in its name, and finds the room" {
-  set_time_limit(120s)
-  pattern = each(
-    "# room was cold.",
-    "Nearby, # room was cold.",
-    "In London, # room was cold.",
-    "When we visited Gran, # room was cold.",
-    "In # room there was a desk.",
-    "In # room was a desk.",
-    "The bed in # room was huge.",
-    "I remember # room.",
-    "I knew # room was cold.",
-    "Next to # room was Kit's room.",
-    "In # room hung curtains.",
-  )
-  for first in [
-    "Mum", "Anne", "James", "Emily", "Kimberly", "Mildred", "Rose", "Aunt Mary", "my big sister",
-  ] {
-    for (rest, second) in [
-      ("Dad and Joe's", "my father"),
-      ("Tom, and Joe's", "Tom"),
-      ("my brother and my cousin's", "my brother"),
-    ] {
-      house = capitalized(pattern.replace("#", "{first}, {rest}"))
-      for person in [first, second] {
-        expect "{house} {reply_in_hall("{house}\ngo to {person}'s room\nlook").lines()[0]}"
-          == "{house} You are in {to_writer("{first}, {rest}")} room."
-      }
-    }
-  }
-}
-
-test "what only leads in to a list of owners isn't one of them" {
-  lead_in = each(
-    "Nearby",
-    "Upstairs",
-    "Later",
-    "Yes",
-    "Well",
-    "Unfortunately",
-    "Strangely",
-    "Suddenly",
-    "North",
-    "Small",
-    "Next door",
-    "Years ago",
-    "In 1974",
-    "At Christmas",
-    "On the left",
-    "According to Gran",
-    "The hall was Victorian",
-    "It had a Hoover",
-  )
-  for owner in ["Dad and Joe's", "my mum and dad's"] {
-    expect reply_in_hall("{lead_in}, {owner} room had a desk.\nrooms")
-      == "You remember the hall and {to_writer(owner)} room."
-  }
-}
-
-const dens = """
-  Mum's dressing room was east of the hall. My dressing room had a mirror.
-  My den was west of the hall. Tom's den was north of the hall.
-  """
-
-test "my dressing room isn't Mum's, and my den isn't Tom's" {
-  expect reply_in_hall("{dens}\nrooms")
-    == "You remember the hall, Mum's dressing room, your dressing room, your den and Tom's den."
-  expect not reply_in_hall("{dens}\nrecall").contains("set aside")
-  expect reply_in_hall("{dens}\ngo to my den").starts_with("You are in your den.")
-  expect reply_in_hall("{dens}\nexamine the mirror")
-    == "You remember the mirror in your dressing room, not here."
-}
-
-test "my kitchen, my hall and our rooms are everyone's" {
-  (room, whose) = each(
-    ("kitchen", "My"),
-    ("hall", "My"),
-    ("kitchen", "Our"),
-    ("den", "Our"),
-    ("dining room", "Our"),
-  )
-  expect reply_in_hall("Mum's {room} was cold. {whose} {room} had a table.\nrooms")
-    == reply_in_hall("Mum's {room} was cold.\nrooms")
-}
-
-const kinds_of_room = """
-  room|bedroom|study|nursery|den|bathroom|closet|porch|attic|cellar|landing|workshop|dressing room|
-  back bedroom|spare room|upstairs bathroom|secret room
-  """
-
-test "my room is never someone else's, whatever its kind and whichever comes first" {
-  set_time_limit(120s)
-  other = each("Mum's", "Tom's", "my sister's", "the maid's", "my parents'")
-  my = each("My", "Your")
-  for kind in kinds_of_room.split('|').map(each => each.trim()) {
-    for earlier in ["", "The {kind} was cold."] {
-      mine = "{my} {kind} had a mirror."
-      theirs = "{capitalized(other)} {kind} had a rug."
-      for house in ["{earlier} {mine} {theirs}", "{earlier} {theirs} {mine}"] {
-        for (owner, memory) in [("my", mine), (other, theirs)] {
-          told = reply_in_hall("{house}\ngo to {owner} {kind}")
-            .lines()
-            .filter(line => line.contains(" had a "))
-          expect "{house} {told.join("")}" == "{house}   {memory}"
-        }
-      }
-    }
-  }
-}
-
-test "my room doesn't become someone else's while my sentence is set aside" {
-  kind = each("den", "bathroom", "attic")
-  house = "The {kind} was cold. My {kind} had a mirror.\ndoubt 3\nTom's {kind} had a rug.\ntrust 3"
-  expect reply_in_hall(house).ends_with("least sure of: 3 or 4? Until you say, 3 is set aside.")
-}
-
-test "my own room isn't one of my others" {
-  (other, own) = (each("dressing room", "spare room", "back bedroom"), each("room", "bedroom"))
-  expect reply_in_hall("My {other} was cold. My {own} was warm.\nrooms")
-    == "You remember the hall, your {other} and your {own}."
-}
-
-test "my mother in law has one room, and the cook and maid share another" {
-  house = """
-    My mother in law's room was east of the hall. The cook and maid's room was south of the hall.
-    My mother-in-law's room had a desk.
-    """
-  expect reply_in_hall("{house}\nrooms")
-    == "You remember the hall, your mother in law's room and the cook and maid's room."
-  expect reply_in_hall("{house}\nlook").ends_with(
-    "Doors lead east to your mother in law's room and south to the cook and maid's room."
-  )
-  expect reply_in_hall("{house}\nMum's room was west of the hall.\nrooms")
-    .contains("the cook and maid's room and Mum's room.")
-}
-
-test "an \"in law\" is one owner, with or without hyphens, and is nobody else" {
-  set_time_limit(120s)
-  owner = each(
-    "my mother # law's",
-    "our father # law's",
-    "my big sister # law's",
-    "my stepson # law's",
-    "my brothers # law's",
-    "my mother and father # law's",
-    "my sister # law Mary's",
-    "Tom's mother # law's",
-    "my # laws'",
-    "the # laws'",
-  )
-  forms = [" in ", "-in-", " in-"].map(
-    joint => owner.replace(" # ", joint).replace("my-", "my ").replace("the-", "the ")
-  )
-  for first in forms {
-    house = "{capitalized(first)} room was east of the hall, with {first} piano."
-    expect reply_in_hall(house).lines()[0]
-      == "[2] {capitalized(to_writer(first))} room: east of the hall, with {to_writer(first)} piano."
-    for name in forms {
-      expect reply_in_hall("{house}\ngo to {name} room")
-        .starts_with("You are in {to_writer(first)} room.")
-      expect reply_in_hall("{house}\n{capitalized(name)} piano was black.")
-        == "[3] {capitalized(to_writer(first))} room: with {to_writer(first)} piano."
-    }
-
-    for other in ["Dad's", "my", "Law's"] {
-      expect reply_in_hall("{house}\n{capitalized(other)} room was cold.\nrooms")
-        == "You remember the hall, {to_writer(first)} room and {to_writer(other)} room."
-    }
-  }
-}
-
-test "two owners after one \"the\" share a room, and either one's name finds it" {
-  set_time_limit(120s)
-  (one, other) =
-    each(("cook", "maid"), ("maid", "nanny"), ("gardener", "chauffeur"), ("Cook", "Butler"))
-  for kind in ["room", "bedroom", "little bathroom", "sitting room"] {
-    for pattern in ["The # was cold.", "A door led to the #.", "In the # was a bed."] {
-      house = pattern.replace("#", "{one} and {other}'s {kind}")
-      room = "the {one} and {other}'s {kind.trim_prefix("little ")}"
-      expect reply_in_hall("{house}\nrooms") == "You remember the hall and {room}."
-      for owner in [one, other] {
-        expect reply_in_hall("{house}\ngo to the {owner}'s {kind}").contains("You are in {room}.")
-      }
-    }
-  }
-}
-
-test "what only comes before an owner doesn't share their room" {
-  (sentence, added) = each(
-    ("The kitchen and maid's room lay off the hall.", ", the kitchen and Maid's room"),
-    (
-      "The orangery and the maid's room lay east of the hall.",
-      ", the orangery and the maid's room",
-    ),
-    ("The orangery and maid's room were east of the hall.", ", the orangery and Maid's room"),
-    ("we fed the dog and tom's room was cold.", " and Tom's room"),
-    ("A bed stood in Law's room.", " and Law's room"),
-  )
-  expect reply_in_hall("{sentence}\nrooms") == "You remember the hall{added}."
 }

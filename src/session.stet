@@ -1,7 +1,7 @@
 // The conversation: takes each line that the writer types, and returns the lines to print.
 import ./box_answers { BoxAnswer, box_answer_in }
 import ./commands { Command, Move, command_in }
-import ./english { capitalized, ends_in_full_stop, listed }
+import ./english { ends_in_full_stop, listed }
 import ./extents
 import ./facts { Link, is_boxed, links }
 import ./gaps { find_gaps }
@@ -52,12 +52,12 @@ data Question { sentence: Size, rivals: List<Int> }
 type ShapeQuestion = unasked | just_asked | open | closed
 
 pub type Session {
-  house: House = House.new(),
+  pub readonly house: House = House.new(),
   focus: Focus = Focus {},
   questions: List<Question> = [],
   shape_question: ShapeQuestion = :unasked,
   asked_where: Set<Text> = Set(),  // The rooms whose place has ever been asked for.
-  walker: Walker? = none,
+  pub readonly walker: Walker? = none,
   output: List<Text> = [],
 }
   // The walker is always somewhere in the house as it now stands, unless that has no rooms.

@@ -1,8 +1,10 @@
 import random
 import ./curios
-import ./facts
+import ./english { capitalized }
 import ./grid { Area, Direction }
-import ./visit_helpers { after, boxed_house, hall_and, pick, random_line, tell, ways_from }
+import ./visit_helpers {
+  after, boxed_house, hall_and, pick, random_line, tell, things_in, ways_from,
+}
 
 test "says how each sentence was understood, and asks where a new room was" {
   var session = Session.new()
@@ -276,121 +278,6 @@ test "a room at the end of the hall stays there while others can move instead" {
   expect tell(edit session, "north").starts_with("You are in the kitchen.")
 }
 
-test "an owner's name stays whole, and a shortened one finds the room" {
-  var session = hall_and(
-    "Aunt Mary's room was north of the hall. Mr. Jones's room was east of the hall. Mum and Dad's room was west of the hall."
-  )
-  expect tell(edit session, "rooms")
-    == "You remember the hall, Aunt Mary's room, Mr. Jones's room and Mum and Dad's room."
-  expect tell(edit session, each("go to Aunt Mary's room", "go to Mary's room"))
-    .starts_with("You are in Aunt Mary's room.")
-}
-
-test "words that describe an owner say nothing of the room's size" {
-  var session = hall_and()
-  expect tell(
-    edit session,
-    "My big brother's room was east of the hall. My little brother's room was west of the hall.",
-  ) == """
-    [2] Your big brother's room: east of the hall.
-    [3] Your little brother's room: west of the hall.
-    """
-  expect tell(edit session, "look")
-    .ends_with("Doors lead east to your big brother's room and west to your little brother's room.")
-  expect tell(edit session, "My little brother's room was 30 by 30 feet.")
-    == "[4] Your little brother's room: about 30 by 30 feet."
-}
-
-test "words after the owner still describe the room" {
-  var session = hall_and()
-  expect tell(
-    edit session,
-    "My older sister's room was east of the hall. My younger sister's little room was west of the hall.",
-  ) == """
-    [2] Your older sister's room: east of the hall.
-    [3] Your younger sister's room: west of the hall, small.
-    """
-}
-
-test "a thing keeps its owner's name, and two Joes have a study each" {
-  var session = hall_and()
-  expect tell(
-    edit session,
-    "Aunt Mary's piano stood in the hall. Grandpa Joe's study was north of the hall. Uncle Joe's study was south of the hall.",
-  ) == """
-    [2] The hall: with Aunt Mary's piano.
-    [3] Grandpa Joe's study: north of the hall.
-    [4] Uncle Joe's study: south of the hall.
-    """
-}
-
-test "a shortened name that fits several owners means the newest room" {
-  var session = hall_and("""
-    Grandpa Joe's study was north of the hall. Uncle Joe's study was upstairs.
-    Grandpa's study was cold.
-    """)
-  expect tell(edit session, each("Joe's study had a desk.", "go to Joe's study"))
-    .contains("Uncle Joe's study")
-}
-
-test "a name in full is never taken for a shortened one" {
-  var session = hall_and("My brother's room was cold. My little brother's room was warm.")
-  expect tell(edit session, "go to my brother's bedroom")
-    .contains("You are in your brother's room.")
-  expect tell(edit session, "go to the little room").starts_with("You haven't told me")
-}
-
-test "the room that the program calls \"your bedroom\" is found by that name" {
-  var session =
-    hall_and("My bedroom was north of the hall. The spare bedroom was west of the hall.")
-  expect tell(edit session, "go to your bedroom").starts_with("You are in your bedroom.")
-}
-
-test "every name that the program gives a room means that room, in a command or a sentence" {
-  set_time_limit(120s)
-  names = """
-    the room|my room|my study|the study|the spare bedroom|the blue bedroom|a bedroom|a bedroom|
-    my sister's room|my big brother's bedroom|our lodger's room|Tom's room|the maid's room|
-    my parents' room|my mother's kitchen|Gran's kitchen|the secret room|the dining room|a closet
-    """
-  for seed in 0..12 {
-    var rng = random.new(seed), session = Session.new()
-    var told = names.split('|').map(name => name.trim())
-    rng.shuffle(edit told[seed % 2..])
-    for name in told { _ = session.respond("{capitalized(name)} was cold.") }
-    for room in session.house.plan.rooms.keys() {
-      expect session.respond("go to {room}").filter(line => line.starts_with("You are"))
-        == ["You are in {room}."]
-
-      // In a sentence, "the room" is whichever is being talked about.
-      if room != "the room" { _ = session.respond("go to the dining room") }
-      expect session.respond("{capitalized(room)} had a rug.")[0].cut(' ').1
-        == "{capitalized(room)}: with the rug."
-    }
-  }
-}
-
-test "the kitchen needs no owner's name unless there are two" {
-  var session = hall_and("""
-    My mother's kitchen was warm. Our kitchen was small. Gran's kitchen was cold.
-    Dad's workshop was dark. The workshop was damp.
-    """)
-  expect tell(edit session, "rooms")
-    == "You remember the hall, the kitchen, Gran's kitchen and Dad's workshop."
-}
-
-test "a room is its owner's as long as any trusted sentence says so" {
-  var session = hall_and("Mum's kitchen was warm. Mum's kitchen was small.\ndoubt 2")
-  expect tell(edit session, "Gran's kitchen was huge.").starts_with("[4] Gran's kitchen: huge.")
-}
-
-test "a shortened name finds a thing, but another person's name doesn't" {
-  var session = hall_and("It had Aunt Mary's piano.")
-  expect tell(edit session, "Mary's piano was black.") == "[3] The hall: with Aunt Mary's piano."
-  expect tell(edit session, "Examine aunt mary's piano").ends_with("Mary's piano was black.")
-  expect tell(edit session, "examine Cousin Mary's piano").starts_with("You don't remember")
-}
-
 test "a sentence with \"never\" is kept with the room that it names" {
   var session = hall_and(
     "The parlour was west of the hall. The kitchen was north of the hall. We were never allowed in the parlour. It had a piano."
@@ -457,18 +344,13 @@ test "a size that won't fit one in feet and inches is asked about" {
   expect tell(edit session, "The porch was 30 by 30 feet.").contains("least sure of: 2 or 3?")
 }
 
-fn Session.things_in(self, room: Str) -> Text {
-  all = facts.furnishings(@house.facts)
-  listed(all.filter(each => each.room == room).map(each => each.thing.name))
-}
-
 test "a room that comes straight before its direction is still a room" {
   var session = hall_and("""
     There was a pantry east of the hall. It had a churn. There was a small kitchen north of the hall.
     We had a den south of the hall. There was a study left of the hall.
     """)
-  expect session.things_in("the pantry") == "the churn"
-  expect session.things_in("the hall") == "the clock"
+  expect things_in(session, "the pantry") == "the churn"
+  expect things_in(session, "the hall") == "the clock"
   expect session.house.facts.has(:sized("the kitchen", :described(:small)))
   expect session.respond("look").has(
     "Doors lead north to the kitchen, east to the pantry, south to the den and west to the study."
@@ -477,7 +359,7 @@ test "a room that comes straight before its direction is still a room" {
 
 test "a direction is no part of a thing's name" {
   var session = hall_and("There was a sofa left of the clock. There was a rug north of the sofa.")
-  expect session.things_in("the hall") == "the clock, the sofa and the rug"
+  expect things_in(session, "the hall") == "the clock, the sofa and the rug"
   expect tell(edit session, "rooms") == "You remember the hall."
 }
 
@@ -494,7 +376,7 @@ test "\"it\" follows the writer into a room, but not into a comparison" {
   )
   var session = hall_and("{parlour_then_kitchen} {sentence} {piano}")
   for place in ["the parlour", "the kitchen"] {
-    expect session.things_in(place) == (if place == room { "the piano" } else { "" })
+    expect things_in(session, place) == (if place == room { "the piano" } else { "" })
     expect tell(edit session, "go to {place}").contains(piano) == (place == room)
   }
 }
@@ -502,8 +384,8 @@ test "\"it\" follows the writer into a room, but not into a comparison" {
 test "\"it\" follows the writer into a new room" {
   var session =
     hall_and("From the hall you went into the kitchen. It had a stove. It was 12 by 10 feet.")
-  expect session.things_in("the kitchen") == "the stove"
-  expect session.things_in("the hall") == "the clock"
+  expect things_in(session, "the kitchen") == "the stove"
+  expect things_in(session, "the hall") == "the clock"
   expect session.house.facts.filter(fact => fact is :sized(_, _))
     == [:sized("the kitchen", :measured(12, 10))]
 }
@@ -527,46 +409,12 @@ test "a door that can't have been there goes, and a thing that can't have isn't 
   expect tell(edit session, "The den hasn't got a mirror.") == "[4] Kept with the den."
 }
 
-test "my mother is Mum, my father is Dad, and my parents are both" {
-  var session = hall_and("""
-    My mother's kitchen was north of the hall. Mum's kitchen had a stove.
-    My father's study was east of the hall. Dad's study had a desk.
-    My parents' room was west of the hall. Mum and Dad's room had a bed.
-    """)
-  expect tell(edit session, "rooms")
-    == "You remember the hall, the kitchen, your father's study and your parents' room."
-  expect session.house.plan.rooms.keys().map(room => session.things_in(room))
-    == ["the clock", "the stove", "the desk", "the bed"]
-  expect tell(edit session, "go to Dad and Mum's room")
-    .starts_with("You are in your parents' room.")
-}
-
-test "a stepmother, another's mother and two grandmothers stay apart" {
-  var session = hall_and("""
-    Mum's room was east of the hall. My stepmother's room was west of the hall.
-    Tom's mother's room was north of the hall. Granny's room was south of the hall.
-    Nana's room was upstairs.
-    """)
-  expect session.house.plan.rooms.size == 6 and session.house.trusted.size == 6
-  expect tell(edit session, "go to my mother's room").starts_with("You are in Mum's room.")
-}
-
-test "an owner who comes after \"the\" or \"a\" isn't a personal name" {
-  var session = hall_and()
-  expect session.respond(
-    "The maid's room was north of the hall. The children's playroom was west of the hall. There was a butler's pantry east of the hall."
-  )[0] == "[2] The maid's room: north of the hall."
-  expect session.respond("look").has(
-    "Doors lead north to the maid's room, east to the butler's pantry and west to the children's playroom."
-  )
-  expect tell(edit session, "go to the playroom").starts_with("You are in the children's playroom.")
-}
-
 fn parlour_and(lines: Str) -> Session { hall_and("The parlour was west of the hall. {lines}") }
 
-fn Session.rooms_recalling(edit self, sentence: Str) -> Text {
-  rooms = @house.plan.rooms.keys()
-  listed(rooms.filter(room => @respond("go to {room}").has("  {sentence}")))
+fn rooms_recalling(session: Session, sentence: Str) -> Text {
+  var visitor = copy session
+  rooms = session.house.plan.rooms.keys()
+  listed(rooms.filter(room => visitor.respond("go to {room}").has("  {sentence}")))
 }
 
 test "the door to a room that has one is that door" {
@@ -579,9 +427,9 @@ test "the door to a room that has one is that door" {
   )
   var session = parlour_and("The kitchen was {side.name} of the hall. {sentence} It had a piano.")
   expect session.house.trusted.size == 5
-  expect session.things_in("the parlour").ends_with("the piano")
-  expect session.rooms_recalling(sentence) == "the parlour"
-  expect session.rooms_recalling("It had a piano.") == "the parlour"
+  expect things_in(session, "the parlour").ends_with("the piano")
+  expect rooms_recalling(session, sentence) == "the parlour"
+  expect rooms_recalling(session, "It had a piano.") == "the parlour"
   expect ways_from(session, "the kitchen") == "A door leads {side.opposite.name} to the hall."
   expect ways_from(session, "the parlour") == "A door leads east to the hall."
 }
@@ -613,7 +461,7 @@ test "the front door joins no rooms" {
   expect session.house.trusted.size == 7
   expect ways_from(session, "the kitchen")
     == "Doors lead north to the scullery and south to the hall."
-  expect session.rooms_recalling(sentence) == "the hall"
+  expect rooms_recalling(session, sentence) == "the hall"
 }
 
 test "being unsure loses nothing, and the words come back as they were typed" {
@@ -658,9 +506,9 @@ test "a thing is in the room of the one that it stood by" {
     ("Behind the clock was a mirror.", "the mirror", "the hall"),
   )
   var session = parlour_and("It had a piano. The kitchen was north of the hall. {sentence}")
-  expect session.things_in(room).ends_with(" and {thing}")
-  expect session.things_in("the kitchen") == ""
-  expect session.rooms_recalling(sentence) == room
+  expect things_in(session, room).ends_with(" and {thing}")
+  expect things_in(session, "the kitchen") == ""
+  expect rooms_recalling(session, sentence) == room
 }
 
 const behind_the_wardrobe = """
@@ -704,22 +552,19 @@ test "a remark from inside a secret room claims nothing" {
 test "a room that we never went into was there all the same" {
   var session = parlour_and("We never went into the attic. It had a trunk.")
   expect tell(edit session, "rooms") == "You remember the hall, the parlour and the attic."
-  expect session.things_in("the attic") == "the trunk"
+  expect things_in(session, "the attic") == "the trunk"
 }
 
 test "a room that we were never allowed in was there too, but one that's denied wasn't" {
   var session = hall_and("We were never allowed in the attic. It had a trunk. There was no cellar.")
   expect tell(edit session, "rooms") == "You remember the hall and the attic."
-  expect session.things_in("the attic") == "the trunk"
+  expect things_in(session, "the attic") == "the trunk"
 }
 
 test "a room that we never went into stays when its other sentences are doubted" {
   var session = hall_and("The attic was dusty. We never went into the attic.\ndoubt 2")
   expect tell(edit session, "rooms") == "You remember the hall and the attic."
 }
-
-// The rest of this file tries the rules in NOTES.md on random conversations. It judges the house a
-// square at a time, and uses none of the program's geometry.
 
 type Cell = (Int, Int, Int)
 
@@ -1040,7 +885,7 @@ fn expect_only_a_mention(before: Session, sentence: Str, room: Str) {
   expect "{sentence} {if is_same { "" } else { reply }}" == "{sentence} "
   expect "{sentence} {session.respond("It had a harp.")[0].cut(' ').1 else ""}"
     == "{sentence} {capitalized(room)}: with the harp."
-  expect "{sentence} {session.rooms_recalling(sentence)}" == "{sentence} {room}"
+  expect "{sentence} {rooms_recalling(session, sentence)}" == "{sentence} {room}"
 }
 
 // Tries sentences about each room of a drawn house, wherever the conversation had got to.

@@ -1,5 +1,7 @@
 // Helpers for the tests that hold a conversation, and judge it only by the replies.
 import random
+import ./english { listed }
+import ./facts
 import ./session { Session }
 
 // Sentences 1 to 6, which end with the question about the box.
@@ -71,4 +73,13 @@ pub fn random_line(edit rng: random.Rng) -> Text {
     20..=21 => "go to the {a}"
     else => pick(edit rng, "{side}|up|back|look|rooms|examine the {thing}")
   }
+}
+
+pub fn to_writer(owner: Str) -> Text {
+  owner.words().map(word => if word is "my" | "our" { "your" } else { word }).join(" ")
+}
+
+pub fn things_in(session: Session, room: Str) -> Text {
+  all = facts.furnishings(session.house.facts)
+  listed(all.filter(each => each.room == room).map(each => each.thing.name))
 }
