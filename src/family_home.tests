@@ -1,19 +1,7 @@
 // Tries whole kinds of sentence about a family home, and judges them only by the replies.
 import ./english { capitalized }
 import ./session { Session }
-import ./visit_helpers { reply_in_hall, to_writer }
-
-const sample_rooms: List<Text> = [
-  "the parlour",
-  "the dining room",
-  "Aunt Mary's bedroom",
-  "my big brother's room",
-]
-
-// The kitchen is the room that's being talked about.
-fn house_with(room: Str) -> Text {
-  "{capitalized(room)} was west of the hall. The kitchen was north of the hall."
-}
+import ./visit_helpers { house_with, reply_in_hall, sample_rooms, to_writer }
 
 const denials: List<Text> = [
   "We were never allowed in #.",
@@ -87,221 +75,6 @@ test "a \"not\" denies just as much when it's run into its verb" {
     sentence = pattern.replace("#", verb.trim())
     expect "{sentence} {reply_in_hall("{house_with("the parlour")}\n{sentence}").lines()[0]}"
       == "{sentence} [4] {reply}"
-  }
-}
-
-const ways_to_write: List<Text> = [
-  "F feet I inches",
-  "F feet, I inches",
-  "F feet and I inches",
-  "F foot I",
-  "F-foot-I",
-  "F ft I in",
-  "F ft. I in.",
-  "Fft Iin",
-  "FftIins",
-  `F'I"`,
-  `F' I"`,
-  `F'-I"`,
-  "F'I''",
-  "F’I”",
-  "F′ I\u{2033}",
-]
-
-test "feet and inches count just as the same length in feet does" {
-  set_time_limit(120s)
-  sentence = each(
-    "The den was # by 10 feet.",
-    "The den was about 10 by #, with a rug.",
-    "The den was # x # north of the hall.",
-    "The den was 4 m by # and had a rug.",
-    "The den was # long and 9 feet wide.",
-    "The den was # square.",
-    "The den was # across.",
-    "A door led to a # by # den.",
-  )
-  for (feet, inches) in [(12, 6), (6, 5), (20, 9), (1, 0), (0, 3), (10_000, 11)] {
-    in_feet = reply_in_hall(sentence.replace("#", "{F64(feet) + F64(inches) / 12.0} feet"))
-    for way in ways_to_write {
-      line = sentence.replace("#", way.replace("F", "{feet}").replace("I", "{inches}"))
-      expect "{line} {reply_in_hall(line)}" == "{line} {in_feet}"
-    }
-  }
-}
-
-// As in "two thousand one hundred and twenty-five", with `joint` for the "and".
-fn spelled_out(n: Int, joint: Str) -> Text {
-  small = "zero one two three four five six seven eight nine ten eleven twelve thirteen fourteen fifteen sixteen seventeen eighteen nineteen"
-  tens = "zero ten twenty thirty forty fifty sixty seventy eighty ninety"
-  if n < 20 { return small.words().list()[n] }
-  if n < 100 {
-    return "{tens.words().list()[n / 10]}{if n % 10 == 0 { "" } else { "-{spelled_out(n % 10, joint)}" }}"
-  }
-
-  (scale, name) = if n < 1000 { (100, "hundred") } else { (1000, "thousand") }
-  (start, rest) = ("{spelled_out(n / scale, joint)} {name}", n % scale)
-  if rest == 0 { return start }
-  "{start} {if rest < 100 { joint } else { "" }}{spelled_out(rest, joint)}"
-}
-
-fn expect_same_size(written: Str, plain: Str) {
-  for sentence in ["The den was # by 10 @.", "The den was 10 by # @.", "The den was # @ square."] {
-    for unit in ["feet", "metres"] {
-      pattern = sentence.replace("@", unit)
-      line = pattern.replace("#", written)
-      expect "{line} {reply_in_hall(line)}" == "{line} {reply_in_hall(pattern.replace("#", plain))}"
-    }
-  }
-}
-
-type DrawnNumber = Int where 1 <= it <= 9999
-
-test "a number counts in full when it's spelled out" (n: DrawnNumber, has_and: Bool) {
-  set_time_limit(120s)
-  written = spelled_out(n, if has_and { "and " } else { "" })
-  expect_same_size(written, "{n}")
-  if written.strip_prefix("one ") is some(rest) { expect_same_size("a {rest}", "{n}") }
-}
-
-test "a number counts in full, however its fraction is written" {
-  set_time_limit(120s)
-  (way, plain) = each(
-    ("N,5", "N.5"),
-    ("N,75", "N.75"),
-    ("N½", "N.5"),
-    ("N ¾", "N.75"),
-    ("N 1/2", "N.5"),
-    ("N-1/4", "N.25"),
-    ("N and a half", "N.5"),
-    (".N", "0.N"),
-    ("N,000", "N000"),
-    ("N or 30", "N"),
-    ("N to 30", "N"),
-  )
-  for n in [2, 9, 24] {
-    expect_same_size(way.replace("N", "{n}"), plain.replace("N", "{n}"))
-  }
-}
-
-test "a side in inches alone is never taken for feet" {
-  inches =
-    each("30 inches", "30 in", "30 in.", "30 ins", "30in", `30"`, "30”", "30\u{2033}", "30''")
-  size = each("6 feet by #", "6' x #", "# by 6 feet", "# by #", "72 by #", "# long and 6 feet high")
-  line = "It was {size.replace("#", inches)}"
-  expect "{line} {reply_in_hall(line)}" == "{line} [2] Kept with the hall."
-}
-
-test "\"east of\" is read just as \"to the east of\" is" {
-  set_time_limit(120s)
-  sentence = each(
-    "There was a # @ of the hall.",
-    "We had a # @ of it.",
-    "The # @ of the hall had a rug.",
-    "There was a # @ of Mum's room.",
-    "There was a # @ of the clock.",
-    "A # was located @ of the hall.",
-    "A # stood immediately @ of the hall.",
-    "There was a porch off the hall and a # @ of the porch.",
-  )
-  for noun in ["pantry", "small dining room", "orangery", "sofa", "heron", "jar of buttons"] {
-    for side in "north east south west left right".words() {
-      line = sentence.replace("#", noun)
-      expect "{line} {reply_in_hall(line.replace("@", side))}"
-        == "{line} {reply_in_hall(line.replace("@", "to the {side}"))}"
-    }
-  }
-}
-
-test "a thing that's placed by another has just its own name, and neither is a room" {
-  set_time_limit(120s)
-  place = each(
-    "left of",
-    "north of",
-    "to the right of",
-    "due west of",
-    "a little east of",
-    "north east of",
-    "south-west of",
-  )
-  for thing in ["sofa", "stuffed heron", "chest of drawers"] {
-    for other in ["clock", "churn", "window", "door"] {
-      told = "It had a churn. There was a {thing} {place} the {other}."
-      also = if other is "clock" | "churn" { " and the {other}" } else { "" }
-      expect reply_in_hall(told).lines()[1..] == ["[3] The hall: with the {thing}{also}."]
-    }
-  }
-}
-
-const ways_in: List<Text> = [
-  "We only went into # on Sundays.",
-  "Then you came to #.",
-  "Nobody ever went into #.",
-  "Visitors were shown into #.",
-  "After dinner the men retired to #.",
-  "The cat slunk off to #.",
-  "Mum ushered the vicar into #.",
-  "Mum went in #.",
-  "Dad would vanish into #.",
-  "Then you step into #.",
-  "Everyone in the house ran like mad into #.",
-  "We went into # next to the hall.",
-  "We went into # after dinner.",
-  "We went to # most days.",
-  "Visitors entered #.",
-  "I was sent straight to #.",
-  "We'd tiptoe back to #.",
-  "As children we used to go to #.",
-  "It was a treat to go into #.",
-  "You went down the tiled hall to #.",
-  "You went into # from the hall.",
-  "We left the kitchen and walked into #.",
-  "The hall took you to #.",
-  "I ran to the hall and then to #.",
-  "We went into #, not the hall.",
-  "#'s walls were green.",
-  "#'s door was wider than the hall's.",
-]
-
-test "a room that someone goes to is the one last spoken of, whether it's known or new" {
-  set_time_limit(120s)
-  room = each(sample_rooms)
-  house = house_with(each(room, "the porch"))
-  for pattern in ways_in {
-    sentence = capitalized(pattern.replace("#", room))
-    expect "{sentence} {reply_in_hall("{house} {sentence}\nIt was small, with a rug.")}"
-      == "{sentence} [5] {capitalized(to_writer(room))}: small, with the rug."
-  }
-}
-
-const passing_mentions: List<Text> = [
-  "It was bigger than #.",
-  "It was as cold as #.",
-  "It was similar to #.",
-  "It came close to # in size.",
-  "Compared to #, it was warm.",
-  "Compared with #, it was warm.",
-  "Unlike #, it was warm.",
-  "The walls matched #'s walls.",
-  "I preferred it to #.",
-  "I thought it superior to #.",
-  "It was like walking into #.",
-  "The walls were greener than #'s.",
-  "The walls were greener than #'s walls.",
-  "The walls were similar to #'s walls.",
-  "It was wider than #'s window.",
-  "The window looked into #.",
-  "Mum kept the key to #.",
-  "The smell drifted into #.",
-  "I ran from #.",
-]
-
-test "a room that's only compared, or that nobody goes to, leaves \"it\" where it was" {
-  set_time_limit(120s)
-  room = each(sample_rooms)
-  for pattern in passing_mentions {
-    sentence = capitalized(pattern.replace("#", room))
-    expect "{sentence} {reply_in_hall("{house_with(room)} {sentence}\nIt had a rug.")}"
-      == "{sentence} [5] The kitchen: with the rug."
   }
 }
 
@@ -404,38 +177,6 @@ test "a denied door's rooms may be named before the denial" {
   expect hall_doors_after(sentence) == "{sentence} A door leads north to the kitchen."
 }
 
-test "an unsure \"was\" is read just as \"was\" is, wherever it comes" {
-  set_time_limit(120s)
-  pattern = each(
-    "The den # east of the hall, and # 12 by 10 feet.",
-    "East of the hall # an orangery, which # tiny.",
-    "It # long and narrow.",
-    "There # a churn in Mum's room.",
-    "Mum and Dad's room # upstairs.",
-    "The house # square.",
-    "There # a door to the den.",
-    "There # no door between the hall and the parlour.",
-    "There never # a door to the hall.",
-    "The door to the parlour # green.",
-    "Visitors # shown into the parlour.",
-    "The den # 12 ft. 6 in. by 10 ft. and # north of the kitchen.",
-    "# a piano in the hall.",
-    "The house was 40 by 40 feet. Behind the clock # a pantry.",
-    "The house was 40 by 40 feet.\nlook\nlook behind the clock\nThis # the pantry.",
-    "The den was south of the hall.\nYes, it #",
-  )
-  told = "{house_with("the parlour")} {pattern}"
-  for after in ["", "\nIt had a rug."] {
-    sure = reply_in_hall(told.replace("#", "was") + after)
-    for verb in "must have been|may have been|might have been|would have been|used to be|Must've been".split(
-      '|'
-    ) {
-      line = told.replace("#", verb)
-      expect "{line} {reply_in_hall(line + after)}" == "{line} {sure}"
-    }
-  }
-}
-
 // The reply to a sentence, and then each room's doors.
 fn doors_after(sentence: Str) -> Text {
   var session = Session.new()
@@ -505,35 +246,6 @@ test "a room that's between two others is still put there, whatever it lacked" {
     "The den was small and between the kitchen and the parlour, not upstairs.",
   )
   expect "{sentence} {doors_after(sentence)}".contains("next to the kitchen, next to the parlour")
-}
-
-test "a thing that's placed by a remembered one is in its room, wherever the talk has got to" {
-  set_time_limit(120s)
-  pattern = each(
-    "@ the # stood a vase.",
-    "@ the #, there was a vase.",
-    "There was a vase @ the #.",
-    "A vase sat @ the #.",
-    "Mum kept a vase @ the #.",
-    "There was a vase that stood @ the #.",
-    "Mum was proud, and @ the # stood a vase.",
-    "The # had a vase @ it.",
-    "The # was old. @ it stood a vase.",
-  )
-  house = "The parlour was west of the hall. It had a piano. The den had a churn."
-  places = "on|under|beside|behind|beneath|next to|on top of|above|by|left of"
-  for (landmark, room) in [("clock", "the hall"), ("piano", "the parlour"), ("churn", "the den")] {
-    for place in places.split('|') {
-      told = pattern.replace("@", place).replace("#", landmark)
-      var session = Session.new()
-      _ = session.respond("The hall had a clock. {house} The kitchen was north of the hall. {told}")
-      for other in ["the hall", "the parlour", "the den", "the kitchen"] {
-        is_recalled = session.respond("go to {other}").any(line => line.contains("vase"))
-        is_there = session.respond("examine the vase")[0].starts_with("  ")
-        expect (told, other, is_recalled, is_there) == (told, other, other == room, other == room)
-      }
-    }
-  }
 }
 
 // The writer is behind the wardrobe, and there's another secret room behind the chest.

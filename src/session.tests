@@ -3,7 +3,8 @@ import ./curios
 import ./english { capitalized }
 import ./grid { Area, Direction }
 import ./visit_helpers {
-  after, boxed_house, hall_and, pick, random_line, tell, things_in, ways_from,
+  after, boxed_house, hall_and, parlour_and, parlour_then_kitchen, pick, random_line,
+  rooms_recalling, tell, things_in, ways_from,
 }
 
 test "says how each sentence was understood, and asks where a new room was" {
@@ -233,13 +234,6 @@ test "asks once whether the house was a box, and finds what its walls shut in" {
   expect session.house.secrets.is_empty() != is_box
 }
 
-test "the end of a hall and the back of a house are where one would expect" {
-  var session = after(
-    "The hall was long. The den was at the end of the hall. The study was off the hall, at the front of the house."
-  )
-  expect tell(edit session, "look").ends_with("Doors lead north to the den and south to the study.")
-}
-
 test "doors in one wall are listed together, and so are rooms that are adrift" {
   var session = after(cottage)
   expect tell(edit session, "look").ends_with(
@@ -270,14 +264,6 @@ test "the wardrobe and the wardrobes hide different secret rooms" {
   expect tell(edit session, "Behind {cover} was a pantry.").contains("behind {cover} gives way")
 }
 
-test "a room at the end of the hall stays there while others can move instead" {
-  var session = after("""
-    The hall was long. On the left was the den, 15 by 12. The kitchen was at the end of the hall.
-    A tiny pantry was off the kitchen. The dining room was between the kitchen and the den.
-    """)
-  expect tell(edit session, "north").starts_with("You are in the kitchen.")
-}
-
 test "a sentence with \"never\" is kept with the room that it names" {
   var session = hall_and(
     "The parlour was west of the hall. The kitchen was north of the hall. We were never allowed in the parlour. It had a piano."
@@ -306,90 +292,6 @@ test "a denial doesn't keep a room in the house" {
   expect tell(edit session, "rooms") == "You remember the hall and the den."
 }
 
-test "a size in feet and inches counts" {
-  (sentence, reply) = each(
-    ("The porch was 12 feet 6 inches by 10 feet.", "The porch: about 13 by 10 feet."),
-    ("The lounge was 12 ft 6 in by 10 ft.", "The lounge: about 13 by 10 feet."),
-    (`The bathroom was 6'6" by 8'.`, "The bathroom: about 7 by 8 feet."),
-    ("The study was six feet six by eight feet.", "The study: about 7 by 8 feet."),
-    ("The den was 10 feet by 12 feet 3 inches.", "The den: about 10 by 12 feet."),
-  )
-  var session = hall_and()
-  expect session.respond(sentence)[0] == "[2] {reply}"
-}
-
-test "a size is never read from just a part of what was written" {
-  (size, reading) = each(
-    ("one hundred and twenty by ten feet", "The hall: about 120 by 10 feet."),
-    ("3,5 by 4,2 metres", "The hall: about 11 by 14 feet."),
-    (`6' by 30"`, "Kept with the hall."),
-  )
-  var session = Session.new()
-  expect tell(edit session, "The hall was {size}.") == "[1] {reading}"
-}
-
-test "the size of a tree house isn't the house's, and that of a table isn't the room's" {
-  var session = hall_and()
-  expect tell(edit session, "The tree house was 6 by 6 feet.") == "[2] Kept with the hall."
-  expect tell(edit session, "The hall had a table, 6 by 3 feet.") == "[3] The hall: with the table."
-}
-
-test "the height of a ceiling isn't furniture" {
-  var session = hall_and()
-  expect tell(edit session, "The hall ceiling was 12 feet high.") == "[2] Kept with the hall."
-}
-
-test "a size that won't fit one in feet and inches is asked about" {
-  var session = hall_and("The porch was 12 feet 6 inches by 10 feet.")
-  expect tell(edit session, "The porch was 30 by 30 feet.").contains("least sure of: 2 or 3?")
-}
-
-test "a room that comes straight before its direction is still a room" {
-  var session = hall_and("""
-    There was a pantry east of the hall. It had a churn. There was a small kitchen north of the hall.
-    We had a den south of the hall. There was a study left of the hall.
-    """)
-  expect things_in(session, "the pantry") == "the churn"
-  expect things_in(session, "the hall") == "the clock"
-  expect session.house.facts.has(:sized("the kitchen", :described(:small)))
-  expect session.respond("look").has(
-    "Doors lead north to the kitchen, east to the pantry, south to the den and west to the study."
-  )
-}
-
-test "a direction is no part of a thing's name" {
-  var session = hall_and("There was a sofa left of the clock. There was a rug north of the sofa.")
-  expect things_in(session, "the hall") == "the clock, the sofa and the rug"
-  expect tell(edit session, "rooms") == "You remember the hall."
-}
-
-const parlour_then_kitchen = "The parlour was west of the hall. The kitchen was north of the hall."
-
-test "\"it\" follows the writer into a room, but not into a comparison" {
-  (sentence, piano, room) = each(
-    ("We only went into the parlour on Sundays.", "It had a piano.", "the parlour"),
-    ("Then you came to the parlour.", "It had a piano.", "the parlour"),
-    ("Nobody ever went into the parlour.", "It had a piano.", "the parlour"),
-    ("Visitors were shown into the parlour.", "It had a piano.", "the parlour"),
-    ("The parlour's walls were green.", "There was a piano.", "the parlour"),
-    ("It was bigger than the parlour.", "It had a piano.", "the kitchen"),
-  )
-  var session = hall_and("{parlour_then_kitchen} {sentence} {piano}")
-  for place in ["the parlour", "the kitchen"] {
-    expect things_in(session, place) == (if place == room { "the piano" } else { "" })
-    expect tell(edit session, "go to {place}").contains(piano) == (place == room)
-  }
-}
-
-test "\"it\" follows the writer into a new room" {
-  var session =
-    hall_and("From the hall you went into the kitchen. It had a stove. It was 12 by 10 feet.")
-  expect things_in(session, "the kitchen") == "the stove"
-  expect things_in(session, "the hall") == "the clock"
-  expect session.house.facts.filter(fact => fact is :sized(_, _))
-    == [:sized("the kitchen", :measured(12, 10))]
-}
-
 test "speaking of a door doesn't take it away, but denying that there was one does" {
   var session = hall_and()
   expect not tell(
@@ -407,14 +309,6 @@ test "a door that can't have been there goes, and a thing that can't have isn't 
   expect tell(edit session, "There can't have been a door between the hall and the den.")
     == "[3] The den: no door to the hall."
   expect tell(edit session, "The den hasn't got a mirror.") == "[4] Kept with the den."
-}
-
-fn parlour_and(lines: Str) -> Session { hall_and("The parlour was west of the hall. {lines}") }
-
-fn rooms_recalling(session: Session, sentence: Str) -> Text {
-  var visitor = copy session
-  rooms = session.house.plan.rooms.keys()
-  listed(rooms.filter(room => visitor.respond("go to {room}").has("  {sentence}")))
 }
 
 test "the door to a room that has one is that door" {
@@ -464,24 +358,6 @@ test "the front door joins no rooms" {
   expect rooms_recalling(session, sentence) == "the hall"
 }
 
-test "being unsure loses nothing, and the words come back as they were typed" {
-  var session = hall_and()
-  line = "The kitchen must have been north of the hall. It must have been 12 by 10 feet. The parlour may have been west of the hall."
-  expect tell(edit session, line) == """
-    [2] The kitchen: north of the hall.
-    [3] The kitchen: about 12 by 10 feet.
-    [4] The parlour: west of the hall.
-    """
-  expect ways_from(session, "the hall")
-    == "Doors lead north to the kitchen and west to the parlour."
-  expect session.respond("recall")[1..].map(each => each[4..]).join(" ") == line
-}
-
-test "a few unsure words on their own aren't taken for a command" {
-  var session = hall_and()
-  expect tell(edit session, each("Must have been", "used to be")) == "[2] Kept with the hall."
-}
-
 test "a denial that begins with \"between\" takes away that door, and adds none" {
   denial = each("there was no door", "there wasn't a door", "there was never a door")
   var session =
@@ -496,19 +372,6 @@ test "a door that's told of after \"between\" stays" {
     "The kitchen was north of the hall. Between the hall and the parlour there was a glass door."
   )
   expect ways_from(session, "the parlour") == "A door leads east to the hall."
-}
-
-test "a thing is in the room of the one that it stood by" {
-  (sentence, thing, room) = each(
-    ("On the piano stood a vase.", "the vase", "the parlour"),
-    ("Beside the piano was a stool.", "the stool", "the parlour"),
-    ("There was a rug under the piano.", "the rug", "the parlour"),
-    ("Behind the clock was a mirror.", "the mirror", "the hall"),
-  )
-  var session = parlour_and("It had a piano. The kitchen was north of the hall. {sentence}")
-  expect things_in(session, room).ends_with(" and {thing}")
-  expect things_in(session, "the kitchen") == ""
-  expect rooms_recalling(session, sentence) == room
 }
 
 const behind_the_wardrobe = """

@@ -1,6 +1,6 @@
 // Helpers for the tests that hold a conversation, and judge it only by the replies.
 import random
-import ./english { listed }
+import ./english { capitalized, listed }
 import ./facts
 import ./session { Session }
 
@@ -82,4 +82,27 @@ pub fn to_writer(owner: Str) -> Text {
 pub fn things_in(session: Session, room: Str) -> Text {
   all = facts.furnishings(session.house.facts)
   listed(all.filter(each => each.room == room).map(each => each.thing.name))
+}
+
+pub fn parlour_and(lines: Str) -> Session { hall_and("The parlour was west of the hall. {lines}") }
+
+pub fn rooms_recalling(session: Session, sentence: Str) -> Text {
+  var visitor = copy session
+  rooms = session.house.plan.rooms.keys()
+  listed(rooms.filter(room => visitor.respond("go to {room}").has("  {sentence}")))
+}
+
+pub const parlour_then_kitchen =
+  "The parlour was west of the hall. The kitchen was north of the hall."
+
+pub const sample_rooms: List<Text> = [
+  "the parlour",
+  "the dining room",
+  "Aunt Mary's bedroom",
+  "my big brother's room",
+]
+
+// The kitchen is the room that's being talked about.
+pub fn house_with(room: Str) -> Text {
+  "{capitalized(room)} was west of the hall. The kitchen was north of the hall."
 }
