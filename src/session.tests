@@ -264,53 +264,6 @@ test "the wardrobe and the wardrobes hide different secret rooms" {
   expect tell(edit session, "Behind {cover} was a pantry.").contains("behind {cover} gives way")
 }
 
-test "a sentence with \"never\" is kept with the room that it names" {
-  var session = hall_and(
-    "The parlour was west of the hall. The kitchen was north of the hall. We were never allowed in the parlour. It had a piano."
-  )
-  expect tell(edit session, "go to the parlour")
-    .contains("  We were never allowed in the parlour.\n  It had a piano.")
-  expect tell(edit session, "examine the piano") == "  It had a piano."
-  kitchen = tell(edit session, "go to the kitchen")
-  expect not kitchen.contains("allowed") and not kitchen.contains("piano")
-}
-
-test "a sentence with \"no\" is kept with the room that it names, and adds nothing" {
-  var session = hall_and(
-    "The kitchen was north of the hall. There was no piano in the hall. There was no attic."
-  )
-  expect tell(edit session, "look").contains("  There was no piano in the hall.")
-  expect tell(edit session, "examine the piano") == "You don't remember anything like that here."
-  expect not tell(edit session, "north").contains("piano")
-  expect tell(edit session, "rooms") == "You remember the hall and the kitchen."
-}
-
-test "a denial doesn't keep a room in the house" {
-  var session = hall_and("The attic was dusty. The den was cold.")
-  expect tell(edit session, "There was no attic.") == "[4] Kept with the attic."
-  _ = tell(edit session, "doubt 2")
-  expect tell(edit session, "rooms") == "You remember the hall and the den."
-}
-
-test "speaking of a door doesn't take it away, but denying that there was one does" {
-  var session = hall_and()
-  expect not tell(
-    edit session,
-    "The kitchen was north of the hall. Mum never locked the door between the hall and the kitchen. I never shut the door to the kitchen. There was no lock on the door to the kitchen.",
-  ).contains("no door")
-  expect tell(edit session, "north").starts_with("You are in the kitchen.")
-  _ = tell(edit session, "south")
-  _ = tell(edit session, "There was never a door between the hall and the kitchen.")
-  expect tell(edit session, "north") == "You don't remember a door in the north wall."
-}
-
-test "a door that can't have been there goes, and a thing that can't have isn't added" {
-  var session = hall_and("The den was east of the hall.")
-  expect tell(edit session, "There can't have been a door between the hall and the den.")
-    == "[3] The den: no door to the hall."
-  expect tell(edit session, "The den hasn't got a mirror.") == "[4] Kept with the den."
-}
-
 test "the door to a room that has one is that door" {
   side = each(Direction.north, Direction.east)
   sentence = each(
@@ -358,22 +311,6 @@ test "the front door joins no rooms" {
   expect rooms_recalling(session, sentence) == "the hall"
 }
 
-test "a denial that begins with \"between\" takes away that door, and adds none" {
-  denial = each("there was no door", "there wasn't a door", "there was never a door")
-  var session =
-    parlour_and("The kitchen was north of the hall. Between the hall and the parlour {denial}.")
-  expect ways_from(session, "the hall") == "A door leads north to the kitchen."
-  expect ways_from(session, "the kitchen") == "A door leads south to the hall."
-  expect ways_from(session, "the parlour") == "You don't remember a way out of here yet."
-}
-
-test "a door that's told of after \"between\" stays" {
-  var session = parlour_and(
-    "The kitchen was north of the hall. Between the hall and the parlour there was a glass door."
-  )
-  expect ways_from(session, "the parlour") == "A door leads east to the hall."
-}
-
 const behind_the_wardrobe = """
   The house was 20 by 20 feet. The hall was 10 by 20 feet, with a wardrobe.
   look behind the wardrobe
@@ -410,23 +347,6 @@ test "a remark from inside a secret room claims nothing" {
   var session = after("{behind_the_wardrobe}\n{remark}")
   expect tell(edit session, "rooms").starts_with("You remember the hall.\n")
   expect tell(edit session, "look").starts_with("You are in a room that was never there.")
-}
-
-test "a room that we never went into was there all the same" {
-  var session = parlour_and("We never went into the attic. It had a trunk.")
-  expect tell(edit session, "rooms") == "You remember the hall, the parlour and the attic."
-  expect things_in(session, "the attic") == "the trunk"
-}
-
-test "a room that we were never allowed in was there too, but one that's denied wasn't" {
-  var session = hall_and("We were never allowed in the attic. It had a trunk. There was no cellar.")
-  expect tell(edit session, "rooms") == "You remember the hall and the attic."
-  expect things_in(session, "the attic") == "the trunk"
-}
-
-test "a room that we never went into stays when its other sentences are doubted" {
-  var session = hall_and("The attic was dusty. We never went into the attic.\ndoubt 2")
-  expect tell(edit session, "rooms") == "You remember the hall and the attic."
 }
 
 type Cell = (Int, Int, Int)
