@@ -3,7 +3,7 @@ import ./curios
 import ./english { capitalized }
 import ./grid { Area, Direction }
 import ./visit_helpers {
-  after, boxed_house, hall_and, parlour_and, parlour_then_kitchen, pick, random_line,
+  after, boxed_house, hall_and, parlour_and, parlour_then_kitchen, pick, random_line, ring,
   rooms_recalling, tell, things_in, ways_from,
 }
 
@@ -92,135 +92,6 @@ test "there's nowhere to walk until there's a room" {
   expect tell(edit session, each("look", "north", "rooms")) == no_rooms
 }
 
-// Four rooms in a ring, with a gap of 4 by 12 feet in the middle.
-const ring = """
-  The hall was 4 by 20 feet, with a grandfather clock and a walnut wardrobe.
-  The kitchen was east of the hall, 4 by 8 feet. It had an iron stove.
-  The den was east of the kitchen, 10 by 20 feet. It had a piano.
-  The study was 18 by 6 feet, and lay south of the hall and south of the den.
-  """
-
-test "a gap becomes a secret room, which can be entered from behind the wardrobe" {
-  var session = after(ring.lines()[..3].join("\n"))
-  expect session.house.secrets.is_empty()
-  expect tell(edit session, ring.lines()[3])
-    .ends_with("You might look behind the walnut wardrobe in the hall.")
-  expect tell(edit session, "look")
-    .ends_with("\nA thread of cold air comes from behind the walnut wardrobe.")
-  expect tell(edit session, "move the clock") == "You find the wall, some dust, and nothing else."
-  expect tell(
-    edit session,
-    each("open wardrobe", "look behind the wardrobe", "climb into the walnut wardrobe"),
-  ) == """
-    You squeeze behind the walnut wardrobe, and the wall isn't there.
-    You are in a room that was never there. It's about 12 feet by 4, and has no windows.
-    It has furnished itself from what it overheard in the hall, the kitchen, the den and the study:
-      An iron grandfather clock that is still warm from somebody's supper.
-      A stove with a row of yellowed keys.
-      A walnut piano no bigger than a thimble, asleep on a wardrobe that reaches the ceiling.
-    The way out is west, past the walnut wardrobe, to the hall.
-    """
-  expect tell(edit session, "examine the stove").contains("the iron stove in the kitchen")
-  expect tell(edit session, "north") == "There's only one way out of here, and that's back."
-  expect tell(edit session, each("west", "back", "out", "go to the hall"))
-    .starts_with("You are in the hall.")
-}
-
-test "the hint can be typed just as it was given" {
-  var session = after(ring)
-  expect tell(edit session, "look behind the walnut wardrobe in the hall")
-    .starts_with("You squeeze behind the walnut wardrobe")
-  expect tell(edit session, "look behind the wardrobe in the attic")
-    .starts_with("You haven't told me")
-  _ = tell(edit session, "back")
-  expect tell(edit session, "look behind the wardrobe in the corner")
-    .starts_with("You squeeze behind")
-  expect session.house.sentences.size == 6
-}
-
-test "a walker is put back in the house when a secret room closes around them" {
-  var session = after("{ring}\nopen the wardrobe")
-  expect tell(edit session, "doubt 6").ends_with(
-    "The secret room behind the walnut wardrobe is gone, as if it had never been.\nYou find yourself in the hall."
-  )
-}
-
-test "a secret room gives way to the room that the writer puts there" {
-  var session = after("{ring}\nopen the wardrobe")
-  walls = copy session.house.plan.rooms
-  line = each(
-    "Behind the wardrobe was a pantry.",
-    "The pantry was behind the walnut wardrobe.",
-    "This was a pantry.",
-    "It was the pantry.",
-    "The secret room was really the pantry.",
-    "The secret room behind the wardrobe was the pantry.",
-    "The pantry was 4 by 12, east of the hall and west of the den.",
-    "A pantry lay south of the kitchen, 12 by 4.",
-  )
-  expect tell(edit session, line).ends_with(
-    "The secret room behind the walnut wardrobe gives way to the pantry.\nYou find yourself in the pantry."
-  )
-  expect session.house.secrets.is_empty()
-  expect walls.all((name, area) => session.house.plan.rooms[name] == area)
-}
-
-test "a room that's already on that side of the hall moves into the space that it claims" {
-  var session = after("{ring}\nopen the wardrobe")
-  expect tell(edit session, each("This was the kitchen.", "Behind the wardrobe was the kitchen."))
-    .contains("gives way to the kitchen.\nYou find yourself in the kitchen.")
-}
-
-test "a room that can't be in the space that it claims is asked about" {
-  var session = after("{ring}\nThe bedroom was upstairs.")
-  expect tell(edit session, "Behind the wardrobe was the bedroom.")
-    .contains("least sure of: 7 or 8?")
-  expect tell(edit session, "7").contains("gives way to the bedroom.")
-}
-
-test "a claim can be doubted and trusted again, even after the rooms have moved" {
-  var session = after("{ring}\nBehind the wardrobe was a pantry.")
-  expect tell(edit session, "doubt 7").contains("Something doesn't add up.")
-  expect tell(edit session, "trust 7").ends_with("gives way to the pantry.")
-  _ = tell(edit session, "doubt 7")
-  _ = tell(edit session, "The hall was upstairs.")
-  expect tell(edit session, "trust 7").starts_with("[7] The pantry: east of the hall.")
-}
-
-test "a secret room keeps what the writer doesn't claim" {
-  var session = after(ring)
-  expect tell(edit session, "Behind the wardrobe was a closet, 4 by 4.")
-    .ends_with("draws back to make space for the closet.")
-  expect session.house.secrets.map(secret => secret.size()) == [8]
-}
-
-test "a room of no stated size takes the shape of the gap that it has to go in" {
-  var session = after(ring)
-  expect tell(edit session, "The library was south of the kitchen.")
-    .ends_with("gives way to the library.")
-}
-
-test "not every sentence about a secret room claims it" {
-  var session = after("{ring}\nopen the wardrobe")
-  _ = tell(
-    edit session,
-    each(
-      "It was cold.",
-      "Behind the wardrobe was a penny.",
-      "The bathroom was green.",
-      "It was a long passage.",
-    ),
-  )
-  expect session.house.secrets.map(secret => secret.size()) == [12]
-}
-
-test "a room whose bed stood next to the wardrobe doesn't move into the secret room" {
-  var session = after(ring)
-  expect tell(edit session, "My bedroom had a bed next to the wardrobe.")
-    .starts_with("[7] Your bedroom: with the bed and the wardrobe.\nWhere was your bedroom?")
-  expect session.house.secrets.map(secret => secret.size()) == [12]
-}
-
 test "asks once whether the house was a box, and finds what its walls shut in" {
   var session =
     after("The hall had a wardrobe. East of it was a kitchen. The den was west of the hall.")
@@ -241,27 +112,6 @@ test "doors in one wall are listed together, and so are rooms that are adrift" {
   )
   expect tell(edit session, "We had a porch and a cellar.")
     .contains("Where were the porch and the cellar?")
-}
-
-test "several new secret rooms are told of together, and can be listed again" {
-  var session = after(
-    "The hall was 4 by 20, with a clock and a chest. East of it was a den, 4 by 4. The porch was north of the hall, 4 by 4."
-  )
-  expect tell(edit session, "The house was square.") == """
-    [4] The house: a plain box.
-    Something doesn't add up. There are 2 spaces in the house that you haven't accounted for.
-    You might look behind the wardrobe in the den (was that always there?) or behind the clock in the hall.
-    """
-  expect tell(edit session, "rooms").ends_with(" and behind the clock in the hall.")
-}
-
-test "the wardrobe and the wardrobes hide different secret rooms" {
-  var session = after(
-    "The hall was 4 by 20, with a wardrobe. It had two wardrobes. The den was east of the hall, 4 by 4. The study was west of the hall, 4 by 4. The house was square."
-  )
-  cover = each("the wardrobe", "the wardrobes")
-  expect tell(edit session, "look behind {cover}").starts_with("You squeeze behind {cover}, ")
-  expect tell(edit session, "Behind {cover} was a pantry.").contains("behind {cover} gives way")
 }
 
 test "the door to a room that has one is that door" {
@@ -309,44 +159,6 @@ test "the front door joins no rooms" {
   expect ways_from(session, "the kitchen")
     == "Doors lead north to the scullery and south to the hall."
   expect rooms_recalling(session, sentence) == "the hall"
-}
-
-const behind_the_wardrobe = """
-  The house was 20 by 20 feet. The hall was 10 by 20 feet, with a wardrobe.
-  look behind the wardrobe
-  """
-
-test "a secret room gives way to any name that it's given from inside" {
-  (words, room) = each(
-    ("This was", "the darkroom"),
-    ("This was", "the airing cupboard"),
-    ("This was", "the coal hole"),
-    ("This was", "Dad's darkroom"),
-    ("That was", "the pantry"),
-    ("This must have been", "the pantry"),
-    ("This used to be", "the pantry"),
-  )
-  var session = after(behind_the_wardrobe)
-  expect tell(edit session, "{words} {room}.") == """
-    [3] {capitalized(room)}: east of the hall.
-    The secret room behind the wardrobe gives way to {room}.
-    You find yourself in {room}.
-    """
-  expect tell(edit session, "rooms") == "You remember the hall and {room}."
-}
-
-test "a remark from inside a secret room claims nothing" {
-  remark = each(
-    "This was a surprise. This was strange. This wasn't the darkroom.",
-    "That was a surprise. That wasn't the darkroom. This was never the darkroom.",
-    "This was the end. That was the last time. This was the best part of the house.",
-    "That was the best part. This was the gap. This was the room where we hid. That was my mother.",
-    "This was the hall. This was the hall wall. This was my favourite place.",
-    "I had a box that was the darkroom. The darkroom was cold.",
-  )
-  var session = after("{behind_the_wardrobe}\n{remark}")
-  expect tell(edit session, "rooms").starts_with("You remember the hall.\n")
-  expect tell(edit session, "look").starts_with("You are in a room that was never there.")
 }
 
 type Cell = (Int, Int, Int)

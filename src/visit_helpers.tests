@@ -106,3 +106,11 @@ pub const sample_rooms: List<Text> = [
 pub fn house_with(room: Str) -> Text {
   "{capitalized(room)} was west of the hall. The kitchen was north of the hall."
 }
+
+// Four rooms in a ring, with a gap of 4 by 12 feet in the middle.
+pub const ring = """
+  The hall was 4 by 20 feet, with a grandfather clock and a walnut wardrobe.
+  The kitchen was east of the hall, 4 by 8 feet. It had an iron stove.
+  The den was east of the kitchen, 10 by 20 feet. It had a piano.
+  The study was 18 by 6 feet, and lay south of the hall and south of the den.
+  """

@@ -1,7 +1,45 @@
-// Tries whole kinds of sentence about a family home, and judges them only by the replies.
+// Tries naming a secret room from inside.
 import ./english { capitalized }
 import ./session { Session }
-import ./visit_helpers { to_writer }
+import ./visit_helpers { after, tell, to_writer }
+
+const behind_the_wardrobe = """
+  The house was 20 by 20 feet. The hall was 10 by 20 feet, with a wardrobe.
+  look behind the wardrobe
+  """
+
+test "a secret room gives way to any name that it's given from inside" {
+  (words, room) = each(
+    ("This was", "the darkroom"),
+    ("This was", "the airing cupboard"),
+    ("This was", "the coal hole"),
+    ("This was", "Dad's darkroom"),
+    ("That was", "the pantry"),
+    ("This must have been", "the pantry"),
+    ("This used to be", "the pantry"),
+  )
+  var session = after(behind_the_wardrobe)
+  expect tell(edit session, "{words} {room}.") == """
+    [3] {capitalized(room)}: east of the hall.
+    The secret room behind the wardrobe gives way to {room}.
+    You find yourself in {room}.
+    """
+  expect tell(edit session, "rooms") == "You remember the hall and {room}."
+}
+
+test "a remark from inside a secret room claims nothing" {
+  remark = each(
+    "This was a surprise. This was strange. This wasn't the darkroom.",
+    "That was a surprise. That wasn't the darkroom. This was never the darkroom.",
+    "This was the end. That was the last time. This was the best part of the house.",
+    "That was the best part. This was the gap. This was the room where we hid. That was my mother.",
+    "This was the hall. This was the hall wall. This was my favourite place.",
+    "I had a box that was the darkroom. The darkroom was cold.",
+  )
+  var session = after("{behind_the_wardrobe}\n{remark}")
+  expect tell(edit session, "rooms").starts_with("You remember the hall.\n")
+  expect tell(edit session, "look").starts_with("You are in a room that was never there.")
+}
 
 // The writer is behind the wardrobe, and there's another secret room behind the chest.
 fn in_a_secret_room() -> Session {
