@@ -1,10 +1,10 @@
 import random
-import ./curios
 import ./english { capitalized }
-import ./grid { Area, Direction }
+import ./grid { Direction }
+import ./rule_helpers { doors_of }
 import ./visit_helpers {
-  after, boxed_house, hall_and, parlour_and, parlour_then_kitchen, pick, random_line, ring,
-  rooms_recalling, tell, things_in, ways_from,
+  after, hall_and, landing_then_kitchen, parlour_and, pick, random_line, rooms_recalling, tell,
+  things_in, ways_from,
 }
 
 test "says how each sentence was understood, and asks where a new room was" {
@@ -141,9 +141,6 @@ test "a door to a room, and the door to one that has none, are new doors" {
   expect ways_from(session, "the kitchen").contains("the {room}")
 }
 
-const landing_then_kitchen =
-  "Stairs led up from the hall to the landing. The kitchen was north of the hall."
-
 test "the stairs to a room that has some are those stairs" {
   var session = parlour_and("{landing_then_kitchen} The stairs to the landing were steep.")
   expect session.house.trusted.size == 5
@@ -159,258 +156,6 @@ test "the front door joins no rooms" {
   expect ways_from(session, "the kitchen")
     == "Doors lead north to the scullery and south to the hall."
   expect rooms_recalling(session, sentence) == "the hall"
-}
-
-type Cell = (Int, Int, Int)
-
-fn cells_of(areas: [Area]) -> List<Cell> {
-  var cells = List<Cell>()
-  for area in areas {
-    for x in area.west..area.east {
-      for y in area.north..area.south { cells.push((area.floor, x, y)) }
-    }
-  }
-
-  cells
-}
-
-fn beyond(cell: Cell, side: Direction) -> Cell {
-  (floor, x, y) = cell
-  match side {
-    :north => (floor, x, y - 1)
-    :east => (floor, x + 1, y)
-    :south => (floor, x, y + 1)
-    :west => (floor, x - 1, y)
-    :up => (floor + 1, x, y)
-    :down => (floor - 1, x, y)
-  }
-}
-
-fn meets(from: [Area], side: Direction, to: [Area]) -> Bool {
-  targets = Set.of(cells_of(to))
-  cells_of(from).any(cell => targets.has(beyond(cell, side)))
-}
-
-fn is_from_next_door(house: House, secret: Secret, curio: curios.Curio) -> Bool {
-  things = facts.furnishings(house.facts)
-  [curio.body, curio.guest].all(source => {
-    things.any(each => each.room == source.room and each.thing.name == source.thing.name)
-      and grid.compass.any(side => meets([house.plan.rooms[source.room]], side, secret.pieces))
-  })
-}
-
-fn check_rules(house: House) {
-  rooms = house.plan.rooms
-  taken = cells_of(rooms.values() + house.secrets.flat_map(secret => secret.pieces))
-  expect Set.of(taken).size == taken.size
-  for name, area in rooms {
-    expect house.exits(name).all(exit => meets([area], exit.side, [rooms[exit.to]]))
-  }
-
-  things = facts.furnishings(house.facts)
-  for secret in house.secrets {
-    expect meets([rooms[secret.entrance.room]], secret.entrance.side, secret.pieces)
-    expect secret.is_cover_remembered
-      == things.any(each => each.room == secret.entrance.room and each.thing == secret.cover)
-    for curio in curios.curios_in(secret, things) + house.curios_in(secret) {
-      expect is_from_next_door(house, secret, curio)
-    }
-  }
-
-  // A boxed house has no space left over, on any floor that has a room.
-  if is_boxed(house.facts) and taken.size > 0 {
-    (xs, ys) = (Set.of(taken.map(cell => cell.1)), Set.of(taken.map(cell => cell.2)))
-    expect taken.size == Set.of(taken.map(cell => cell.0)).size * xs.size * ys.size
-  }
-}
-
-fn doors_of(house: House) -> Set<(Text, Text)> {
-  Set.of(house.plan.rooms.keys().flat_map(room => house.exits(room).map(exit => (room, exit.to))))
-}
-
-test "the rules hold all through a conversation" {
-  set_time_limit(120s)
-  var secrets_seen = 0, visits = 0, questions = 0
-  for seed in 0..100 {
-    var rng = random.new(seed), session = Session.new(), written = List<Text>()
-    for _ in 0..50 {
-      line = random_line(edit rng)
-      before = copy session.house
-      reply = tell(edit session, line)
-      is_kept = line.ends_with(".") or session.house.sentences.size > before.sentences.size
-      if is_kept { written.push(line) }
-      if is_kept and not session.house.trusted.has(written.size - 1) {
-        expect reply.contains("?")
-          and session.house.plan.rooms == before.plan.rooms
-          and session.house.secrets == before.secrets
-        questions += 1
-      }
-
-      // A line that ends with a number doubts a sentence, or trusts one that may be a denial.
-      if not line.contains("no door") and line.bytes.last() is not some('0'..='9') {
-        expect doors_of(session.house).has_all(doors_of(before))
-      }
-
-      check_rules(session.house)
-      secrets_seen += session.house.secrets.size
-      if session.walker?.secret is some(secret) {
-        expect session.house.secrets.has(secret)
-        visits += 1
-      }
-    }
-
-    recalled = session.respond("recall").map(line => Text(line.trim_suffix("  (set aside)")))
-    expect recalled == List.filled_by(written.size, i => "[{i + 1}] {written[i]}")
-  }
-
-  expect secrets_seen > 1000 and visits > 50 and questions > 100
-}
-
-test "whatever is said next, the writer in a secret room loses nothing that's from next door" {
-  set_time_limit(120s)
-  var kept = 0, away = 0
-  for seed in 0..40 {
-    var rng = random.new(seed), session = boxed_house()
-    for _ in 0..25 {
-      _ = session.respond(random_line(edit rng))
-      secret = copy rng.choice(session.house.secrets) else continue
-      found = session.house.curios_in(secret)
-      expect tell(edit session, "look {where_to_look(secret).cut('(').0}").contains("never there")
-      expect session.house.curios_in(secret) == found
-
-      reply = tell(edit session, random_line(edit rng))
-      room = session.walker?.secret else continue
-      if reply.contains("You squeeze") { continue }
-      staying = found.filter(curio => is_from_next_door(session.house, room, curio))
-      now = session.house.curios_in(room)
-      expect now.all(curio => is_from_next_door(session.house, room, curio))
-      expect now.filter(curio => found.has(curio)) == staying
-      kept += staying.size
-      away += found.size - staying.size
-    }
-  }
-
-  expect kept > 1000 and away > 10
-}
-
-// A sentence that may move the rooms about, but claims none of the secret ones.
-fn random_upheaval(house: House, edit rng: random.Rng) -> Text {
-  rooms = house.plan.rooms.keys()
-  (a, b) = (rooms[rng.below(rooms.size)], rooms[rng.below(rooms.size)])
-  capitalized(match rng.below(4) {
-    0 => "{a} was {pick(edit rng, "north|east|south|west")} of {b}."
-    1 => "{a} had a {pick(edit rng, "table|sideboard|kettle")}."
-    else => "{a} was {4 + rng.below(24)} by {4 + rng.below(16)} feet."
-  })
-}
-
-// Has the writer go into a secret room of a drawn house, and then say something that may move it.
-// `check` gets the session from before that sentence and after it, and the reply.
-fn for_drawn_upheavals(check: fn(Session, Session, Text)) {
-  for seed in 0..60 {
-    var rng = random.new(seed), start = boxed_house()
-    for _ in 0..seed % 10 { _ = start.respond(random_line(edit rng)) }
-    for secret in copy start.house.secrets {
-      _ = start.respond("look {where_to_look(secret).cut('(').0}")
-      var session = copy start
-      for _ in 0..6 {
-        if session.walker?.secret is none { break }
-        before = copy session
-        reply = tell(edit session, random_upheaval(session.house, edit rng))
-        check(before, session, reply)
-      }
-    }
-  }
-}
-
-fn Session.secret_behind(self, was: Secret) -> Secret? {
-  copy @house.secrets.first_where(
-    each => each.entrance.room == was.entrance.room and each.cover.name == was.cover.name
-  )
-}
-
-test "a secret room that has lost all its space is the one that its furniture hides now" {
-  set_time_limit(120s)
-  var moves = 0
-  for_drawn_upheavals((before, session, reply) => {
-    was = before.walker?.secret else panic("the writer was in a secret room")
-    room = session.secret_behind(was) else return
-    still_secret = Set.of(cells_of(session.house.secrets.flat_map(each => each.pieces)))
-    if cells_of(was.pieces).any(cell => still_secret.has(cell)) { return }
-    expect session.walker?.secret == room
-    for news in ["is gone", "gives way"] {
-      expect not reply.contains("behind {was.cover.name} {news}")
-    }
-
-    expect not (reply.cut_text("You might look").1 else "").contains(where_to_look(room))
-    for find in before.house.finds.filter(each => each.room == was) {
-      expect session.house.curios_in(room).has(find.curio)
-        == is_from_next_door(session.house, room, find.curio)
-    }
-
-    if room.entrance.side != was.entrance.side { moves += 1 }
-  })
-
-  expect moves > 20
-}
-
-test "what was found behind some furniture is in a secret room, if it could be in the one there" {
-  set_time_limit(120s)
-  var checks = 0
-  for seed in 0..80 {
-    var rng = random.new(seed), session = boxed_house()
-    var found = List<(Secret, curios.Curio)>()
-    for turn in 0..20 {
-      if turn % 4 == 0 and copy rng.choice(session.house.secrets) is some(secret) {
-        _ = session.respond("look {where_to_look(secret).cut('(').0}")
-        found.append(session.house.curios_in(secret).map(curio => (secret, curio)))
-      }
-
-      is_upheaval = rng.below(3) > 0 and not session.house.plan.rooms.is_empty()
-      _ = session.respond(
-        if is_upheaval { random_upheaval(session.house, edit rng) } else { random_line(edit rng) }
-      )
-      house = session.house
-      shown = house.secrets.flat_map(secret => house.curios_in(secret))
-      for (was, curio) in found {
-        room = session.secret_behind(was) else continue
-        expect shown.has(curio) or not is_from_next_door(house, room, curio)
-        checks += 1
-      }
-    }
-  }
-
-  expect checks > 1000
-}
-
-test "doubting a sentence and trusting it again leaves each secret room's furnishings in it" {
-  set_time_limit(120s)
-  var upsets = 0
-  for seed in 0..30 {
-    var rng = random.new(seed), start = boxed_house()
-    for _ in 0..15 { _ = start.respond(random_line(edit rng)) }
-    for secret in copy start.house.secrets {
-      _ = start.respond("look {where_to_look(secret).cut('(').0}")
-    }
-
-    for index in start.house.trusted {
-      var session = copy start
-      _ = session.respond("doubt {index + 1}")
-      is_upset = session.house.secrets.size != start.house.secrets.size
-      _ = session.respond("trust {index + 1}")
-      if session.house.secrets != start.house.secrets or session.house.facts != start.house.facts {
-        continue
-      }
-
-      for secret in start.house.secrets {
-        expect session.house.curios_in(secret) == start.house.curios_in(secret)
-      }
-
-      if is_upset { upsets += 1 }
-    }
-  }
-
-  expect upsets > 30
 }
 
 test "every door that's told of can be walked, and every secret room entered as the hint says" {
@@ -585,94 +330,6 @@ test "a front or back door that's spoken of with one room joins it to no other" 
     door = pick(edit rng, "front door|back door")
     expect_only_a_mention(session, pattern.replace("#", door).replace("@", room), room)
   })
-}
-
-test "a jumble of the words that it knows is answered, and breaks no rule" {
-  set_time_limit(120s)
-  words = "the|the|a|my|two|hall|room|bedrooms|kitchen|house|wardrobe|father's|door|stairs|top of the stairs|was|was|had|led|it|this|north|left|of|of|to|from|in|off|behind|between|above|upstairs|at the end of|wall|no|and|,|which|small|12|by|feet|square|back|go|look|open|secret room|.|é|'|-"
-  for seed in 0..100 {
-    var rng = random.new(seed), session = after("{ring}\nopen the wardrobe")
-    for _ in 0..30 {
-      expect not tell(
-        edit session,
-        "{List.filled_by(2 + rng.below(9), _ => pick(edit rng, words)).join(" ")} hall",
-      ).is_empty()
-    }
-
-    check_rules(session.house)
-  }
-}
-
-test "a jumble of names, denials and inches is kept word for word" {
-  set_time_limit(120s)
-  words = `the|a|my|her|Aunt|Mr.|J.|Mary's|MUM'S|sisters'|hall's|it's|big|Rose|and|and|&|,|of|in|in.|to|room|kitchen|bedroom|door|piano|was|had|it|no|never|wasn't|6|6'|6"|1/2|ft.|feet|inches|by|é`
-  for seed in 0..100 {
-    var rng = random.new(seed), session = hall_and()
-    for _ in 0..30 {
-      line = "{List.filled_by(2 + rng.below(9), _ => pick(edit rng, words)).join(" ")} room."
-      count = session.house.sentences.size
-      _ = session.respond(line)
-      expect session.house.sentences[count..].map(sentence => sentence.text).join(" ") == line
-    }
-
-    check_rules(session.house)
-  }
-}
-
-test "a jumble of journeys, parents and \"the door\" is kept, and walls nothing up" {
-  set_time_limit(120s)
-  words = "the|a|my|two|we|it|Mum|and|or|,|Dad's|parents'|maid's|parlour's|room's|room|hall|kitchen|walls|sofa|heron|the door|the door|went|step|walked|would|was|had|no|never|without|to|into|from|between|than|east|left|due|of|12|by|then|them"
-  for seed in 0..100 {
-    var rng = random.new(seed), session = hall_and(parlour_then_kitchen)
-    for _ in 0..30 {
-      line = "So {List.filled_by(2 + rng.below(9), _ => pick(edit rng, words)).join(" ")}."
-      expect not "{line} {tell(edit session, line)}".contains("no door")
-      expect session.house.sentences.last()?.text == line
-    }
-
-    check_rules(session.house)
-  }
-}
-
-test "a jumble of doors, landmarks and namings is kept, and breaks no rule" {
-  set_time_limit(120s)
-  words = "this was|that was|that|the|the|a|the door to|the stairs to|the front door|door|led|opened into|between|and|,|but|there was|no|never|went into|must have been|used to|it|them|on|under|in|of|top|from|off|left|hall|den|two bedrooms|room|dark|airing cupboard|hole|Dad's|piano|wardrobe|vase"
-  start = after("{ring}\nopen the wardrobe")
-  for seed in 0..100 {
-    var rng = random.new(seed), session = copy start
-    for _ in 0..20 {
-      line = "So {List.filled_by(1 + rng.below(9), _ => pick(edit rng, words)).join(" ")}."
-      _ = session.respond(line)
-      expect session.house.sentences.last()?.text == line
-    }
-
-    check_rules(session.house)
-  }
-}
-
-test "a jumble of stairs is kept, takes no way away, and breaks no rule" {
-  set_time_limit(120s)
-  words = "the stairs|the stairs|a staircase|the back stairs|steps|the top of|the foot of|at|under|on|in|by|up|down|to|to|from|led|came|climbed|were|had|with|I|it|they|there|which|and|,|never|a door|the hall|the hall|the landing|the den|the attic|the cellar|two bedrooms|a lamp|upstairs|north of"
-  for seed in 0..100 {
-    var rng = random.new(seed)
-    var session = after(pick(edit rng, "|The stairs were in the hall.|{landing_then_kitchen}"))
-    for _ in 0..20 {
-      line = "So {List.filled_by(1 + rng.below(9), _ => pick(edit rng, words)).join(" ")}."
-      doors = doors_of(session.house)
-      _ = session.respond(line)
-      expect session.house.sentences.last()?.text == line
-      expect (line.contains("never") and line.contains("a door"))
-        or doors_of(session.house).has_all(doors)
-    }
-
-    check_rules(session.house)
-  }
-}
-
-test "any text at all is survived" (lines: List<Text>) {
-  var session = after(ring)
-  for line in lines { _ = session.respond(line) }
-  check_rules(session.house)
 }
 
 // The rooms in the tour's order, each with the ways that its paragraph may say that it's reached.

@@ -114,3 +114,6 @@ pub const ring = """
   The den was east of the kitchen, 10 by 20 feet. It had a piano.
   The study was 18 by 6 feet, and lay south of the hall and south of the den.
   """
+
+pub const landing_then_kitchen =
+  "Stairs led up from the hall to the landing. The kitchen was north of the hall."
