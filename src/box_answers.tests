@@ -1,5 +1,5 @@
 import ./session { Session }
-import ./visit_helpers { after, continued, readme_house, reply_to }
+import ./visit_helpers { after, continued, readme_house, reply_to, tell }
 
 const rambling = "Then the walls can ramble. Some of them may yet close around something."
 
@@ -82,3 +82,16 @@ test "the \"it\" of an answer is the house" {
 
 expect reply_to(after(readme_house), "No door joined the hall and the parlour.")
   == "[7] The parlour: no door to the hall."
+
+test "asks once whether the house was a box, and finds what its walls shut in" {
+  var session =
+    after("The hall had a wardrobe. East of it was a kitchen. The den was west of the hall.")
+  expect tell(edit session, "yes") == "I haven't asked anything that takes a yes or a no."
+  expect tell(edit session, "A porch was south of the hall.").ends_with("(yes or no)")
+  expect not tell(edit session, "It was cold.").contains("?")
+  is_box = each(true, false)
+  expect tell(edit session, if is_box { "Yes, it was." } else { "no" })
+      .contains("behind the wardrobe")
+    == is_box
+  expect session.house.secrets.is_empty() != is_box
+}

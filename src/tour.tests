@@ -1,4 +1,8 @@
-import ./visit_helpers { after, boxed_house, readme_house, reply_to }
+import random
+import ./secret_prose
+import ./session { Session }
+import ./visit_helpers { after, boxed_house, random_line, readme_house, reply_to }
+import ./walk { Walker }
 
 test "each room has a paragraph, and each secret room follows the one that it opens off" {
   session = boxed_house("look behind the wardrobe\nIt was tiny.")
@@ -80,4 +84,79 @@ test "what was said of a secret room that has gone opens the tour" {
 
 test "a secret room with nothing next door is bare" {
   expect after("The hall was 10 by 10. The house was 10 by 20.").tour()[2].ends_with(" It's bare.")
+}
+
+// The rooms in the tour's order, each with the ways that its paragraph may say that it's reached.
+fn slow_itinerary(house: House) -> Map<Text, List<Text>> {
+  var toured = Map<Text, List<Text>>()
+  while toured.size < house.plan.rooms.size {
+    left = house.plan.rooms.keys().filter(room => not toured.has(room))
+    ways = toured.keys().flat_map(from => house.exits(from).map(exit => (copy from, exit)))
+    onward = ways.filter(way => left.has(way.1.to))
+    doors = onward.filter(way => way.1.side is not :up | :down)
+    usable = if doors.is_empty() { onward } else { doors }
+    room = left.first_where(room => usable.any(way => way.1.to == room)) else left[0]
+    toured[room] = usable
+      .filter(way => way.1.to == room)
+      .map(
+        way => "{way.1.side.name}{if doors.is_empty() { " the stairs" } else { "" }} from {way.0}."
+      )
+  }
+
+  toured
+}
+
+test "the tour has each room once, and each sentence in the last room that reads it back" {
+  set_time_limit(120s)
+  var told_in_secret = 0
+  for seed in 0..40 {
+    var rng = random.new(seed), session = Session.new()
+
+    // Spaces before the full stop make each sentence unlike the others.
+    for turn in 0..30 {
+      _ = session.respond(random_line(edit rng).replace(".", "{" ".repeat(turn)}."))
+    }
+
+    _ = session.respond("The secret room was colder than the hall.")
+    house = session.house
+
+    // For each paragraph, the words that it may have, and what `look` shows there.
+    var stops = List<(List<Text>, List<Text>)>()
+    for room, ways in slow_itinerary(house) {
+      no_way: Text = if stops.is_empty() { "where the tour begins" } else { "somewhere" }
+      leads = if ways.is_empty() { [no_way] } else { ways }
+      stops.push((leads.map(way => "{capitalized(room)} is {way}"), Walker(room).look(house)))
+      for secret in house.secrets.filter(secret => secret.entrance.room == room) {
+        stops.push((["behind {secret.cover.name}"], secret_prose.secret_text(house, secret)))
+      }
+    }
+
+    var opening = "", close = "", told = List.filled(stops.size, Text(""))
+    for index, Sentence { text, .. } in house.sentences {
+      if text == "yes" { continue }
+      if not house.trusted.has(index) {
+        close.add(" {text}")
+      } else if stops.find_last_where(stop => stop.1.has("  {text}")) is some(at) {
+        told[at].add(" {text}")
+        if stops[at].0[0].starts_with("behind") { told_in_secret += 1 }
+      } else {
+        opening.add(" {text}")
+      }
+    }
+
+    var paragraphs = session.tour()
+    whole = paragraphs.join("\n")
+    expect house.sentences.all(each => each.text == "yes" or whole.count(each.text) == 1)
+    if not opening.is_empty() { expect paragraphs.remove(0) == opening.trim() }
+    if not close.is_empty() {
+      expect paragraphs.pop() == "You are less sure of the rest.{close}"
+    }
+
+    expect paragraphs.size == stops.size and not whole.has('?') and not whole.has('[')
+    for at, paragraph in paragraphs {
+      expect stops[at].0.any(lead => paragraph.contains(lead)) and paragraph.ends_with(told[at])
+    }
+  }
+
+  expect told_in_secret > 10
 }
