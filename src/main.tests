@@ -28,6 +28,22 @@ test "answers each line, and stops at quit" with scenarios {
   })
 }
 
+const readme: [u8] = embed "../README.md"
+
+test "the visits in README.md run as shown" with scenarios {
+  scenarios.run(main, autostart: false, () => {
+    visits = readme.utf8_lossy().split_text("\n    $ tmp/main").map(each => Text(each))
+    expect visits.size == 3
+    for visit in visits[1..] {
+      lines = visit.cut_text("\n\n").0.lines().map(line => line.trim_prefix("    "))
+      typed = lines.filter_map(line => line.strip_prefix("> "))
+      shown = lines[1..].filter(line => not line.starts_with("> "))
+      output = sit(lines[0].trim(), typed.join("\n"))
+      expect output.lines().filter(line => not line.is_empty()) == shown
+    }
+  })
+}
+
 test "answers before the next line comes, and carries on after one that isn't text" with scenarios {
   scenarios.run(main, autostart: false, () => {
     process = start_command("")
